@@ -1,0 +1,39 @@
+# Notes
+
+## Open questions
+The brief leaves these open. Each says what the app does today.
+
+- **Who sets the wait after diving?** The dive center does, since it answers for divers' safety. It starts at 24 hours, and can be 12 to 72, so that a slip such as 2 for 24 is refused.
+- **May a manager change a flight?** No. The brief says that only the front desk may, so a manager who covers the desk needs a front desk account.
+- **Can a dive be entered before it has ended?** No. The log holds what has happened, and the countdown says how long is left for another dive.
+- **Is the wait kept for each guest?** No, for the party, as the brief has it. Guests who leave separately are entered as separate parties.
+- **Are seats counted?** No. The airline sells them, and the front desk confirms the seaplane on which it got them.
+
+## Rules that must always hold
+
+### Who may see and do what
+Nobody joins by themselves: a manager invites each person and gives them a role. Someone who isn't signed in sees nothing about any guest.
+
+| Role | Sees | Changes |
+|-|-|-|
+| Front desk | Every party, dive, warning and seaplane | Parties and their flights, the timetable, the times to connect and to check out, which seaplane a party takes, and whether they've checked out or left |
+| Dive center | The same | The dive log, and the wait after diving |
+| Observer, such as a villa host | The same | Nothing |
+| Manager | The same, and everyone's email address | Who can sign in, and their roles |
+
+### Planning
+1. Every seaplane that's suggested or confirmed lands in time to leave the full connection time before the party's flight.
+2. The wait after diving runs from the end of the party's latest dive to the seaplane's takeoff, in whatever order the dives were logged. No seaplane that takes off inside that wait is suggested or can be confirmed.
+3. The seaplane that's suggested is the latest that works. One that's canceled or has taken off doesn't work.
+4. A party that ends its last dive by the time shown has waited in full at takeoff.
+5. A plan that no longer works says so on both teams' screens, until it's mended or the party has left.
+6. A change that brings a last dive or a checkout forward, or breaks a plan, warns both teams. Each team acknowledges for itself alone.
+7. A dive is never refused for being too close to takeoff. It happened, so it's logged, and both teams are warned.
+
+### Working together
+8. Only the front desk changes flights. Only the dive center changes dives.
+9. A change made from an old screen never overwrites a colleague's newer one.
+10. Nobody can rewrite a party's history.
+
+## Other rules
+- Every time is Maldives time (UTC+5), whatever the device's time zone or clock says.
