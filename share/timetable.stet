@@ -1,0 +1,81 @@
+// The seaplanes from the resort to Malé. A *service* is a line of the timetable, such as the 09:30
+// on weekdays, and a *seaplane* is that service on one day.
+import time { Date }
+import ./resort_time { ClockTime }
+
+pub table Weekday | number: Int | title: Str {
+  monday          | 1           | "Mon"
+  tuesday         | 2           | "Tue"
+  wednesday       | 3           | "Wed"
+  thursday        | 4           | "Thu"
+  friday          | 5           | "Fri"
+  saturday        | 6           | "Sat"
+  sunday          | 7           | "Sun"
+}
+
+pub type ServiceName = Text
+  where not it.is_blank() and it.char_count() <= 30, "Enter a name of up to 30 characters."
+
+pub type Weekdays = List<Weekday> where 1 <= it.size <= 7, "Choose at least one day."
+
+// Seaplanes fly by daylight, so none lands on the day after it took off.
+pub data Service {
+  name: ServiceName,
+  takeoff: ClockTime,
+  landing: ClockTime,
+  weekdays: Weekdays,
+  first_day: Date? = none,
+  last_day: Date? = none,
+}
+  where takeoff < landing, "It has to land after it takes off, on the same day.",
+    is_in_order(first_day, last_day), "Its last day can't be before its first."
+
+// A service as the timetable lists it. `revision` goes up with each change.
+pub data Listing { key id: Text, revision: Int, service: Service, canceled_on: List<Date> = [] }
+
+pub data Seaplane { service_id: Text, name: Text, day: Date, takeoff: Moment, landing: Moment }
+
+pub fn is_in_order(first: Date?, last: Date?) -> Bool {
+  if first is some(earlier) and last is some(later) { earlier <= later } else { true }
+}
+
+pub fn Service.is_scheduled_on(self, day: Date) -> Bool {
+  @weekdays.any(weekday => weekday.number == day.weekday())
+    and is_in_order(@first_day, day)
+    and is_in_order(day, @last_day)
+}
+
+pub fn Listing.seaplane_on(self, day: Date) -> Seaplane {
+  Seaplane {
+    service_id: @id,
+    name: @service.name,
+    day,
+    takeoff: resort_time.at(day, @service.takeoff),
+    landing: resort_time.at(day, @service.landing),
+  }
+}
+
+pub fn Listing.flies_on(self, day: Date) -> Bool {
+  claim if @canceled_on.has(day) { not result }
+
+  @service.is_scheduled_on(day) and not @canceled_on.has(day)
+}
+
+// The seaplanes that fly from `first` through `last`, in the order that they take off.
+pub fn flying(listings: [Listing], first: Date, last: Date) -> List<Seaplane> {
+  var seaplanes = List<Seaplane>()
+  for day in first.through(last) {
+    for listing in listings {
+      if listing.flies_on(day) { seaplanes.push(listing.seaplane_on(day)) }
+    }
+  }
+
+  seaplanes.sorted_by(seaplane => seaplane.takeoff)
+}
+
+// The seaplane as the timetable has it now, which may be at another time, or none if it no longer
+// flies.
+pub fn find(listings: [Listing], service_id: Str, day: Date) -> Seaplane? {
+  listing = try listings.first_where(it => it.id == service_id)
+  if listing.flies_on(day) { listing.seaplane_on(day) } else { none }
+}
