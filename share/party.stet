@@ -1,4 +1,7 @@
 // A party is the guests who leave together. A form shows the message that follows each `where`.
+import time { Date }
+import ./resort_time { ClockTime }
+import ./timetable { Seaplane }
 
 pub type PartyName = Text
   where not it.is_blank() and it.char_count() <= 80, "Enter a name of up to 80 characters."
@@ -10,3 +13,22 @@ pub type Headcount = Int where 1 <= it <= 99, "Enter a number from 1 to 99."
 pub type Note = Text where it.char_count() <= 500, "Keep the note to 500 characters."
 
 pub data Guests { name: PartyName, villa: Villa, headcount: Headcount = 2, note: Note = "" }
+
+pub type FlightNumber = Text
+  where not it.is_blank() and it.char_count() <= 30, "Enter a flight, in up to 30 characters."
+
+// The international flight from Malé.
+pub data Flight { number: FlightNumber, day: Date, time: ClockTime }
+
+pub fn Flight.departs(self) -> Moment { resort_time.at(@day, @time) }
+
+pub type Stage = staying | checked_out | left
+
+// All that a party's plan depends on, apart from the resort's schedule. `confirmed` is the seaplane
+// as it was when the front desk got their seats, and `dive_ends` is in no particular order.
+pub data Trip {
+  flight: Flight,
+  confirmed: Seaplane? = none,
+  stage: Stage = :staying,
+  dive_ends: List<Moment> = [],
+}

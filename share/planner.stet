@@ -1,0 +1,167 @@
+// Works backward from a party's flight to its seaplane, its checkout and its last dive. The page
+// plans with this too, so that a countdown goes on through an outage and a form can show what a
+// change would do.
+import ./party { Trip }
+import ./resort_time
+import ./schedule { Schedule }
+import ./timetable { Seaplane }
+
+// Seaplanes are looked for from this many days before the flight, which covers every weekday.
+pub const days_to_search = 7
+
+pub type Verdict = works | gone | lands_too_late | too_soon_after_dive
+
+pub type Problem =
+  | no_connection   // Nothing that has yet to take off leaves the full connection time.
+  | seats_lost      // The confirmed seaplane no longer flies.
+  | misses_flight   // The confirmed seaplane no longer leaves the full connection time.
+  | dived_too_late  // The party would take off before its wait is over.
+  | left_behind     // The confirmed seaplane has gone, and the party hasn't checked out.
+  | checkout_overdue
+
+// The seaplane that a party's deadlines count back from.
+pub data Departure { seaplane: Seaplane, is_confirmed: Bool, last_dive: Moment, checkout: Moment }
+
+pub data Plan { suggestion: Seaplane?, departure: Departure?, problems: List<Problem> }
+
+// ## The brief's two rules
+// Only claims use these. They're written apart from the code, so that one slip can't change both.
+
+pub spec fn leaves_full_buffer(schedule: Schedule, trip: Trip, seaplane: Seaplane) -> Bool {
+  (trip.flight.departs() - seaplane.landing).seconds() >= schedule.transfer.connection_minutes * 60
+}
+
+pub spec fn has_waited(schedule: Schedule, dive_ended: Moment, seaplane: Seaplane) -> Bool {
+  (seaplane.takeoff - dive_ended).seconds() >= schedule.dive_wait.hours * 3600
+}
+
+pub spec fn is_safe(schedule: Schedule, trip: Trip, seaplane: Seaplane) -> Bool {
+  leaves_full_buffer(schedule, trip, seaplane)
+    and every ended in trip.dive_ends { has_waited(schedule, ended, seaplane) }
+}
+
+// ## One seaplane
+
+pub fn judge(schedule: Schedule, trip: Trip, seaplane: Seaplane, now: Moment) -> Verdict {
+  claim (result is :works) == (seaplane.takeoff > now and is_safe(schedule, trip, seaplane))
+
+  if seaplane.takeoff <= now { return :gone }
+  if not connects(schedule, trip, seaplane) { return :lands_too_late }
+  if is_inside_wait(schedule, trip, seaplane) { :too_soon_after_dive } else { :works }
+}
+
+fn connects(schedule: Schedule, trip: Trip, seaplane: Seaplane) -> Bool {
+  trip.flight.departs() - seaplane.landing >= schedule.connection()
+}
+
+fn is_inside_wait(schedule: Schedule, trip: Trip, seaplane: Seaplane) -> Bool {
+  trip.dive_ends.max() is some(latest) and seaplane.takeoff - latest < schedule.wait()
+}
+
+// When the party's wait is over, or none if it hasn't dived.
+pub fn clear_to_fly(schedule: Schedule, trip: Trip) -> Moment? {
+  trip.dive_ends.max().map(latest => latest + schedule.wait())
+}
+
+// ## The plan
+
+// Every seaplane that's considered for a trip, in the order of takeoff.
+pub fn candidates(schedule: Schedule, trip: Trip) -> List<Seaplane> {
+  last = trip.flight.day
+  timetable.flying(schedule.listings, last.plus_days(-days_to_search) else last, last)
+}
+
+pub fn plan(schedule: Schedule, trip: Trip, now: Moment) -> Plan {
+  claim if result.suggestion is some(it) { it.takeoff > now and is_safe(schedule, trip, it) }
+
+  // Nobody misses a flight or flies too soon after a dive without a problem being shown.
+  claim if result.problems.is_empty() {
+    result.departure is some(it) and is_safe(schedule, trip, it.seaplane)
+  }
+
+  // A dive that ends by the time shown is safe, and any later one isn't. Moments are clamped at the
+  // ends of their range, so this leaves out takeoffs before 1970.
+  claim if result.departure is some(it) and it.seaplane.takeoff >= Moment.epoch() {
+    every ended: Moment {
+      (ended <= it.last_dive) == has_waited(schedule, ended, it.seaplane)
+    }
+  }
+
+  choose(schedule, trip, candidates(schedule, trip), now)
+}
+
+fn choose(schedule: Schedule, trip: Trip, seaplanes: [Seaplane], now: Moment) -> Plan {
+  // The suggestion is one of these, and nothing later works. There's none only if nothing works.
+  claim if result.suggestion is some(it) { seaplanes.has(it) }
+  claim every other in seaplanes {
+    if other.takeoff > now and is_safe(schedule, trip, other) {
+      result.suggestion is some(it) and other.takeoff <= it.takeoff
+    }
+  }
+
+  latest = seaplanes
+    .filter(it => it.takeoff > now and connects(schedule, trip, it))
+    .max_by(it => it.takeoff)
+
+  // An earlier seaplane leaves even less of the wait, so only the latest needs to be tried.
+  suggestion = if latest is some(it) and not is_inside_wait(schedule, trip, it) {
+    latest
+  } else {
+    none
+  }
+
+  held = held_seaplane(schedule, trip)
+  departure = if held is some(it) and connects(schedule, trip, it) {
+    some(departure_by(schedule, it, is_confirmed: true))
+  } else {
+    latest.map(it => departure_by(schedule, it, is_confirmed: false))
+  }
+
+  Plan { suggestion, departure, problems: problems_of(schedule, trip, departure, now) }
+}
+
+// The confirmed seaplane, at the time that the timetable gives it now.
+pub fn held_seaplane(schedule: Schedule, trip: Trip) -> Seaplane? {
+  confirmed = try trip.confirmed
+  timetable.find(schedule.listings, confirmed.service_id, confirmed.day)
+}
+
+fn departure_by(schedule: Schedule, seaplane: Seaplane, is_confirmed: Bool) -> Departure {
+  Departure {
+    seaplane,
+    is_confirmed,
+    last_dive: seaplane.takeoff - schedule.wait(),
+    checkout: seaplane.takeoff - schedule.checkout_lead(),
+  }
+}
+
+// The gravest comes first.
+fn problems_of(
+  schedule: Schedule,
+  trip: Trip,
+  departure: Departure?,
+  now: Moment,
+) -> List<Problem> {
+  var problems = List<Problem>()
+  if departure is some(it) and is_inside_wait(schedule, trip, it.seaplane) {
+    problems.push(:dived_too_late)
+  }
+
+  if departure is none { problems.push(:no_connection) }
+  if trip.confirmed is not none and departure?.is_confirmed != true {
+    problems.push(if held_seaplane(schedule, trip) is none { :seats_lost } else { :misses_flight })
+  }
+
+  if trip.stage is :staying and departure is some(it) and it.checkout < now {
+    problems.push(if it.seaplane.takeoff <= now { :left_behind } else { :checkout_overdue })
+  }
+
+  problems
+}
+
+// For a party that has dived too late: the first seaplane that it may take, whatever its flight.
+pub fn first_after_wait(schedule: Schedule, trip: Trip, now: Moment) -> Seaplane? {
+  first = resort_time.day_of(max(try clear_to_fly(schedule, trip), now))
+  timetable.flying(schedule.listings, first, first.plus_days(days_to_search) else first)
+    .first_where(it => it.takeoff > now and not is_inside_wait(schedule, trip, it))
+}

@@ -1,0 +1,154 @@
+import time
+import ./party { Flight }
+import ./resort_time { clock, full, march, march_at }
+import ./timetable { Weekday, daily, listed }
+
+// It keeps the margins that a new resort has: 3 hours to connect, 1 to check out and 24 to wait.
+pub fn three_a_day() -> Schedule {
+  services = [
+    daily("C", "16:00", "16:45"), daily("A", "07:00", "07:45"), daily("B", "11:30", "12:15"),
+  ]
+  Schedule { listings: services.map(service => listed(service)) }
+}
+
+pub fn flying_home(day: Int, time: Str) -> Trip {
+  Trip { flight: Flight { number: "EK653", day: march(day), time: clock(time) } }
+}
+
+pub fn confirmed_on(name: Str, day: Int, trip: Trip) -> Trip {
+  Trip { ..trip, confirmed: timetable.find(three_a_day().listings, name, march(day)) }
+}
+
+fn monday() -> Moment { march_at(1, "14:00") }
+
+fn suggested(trip: Trip, schedule: Schedule = three_a_day(), now: Moment = monday()) -> Text {
+  plan(schedule, trip, now).suggestion.map(it => full(it.takeoff)) else "none"
+}
+
+fn deadlines(found: Plan) -> List<Text> {
+  departure = found.departure else return []
+  [departure.last_dive, departure.checkout, departure.seaplane.takeoff].map(full)
+}
+
+test "the buffer runs from the landing, and a minute short is too short" {
+  expect suggested(flying_home(4, "19:45")) == "Thu 4 Mar 16:00"
+  expect suggested(flying_home(4, "19:44")) == "Thu 4 Mar 11:30"
+}
+
+test "the last dive and the checkout count back from the takeoff" {
+  found = plan(three_a_day(), flying_home(4, "18:00"), monday())
+  expect deadlines(found) == ["Wed 3 Mar 11:30", "Thu 4 Mar 10:30", "Thu 4 Mar 11:30"]
+  expect found.problems.is_empty()
+}
+
+test "an early flight, or a day of cancellations, needs a seaplane on an earlier day" {
+  expect suggested(flying_home(4, "01:30")) == "Wed 3 Mar 16:00"
+  stormy = Schedule { listings: [listed(daily("A", "07:00", "07:45"), [march(3), march(4)])] }
+  expect suggested(flying_home(4, "18:00"), schedule: stormy) == "Tue 2 Mar 07:00"
+}
+
+test "a seaplane that has taken off isn't suggested" {
+  expect suggested(flying_home(4, "18:00"), now: march_at(4, "11:29")) == "Thu 4 Mar 11:30"
+  expect suggested(flying_home(4, "18:00"), now: march_at(4, "11:30")) == "none"
+}
+
+test "with no timetable there's no plan, even at the ends of the calendar" {
+  day = time.Date.parse(each("0000-01-01", "2027-03-04", "9999-12-31")) else panic("a date")
+  trip = Trip { flight: Flight { number: "EK653", day, time: clock("23:59") } }
+  expect plan(Schedule {}, trip, monday()).problems == [:no_connection]
+  expect (plan(three_a_day(), trip, monday()).suggestion is none) == (day.year == 0)
+}
+
+test "the wait runs from the latest dive, in whatever order they were logged, to the takeoff" {
+  (early, just_in_time) = (march_at(2, "09:00"), march_at(3, "11:30"))
+  var trip = Trip { ..flying_home(4, "18:00"), dive_ends: [just_in_time, early] }
+  expect suggested(trip) == "Thu 4 Mar 11:30"
+
+  trip.dive_ends.insert(each(0, 1, 2), just_in_time + 1m)
+  expect suggested(trip) == "none"
+  expect plan(three_a_day(), trip, monday()).problems == [:dived_too_late]
+  expect clear_to_fly(three_a_day(), trip) == march_at(4, "11:31")
+  expect first_after_wait(three_a_day(), trip, monday())?.takeoff == march_at(4, "16:00")
+}
+
+test "deadlines follow the confirmed seaplane, though a later one is suggested" {
+  var trip = confirmed_on("A", 4, flying_home(4, "22:00"))
+  found = plan(three_a_day(), trip, monday())
+  expect deadlines(found) == ["Wed 3 Mar 07:00", "Thu 4 Mar 06:00", "Thu 4 Mar 07:00"]
+
+  trip.dive_ends.push(march_at(3, "10:00"))
+  expect plan(three_a_day(), trip, monday()).problems == [:dived_too_late]
+  expect suggested(trip) == "Thu 4 Mar 16:00"
+}
+
+test "a confirmed seaplane that's retimed takes its party with it" {
+  var schedule = three_a_day()
+  schedule.listings[2].service = daily("B", "09:00", "09:45")
+  found = plan(schedule, confirmed_on("B", 4, flying_home(4, "22:00")), monday())
+  expect deadlines(found) == ["Wed 3 Mar 09:00", "Thu 4 Mar 08:00", "Thu 4 Mar 09:00"]
+}
+
+test "a confirmed seaplane that's canceled or too late gives way to the latest that connects" {
+  var schedule = three_a_day()
+  too_late = plan(schedule, confirmed_on("C", 4, flying_home(4, "18:00")), monday())
+  expect too_late.problems == [:misses_flight] and deadlines(too_late)[2] == "Thu 4 Mar 11:30"
+
+  schedule.listings[2].canceled_on.push(march(4))
+  canceled = plan(schedule, confirmed_on("B", 4, flying_home(4, "18:00")), monday())
+  expect canceled.problems == [:seats_lost] and deadlines(canceled)[2] == "Thu 4 Mar 07:00"
+}
+
+test "a party that hasn't checked out is overdue, and then left behind" {
+  trip = confirmed_on("B", 4, flying_home(4, "18:00"))
+  expect plan(three_a_day(), trip, march_at(4, "10:30")).problems.is_empty()
+  expect plan(three_a_day(), trip, march_at(4, "10:31")).problems == [:checkout_overdue]
+  expect plan(three_a_day(), trip, march_at(4, "11:30")).problems == [:left_behind]
+
+  checked_out = Trip { ..trip, stage: :checked_out }
+  expect plan(three_a_day(), checked_out, march_at(4, each("10:31", "11:30"))).problems.is_empty()
+}
+
+// ## Against a slow model, which counts whole hours from the start of March
+
+type Hour = Int where 0 <= it <= 20
+type DayOfMarch = Int where 8 <= it <= 12
+type HourOfMarch = Int where 150 <= it <= 310
+data Line { takeoff: Hour, is_slow: Bool, skips: Weekday, canceled: DayOfMarch }
+
+fn Line.landing(self) -> Int {
+  @takeoff + if @is_slow { 3 } else { 1 }
+}
+
+fn on_the_hour(hour: Int) -> Text { "{hour.zero_pad(2)}:00" }
+fn moment_of(hour: Int) -> Moment { march_at(1, "00:00") + 1h * hour }
+
+fn listing_of(line: Line) -> timetable.Listing {
+  var service = daily("A", on_the_hour(line.takeoff), on_the_hour(line.landing()))
+  service.weekdays = Weekday.all.filter(weekday => weekday != line.skips)
+  listed(service, [march(line.canceled)])
+}
+
+test "the suggestion is what trying every day of every service finds" (
+  lines: List<Line>,
+  flight_day: DayOfMarch,
+  flight_hour: Hour,
+  dives: List<HourOfMarch>,
+  now: HourOfMarch,
+) {
+  var best: Int? = none
+  for day in (flight_day - 7)..=flight_day {
+    for line in lines {
+      if day == line.canceled or Int(line.skips) == (day - 1) % 7 { continue }
+      takeoff = (day - 1) * 24 + line.takeoff
+      in_time = day * 24 + line.landing() + 3 <= flight_day * 24 + flight_hour
+      if in_time and takeoff > now and dives.all(ended => ended + 24 <= takeoff) {
+        best = max(best else 0, takeoff)
+      }
+    }
+  }
+
+  var trip = flying_home(flight_day, on_the_hour(flight_hour))
+  trip.dive_ends = dives.map(hour => moment_of(hour))
+  found = plan(Schedule { listings: lines.map(listing_of) }, trip, moment_of(now))
+  expect found.suggestion?.takeoff == best.map(moment_of)
+}

@@ -1,0 +1,27 @@
+// What the resort has set, which every party's plan follows.
+import ./timetable { Listing }
+
+pub type ConnectionMinutes = Int where 1 <= it <= 1440, "Enter from 1 to 1,440 minutes."
+pub type CheckoutMinutes = Int where 0 <= it <= 1440, "Enter from 0 to 1,440 minutes."
+pub type WaitHours = Int where 12 <= it <= 72, "Enter from 12 to 72 hours."
+
+// The front desk's two margins: from the seaplane's landing to the flight, and from checkout to
+// the seaplane's takeoff. Here and below, `revision` goes up with each change.
+pub data Transfer {
+  revision: Int = 1,
+  connection_minutes: ConnectionMinutes = 180,
+  checkout_minutes: CheckoutMinutes = 60,
+}
+
+// The dive center's margin: from the end of a dive to any takeoff.
+pub data DiveWait { revision: Int = 1, hours: WaitHours = 24 }
+
+pub data Schedule {
+  listings: List<Listing> = [],
+  transfer: Transfer = Transfer {},
+  dive_wait: DiveWait = DiveWait {},
+}
+
+pub fn Schedule.connection(self) -> Duration { 1m * @transfer.connection_minutes }
+pub fn Schedule.checkout_lead(self) -> Duration { 1m * @transfer.checkout_minutes }
+pub fn Schedule.wait(self) -> Duration { 1h * @dive_wait.hours }
