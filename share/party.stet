@@ -32,3 +32,5 @@ pub data Trip {
   stage: Stage = :staying,
   dive_ends: List<Moment> = [],
 }
+
+pub type DiveSite = Text where it.char_count() <= 60, "Keep the site to 60 characters."

@@ -4,22 +4,60 @@ import server/members
 import server/private_rows { Private }
 import server/saved_state
 import server/store
-import ../share/party { Guests }
+import ../share/party { DiveSite, Flight, Guests, Stage, Trip }
+import ../share/planner
 import ../share/roles { Role }
+import ../share/schedule { DiveWait, Schedule, Transfer }
+import ../share/timetable { Listing, Seaplane }
 
 // A form shows the message that follows each `where`.
 pub type UserName = Text
   where not it.is_blank() and it.char_count() <= 100, "Enter a name of up to 100 characters."
 
-pub data Party { guests: Private<Guests> }
+// Who the guests are is private, so the rules and the planning never see it. `revision` goes up
+// with each change, which gives away an old screen even if a value was changed and changed back.
+pub data Party {
+  revision: Int = 1,
+  guests: Private<Guests>,
+  flight: Flight,
+  confirmed: Seaplane? = none,
+  stage: Stage = :staying,
+}
+
+// Each party is in one of these, under the time of its flight.
+pub data PartyIndexes { on_island: store.Index<Moment>, left: store.Index<Moment> }
+
+pub PartyIndexes is store.Indexes<Text, Party> {
+  fn add_keys(edit self, _id: Text, party: Party) {
+    departs = party.flight.departs()
+    if party.stage is :left { @left.add(departs) } else { @on_island.add(departs) }
+  }
+}
+
+pub data Dive { id: Text, ended: Moment, site: DiveSite, logged_by: Text }
 
 pub type State {
   // By user id. Show these to others, and not email addresses.
   pub names: store.Table<Text, UserName> = store.Table(),
-  pub parties: store.Table<Text, Party> = store.Table(),  // by id
+  pub parties: store.Table<Text, Party, store.InMemory, PartyIndexes> = store.Table(),  // by id
+  pub dives: store.Table<Text, List<Dive>> = store.Table(),  // by party id
+  pub listings: store.Table<Text, Listing> = store.Table(),  // by id
+  pub transfer: Transfer = Transfer {},
+  pub dive_wait: DiveWait = DiveWait {},
 }
 
 pub State is store.Tables
+
+pub fn State.schedule(self) -> Schedule {
+  Schedule { listings: @listings.all().values(), transfer: @transfer, dive_wait: @dive_wait }
+}
+
+pub fn State.dives_of(self, party_id: Str) -> List<Dive> { @dives.get(party_id) else [] }
+
+pub fn State.trip(self, party_id: Str, party: Party) -> Trip {
+  dive_ends = @dives_of(party_id).map(dive => dive.ended)
+  Trip { flight: party.flight, confirmed: party.confirmed, stage: party.stage, dive_ends }
+}
 
 pub const database = saved_state.Database<State>.new()
 
@@ -38,16 +76,62 @@ pub State is saved_state.Stored {
   keeps_jobs = true
   staff_role = Role.manager.rank  // The lowest rank for an export that takes `Staff`.
 
-  // This runs after every change, whichever mutation, job or sign-up made it. If a rule is broken,
-  // nothing is saved. To add a rule, copy one of these, and test it in state.tests.
+  // This runs after every change, whichever mutation made it. If a rule is broken, nothing is
+  // saved. Each `proved require` has `stet prove` show that no mutation can break its rule.
   fn rules(before: State, after: State, edit tx: saved_state.Tx) {
-    // A new table won't compile until it's listed here. Give it a rule, or write `name: _`.
-    State { names, parties: _ } = after
+    State { names, parties, dives, listings, transfer, dive_wait } = after
 
     only_own_name = names.all_changes(before.names, (member_id, _, _) => member_id == tx.user_id)
     tx.guard_rule(
       "only a manager can set someone else's name",
       only_own_name or tx.role >= Role.manager.rank,
     )
+
+    is_desk = tx.role == Role.front_desk.rank
+    only_the_desk = parties.all_changes(before.parties, (_, _, _) => is_desk)
+      and listings.all_changes(before.listings, (_, _, _) => is_desk)
+      and (is_desk or transfer == before.transfer)
+    kept_desk = tx.keeps_rule("only the front desk changes flights and seaplanes", only_the_desk)
+    proved require kept_desk
+
+    is_dive_center = tx.role == Role.dive_center.rank
+    only_the_dive_center = dives.all_changes(before.dives, (_, _, _) => is_dive_center)
+      and (is_dive_center or dive_wait == before.dive_wait)
+    kept_dives =
+      tx.keeps_rule("only the dive center changes dives and the wait", only_the_dive_center)
+    proved require kept_dives
+
+    is_revised = parties.all_changes(
+      before.parties,
+      (_, was, now) => is_next(was?.revision, now?.revision),
+    )
+      and listings.all_changes(
+        before.listings,
+        (_, was, now) => is_next(was?.revision, now?.revision),
+      )
+      and (transfer == before.transfer or transfer.revision > before.transfer.revision)
+      and (dive_wait == before.dive_wait or dive_wait.revision > before.dive_wait.revision)
+    kept_revisions = tx.keeps_rule("each change raises its record's revision", is_revised)
+    proved require kept_revisions
+
+    confirms_what_works = parties.all_changes(before.parties, (id, was, now) => {
+      party = now else return true
+      seaplane = party.confirmed else return true
+      was?.confirmed == seaplane
+        or planner.judge(after.schedule(), after.trip(id, party), seaplane, tx.now) is :works
+    })
+
+    kept_seaplanes = tx.keeps_rule("only a seaplane that works is confirmed", confirms_what_works)
+    proved require kept_seaplanes
+
+    keeps_divers =
+      parties.all_changes(before.parties, (id, _, now) => { now is not none or not dives.has(id) })
+    kept_divers = tx.keeps_rule("a party that has dived isn't deleted", keeps_divers)
+    proved require kept_divers
   }
+}
+
+// A revision is none before its row is added, and after it's removed.
+fn is_next(was: Int?, now: Int?) -> Bool {
+  if was is some(earlier) and now is some(later) { later > earlier } else { true }
 }

@@ -1,17 +1,95 @@
 // These tests break each rule in `State.rules` on purpose. The mutations never do, so nothing else
 // would notice if a rule were weakened or removed. The same works for a rule that you add.
+import ../share/planner { flying_home, three_a_day }
+import ../share/resort_time { march, march_at }
 
-// Returns whether the rules let `user_id` make this edit.
-fn is_allowed(user_id: Str, role: Int = 0, make_edit: fn(edit State)) -> Bool {
-  before = State {}
-  var after = copy before, tx = saved_state.fake_tx(user_id, Moment.epoch(), role)
+// The Satos fly at 18:00 on Thursday, so the 11:30 seaplane is their last.
+fn sample_state() -> State {
+  var sample = State {}
+  for listing in three_a_day().listings { sample.listings.insert(listing.id, listing) }
+  guests = Private("resort", Guests { name: "Sato", villa: "12" })
+  sample.parties.insert("sato", Party { guests, flight: flying_home(4, "18:00").flight })
+  sample
+}
+
+fn dived_at(ended: Moment) -> State {
+  var sample = sample_state()
+  sample.dives.put("sato", [Dive { id: "1", ended, site: "", logged_by: "bo" }])
+  sample
+}
+
+// Returns whether the rules let Ann make this edit, at 14:00 on Monday.
+fn is_allowed(role: Role, before: State = sample_state(), make_edit: fn(edit State)) -> Bool {
+  var after = copy before, tx = saved_state.fake_tx("ann", march_at(1, "14:00"), role.rank)
   make_edit(edit after)
   saved_state.run_rules(before, after, edit tx)
-  tx.broken_rule is none  // It's an Error, whose text() is the rule's message, or else its name.
+  tx.broken_rule is none
+}
+
+fn revise_party(edit current: State, change: fn(edit Party)) {
+  _ = current.parties.update("sato", party => {
+    party.revision += 1
+    change(edit party)
+  })
+}
+
+fn confirm(edit current: State, service: Str, day: Int) {
+  seaplane = timetable.find(three_a_day().listings, service, march(day))
+  revise_party(edit current, party => party.confirmed = seaplane)
 }
 
 test "only a manager can set someone else's name" {
-  expect is_allowed("ann", current => current.names.put("ann", "Ann"))
-  expect not is_allowed("bo", current => current.names.put("ann", "Ann"))
-  expect is_allowed("bo", Role.manager.rank, current => current.names.put("ann", "Ann"))
+  role = each(Role.all)
+  expect is_allowed(role, current => current.names.put("ann", "Ann"))
+  expect is_allowed(role, current => current.names.put("bo", "Bo")) == (role is :manager)
+}
+
+test "only the front desk changes flights and seaplanes" {
+  role = each(Role.all)
+  is_desk = role is :front_desk
+  expect is_allowed(role, current => revise_party(edit current, it => it.flight.day = march(5)))
+    == is_desk
+  expect is_allowed(role, current => current.parties.remove("sato")) == is_desk
+  expect is_allowed(role, current => current.listings.remove("A")) == is_desk
+  expect is_allowed(role, current => current.transfer = Transfer { revision: 2 }) == is_desk
+}
+
+test "only the dive center changes dives and the wait" {
+  role = each(Role.all)
+  is_theirs = role is :dive_center
+  expect is_allowed(role, current => current.dives.put("sato", [])) == is_theirs
+  expect is_allowed(
+    role,
+    before: dived_at(march_at(1, "10:00")),
+    current => current.dives.remove("sato"),
+  ) == is_theirs
+  expect is_allowed(role, current => current.dive_wait = DiveWait { revision: 2 }) == is_theirs
+}
+
+test "each change raises its record's revision" {
+  expect not is_allowed(:front_desk, current => {
+    _ = current.parties.update("sato", party => party.stage = :left)
+  })
+
+  expect not is_allowed(:front_desk, current => {
+    _ = current.listings.update("A", listing => listing.canceled_on.push(march(2)))
+  })
+
+  expect not is_allowed(:front_desk, current => current.transfer.connection_minutes = 90)
+  expect not is_allowed(:dive_center, current => current.dive_wait.hours = 18)
+}
+
+test "only a seaplane that works is confirmed" {
+  expect is_allowed(:front_desk, current => confirm(edit current, "B", 4))
+  expect not is_allowed(:front_desk, current => confirm(edit current, "C", 4))
+  expect not is_allowed(:front_desk, current => confirm(edit current, "B", 1))
+
+  dived = dived_at(march_at(1, "12:00"))
+  expect is_allowed(:front_desk, before: dived, current => confirm(edit current, "C", 2))
+  expect not is_allowed(:front_desk, before: dived, current => confirm(edit current, "B", 2))
+}
+
+test "a party that has dived isn't deleted" {
+  dived = dived_at(march_at(1, "12:00"))
+  expect not is_allowed(:front_desk, before: dived, current => current.parties.remove("sato"))
 }
