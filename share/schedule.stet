@@ -1,4 +1,5 @@
 // What the resort has set, which every party's plan follows.
+import json { Json }
 import ./timetable { Listing }
 
 pub type ConnectionMinutes = Int where 1 <= it <= 1440, "Enter from 1 to 1,440 minutes."
@@ -15,6 +16,10 @@ pub data Transfer {
 
 // The dive center's margin: from the end of a dive to any takeoff.
 pub data DiveWait { revision: Int = 1, hours: WaitHours = 24 }
+
+// These two are saved as they are, and all of each is meant for the page.
+pub Transfer is Json
+pub DiveWait is Json
 
 pub data Schedule {
   listings: List<Listing> = [],

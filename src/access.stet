@@ -1,13 +1,37 @@
 // Who may see and do what. Queries and mutations ask these functions, and don't test the user
 // themselves.
-import server/backend { User }
+import calls
+import server/backend { Tx, User }
 import server/private_rows
 import ../share/party { Guests }
-import ./state { Party }
+import ../share/roles { Role }
+import ./state { Party, ServiceRow, State }
+
+// Each action belongs to one role.
+pub table Action   | role: Role   | refusal: Str {
+  change_parties   | :front_desk  | "Only the front desk can change a party or its flight."
+  change_timetable | :front_desk  | "Only the front desk can change the timetable and its margins."
+  log_dives        | :dive_center | "Only the dive center can change the dive log."
+  set_dive_wait    | :dive_center | "Only the dive center can set the wait after diving."
+}
+
+// The page offers just these.
+pub fn allowed(user: User) -> List<Action> {
+  Action.all.filter(action => action.role.rank == user.role)
+}
+
+pub fn permit(tx: Tx, action: Action) {
+  if tx.role != action.role.rank { fail calls.forbidden(action.refusal) }
+}
 
 // Everyone who can sign in works at the resort, and may see who a party is. A query that lets
 // visitors in has no User to pass.
 pub fn guests(_user: User, party: Party) -> Guests {
   reader = private_rows.read_as(party.guests.owner)
   party.guests.read(reader) else panic("the reader is its owner's")
+}
+
+pub fn service_to_change(db: State, tx: Tx, id: Str) -> ServiceRow {
+  permit(tx, :change_timetable)
+  db.services.get(id) else fail calls.not_found("That seaplane has been taken off the timetable.")
 }

@@ -1,16 +1,17 @@
 // Signing in, and a user's own account. Nobody joins by themselves: see people.stet.
 import server/backend { Password, Session, User }
 import ../share/roles { Role }
+import ./access { Action }
 import ./state { database, State }
 
 pub type UserName = state.UserName
 
 pub fn name_of(db: State, user_id: Str) -> Text { db.names.get(user_id) else "" }
 
-pub data Me { name: Text, role: Role }
+pub data Me { name: Text, role: Role, allowed: List<Action> }
 
 export query me(user: User, db: State) -> Me {
-  Me { name: name_of(db, user.id), role: roles.with_rank(user.role) }
+  Me { name: name_of(db, user.id), role: roles.with_rank(user.role), allowed: access.allowed(user) }
 }
 
 export mutation sign_in(edit session: Session, email: Text, password: Password) by anyone {

@@ -1,5 +1,6 @@
 // What the server saves, and the rules that it follows. Rows are held in memory, and each change is
 // synced to a log on disk before the reply is sent.
+import time { Date }
 import server/members
 import server/private_rows { Private }
 import server/saved_state
@@ -8,7 +9,7 @@ import ../share/party { DiveSite, Flight, Guests, Stage, Trip }
 import ../share/planner
 import ../share/roles { Role }
 import ../share/schedule { DiveWait, Schedule, Transfer }
-import ../share/timetable { Listing, Seaplane }
+import ../share/timetable { Listing, Seaplane, Service }
 
 // A form shows the message that follows each `where`.
 pub type UserName = Text
@@ -34,6 +35,12 @@ pub PartyIndexes is store.Indexes<Text, Party> {
   }
 }
 
+pub data ServiceRow { revision: Int = 1, service: Service, canceled_on: List<Date> = [] }
+
+pub fn ServiceRow.listing(self, id: Str) -> Listing {
+  Listing { id, revision: @revision, service: @service, canceled_on: @canceled_on }
+}
+
 pub data Dive { id: Text, ended: Moment, site: DiveSite, logged_by: Text }
 
 pub type State {
@@ -41,7 +48,7 @@ pub type State {
   pub names: store.Table<Text, UserName> = store.Table(),
   pub parties: store.Table<Text, Party, store.InMemory, PartyIndexes> = store.Table(),  // by id
   pub dives: store.Table<Text, List<Dive>> = store.Table(),  // by party id
-  pub listings: store.Table<Text, Listing> = store.Table(),  // by id
+  pub services: store.Table<Text, ServiceRow> = store.Table(),  // by id
   pub transfer: Transfer = Transfer {},
   pub dive_wait: DiveWait = DiveWait {},
 }
@@ -49,7 +56,8 @@ pub type State {
 pub State is store.Tables
 
 pub fn State.schedule(self) -> Schedule {
-  Schedule { listings: @listings.all().values(), transfer: @transfer, dive_wait: @dive_wait }
+  listings = @services.all().map(row => row.value().listing(row.key()))
+  Schedule { listings, transfer: @transfer, dive_wait: @dive_wait }
 }
 
 pub fn State.dives_of(self, party_id: Str) -> List<Dive> { @dives.get(party_id) else [] }
@@ -79,7 +87,7 @@ pub State is saved_state.Stored {
   // This runs after every change, whichever mutation made it. If a rule is broken, nothing is
   // saved. Each `proved require` has `stet prove` show that no mutation can break its rule.
   fn rules(before: State, after: State, edit tx: saved_state.Tx) {
-    State { names, parties, dives, listings, transfer, dive_wait } = after
+    State { names, parties, dives, services, transfer, dive_wait } = after
 
     only_own_name = names.all_changes(before.names, (member_id, _, _) => member_id == tx.user_id)
     tx.guard_rule(
@@ -89,7 +97,7 @@ pub State is saved_state.Stored {
 
     is_desk = tx.role == Role.front_desk.rank
     only_the_desk = parties.all_changes(before.parties, (_, _, _) => is_desk)
-      and listings.all_changes(before.listings, (_, _, _) => is_desk)
+      and services.all_changes(before.services, (_, _, _) => is_desk)
       and (is_desk or transfer == before.transfer)
     kept_desk = tx.keeps_rule("only the front desk changes flights and seaplanes", only_the_desk)
     proved require kept_desk
@@ -105,8 +113,8 @@ pub State is saved_state.Stored {
       before.parties,
       (_, was, now) => is_next(was?.revision, now?.revision),
     )
-      and listings.all_changes(
-        before.listings,
+      and services.all_changes(
+        before.services,
         (_, was, now) => is_next(was?.revision, now?.revision),
       )
       and (transfer == before.transfer or transfer.revision > before.transfer.revision)

@@ -6,7 +6,10 @@ import ../share/resort_time { march, march_at }
 // The Satos fly at 18:00 on Thursday, so the 11:30 seaplane is their last.
 fn sample_state() -> State {
   var sample = State {}
-  for listing in three_a_day().listings { sample.listings.insert(listing.id, listing) }
+  for listing in three_a_day().listings {
+    sample.services.insert(listing.id, ServiceRow { service: listing.service })
+  }
+
   guests = Private("resort", Guests { name: "Sato", villa: "12" })
   sample.parties.insert("sato", Party { guests, flight: flying_home(4, "18:00").flight })
   sample
@@ -50,7 +53,7 @@ test "only the front desk changes flights and seaplanes" {
   expect is_allowed(role, current => revise_party(edit current, it => it.flight.day = march(5)))
     == is_desk
   expect is_allowed(role, current => current.parties.remove("sato")) == is_desk
-  expect is_allowed(role, current => current.listings.remove("A")) == is_desk
+  expect is_allowed(role, current => current.services.remove("A")) == is_desk
   expect is_allowed(role, current => current.transfer = Transfer { revision: 2 }) == is_desk
 }
 
@@ -72,7 +75,7 @@ test "each change raises its record's revision" {
   })
 
   expect not is_allowed(:front_desk, current => {
-    _ = current.listings.update("A", listing => listing.canceled_on.push(march(2)))
+    _ = current.services.update("A", row => row.canceled_on.push(march(2)))
   })
 
   expect not is_allowed(:front_desk, current => current.transfer.connection_minutes = 90)

@@ -1,0 +1,109 @@
+import tasks
+import server/scenarios { TestClient }
+import ../share/resort_time { clock, march }
+import ../share/roles { Role }
+import ../share/timetable { daily }
+import ./main { play }
+import ./people { invited }
+
+with scenarios
+
+// Returns someone at the front desk, who has entered three daily seaplanes.
+pub fn desk_with_timetable() -> TestClient {
+  desk = invited("Aisha", :front_desk)
+  desk.send(Server.scheduling.add_service(daily("TMA 101", "07:00", "07:45")))
+  desk.send(Server.scheduling.add_service(daily("TMA 202", "11:30", "12:15")))
+  desk.send(Server.scheduling.add_service(daily("TMA 303", "16:00", "16:45")))
+  desk
+}
+
+pub fn listing_named(client: TestClient, name: Str) -> Listing {
+  listings = client.send(Server.scheduling.current()).listings
+  listings.first_where(it => it.service.name == name) else panic("not in the timetable")
+}
+
+pub fn cancel(desk: TestClient, name: Str, day: Int, is_canceled: Bool = true) {
+  seen = Seen.of(listing_named(desk, name))
+  desk.send(Server.scheduling.set_canceled(seen, march(day), is_canceled))
+}
+
+pub fn set_connection(desk: TestClient, minutes: Int) {
+  saved = desk.send(Server.scheduling.current()).transfer
+  _ = desk.send(Server.scheduling.set_transfer(Edit.of(saved, Transfer {
+    ..saved,
+    connection_minutes: minutes,
+  })))
+}
+
+pub fn set_wait(dive_center: TestClient, hours: Int) {
+  saved = dive_center.send(Server.scheduling.current()).dive_wait
+  _ = dive_center.send(Server.scheduling.set_dive_wait(Edit.of(saved, DiveWait { ..saved, hours })))
+}
+
+fn retimed(listing: Listing, takeoff: Str) -> calls.ExportCall<Listing> {
+  var changed = copy listing
+  changed.service.takeoff = clock(takeoff)
+  Server.scheduling.update_service(listing.id, Edit.of(listing, changed))
+}
+
+test "only the front desk changes the timetable, and only the dive center the wait" {
+  play(() => {
+    listing = listing_named(desk_with_timetable(), "TMA 202")
+    role = each(Role.all)
+    bo = invited("bo", role)
+    expect (bo.send(retimed(listing, "11:00")) fails _) == (role is not :front_desk)
+    expect (cancel(bo, "TMA 202", 2) fails _) == (role is not :front_desk)
+    expect (set_connection(bo, 90) fails _) == (role is not :front_desk)
+    expect (set_wait(bo, 18) fails _) == (role is not :dive_center)
+  })
+}
+
+test "a cancellation can be undone, outlasts a retiming, and can't be for a day that has passed" {
+  play(() => {
+    desk = desk_with_timetable()
+    for day in [1, 2, 3] { cancel(desk, "TMA 202", day) }
+    cancel(desk, "TMA 202", 2, is_canceled: false)
+    expect desk.send(retimed(listing_named(desk, "TMA 202"), "11:00")).canceled_on
+      == [march(1), march(3)]
+    scenarios.wait(10h)
+    expect cancel(desk, "TMA 101", 1) fails e and e.message == "That day has already passed."
+  })
+}
+
+test "an old screen changes nothing, even if a colleague's change has been undone since" {
+  play(() => {
+    (desk, divers) = (desk_with_timetable(), invited("bo", :dive_center))
+    (old_schedule, old_listing) =
+      (desk.send(Server.scheduling.current()), listing_named(desk, "TMA 202"))
+    for is_canceled in [true, false] { cancel(desk, "TMA 202", 2, is_canceled: is_canceled) }
+    for minutes in [90, 180] { set_connection(desk, minutes) }
+    for hours in [18, 24] { set_wait(divers, hours) }
+
+    replies = [
+      desk.post_call(retimed(old_listing, "11:00")),
+      desk.post_call(Server.scheduling.set_canceled(Seen.of(old_listing), march(2), true)),
+      desk.post_call(Server.scheduling.remove_service(Seen.of(old_listing))),
+      desk.post_call(Server.scheduling.set_transfer(Edit.of(old_schedule.transfer, Transfer {
+        checkout_minutes: 5,
+      }))),
+      divers.post_call(Server.scheduling.set_dive_wait(Edit.of(old_schedule.dive_wait, DiveWait {
+        hours: 12,
+      }))),
+    ]
+    expect replies.all(reply => reply.contains("changed_elsewhere"))
+  })
+}
+
+test "of three colleagues who retime a seaplane at once, exactly one succeeds" {
+  play(() => {
+    listing = listing_named(desk_with_timetable(), "TMA 202")
+    (desks, times) =
+      (["bo", "cy", "di"].map(name => invited(name, :front_desk)), ["10:00", "10:30", "11:00"])
+    simulate(only: [], () => {
+      replies = tasks.map_index(3, i => desks[i].post_call(retimed(listing, times[i])))
+      winner = replies.find_where(reply => reply.status() == 200) else panic("all were refused")
+      expect replies.count(reply => reply.contains("changed_elsewhere")) == 2
+      expect listing_named(desks[0], "TMA 202").service.takeoff == clock(times[winner])
+    })
+  })
+}
