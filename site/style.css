@@ -29,6 +29,14 @@
 .with-aside { display: grid; grid-template-columns: minmax(0, 1fr); gap: 1.25rem; align-items: start }
 @media (min-width: 60rem) { .with-aside { grid-template-columns: minmax(0, 1fr) 23rem } }
 
+/* Forms */
+dialog:has(> form) { width: min(34rem, 100vw - 2rem) }
+.fields { display: flex; flex-wrap: wrap; gap: 0.75rem }
+.fields > * { flex: 1 1 8.5rem; min-width: 0 }
+.weekdays { display: flex; flex-wrap: wrap; gap: 0.25rem 0.9rem }
+.margin { color: var(--muted-foreground) }
+.margin strong { display: block; font-size: 1.5rem; font-weight: 600; color: var(--foreground) }
+
 /* People */
 .duties { display: grid; gap: 0.5rem; font-size: 0.875rem }
 .duties dt { font-weight: 600 }

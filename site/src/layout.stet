@@ -40,6 +40,9 @@ pub view Shell(children: view()) in Layout {
       <a class="brand" href="/"><Icon name={icons.tree_palm}/>"Departure Countdown"</a>
       <nav>
         <a href="/" aria-current={current_if("")}><Icon name={icons.timer}/>"Departures"</a>
+        <a href="/timetable" aria-current={current_if("timetable")}>
+          <Icon name={icons.plane}/>"Timetable"
+        </a>
         if @me.role is :manager {
           <a href="/people" aria-current={current_if("people")}>
             <Icon name={icons.users}/>"People"
@@ -72,3 +75,10 @@ view AccountMenu(me: account.Me) {
 // An input and its label. If what's typed is refused, Stet puts the reason after the label, inside
 // the div.
 pub view Field(label: Str, ...input) {<div><label>{label} <input .../></label></div>}
+
+pub view FormButtons(label: Str, on.cancel) {
+  <footer>
+    <button type="button" on.click={on.cancel()}>"Cancel"</button>
+    <button class="primary">{label}</button>
+  </footer>
+}
