@@ -41,3 +41,5 @@ Nobody joins by themselves: a manager invites each person and gives them a role.
 - Once a seaplane is confirmed, the deadlines count back from it, even if a later one would work. If it's retimed, they follow. If it's canceled or no longer connects, they count back from the latest that does connect, and the party is marked as having a problem.
 - A new resort has 180 minutes to connect, and checks guests out 60 minutes before takeoff. A margin that's met to the minute is met.
 - A seaplane can be canceled for today or a later day, and put back. To move just one day's, cancel it and add a service whose first and last day are that day.
+- A flight that has already gone can't be entered. One that no seaplane works for can, and the party is marked as having a problem.
+- A party can be deleted only while it has no dives in the log.

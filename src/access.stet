@@ -31,6 +31,21 @@ pub fn guests(_user: User, party: Party) -> Guests {
   party.guests.read(reader) else panic("the reader is its owner's")
 }
 
+pub fn party(db: State, id: Str) -> Party {
+  db.parties.get(id) else fail calls.not_found("There's no such party. It may have been deleted.")
+}
+
+// Returns the party if the caller may do `action` to it.
+pub fn party_on_island(db: State, tx: Tx, id: Str, action: Action) -> Party {
+  permit(tx, action)
+  found = party(db, id)
+  if found.stage is :left {
+    fail calls.invalid("That party has been marked as left. The front desk can bring it back.")
+  }
+
+  found
+}
+
 pub fn service_to_change(db: State, tx: Tx, id: Str) -> ServiceRow {
   permit(tx, :change_timetable)
   db.services.get(id) else fail calls.not_found("That seaplane has been taken off the timetable.")

@@ -1,9 +1,82 @@
-// The parties who are leaving.
-import server/backend { User }
-import ../share/party { Guests }
+// The parties who are leaving, and their flights.
+import calls { Edit, Seen }
+import server/backend { Now, Tx, User }
+import server/private_rows { Private }
+import ../share/party { Flight, Guests, Trip }
+import ../share/resort_time
 import ./access
-import ./state { State }
+import ./state { Party, State }
 
-export query on_island(user: User, db: State) -> List<Guests> {
-  db.parties.all().map(row => access.guests(user, row.value()))
+pub data ListedParty { key id: Text, revision: Int, guests: Guests, trip: Trip }
+
+// What the front desk's form holds. The revision is only compared, and never saved from here.
+pub data Details { revision: Int = 1, guests: Guests, flight: Flight }
+
+// Guests' details belong to the resort as a whole, and not to one account.
+const owner = "resort"
+
+pub fn listed(user: User, db: State, id: Str, party: Party) -> ListedParty {
+  guests = access.guests(user, party)
+  ListedParty { id, revision: party.revision, guests, trip: db.trip(id, party) }
+}
+
+// The page counts down by this, since a device's own clock may be wrong.
+export query time_now(_user: User, now: Now) -> Moment { now }
+
+// They're in the order of their flights.
+export query on_island(user: User, db: State) -> List<ListedParty> {
+  db.parties.all_by(it => it.on_island).map(row => listed(user, db, row.key(), row.value()))
+}
+
+export query one(user: User, db: State, id: Text) -> ListedParty {
+  listed(user, db, id, access.party(db, id))
+}
+
+export mutation add(edit db: State, edit tx: Tx, details: Details) -> Text {
+  access.permit(tx, :change_parties)
+  check_is_ahead(details.flight, tx.now)
+  id = tx.new_id()
+  db.parties.insert(id, Party { guests: Private(owner, details.guests), flight: details.flight })
+  id
+}
+
+// A flight is saved even if no seaplane works for it, since the airline doesn't ask.
+export mutation update(
+  user: User,
+  edit db: State,
+  edit tx: Tx,
+  id: Text,
+  change: Edit<Details>,
+) -> Details {
+  party = access.party_on_island(db, tx, id, :change_parties)
+  saved = Details {
+    revision: party.revision,
+    guests: access.guests(user, party),
+    flight: party.flight,
+  }
+
+  Details { guests, flight, .. } = change.over(saved)
+  if flight.departs() != party.flight.departs() { check_is_ahead(flight, tx.now) }
+
+  revision = party.revision + 1
+  db.parties.put(id, Party { ..party, revision, guests: Private(owner, guests), flight })
+  Details { revision, guests, flight }
+}
+
+// This is for a party that was entered by mistake.
+export mutation delete(user: User, edit db: State, edit tx: Tx, seen: Seen<ListedParty>) {
+  id = seen.value.id
+  party = access.party_on_island(db, tx, id, :change_parties)
+  seen.check_unchanged(listed(user, db, id, party))
+  if db.dives.has(id) {
+    fail calls.invalid("This party has dives in the log, so it can't be deleted. Mark it as left.")
+  }
+
+  db.parties.remove(id)
+}
+
+fn check_is_ahead(flight: Flight, now: Moment) {
+  if flight.departs() <= now {
+    fail calls.invalid("That flight has already gone. It's now {resort_time.full(now)} here.")
+  }
 }
