@@ -29,6 +29,19 @@
 .with-aside { display: grid; grid-template-columns: minmax(0, 1fr); gap: 1.25rem; align-items: start }
 @media (min-width: 60rem) { .with-aside { grid-template-columns: minmax(0, 1fr) 23rem } }
 
+.resort-clock { font-weight: 600; font-variant-numeric: tabular-nums; line-height: 1.2; text-align: end }
+.resort-clock small { display: block; font-weight: 400; color: var(--muted-foreground) }
+
+/* A figure, with a line under it that says what it is. */
+.reading { display: grid; line-height: 1.35; font-variant-numeric: tabular-nums }
+.reading :is(strong, a) { font-weight: 600 }
+.reading small { color: var(--muted-foreground) }
+.tone-calm strong { color: var(--primary-text) }
+.tone-soon strong { color: var(--warning) }
+.tone-over strong { color: var(--muted-foreground); font-weight: 500 }
+.tone-broken strong { color: var(--destructive) }
+tr:has(.badge.danger) { --row-background: color-mix(in oklab, var(--destructive) 6%, var(--background)) }
+
 /* Forms */
 dialog:has(> form) { width: min(34rem, 100vw - 2rem) }
 .fields { display: flex; flex-wrap: wrap; gap: 0.75rem }

@@ -5,7 +5,9 @@ import router
 import widgets/dialog
 import widgets/menus
 import widgets/toasts
+import ../../share/resort_time
 import ../../src/account
+import ./clock
 import ./sign_in { SignInAgain }
 
 // Goes around every screen, including the sign-in form.
@@ -35,6 +37,8 @@ pub view Shell(children: view()) in Layout {
   // Shows what colleagues have done meanwhile.
   task live { await Server.follow_changes() }
 
+  task keep_time { await clock.follow_server() }
+
   <div class="shell">
     <header>
       <a class="brand" href="/"><Icon name={icons.tree_palm}/>"Departure Countdown"</a>
@@ -49,7 +53,12 @@ pub view Shell(children: view()) in Layout {
           </a>
         }
       </nav>
-      <div class="row"><AccountMenu me={@me}/></div>
+      <div class="row">
+        <time class="resort-clock">
+          {resort_time.short(clock.now)}" "<small>"resort time"</small>
+        </time>
+        <AccountMenu me={@me}/>
+      </div>
     </header>
     <main class="flow">children()</main>
   </div>

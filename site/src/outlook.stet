@@ -1,0 +1,124 @@
+// What a party's plan comes to, in the words and colors that the screens share.
+import ../../share/planner { Plan, Problem }
+import ../../share/resort_time { near, span }
+import ../../share/schedule { Schedule }
+import ../../src/parties { ListedParty }
+
+pub data Outlook {
+  key id: Text,
+  party: ListedParty,
+  plan: Plan,
+  clear_to_fly: Moment?,
+  now: Moment,
+}
+
+pub fn Outlook.new(schedule: Schedule, party: ListedParty, now: Moment) -> Outlook {
+  Outlook {
+    id: party.id,
+    party,
+    plan: planner.plan(schedule, party.trip, now),
+    clear_to_fly: planner.clear_to_fly(schedule, party.trip),
+    now,
+  }
+}
+
+// They're in the order that they leave the island.
+pub fn of_all(schedule: Schedule, listed: [ListedParty], now: Moment) -> List<Outlook> {
+  listed.map(party => Outlook(schedule, party, now)).sorted_by(it => it.leaves())
+}
+
+// A party that has no seaplane goes by its flight.
+pub fn Outlook.leaves(self) -> Moment {
+  @plan.departure?.seaplane.takeoff else @party.trip.flight.departs()
+}
+
+pub fn Outlook.may_dive(self) -> Bool {
+  @plan.departure is some(departure)
+    and @now < departure.last_dive
+    and @party.trip.stage is :staying
+}
+
+pub fn Outlook.subtitle(self) -> Text {
+  "Villa {@party.guests.villa} · {@party.guests.headcount.with_noun("guest", "guests")}"
+}
+
+// ## Countdowns
+
+pub type Tone = calm | soon | over | broken
+pub data Reading { headline: Text, detail: Text, tone: Tone }
+
+const nearly_due = 3h
+
+fn counting_to(deadline: Moment, now: Moment) -> Reading {
+  Reading {
+    headline: span(deadline - now),
+    detail: "by {near(deadline, now)}",
+    tone: if deadline - now <= nearly_due { :soon } else { :calm },
+  }
+}
+
+pub fn Outlook.last_dive(self) -> Reading {
+  departure = @plan.departure
+    else return Reading { headline: "No diving", detail: "until there's a seaplane", tone: :broken }
+  if @plan.problems.has(:dived_too_late) and @clear_to_fly is some(clear) {
+    return Reading {
+      headline: "Dived too late",
+      detail: "can't fly until {near(clear, @now)}",
+      tone: :broken,
+    }
+  }
+
+  if @may_dive() { return counting_to(departure.last_dive, @now) }
+  detail = if departure.last_dive <= @now {
+    "since {near(departure.last_dive, @now)}"
+  } else {
+    "checked out"
+  }
+
+  Reading { headline: "Diving closed", detail, tone: :over }
+}
+
+pub fn Outlook.checkout(self) -> Reading {
+  if @party.trip.stage is not :staying {
+    return Reading { headline: "Checked out", detail: "", tone: :over }
+  }
+
+  departure = @plan.departure
+    else return Reading { headline: "Not set", detail: "until there's a seaplane", tone: :over }
+  if departure.checkout >= @now { return counting_to(departure.checkout, @now) }
+  Reading {
+    headline: "{span(@now - departure.checkout)} late",
+    detail: "was due {near(departure.checkout, @now)}",
+    tone: :broken,
+  }
+}
+
+// ## Status
+
+pub data Status { label: Text, color: Literal }
+
+pub fn Outlook.status(self) -> Status {
+  if @plan.problems.first() is some(problem) {
+    return Status { label: title_of(problem), color: "danger" }
+  }
+
+  departure = @plan.departure else panic("a plan with no departure has a problem")
+  if not departure.is_confirmed { return Status { label: "To confirm", color: "neutral" } }
+  if departure.seaplane.takeoff <= @now { return Status { label: "Due off", color: "primary" } }
+
+  // This is what a flight that's put back by days looks like, and they'd leave too early.
+  if @plan.suggestion is some(later) and later.day > departure.seaplane.day {
+    return Status { label: "Leaves early", color: "warning" }
+  }
+
+  Status { label: "Confirmed", color: "success" }
+}
+
+pub table title_of(problem: Problem) -> Str {
+  :no_connection    => "No seaplane"
+  :seats_lost       => "Seaplane canceled"
+  :misses_flight    => "Won't connect"
+  :dived_too_late   => "Dived too late"
+  :left_behind      => "Seaplane has gone"
+  :checkout_overdue => "Checkout overdue"
+}

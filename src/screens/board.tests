@@ -1,0 +1,106 @@
+import test_tabs { BrowserTab, css, open_blank_tab }
+import server/scenarios { becomes_true, move_clock, wait }
+import ../account { sign_in_by_form, signed_in }
+import ../main { play }
+import ../parties { add_party, move_flight }
+import ../people { invited }
+import ../scheduling { desk_with_timetable }
+
+with scenarios, test_tabs
+
+pub fn rows(tab: BrowserTab) -> List<Text> { tab.texts(css("tbody tr:has(.reading)")) }
+
+// Each party's last dive and checkout.
+pub fn countdowns(tab: BrowserTab) -> List<Text> { tab.texts(css("tbody .reading strong")) }
+
+fn fill_in_party(tab: BrowserTab, day: Str) {
+  tab.click("Add a party")
+  tab.type("Party name", "Sato")
+  tab.type("Villa", "12")
+  tab.type("Flight from Malé", "SQ431")
+  tab.type("Date", day)
+  tab.type("Departs", "18:00")
+}
+
+test "a new party gets its seaplane and countdowns, in resort time on any device" {
+  play(() => {
+    (_, tab) = (desk_with_timetable(), open_blank_tab())
+    tab.set_time_zone("America/Los_Angeles")
+    tab.visit("/")
+    sign_in_by_form(tab, "aisha", "a-password")
+    fill_in_party(tab, "2027-02-04")
+    tab.click("Add")
+    expect tab.has_text(css("dialog"), "That flight has already gone.")
+    tab.type("Date", "2027-03-04")
+    tab.click("Add")
+    expect rows(tab) == [
+      "Sato Villa 12 · 2 guests 45 h 30 min by Wed 3 Mar 11:30 68 h 30 min by Thu 4 Mar 10:30 "
+        + "Thu 4 Mar 11:30 TMA 202 Thu 4 Mar 18:00 SQ431 To confirm",
+    ]
+  })
+}
+
+test "a party is added once, whatever the network does" {
+  play(() => {
+    desk = desk_with_timetable()
+    tab = desk.open_tab("/")
+    fill_in_party(tab, "2027-03-04")
+    tab.set_network(each(:lost_request(1), :lost_reply(1)))
+    tab.click("Add")
+    wait(45s)
+    expect rows(tab).size == 1
+  })
+}
+
+test "the totals count each party on the day of its seaplane, and search finds one" {
+  play(() => {
+    desk = desk_with_timetable()
+    _ = add_party(desk, "Tomorrow", 2, "22:00")
+    _ = add_party(desk, "Overnight", 2, "02:00")
+    _ = add_party(desk, "Stranded", 1, "18:00")
+    _ = add_party(desk, "Later", 9, "22:00")
+    tab = invited("bo", :dive_center).open_tab("/")
+    expect tab.texts(css(".stats dd"))
+      == ["2", "4 guests", "1", "2 guests", "2", "of 4 parties", "1", "to sort out"]
+    expect tab.texts(css("tbody a")) == ["Overnight", "Stranded", "Tomorrow", "Later"]
+    expect countdowns(tab)
+      == ["Diving closed", "1 h", "No diving", "Not set", "2 h", "25 h", "7 d 2 h", "8 d 1 h"]
+    expect not tab.is_visible("Add a party")
+
+    tab.type("Search by name, villa or flight", "strand")
+    expect becomes_true(2s, () => tab.texts(css("tbody .badge")) == ["No seaplane"])
+  })
+}
+
+test "the countdowns follow a colleague's change, and keep running offline" {
+  play(() => {
+    desk = desk_with_timetable()
+    id = add_party(desk, "Sato", 4, "18:00")
+    tab = invited("bo", :dive_center).open_tab("/")
+    move_flight(desk, id, 2, "22:00")
+    expect becomes_true(5s, () => countdowns(tab) == ["2 h", "25 h"])
+    tab.set_network(:offline)
+    wait(3m)
+    expect countdowns(tab) == ["1 h 57 min", "24 h 57 min"]
+  })
+}
+
+test "the countdowns go by the server's clock, and not the device's" {
+  play(() => {
+    desk = desk_with_timetable()
+    _ = add_party(desk, "Sato", 2, "22:00")
+    move_clock(25h + 20m)
+    tab = desk.open_tab("/")
+    expect becomes_true(5s, () => countdowns(tab) == ["Diving closed", "20 min late"])
+    expect tab.texts(css(".resort-clock")) == ["15:20 resort time"]
+  })
+}
+
+test "a new resort tells its manager where to start" {
+  play(() => {
+    tab = signed_in("admin").open_tab("/")
+    expect tab.is_visible("No parties have been entered.")
+    tab.click("inviting the front desk and the dive center")
+    expect tab.address() == "/people"
+  })
+}
