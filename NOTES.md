@@ -43,3 +43,4 @@ Nobody joins by themselves: a manager invites each person and gives them a role.
 - A seaplane can be canceled for today or a later day, and put back. To move just one day's, cancel it and add a service whose first and last day are that day.
 - A flight that has already gone can't be entered. One that no seaplane works for can, and the party is marked as having a problem.
 - A party can be deleted only while it has no dives in the log.
+- A dive that ended over a week ago is refused, as a likely slip in the date.

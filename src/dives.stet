@@ -1,0 +1,83 @@
+// The dive log. A dive is never edited: one that's wrong is removed, and logged again.
+import calls
+import time { Date }
+import server/backend { Tx, User }
+import ../share/party { DiveSite }
+import ../share/resort_time { ClockTime }
+import ./access
+import ./account
+import ./state { Dive, State }
+
+pub type PartyIds = List<Text> where not it.is_empty(), "Choose who dived."
+
+pub data LoggedDive { key id: Text, party_id: Text, ended: Moment, site: Text, logged_by: Text }
+
+// A dive this old is outside any wait, so its date is most likely a slip that hides a recent one.
+const oldest_dive = 7 * 24h
+
+const recent_count = 20
+
+export query of_party(_user: User, db: State, party_id: Text) -> List<LoggedDive> {
+  newest_first(logged(db, party_id))
+}
+
+// The latest dives of the parties that are still on the island.
+export query recent(_user: User, db: State) -> List<LoggedDive> {
+  party_ids = db.parties.all_by(it => it.on_island).keys()
+  var dives = newest_first(party_ids.flat_map(id => logged(db, id)))
+  dives.truncate(recent_count)
+  dives
+}
+
+fn logged(db: State, party_id: Str) -> List<LoggedDive> {
+  db.dives_of(party_id).map(dive => LoggedDive {
+    id: dive.id,
+    party_id,
+    ended: dive.ended,
+    site: dive.site,
+    logged_by: account.name_of(db, dive.logged_by),
+  })
+}
+
+fn newest_first(dives: [LoggedDive]) -> List<LoggedDive> { dives.sorted_by(it => -it.ended.ms()) }
+
+// Logs one dive for each party that was on the boat. It isn't refused for being too close to a
+// takeoff, since leaving it out would hide the danger.
+export mutation log(
+  edit db: State,
+  edit tx: Tx,
+  party_ids: PartyIds,
+  day: Date,
+  time: ClockTime,
+  site: DiveSite,
+) {
+  access.permit(tx, :log_dives)
+  ended = resort_time.at(day, time)
+  check_is_recent(ended, tx.now)
+  for party_id in Set.of(party_ids) {
+    _ = access.party_on_island(db, tx, party_id, :log_dives)
+    var dives = db.dives_of(party_id)
+    dives.push(Dive { id: tx.new_id(), ended, site, logged_by: tx.user_id })
+    db.dives.put(party_id, dives)
+  }
+}
+
+fn check_is_recent(ended: Moment, now: Moment) {
+  if ended > now {
+    fail calls.invalid(
+      "Log a dive once it has ended. It's now {resort_time.full(now)} here.",
+      field: "time",
+    )
+  }
+
+  if ended < now - oldest_dive {
+    fail calls.invalid("That's over a week ago. Check the date.", field: "day")
+  }
+}
+
+// This names one dive, so an old screen can't remove one that a colleague has logged since.
+export mutation remove(edit db: State, edit tx: Tx, party_id: Text, dive_id: Text) {
+  _ = access.party_on_island(db, tx, party_id, :log_dives)
+  kept = db.dives_of(party_id).filter(dive => dive.id != dive_id)
+  if kept.is_empty() { db.dives.remove(party_id) } else { db.dives.put(party_id, kept) }
+}

@@ -1,0 +1,80 @@
+import tasks
+import server/scenarios { TestClient }
+import ../share/resort_time { clock, march, march_at }
+import ./main { play }
+import ./parties { add_party, as_seen }
+import ./people { invited }
+
+with scenarios
+
+pub fn log_dive(client: TestClient, party_id: Str, day: Int, time: Str, site: Str = "") {
+  client.send(Server.dives.log([party_id], march(day), clock(time), site))
+}
+
+fn ends(client: TestClient, party_id: Str) -> List<Text> {
+  client.send(Server.dives.of_party(party_id)).map(dive => resort_time.short(dive.ended))
+}
+
+test "only the dive center logs or removes a dive" {
+  play(() => {
+    id = add_party(invited("ann", :front_desk), "Sato", 4, "18:00")
+    log_dive(invited("bo", :dive_center), id, 1, "10:00")
+    cy = invited("cy", each(:observer, :front_desk, :manager))
+    dive = copy cy.send(Server.dives.of_party(id))[0]
+    refusal = "Only the dive center can change the dive log."
+    expect log_dive(cy, id, 1, "11:00") fails e and e.message == refusal
+    expect cy.send(Server.dives.remove(id, dive.id)) fails e and e.message == refusal
+  })
+}
+
+test "a dive has to have ended, and within the last week" {
+  play(() => {
+    (desk, bo) = (invited("ann", :front_desk), invited("bo", :dive_center))
+    id = add_party(desk, "Sato", 9, "18:00")
+    expect log_dive(bo, id, 1, "14:01") fails e and e.message.contains("once it has ended")
+    log_dive(bo, id, 1, "14:00")
+    scenarios.wait(7 * 24h)
+    expect log_dive(bo, id, 1, "13:00") fails e and e.message.contains("over a week ago")
+    log_dive(bo, id, 1, "15:00")
+  })
+}
+
+test "a boat's dive is logged once for each party, or else for none" {
+  play(() => {
+    (desk, bo) = (invited("ann", :front_desk), invited("bo", :dive_center))
+    (sato, rossi) = (add_party(desk, "Sato", 4, "18:00"), add_party(desk, "Rossi", 5, "18:00"))
+    expect bo.send(Server.dives.log([sato, "gone"], march(1), clock("09:00"), "")) fails e
+      and e.kind is :not_found
+    bo.send(Server.dives.log([sato, rossi, sato], march(1), clock("10:00"), ""))
+    expect ends(bo, sato) == ["10:00"] and ends(bo, rossi) == ["10:00"]
+  })
+}
+
+test "dives that are logged and removed at the same time don't undo each other" {
+  play(() => {
+    id = add_party(invited("ann", :front_desk), "Sato", 4, "18:00")
+    guides = ["bo", "cy", "di"].map(name => invited(name, :dive_center))
+    log_dive(guides[0], id, 1, "08:00")
+    mistake = copy guides[0].send(Server.dives.of_party(id))[0]
+    simulate(only: [], () => {
+      _ = tasks.map_index(3, i => match i {
+        0 => guides[0].send(Server.dives.remove(id, mistake.id))
+        else => log_dive(guides[i], id, 1, "1{i}:00")
+      })
+
+      expect ends(guides[0], id) == ["12:00", "11:00"]
+    })
+  })
+}
+
+test "a party can't be deleted while it has a dive in the log" {
+  play(() => {
+    (desk, bo) = (invited("ann", :front_desk), invited("bo", :dive_center))
+    id = add_party(desk, "Sato", 4, "18:00")
+    log_dive(bo, id, 1, "10:00")
+    expect desk.send(Server.parties.delete(as_seen(desk, id))) fails e
+      and e.message.contains("has dives")
+    bo.send(Server.dives.remove(id, bo.send(Server.dives.of_party(id))[0].id))
+    desk.send(Server.parties.delete(as_seen(desk, id)))
+  })
+}
