@@ -29,6 +29,7 @@
 .with-aside { display: grid; grid-template-columns: minmax(0, 1fr); gap: 1.25rem; align-items: start }
 @media (min-width: 60rem) { .with-aside { grid-template-columns: minmax(0, 1fr) 23rem } }
 
+@media (max-width: 59.99rem) { .aside-first > :last-child { order: -1 } }
 .resort-clock { font-weight: 600; font-variant-numeric: tabular-nums; line-height: 1.2; text-align: end }
 .resort-clock small { display: block; font-weight: 400; color: var(--muted-foreground) }
 
@@ -46,6 +47,7 @@ tr:has(.badge.danger) { --row-background: color-mix(in oklab, var(--destructive)
 dialog:has(> form) { width: min(34rem, 100vw - 2rem) }
 .fields { display: flex; flex-wrap: wrap; gap: 0.75rem }
 .fields > * { flex: 1 1 8.5rem; min-width: 0 }
+.labeled { display: grid; gap: 0.375rem }
 .weekdays { display: flex; flex-wrap: wrap; gap: 0.25rem 0.9rem }
 .margin { color: var(--muted-foreground) }
 .margin strong { display: block; font-size: 1.5rem; font-weight: 600; color: var(--foreground) }

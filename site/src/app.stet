@@ -5,6 +5,7 @@ import site
 import ./layout { Lobby }
 import ./account_screen
 import ./board_screen
+import ./dives_screen
 import ./people_screen
 import ./reset_screens
 import ./sign_in { SignInForm }

@@ -44,6 +44,7 @@ pub view Shell(children: view()) in Layout {
       <a class="brand" href="/"><Icon name={icons.tree_palm}/>"Departure Countdown"</a>
       <nav>
         <a href="/" aria-current={current_if("")}><Icon name={icons.timer}/>"Departures"</a>
+        <a href="/dives" aria-current={current_if("dives")}><Icon name={icons.waves}/>"Diving"</a>
         <a href="/timetable" aria-current={current_if("timetable")}>
           <Icon name={icons.plane}/>"Timetable"
         </a>

@@ -2,7 +2,7 @@
 import editing { Draft }
 import widgets/dialog
 import ../../share/resort_time { span }
-import ../../share/schedule { Transfer }
+import ../../share/schedule { DiveWait, Transfer }
 import ../../src/scheduling
 import ./layout { Field, FormButtons }
 
@@ -29,6 +29,25 @@ pub view TransferCard(transfer: Transfer, may_change: Bool) {
   </section>
   if @is_editing {
     <EditTransfer transfer={transfer} on.close={@is_editing = false}/>
+  }
+}
+
+pub view DiveWaitCard(dive_wait: DiveWait, may_change: Bool) {
+  var is_editing = false
+
+  <section class="card stack">
+    <header class="row">
+      <h2>"Wait after diving"</h2>
+      if may_change {
+        <button class="small end" aria-label="Change the wait" on.click={@is_editing = true}>
+          "Change"
+        </button>
+      }
+    </header>
+    <Margin length={1h * dive_wait.hours} meaning="from the end of the latest dive to takeoff"/>
+  </section>
+  if @is_editing {
+    <EditDiveWait dive_wait={dive_wait} on.close={@is_editing = false}/>
   }
 }
 
@@ -59,6 +78,30 @@ view EditTransfer(transfer: Transfer, on.close) {
         label="Minutes from checkout to takeoff"
         inputmode="numeric"
         value={edit @draft.checkout_minutes}
+        required
+      />
+      <FormButtons label="Save" on.cancel={on.close()}/>
+    </form>
+  </dialog.Dialog>
+}
+
+view EditDiveWait(dive_wait: DiveWait, on.close) {
+  var draft = Draft.of(dive_wait)
+
+  <dialog.Dialog aria-label="Wait after diving" on.close={on.close()}>
+    <form
+      edits={edit @draft}
+      key={1}
+      on.submit={
+        await Server.scheduling.set_dive_wait(form)
+        on.close()
+      }
+    >
+      <h2>"Wait after diving"</h2>
+      <Field
+        label="Hours from the end of a dive to takeoff"
+        inputmode="numeric"
+        value={edit @draft.hours}
         required
       />
       <FormButtons label="Save" on.cancel={on.close()}/>

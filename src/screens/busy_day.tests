@@ -1,0 +1,63 @@
+// A resort with realistic data, to look at and to lay out. To take a picture of it:
+//
+//     stet eval src/screens/busy_day.tests <<'END'
+//     play(() => busy_day().desk.open_tab("/").screenshot("board"))
+//     END
+import test_tabs { css }
+import server/scenarios { TestClient }
+import ../../share/party { Flight, Guests }
+import ../../share/resort_time { clock, march }
+import ../../share/timetable { Service, daily }
+import ../dives { log_dive }
+import ../main { play }
+import ../parties { Details }
+import ../people { invited }
+import ../scheduling { desk_with_timetable }
+
+with scenarios, test_tabs
+
+data Resort { desk: TestClient, dive_center: TestClient, party_ids: List<Text> }
+
+const arrivals: [(Str, Str, Int, Str, Int, Str)] = [
+  ("Lindqvist", "W14", 2, "QR673", 1, "20:15"),
+  ("Okafor family", "B03", 5, "EK653", 2, "15:40"),
+  ("Hiroshi & Mei Sato", "W22", 2, "SQ431", 2, "23:25"),
+  ("Dr. Müller-Lüdenscheidt", "B11", 1, "TK731", 2, "22:10"),
+  ("Rossi", "W07", 4, "EY377", 3, "02:20"),
+  ("Fernández honeymoon", "S01", 2, "BA060", 4, "11:45"),
+  ("Patel", "B18", 3, "AI2240", 6, "19:00"),
+]
+
+fn busy_day() -> Resort {
+  (desk, dive_center) = (desk_with_timetable(), invited("Ibrahim", :dive_center))
+  weekly = Service {
+    ..daily("Manta 410", "13:45", "14:35"),
+    weekdays: [:tuesday, :thursday, :saturday],
+  }
+
+  desk.send(Server.scheduling.add_service(weekly))
+  party_ids = arrivals.map(((name, villa, headcount, number, day, time)) => {
+    flight = Flight { number, day: march(day), time: clock(time) }
+    desk.send(Server.parties.add(Details { guests: Guests { name, villa, headcount }, flight }))
+  })
+
+  log_dive(dive_center, party_ids[1], 1, "12:20", site: "Manta Point")
+  log_dive(dive_center, party_ids[2], 1, "09:50", site: "Kudarah Thila")
+  log_dive(dive_center, party_ids[2], 1, "12:20", site: "Manta Point")
+  log_dive(dive_center, party_ids[5], 1, "10:30", site: "House reef")
+  Resort { desk, dive_center, party_ids }
+}
+
+test "every screen fits a phone" {
+  play(() => {
+    resort = busy_day()
+    for client in [resort.desk, resort.dive_center] {
+      tab = client.open_tab("/")
+      tab.resize(360, 740)
+      for address in ["/", "/dives", "/timetable"] {
+        tab.visit(address)
+        expect not tab.overflows_horizontally(css("html"))
+      }
+    }
+  })
+}
