@@ -44,3 +44,5 @@ Nobody joins by themselves: a manager invites each person and gives them a role.
 - A flight that has already gone can't be entered. One that no seaplane works for can, and the party is marked as having a problem.
 - A party can be deleted only while it has no dives in the log.
 - A dive that ended over a week ago is refused, as a likely slip in the date.
+- The front desk may confirm any seaplane that works, since the latest may be full.
+- A party stays on the board until the front desk marks it as left. It can't be changed after that, unless it's brought back.

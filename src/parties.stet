@@ -20,6 +20,13 @@ pub fn listed(user: User, db: State, id: Str, party: Party) -> ListedParty {
   ListedParty { id, revision: party.revision, guests, trip: db.trip(id, party) }
 }
 
+// Returns the party for the front desk to change, unless it has changed since they saw it.
+pub fn as_it_was_seen(user: User, db: State, tx: Tx, seen: Seen<ListedParty>) -> Party {
+  party = access.party_on_island(db, tx, seen.value.id, :change_parties)
+  seen.check_unchanged(listed(user, db, seen.value.id, party))
+  party
+}
+
 // The page counts down by this, since a device's own clock may be wrong.
 export query time_now(_user: User, now: Now) -> Moment { now }
 
@@ -66,8 +73,7 @@ export mutation update(
 // This is for a party that was entered by mistake.
 export mutation delete(user: User, edit db: State, edit tx: Tx, seen: Seen<ListedParty>) {
   id = seen.value.id
-  party = access.party_on_island(db, tx, id, :change_parties)
-  seen.check_unchanged(listed(user, db, id, party))
+  _ = as_it_was_seen(user, db, tx, seen)
   if db.dives.has(id) {
     fail calls.invalid("This party has dives in the log, so it can't be deleted. Mark it as left.")
   }

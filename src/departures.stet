@@ -1,0 +1,63 @@
+// Seeing a party off: its seats on a seaplane, its checkout and its leaving. Each of these is
+// refused if anything about the party has changed since it was shown, even a new dive.
+import calls { Seen }
+import server/backend { Tx, User }
+import ../share/party { Stage }
+import ../share/planner { Verdict }
+import ../share/timetable { Seaplane }
+import ./access
+import ./parties { ListedParty }
+import ./state { Party, State }
+
+// Any seaplane that works will do, since the latest may be full.
+export mutation confirm(
+  user: User,
+  edit db: State,
+  edit tx: Tx,
+  seen: Seen<ListedParty>,
+  seaplane: Seaplane,
+) {
+  id = seen.value.id
+  var party = parties.as_it_was_seen(user, db, tx, seen)
+  if timetable.find(db.schedule().listings, seaplane.service_id, seaplane.day) != seaplane {
+    fail calls.invalid("That seaplane has just been changed or canceled. Please choose again.")
+  }
+
+  party.confirmed = seaplane
+  verdict = planner.judge(db.schedule(), db.trip(id, party), seaplane, tx.now)
+  if refusal(verdict) is some(reason) { fail calls.invalid(reason) }
+  save(edit db, id, party)
+}
+
+table refusal(verdict: Verdict) -> Str? {
+  :works               => none
+  :gone                => "That seaplane has already taken off."
+  :lands_too_late      => "That seaplane lands too late to leave the full time to connect."
+  :too_soon_after_dive => "That seaplane takes off before this party's wait after diving is over."
+}
+
+// The party goes back to the seaplane that's suggested.
+export mutation release(user: User, edit db: State, edit tx: Tx, seen: Seen<ListedParty>) {
+  party = parties.as_it_was_seen(user, db, tx, seen)
+  save(edit db, seen.value.id, Party { ..party, confirmed: none })
+}
+
+// A party can go to any stage from any other, since it may leave by boat, or be brought back.
+export mutation set_stage(
+  user: User,
+  edit db: State,
+  edit tx: Tx,
+  seen: Seen<ListedParty>,
+  stage: Stage,
+) {
+  id = seen.value.id
+  access.permit(tx, :change_parties)
+  party = access.party(db, id)
+  seen.check_unchanged(parties.listed(user, db, id, party))
+  save(edit db, id, Party { ..party, stage })
+}
+
+fn save(edit db: State, id: Str, take party: Party) {
+  party.revision += 1
+  db.parties.put(id, party)
+}
