@@ -43,6 +43,32 @@
 .tone-broken strong { color: var(--destructive) }
 tr:has(.badge.danger) { --row-background: color-mix(in oklab, var(--destructive) 6%, var(--background)) }
 
+/* One party */
+.note { white-space: pre-wrap; overflow-wrap: anywhere; border-inline-start: 3px solid var(--border); padding-inline-start: 0.75rem }
+.big-countdowns { display: grid; grid-template-columns: repeat(auto-fit, minmax(min(16rem, 100%), 1fr)); gap: 1.25rem }
+.big-countdown { border: 0; background: var(--secondary) }
+.big-countdown h2 { display: flex; align-items: center; gap: 0.5rem; font-size: 1rem; font-weight: 500 }
+.big-countdown strong { font-size: clamp(2rem, 4.5vw, 3rem); letter-spacing: -0.02em }
+.big-countdown small { font-size: 1rem }
+.big-countdown.tone-calm { background: var(--selected) }
+.big-countdown.tone-soon { background: var(--warning-soft) }
+.big-countdown.tone-broken { background: var(--destructive-soft) }
+
+/* The way home runs down a phone, and across anything wider. */
+.journey { display: grid; margin: 0; padding: 0; list-style: none }
+.journey li { position: relative; display: flex; gap: 0.75rem; margin: 0; padding-bottom: 1rem }
+.journey li > div { display: grid; align-content: start; line-height: 1.35 }
+.journey strong { font-size: 1.5rem; font-weight: 600; font-variant-numeric: tabular-nums }
+.journey small { color: var(--muted-foreground) }
+.journey .stop { flex: none; display: grid; place-items: center; width: 2.5rem; height: 2.5rem; border-radius: 50%; background: var(--selected); color: var(--primary-text) }
+.journey .passed .stop { background: var(--primary); color: var(--primary-foreground) }
+.journey li:not(:last-child)::after { content: ""; position: absolute; inset: 2.75rem auto 0.25rem 1.2rem; border-left: 2px dotted var(--ring) }
+@media (min-width: 48rem) {
+  .journey { grid-template-columns: repeat(5, 1fr) }
+  .journey li { flex-direction: column; padding: 0 0.75rem 0 0 }
+  .journey li:not(:last-child)::after { inset: 1.2rem 0.5rem auto 3rem; border-left: 0; border-top: 2px dotted var(--ring) }
+}
+
 /* Forms */
 dialog:has(> form) { width: min(34rem, 100vw - 2rem) }
 .fields { display: flex; flex-wrap: wrap; gap: 0.75rem }

@@ -15,6 +15,7 @@ pub view LogDiveForm(outlooks: List<Outlook>) {
   var typed = ""
   live options = outlooks.map(option_for).filter(it => text_search.contains(it.label, @typed))
 
+  // allow(unchecked-edit): the form only adds a dive, and suggests the time now.
   <form
     class="card"
     on.submit={

@@ -98,6 +98,7 @@ pub fn Outlook.checkout(self) -> Reading {
 pub data Status { label: Text, color: Literal }
 
 pub fn Outlook.status(self) -> Status {
+  if @party.trip.stage is :left { return Status { label: "Left", color: "neutral" } }
   if @plan.problems.first() is some(problem) {
     return Status { label: title_of(problem), color: "danger" }
   }

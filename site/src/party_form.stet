@@ -2,7 +2,7 @@
 import editing { Draft }
 import widgets/dialog
 import widgets/toasts
-import ../../src/parties { Details }
+import ../../src/parties { Details, ListedParty }
 import ./layout { Field, FormButtons }
 
 pub view NewParty(on.close) {
@@ -21,6 +21,26 @@ pub view NewParty(on.close) {
       <h2>"Add a party"</h2>
       <PartyFields details={edit @draft}/>
       <FormButtons label="Add" on.cancel={on.close()}/>
+    </form>
+  </dialog.Dialog>
+}
+
+pub view EditParty(party: ListedParty, on.close) {
+  var draft =
+    Draft.of(Details { revision: party.revision, guests: party.guests, flight: party.trip.flight })
+
+  <dialog.Dialog aria-label="Edit a party" on.close={on.close()}>
+    <form
+      edits={edit @draft}
+      key={party.id}
+      on.submit={
+        await Server.parties.update(party.id, form)
+        on.close()
+      }
+    >
+      <h2>"Edit {party.guests.name}"</h2>
+      <PartyFields details={edit @draft}/>
+      <FormButtons label="Save" on.cancel={on.close()}/>
     </form>
   </dialog.Dialog>
 }

@@ -54,7 +54,7 @@ test "every screen fits a phone" {
     for client in [resort.desk, resort.dive_center] {
       tab = client.open_tab("/")
       tab.resize(360, 740)
-      for address in ["/", "/dives", "/timetable"] {
+      for address in ["/", "/dives", "/timetable", "/parties/{resort.party_ids[3]}"] {
         tab.visit(address)
         expect not tab.overflows_horizontally(css("html"))
       }

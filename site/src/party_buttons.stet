@@ -1,0 +1,76 @@
+// What the front desk can do to a party as a whole.
+import calls
+import icons { Icon }
+import router
+import widgets/dialog
+import widgets/menus
+import ../../share/party { Stage }
+import ../../share/resort_time { full }
+import ../../src/departures
+import ../../src/parties
+import ./outlook { Outlook }
+import ./party_form { EditParty }
+
+pub view PartyButtons(outlook: Outlook) {
+  live party = outlook.party
+  live decision = calls.deciding_on(@party)
+  var is_editing = false
+
+  fn move_to(stage: Stage) { await Server.departures.set_stage(@decision.seen, stage) }
+
+  fn see_off() {
+    if await may_leave(outlook) { await move_to(:left) }
+  }
+
+  fn delete() {
+    detail = "This is for a party that was entered by mistake, and can't be undone."
+    if await dialog.confirm(
+      "Delete {@party.guests.name}?",
+      detail: detail,
+      accept: "Delete",
+      is_destructive: true,
+    ) {
+      await Server.parties.delete(@decision.seen)
+      router.push("/")
+    }
+  }
+
+  <div class="row staff-only">
+    if @party.trip.stage is :left {
+      <button on.click={await move_to(:checked_out)}>"Bring back to the board"</button>
+    } else {
+      <button on.click={@is_editing = true}>
+        <Icon name={icons.pencil}/>"Edit party or flight"
+      </button>
+      if @party.trip.stage is :staying {
+        <button on.click={await move_to(:checked_out)}>"Check out"</button>
+      } else {
+        <button on.click={await see_off()}>"Mark as left"</button>
+      }
+      <menus.Menu class="ghost icon" aria-label="More">
+        view label() { <Icon name={icons.ellipsis}/> }
+        if @party.trip.stage is :staying {
+          <menus.MenuItem on.click={await see_off()}>"Mark as left"</menus.MenuItem>
+        } else {
+          <menus.MenuItem on.click={await move_to(:staying)}>"Undo the checkout"</menus.MenuItem>
+        }
+        <menus.MenuItem on.click={await delete()}>"Delete the party"</menus.MenuItem>
+      </menus.Menu>
+    }
+  </div>
+  if @is_editing {
+    <EditParty party={@party} on.close={@is_editing = false}/>
+  }
+}
+
+// Leaving ends a party's warnings, so the front desk is asked first if its wait isn't over.
+fn may_leave(outlook: Outlook) -> Bool {
+  clear = outlook.clear_to_fly else return true
+  if clear <= outlook.now { return true }
+  await dialog.confirm(
+    "They may not fly yet",
+    detail: "Their wait after diving runs until {full(clear)}. Go on only if they've left by boat.",
+    accept: "They've left",
+    is_destructive: true,
+  )
+}

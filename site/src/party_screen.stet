@@ -1,0 +1,89 @@
+// One party: its countdowns, the way home, and what the front desk can do about it.
+import icons { Icon }
+import ../../share/resort_time { full }
+import ../../src/account
+import ../../src/dives { LoggedDive }
+import ../../src/parties
+import ../../src/scheduling
+import ./clock
+import ./dive_log { DiveRow }
+import ./journey { Journey }
+import ./layout { Shell }
+import ./outlook { Outlook, Reading }
+import ./party_buttons { PartyButtons }
+import ./problems { ProblemText }
+import ./readings { Countdown, StatusBadge }
+
+view PartyScreen(id: Text) at "/parties/{id}" in Shell {
+  live me = await Server.account.me()
+  live schedule = await Server.scheduling.current()
+  live party = await Server.parties.one(id)
+  live logged = await Server.dives.of_party(id)
+  live outlook = Outlook(@schedule, @party, clock.now)
+  live has_left = @party.trip.stage is :left
+  live may_change = @me.allowed.has(:change_parties)
+
+  <title>{@party.guests.name}</title>
+  <header>
+    <hgroup>
+      <h1>{@party.guests.name}</h1>
+      <p class="row">
+        "{@outlook.subtitle()} · {@party.trip.flight.number}, {full(@party.trip.flight.departs())} "
+        <StatusBadge outlook={@outlook}/>
+      </p>
+    </hgroup>
+    if @may_change { <PartyButtons outlook={@outlook}/> }
+  </header>
+  if not @party.guests.note.is_blank() { <p class="note">{@party.guests.note}</p> }
+  if not @has_left {
+    for problem in @outlook.plan.problems {
+      <div class="alert danger">
+        <ProblemText problem={problem} outlook={@outlook} schedule={@schedule}/>
+      </div>
+    }
+    <div class="big-countdowns">
+      <BigCountdown label="Last dive" icon={icons.waves} reading={@outlook.last_dive()}/>
+      <BigCountdown label="Checkout" icon={icons.luggage} reading={@outlook.checkout()}/>
+    </div>
+    <Journey outlook={@outlook}/>
+  }
+  <div class="with-aside">
+    <Dives
+      outlook={@outlook}
+      logged={@logged}
+      may_remove={@me.allowed.has(:log_dives) and not @has_left}
+    />
+  </div>
+}
+
+view BigCountdown(label: Str, icon: icons.Drawing, reading: Reading) {
+  <section class="card big-countdown tone-{reading.tone.name}">
+    <h2><Icon name={icon}/>{label}</h2>
+    <Countdown reading={reading}/>
+  </section>
+}
+
+view Dives(outlook: Outlook, logged: List<LoggedDive>, may_remove: Bool) {
+  <section class="card stack">
+    <hgroup>
+      <h2>"Dives"</h2>
+      <p>
+        match outlook.clear_to_fly {
+          some(clear) if clear > outlook.now => "They may fly from {full(clear)}."
+          some(_) => "Their wait is over, so they're clear to fly."
+          none => "None have been logged."
+        }
+      </p>
+    </hgroup>
+    <ul class="list dives">
+      for dive in logged {
+        <DiveRow
+          dive={dive}
+          party_name={outlook.party.guests.name}
+          names_party={false}
+          may_remove={may_remove}
+        />
+      }
+    </ul>
+  </section>
+}

@@ -1,0 +1,38 @@
+// What's wrong with a plan, and what would mend it.
+import ../../share/planner { Problem }
+import ../../share/resort_time { full, span }
+import ../../share/schedule { Schedule }
+import ./outlook { Outlook, title_of }
+
+pub view ProblemText(problem: Problem, outlook: Outlook, schedule: Schedule) {
+  <p class="problem">
+    <strong>"{title_of(problem)}. "</strong>{explanation(problem, outlook, schedule)}
+  </p>
+}
+
+fn explanation(problem: Problem, outlook: Outlook, schedule: Schedule) -> Text {
+  (confirmed, buffer) = (outlook.party.trip.confirmed?.name else "", span(schedule.connection()))
+  match problem {
+    :no_connection => "Nothing that has yet to take off leaves {buffer} to connect. Add a seaplane or change the flight, or if they've gone, mark them as left."
+    :seats_lost =>
+      "They were confirmed on {confirmed}, which no longer flies that day.{instead(outlook)}"
+    :misses_flight => "They're confirmed on {confirmed}, which no longer leaves {buffer} to connect.{instead(outlook)}"
+    :dived_too_late => after_late_dive(outlook, schedule)
+    :left_behind => "{confirmed} was due to take off, and they haven't checked out. If they were on it, mark them as left.{instead(outlook)}"
+    :checkout_overdue => "They haven't checked out, and their seaplane takes off in {span(outlook.leaves() - outlook.now)}."
+  }
+}
+
+fn instead(outlook: Outlook) -> Text {
+  seaplane = outlook.plan.suggestion else return ""
+  " {seaplane.name} on {full(seaplane.takeoff)} would work."
+}
+
+fn after_late_dive(outlook: Outlook, schedule: Schedule) -> Text {
+  clear = outlook.clear_to_fly else panic("they've dived")
+  danger = "They can't fly until {full(clear)}, which is {span(clear - outlook.leaves())} after the takeoff."
+  if outlook.plan.suggestion is not none { return "{danger}{instead(outlook)}" }
+  first = planner.first_after_wait(schedule, outlook.party.trip, outlook.now) else return danger
+  needed = full(first.landing + schedule.connection())
+  "{danger} The first seaplane they may take is {first.name} on {full(first.takeoff)}, for a flight from {needed} on."
+}

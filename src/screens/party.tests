@@ -1,0 +1,135 @@
+import test_tabs { BrowserTab, css }
+import server/scenarios { becomes_true, move_clock, wait }
+import ../departures { confirm_on }
+import ../dives { log_dive }
+import ../main { play }
+import ../parties { add_party, as_seen, move_flight }
+import ../people { invited }
+import ../scheduling { cancel, desk_with_timetable }
+
+with scenarios, test_tabs
+
+pub fn status(tab: BrowserTab) -> Text { tab.texts(css("hgroup .badge")).join(" ") }
+
+fn problems(tab: BrowserTab) -> List<Text> { tab.texts(css(".problem")) }
+
+test "the way home has each time and margin, and a night in Malé if it needs one" {
+  play(() => {
+    desk = desk_with_timetable()
+    _ = add_party(desk, "Sato", 3, "02:20")
+    tab = desk.open_tab("/")
+    tab.click("Sato")
+    expect tab.texts(css(".big-countdown .reading"))
+      == ["2 h by Today 16:00", "25 h by Tomorrow 15:00"]
+    expect tab.is_visible("1 night in Malé")
+    expect tab.texts(css(".journey li")) == [
+      "Last dive ends 16:00 Mon 1 Mar 24 h before takeoff",
+      "Checkout 15:00 Tue 2 Mar 1 h before takeoff",
+      "Seaplane takes off 16:00 Tue 2 Mar TMA 303, not confirmed",
+      "Lands in Malé 16:45 Tue 2 Mar 9 h 35 min to connect",
+      "Flight home 02:20 Wed 3 Mar EK653",
+    ]
+    expect tab.count(css(".journey .passed")) == 0
+    move_clock(2h)
+    expect becomes_true(70s, () => tab.count(css(".journey .passed")) == 1)
+  })
+}
+
+test "a late dive says which flight would work, and moving the flight mends the plan" {
+  play(() => {
+    desk = desk_with_timetable()
+    id = add_party(desk, "Sato", 2, "18:00")
+    log_dive(invited("bo", :dive_center), id, 1, "12:20")
+    tab = desk.open_tab("/parties/{id}")
+    expect problems(tab) == [
+      "Dived too late. They can't fly until Tue 2 Mar 12:20, which is 50 min after the takeoff. The "
+        + "first seaplane they may take is TMA 303 on Tue 2 Mar 16:00, for a flight from Tue 2 Mar 19:45 on.",
+    ]
+    expect not tab.is_visible("The way home")
+
+    tab.click("Edit party or flight")
+    tab.type("Departs", "19:45")
+    tab.click("Save")
+    expect problems(tab).is_empty() and status(tab) == "To confirm"
+  })
+}
+
+test "a confirmed seaplane that stops working says why, and what would" {
+  play(() => {
+    desk = desk_with_timetable()
+    id = add_party(desk, "Sato", 4, "18:00")
+    confirm_on(desk, id, "TMA 202", 4)
+    move_flight(desk, id, 4, "15:00")
+    tab = desk.open_tab("/parties/{id}")
+    instead = "TMA 101 on Thu 4 Mar 07:00 would work."
+    expect problems(tab) == [
+      "Won't connect. They're confirmed on TMA 202, which no longer leaves 3 h to connect. {instead}",
+    ]
+
+    cancel(desk, "TMA 202", 4)
+    expect becomes_true(5s, () => status(tab) == "Seaplane canceled")
+    expect problems(tab)[0].ends_with("TMA 202, which no longer flies that day. {instead}")
+
+    cancel(desk, "TMA 202", 4, is_canceled: false)
+    move_flight(desk, id, 6, "18:00")
+    expect becomes_true(5s, () => status(tab) == "Leaves early")
+      and tab.is_visible("2 nights in Malé")
+  })
+}
+
+test "a flight from an old form doesn't replace a colleague's until the person says so" {
+  play(() => {
+    desk = desk_with_timetable()
+    id = add_party(desk, "Sato", 4, "18:00")
+    tab = desk.open_tab("/parties/{id}")
+    tab.click("Edit party or flight")
+    tab.type("Departs", "21:00")
+
+    // The colleague's save overtakes this one on its way.
+    tab.set_network(:late_request(3s))
+    tab.click("Save")
+    move_flight(invited("bo", :front_desk), id, 4, "19:00")
+    tab.set_network(:ok)
+    wait(10s)
+    expect as_seen(desk, id).value.trip.flight.time.hour == 19
+    tab.click("Keep mine")
+    tab.click("Save")
+    expect as_seen(desk, id).value.trip.flight.time.hour == 21
+  })
+}
+
+test "the front desk checks a party out, and is asked before a diver leaves too soon" {
+  play(() => {
+    desk = desk_with_timetable()
+    id = add_party(desk, "Sato", 4, "18:00")
+    log_dive(invited("bo", :dive_center), id, 1, "12:20")
+    tab = desk.open_tab("/parties/{id}")
+    tab.click("Check out")
+    expect tab.texts(css(".big-countdown strong")) == ["Diving closed", "Checked out"]
+    wait(1s)
+    tab.click("Mark as left")
+    expect tab.has_text(css("dialog"), "Their wait after diving runs until Tue 2 Mar 12:20.")
+    tab.click("They've left")
+    expect status(tab) == "Left"
+    wait(1s)
+    tab.click("Bring back to the board")
+    expect status(tab) == "To confirm"
+  })
+}
+
+test "the front desk deletes a party, and the other roles have no buttons for it" {
+  play(() => {
+    desk = desk_with_timetable()
+    address = "/parties/{add_party(desk, "Sato", 4, "18:00")}"
+    other = invited("bo", each(:observer, :dive_center, :manager)).open_tab(address)
+    for button in ["Edit party or flight", "Check out", "More"] {
+      expect not other.is_visible(button)
+    }
+
+    tab = desk.open_tab(address)
+    tab.click("More")
+    tab.click("Delete the party")
+    tab.click("Delete")
+    expect tab.address() == "/" and tab.is_visible("No parties have been entered.")
+  })
+}
