@@ -13,6 +13,7 @@ import ./outlook { Outlook, Reading }
 import ./party_buttons { PartyButtons }
 import ./problems { ProblemText }
 import ./readings { Countdown, StatusBadge }
+import ./seaplane_choices { SeaplaneChoices }
 
 view PartyScreen(id: Text) at "/parties/{id}" in Shell {
   live me = await Server.account.me()
@@ -47,7 +48,10 @@ view PartyScreen(id: Text) at "/parties/{id}" in Shell {
     </div>
     <Journey outlook={@outlook}/>
   }
-  <div class="with-aside">
+  <div class="with-aside staff-only">
+    <div class="stack">
+      if not @has_left { <SeaplaneChoices outlook={@outlook} schedule={@schedule} may_change={@may_change}/> }
+    </div>
     <Dives
       outlook={@outlook}
       logged={@logged}

@@ -133,3 +133,42 @@ test "the front desk deletes a party, and the other roles have no buttons for it
     expect tab.address() == "/" and tab.is_visible("No parties have been entered.")
   })
 }
+
+test "each seaplane says why it does or doesn't work, and only one that does can be confirmed" {
+  play(() => {
+    (desk, bo) = (desk_with_timetable(), invited("bo", :dive_center))
+    id = add_party(desk, "Sato", 3, "15:00")
+    log_dive(bo, id, 1, "12:20")
+    tab = desk.open_tab("/parties/{id}")
+    expect tab.texts(css(".choices li > div")) == [
+      "Wed 3 Mar 11:30 → 12:15 · TMA 202 Lands 15 min too late to connect",
+      "Wed 3 Mar 07:00 → 07:45 · TMA 101 7 h 15 min to connect · last dive by Tomorrow 07:00",
+      "Tomorrow 16:00 → 16:45 · TMA 303 22 h 15 min to connect · last dive by Today 16:00",
+      "Tomorrow 11:30 → 12:15 · TMA 202 Too soon after their latest dive",
+    ]
+    expect tab.has_text(css(".choices li", showing: "Latest that works"), "Wed 3 Mar 07:00")
+    tab.click("Show earlier seaplanes")
+    expect tab.count(css(".choices li")) == 6 and tab.count(css(".choices button")) == 2
+    expect bo.open_tab("/parties/{id}").count(css(".choices button")) == 0
+
+    tab.click("Confirm TMA 303, Tue 2 Mar 16:00")
+    expect tab.texts(css(".big-countdown strong")) == ["2 h", "25 h"]
+    wait(1s)
+    tab.click("Release their seats")
+    expect tab.texts(css(".big-countdown strong")) == ["17 h", "40 h"]
+  })
+}
+
+test "Confirm is stopped once if a colleague has just changed the flight" {
+  play(() => {
+    desk = desk_with_timetable()
+    id = add_party(desk, "Sato", 4, "18:00")
+    tab = desk.open_tab("/parties/{id}")
+    move_flight(invited("bo", :front_desk), id, 4, "21:00")
+    wait(2s)
+    tab.click("Confirm TMA 202, Thu 4 Mar 11:30")
+    expect tab.has_text(css("body"), "has changed since") and status(tab) == "To confirm"
+    tab.click("Confirm TMA 303, Thu 4 Mar 16:00")
+    expect status(tab) == "Confirmed"
+  })
+}
