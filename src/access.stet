@@ -24,6 +24,21 @@ pub fn permit(tx: Tx, action: Action) {
   if tx.role != action.role.rank { fail calls.forbidden(action.refusal) }
 }
 
+// Both of these are warned of a change.
+pub const teams: List<Role> = [:front_desk, :dive_center]
+
+// Someone who is on neither team sees what waits for either.
+pub fn teams_followed_by(user: User) -> List<Role> {
+  own = teams.filter(team => team.rank == user.role)
+  if own.is_empty() { teams } else { own }
+}
+
+pub fn check_is_on_a_team(tx: Tx) {
+  if not teams.any(team => team.rank == tx.role) {
+    fail calls.forbidden("Only the front desk and the dive center can acknowledge a warning.")
+  }
+}
+
 // Everyone who can sign in works at the resort, and may see who a party is. A query that lets
 // visitors in has no User to pass.
 pub fn guests(_user: User, party: Party) -> Guests {

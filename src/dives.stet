@@ -23,8 +23,7 @@ export query of_party(_user: User, db: State, party_id: Text) -> List<LoggedDive
 
 // The latest dives of the parties that are still on the island.
 export query recent(_user: User, db: State) -> List<LoggedDive> {
-  party_ids = db.parties.all_by(it => it.on_island).keys()
-  var dives = newest_first(party_ids.flat_map(id => logged(db, id)))
+  var dives = newest_first(db.ids_on_island().flat_map(id => logged(db, id)))
   dives.truncate(recent_count)
   dives
 }

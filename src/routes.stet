@@ -5,6 +5,7 @@ import ./account
 import ./account_mail
 import ./departures
 import ./dives
+import ./history
 import ./parties
 import ./people
 import ./reset
@@ -23,6 +24,7 @@ pub fn add(edit router: backend.Router) {
   account.add_routes(edit router)
   departures.add_routes(edit router)
   dives.add_routes(edit router)
+  history.add_routes(edit router)
   parties.add_routes(edit router)
   people.add_routes(edit router)
   reset.add_routes(edit router)

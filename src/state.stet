@@ -5,11 +5,13 @@ import server/members
 import server/private_rows { Private }
 import server/saved_state
 import server/store
+import ../share/effects { Effect }
 import ../share/party { DiveSite, Flight, Guests, Stage, Trip }
 import ../share/planner
 import ../share/roles { Role }
 import ../share/schedule { DiveWait, Schedule, Transfer }
 import ../share/timetable { Listing, Seaplane, Service }
+import ./recording
 
 // A form shows the message that follows each `where`.
 pub type UserName = Text
@@ -43,6 +45,9 @@ pub fn ServiceRow.listing(self, id: Str) -> Listing {
 
 pub data Dive { id: Text, ended: Moment, site: DiveSite, logged_by: Text }
 
+// One change in a party's history. `by` is a user's id, and `what` says what they did.
+pub data Entry { at: Moment, by: Text, what: Text, effect: Effect }
+
 pub type State {
   // By user id. Show these to others, and not email addresses.
   pub names: store.Table<Text, UserName> = store.Table(),
@@ -51,6 +56,10 @@ pub type State {
   pub services: store.Table<Text, ServiceRow> = store.Table(),  // by id
   pub transfer: Transfer = Transfer {},
   pub dive_wait: DiveWait = DiveWait {},
+  pub history: store.Table<(Text, Text), Entry> = store.Table(),  // by party id and entry id
+
+  // Who acknowledged a warning, by its entry's id and their team's rank.
+  pub acknowledged: store.Table<(Text, Int), Text> = store.Table(),
 }
 
 pub State is store.Tables
@@ -59,6 +68,8 @@ pub fn State.schedule(self) -> Schedule {
   listings = @services.all().map(row => row.value().listing(row.key()))
   Schedule { listings, transfer: @transfer, dive_wait: @dive_wait }
 }
+
+pub fn State.ids_on_island(self) -> List<Text> { @parties.all_by(it => it.on_island).keys() }
 
 pub fn State.dives_of(self, party_id: Str) -> List<Dive> { @dives.get(party_id) else [] }
 
@@ -84,10 +95,16 @@ pub State is saved_state.Stored {
   keeps_jobs = true
   staff_role = Role.manager.rank  // The lowest rank for an export that takes `Staff`.
 
+  fn add_to_change(before: State, edit after: State, edit tx: saved_state.Tx) {
+    for (party_id, entry) in recording.new_entries(before, after, tx) {
+      after.history.insert((party_id, tx.new_id()), entry)
+    }
+  }
+
   // This runs after every change, whichever mutation made it. If a rule is broken, nothing is
   // saved. Each `proved require` has `stet prove` show that no mutation can break its rule.
   fn rules(before: State, after: State, edit tx: saved_state.Tx) {
-    State { names, parties, dives, services, transfer, dive_wait } = after
+    State { names, parties, dives, services, transfer, dive_wait, history, acknowledged } = after
 
     only_own_name = names.all_changes(before.names, (member_id, _, _) => member_id == tx.user_id)
     tx.guard_rule(
@@ -136,6 +153,17 @@ pub State is saved_state.Stored {
       parties.all_changes(before.parties, (id, _, now) => { now is not none or not dives.has(id) })
     kept_divers = tx.keeps_rule("a party that has dived isn't deleted", keeps_divers)
     proved require kept_divers
+
+    tx.guard_rule(
+      "the history is never rewritten",
+      history.all_old_rows(before.history, _ => false),
+    )
+
+    for_own_team = acknowledged.all_changes(before.acknowledged, ((_, rank), was, now) => {
+      was is none and rank == tx.role and now == tx.user_id
+    })
+
+    tx.guard_rule("a team acknowledges a warning only for itself", for_own_team)
   }
 }
 

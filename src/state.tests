@@ -96,3 +96,28 @@ test "a party that has dived isn't deleted" {
   dived = dived_at(march_at(1, "12:00"))
   expect not is_allowed(:front_desk, before: dived, current => current.parties.remove("sato"))
 }
+
+test "the history is never rewritten" {
+  entry = Entry {
+    at: march_at(1, "09:00"),
+    by: "ann",
+    what: "did it",
+    effect: Effect { was: none, now: none, new_problems: [] },
+  }
+
+  var before = sample_state()
+  before.history.insert(("sato", "1"), entry)
+  role = each(Role.all)
+  expect not is_allowed(role, before: before, current => current.history.remove(("sato", "1")))
+  expect not is_allowed(role, before: before, current => current.history.put(("sato", "1"), Entry {
+    ..entry,
+    by: "bo",
+  }))
+}
+
+test "a team acknowledges a warning only for itself" {
+  key = ("1", Role.dive_center.rank)
+  expect is_allowed(:dive_center, current => current.acknowledged.put(key, "ann"))
+  expect not is_allowed(:dive_center, current => current.acknowledged.put(key, "bo"))
+  expect not is_allowed(:front_desk, current => current.acknowledged.put(key, "ann"))
+}

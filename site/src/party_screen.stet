@@ -50,7 +50,9 @@ view PartyScreen(id: Text) at "/parties/{id}" in Shell {
   }
   <div class="with-aside staff-only">
     <div class="stack">
-      if not @has_left { <SeaplaneChoices outlook={@outlook} schedule={@schedule} may_change={@may_change}/> }
+      if not @has_left {
+        <SeaplaneChoices outlook={@outlook} schedule={@schedule} may_change={@may_change}/>
+      }
     </div>
     <Dives
       outlook={@outlook}

@@ -15,9 +15,13 @@ const shown_at_first = 4
 fn choices_for(outlook: Outlook, schedule: Schedule) -> List<Choice> {
   trip = outlook.party.trip
   ahead = planner.candidates(schedule, trip)
-    .map(seaplane => Choice { seaplane, verdict: planner.judge(schedule, trip, seaplane, outlook.now) })
+    .map(seaplane => Choice {
+      seaplane,
+      verdict: planner.judge(schedule, trip, seaplane, outlook.now),
+    })
     .filter(choice => choice.verdict is not :gone)
-  in_time = ahead.find_last_where(choice => choice.verdict is not :lands_too_late).map(at => at + 1) else 0
+  in_time =
+    ahead.find_last_where(choice => choice.verdict is not :lands_too_late).map(at => at + 1) else 0
   ahead[..min(in_time + 1, ahead.size)].reversed()
 }
 
@@ -36,14 +40,18 @@ pub view SeaplaneChoices(outlook: Outlook, schedule: Schedule, may_change: Bool)
         </button>
       }
     </header>
-    if @choices.is_empty() { <p class="muted">"None is left to take off before their flight."</p> }
+    if @choices.is_empty() {
+      <p class="muted">"None is left to take off before their flight."</p>
+    }
     <ul class="list choices">
       for place, choice in @choices key (choice.seaplane.service_id, choice.seaplane.day) {
         seaplane = choice.seaplane
         if place >= shown_at_first and not @shows_all and seaplane != @held { continue }
         <li>
           <Description choice={choice} outlook={outlook} schedule={schedule}/>
-          if seaplane == outlook.plan.suggestion { <span class="badge primary">"Latest that works"</span> }
+          if seaplane == outlook.plan.suggestion {
+            <span class="badge primary">"Latest that works"</span>
+          }
           if seaplane == @held {
             <span class="badge" class.success={choice.verdict is :works}>"Confirmed"</span>
           } else if may_change and choice.verdict is :works {
@@ -70,6 +78,7 @@ pub view SeaplaneChoices(outlook: Outlook, schedule: Schedule, may_change: Bool)
 view Description(choice: Choice, outlook: Outlook, schedule: Schedule) {
   seaplane = choice.seaplane
   to_connect = outlook.party.trip.flight.departs() - seaplane.landing
+
   <div class.muted={choice.verdict is not :works}>
     "{near(seaplane.takeoff, outlook.now)} → {short(seaplane.landing)} · {seaplane.name} "
     <small class.danger={choice.verdict is not :works}>

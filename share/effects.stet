@@ -1,0 +1,38 @@
+// What a change does to a party's plan. The server saves this in the party's history, and a form
+// shows it before the change is made.
+import ./planner { Departure, Plan, Problem }
+
+// `was` and `now` are none while there's no seaplane.
+pub data Effect { was: Departure?, now: Departure?, new_problems: List<Problem> }
+
+// `before` is none for a party that's being added.
+pub fn between(before: Plan?, after: Plan) -> Effect {
+  // Nobody's last dive or checkout comes forward, and no plan breaks, without a warning.
+  claim if before?.departure is some(was) and after.departure is some(now) {
+    if now.last_dive < was.last_dive or now.checkout < was.checkout { result.is_warning() }
+  }
+
+  claim if before?.problems.is_empty() != false and not after.problems.is_empty() {
+    result.is_warning()
+  }
+
+  // Nor is anyone warned of nothing.
+  claim if before == after { not result.is_warning() }
+
+  new_problems = after.problems.filter(problem => before?.problems.has(problem) != true)
+  Effect { was: before?.departure, now: after.departure, new_problems }
+}
+
+pub fn Effect.is_warning(self) -> Bool {
+  if not @new_problems.is_empty() { return true }
+  (some(was), some(now)) = (@was, @now) else return false
+  now.last_dive < was.last_dive or now.checkout < was.checkout
+}
+
+pub fn Effect.is_nothing(self) -> Bool {
+  @new_problems.is_empty() and have_same_deadlines(@was, @now)
+}
+
+pub fn have_same_deadlines(one: Departure?, other: Departure?) -> Bool {
+  one?.last_dive == other?.last_dive and one?.checkout == other?.checkout
+}

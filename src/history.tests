@@ -1,0 +1,129 @@
+import tasks
+import server/scenarios { TestClient, kill, start }
+import ../share/party { Stage }
+import ../share/resort_time { full }
+import ../share/timetable { daily }
+import ./departures { confirm_on, move_to }
+import ./dives { log_dive }
+import ./main { play }
+import ./parties { add_party, move_flight }
+import ./people { invited }
+import ./scheduling { cancel, desk_with_timetable, listing_named, set_connection, set_wait }
+
+with scenarios
+
+fn warned_of(client: TestClient) -> List<Text> {
+  client.send(Server.history.warnings()).map(change => "{change.by} {change.what}")
+}
+
+fn acknowledging_all(client: TestClient) -> calls.ExportCall<()> {
+  Server.history.acknowledge(client.send(Server.history.warnings()).map(change => change.entry))
+}
+
+test "every kind of change that hurts a plan warns both teams, of just the parties that it hurts" {
+  play(() => {
+    (desk, bo) = (desk_with_timetable(), invited("Bo", :dive_center))
+    id = add_party(desk, "Sato", 2, "18:00")
+    _ = add_party(desk, "Rossi", 5, "22:00")
+    expected: Text = match each(0..7) {
+      0 => {
+        move_flight(desk, id, 2, "15:00")
+        "Aisha changed the flight from EK653, Tue 2 Mar 18:00 to EK653, Tue 2 Mar 15:00"
+      }
+      1 => {
+        cancel(desk, "TMA 202", 2)
+        "Aisha canceled TMA 202 on Tue 2 Mar"
+      }
+      2 => {
+        confirm_on(desk, id, "TMA 101", 2)
+        "Aisha confirmed TMA 101, Tue 2 Mar 07:00"
+      }
+      3 => {
+        log_dive(bo, id, 1, "11:31")
+        "Bo logged a dive that ended Mon 1 Mar 11:31"
+      }
+      4 => {
+        _ = add_party(desk, "Late", 1, "18:00")
+        "Aisha added the party, on EK653, Mon 1 Mar 18:00"
+      }
+      5 => {
+        desk.send(Server.scheduling.remove_service(calls.Seen.of(listing_named(desk, "TMA 202"))))
+        "Aisha took TMA 202 off the timetable"
+      }
+      else => {
+        move_flight(desk, id, 2, "15:15")
+        set_connection(desk, 181)
+        "Aisha set 3 h 1 min to connect and 1 h to check out"
+      }
+    }
+
+    expect warned_of(desk) == [expected] and warned_of(bo) == [expected]
+  })
+}
+
+test "a longer wait moves the last dive alone, and breaks the plan of a party that has dived" {
+  play(() => {
+    (desk, bo) = (desk_with_timetable(), invited("Bo", :dive_center))
+    log_dive(bo, add_party(desk, "Sato", 2, "18:00"), 1, "11:00")
+    set_wait(bo, 25)
+    effect = copy desk.send(Server.history.warnings())[0].effect
+    expect [effect.was, effect.now].filter_map(it => it?.last_dive).map(full)
+      == ["Mon 1 Mar 11:30", "Mon 1 Mar 10:30"]
+    expect effect.was?.checkout == effect.now?.checkout and effect.new_problems == [:dived_too_late]
+  })
+}
+
+test "a change that hurts nobody is in the history, and isn't a warning" {
+  play(() => {
+    (desk, bo) = (desk_with_timetable(), invited("Bo", :dive_center))
+    id = add_party(desk, "Sato", 2, "18:00")
+    log_dive(bo, id, 1, "11:30")
+    bo.send(Server.dives.remove(id, bo.send(Server.dives.of_party(id))[0].id))
+    cancel(desk, "TMA 101", 2)
+    desk.send(Server.scheduling.add_service(daily("Extra", "13:00", "13:45")))
+    confirm_on(desk, id, "Extra", 2)
+    for stage in [Stage.checked_out, Stage.left, Stage.checked_out] { move_to(desk, id, stage) }
+    expect warned_of(bo).is_empty()
+    expect bo.send(Server.history.of_party(id)).map(change => change.what) == [
+      "brought them back",
+      "marked them as left",
+      "checked them out",
+      "confirmed Extra, Tue 2 Mar 13:00",
+      "added Extra to the timetable",
+      "removed the dive that ended Mon 1 Mar 11:30",
+      "logged a dive that ended Mon 1 Mar 11:30",
+      "added the party, on EK653, Tue 2 Mar 18:00",
+    ]
+  })
+}
+
+test "each team acknowledges for itself, and a warning outlasts a restart" {
+  play(() => {
+    (desk, bo, cy) =
+      (desk_with_timetable(), invited("Bo", :dive_center), invited("Cy", each(:observer, :manager)))
+    _ = add_party(desk, "Sato", 4, "18:00")
+    cancel(desk, "TMA 202", 4)
+    expect cy.send(acknowledging_all(cy)) fails e and e.kind is :forbidden
+    desk.send(acknowledging_all(desk))
+    kill()
+    start([])
+    expect [desk, bo, cy].map(it => warned_of(it).size) == [0, 1, 1]
+    bo.send(acknowledging_all(bo))
+    expect warned_of(cy).is_empty()
+  })
+}
+
+test "two colleagues can acknowledge at once, and neither dismisses a newer warning" {
+  play(() => {
+    desk = desk_with_timetable()
+    guides = ["Bo", "Cy"].map(name => invited(name, :dive_center))
+    _ = add_party(desk, "Sato", 4, "18:00")
+    cancel(desk, "TMA 202", 4)
+    from_old_screen = acknowledging_all(guides[0])
+    cancel(desk, "TMA 101", 4)
+    simulate(only: [], () => {
+      _ = tasks.map_index(2, i => guides[i].send(from_old_screen))
+      expect warned_of(guides[0]) == ["Aisha canceled TMA 101 on Thu 4 Mar"]
+    })
+  })
+}

@@ -1,0 +1,113 @@
+// Works out what a change adds to each party's history. This compares the State before the change
+// with the State after it, so no mutation can forget to warn anyone.
+import server/saved_state { Tx }
+import ../share/effects
+import ../share/party { Flight, Trip }
+import ../share/planner
+import ../share/resort_time { day_text, full, span }
+import ../share/schedule { Schedule }
+import ../share/timetable { Listing }
+import ./state { Entry, State }
+
+// Returns each new entry with its party's id.
+pub fn new_entries(before: State, after: State, tx: Tx) -> List<(Text, Entry)> {
+  (old_schedule, schedule) = (before.schedule(), after.schedule())
+  for_everyone = schedule_change(old_schedule, schedule)
+  now = tx.now.round_down(1m)  // as the page's clock is
+  var entries = List<(Text, Entry)>()
+  for id in Set.of(before.ids_on_island() + after.ids_on_island()) {
+    trip = trip_of(after, id) else continue
+    old_trip = trip_of(before, id)
+    own = trip_change(old_trip, trip)
+    what = own else for_everyone else continue
+    old_plan = old_trip.map(it => planner.plan(old_schedule, it, now))
+    effect = effects.between(old_plan, planner.plan(schedule, trip, now))
+    if own is not none or not effect.is_nothing() {
+      entries.push((id, Entry { at: tx.now, by: tx.user_id, what, effect }))
+    }
+  }
+
+  entries
+}
+
+fn trip_of(db: State, id: Str) -> Trip? { db.parties.get(id).map(party => db.trip(id, party)) }
+
+// ## In words
+// Each of these follows a person's name, and is none only if nothing has changed.
+
+fn trip_change(before: Trip?, after: Trip) -> Text? {
+  claim (result is none) == (before == after)
+
+  was = before else return "added the party, on {flight_text(after.flight)}"
+  if was.flight != after.flight {
+    return "changed the flight from {flight_text(was.flight)} to {flight_text(after.flight)}"
+  }
+
+  if was.confirmed != after.confirmed {
+    seaplane = after.confirmed else return "released their seats"
+    return "confirmed {seaplane.name}, {full(seaplane.takeoff)}"
+  }
+
+  if was.dive_ends != after.dive_ends { return dive_change(was.dive_ends, after.dive_ends) }
+  if was.stage == after.stage { return none }
+  match after.stage {
+    :staying => "undid the checkout"
+    :checked_out => if was.stage is :left { "brought them back" } else { "checked them out" }
+    :left => "marked them as left"
+  }
+}
+
+fn flight_text(flight: Flight) -> Text { "{flight.number}, {full(flight.departs())}" }
+
+fn dive_change(before: [Moment], after: [Moment]) -> Text {
+  if one_more_in(after, before) is some(ended) { return "logged a dive that ended {full(ended)}" }
+  if one_more_in(before, after) is some(ended) {
+    return "removed the dive that ended {full(ended)}"
+  }
+
+  "changed the dive log"
+}
+
+fn one_more_in<T: Equal + Copy + Owned>(more: [T], fewer: [T]) -> T? {
+  more.first_where(item => more.count(it => it == item) > fewer.count(it => it == item))
+}
+
+fn schedule_change(before: Schedule, after: Schedule) -> Text? {
+  claim (result is none) == (before == after)
+
+  if before.dive_wait != after.dive_wait {
+    return "set the wait after diving to {span(after.wait())}"
+  }
+
+  if before.transfer != after.transfer {
+    return "set {span(after.connection())} to connect and {span(after.checkout_lead())} to check out"
+  }
+
+  if before.listings == after.listings {
+    none
+  } else {
+    timetable_change(before.listings, after.listings)
+  }
+}
+
+fn timetable_change(before: [Listing], after: [Listing]) -> Text {
+  match (one_more_in(before, after), one_more_in(after, before)) {
+    (some(was), some(now)) => listing_change(was, now)
+    (some(was), none) => "took {was.service.name} off the timetable"
+    (none, some(now)) => "added {now.service.name} to the timetable"
+    (none, none) => "changed the timetable"
+  }
+}
+
+fn listing_change(was: Listing, now: Listing) -> Text {
+  name = now.service.name
+  if one_more_in(now.canceled_on, was.canceled_on) is some(day) {
+    return "canceled {name} on {day_text(day)}"
+  }
+
+  if one_more_in(was.canceled_on, now.canceled_on) is some(day) {
+    return "restored {name} on {day_text(day)}"
+  }
+
+  "changed {name} in the timetable"
+}
