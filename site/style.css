@@ -43,6 +43,23 @@
 .tone-broken strong { color: var(--destructive) }
 tr:has(.badge.danger) { --row-background: color-mix(in oklab, var(--destructive) 6%, var(--background)) }
 
+/* Broken plans and warnings */
+.attention { display: grid; gap: 0.5rem; border: 0; padding: 0 }
+.attention h2 { display: flex; align-items: center; gap: 0.5rem }
+.concern { display: flex; flex-wrap: wrap; gap: 0.5rem 1.5rem; padding: 0.875rem 1rem; border-radius: var(--radius); background: var(--warning-soft) }
+.concern.broken { background: var(--destructive-soft) }
+.concern hgroup { flex: 0 0 12rem; min-width: 0; overflow-wrap: anywhere }
+.concern h3 a { color: inherit }
+.concerns { flex: 1 1 22rem; min-width: 0; display: grid; gap: 0.625rem; align-content: start }
+.concerns > * + * { border-top: 1px solid color-mix(in oklab, currentColor 12%, transparent); padding-top: 0.625rem }
+.problem strong { color: var(--destructive) }
+.unread { display: flex; flex-wrap: wrap; align-items: center; gap: 0.5rem 1rem }
+.unread > div { flex: 1 1 16rem }
+.unread button { background: var(--card); border: 1px solid var(--border) }
+.change small { display: inline; white-space: nowrap }
+.effects { display: flex; flex-wrap: wrap; gap: 0.125rem 1.25rem; margin: 0.25rem 0 0; padding: 0; list-style: none; font-size: 0.8125rem }
+.effects li { margin: 0 }
+
 /* One party */
 .note { white-space: pre-wrap; overflow-wrap: anywhere; border-inline-start: 3px solid var(--border); padding-inline-start: 0.75rem }
 .big-countdowns { display: grid; grid-template-columns: repeat(auto-fit, minmax(min(16rem, 100%), 1fr)); gap: 1.25rem }

@@ -33,8 +33,10 @@ pub fn teams_followed_by(user: User) -> List<Role> {
   if own.is_empty() { teams } else { own }
 }
 
+pub fn is_on_a_team(rank: Int) -> Bool { teams.any(team => team.rank == rank) }
+
 pub fn check_is_on_a_team(tx: Tx) {
-  if not teams.any(team => team.rank == tx.role) {
+  if not is_on_a_team(tx.role) {
     fail calls.forbidden("Only the front desk and the dive center can acknowledge a warning.")
   }
 }

@@ -8,10 +8,15 @@ pub type UserName = state.UserName
 
 pub fn name_of(db: State, user_id: Str) -> Text { db.names.get(user_id) else "" }
 
-pub data Me { name: Text, role: Role, allowed: List<Action> }
+pub data Me { name: Text, role: Role, allowed: List<Action>, is_on_a_team: Bool }
 
 export query me(user: User, db: State) -> Me {
-  Me { name: name_of(db, user.id), role: roles.with_rank(user.role), allowed: access.allowed(user) }
+  Me {
+    name: name_of(db, user.id),
+    role: roles.with_rank(user.role),
+    allowed: access.allowed(user),
+    is_on_a_team: access.is_on_a_team(user.role),
+  }
 }
 
 export mutation sign_in(edit session: Session, email: Text, password: Password) by anyone {

@@ -2,8 +2,10 @@
 import icons { Icon }
 import ../../share/resort_time
 import ../../src/account
+import ../../src/history
 import ../../src/parties
 import ../../src/scheduling
+import ./attention { Attention }
 import ./board_table { BoardTable }
 import ./clock
 import ./layout { Shell }
@@ -14,6 +16,7 @@ view BoardScreen() at "/" in Shell {
   live me = await Server.account.me()
   live schedule = await Server.scheduling.current()
   live on_island = await Server.parties.on_island()
+  live warnings = await Server.history.warnings()
   live outlooks = outlook.of_all(@schedule, @on_island, clock.now)
   var is_adding = false
 
@@ -31,6 +34,7 @@ view BoardScreen() at "/" in Shell {
   </header>
   if @schedule.listings.is_empty() { <FirstSteps me={@me}/> }
   <Totals outlooks={@outlooks}/>
+  <Attention outlooks={@outlooks} warnings={@warnings} schedule={@schedule} me={@me}/>
   <BoardTable outlooks={@outlooks}/>
   if @is_adding { <NewParty on.close={@is_adding = false}/> }
 }

@@ -4,8 +4,10 @@ import extra/data_table
 import ../../share/resort_time { near, span }
 import ../../src/account
 import ../../src/dives
+import ../../src/history
 import ../../src/parties
 import ../../src/scheduling
+import ./attention { Attention }
 import ./clock
 import ./dive_log { DiveRow, LogDiveForm }
 import ./layout { Shell }
@@ -18,6 +20,7 @@ view DivesScreen() at "/dives" in Shell {
   live schedule = await Server.scheduling.current()
   live on_island = await Server.parties.on_island()
   live recent = await Server.dives.recent()
+  live warnings = await Server.history.warnings()
   live outlooks = outlook.of_all(@schedule, @on_island, clock.now)
   live may_log = @me.allowed.has(:log_dives)
 
@@ -30,6 +33,7 @@ view DivesScreen() at "/dives" in Shell {
       </p>
     </hgroup>
   </header>
+  <Attention outlooks={@outlooks} warnings={@warnings} schedule={@schedule} me={@me}/>
   <div class="with-aside aside-first">
     <DiveWindows outlooks={@outlooks}/>
     <div class="stack">

@@ -7,6 +7,7 @@ import widgets/menus
 import widgets/toasts
 import ../../share/resort_time
 import ../../src/account
+import ../../src/history
 import ./clock
 import ./sign_in { SignInAgain }
 
@@ -33,6 +34,7 @@ pub view Lobby(children: view()) in Layout {
 // Goes around the screens that need an account.
 pub view Shell(children: view()) in Layout {
   live me = await Server.account.me()
+  live warnings = await Server.history.warnings()
 
   // Shows what colleagues have done meanwhile.
   task live { await Server.follow_changes() }
@@ -43,7 +45,12 @@ pub view Shell(children: view()) in Layout {
     <header>
       <a class="brand" href="/"><Icon name={icons.tree_palm}/>"Departure Countdown"</a>
       <nav>
-        <a href="/" aria-current={current_if("")}><Icon name={icons.timer}/>"Departures"</a>
+        <a href="/" aria-current={current_if("")}>
+          <Icon name={icons.timer}/>"Departures"
+          if not @warnings.is_empty() {
+            <span class="badge warning" title="Warnings to acknowledge">{@warnings.size}</span>
+          }
+        </a>
         <a href="/dives" aria-current={current_if("dives")}><Icon name={icons.waves}/>"Diving"</a>
         <a href="/timetable" aria-current={current_if("timetable")}>
           <Icon name={icons.plane}/>"Timetable"

@@ -3,15 +3,17 @@ import icons { Icon }
 import ../../share/resort_time { full }
 import ../../src/account
 import ../../src/dives { LoggedDive }
+import ../../src/history
 import ../../src/parties
 import ../../src/scheduling
+import ./attention { Concerns, warnings_for }
+import ./change_views { History }
 import ./clock
 import ./dive_log { DiveRow }
 import ./journey { Journey }
 import ./layout { Shell }
 import ./outlook { Outlook, Reading }
 import ./party_buttons { PartyButtons }
-import ./problems { ProblemText }
 import ./readings { Countdown, StatusBadge }
 import ./seaplane_choices { SeaplaneChoices }
 
@@ -20,6 +22,8 @@ view PartyScreen(id: Text) at "/parties/{id}" in Shell {
   live schedule = await Server.scheduling.current()
   live party = await Server.parties.one(id)
   live logged = await Server.dives.of_party(id)
+  live changes = await Server.history.of_party(id)
+  live warnings = await Server.history.warnings()
   live outlook = Outlook(@schedule, @party, clock.now)
   live has_left = @party.trip.stage is :left
   live may_change = @me.allowed.has(:change_parties)
@@ -37,9 +41,9 @@ view PartyScreen(id: Text) at "/parties/{id}" in Shell {
   </header>
   if not @party.guests.note.is_blank() { <p class="note">{@party.guests.note}</p> }
   if not @has_left {
-    for problem in @outlook.plan.problems {
-      <div class="alert danger">
-        <ProblemText problem={problem} outlook={@outlook} schedule={@schedule}/>
+    if not @outlook.plan.problems.is_empty() or not warnings_for(@outlook, @warnings).is_empty() {
+      <div class="concern staff-only" class.broken={not @outlook.plan.problems.is_empty()}>
+        <Concerns outlook={@outlook} warnings={@warnings} schedule={@schedule} me={@me}/>
       </div>
     }
     <div class="big-countdowns">
@@ -53,6 +57,7 @@ view PartyScreen(id: Text) at "/parties/{id}" in Shell {
       if not @has_left {
         <SeaplaneChoices outlook={@outlook} schedule={@schedule} may_change={@may_change}/>
       }
+      <History changes={@changes}/>
     </div>
     <Dives
       outlook={@outlook}

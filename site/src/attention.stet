@@ -1,0 +1,75 @@
+// What needs someone's attention: the plans that are broken now, and the warnings that wait to be
+// acknowledged. Acknowledging a warning doesn't hide a plan that's still broken.
+import icons { Icon }
+import widgets/dialog
+import ../../share/effects
+import ../../share/schedule { Schedule }
+import ../../src/account { Me }
+import ../../src/history { Change }
+import ./change_views { ChangeText }
+import ./outlook { Outlook }
+import ./problems { ProblemText }
+
+// Broken plans come first, and then the parties that leave soonest.
+pub view Attention(outlooks: List<Outlook>, warnings: List<Change>, schedule: Schedule, me: Me) {
+  live concerned = outlooks
+    .filter(it => not it.plan.problems.is_empty() or not warnings_for(it, warnings).is_empty())
+    .sorted_by(it => it.plan.problems.is_empty())
+
+  fn acknowledge_all() {
+    shown = warnings.map(change => change.entry)
+    if await dialog.confirm("Acknowledge {shown.size} warnings?", accept: "Acknowledge them") {
+      await Server.history.acknowledge(shown)
+    }
+  }
+
+  if @concerned.is_empty() { return }
+  <section class="attention" aria-label="Needs attention">
+    <header class="row">
+      <h2><Icon name={icons.triangle_alert}/>"Needs attention"</h2>
+      if me.is_on_a_team and warnings.size > 1 {
+        <button class="small end" on.click={await acknowledge_all()}>"Acknowledge all"</button>
+      }
+    </header>
+    for outlook in @concerned {
+      <article class="concern" class.broken={not outlook.plan.problems.is_empty()}>
+        <hgroup>
+          <h3><a href="/parties/{outlook.id}">{outlook.party.guests.name}</a></h3>
+          <small class="muted">{outlook.subtitle()}</small>
+        </hgroup>
+        <Concerns outlook={outlook} warnings={warnings} schedule={schedule} me={me}/>
+      </article>
+    }
+  </section>
+}
+
+pub fn warnings_for(outlook: Outlook, warnings: [Change]) -> List<Change> {
+  warnings.filter(change => change.entry.party_id == outlook.id)
+}
+
+pub view Concerns(outlook: Outlook, warnings: List<Change>, schedule: Schedule, me: Me) {
+  <div class="concerns">
+    for problem in outlook.plan.problems {
+      <ProblemText problem={problem} outlook={outlook} schedule={schedule}/>
+    }
+    for change in warnings_for(outlook, warnings) {
+      <Warning change={change} outlook={outlook} may_acknowledge={me.is_on_a_team}/>
+    }
+  </div>
+}
+
+view Warning(change: Change, outlook: Outlook, may_acknowledge: Bool) {
+  <div class="unread">
+    <div>
+      <ChangeText change={change}/>
+      if not effects.have_same_deadlines(change.effect.now, outlook.plan.departure) {
+        <small class="muted">"Their times have changed again since."</small>
+      }
+    </div>
+    if may_acknowledge {
+      <button class="small" on.click={await Server.history.acknowledge([change.entry])}>
+        "Acknowledge"
+      </button>
+    }
+  </div>
+}

@@ -1,0 +1,64 @@
+// How a change and its effect on a plan are shown, in a warning, a history or a form.
+import ../../share/effects { Effect }
+import ../../share/resort_time { full, near, span }
+import ../../src/history { Change }
+import ./clock
+import ./outlook { title_of }
+
+pub view EffectLines(effect: Effect) {
+  if effect.is_nothing() { return }
+  <ul class="effects">
+    for problem in effect.new_problems {
+      <li><span class="badge danger">{title_of(problem)}</span></li>
+    }
+    <Shift label="Last dive" was={effect.was?.last_dive} now={effect.now?.last_dive}/>
+    <Shift label="Checkout" was={effect.was?.checkout} now={effect.now?.checkout}/>
+  </ul>
+}
+
+view Shift(label: Str, was: Moment?, now: Moment?) {
+  deadline = now else return
+
+  if was == deadline { return }
+  <li>
+    "{label} by " <strong>{full(deadline)}</strong>
+    if was is some(old_deadline) {
+      is_earlier = deadline < old_deadline
+      <span class.warning={is_earlier}>
+        ", {span(deadline - old_deadline)} {if is_earlier { "earlier" } else { "later" }}"
+      </span>
+    }
+  </li>
+}
+
+pub view ChangeText(change: Change) {
+  <p class="change">
+    "{change.by} {change.what} " <small class="muted">{near(change.at, clock.now)}</small>
+  </p>
+  <EffectLines effect={change.effect}/>
+}
+
+pub view History(changes: List<Change>) {
+  <section class="card stack">
+    <h2>"History"</h2>
+    <ul class="list history">
+      for change in changes {
+        <li>
+          <div>
+            <ChangeText change={change}/>
+            for acknowledgment in change.acknowledgments key acknowledgment.team {
+              <small class="acknowledgment">
+                "{acknowledgment.team.title}: "
+                if acknowledgment.by is some(name) {
+                  "acknowledged by {name}"
+                } else {
+                  "not acknowledged"
+                }
+              </small>
+            }
+          </div>
+        </li>
+      }
+    </ul>
+  </section>
+}
