@@ -30,3 +30,20 @@ pub data Schedule {
 pub fn Schedule.connection(self) -> Duration { 1m * @transfer.connection_minutes }
 pub fn Schedule.checkout_lead(self) -> Duration { 1m * @transfer.checkout_minutes }
 pub fn Schedule.wait(self) -> Duration { 1h * @dive_wait.hours }
+
+// ## As it would be after a change
+
+pub fn Schedule.without(self, service_id: Str) -> Schedule {
+  Schedule { ..self, listings: @listings.filter(it => it.id != service_id) }
+}
+
+// This adds the listing, or replaces the one that has its id.
+pub fn Schedule.with_listing(self, listing: Listing) -> Schedule {
+  var listings = copy @listings
+  match listings.find_where(it => it.id == listing.id) {
+    some(at) => listings[at] = listing
+    none => listings.push(listing)
+  }
+
+  Schedule { ..self, listings }
+}

@@ -87,11 +87,14 @@ tr:has(.badge.danger) { --row-background: color-mix(in oklab, var(--destructive)
 }
 
 /* Forms */
-dialog:has(> form) { width: min(34rem, 100vw - 2rem) }
+dialog:has(> form) { width: min(34rem, 100vw - 2rem); white-space: normal; text-align: start }
 .fields { display: flex; flex-wrap: wrap; gap: 0.75rem }
 .fields > * { flex: 1 1 8.5rem; min-width: 0 }
 .labeled { display: grid; gap: 0.375rem }
 .weekdays { display: flex; flex-wrap: wrap; gap: 0.25rem 0.9rem }
+.preview { display: grid; gap: 0.5rem; max-height: 14rem; overflow: auto; padding: 0.75rem 1rem; border-radius: var(--radius); background: var(--selected) }
+.preview.hurts { background: var(--warning-soft) }
+.preview .effects { display: grid; margin: 0 }
 .margin { color: var(--muted-foreground) }
 .margin strong { display: block; font-size: 1.5rem; font-weight: 600; color: var(--foreground) }
 

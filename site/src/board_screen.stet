@@ -36,7 +36,9 @@ view BoardScreen() at "/" in Shell {
   <Totals outlooks={@outlooks}/>
   <Attention outlooks={@outlooks} warnings={@warnings} schedule={@schedule} me={@me}/>
   <BoardTable outlooks={@outlooks}/>
-  if @is_adding { <NewParty on.close={@is_adding = false}/> }
+  if @is_adding {
+    <NewParty schedule={@schedule} on.close={@is_adding = false}/>
+  }
 }
 
 view FirstSteps(me: account.Me) {

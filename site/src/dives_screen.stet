@@ -13,6 +13,7 @@ import ./dive_log { DiveRow, LogDiveForm }
 import ./layout { Shell }
 import ./margins { DiveWaitCard }
 import ./outlook { Outlook }
+import ./previews { Resort }
 import ./readings { Countdown, PartyLink, TwoLines }
 
 view DivesScreen() at "/dives" in Shell {
@@ -38,7 +39,10 @@ view DivesScreen() at "/dives" in Shell {
     <DiveWindows outlooks={@outlooks}/>
     <div class="stack">
       if @may_log { <LogDiveForm outlooks={@outlooks}/> }
-      <DiveWaitCard dive_wait={@schedule.dive_wait} may_change={@me.allowed.has(:set_dive_wait)}/>
+      <DiveWaitCard
+        resort={Resort { schedule: @schedule, on_island: @on_island }}
+        may_change={@me.allowed.has(:set_dive_wait)}
+      />
     </div>
   </div>
   <section class="card stack">

@@ -93,9 +93,9 @@ view AccountMenu(me: account.Me) {
 // the div.
 pub view Field(label: Str, ...input) {<div><label>{label} <input .../></label></div>}
 
-pub view FormButtons(label: Str, on.cancel) {
+pub view FormButtons(label: Str, back: Str = "Cancel", on.cancel) {
   <footer>
-    <button type="button" on.click={on.cancel()}>"Cancel"</button>
+    <button type="button" on.click={on.cancel()}>{back}</button>
     <button class="primary">{label}</button>
   </footer>
 }

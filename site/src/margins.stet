@@ -2,11 +2,12 @@
 import editing { Draft }
 import widgets/dialog
 import ../../share/resort_time { span }
-import ../../share/schedule { DiveWait, Transfer }
+import ../../share/schedule { Schedule }
 import ../../src/scheduling
 import ./layout { Field, FormButtons }
+import ./previews { Resort, SchedulePreview }
 
-pub view TransferCard(transfer: Transfer, may_change: Bool) {
+pub view TransferCard(resort: Resort, may_change: Bool) {
   var is_editing = false
 
   <section class="card stack">
@@ -19,20 +20,20 @@ pub view TransferCard(transfer: Transfer, may_change: Bool) {
       }
     </header>
     <Margin
-      length={1m * transfer.connection_minutes}
+      length={resort.schedule.connection()}
       meaning="to connect, from landing in Malé to the flight"
     />
     <Margin
-      length={1m * transfer.checkout_minutes}
+      length={resort.schedule.checkout_lead()}
       meaning="from checkout to the seaplane's takeoff"
     />
   </section>
   if @is_editing {
-    <EditTransfer transfer={transfer} on.close={@is_editing = false}/>
+    <EditTransfer resort={resort} on.close={@is_editing = false}/>
   }
 }
 
-pub view DiveWaitCard(dive_wait: DiveWait, may_change: Bool) {
+pub view DiveWaitCard(resort: Resort, may_change: Bool) {
   var is_editing = false
 
   <section class="card stack">
@@ -44,10 +45,10 @@ pub view DiveWaitCard(dive_wait: DiveWait, may_change: Bool) {
         </button>
       }
     </header>
-    <Margin length={1h * dive_wait.hours} meaning="from the end of the latest dive to takeoff"/>
+    <Margin length={resort.schedule.wait()} meaning="from the end of the latest dive to takeoff"/>
   </section>
   if @is_editing {
-    <EditDiveWait dive_wait={dive_wait} on.close={@is_editing = false}/>
+    <EditDiveWait resort={resort} on.close={@is_editing = false}/>
   }
 }
 
@@ -55,8 +56,8 @@ view Margin(length: Duration, meaning: Str) {
   <p class="margin"><strong>{span(length)}</strong>" {meaning}"</p>
 }
 
-view EditTransfer(transfer: Transfer, on.close) {
-  var draft = Draft.of(transfer)
+view EditTransfer(resort: Resort, on.close) {
+  var draft = Draft.of(resort.schedule.transfer)
 
   <dialog.Dialog aria-label="Margins" on.close={on.close()}>
     <form
@@ -80,13 +81,16 @@ view EditTransfer(transfer: Transfer, on.close) {
         value={edit @draft.checkout_minutes}
         required
       />
+      if @draft.value() is some(transfer) {
+        <SchedulePreview resort={resort} proposed={Schedule { ..resort.schedule, transfer }}/>
+      }
       <FormButtons label="Save" on.cancel={on.close()}/>
     </form>
   </dialog.Dialog>
 }
 
-view EditDiveWait(dive_wait: DiveWait, on.close) {
-  var draft = Draft.of(dive_wait)
+view EditDiveWait(resort: Resort, on.close) {
+  var draft = Draft.of(resort.schedule.dive_wait)
 
   <dialog.Dialog aria-label="Wait after diving" on.close={on.close()}>
     <form
@@ -104,6 +108,9 @@ view EditDiveWait(dive_wait: DiveWait, on.close) {
         value={edit @draft.hours}
         required
       />
+      if @draft.value() is some(dive_wait) {
+        <SchedulePreview resort={resort} proposed={Schedule { ..resort.schedule, dive_wait }}/>
+      }
       <FormButtons label="Save" on.cancel={on.close()}/>
     </form>
   </dialog.Dialog>

@@ -6,12 +6,13 @@ import widgets/dialog
 import widgets/menus
 import ../../share/party { Stage }
 import ../../share/resort_time { full }
+import ../../share/schedule { Schedule }
 import ../../src/departures
 import ../../src/parties
 import ./outlook { Outlook }
 import ./party_form { EditParty }
 
-pub view PartyButtons(outlook: Outlook) {
+pub view PartyButtons(outlook: Outlook, schedule: Schedule) {
   live party = outlook.party
   live decision = calls.deciding_on(@party)
   var is_editing = false
@@ -59,7 +60,7 @@ pub view PartyButtons(outlook: Outlook) {
     }
   </div>
   if @is_editing {
-    <EditParty party={@party} on.close={@is_editing = false}/>
+    <EditParty party={@party} schedule={schedule} on.close={@is_editing = false}/>
   }
 }
 

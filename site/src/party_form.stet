@@ -2,10 +2,12 @@
 import editing { Draft }
 import widgets/dialog
 import widgets/toasts
+import ../../share/schedule { Schedule }
 import ../../src/parties { Details, ListedParty }
 import ./layout { Field, FormButtons }
+import ./previews { FlightPreview }
 
-pub view NewParty(on.close) {
+pub view NewParty(schedule: Schedule, on.close) {
   var draft = Draft<Details>.blank()
 
   <dialog.Dialog aria-label="Add a party" on.close={on.close()}>
@@ -20,12 +22,15 @@ pub view NewParty(on.close) {
     >
       <h2>"Add a party"</h2>
       <PartyFields details={edit @draft}/>
+      if @draft.flight.value() is some(flight) {
+        <FlightPreview schedule={schedule} saved={none} flight={flight}/>
+      }
       <FormButtons label="Add" on.cancel={on.close()}/>
     </form>
   </dialog.Dialog>
 }
 
-pub view EditParty(party: ListedParty, on.close) {
+pub view EditParty(party: ListedParty, schedule: Schedule, on.close) {
   var draft =
     Draft.of(Details { revision: party.revision, guests: party.guests, flight: party.trip.flight })
 
@@ -40,6 +45,9 @@ pub view EditParty(party: ListedParty, on.close) {
     >
       <h2>"Edit {party.guests.name}"</h2>
       <PartyFields details={edit @draft}/>
+      if @draft.flight.value() is some(flight) {
+        <FlightPreview schedule={schedule} saved={party.trip} flight={flight}/>
+      }
       <FormButtons label="Save" on.cancel={on.close()}/>
     </form>
   </dialog.Dialog>

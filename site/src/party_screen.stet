@@ -37,7 +37,7 @@ view PartyScreen(id: Text) at "/parties/{id}" in Shell {
         <StatusBadge outlook={@outlook}/>
       </p>
     </hgroup>
-    if @may_change { <PartyButtons outlook={@outlook}/> }
+    if @may_change { <PartyButtons outlook={@outlook} schedule={@schedule}/> }
   </header>
   if not @party.guests.note.is_blank() { <p class="note">{@party.guests.note}</p> }
   if not @has_left {

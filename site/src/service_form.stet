@@ -4,8 +4,9 @@ import widgets/dialog
 import ../../share/timetable { Listing, Service, Weekday }
 import ../../src/scheduling
 import ./layout { Field, FormButtons }
+import ./previews { Resort, SchedulePreview }
 
-pub view NewService(on.close) {
+pub view NewService(resort: Resort, on.close) {
   var draft = Draft<Service>.blank().preset((edit new) => new.weekdays.set(Weekday.all))
 
   <dialog.Dialog aria-label="Add a seaplane" on.close={on.close()}>
@@ -19,12 +20,16 @@ pub view NewService(on.close) {
     >
       <h2>"Add a seaplane"</h2>
       <ServiceFields service={edit @draft}/>
+      if @draft.value() is some(service) {
+        added = Listing { id: "new", revision: 1, service }
+        <SchedulePreview resort={resort} proposed={resort.schedule.with_listing(added)}/>
+      }
       <FormButtons label="Add" on.cancel={on.close()}/>
     </form>
   </dialog.Dialog>
 }
 
-pub view EditService(listing: Listing, on.close) {
+pub view EditService(listing: Listing, resort: Resort, on.close) {
   var draft = Draft.of(listing)
 
   <dialog.Dialog aria-label="Edit a seaplane" on.close={on.close()}>
@@ -38,6 +43,9 @@ pub view EditService(listing: Listing, on.close) {
     >
       <h2>"Edit {listing.service.name}"</h2>
       <ServiceFields service={edit @draft.service}/>
+      if @draft.value() is some(changed) {
+        <SchedulePreview resort={resort} proposed={resort.schedule.with_listing(changed)}/>
+      }
       <FormButtons label="Save" on.cancel={on.close()}/>
     </form>
   </dialog.Dialog>

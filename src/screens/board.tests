@@ -32,6 +32,10 @@ test "a new party gets its seaplane and countdowns, in resort time on any device
     tab.click("Add")
     expect tab.has_text(css("dialog"), "That flight has already gone.")
     tab.type("Date", "2027-03-04")
+    expect tab.has_text(
+      css(".preview"),
+      "The latest seaplane that works is TMA 202, Thu 4 Mar 11:30.",
+    )
     tab.click("Add")
     expect rows(tab) == [
       "Sato Villa 12 · 2 guests 45 h 30 min by Wed 3 Mar 11:30 68 h 30 min by Thu 4 Mar 10:30 "

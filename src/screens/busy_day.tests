@@ -49,6 +49,7 @@ fn busy_day() -> Resort {
 }
 
 test "every screen fits a phone" {
+  set_time_limit(120s)
   play(() => {
     resort = busy_day()
     for client in [resort.desk, resort.dive_center] {

@@ -1,0 +1,97 @@
+// What a change would do, shown while it can still be thought better of.
+import widgets/dialog
+import ../../share/effects { Effect }
+import ../../share/party { Flight, Trip }
+import ../../share/planner
+import ../../share/resort_time { full }
+import ../../share/schedule { Schedule }
+import ../../src/parties { ListedParty }
+import ./change_views { EffectLines }
+import ./clock
+import ./layout { FormButtons }
+
+// `saved` is none for a party that's being added.
+pub view FlightPreview(schedule: Schedule, saved: Trip?, flight: Flight) {
+  if saved?.flight.departs() == flight.departs() { return }
+
+  trip = Trip { ..(saved else Trip { flight }), flight }
+  plan = planner.plan(schedule, trip, clock.now)
+  effect = effects.between(saved.map(it => planner.plan(schedule, it, clock.now)), plan)
+
+  <div
+    class="preview"
+    class.hurts={effect.is_warning() or not plan.problems.is_empty()}
+    role="status"
+  >
+    <p>
+      if plan.departure is some(departure) and departure.is_confirmed {
+        "They'd keep their seats on {departure.seaplane.name}, {full(departure.seaplane.takeoff)}."
+      } else if plan.suggestion is some(seaplane) {
+        "The latest seaplane that works is {seaplane.name}, {full(seaplane.takeoff)}."
+      } else {
+        "No seaplane works for this flight."
+      }
+      if effect.is_warning() { " Both teams will be warned." }
+    </p>
+    <EffectLines effect={Effect { ..effect, new_problems: plan.problems }}/>
+  </div>
+}
+
+// The facts that a change to the timetable or a margin is weighed against.
+pub data Resort { schedule: Schedule, on_island: List<ListedParty> }
+
+data Affected { key id: Text, name: Text, effect: Effect }
+
+// Those whom it would hurt come first.
+fn affected_by(resort: Resort, proposed: Schedule, now: Moment) -> List<Affected> {
+  resort.on_island
+    .map(party => {
+      before = planner.plan(resort.schedule, party.trip, now)
+      effect = effects.between(before, planner.plan(proposed, party.trip, now))
+      Affected { id: party.id, name: party.guests.name, effect }
+    })
+    .filter(it => not it.effect.is_nothing())
+    .sorted_by(it => not it.effect.is_warning())
+}
+
+pub view SchedulePreview(resort: Resort, proposed: Schedule) {
+  live affected = affected_by(resort, proposed, clock.now)
+  live hurts = @affected.any(it => it.effect.is_warning())
+
+  if proposed == resort.schedule { return }
+  <div class="preview" class.hurts={@hurts} role="status">
+    <p>
+      if @affected.is_empty() {
+        "This changes no party's plan."
+      } else {
+        "This changes the plan of {@affected.size.with_noun("party", "parties")}."
+      }
+      if @hurts { " Both teams will be warned." }
+    </p>
+    for party in @affected {
+      <div><strong>{party.name}</strong><EffectLines effect={party.effect}/></div>
+    }
+  </div>
+}
+
+pub view ConfirmSchedule(
+  question: Str,
+  accept: Str,
+  resort: Resort,
+  proposed: Schedule,
+  on.accept,
+  on.close,
+) {
+  <dialog.Dialog aria-label={question} on.close={on.close()}>
+    <form
+      on.submit={
+        await on.accept()
+        on.close()
+      }
+    >
+      <h2>{question}</h2>
+      <SchedulePreview resort={resort} proposed={proposed}/>
+      <FormButtons label={accept} back="Go back" on.cancel={on.close()}/>
+    </form>
+  </dialog.Dialog>
+}
