@@ -86,6 +86,14 @@ tr:has(.badge.danger) { --row-background: color-mix(in oklab, var(--destructive)
   .journey li:not(:last-child)::after { inset: 1.2rem 0.5rem auto 3rem; border-left: 0; border-top: 2px dotted var(--ring) }
 }
 
+/* One day's seaplanes */
+.day-picker { flex-wrap: nowrap; --gap: 0.25rem }
+.day-picker input { width: auto }
+.takeoff { flex: 0 0 3.75rem; font-size: 1.25rem; font-variant-numeric: tabular-nums }
+.canceled .takeoff { text-decoration: line-through; color: var(--muted-foreground) }
+.aboard { display: flex; flex-wrap: wrap; gap: 0.25rem }
+.aboard .badge { margin-top: 0.25rem; white-space: normal; text-decoration: none }
+
 /* Forms */
 dialog:has(> form) { width: min(34rem, 100vw - 2rem); white-space: normal; text-align: start }
 .fields { display: flex; flex-wrap: wrap; gap: 0.75rem }

@@ -87,6 +87,6 @@ view Leaving(label: Str, outlooks: List<Outlook>, on_day_of: Moment) {
   <div>
     <dt>{label}</dt>
     <dd>{leaving.size}</dd>
-    <dd>{leaving.sum(it => Int(it.party.guests.headcount)).with_noun("guest", "guests")}</dd>
+    <dd>{outlook.guests_in(leaving)}</dd>
   </div>
 }

@@ -2,6 +2,7 @@
 import ../../share/planner { Plan, Problem }
 import ../../share/resort_time { near, span }
 import ../../share/schedule { Schedule }
+import ../../share/timetable { Seaplane }
 import ../../src/parties { ListedParty }
 
 pub data Outlook {
@@ -30,6 +31,15 @@ pub fn of_all(schedule: Schedule, listed: [ListedParty], now: Moment) -> List<Ou
 // A party that has no seaplane goes by its flight.
 pub fn Outlook.leaves(self) -> Moment {
   @plan.departure?.seaplane.takeoff else @party.trip.flight.departs()
+}
+
+// A party is never listed on a seaplane that's inside its wait.
+pub fn Outlook.takes(self, seaplane: Seaplane) -> Bool {
+  @plan.departure?.seaplane == seaplane and not @plan.problems.has(:dived_too_late)
+}
+
+pub fn guests_in(outlooks: [Outlook]) -> Text {
+  outlooks.sum(it => Int(it.party.guests.headcount)).with_noun("guest", "guests")
 }
 
 pub fn Outlook.may_dive(self) -> Bool {

@@ -3,6 +3,7 @@ import icons { Icon }
 import ../../src/account
 import ../../src/parties
 import ../../src/scheduling
+import ./day_sheet { DaySheet }
 import ./layout { Shell }
 import ./margins { TransferCard }
 import ./previews { Resort }
@@ -27,9 +28,13 @@ view TimetableScreen() at "/timetable" in Shell {
     }
   </header>
   <div class="with-aside">
-    <ServiceTable resort={@resort} may_change={@may_change}/>
+    <DaySheet resort={@resort} may_change={@may_change}/>
     <TransferCard resort={@resort} may_change={@may_change}/>
   </div>
+  <section class="card stack">
+    <h2>"Every week"</h2>
+    <ServiceTable resort={@resort} may_change={@may_change}/>
+  </section>
   if @is_adding {
     <NewService resort={@resort} on.close={@is_adding = false}/>
   }

@@ -1,8 +1,12 @@
 import test_tabs { css }
 import server/scenarios
+import ../departures { confirm_on }
+import ../dives { log_dive }
 import ../main { play }
+import ../parties { add_party }
 import ../people { invited }
 import ../scheduling { desk_with_timetable, set_connection }
+import ./previews { preview }
 
 with scenarios, test_tabs
 
@@ -53,8 +57,37 @@ test "the other roles see the timetable, with no buttons to change it" {
     _ = desk_with_timetable()
     tab = invited("bo", each(:observer, :dive_center, :manager)).open_tab("/timetable")
     expect tab.is_visible("TMA 202")
-    for button in ["Add a seaplane", "Edit TMA 202", "Remove TMA 202", "Change the margins"] {
+    for button in [
+      "Add a seaplane", "Edit TMA 202", "Remove TMA 202", "Cancel TMA 303", "Change the margins",
+    ] {
       expect not tab.is_visible(button)
     }
+  })
+}
+
+test "a day's sheet has who is on each seaplane, and a cancellation moves them" {
+  play(() => {
+    desk = desk_with_timetable()
+    confirm_on(desk, add_party(desk, "Sato", 2, "22:00"), "TMA 202", 2)
+    _ = (add_party(desk, "Rossi", 2, "18:00"), add_party(desk, "Patel", 3, "18:00"))
+    log_dive(invited("bo", :dive_center), add_party(desk, "Grounded", 2, "18:00"), 1, "13:00")
+    tab = desk.open_tab("/timetable")
+    tab.click("The day after")
+    expect tab.texts(css(".day-sheet small"))
+      == ["Lands 07:45", "Lands 12:15 · 4 guests", "Lands 16:45"]
+    expect tab.texts(css(".aboard a")) == ["Rossi (to confirm)", "Sato"]
+
+    tab.click("Cancel TMA 202")
+    expect preview(tab)[0] == "This changes the plan of 3 parties. Both teams will be warned."
+    tab.click("Cancel the seaplane")
+    expect tab.has_text(css(".day-sheet li", showing: "TMA 101"), "Rossi")
+    expect tab.has_text(css(".day-sheet li", showing: "TMA 202"), "Canceled")
+    expect tab.has_text(css(".day-sheet li", showing: "TMA 303"), "Sato (to confirm)")
+
+    scenarios.wait(1s)
+    tab.click("Restore TMA 202")
+    expect tab.texts(css(".aboard a")) == ["Rossi (to confirm)", "Sato"]
+    tab.type("Day", "2027-02-28")
+    expect tab.is_visible("Yesterday") and not tab.is_visible("Cancel TMA 202")
   })
 }
