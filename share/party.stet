@@ -34,3 +34,6 @@ pub data Trip {
 }
 
 pub type DiveSite = Text where it.char_count() <= 60, "Keep the site to 60 characters."
+
+// How many of the parties that have left are listed.
+pub const recently_left_count = 300

@@ -2,7 +2,7 @@
 import calls { Edit, Seen }
 import server/backend { Now, Tx, User }
 import server/private_rows { Private }
-import ../share/party { Flight, Guests, Trip }
+import ../share/party { Flight, Guests, Trip, recently_left_count }
 import ../share/resort_time
 import ./access
 import ./state { Party, State }
@@ -33,6 +33,11 @@ export query time_now(_user: User, now: Now) -> Moment { now }
 // They're in the order of their flights.
 export query on_island(user: User, db: State) -> List<ListedParty> {
   db.parties.all_by(it => it.on_island).map(row => listed(user, db, row.key(), row.value()))
+}
+
+export query recently_left(user: User, db: State) -> List<ListedParty> {
+  latest = db.parties.all_by(it => it.left).reversed().limit(recently_left_count)
+  latest.map(row => listed(user, db, row.key(), row.value()))
 }
 
 export query one(user: User, db: State, id: Text) -> ListedParty {

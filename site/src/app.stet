@@ -6,6 +6,7 @@ import ./layout { Lobby }
 import ./account_screen
 import ./board_screen
 import ./dives_screen
+import ./left_screen
 import ./party_screen
 import ./people_screen
 import ./reset_screens

@@ -55,6 +55,7 @@ pub view BoardTable(outlooks: List<Outlook>) {
     <div class="row">
       <data_table.Search table={@table} label="Search by name, villa or flight"/>
       <data_table.Filter table={@table} field="status"/>
+      <a class="end" href="/left">"Parties that have left"</a>
     </div>
     <data_table.Table table={@table} label="Departures" empty="No parties have been entered.">
       view cell(line, field) {

@@ -1,6 +1,7 @@
 import test_tabs { BrowserTab, css, open_blank_tab }
 import server/scenarios { becomes_true, move_clock, wait }
 import ../account { sign_in_by_form, signed_in }
+import ../departures { move_to }
 import ../main { play }
 import ../parties { add_party, move_flight }
 import ../people { invited }
@@ -106,5 +107,21 @@ test "a new resort tells its manager where to start" {
     expect tab.is_visible("No parties have been entered.")
     tab.click("inviting the front desk and the dive center")
     expect tab.address() == "/people"
+  })
+}
+
+test "a party that has left moves from the board to a list of its own, latest flight first" {
+  play(() => {
+    desk = desk_with_timetable()
+    for (name, day) in [("Sato", 2), ("Rossi", 4)] {
+      move_to(desk, add_party(desk, name, day, "18:00"), :left)
+    }
+
+    _ = add_party(desk, "Patel", 3, "18:00")
+    tab = desk.open_tab("/")
+    expect tab.texts(css("tbody a")) == ["Patel"]
+    tab.click("Parties that have left")
+    expect tab.texts(css("tbody tr:has(a)"))
+      == ["Rossi 12 EK653 Thu 4 Mar 18:00", "Sato 12 EK653 Tomorrow 18:00"]
   })
 }
