@@ -3,7 +3,7 @@
 /* The build works out the page's colors from this one, which is the lagoon's. */
 @palette { color: #0b7f8f }
 
-:root { --radius: 0.75rem; --font-heading: ui-serif, Georgia, serif }
+:root { --radius: 0.75rem }
 
 /* Signing in */
 .lobby {
@@ -15,7 +15,7 @@
   padding: 1.5rem;
   background: linear-gradient(var(--background) 35%, color-mix(in oklab, var(--primary) 38%, var(--background)));
 }
-.lobby .brand { display: flex; align-items: center; justify-content: center; gap: 0.5rem; font: 600 1.5rem var(--font-heading); color: var(--primary-text) }
+.lobby .brand { display: flex; align-items: center; justify-content: center; gap: 0.5rem; font-size: 1.375rem; font-weight: 600; color: var(--primary-text) }
 .signed-out { visibility: hidden }
 .sign-in-again { width: 26rem; border: 0; background: none; box-shadow: none }
 .sign-in-again[open] { display: grid; gap: 1rem }
@@ -23,15 +23,34 @@
 .sign-in-again::backdrop { background: var(--background) }
 
 /* The frame */
-.shell .brand { font-family: var(--font-heading); color: var(--primary-text) }
+.shell .brand { color: var(--primary-text) }
 .account { height: auto; padding-block: 0.25rem; text-align: start; line-height: 1.2 }
 .account small { display: block; color: var(--muted-foreground); font-weight: 400 }
 .with-aside { display: grid; grid-template-columns: minmax(0, 1fr); gap: 1.25rem; align-items: start }
 @media (min-width: 60rem) { .with-aside { grid-template-columns: minmax(0, 1fr) 23rem } }
 
 @media (max-width: 59.99rem) { .aside-first > :last-child { order: -1 } }
+.flow > .card, .flow > .with-aside { margin-top: 1.25rem }
 .resort-clock { font-weight: 600; font-variant-numeric: tabular-nums; line-height: 1.2; text-align: end }
 .resort-clock small { display: block; font-weight: 400; color: var(--muted-foreground) }
+
+/* The board's heading, which runs from the deep water to the lagoon. */
+.lagoon {
+  display: grid;
+  gap: 1rem;
+  padding: 1.25rem 1.5rem 2.25rem;
+  border-radius: calc(var(--radius) * 1.5);
+  color: white;
+  background: url(./waves.svg) bottom / 30rem 1.75rem repeat-x, linear-gradient(110deg, #073b57, #0a6278 55%, #0b7c85);
+}
+.lagoon :is(h1, p, dt, dd) { color: inherit }
+.lagoon :is(p, dt, dd + dd) { color: #d9f3f5 }
+.lagoon .stats { margin: 0 }
+.lagoon .stats > div { border-color: #ffffff40 }
+.lagoon button { background: #fdf3dc; color: #073b57; font-weight: 600 }
+.lagoon button:hover { background: white }
+.board .reading strong { font-size: 1rem }
+.board td { padding-block: 0.625rem }
 
 /* A figure, with a line under it that says what it is. */
 .reading { display: grid; line-height: 1.35; font-variant-numeric: tabular-nums }
@@ -44,7 +63,8 @@
 tr:has(.badge.danger) { --row-background: color-mix(in oklab, var(--destructive) 6%, var(--background)) }
 
 /* Broken plans and warnings */
-.attention { display: grid; gap: 0.5rem; border: 0; padding: 0 }
+.attention { display: grid; gap: 0.5rem; margin-block: 1.5rem; border: 0; padding: 0 }
+.attention > * { margin-block: 0 }
 .attention h2 { display: flex; align-items: center; gap: 0.5rem }
 .concern { display: flex; flex-wrap: wrap; gap: 0.5rem 1.5rem; padding: 0.875rem 1rem; border-radius: var(--radius); background: var(--warning-soft) }
 .concern.broken { background: var(--destructive-soft) }
@@ -56,8 +76,10 @@ tr:has(.badge.danger) { --row-background: color-mix(in oklab, var(--destructive)
 .unread { display: flex; flex-wrap: wrap; align-items: center; gap: 0.5rem 1rem }
 .unread > div { flex: 1 1 16rem }
 .unread button { background: var(--card); border: 1px solid var(--border) }
-.change small { display: inline; white-space: nowrap }
-.effects { display: flex; flex-wrap: wrap; gap: 0.125rem 1.25rem; margin: 0.25rem 0 0; padding: 0; list-style: none; font-size: 0.8125rem }
+.change { display: flex; flex-direction: column-reverse }
+.concern, .concern *, .preview * { margin-block: 0 }
+:is(.concern, .preview, tr) .badge.danger, nav .badge { background: var(--destructive-fill); color: var(--destructive-foreground) }
+.effects { display: flex; flex-wrap: wrap; align-items: center; gap: 0.125rem 1.25rem; margin: 0.25rem 0 0; padding: 0; list-style: none; font-size: 0.8125rem }
 .effects li { margin: 0 }
 
 /* One party */
@@ -70,6 +92,12 @@ tr:has(.badge.danger) { --row-background: color-mix(in oklab, var(--destructive)
 .big-countdown.tone-calm { background: var(--selected) }
 .big-countdown.tone-soon { background: var(--warning-soft) }
 .big-countdown.tone-broken { background: var(--destructive-soft) }
+
+.choices li { flex-wrap: wrap; align-items: center }
+.choices li > div { flex: 1 1 16rem }
+.choices .badge { align-self: center }
+.list small { white-space: normal }
+.list:empty { display: none }
 
 /* The way home runs down a phone, and across anything wider. */
 .journey { display: grid; margin: 0; padding: 0; list-style: none }
@@ -102,9 +130,13 @@ dialog:has(> form) { width: min(34rem, 100vw - 2rem); white-space: normal; text-
 .weekdays { display: flex; flex-wrap: wrap; gap: 0.25rem 0.9rem }
 .preview { display: grid; gap: 0.5rem; max-height: 14rem; overflow: auto; padding: 0.75rem 1rem; border-radius: var(--radius); background: var(--selected) }
 .preview.hurts { background: var(--warning-soft) }
-.preview .effects { display: grid; margin: 0 }
 .margin { color: var(--muted-foreground) }
 .margin strong { display: block; font-size: 1.5rem; font-weight: 600; color: var(--foreground) }
+
+/* A party's screen prints as a sheet for the guests, with only the times that don't run down. */
+@media print {
+  .staff-only, .big-countdowns, .note, hgroup .badge { display: none }
+}
 
 /* People */
 .duties { display: grid; gap: 0.5rem; font-size: 0.875rem }

@@ -21,19 +21,21 @@ view BoardScreen() at "/" in Shell {
   var is_adding = false
 
   <title>"Departures"</title>
-  <header>
-    <hgroup>
-      <h1>"Departures"</h1>
-      <p>{resort_time.long_day_text(resort_time.day_of(clock.now))}</p>
-    </hgroup>
-    if @me.allowed.has(:change_parties) {
-      <button class="primary" on.click={@is_adding = true}>
-        <Icon name={icons.plus}/>"Add a party"
-      </button>
-    }
-  </header>
+  <div class="lagoon dark">
+    <header class="row">
+      <hgroup>
+        <h1>"Departures"</h1>
+        <p>{resort_time.long_day_text(resort_time.day_of(clock.now))}</p>
+      </hgroup>
+      if @me.allowed.has(:change_parties) {
+        <button class="end" on.click={@is_adding = true}>
+          <Icon name={icons.plus}/>"Add a party"
+        </button>
+      }
+    </header>
+    <Totals outlooks={@outlooks}/>
+  </div>
   if @schedule.listings.is_empty() { <FirstSteps me={@me}/> }
-  <Totals outlooks={@outlooks}/>
   <Attention outlooks={@outlooks} warnings={@warnings} schedule={@schedule} me={@me}/>
   <BoardTable outlooks={@outlooks}/>
   if @is_adding {
@@ -72,7 +74,7 @@ view Totals(outlooks: List<Outlook>) {
     </div>
     <div>
       <dt>"Broken plans"</dt>
-      <dd class.danger={@troubled > 0}>{@troubled}</dd>
+      <dd>{@troubled}</dd>
       <dd>
         if @troubled > 0 { "to sort out" } else { "all is well" }
       </dd>

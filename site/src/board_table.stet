@@ -53,7 +53,7 @@ pub view BoardTable(outlooks: List<Outlook>) {
 
   <div class="stack board">
     <div class="row">
-      <data_table.Search table={@table} label="Search by name, villa or flight"/>
+      <data_table.Search table={@table} label="Name, villa or flight"/>
       <data_table.Filter table={@table} field="status"/>
       <a class="end" href="/left">"Parties that have left"</a>
     </div>
@@ -86,9 +86,9 @@ view SeaplaneCell(outlook: Outlook) {
   if outlook.plan.departure is some(departure) {
     seaplane = departure.seaplane
     if outlook.plan.problems.has(:dived_too_late) {
-      <del>
-        <TwoLines first={near(seaplane.takeoff, outlook.now)} second="too soon after diving"/>
-      </del>
+      <div class="reading">
+        <del>{near(seaplane.takeoff, outlook.now)}</del>" "<small>"too soon after diving"</small>
+      </div>
     } else {
       <TwoLines first={near(seaplane.takeoff, outlook.now)} second={seaplane.name}/>
     }

@@ -52,6 +52,11 @@ pub view Journey(outlook: Outlook) {
       if nights > 0 {
         <span class="badge warning">"{nights.with_noun("night", "nights")} in Malé"</span>
       }
+      if departure.is_confirmed and outlook.plan.problems.is_empty() {
+        <button class="small end staff-only" on.click={Window.print()}>
+          <Icon name={icons.printer}/>"Print for the guests"
+        </button>
+      }
     </header>
     <ol class="journey">
       for stop in stops(outlook, departure) {

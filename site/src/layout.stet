@@ -48,7 +48,7 @@ pub view Shell(children: view()) in Layout {
         <a href="/" aria-current={current_if("")}>
           <Icon name={icons.timer}/>"Departures"
           if not @warnings.is_empty() {
-            <span class="badge warning" title="Warnings to acknowledge">{@warnings.size}</span>
+            <span class="badge" title="Warnings to acknowledge">{@warnings.size}</span>
           }
         </a>
         <a href="/dives" aria-current={current_if("dives")}><Icon name={icons.waves}/>"Diving"</a>

@@ -20,6 +20,7 @@ view LeftScreen() at "/left" in Shell {
     flight_number: party.trip.flight.number,
     flight: party.trip.flight.departs(),
   })
+
   live columns = [
     data_table.column("name", "Party", cell_class: "wrap"),
     data_table.column("villa", "Villa"),
@@ -30,7 +31,10 @@ view LeftScreen() at "/left" in Shell {
 
   <title>"Parties that have left"</title>
   <header>
-    <hgroup><h1>"Parties that have left"</h1><p>"The latest {recently_left_count}, by the time of their flight."</p></hgroup>
+    <hgroup>
+      <h1>"Parties that have left"</h1>
+      <p>"The latest {recently_left_count}, by the time of their flight."</p>
+    </hgroup>
   </header>
   <data_table.DataTable table={@table} label="Parties that have left" empty="Nobody has left yet.">
     view cell(line, field) {

@@ -82,7 +82,7 @@ view EditTransfer(resort: Resort, on.close) {
         required
       />
       if @draft.value() is some(transfer) {
-        <SchedulePreview resort={resort} proposed={Schedule { ..resort.schedule, transfer }}/>
+        <SchedulePreview resort={resort} proposed={Schedule { ..copy resort.schedule, transfer }}/>
       }
       <FormButtons label="Save" on.cancel={on.close()}/>
     </form>
@@ -109,7 +109,7 @@ view EditDiveWait(resort: Resort, on.close) {
         required
       />
       if @draft.value() is some(dive_wait) {
-        <SchedulePreview resort={resort} proposed={Schedule { ..resort.schedule, dive_wait }}/>
+        <SchedulePreview resort={resort} proposed={Schedule { ..copy resort.schedule, dive_wait }}/>
       }
       <FormButtons label="Save" on.cancel={on.close()}/>
     </form>

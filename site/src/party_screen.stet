@@ -53,17 +53,15 @@ view PartyScreen(id: Text) at "/parties/{id}" in Shell {
     <Journey outlook={@outlook}/>
   }
   <div class="with-aside staff-only">
-    <div class="stack">
-      if not @has_left {
-        <SeaplaneChoices outlook={@outlook} schedule={@schedule} may_change={@may_change}/>
-      }
-      <History changes={@changes}/>
-    </div>
+    if not @has_left {
+      <SeaplaneChoices outlook={@outlook} schedule={@schedule} may_change={@may_change}/>
+    }
     <Dives
       outlook={@outlook}
       logged={@logged}
       may_remove={@me.allowed.has(:log_dives) and not @has_left}
     />
+    <History changes={@changes}/>
   </div>
 }
 

@@ -11,7 +11,7 @@ import ./clock
 import ./layout { FormButtons }
 
 // `saved` is none for a party that's being added.
-pub view FlightPreview(schedule: Schedule, saved: Trip?, flight: Flight) {
+pub view FlightPreview(schedule: Schedule, saved: read Trip?, flight: Flight) {
   if saved?.flight.departs() == flight.departs() { return }
 
   trip = Trip { ..(saved else Trip { flight }), flight }

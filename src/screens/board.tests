@@ -72,7 +72,7 @@ test "the totals count each party on the day of its seaplane, and search finds o
       == ["Diving closed", "1 h", "No diving", "Not set", "2 h", "25 h", "7 d 2 h", "8 d 1 h"]
     expect not tab.is_visible("Add a party")
 
-    tab.type("Search by name, villa or flight", "strand")
+    tab.type("Name, villa or flight", "strand")
     expect becomes_true(2s, () => tab.texts(css("tbody .badge")) == ["No seaplane"])
   })
 }

@@ -8,11 +8,12 @@ import server/scenarios { TestClient }
 import ../../share/party { Flight, Guests }
 import ../../share/resort_time { clock, march }
 import ../../share/timetable { Service, daily }
+import ../departures { confirm_on }
 import ../dives { log_dive }
 import ../main { play }
 import ../parties { Details }
 import ../people { invited }
-import ../scheduling { desk_with_timetable }
+import ../scheduling { cancel, desk_with_timetable }
 
 with scenarios, test_tabs
 
@@ -41,6 +42,10 @@ fn busy_day() -> Resort {
     desk.send(Server.parties.add(Details { guests: Guests { name, villa, headcount }, flight }))
   })
 
+  confirm_on(desk, party_ids[0], "TMA 303", 1)
+  confirm_on(desk, party_ids[1], "TMA 202", 2)
+  confirm_on(desk, party_ids[2], "TMA 303", 2)
+  cancel(desk, "Manta 410", 6)
   log_dive(dive_center, party_ids[1], 1, "12:20", site: "Manta Point")
   log_dive(dive_center, party_ids[2], 1, "09:50", site: "Kudarah Thila")
   log_dive(dive_center, party_ids[2], 1, "12:20", site: "Manta Point")
@@ -55,7 +60,7 @@ test "every screen fits a phone" {
     for client in [resort.desk, resort.dive_center] {
       tab = client.open_tab("/")
       tab.resize(360, 740)
-      for address in ["/", "/dives", "/timetable", "/parties/{resort.party_ids[3]}"] {
+      for address in ["/", "/dives", "/timetable", "/left", "/parties/{resort.party_ids[3]}"] {
         tab.visit(address)
         expect not tab.overflows_horizontally(css("html"))
       }
