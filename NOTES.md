@@ -47,3 +47,4 @@ Nobody joins by themselves: a manager invites each person and gives them a role.
 - The front desk may confirm any seaplane that works, since the latest may be full.
 - A party stays on the board until the front desk marks it as left. It can't be changed after that, unless it's brought back.
 - A warning ends when its team acknowledges it, or the party leaves. Observers and managers see it until both teams have.
+- While a party has dived too late for its seaplane, its checkout is on hold, and that day's sheet says that it must not board.

@@ -152,8 +152,13 @@ fn problems_of(
     problems.push(if held_seaplane(schedule, trip) is none { :seats_lost } else { :misses_flight })
   }
 
-  if trip.stage is :staying and departure is some(it) and it.checkout < now {
-    problems.push(if it.seaplane.takeoff <= now { :left_behind } else { :checkout_overdue })
+  // Nobody is hurried toward a seaplane that they mustn't board.
+  if trip.stage is :staying and departure is some(it) and not problems.has(:dived_too_late) {
+    if it.seaplane.takeoff <= now {
+      problems.push(:left_behind)
+    } else if it.checkout < now {
+      problems.push(:checkout_overdue)
+    }
   }
 
   problems

@@ -104,6 +104,9 @@ test "a party that hasn't checked out is overdue, and then left behind" {
   expect plan(three_a_day(), trip, march_at(4, "10:31")).problems == [:checkout_overdue]
   expect plan(three_a_day(), trip, march_at(4, "11:30")).problems == [:left_behind]
 
+  grounded = Trip { ..trip, dive_ends: [march_at(3, "12:00")] }
+  expect plan(three_a_day(), grounded, march_at(4, "10:31")).problems == [:dived_too_late]
+
   checked_out = Trip { ..trip, stage: :checked_out }
   expect plan(three_a_day(), checked_out, march_at(4, each("10:31", "11:30"))).problems.is_empty()
 }

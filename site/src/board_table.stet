@@ -85,7 +85,7 @@ view Cell(outlook: Outlook, field: Str) {
 view SeaplaneCell(outlook: Outlook) {
   if outlook.plan.departure is some(departure) {
     seaplane = departure.seaplane
-    if outlook.plan.problems.has(:dived_too_late) {
+    if outlook.is_grounded() {
       <div class="reading">
         <del>{near(seaplane.takeoff, outlook.now)}</del>" "<small>"too soon after diving"</small>
       </div>

@@ -36,7 +36,7 @@ pub view DaySheet(resort: Resort, may_change: Bool) {
         <SeaplaneRow
           listing={listing}
           day={@day}
-          aboard={@outlooks.filter(it => it.takes(listing.seaplane_on(@day)))}
+          planned={@outlooks.filter(it => it.plan.departure?.seaplane == listing.seaplane_on(@day))}
           resort={resort}
           may_change={may_change and @day >= day_of(clock.now)}
         />
@@ -48,12 +48,13 @@ pub view DaySheet(resort: Resort, may_change: Bool) {
 view SeaplaneRow(
   listing: Listing,
   day: Date,
-  aboard: List<Outlook>,
+  planned: List<Outlook>,
   resort: Resort,
   may_change: Bool,
 ) {
   live decision = calls.deciding_on(listing)
   live service = listing.service
+  live aboard = planned.filter(it => not it.is_grounded())
   var is_canceling = false
 
   <li class.canceled={not listing.flies_on(day)}>
@@ -62,16 +63,10 @@ view SeaplaneRow(
       "{@service.name} "
       <small>
         "Lands {clock_text(@service.landing)}"
-        if not aboard.is_empty() { " · {outlook.guests_in(aboard)}" }
+        if not @aboard.is_empty() { " · {outlook.guests_in(@aboard)}" }
       </small>
       <div class="aboard">
-        for party in aboard {
-          is_confirmed = party.plan.departure?.is_confirmed == true
-          <a class="badge" class.success={is_confirmed} href="/parties/{party.id}">
-            {party.party.guests.name}
-            if not is_confirmed { " (to confirm)" }
-          </a>
-        }
+        for party in planned { <Passengers outlook={party}/> }
       </div>
     </div>
     if not listing.flies_on(day) {
@@ -102,4 +97,16 @@ view SeaplaneRow(
       on.close={@is_canceling = false}
     />
   }
+}
+
+view Passengers(outlook: Outlook) {
+  (remark, color): (Str, Literal) = if outlook.is_grounded() {
+    (" (must not board)", "danger")
+  } else if outlook.plan.departure?.is_confirmed == true {
+    ("", "success")
+  } else {
+    (" (to confirm)", "neutral")
+  }
+
+  <a class="badge {color}" href="/parties/{outlook.id}">"{outlook.party.guests.name}{remark}"</a>
 }

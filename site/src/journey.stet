@@ -42,7 +42,7 @@ fn stops(outlook: Outlook, departure: Departure) -> List<Stop> {
 pub view Journey(outlook: Outlook) {
   departure = outlook.plan.departure else return
 
-  if outlook.plan.problems.has(:dived_too_late) { return }
+  if outlook.is_grounded() { return }
 
   nights = time.days_between(departure.seaplane.day, outlook.party.trip.flight.day)
 

@@ -2,7 +2,6 @@
 import ../../share/planner { Plan, Problem }
 import ../../share/resort_time { near, span }
 import ../../share/schedule { Schedule }
-import ../../share/timetable { Seaplane }
 import ../../src/parties { ListedParty }
 
 pub data Outlook {
@@ -33,10 +32,7 @@ pub fn Outlook.leaves(self) -> Moment {
   @plan.departure?.seaplane.takeoff else @party.trip.flight.departs()
 }
 
-// A party is never listed on a seaplane that's inside its wait.
-pub fn Outlook.takes(self, seaplane: Seaplane) -> Bool {
-  @plan.departure?.seaplane == seaplane and not @plan.problems.has(:dived_too_late)
-}
+pub fn Outlook.is_grounded(self) -> Bool { @plan.problems.has(:dived_too_late) }
 
 pub fn guests_in(outlooks: [Outlook]) -> Text {
   outlooks.sum(it => Int(it.party.guests.headcount)).with_noun("guest", "guests")
@@ -59,10 +55,10 @@ pub data Reading { headline: Text, detail: Text, tone: Tone }
 
 const nearly_due = 3h
 
-fn counting_to(deadline: Moment, now: Moment) -> Reading {
+fn counting_to(by: Str, deadline: Moment, now: Moment) -> Reading {
   Reading {
     headline: span(deadline - now),
-    detail: "by {near(deadline, now)}",
+    detail: "{by} {near(deadline, now)}",
     tone: if deadline - now <= nearly_due { :soon } else { :calm },
   }
 }
@@ -70,7 +66,7 @@ fn counting_to(deadline: Moment, now: Moment) -> Reading {
 pub fn Outlook.last_dive(self) -> Reading {
   departure = @plan.departure
     else return Reading { headline: "No diving", detail: "until there's a seaplane", tone: :broken }
-  if @plan.problems.has(:dived_too_late) and @clear_to_fly is some(clear) {
+  if @is_grounded() and @clear_to_fly is some(clear) {
     return Reading {
       headline: "Dived too late",
       detail: "can't fly until {near(clear, @now)}",
@@ -78,7 +74,7 @@ pub fn Outlook.last_dive(self) -> Reading {
     }
   }
 
-  if @may_dive() { return counting_to(departure.last_dive, @now) }
+  if @may_dive() { return counting_to("end by", departure.last_dive, @now) }
   detail = if departure.last_dive <= @now {
     "since {near(departure.last_dive, @now)}"
   } else {
@@ -93,9 +89,10 @@ pub fn Outlook.checkout(self) -> Reading {
     return Reading { headline: "Checked out", detail: "", tone: :over }
   }
 
-  departure = @plan.departure
-    else return Reading { headline: "Not set", detail: "until there's a seaplane", tone: :over }
-  if departure.checkout >= @now { return counting_to(departure.checkout, @now) }
+  on_hold = Reading { headline: "On hold", detail: "until a seaplane works", tone: :over }
+  departure = @plan.departure else return on_hold
+  if @is_grounded() { return on_hold }
+  if departure.checkout >= @now { return counting_to("by", departure.checkout, @now) }
   Reading {
     headline: "{span(@now - departure.checkout)} late",
     detail: "was due {near(departure.checkout, @now)}",
@@ -115,7 +112,9 @@ pub fn Outlook.status(self) -> Status {
 
   departure = @plan.departure else panic("a plan with no departure has a problem")
   if not departure.is_confirmed { return Status { label: "To confirm", color: "neutral" } }
-  if departure.seaplane.takeoff <= @now { return Status { label: "Due off", color: "primary" } }
+  if departure.seaplane.takeoff <= @now {
+    return Status { label: "Past takeoff", color: "primary" }
+  }
 
   // This is what a flight that's put back by days looks like, and they'd leave too early.
   if @plan.suggestion is some(later) and later.day > departure.seaplane.day {

@@ -28,7 +28,8 @@ fn days_text(service: Service) -> Text {
   flown = Weekday.all.filter(it => service.weekdays.has(it))
   days = if flown.size == 7 { "Every day" } else { flown.map(it => Text(it.title)).join(" ") }
   match (service.first_day, service.last_day) {
-    (some(first), some(last)) if first == last => "Only {day_text(first)}"
+    (some(first), some(last)) if first == last and service.is_scheduled_on(first) =>
+      "Only {day_text(first)}"
     (some(first), some(last)) => "{days}, {day_text(first)} to {day_text(last)}"
     (some(first), none) => "{days}, from {day_text(first)}"
     (none, some(last)) => "{days}, until {day_text(last)}"

@@ -39,7 +39,7 @@ test "a new party gets its seaplane and countdowns, in resort time on any device
     )
     tab.click("Add")
     expect rows(tab) == [
-      "Sato Villa 12 · 2 guests 45 h 30 min by Wed 3 Mar 11:30 68 h 30 min by Thu 4 Mar 10:30 "
+      "Sato Villa 12 · 2 guests 45 h 30 min end by Wed 3 Mar 11:30 68 h 30 min by Thu 4 Mar 10:30 "
         + "Thu 4 Mar 11:30 TMA 202 Thu 4 Mar 18:00 SQ431 To confirm",
     ]
   })
@@ -69,7 +69,7 @@ test "the totals count each party on the day of its seaplane, and search finds o
       == ["2", "4 guests", "1", "2 guests", "2", "of 4 parties", "1", "to sort out"]
     expect tab.texts(css("tbody a")) == ["Overnight", "Stranded", "Tomorrow", "Later"]
     expect countdowns(tab)
-      == ["Diving closed", "1 h", "No diving", "Not set", "2 h", "25 h", "7 d 2 h", "8 d 1 h"]
+      == ["Diving closed", "1 h", "No diving", "On hold", "2 h", "25 h", "7 d 2 h", "8 d 1 h"]
     expect not tab.is_visible("Add a party")
 
     tab.type("Name, villa or flight", "strand")

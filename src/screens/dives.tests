@@ -32,7 +32,7 @@ test "the dive center logs a boat's dive, and sees at once whom it grounds" {
     expect rows(tab) == [
       "Rossi Villa 12 · 2 guests Dived too late can't fly until Tomorrow 12:10 "
         + "Today 12:10 may fly from Tomorrow 12:10",
-      "Sato Villa 12 · 2 guests 45 h 30 min by Wed 3 Mar 11:30 Today 12:10 may fly from Tomorrow 12:10",
+      "Sato Villa 12 · 2 guests 45 h 30 min end by Wed 3 Mar 11:30 Today 12:10 may fly from Tomorrow 12:10",
     ]
 
     tab.click("Remove Rossi's dive of Today 12:10")

@@ -20,7 +20,7 @@ test "the way home has each time and margin, and a night in Malé if it needs on
     tab = desk.open_tab("/")
     tab.click("Sato")
     expect tab.texts(css(".big-countdown .reading"))
-      == ["2 h by Today 16:00", "25 h by Tomorrow 15:00"]
+      == ["2 h end by Today 16:00", "25 h by Tomorrow 15:00"]
     expect tab.is_visible("1 night in Malé")
     expect tab.texts(css(".journey li")) == [
       "Last dive ends 16:00 Mon 1 Mar 24 h before takeoff",
@@ -46,6 +46,7 @@ test "a late dive says which flight would work, and moving the flight mends the 
         + "first seaplane they may take is TMA 303 on Tue 2 Mar 16:00, for a flight from Tue 2 Mar 19:45 on.",
     ]
     expect not tab.is_visible("The way home")
+    expect tab.texts(css(".big-countdown strong")) == ["Dived too late", "On hold"]
 
     tab.click("Edit party or flight")
     tab.type("Departs", "19:45")

@@ -75,7 +75,8 @@ test "a day's sheet has who is on each seaplane, and a cancellation moves them" 
     tab.click("The day after")
     expect tab.texts(css(".day-sheet small"))
       == ["Lands 07:45", "Lands 12:15 · 4 guests", "Lands 16:45"]
-    expect tab.texts(css(".aboard a")) == ["Rossi (to confirm)", "Sato"]
+    expect tab.texts(css(".aboard a"))
+      == ["Rossi (to confirm)", "Grounded (must not board)", "Sato"]
 
     tab.click("Cancel TMA 202")
     expect preview(tab)[0] == "This changes the plan of 3 parties. Both teams will be warned."
@@ -86,7 +87,8 @@ test "a day's sheet has who is on each seaplane, and a cancellation moves them" 
 
     scenarios.wait(1s)
     tab.click("Restore TMA 202")
-    expect tab.texts(css(".aboard a")) == ["Rossi (to confirm)", "Sato"]
+    expect tab.texts(css(".aboard a"))
+      == ["Rossi (to confirm)", "Grounded (must not board)", "Sato"]
     tab.type("Day", "2027-02-28")
     expect tab.is_visible("Yesterday") and not tab.is_visible("Cancel TMA 202")
   })
