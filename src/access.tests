@@ -1,9 +1,15 @@
 import server/access_test { Customer }
-import server/scenarios { anonymous }
+import server/scenarios { TestClient, anonymous }
 import server/two_worlds
+import ../share/roles { Role }
+import ../share/timetable { daily }
 import ./account { signed_in }
+import ./departures { confirm_on, move_to }
+import ./dives { log_dive }
 import ./main { play }
+import ./parties { add_party, details }
 import ./people { as_listed, invited }
+import ./scheduling { cancel, listing_named, retimed, set_wait }
 
 // Everyone at the resort works on the same parties, so this is about roles. It finds each export by
 // itself, and fails if one works for someone whom `refused` says it shouldn't.
@@ -27,22 +33,70 @@ test "only a manager can tell what someone's email address is" with scenarios {
   })
 }
 
+test "a visitor, or someone whose account is disabled, can't tell that there's a party"
+    with scenarios {
+  set_time_limit(5m)
+  two_worlds.run(play, worlds => {
+    (manager, desk, leaver) =
+      (signed_in("admin"), invited("ann", :front_desk), invited("bo", :front_desk))
+    manager.send(Server.people.set_disabled(as_listed(manager, "bo"), true))
+    _ = worlds.secretly(
+      owner: desk,
+      outsiders: [leaver, anonymous()],
+      () => desk.post_call(Server.parties.add(details("Sato", 4, "18:00"))),
+    )
+  })
+}
+
 // Each list says what may be used, so that a route that's added later is refused too.
 const for_anyone = "/_calls/account/sign_in /_calls/reset/* /_calls/session /_calls/sign_out"
+
+const for_looking = """
+  /_calls/account/* /_calls/live /_calls/scheduling/current /_calls/dives/of_party
+  /_calls/dives/recent /_calls/history/of_party /_calls/history/warnings /_calls/parties/one
+  /_calls/parties/on_island /_calls/parties/recently_left /_calls/parties/time_now
+  """
+
+const for_the_dive_center = "/_calls/dives/* /_calls/scheduling/set_dive_wait"
 
 // This is called twice, on one server.
 fn set_up_colleagues(name: Str) -> Customer {
   (manager, desk) = (signed_in("admin"), invited(name, :front_desk))
+  (diver, observer) = (invited("diver-{name}", :dive_center), invited("host-{name}", :observer))
   (signed_out, leaver) = (invited("old-{name}", :front_desk), invited("left-{name}", :front_desk))
   expect signed_out.post("/_calls/sign_out", "").status() == 204
+  for role in [Role.dive_center, Role.manager, Role.front_desk] {
+    manager.send(Server.people.set_role(as_listed(manager, "left-{name}"), role))
+  }
+
   manager.send(Server.people.set_disabled(as_listed(manager, "left-{name}"), true))
+  do_a_days_work(desk, diver, name)
+
+  everything_but = "/_calls/* except {for_anyone}"
   Customer {
-    people: [desk],
+    people: [desk, diver, observer],
     staff: [manager],
     staff_only: ["/_calls/people/*"],
     refused: [
-      (signed_out, "/_calls/* except {for_anyone}"),
-      (leaver, "/_calls/* except {for_anyone}"),
+      (signed_out, everything_but),
+      (leaver, everything_but),
+      (observer, "{everything_but} {for_looking}"),
+      (manager, "{everything_but} {for_looking} /_calls/people/*"),
+      (diver, "{everything_but} {for_looking} {for_the_dive_center} /_calls/history/acknowledge"),
+      (desk, "{for_the_dive_center} except {for_looking}"),
     ],
   }
+}
+
+// This leaves something for every route to read or change.
+fn do_a_days_work(desk: TestClient, diver: TestClient, name: Str) {
+  desk.send(Server.scheduling.add_service(daily(name, "11:30", "12:15")))
+  _ = desk.send(retimed(listing_named(desk, name), "11:00"))
+  set_wait(diver, 18)
+  id = add_party(desk, name, 4, "18:00")
+  confirm_on(desk, id, name, 3)
+  cancel(desk, name, 2)
+  for time in ["09:00", "11:00"] { log_dive(diver, id, 1, time) }
+  diver.send(Server.dives.remove(id, diver.send(Server.dives.of_party(id))[0].id))
+  move_to(desk, add_party(desk, name, 2, "18:00"), :left)
 }

@@ -40,7 +40,7 @@ pub fn set_wait(dive_center: TestClient, hours: Int) {
   _ = dive_center.send(Server.scheduling.set_dive_wait(Edit.of(saved, DiveWait { ..saved, hours })))
 }
 
-fn retimed(listing: Listing, takeoff: Str) -> calls.ExportCall<Listing> {
+pub fn retimed(listing: Listing, takeoff: Str) -> calls.ExportCall<Listing> {
   var changed = copy listing
   changed.service.takeoff = clock(takeoff)
   Server.scheduling.update_service(listing.id, Edit.of(listing, changed))
