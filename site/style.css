@@ -16,6 +16,7 @@
   background: linear-gradient(var(--background) 35%, color-mix(in oklab, var(--primary) 38%, var(--background)));
 }
 .lobby .brand { display: flex; align-items: center; justify-content: center; gap: 0.5rem; font-size: 1.375rem; font-weight: 600; color: var(--primary-text) }
+.lobby h1 { font-size: 1.375rem }
 .signed-out { visibility: hidden }
 .sign-in-again { width: 26rem; border: 0; background: none; box-shadow: none }
 .sign-in-again[open] { display: grid; gap: 1rem }
@@ -23,6 +24,8 @@
 .sign-in-again::backdrop { background: var(--background) }
 
 /* The frame */
+.error-page { padding: 4rem 1.5rem; text-align: center }
+.error-page > * { margin-inline: auto }
 .shell .brand { color: var(--primary-text) }
 .account { height: auto; padding-block: 0.25rem; text-align: start; line-height: 1.2 }
 .account small { display: block; color: var(--muted-foreground); font-weight: 400 }
@@ -120,7 +123,9 @@ tr:has(.badge.danger) { --row-background: color-mix(in oklab, var(--destructive)
 .takeoff { flex: 0 0 3.75rem; font-size: 1.25rem; font-variant-numeric: tabular-nums }
 .canceled .takeoff { text-decoration: line-through; color: var(--muted-foreground) }
 .aboard { display: flex; flex-wrap: wrap; gap: 0.25rem }
-.aboard .badge { margin-top: 0.25rem; white-space: normal; text-decoration: none }
+.aboard .badge { max-width: 100%; height: auto; margin-top: 0.25rem; white-space: normal; text-decoration: none }
+.service-buttons { display: flex; justify-content: end; gap: 0.25rem }
+.service-buttons button { margin: 0 }
 
 /* Forms */
 dialog:has(> form) { width: min(34rem, 100vw - 2rem); white-space: normal; text-align: start }
@@ -128,17 +133,20 @@ dialog:has(> form) { width: min(34rem, 100vw - 2rem); white-space: normal; text-
 .fields > * { flex: 1 1 8.5rem; min-width: 0 }
 .labeled { display: grid; gap: 0.375rem }
 .weekdays { display: flex; flex-wrap: wrap; gap: 0.25rem 0.9rem }
-.preview { display: grid; gap: 0.5rem; max-height: 14rem; overflow: auto; padding: 0.75rem 1rem; border-radius: var(--radius); background: var(--selected) }
+.preview { display: grid; gap: 0.5rem; max-height: 20rem; overflow: auto; padding: 0.75rem 1rem; border-radius: var(--radius); background: var(--selected) }
+.preview .effects { display: grid }
 .preview.hurts { background: var(--warning-soft) }
 .margin { color: var(--muted-foreground) }
 .margin strong { display: block; font-size: 1.5rem; font-weight: 600; color: var(--foreground) }
 
 /* A party's screen prints as a sheet for the guests, with only the times that don't run down. */
 @media print {
-  .staff-only, .big-countdowns, .note, hgroup .badge { display: none }
+  .staff-only, .big-countdowns, .note, hgroup .badge, .account { display: none }
 }
 
 /* People */
+.people li { flex-wrap: wrap; align-items: center; gap: 0.75rem }
+.people .badge { align-self: center }
 .duties { display: grid; gap: 0.5rem; font-size: 0.875rem }
 .duties dt { font-weight: 600 }
 .duties dd { margin: 0; color: var(--muted-foreground) }

@@ -2,7 +2,7 @@
 // import that file here.
 import calls { CallError }
 import site
-import ./layout { Lobby }
+import ./layout { Layout, Lobby }
 import ./account_screen
 import ./board_screen
 import ./dives_screen
@@ -18,12 +18,14 @@ const config = site.Config {}
 
 // This takes a screen's place if there's no such address, or if a query that the screen awaits is
 // refused.
-view ErrorPage(error: CallError) at else in Lobby {
+view ErrorPage(error: CallError) at else in Layout {
   // If a session has just ended, the layout is already offering a sign-in.
   if error.kind is :signed_out and not Server.session_ended {
-    <SignInForm/>
+    <Lobby><SignInForm/></Lobby>
   } else {
-    <h1>{error.message}</h1>
-    <a href="/">"Go to the departures"</a>
+    <div class="stack error-page">
+      <h1>{error.message}</h1>
+      <a href="/">"Go to the departures"</a>
+    </div>
   }
 }

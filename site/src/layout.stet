@@ -24,7 +24,7 @@ pub view Layout(children: view()) {
 }
 
 // Goes around the screens that need no account.
-pub view Lobby(children: view()) in Layout {
+pub view Lobby(children: view()) {
   <main class="lobby">
     <p class="brand"><Icon name={icons.tree_palm}/>"Departure Countdown"</p>
     children()

@@ -16,7 +16,7 @@ view PeopleScreen() at "/people" in Shell {
   </header>
   <div class="with-aside">
     <section class="card">
-      <ul class="list">
+      <ul class="list people">
         for person in @everyone key person.standing.id { <PersonRow person={person}/> }
       </ul>
     </section>

@@ -42,7 +42,7 @@ pub data Resort { schedule: Schedule, on_island: List<ListedParty> }
 
 data Affected { key id: Text, name: Text, effect: Effect }
 
-// Those whom it would hurt come first.
+// The plans that it would break come first, and then those that it would bring forward.
 fn affected_by(resort: Resort, proposed: Schedule, now: Moment) -> List<Affected> {
   resort.on_island
     .map(party => {
@@ -51,7 +51,7 @@ fn affected_by(resort: Resort, proposed: Schedule, now: Moment) -> List<Affected
       Affected { id: party.id, name: party.guests.name, effect }
     })
     .filter(it => not it.effect.is_nothing())
-    .sorted_by(it => not it.effect.is_warning())
+    .sorted_by(it => (it.effect.new_problems.is_empty(), not it.effect.is_warning()))
 }
 
 pub view SchedulePreview(resort: Resort, proposed: Schedule) {

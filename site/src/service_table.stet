@@ -70,12 +70,14 @@ view ServiceButtons(listing: Listing, resort: Resort) {
   var is_editing = false
   var is_removing = false
 
-  <button class="ghost icon small" aria-label="Edit {@name}" on.click={@is_editing = true}>
-    <Icon name={icons.pencil}/>
-  </button>
-  <button class="ghost icon small" aria-label="Remove {@name}" on.click={@is_removing = true}>
-    <Icon name={icons.trash_2}/>
-  </button>
+  <div class="service-buttons">
+    <button class="ghost icon small" aria-label="Edit {@name}" on.click={@is_editing = true}>
+      <Icon name={icons.pencil}/>
+    </button>
+    <button class="ghost icon small" aria-label="Remove {@name}" on.click={@is_removing = true}>
+      <Icon name={icons.trash_2}/>
+    </button>
+  </div>
   if @is_editing {
     <EditService listing={listing} resort={resort} on.close={@is_editing = false}/>
   }
