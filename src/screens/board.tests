@@ -3,7 +3,7 @@ import server/scenarios { becomes_true, move_clock, wait }
 import ../account { sign_in_by_form, signed_in }
 import ../departures { move_to }
 import ../main { play }
-import ../parties { add_party, move_flight }
+import ../parties { add_party, details, move_flight }
 import ../people { invited }
 import ../scheduling { desk_with_timetable }
 
@@ -60,16 +60,19 @@ test "a party is added once, whatever the network does" {
 test "the totals count each party on the day of its seaplane, and search finds one" {
   play(() => {
     desk = desk_with_timetable()
-    _ = add_party(desk, "Tomorrow", 2, "22:00")
+    var family = details("Tomorrow", 2, "22:00")
+    family.guests.headcount = 5
+    _ = desk.send(Server.parties.add(family))
     _ = add_party(desk, "Overnight", 2, "02:00")
     _ = add_party(desk, "Stranded", 1, "18:00")
     _ = add_party(desk, "Later", 9, "22:00")
     tab = invited("bo", :dive_center).open_tab("/")
     expect tab.texts(css(".stats dd"))
-      == ["2", "4 guests", "1", "2 guests", "2", "of 4 parties", "1", "to sort out"]
+      == ["2", "4 guests", "1", "5 guests", "2", "of 4 parties", "1", "to sort out"]
     expect tab.texts(css("tbody a")) == ["Overnight", "Stranded", "Tomorrow", "Later"]
     expect countdowns(tab)
       == ["Diving closed", "1 h", "No diving", "On hold", "2 h", "25 h", "7 d 2 h", "8 d 1 h"]
+    expect tab.texts(css(".tone-soon strong")) == ["1 h", "2 h"]
     expect not tab.is_visible("Add a party")
 
     tab.type("Name, villa or flight", "strand")

@@ -1,5 +1,6 @@
 import test_tabs { BrowserTab, css, role }
 import server/scenarios
+import ../departures { confirm_on }
 import ../dives { log_dive }
 import ../main { play }
 import ../parties { add_party }
@@ -66,5 +67,15 @@ test "the front desk sees the latest dive, even if it was logged first, and can'
     for button in ["Log the dive", "Change the wait", "Remove Sato's dive of Today 12:00"] {
       expect not tab.is_visible(button)
     }
+  })
+}
+
+test "parties are listed by their last dive, after any that may not dive for want of a seaplane" {
+  play(() => {
+    desk = desk_with_timetable()
+    _ = add_party(desk, "Sato", 3, "18:00")
+    confirm_on(desk, add_party(desk, "Rossi", 4, "18:00"), "TMA 303", 2)
+    _ = add_party(desk, "Stranded", 1, "18:00")
+    expect desk.open_tab("/dives").texts(css("tbody a")) == ["Stranded", "Rossi", "Sato"]
   })
 }

@@ -173,3 +173,28 @@ test "Confirm is stopped once if a colleague has just changed the flight" {
     expect status(tab) == "Confirmed"
   })
 }
+
+test "on the day, a party goes from due, to overdue, to past its takeoff" {
+  play(() => {
+    desk = desk_with_timetable()
+    id = add_party(desk, "Sato", 2, "22:00")
+    log_dive(invited("bo", :dive_center), id, 1, "12:00")
+    before = desk.open_tab("/parties/{id}")
+    expect before.is_visible("They may fly from Tue 2 Mar 12:00.")
+    expect not before.is_visible("Print for the guests")
+    before.click("Confirm TMA 303, Tue 2 Mar 16:00")
+    expect before.is_visible("Print for the guests")
+    before.close()
+
+    move_clock(25h + 20m)
+    tab = desk.open_tab("/parties/{id}")
+    overdue = "Checkout overdue. They haven't checked out, and their seaplane takes off in 40 min."
+    expect becomes_true(5s, () => problems(tab) == [overdue])
+    expect tab.is_visible("Their wait is over, so they're clear to fly.")
+    wait(1s)
+    tab.click("Check out")
+    expect status(tab) == "Confirmed"
+    move_clock(40m)
+    expect becomes_true(70s, () => status(tab) == "Past takeoff")
+  })
+}
