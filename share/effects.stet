@@ -2,14 +2,14 @@
 // shows it before the change is made.
 import ./planner { Departure, Plan, Problem }
 
-// `was` and `now` are none while there's no seaplane.
-pub data Effect { was: Departure?, now: Departure?, new_problems: List<Problem> }
+// `before` and `after` are none while there's no seaplane.
+pub data Effect { before: Departure?, after: Departure?, new_problems: List<Problem> }
 
 // `before` is none for a party that's being added.
 pub fn between(before: Plan?, after: Plan) -> Effect {
   // Nobody's last dive or checkout comes forward, and no plan breaks, without a warning.
-  claim if before?.departure is some(was) and after.departure is some(now) {
-    if now.last_dive < was.last_dive or now.checkout < was.checkout { result.is_warning() }
+  claim if before?.departure is some(was) and after.departure is some(moved) {
+    if moved.last_dive < was.last_dive or moved.checkout < was.checkout { result.is_warning() }
   }
 
   claim if before?.problems.is_empty() != false and not after.problems.is_empty() {
@@ -20,17 +20,17 @@ pub fn between(before: Plan?, after: Plan) -> Effect {
   claim if before == after { not result.is_warning() }
 
   new_problems = after.problems.filter(problem => before?.problems.has(problem) != true)
-  Effect { was: before?.departure, now: after.departure, new_problems }
+  Effect { before: before?.departure, after: after.departure, new_problems }
 }
 
 pub fn Effect.is_warning(self) -> Bool {
   if not @new_problems.is_empty() { return true }
-  (some(was), some(now)) = (@was, @now) else return false
-  now.last_dive < was.last_dive or now.checkout < was.checkout
+  (some(was), some(moved)) = (@before, @after) else return false
+  moved.last_dive < was.last_dive or moved.checkout < was.checkout
 }
 
 pub fn Effect.is_nothing(self) -> Bool {
-  @new_problems.is_empty() and have_same_deadlines(@was, @now)
+  @new_problems.is_empty() and have_same_deadlines(@before, @after)
 }
 
 pub fn have_same_deadlines(one: Departure?, other: Departure?) -> Bool {

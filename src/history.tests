@@ -67,9 +67,10 @@ test "a longer wait moves the last dive alone, and breaks the plan of a party th
     log_dive(bo, add_party(desk, "Sato", 2, "18:00"), 1, "11:00")
     set_wait(bo, 25)
     effect = copy desk.send(Server.history.warnings())[0].effect
-    expect [effect.was, effect.now].filter_map(it => it?.last_dive).map(full)
+    expect [effect.before, effect.after].filter_map(it => it?.last_dive).map(full)
       == ["Mon 1 Mar 11:30", "Mon 1 Mar 10:30"]
-    expect effect.was?.checkout == effect.now?.checkout and effect.new_problems == [:dived_too_late]
+    expect effect.before?.checkout == effect.after?.checkout
+      and effect.new_problems == [:dived_too_late]
   })
 }
 

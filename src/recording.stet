@@ -92,20 +92,20 @@ fn schedule_change(before: Schedule, after: Schedule) -> Text? {
 
 fn timetable_change(before: [Listing], after: [Listing]) -> Text {
   match (one_more_in(before, after), one_more_in(after, before)) {
-    (some(was), some(now)) => listing_change(was, now)
+    (some(was), some(changed)) => listing_change(was, changed)
     (some(was), none) => "took {was.service.name} off the timetable"
-    (none, some(now)) => "added {now.service.name} to the timetable"
+    (none, some(added)) => "added {added.service.name} to the timetable"
     (none, none) => "changed the timetable"
   }
 }
 
-fn listing_change(was: Listing, now: Listing) -> Text {
-  name = now.service.name
-  if one_more_in(now.canceled_on, was.canceled_on) is some(day) {
+fn listing_change(was: Listing, changed: Listing) -> Text {
+  name = changed.service.name
+  if one_more_in(changed.canceled_on, was.canceled_on) is some(day) {
     return "canceled {name} on {day_text(day)}"
   }
 
-  if one_more_in(was.canceled_on, now.canceled_on) is some(day) {
+  if one_more_in(was.canceled_on, changed.canceled_on) is some(day) {
     return "restored {name} on {day_text(day)}"
   }
 

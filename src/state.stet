@@ -128,29 +128,31 @@ pub State is saved_state.Stored {
 
     is_revised = parties.all_changes(
       before.parties,
-      (_, was, now) => is_next(was?.revision, now?.revision),
+      (_, old_row, new_row) => is_raised(old_row?.revision, new_row?.revision),
     )
       and services.all_changes(
         before.services,
-        (_, was, now) => is_next(was?.revision, now?.revision),
+        (_, old_row, new_row) => is_raised(old_row?.revision, new_row?.revision),
       )
       and (transfer == before.transfer or transfer.revision > before.transfer.revision)
       and (dive_wait == before.dive_wait or dive_wait.revision > before.dive_wait.revision)
     kept_revisions = tx.keeps_rule("each change raises its record's revision", is_revised)
     proved require kept_revisions
 
-    confirms_what_works = parties.all_changes(before.parties, (id, was, now) => {
-      party = now else return true
+    confirms_what_works = parties.all_changes(before.parties, (id, old_row, new_row) => {
+      party = new_row else return true
       seaplane = party.confirmed else return true
-      was?.confirmed == seaplane
+      old_row?.confirmed == seaplane
         or planner.judge(after.schedule(), after.trip(id, party), seaplane, tx.now) is :works
     })
 
     kept_seaplanes = tx.keeps_rule("only a seaplane that works is confirmed", confirms_what_works)
     proved require kept_seaplanes
 
-    keeps_divers =
-      parties.all_changes(before.parties, (id, _, now) => { now is not none or not dives.has(id) })
+    keeps_divers = parties.all_changes(before.parties, (id, _, new_row) => {
+      new_row is not none or not dives.has(id)
+    })
+
     kept_divers = tx.keeps_rule("a party that has dived isn't deleted", keeps_divers)
     proved require kept_divers
 
@@ -159,8 +161,8 @@ pub State is saved_state.Stored {
       history.all_old_rows(before.history, _ => false),
     )
 
-    for_own_team = acknowledged.all_changes(before.acknowledged, ((_, rank), was, now) => {
-      was is none and rank == tx.role and now == tx.user_id
+    for_own_team = acknowledged.all_changes(before.acknowledged, ((_, rank), old_row, new_row) => {
+      old_row is none and rank == tx.role and new_row == tx.user_id
     })
 
     tx.guard_rule("a team acknowledges a warning only for itself", for_own_team)
@@ -168,6 +170,6 @@ pub State is saved_state.Stored {
 }
 
 // A revision is none before its row is added, and after it's removed.
-fn is_next(was: Int?, now: Int?) -> Bool {
-  if was is some(earlier) and now is some(later) { later > earlier } else { true }
+fn is_raised(before: Int?, after: Int?) -> Bool {
+  if before is some(earlier) and after is some(later) { later > earlier } else { true }
 }

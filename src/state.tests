@@ -102,7 +102,7 @@ test "the history is never rewritten" {
     at: march_at(1, "09:00"),
     by: "ann",
     what: "did it",
-    effect: Effect { was: none, now: none, new_problems: [] },
+    effect: Effect { before: none, after: none, new_problems: [] },
   }
 
   var before = sample_state()

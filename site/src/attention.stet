@@ -62,7 +62,7 @@ view Warning(change: Change, outlook: Outlook, may_acknowledge: Bool) {
   <div class="unread">
     <div>
       <ChangeText change={change}/>
-      if not effects.have_same_deadlines(change.effect.now, outlook.plan.departure) {
+      if not effects.have_same_deadlines(change.effect.after, outlook.plan.departure) {
         <small class="muted">"Their times have changed again since."</small>
       }
     </div>

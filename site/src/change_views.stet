@@ -11,18 +11,18 @@ pub view EffectLines(effect: Effect) {
     for problem in effect.new_problems {
       <li><span class="badge danger">{title_of(problem)}</span></li>
     }
-    <Shift label="Last dive" was={effect.was?.last_dive} now={effect.now?.last_dive}/>
-    <Shift label="Checkout" was={effect.was?.checkout} now={effect.now?.checkout}/>
+    <Shift label="Last dive" before={effect.before?.last_dive} after={effect.after?.last_dive}/>
+    <Shift label="Checkout" before={effect.before?.checkout} after={effect.after?.checkout}/>
   </ul>
 }
 
-view Shift(label: Str, was: Moment?, now: Moment?) {
-  deadline = now else return
+view Shift(label: Str, before: Moment?, after: Moment?) {
+  deadline = after else return
 
-  if was == deadline { return }
+  if before == deadline { return }
   <li>
     "{label} by " <strong>{full(deadline)}</strong>
-    if was is some(old_deadline) {
+    if before is some(old_deadline) {
       is_earlier = deadline < old_deadline
       <span class.warning={is_earlier}>
         ", {span(deadline - old_deadline)} {if is_earlier { "earlier" } else { "later" }}"
