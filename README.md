@@ -14,7 +14,7 @@ Of the planner, for any timetable, flight and dives:
 - A suggested seaplane has yet to take off, leaves the full time to connect, and takes off at least the full wait after every one of the party's dives.
 - Among the seaplanes that were found for the flight, none that works is later than the one suggested, and there's a suggestion whenever one works. Finding them in the timetable is only tested.
 - A plan that has no problem keeps both margins.
-- A dive that ends by the plan's last-dive time has had its full wait at takeoff, and a later one hasn't.
+- A dive that ends by the plan's last-dive time has had its full wait at takeoff, and a later one hasn't (for any takeoff since 1970).
 - If a change brings a last dive or a checkout forward, or gives a sound plan a problem, it counts as a warning. That the warning is then saved and shown is only tested.
 
 Of every mutation on the server, including any that's added later:
