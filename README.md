@@ -3,7 +3,7 @@
 A Maldivian resort's planner. It works backward from each party's flight home to its seaplane, its checkout and its last dive, and counts down to them for the front desk and the dive center. A form shows what a change would do before it's saved, and a change that hurts a plan warns both teams. NOTES.md has the roles, the rules and the open questions.
 
 ## Starting it
-    ADMIN_EMAIL=you@example.com ADMIN_PASSWORD=… stet run --watch    # http://127.0.0.1:8081
+    ADMIN_EMAIL=you@example.com ADMIN_PASSWORD=… stet run    # then open http://127.0.0.1:8080
 
 Sign in as that manager, and under People invite someone for the front desk and someone for the dive center. `stet run` prints their links in place of mailing them. The front desk then enters the timetable and the flights, which a manager can't. Any manager can demote or disable another.
 
