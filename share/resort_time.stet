@@ -7,9 +7,20 @@ const utc_offset = 5h
 pub type ClockTime = TimeOfDay
   where it.second == 0 and it.ms == 0, "Enter a time in hours and minutes."
 
-pub fn at(day: Date, clock: TimeOfDay) -> Moment { day.at(clock) - utc_offset }
+pub fn at(day: Date, clock: TimeOfDay) -> Moment {
+  // Midnight here is 19:00 on the day before in UTC.
+  claim result.micros()
+    == (((day.day_number() - 1) * 24 + 19) * 3_600_000 + clock.ms_since_midnight()) * 1000
+
+  day.at(clock) - utc_offset
+}
+
 pub fn day_of(moment: Moment) -> Date { time.date(moment + utc_offset) }
 pub fn clock_of(moment: Moment) -> TimeOfDay { time.time_of_day(moment + utc_offset) }
+
+pub proof fn a_day_and_time_read_back_as_entered(day: Date, clock: TimeOfDay) {
+  claim day_of(at(day, clock)) == day and clock_of(at(day, clock)) == clock
+}
 
 // ## In words
 

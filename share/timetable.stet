@@ -35,6 +35,36 @@ pub data Listing { key id: Text, revision: Int, service: Service, canceled_on: L
 
 pub data Seaplane { service_id: Text, name: Text, day: Date, takeoff: Moment, landing: Moment }
 
+// ## What the timetable means
+// Only claims use these. They're written apart from the code, so that one slip can't change both.
+
+// The service flies this seaplane, at just these times, and it isn't canceled.
+pub spec fn is_flown_by(service: Service, canceled_on: [Date], seaplane: Seaplane) -> Bool {
+  day = seaplane.day
+  seaplane.name == service.name
+    and seaplane.takeoff == resort_time.at(day, service.takeoff)
+    and seaplane.landing == resort_time.at(day, service.landing)
+    and (any weekday in service.weekdays { Int(weekday) + 1 == day.weekday() })
+    and (if service.first_day is some(first) { first.day_number() <= day.day_number() })
+    and (if service.last_day is some(last) { day.day_number() <= last.day_number() })
+    and not canceled_on.has(day)
+}
+
+pub spec fn is_in_timetable(listings: [Listing], seaplane: Seaplane) -> Bool {
+  any listing in listings {
+    listing.id == seaplane.service_id
+      and is_flown_by(listing.service, listing.canceled_on, seaplane)
+  }
+}
+
+pub spec fn has_unique_ids(listings: [Listing]) -> Bool {
+  every i, one in listings {
+    every j, other in listings { i == j or one.id != other.id }
+  }
+}
+
+// ## Finding seaplanes
+
 pub fn is_in_order(first: Date?, last: Date?) -> Bool {
   if first is some(earlier) and last is some(later) { earlier <= later } else { true }
 }
@@ -57,25 +87,56 @@ pub fn Listing.seaplane_on(self, day: Date) -> Seaplane {
 
 pub fn Listing.flies_on(self, day: Date) -> Bool {
   claim if @canceled_on.has(day) { not result }
+  claim result == is_flown_by(@service, @canceled_on, @seaplane_on(day))
 
   @service.is_scheduled_on(day) and not @canceled_on.has(day)
 }
 
 // The seaplanes that fly from `first` through `last`, in the order that they take off.
 pub fn flying(listings: [Listing], first: Date, last: Date) -> List<Seaplane> {
+  claim every it: Seaplane {
+    result.has(it)
+      == (is_in_timetable(listings, it)
+        and first.day_number() <= it.day.day_number() <= last.day_number())
+  }
+
+  claim every i in 1..result.size { result[i - 1].takeoff <= result[i].takeoff }
+
   var seaplanes = List<Seaplane>()
-  for day in first.through(last) {
-    for listing in listings {
-      if listing.flies_on(day) { seaplanes.push(listing.seaplane_on(day)) }
+  for days_done, day in first.through(last) {
+    invariant every it: Seaplane {
+      seaplanes.has(it)
+        == (is_in_timetable(listings, it)
+          and 0 <= it.day.day_number() - first.day_number() < days_done)
     }
+
+    seaplanes.append(flying_on(listings, day))
   }
 
   seaplanes.sorted_by(seaplane => seaplane.takeoff)
 }
 
+fn flying_on(listings: [Listing], day: Date) -> List<Seaplane> {
+  claim every it: Seaplane {
+    result.has(it) == (is_in_timetable(listings, it) and it.day == day)
+  }
+
+  listings.filter_map(it => if it.flies_on(day) { some(it.seaplane_on(day)) } else { none })
+}
+
 // The seaplane as the timetable has it now, which may be at another time, or none if it no longer
 // flies.
 pub fn find(listings: [Listing], service_id: Str, day: Date) -> Seaplane? {
+  claim if result is some(it) {
+    it.service_id == service_id and it.day == day and is_in_timetable(listings, it)
+  }
+
+  claim every it: Seaplane {
+    if it.service_id == service_id and it.day == day and is_in_timetable(listings, it) {
+      result == it or not has_unique_ids(listings)
+    }
+  }
+
   listing = try listings.first_where(it => it.id == service_id)
   if listing.flies_on(day) { listing.seaplane_on(day) } else { none }
 }
