@@ -4,7 +4,7 @@
 import ./party { Trip }
 import ./resort_time
 import ./schedule { Schedule }
-import ./timetable { Seaplane }
+import ./timetable { Seaplane, is_in_timetable }
 
 // Seaplanes are looked for from this many days before the flight, which covers every weekday.
 pub const days_to_search = 7
@@ -40,6 +40,17 @@ pub spec fn is_safe(schedule: Schedule, trip: Trip, seaplane: Seaplane) -> Bool 
     and every ended in trip.dive_ends { has_waited(schedule, ended, seaplane) }
 }
 
+pub spec fn is_workable(schedule: Schedule, trip: Trip, seaplane: Seaplane, now: Moment) -> Bool {
+  is_in_timetable(schedule.listings, seaplane)
+    and seaplane.takeoff > now
+    and is_safe(schedule, trip, seaplane)
+}
+
+// It flies no more than a week before the day of the flight.
+spec fn is_near_flight(trip: Trip, seaplane: Seaplane) -> Bool {
+  trip.flight.day.day_number() - seaplane.day.day_number() <= 7
+}
+
 // ## One seaplane
 
 pub fn judge(schedule: Schedule, trip: Trip, seaplane: Seaplane, now: Moment) -> Verdict {
@@ -67,12 +78,34 @@ pub fn clear_to_fly(schedule: Schedule, trip: Trip) -> Moment? {
 
 // Every seaplane that's considered for a trip, in the order of takeoff.
 pub fn candidates(schedule: Schedule, trip: Trip) -> List<Seaplane> {
+  claim every it in result {
+    is_in_timetable(schedule.listings, it) and is_near_flight(trip, it)
+  }
+
+  claim every it: Seaplane {
+    if is_in_timetable(schedule.listings, it)
+        and is_near_flight(trip, it)
+        and leaves_full_buffer(schedule, trip, it) {
+      result.has(it)
+    }
+  }
+
   last = trip.flight.day
-  timetable.flying(schedule.listings, last.plus_days(-days_to_search) else last, last)
+  timetable.flying(schedule.listings, resort_time.plus_days(last, -days_to_search), last)
 }
 
 pub fn plan(schedule: Schedule, trip: Trip, now: Moment) -> Plan {
-  claim if result.suggestion is some(it) { it.takeoff > now and is_safe(schedule, trip, it) }
+  claim if result.suggestion is some(it) { is_workable(schedule, trip, it, now) }
+
+  // Nothing in the timetable that works is later, and there's a suggestion if the week has any.
+  claim every other: Seaplane {
+    if is_workable(schedule, trip, other, now) {
+      match result.suggestion {
+        some(it) => other.takeoff <= it.takeoff
+        none => not is_near_flight(trip, other)
+      }
+    }
+  }
 
   // Nobody misses a flight or flies too soon after a dive without a problem being shown.
   claim if result.problems.is_empty() {

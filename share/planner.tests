@@ -47,6 +47,13 @@ test "an early flight, or a day of cancellations, needs a seaplane on an earlier
   expect suggested(flying_home(4, "18:00"), schedule: stormy) == "Tue 2 Mar 07:00"
 }
 
+test "seaplanes are looked for up to a week before the flight" {
+  once = timetable.Service { ..daily("A", "07:00", "07:45"), last_day: march(2) }
+  schedule = Schedule { listings: [listed(once)] }
+  expect suggested(flying_home(9, "23:59"), schedule: schedule) == "Tue 2 Mar 07:00"
+  expect suggested(flying_home(10, "00:00"), schedule: schedule) == "none"
+}
+
 test "a seaplane that has taken off isn't suggested" {
   expect suggested(flying_home(4, "18:00"), now: march_at(4, "11:29")) == "Thu 4 Mar 11:30"
   expect suggested(flying_home(4, "18:00"), now: march_at(4, "11:30")) == "none"

@@ -18,6 +18,14 @@ pub fn at(day: Date, clock: TimeOfDay) -> Moment {
 pub fn day_of(moment: Moment) -> Date { time.date(moment + utc_offset) }
 pub fn clock_of(moment: Moment) -> TimeOfDay { time.time_of_day(moment + utc_offset) }
 
+// This stops at either end of the calendar.
+pub fn plus_days(day: Date, count: Int) -> Date {
+  require -7 <= count <= 7
+  claim result.day_number() == (day.day_number() + count).clamp(-719_528, 2_932_896)
+
+  time.date(day.start_of_day() + 24h * count)
+}
+
 pub proof fn a_day_and_time_read_back_as_entered(day: Date, clock: TimeOfDay) {
   claim day_of(at(day, clock)) == day and clock_of(at(day, clock)) == clock
 }
