@@ -24,7 +24,7 @@ pub data Departure { seaplane: Seaplane, is_confirmed: Bool, last_dive: Moment, 
 
 pub data Plan { suggestion: Seaplane?, departure: Departure?, problems: List<Problem> }
 
-// ## The brief's two rules
+// ## The brief's rules
 // Only claims use these. They're written apart from the code, so that one slip can't change both.
 
 pub spec fn leaves_full_buffer(schedule: Schedule, trip: Trip, seaplane: Seaplane) -> Bool {
@@ -49,6 +49,22 @@ pub spec fn is_workable(schedule: Schedule, trip: Trip, seaplane: Seaplane, now:
 // It flies no more than a week before the day of the flight.
 spec fn is_near_flight(trip: Trip, seaplane: Seaplane) -> Bool {
   trip.flight.day.day_number() - seaplane.day.day_number() <= 7
+}
+
+// The timetable still has the party's confirmed seaplane, and this is it, at whatever time.
+spec fn has_seats_on(schedule: Schedule, trip: Trip, seaplane: Seaplane) -> Bool {
+  is_in_timetable(schedule.listings, seaplane)
+    and trip.confirmed is some(it)
+    and it.service_id == seaplane.service_id
+    and it.day == seaplane.day
+}
+
+// The party could still make its flight by this seaplane, were it not for its dives.
+spec fn is_in_reach(schedule: Schedule, trip: Trip, seaplane: Seaplane, now: Moment) -> Bool {
+  is_in_timetable(schedule.listings, seaplane)
+    and is_near_flight(trip, seaplane)
+    and seaplane.takeoff > now
+    and leaves_full_buffer(schedule, trip, seaplane)
 }
 
 // ## One seaplane
@@ -109,15 +125,21 @@ pub fn plan(schedule: Schedule, trip: Trip, now: Moment) -> Plan {
 
   // Nobody misses a flight or flies too soon after a dive without a problem being shown.
   claim if result.problems.is_empty() {
-    result.departure is some(it) and is_safe(schedule, trip, it.seaplane)
+    result.departure is some(it)
+      and is_in_timetable(schedule.listings, it.seaplane)
+      and is_safe(schedule, trip, it.seaplane)
   }
 
-  // A dive that ends by the time shown is safe, and any later one isn't. Moments are clamped at the
-  // ends of their range, so this leaves out takeoffs before 1970.
-  claim if result.departure is some(it) and it.seaplane.takeoff >= Moment.epoch() {
+  // A dive that ends by the time shown is safe, and any later one isn't.
+  claim if result.departure is some(it) {
     every ended: Moment {
       (ended <= it.last_dive) == has_waited(schedule, ended, it.seaplane)
     }
+  }
+
+  claim if result.departure is some(it) {
+    it.seaplane.takeoff.micros() - it.checkout.micros()
+      == schedule.transfer.checkout_minutes * 60_000_000
   }
 
   choose(schedule, trip, candidates(schedule, trip), now)
@@ -202,4 +224,76 @@ pub fn first_after_wait(schedule: Schedule, trip: Trip, now: Moment) -> Seaplane
   first = resort_time.day_of(max(try clear_to_fly(schedule, trip), now))
   timetable.flying(schedule.listings, first, first.plus_days(days_to_search) else first)
     .first_where(it => it.takeoff > now and not is_inside_wait(schedule, trip, it))
+}
+
+// ## What a plan means
+// No two services share an id in a schedule that comes from the server.
+
+// Which seaplane the deadlines count back from.
+pub proof fn deadlines_follow(schedule: Schedule, trip: Trip, now: Moment, seaplane: Seaplane) {
+  require timetable.has_unique_ids(schedule.listings)
+
+  spec departure = plan(schedule, trip, now).departure
+
+  // It's the confirmed one for as long as that flies and connects.
+  claim (departure is some(it) and it.is_confirmed and it.seaplane == seaplane)
+    == (has_seats_on(schedule, trip, seaplane) and leaves_full_buffer(schedule, trip, seaplane))
+
+  // Otherwise it's the latest in reach, and there's none only if none is.
+  claim if departure is some(it) and not it.is_confirmed {
+    is_in_reach(schedule, trip, it.seaplane, now)
+  }
+
+  claim if is_in_reach(schedule, trip, seaplane, now) {
+    departure is some(it) and (it.is_confirmed or seaplane.takeoff <= it.seaplane.takeoff)
+  }
+
+  // So a party that has no seats counts down to the seaplane that it's offered.
+  claim if plan(schedule, trip, now).suggestion == seaplane {
+    departure is some(it) and (it.is_confirmed or it.seaplane == seaplane)
+  }
+}
+
+// A plan has each problem when it's true, and at no other time.
+pub proof fn problems_are_real(schedule: Schedule, trip: Trip, now: Moment) {
+  require timetable.has_unique_ids(schedule.listings)
+
+  spec found = plan(schedule, trip, now)
+  spec is_awaited = trip.stage is :staying and not found.problems.has(:dived_too_late)
+
+  claim found.problems.has(:no_connection) == (found.departure is none)
+  claim found.problems.has(:seats_lost)
+    == (trip.confirmed is not none and not any it: Seaplane { has_seats_on(schedule, trip, it) })
+
+  claim found.problems.has(:misses_flight) == any it: Seaplane {
+    has_seats_on(schedule, trip, it) and not leaves_full_buffer(schedule, trip, it)
+  }
+
+  claim found.problems.has(:dived_too_late)
+    == (found.departure is some(it)
+      and any ended in trip.dive_ends { not has_waited(schedule, ended, it.seaplane) })
+
+  claim found.problems.has(:left_behind)
+    == (is_awaited and found.departure is some(it) and it.seaplane.takeoff <= now)
+
+  claim found.problems.has(:checkout_overdue)
+    == (is_awaited and found.departure is some(it) and it.checkout < now < it.seaplane.takeoff)
+}
+
+// Nobody is alarmed for nothing. If a party's own seaplane works, or any does while it has no
+// seats, it has no problem until that seaplane's checkout has passed.
+pub proof fn a_sound_plan_has_no_problem(
+  schedule: Schedule,
+  trip: Trip,
+  now: Moment,
+  seaplane: Seaplane,
+) {
+  require timetable.has_unique_ids(schedule.listings)
+  require is_workable(schedule, trip, seaplane, now)
+  require has_seats_on(schedule, trip, seaplane)
+    or trip.confirmed is none and is_near_flight(trip, seaplane)
+  require trip.stage is not :staying
+    or (seaplane.takeoff - now).seconds() >= schedule.transfer.checkout_minutes * 60
+
+  claim plan(schedule, trip, now).problems.is_empty()
 }
