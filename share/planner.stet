@@ -1,7 +1,7 @@
 // Works backward from a party's flight to its seaplane, its checkout and its last dive. The page
 // plans with this too, so that a countdown goes on through an outage and a form can show what a
 // change would do.
-import ./party { Trip }
+import ./party { Flight, Trip }
 import ./resort_time
 import ./schedule { Schedule }
 import ./timetable { Seaplane, is_in_timetable }
@@ -87,7 +87,23 @@ fn is_inside_wait(schedule: Schedule, trip: Trip, seaplane: Seaplane) -> Bool {
 
 // When the party's wait is over, or none if it hasn't dived.
 pub fn clear_to_fly(schedule: Schedule, trip: Trip) -> Moment? {
+  claim (result is none) == trip.dive_ends.is_empty()
+  claim every it: Seaplane {
+    if result is some(clear) and is_in_timetable(schedule.listings, it) {
+      (it.takeoff >= clear) == every ended in trip.dive_ends { has_waited(schedule, ended, it) }
+    }
+  }
+
   trip.dive_ends.max().map(latest => latest + schedule.wait())
+}
+
+// The latest that a dive may end, for a party that takes this seaplane.
+pub fn last_dive_for(schedule: Schedule, seaplane: Seaplane) -> Moment {
+  claim if is_in_timetable(schedule.listings, seaplane) {
+    every ended: Moment { (ended <= result) == has_waited(schedule, ended, seaplane) }
+  }
+
+  seaplane.takeoff - schedule.wait()
 }
 
 // ## The plan
@@ -185,7 +201,7 @@ fn departure_by(schedule: Schedule, seaplane: Seaplane, is_confirmed: Bool) -> D
   Departure {
     seaplane,
     is_confirmed,
-    last_dive: seaplane.takeoff - schedule.wait(),
+    last_dive: last_dive_for(schedule, seaplane),
     checkout: seaplane.takeoff - schedule.checkout_lead(),
   }
 }
@@ -219,11 +235,43 @@ fn problems_of(
   problems
 }
 
-// For a party that has dived too late: the first seaplane that it may take, whatever its flight.
-pub fn first_after_wait(schedule: Schedule, trip: Trip, now: Moment) -> Seaplane? {
+// ## After a late dive
+
+// The first seaplane that a party may take, and the earliest flight that it connects with.
+pub data WayOut { seaplane: Seaplane, earliest_flight: Moment }
+
+spec fn may_take(schedule: Schedule, trip: Trip, seaplane: Seaplane, now: Moment) -> Bool {
+  is_in_timetable(schedule.listings, seaplane)
+    and seaplane.takeoff > now
+    and every ended in trip.dive_ends { has_waited(schedule, ended, seaplane) }
+}
+
+// For a party that has dived too late for its own flight.
+pub fn first_after_wait(schedule: Schedule, trip: Trip, now: Moment) -> WayOut? {
+  claim if result is some(way) { may_take(schedule, trip, way.seaplane, now) }
+
+  // Any flight from the time that's named leaves the full buffer, and no earlier one does.
+  claim if result is some(way) {
+    every flight: Flight {
+      (flight.departs() >= way.earliest_flight)
+        == leaves_full_buffer(schedule, Trip { ..trip, flight }, way.seaplane)
+    }
+  }
+
+  // None that they may take is earlier, and one is named if there's any in the next week.
+  claim every other: Seaplane {
+    if may_take(schedule, trip, other, now) and clear_to_fly(schedule, trip) is some(clear) {
+      match result {
+        some(way) => way.seaplane.takeoff <= other.takeoff
+        none => other.takeoff - max(clear, now) > 7 * 24h
+      }
+    }
+  }
+
   first = resort_time.day_of(max(try clear_to_fly(schedule, trip), now))
-  timetable.flying(schedule.listings, first, first.plus_days(days_to_search) else first)
-    .first_where(it => it.takeoff > now and not is_inside_wait(schedule, trip, it))
+  week = timetable.flying(schedule.listings, first, resort_time.plus_days(first, days_to_search))
+  seaplane = try week.first_where(it => it.takeoff > now and not is_inside_wait(schedule, trip, it))
+  WayOut { seaplane, earliest_flight: seaplane.landing + schedule.connection() }
 }
 
 // ## What a plan means

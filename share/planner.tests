@@ -1,5 +1,4 @@
 import time
-import ./party { Flight }
 import ./resort_time { clock, full, march, march_at }
 import ./timetable { Weekday, daily, listed }
 
@@ -75,7 +74,14 @@ test "the wait runs from the latest dive, in whatever order they were logged, to
   expect suggested(trip) == "none"
   expect plan(three_a_day(), trip, monday()).problems == [:dived_too_late]
   expect clear_to_fly(three_a_day(), trip) == march_at(4, "11:31")
-  expect first_after_wait(three_a_day(), trip, monday())?.takeoff == march_at(4, "16:00")
+  expect first_after_wait(three_a_day(), trip, monday())?.seaplane.takeoff == march_at(4, "16:00")
+}
+
+test "moving the flight to the time that's named mends a late dive, and a minute less doesn't" {
+  late = Trip { ..flying_home(4, "18:00"), dive_ends: [march_at(3, "16:01")] }
+  expect first_after_wait(three_a_day(), late, monday())?.earliest_flight == march_at(5, "10:45")
+  expect suggested(Trip { ..late, flight: flying_home(5, "10:45").flight }) == "Fri 5 Mar 07:00"
+  expect suggested(Trip { ..late, flight: flying_home(5, "10:44").flight }) == "none"
 }
 
 test "deadlines follow the confirmed seaplane, though a later one is suggested" {

@@ -32,7 +32,7 @@ fn after_late_dive(outlook: Outlook, schedule: Schedule) -> Text {
   clear = outlook.clear_to_fly else panic("they've dived")
   danger = "They can't fly until {full(clear)}, which is {span(clear - outlook.leaves())} after the takeoff."
   if outlook.plan.suggestion is not none { return "{danger}{instead(outlook)}" }
-  first = planner.first_after_wait(schedule, outlook.party.trip, outlook.now) else return danger
-  needed = full(first.landing + schedule.connection())
+  way = planner.first_after_wait(schedule, outlook.party.trip, outlook.now) else return danger
+  (first, needed) = (way.seaplane, full(way.earliest_flight))
   "{danger} The first seaplane they may take is {first.name} on {full(first.takeoff)}, for a flight from {needed} on."
 }

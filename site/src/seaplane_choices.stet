@@ -83,7 +83,7 @@ view Description(choice: Choice, outlook: Outlook, schedule: Schedule) {
     "{near(seaplane.takeoff, outlook.now)} → {short(seaplane.landing)} · {seaplane.name} "
     <small class.danger={choice.verdict is not :works}>
       match choice.verdict {
-        :works => "{span(to_connect)} to connect · last dive by {near(seaplane.takeoff - schedule.wait(), outlook.now)}"
+        :works => "{span(to_connect)} to connect · last dive by {near(planner.last_dive_for(schedule, seaplane), outlook.now)}"
         :lands_too_late => "Lands {span(schedule.connection() - to_connect)} too late to connect"
         :too_soon_after_dive => "Too soon after their latest dive"
         :gone => "Has taken off"
