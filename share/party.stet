@@ -20,7 +20,11 @@ pub type FlightNumber = Text
 // The international flight from Malé.
 pub data Flight { number: FlightNumber, day: Date, time: ClockTime }
 
-pub fn Flight.departs(self) -> Moment { resort_time.at(@day, @time) }
+pub fn Flight.departs(self) -> Moment {
+  claim resort_time.day_of(result) == @day and resort_time.clock_of(result) == @time
+
+  resort_time.at(@day, @time)
+}
 
 pub type Stage = staying | checked_out | left
 

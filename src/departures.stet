@@ -4,6 +4,7 @@ import calls { Seen }
 import server/backend { Tx, User }
 import ../share/party { Stage }
 import ../share/planner { Verdict }
+import ../share/roles { Role }
 import ../share/timetable { Seaplane }
 import ./access
 import ./parties { ListedParty }
@@ -17,6 +18,22 @@ export mutation confirm(
   seen: Seen<ListedParty>,
   seaplane: Seaplane,
 ) {
+  // The front desk can confirm any seaplane that works, from a screen that's up to date.
+  spec seen_id = seen.value.id
+  claim succeeds
+    == (old tx.role == Role.front_desk.rank
+      and (old db).parties.row(seen_id) is some(was)
+      and was.stage is not :left
+      and seen.value == parties.listed(user, old db, seen_id, was)
+      and planner.is_workable(
+        (old db).schedule(),
+        (old db).trip(seen_id, was),
+        seaplane,
+        old tx.now,
+      ))
+
+  claim if succeeds { db.parties.row(seen_id)?.confirmed == seaplane }
+
   id = seen.value.id
   var party = parties.as_it_was_seen(user, db, tx, seen)
   if timetable.find(db.schedule().listings, seaplane.service_id, seaplane.day) != seaplane {

@@ -64,16 +64,43 @@ pub type State {
 
 pub State is store.Tables
 
+// The saved timetable has this seaplane, at just these times, and it isn't canceled.
+pub spec fn State.flies(self, seaplane: Seaplane) -> Bool {
+  @services.row(seaplane.service_id) is some(row)
+    and timetable.is_flown_by(row.service, row.canceled_on, seaplane)
+}
+
 pub fn State.schedule(self) -> Schedule {
+  claim result.transfer == @transfer and result.dive_wait == @dive_wait
+  claim timetable.has_unique_ids(result.listings)
+  claim every it: Seaplane { timetable.is_in_timetable(result.listings, it) == @flies(it) }
+
   listings = @services.all().map(row => row.value().listing(row.key()))
   Schedule { listings, transfer: @transfer, dive_wait: @dive_wait }
 }
 
-pub fn State.ids_on_island(self) -> List<Text> { @parties.all_by(it => it.on_island).keys() }
+pub spec fn State.is_on_island(self, id: Str) -> Bool {
+  @parties.row(id) is some(party) and party.stage is not :left
+}
+
+pub fn State.ids_on_island(self) -> List<Text> {
+  claim every id: Text { result.has(id) == @is_on_island(id) }
+
+  @parties.all_by(it => it.on_island).keys()
+}
 
 pub fn State.dives_of(self, party_id: Str) -> List<Dive> { @dives.get(party_id) else [] }
 
 pub fn State.trip(self, party_id: Str, party: Party) -> Trip {
+  claim result.flight == party.flight and result.confirmed == party.confirmed
+  claim result.stage == party.stage
+
+  // No dive in the log is left out, and none is made up.
+  claim every ended: Moment {
+    result.dive_ends.has(ended)
+      == (@dives.row(party_id) is some(log) and any dive in log { dive.ended == ended })
+  }
+
   dive_ends = @dives_of(party_id).map(dive => dive.ended)
   Trip { flight: party.flight, confirmed: party.confirmed, stage: party.stage, dive_ends }
 }
@@ -142,8 +169,7 @@ pub State is saved_state.Stored {
     confirms_what_works = parties.all_changes(before.parties, (id, old_row, new_row) => {
       party = new_row else return true
       seaplane = party.confirmed else return true
-      old_row?.confirmed == seaplane
-        or planner.judge(after.schedule(), after.trip(id, party), seaplane, tx.now) is :works
+      old_row?.confirmed == seaplane or may_be_confirmed(after, id, party, seaplane, tx.now)
     })
 
     kept_seaplanes = tx.keeps_rule("only a seaplane that works is confirmed", confirms_what_works)
@@ -167,6 +193,20 @@ pub State is saved_state.Stored {
 
     tx.guard_rule("a team acknowledges a warning only for itself", for_own_team)
   }
+}
+
+// This reads the rows for itself, so that a slip in the planner or in `State.trip` can't fool the
+// rule as well as the mutation.
+fn may_be_confirmed(db: State, id: Str, party: Party, seaplane: Seaplane, now: Moment) -> Bool {
+  claim result == planner.is_workable(db.schedule(), db.trip(id, party), seaplane, now)
+
+  row = db.services.get(seaplane.service_id) else return false
+  (listing, log) = (row.listing(seaplane.service_id), db.dives.get(id) else [])
+  listing.flies_on(seaplane.day)
+    and listing.seaplane_on(seaplane.day) == seaplane
+    and now < seaplane.takeoff
+    and seaplane.landing + 1m * db.transfer.connection_minutes <= party.flight.departs()
+    and log.all(dive => dive.ended + 1h * db.dive_wait.hours <= seaplane.takeoff)
 }
 
 // A revision is none before its row is added, and after it's removed.

@@ -1,7 +1,7 @@
 // These tests break each rule in `State.rules` on purpose. The mutations never do, so nothing else
 // would notice if a rule were weakened or removed. The same works for a rule that you add.
 import ../share/planner { flying_home, three_a_day }
-import ../share/resort_time { march, march_at }
+import ../share/resort_time { clock, march, march_at }
 
 // The Satos fly at 18:00 on Thursday, so the 11:30 seaplane is their last.
 fn sample_state() -> State {
@@ -90,6 +90,26 @@ test "only a seaplane that works is confirmed" {
   dived = dived_at(march_at(1, "12:00"))
   expect is_allowed(:front_desk, before: dived, current => confirm(edit current, "C", 2))
   expect not is_allowed(:front_desk, before: dived, current => confirm(edit current, "B", 2))
+}
+
+test "the latest dive counts against a confirmation, wherever it is in the log" {
+  var dived = dived_at(march_at(1, "06:00"))
+  late = Dive { id: "2", ended: march_at(1, "11:31"), site: "", logged_by: "bo" }
+  _ = dived.dives.update("sato", log => log.insert(each(0, 1), late))
+  expect not is_allowed(:front_desk, before: dived, current => confirm(edit current, "B", 2))
+  expect is_allowed(:front_desk, before: dived, current => confirm(edit current, "C", 2))
+}
+
+test "a seaplane that's canceled, retimed or off the timetable isn't confirmed" {
+  var changed = sample_state()
+  match each("canceled", "retimed", "removed") {
+    "canceled" => _ = changed.services.update("B", row => row.canceled_on.push(march(4)))
+    "retimed" => _ = changed.services.update("B", row => row.service.takeoff = clock("11:00"))
+    else => changed.services.remove("B")
+  }
+
+  expect not is_allowed(:front_desk, before: changed, current => confirm(edit current, "B", 4))
+  expect is_allowed(:front_desk, before: changed, current => confirm(edit current, "A", 4))
 }
 
 test "a party that has dived isn't deleted" {
