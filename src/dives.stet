@@ -4,6 +4,7 @@ import time { Date }
 import server/backend { Tx, User }
 import ../share/party { DiveSite }
 import ../share/resort_time { ClockTime }
+import ../share/roles { Role }
 import ./access
 import ./account
 import ./state { Dive, State }
@@ -50,6 +51,23 @@ export mutation log(
   time: ClockTime,
   site: DiveSite,
 ) {
+  // Nothing about a party's plan can have a dive refused.
+  claim succeeds
+    == (old tx.role == Role.dive_center.rank
+      and old tx.now - 168h <= resort_time.at(day, time) <= old tx.now
+      and every id in party_ids { (old db).is_on_island(id) })
+
+  claim if succeeds {
+    every id in party_ids {
+      any dive in db.dives_of(id) { dive.ended == resort_time.at(day, time) }
+    }
+  }
+
+  // No dive that a colleague has logged is lost.
+  claim every id: Text {
+    every dive in (old db).dives_of(id) { db.dives_of(id).has(dive) }
+  }
+
   access.permit(tx, :log_dives)
   ended = resort_time.at(day, time)
   check_is_recent(ended, tx.now)
@@ -76,6 +94,10 @@ fn check_is_recent(ended: Moment, now: Moment) {
 
 // This names one dive, so an old screen can't remove one that a colleague has logged since.
 export mutation remove(edit db: State, edit tx: Tx, party_id: Text, dive_id: Text) {
+  claim if succeeds {
+    db.dives_of(party_id) == (old db).dives_of(party_id).filter(it => it.id != dive_id)
+  }
+
   _ = access.party_on_island(db, tx, party_id, :log_dives)
   kept = db.dives_of(party_id).filter(dive => dive.id != dive_id)
   if kept.is_empty() { db.dives.remove(party_id) } else { db.dives.put(party_id, kept) }

@@ -1,6 +1,7 @@
 // Starts the server, which embeds the built page. Its settings are HOST, PORT, HOSTS, DATA,
 // STET_BEHIND_PROXY, ADMIN_EMAIL, ADMIN_PASSWORD and those in mail_settings.stet.
 
+import calls
 import cores
 import settings
 import system
@@ -13,12 +14,25 @@ import server/http
 import server/private_rows
 import server/saved_state
 import ./access
+import ./old_screens
 import ./people
 import ./routes
-import ./state { database }
+import ./state { database, State }
 
 // Only `access.guests`, which takes someone who is signed in, can look at who a party is.
 claim never uses private_rows.read_as except [access.guests]
+
+// Whichever mutation makes it, a change from an old screen never overwrites a newer one. If one
+// of these isn't proved, look for a mutation that skips the comparison, even where the report
+// speaks of tasks.
+claim before State.rules(was, now, _) { old_screens.saw_any_changed_party(was, now) }
+claim before State.rules(was, now, _) { old_screens.saw_any_changed_service(was, now) }
+claim before State.rules(was, now, _) { old_screens.saw_any_changed_margin(was, now) }
+claim before State.rules(was, now, _) { old_screens.named_any_lost_dive(was, now) }
+
+// What was seen comes from the browser, and the server never makes it up.
+claim never uses calls.Seen.of
+claim never uses calls.Edit.of
 
 fn main() {
   system.private_file_modes()  // so that this machine's other users can't read what it saves

@@ -89,7 +89,11 @@ pub fn State.ids_on_island(self) -> List<Text> {
   @parties.all_by(it => it.on_island).keys()
 }
 
-pub fn State.dives_of(self, party_id: Str) -> List<Dive> { @dives.get(party_id) else [] }
+pub fn State.dives_of(self, party_id: Str) -> List<Dive> {
+  claim result == (@dives.row(party_id) else [])
+
+  @dives.get(party_id) else []
+}
 
 pub fn State.trip(self, party_id: Str, party: Party) -> Trip {
   claim result.flight == party.flight and result.confirmed == party.confirmed
