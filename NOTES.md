@@ -42,6 +42,7 @@ Nobody joins by themselves: a manager invites each person and gives them a role.
 - A new resort has 180 minutes to connect, and checks guests out 60 minutes before takeoff. A margin that's met to the minute is met.
 - A seaplane can be canceled for today or a later day, and put back. To move just one day's, cancel it and add a service whose first and last day are that day.
 - A flight that has already gone can't be entered. One that no seaplane works for can, and the party is marked as having a problem.
+- Inviting someone again before they've accepted sends a new link. It's refused if the name or the role differs, since that would overwrite the earlier invitation.
 - A party can be deleted only while it has no dives in the log.
 - A dive that ended over a week ago is refused, as a likely slip in the date.
 - The front desk may confirm any seaplane that works, since the latest may be full.

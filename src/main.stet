@@ -11,6 +11,7 @@ import server/compression
 import server/config
 import server/earlier_pages
 import server/http
+import server/members
 import server/private_rows
 import server/saved_state
 import ./access
@@ -29,6 +30,10 @@ claim before State.rules(was, now, _) { old_screens.saw_any_changed_party(was, n
 claim before State.rules(was, now, _) { old_screens.saw_any_changed_service(was, now) }
 claim before State.rules(was, now, _) { old_screens.saw_any_changed_margin(was, now) }
 claim before State.rules(was, now, _) { old_screens.named_any_lost_dive(was, now) }
+claim before members.set_role(_, id) { old_screens.saw_account(id) or old_screens.invited(id) }
+claim before members.disable(_, id) { old_screens.saw_account(id) }
+claim before members.enable(_, id) { old_screens.saw_account(id) }
+claim before members.withdraw_invitation(_, id) { old_screens.saw_account(id) }
 
 // What was seen comes from the browser, and the server never makes it up.
 claim never uses calls.Seen.of

@@ -7,10 +7,12 @@
 // The prover can't ask about calls inside an `every`, so these allow one party, service or lost
 // dive in each change. A mutation that changes several will need them widened.
 import calls { Edit, Seen }
+import server/password_reset
 import ../share/schedule { DiveWait, Transfer }
 import ../share/timetable { Listing }
 import ./dives
 import ./parties { Details, ListedParty }
+import ./people { Standing }
 import ./state { Party, State }
 
 pub spec fn saw_any_changed_party(before: State, after: State) -> Bool {
@@ -74,4 +76,12 @@ spec fn loses_no_dive_but(named: Str?, before: State, after: State) -> Bool {
       after.dives.row(id)?.has(dive) == true or named == dive.id
     }
   }
+}
+
+pub spec fn saw_account(id: Str) -> Bool {
+  any Seen<Standing>.check_unchanged(_, seen, _) returned _ { seen.id == id }
+}
+
+pub spec fn invited(id: Str) -> Bool {
+  any password_reset.invite returned member { member.id == id }
 }

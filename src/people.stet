@@ -56,13 +56,28 @@ data Invitation { name: UserName, email: Text, role: Role }
 Invitation is backend.Change {
   fn save(self, manager: Staff, edit db: State, edit tx: Tx) {
     member = password_reset.invite(edit tx, @email, members.as_staff(manager), database)
-    members.set_role(edit tx, member.id, @role.rank, members.as_staff(manager), database)
-    db.names.put(member.id, @name)
+    match db.names.get(member.id) {
+      some(name) => @check_is_same_as(name, roles.with_rank(member.role))
+      none => {
+        members.set_role(edit tx, member.id, @role.rank, members.as_staff(manager), database)
+        db.names.insert(member.id, @name)
+      }
+    }
+  }
+}
+
+// The earlier invitation may be a colleague's, which this manager's screen has yet to show.
+fn Invitation.check_is_same_as(self, name: Str, role: Role) {
+  if @name != name or @role != role {
+    fail calls.invalid(
+      "They've already been invited, as {name} ({role.title}). Change or withdraw that invitation in the list."
+    )
   }
 }
 
 // Removes someone who hasn't accepted, which ends their link and frees their address.
-export mutation withdraw(manager: Staff, edit db: State, edit tx: Tx, id: Text) {
+export mutation withdraw(manager: Staff, edit db: State, edit tx: Tx, seen: Seen<Standing>) {
+  id = unchanged_id(tx, seen)
   members.withdraw_invitation(edit tx, id, members.as_staff(manager), database)
   db.names.remove(id)
 }

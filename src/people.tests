@@ -1,6 +1,6 @@
 import tasks
 import test_tabs { css, open_tab }
-import server/scenarios { TestClient, anonymous, checkpoint }
+import server/scenarios { TestClient, anonymous, checkpoint, wait }
 import ./account { mailed_code, signed_in }
 import ./main { play }
 import ./people
@@ -70,5 +70,42 @@ test "a role from an old screen doesn't replace the one that another manager gav
     expect ann.send(Server.people.set_role(on_old_screen, :front_desk)) fails e
       and e.code == "changed_elsewhere"
     expect bo.send(Server.account.me()).role is :dive_center
+  })
+}
+
+test "an invitation from an old screen doesn't replace another manager's, but can be sent again"
+    with scenarios {
+  play(() => {
+    (ann, first) = (invited("ann", :manager), signed_in("admin"))
+    first.send(Server.people.invite("bo", "bo@example.com", :dive_center))
+    (name, role) = each(("bo", Role.front_desk), ("Bob", Role.dive_center))
+    expect ann.send(Server.people.invite(name, "Bo@example.com", role)) fails e
+      and e.message.contains("already been invited")
+
+    since = checkpoint()
+    ann.send(Server.people.invite("bo", "bo@example.com", :dive_center))
+    anonymous().send(Server.reset.set_password(mailed_code("bo", since), "a-password"))
+    me = signed_in("bo").send(Server.account.me())
+    expect me.name == "bo" and me.role is :dive_center
+  })
+}
+
+test "an old screen can't withdraw an invitation that another manager has changed"
+    with scenarios, test_tabs {
+  play(() => {
+    (ann, first) = (invited("ann", :manager), signed_in("admin"))
+    first.send(Server.people.invite("bo", "bo@example.com", :observer))
+    tab = ann.open_tab("/people")
+    tab.click("Change bo@example.com")
+    tab.set_network(:late_request(3s))
+    tab.click("Withdraw the invitation")
+    first.send(Server.people.set_role(as_listed(first, "bo"), :dive_center))
+    tab.set_network(:ok)
+    wait(10s)
+    expect first.send(Server.people.list()).any(it => it.name == "bo")
+
+    tab.click("Change bo@example.com")
+    tab.click("Withdraw the invitation")
+    expect not first.send(Server.people.list()).any(it => it.name == "bo")
   })
 }

@@ -72,7 +72,7 @@ view PersonRow(person: Person) {
           if @standing.is_disabled { "Enable" } else { "Disable" }
         </menus.MenuItem>
         if person.is_invited {
-          <menus.MenuItem on.click={await Server.people.withdraw(@standing.id)}>
+          <menus.MenuItem on.click={await Server.people.withdraw(@decision.seen)}>
             "Withdraw the invitation"
           </menus.MenuItem>
         }
