@@ -5,8 +5,19 @@ import ./planner { Departure, Plan, Problem }
 // `before` and `after` are none while there's no seaplane.
 pub data Effect { before: Departure?, after: Departure?, new_problems: List<Problem> }
 
+// The change gives the plan a problem that it didn't have, or brings a deadline forward.
+pub spec fn hurts(before: Plan?, after: Plan) -> Bool {
+  (any problem in after.problems { not (before is some(was) and was.problems.has(problem)) })
+    or (before?.departure is some(was)
+      and after.departure is some(moved)
+      and (moved.last_dive < was.last_dive or moved.checkout < was.checkout))
+}
+
 // `before` is none for a party that's being added.
 pub fn between(before: Plan?, after: Plan) -> Effect {
+  claim result.is_warning() == hurts(before, after)
+  claim result.before == before?.departure and result.after == after.departure
+
   // Nobody's last dive or checkout comes forward, and no plan breaks, without a warning.
   claim if before?.departure is some(was) and after.departure is some(moved) {
     if moved.last_dive < was.last_dive or moved.checkout < was.checkout { result.is_warning() }

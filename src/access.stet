@@ -29,6 +29,12 @@ pub const teams: List<Role> = [:front_desk, :dive_center]
 
 // Someone who is on neither team sees what waits for either.
 pub fn teams_followed_by(user: User) -> List<Role> {
+  claim every team: Role {
+    result.has(team)
+      == (team is :front_desk and user.role != Role.dive_center.rank
+        or team is :dive_center and user.role != Role.front_desk.rank)
+  }
+
   own = teams.filter(team => team.rank == user.role)
   if own.is_empty() { teams } else { own }
 }

@@ -5,7 +5,7 @@ import ../share/effects { Effect }
 import ../share/roles { Role }
 import ./access
 import ./account
-import ./state { State }
+import ./state { Entry, State }
 
 pub data EntryKey { party_id: Text, id: Text }
 
@@ -27,27 +27,65 @@ export query of_party(_user: User, db: State, party_id: Text) -> List<Change> {
   changes_to(db, party_id).reversed()
 }
 
+// It's a warning about a party on the island, and this team has yet to acknowledge it.
+spec fn waits_for(db: State, entry: EntryKey, team: Role) -> Bool {
+  db.is_on_island(entry.party_id)
+    and db.history.row((entry.party_id, entry.id))?.effect.is_warning() == true
+    and db.acknowledged.row((entry.id, team.rank)) is none
+}
+
 // The warnings that wait for the user's team, or for either team if they're on neither. Each
 // party's are in the order that they were made.
 export query warnings(user: User, db: State) -> List<Change> {
+  claim succeeds and every entry: EntryKey {
+    (any change in result { change.entry == entry })
+      == (user.role != Role.dive_center.rank and waits_for(db, entry, :front_desk)
+        or user.role != Role.front_desk.rank and waits_for(db, entry, :dive_center))
+  }
+
   teams = access.teams_followed_by(user)
-  db.ids_on_island()
-    .flat_map(id => changes_to(db, id))
-    .filter(change => change.acknowledgments.any(it => it.by is none and teams.has(it.team)))
+  changes = db.ids_on_island().flat_map(id => changes_to(db, id))
+  prove every key: EntryKey {
+    if db.is_on_island(key.party_id) and db.history.row((key.party_id, key.id)) is some(entry) {
+      changes_to(db, key.party_id).has(change_of(db, key, entry))
+        and changes.has(change_of(db, key, entry))
+    }
+  }
+
+  changes.filter(change => change.acknowledgments.any(it => it.by is none and teams.has(it.team)))
 }
 
 fn changes_to(db: State, party_id: Str) -> List<Change> {
-  db.history.all().under(party_id).map(row => {
-    (id, entry) = (row.key().1, row.value())
-    Change {
-      entry: EntryKey { party_id, id },
-      at: entry.at,
-      by: account.name_of(db, entry.by),
-      what: entry.what,
-      effect: entry.effect,
-      acknowledgments: if entry.effect.is_warning() { acknowledgments_of(db, id) } else { [] },
-    }
-  })
+  claim every change: Change {
+    result.has(change)
+      == (change.entry.party_id == party_id
+        and db.history.row((party_id, change.entry.id)) is some(entry)
+        and change == change_of(db, change.entry, entry))
+  }
+
+  db.history.all()
+    .under(party_id)
+    .to_list()
+    .map(((key, entry)) => { change_of(db, EntryKey { party_id, id: key.1 }, entry) })
+}
+
+fn change_of(db: State, key: EntryKey, entry: Entry) -> Change {
+  claim result.entry == key and result.effect == entry.effect
+  claim every team: Role {
+    result.acknowledgments.any(it => it.by is none and it.team == team)
+      == (team is :front_desk | :dive_center
+        and entry.effect.is_warning()
+        and db.acknowledged.row((key.id, team.rank)) is none)
+  }
+
+  Change {
+    entry: key,
+    at: entry.at,
+    by: account.name_of(db, entry.by),
+    what: entry.what,
+    effect: entry.effect,
+    acknowledgments: if entry.effect.is_warning() { acknowledgments_of(db, key.id) } else { [] },
+  }
 }
 
 fn acknowledgments_of(db: State, entry_id: Str) -> List<Acknowledgment> {

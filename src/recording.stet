@@ -1,21 +1,50 @@
 // Works out what a change adds to each party's history. This compares the State before the change
 // with the State after it, so no mutation can forget to warn anyone.
 import server/saved_state { Tx }
+import server/store
 import ../share/effects
 import ../share/party { Flight, Trip }
-import ../share/planner
+import ../share/planner { Plan }
 import ../share/resort_time { day_text, full, span }
 import ../share/schedule { Schedule }
 import ../share/timetable { Listing }
 import ./state { Entry, State }
 
+type History = store.Table<(Text, Text), Entry>
+
+// The change hurts the plan of a party that was on the island, or is now.
+pub spec fn hurts_party(before: State, after: State, id: Text, now: Moment) -> Bool {
+  (before.is_on_island(id) or after.is_on_island(id))
+    and plan_of(after, id, now) is some(plan)
+    and effects.hurts(plan_of(before, id, now), plan)
+}
+
+// A plan as the screens show it, whose clock goes by the minute.
+spec fn plan_of(db: State, id: Text, now: Moment) -> Plan? {
+  party = try db.parties.row(id)
+  planner.plan(db.schedule(), db.trip(id, party), now.round_down(1m))
+}
+
+spec fn warns(entries: [(Text, Entry)], id: Text) -> Bool {
+  any (party_id, entry) in entries { party_id == id and entry.effect.is_warning() }
+}
+
 // Returns each new entry with its party's id.
 pub fn new_entries(before: State, after: State, tx: Tx) -> List<(Text, Entry)> {
+  claim every id: Text { warns(result, id) == hurts_party(before, after, id, tx.now) }
+
+  claim every (_, entry) in result { entry.by == tx.user_id and entry.at == tx.now }
+
   (old_schedule, schedule) = (before.schedule(), after.schedule())
   for_everyone = schedule_change(old_schedule, schedule)
   now = tx.now.round_down(1m)  // as the page's clock is
   var entries = List<(Text, Entry)>()
-  for id in Set.of(before.ids_on_island() + after.ids_on_island()) {
+  ids = Set.of(before.ids_on_island() + after.ids_on_island())
+  for id in ids {
+    invariant every other: Text {
+      warns(entries, other) == (not _rest.has(other) and hurts_party(before, after, other, tx.now))
+    }
+
     trip = trip_of(after, id) else continue
     old_trip = trip_of(before, id)
     own = trip_change(old_trip, trip)
@@ -28,6 +57,37 @@ pub fn new_entries(before: State, after: State, tx: Tx) -> List<(Text, Entry)> {
   }
 
   entries
+}
+
+pub spec fn has_new_warning(before: History, after: History, id: Text) -> Bool {
+  any key: (Text, Text) {
+    key.0 == id and before.row(key) is none and after.row(key)?.effect.is_warning() == true
+  }
+}
+
+spec fn only_adds(before: History, after: History, entries: [(Text, Entry)]) -> Bool {
+  every key: (Text, Text) {
+    after.row(key) == before.row(key)
+      or before.row(key) is none and after.row(key) is some(entry) and entries.has((key.0, entry))
+  }
+}
+
+pub fn add_entries(edit history: History, entries: [(Text, Entry)], edit tx: Tx) {
+  claim every id: Text {
+    has_new_warning(old history, history, id) == warns(entries, id)
+  }
+
+  claim only_adds(old history, history, entries)
+  claim tx.user_id == old tx.user_id and tx.role == old tx.role and tx.now == old tx.now
+
+  for done, (party_id, entry) in entries {
+    invariant only_adds(old history, history, entries[..done])
+    invariant every id: Text {
+      if warns(entries[..done], id) { has_new_warning(old history, history, id) }
+    }
+
+    history.insert((party_id, tx.new_id()), entry)
+  }
 }
 
 fn trip_of(db: State, id: Str) -> Trip? { db.parties.get(id).map(party => db.trip(id, party)) }

@@ -126,10 +126,17 @@ pub State is saved_state.Stored {
   keeps_jobs = true
   staff_role = Role.manager.rank  // The lowest rank for an export that takes `Staff`.
 
+  // The store runs this in every change, whichever mutation made it.
   fn add_to_change(before: State, edit after: State, edit tx: saved_state.Tx) {
-    for (party_id, entry) in recording.new_entries(before, after, tx) {
-      after.history.insert((party_id, tx.new_id()), entry)
+    // It saves a warning for each party whose plan the change hurts, and for no other.
+    claim every id: Text {
+      recording.has_new_warning((old after).history, after.history, id)
+        == recording.hurts_party(before, old after, id, old tx.now)
     }
+
+    claim identical(after, State { ..old after, history: after.history })
+
+    recording.add_entries(edit after.history, recording.new_entries(before, after, tx), edit tx)
   }
 
   // This runs after every change, whichever mutation made it. If a rule is broken, nothing is
@@ -186,16 +193,20 @@ pub State is saved_state.Stored {
     kept_divers = tx.keeps_rule("a party that has dived isn't deleted", keeps_divers)
     proved require kept_divers
 
-    tx.guard_rule(
-      "the history is never rewritten",
-      history.all_old_rows(before.history, _ => false),
-    )
+    // An entry is never edited or removed, or made in someone else's name or for another time.
+    only_grows = history.all_changes(before.history, (_, old_row, new_row) => {
+      old_row is none and new_row?.by == tx.user_id and new_row?.at == tx.now
+    })
+
+    kept_history = tx.keeps_rule("the history is never rewritten", only_grows)
+    proved require kept_history
 
     for_own_team = acknowledged.all_changes(before.acknowledged, ((_, rank), old_row, new_row) => {
       old_row is none and rank == tx.role and new_row == tx.user_id
     })
 
-    tx.guard_rule("a team acknowledges a warning only for itself", for_own_team)
+    kept_teams = tx.keeps_rule("a team acknowledges a warning only for itself", for_own_team)
+    proved require kept_teams
   }
 }
 

@@ -135,6 +135,19 @@ test "the history is never rewritten" {
   }))
 }
 
+test "an entry is only made in its maker's name, at the time" {
+  (by, at) = (each("ann", "bo"), march_at(1, each("14:00", "13:59")))
+  entry = Entry {
+    at,
+    by,
+    what: "did it",
+    effect: Effect { before: none, after: none, new_problems: [] },
+  }
+
+  expect is_allowed(:front_desk, current => current.history.insert(("sato", "1"), entry))
+    == (by == "ann" and at == march_at(1, "14:00"))
+}
+
 test "a team acknowledges a warning only for itself" {
   key = ("1", Role.dive_center.rank)
   expect is_allowed(:dive_center, current => current.acknowledged.put(key, "ann"))
