@@ -16,6 +16,8 @@ pub data Details { revision: Int = 1, guests: Guests, flight: Flight }
 const owner = "resort"
 
 pub fn listed(user: User, db: State, id: Str, party: Party) -> ListedParty {
+  claim result.id == id and result.revision == party.revision and result.trip == db.trip(id, party)
+
   guests = access.guests(user, party)
   ListedParty { id, revision: party.revision, guests, trip: db.trip(id, party) }
 }
@@ -32,7 +34,16 @@ export query time_now(_user: User, now: Now) -> Moment { now }
 
 // They're in the order of their flights.
 export query on_island(user: User, db: State) -> List<ListedParty> {
-  db.parties.all_by(it => it.on_island).map(row => listed(user, db, row.key(), row.value()))
+  claim succeeds and every id: Text {
+    (any it in result { it.id == id }) == db.is_on_island(id)
+  }
+
+  claim succeeds and every it in result {
+    db.parties.row(it.id) is some(party) and it.trip == db.trip(it.id, party)
+  }
+
+  rows = db.parties.all_by(it => it.on_island).to_list()
+  rows.map(((id, party)) => listed(user, db, id, party))
 }
 
 export query recently_left(user: User, db: State) -> List<ListedParty> {
@@ -41,6 +52,8 @@ export query recently_left(user: User, db: State) -> List<ListedParty> {
 }
 
 export query one(user: User, db: State, id: Text) -> ListedParty {
+  claim if db.parties.row(id) is some(party) { succeeds and result.trip == db.trip(id, party) }
+
   listed(user, db, id, access.party(db, id))
 }
 

@@ -8,7 +8,11 @@ import ../share/timetable { Listing, Service }
 import ./access
 import ./state { ServiceRow, State }
 
-export query current(_user: User, db: State) -> Schedule { db.schedule() }
+export query current(_user: User, db: State) -> Schedule {
+  claim succeeds and result == db.schedule()
+
+  db.schedule()
+}
 
 export mutation add_service(edit db: State, edit tx: Tx, service: Service) {
   access.permit(tx, :change_timetable)

@@ -13,6 +13,13 @@ pub data Outlook {
 }
 
 pub fn Outlook.new(schedule: Schedule, party: ListedParty, now: Moment) -> Outlook {
+  claim result.plan == planner.plan(schedule, party.trip, now)
+
+  // While it says that they may dive, a dive that ends now has had its full wait at takeoff.
+  claim if result.may_dive() {
+    result.plan.departure is some(it) and planner.has_waited(schedule, now, it.seaplane)
+  }
+
   Outlook {
     id: party.id,
     party,
@@ -24,6 +31,8 @@ pub fn Outlook.new(schedule: Schedule, party: ListedParty, now: Moment) -> Outlo
 
 // They're in the order that they leave the island.
 pub fn of_all(schedule: Schedule, listed: [ListedParty], now: Moment) -> List<Outlook> {
+  claim is_permutation(result, listed.map(party => Outlook(schedule, party, now)))
+
   listed.map(party => Outlook(schedule, party, now)).sorted_by(it => it.leaves())
 }
 
@@ -64,6 +73,11 @@ fn counting_to(by: Str, deadline: Moment, now: Moment) -> Reading {
 }
 
 pub fn Outlook.last_dive(self) -> Reading {
+  // It counts down only while they may dive, and then to the plan's own time.
+  claim if result.tone is :calm | :soon {
+    @may_dive() and @plan.departure is some(it) and result.headline == span(it.last_dive - @now)
+  }
+
   departure = @plan.departure
     else return Reading { headline: "No diving", detail: "until there's a seaplane", tone: :broken }
   if @is_grounded() and @clear_to_fly is some(clear) {
@@ -85,6 +99,13 @@ pub fn Outlook.last_dive(self) -> Reading {
 }
 
 pub fn Outlook.checkout(self) -> Reading {
+  // Nobody is counted down to a seaplane that they mustn't board.
+  claim if result.tone is :calm | :soon {
+    not @plan.problems.has(:dived_too_late)
+      and @plan.departure is some(it)
+      and result.headline == span(it.checkout - @now)
+  }
+
   if @party.trip.stage is not :staying {
     return Reading { headline: "Checked out", detail: "", tone: :over }
   }
@@ -105,6 +126,9 @@ pub fn Outlook.checkout(self) -> Reading {
 pub data Status { label: Text, color: Literal }
 
 pub fn Outlook.status(self) -> Status {
+  claim (result.color == "danger")
+    == (@party.trip.stage is not :left and not @plan.problems.is_empty())
+
   if @party.trip.stage is :left { return Status { label: "Left", color: "neutral" } }
   if @plan.problems.first() is some(problem) {
     return Status { label: title_of(problem), color: "danger" }
