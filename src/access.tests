@@ -1,13 +1,16 @@
+import calls { Seen }
 import server/access_test { Customer }
 import server/scenarios { TestClient, anonymous }
 import server/two_worlds
+import ../share/party { Trip }
+import ../share/resort_time { clock, march }
 import ../share/roles { Role }
-import ../share/timetable { daily }
+import ../share/timetable { Listing, daily }
 import ./account { signed_in }
 import ./departures { confirm_on, move_to }
 import ./dives { log_dive }
 import ./main { play }
-import ./parties { add_party, details }
+import ./parties { ListedParty, add_party, as_seen, details, move_flight, moving }
 import ./people { as_listed, invited }
 import ./scheduling { cancel, listing_named, retimed, set_wait }
 
@@ -23,13 +26,21 @@ test "each role is refused what isn't its job" with scenarios {
 test "only a manager can tell what someone's email address is" with scenarios {
   set_time_limit(5m)
   two_worlds.run(play, worlds => {
-    (manager, desk) = (signed_in("admin"), invited("bo", :front_desk))
+    (manager, desk, diver) =
+      (signed_in("admin"), invited("bo", :front_desk), invited("cy", :dive_center))
     _ = worlds.secretly_either(
       owner: manager,
-      outsiders: [desk, anonymous()],
+      outsiders: [desk, diver, anonymous()],
       () => manager.post_call(Server.people.invite("Ann", "ann@example.com", :observer)),
       () => manager.post_call(Server.people.invite("Ann", "amy@example.com", :observer)),
     )
+
+    do_a_days_work(desk, diver, "Sato")
+    desk.send(Server.scheduling.remove_service(Seen.of(listing_named(desk, "Sato"))))
+    id = add_party(desk, "Rossi", 4, "18:00")
+    move_flight(desk, id, 5, "18:00")
+    desk.send(Server.departures.release(as_seen(desk, id)))
+    desk.send(Server.parties.delete(as_seen(desk, id)))
   })
 }
 
@@ -40,12 +51,33 @@ test "a visitor, or someone whose account is disabled, can't tell that there's a
     (manager, desk, leaver) =
       (signed_in("admin"), invited("ann", :front_desk), invited("bo", :front_desk))
     manager.send(Server.people.set_disabled(as_listed(manager, "bo"), true))
-    _ = worlds.secretly(
+    desk.send(Server.scheduling.add_service(daily("TMA 202", "11:30", "12:15")))
+    (listing, sato) = (listing_named(desk, "TMA 202"), details("Sato", 4, "18:00"))
+    added = worlds.secretly(
       owner: desk,
       outsiders: [leaver, anonymous()],
-      () => desk.post_call(Server.parties.add(details("Sato", 4, "18:00"))),
+      () => desk.post_call(Server.parties.add(sato)),
     )
+
+    // They guess all that a screen would have shown.
+    trip = Trip { flight: sato.flight }
+    party = ListedParty { id: added.text_at(""), revision: 1, guests: sato.guests, trip }
+    for outsider in [leaver, anonymous()] { try_to_change(outsider, party, listing) }
   })
+}
+
+fn try_to_change(client: TestClient, party: ListedParty, listing: Listing) {
+  (seen, thursday) = (Seen.of(party), march(4))
+  _ = client.post_call(moving(party, 5, "18:00"))
+  _ = client.post_call(Server.departures.confirm(seen, listing.seaplane_on(thursday)))
+  _ = client.post_call(Server.departures.release(seen))
+  _ = client.post_call(Server.departures.set_stage(seen, :left))
+  _ = client.post_call(Server.parties.delete(seen))
+  _ = client.post_call(Server.dives.log([party.id], march(1), clock("09:00"), ""))
+  _ = client.post_call(Server.scheduling.add_service(listing.service))
+  _ = client.post_call(retimed(listing, "11:00"))
+  _ = client.post_call(Server.scheduling.set_canceled(Seen.of(listing), thursday, true))
+  _ = client.post_call(Server.scheduling.remove_service(Seen.of(listing)))
 }
 
 // Each list says what may be used, so that a route that's added later is refused too.
