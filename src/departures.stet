@@ -32,7 +32,11 @@ export mutation confirm(
         old tx.now,
       ))
 
-  claim if succeeds { db.parties.row(seen_id)?.confirmed == seaplane }
+  claim if succeeds {
+    (old db).parties.row(seen_id) is some(was)
+      and db.parties.row(seen_id)
+        == Party { ..was, revision: was.revision + 1, confirmed: seaplane }
+  }
 
   id = seen.value.id
   var party = parties.as_it_was_seen(user, db, tx, seen)
@@ -55,6 +59,12 @@ table refusal(verdict: Verdict) -> Str? {
 
 // The party goes back to the seaplane that's suggested.
 export mutation release(user: User, edit db: State, edit tx: Tx, seen: Seen<ListedParty>) {
+  claim if succeeds {
+    (old db).parties.row(seen.value.id) is some(was)
+      and db.parties.row(seen.value.id)
+        == Party { ..was, revision: was.revision + 1, confirmed: none }
+  }
+
   party = parties.as_it_was_seen(user, db, tx, seen)
   save(edit db, seen.value.id, Party { ..party, confirmed: none })
 }
@@ -67,6 +77,11 @@ export mutation set_stage(
   seen: Seen<ListedParty>,
   stage: Stage,
 ) {
+  claim if succeeds {
+    (old db).parties.row(seen.value.id) is some(was)
+      and db.parties.row(seen.value.id) == Party { ..was, revision: was.revision + 1, stage }
+  }
+
   id = seen.value.id
   access.permit(tx, :change_parties)
   party = access.party(db, id)

@@ -114,6 +114,20 @@ test "each team acknowledges for itself, and a warning outlasts a restart" {
   })
 }
 
+test "a warning is acknowledged only under its own party, and ends when that party leaves" {
+  play(() => {
+    desk = desk_with_timetable()
+    (sato, rossi) = (add_party(desk, "Sato", 4, "18:00"), add_party(desk, "Rossi", 5, "18:00"))
+    cancel(desk, "TMA 202", 4)
+    misplaced = EntryKey { party_id: rossi, id: desk.send(Server.history.warnings())[0].entry.id }
+    expect desk.send(Server.history.acknowledge([misplaced])) fails e and e.kind is :not_found
+    move_to(desk, sato, :checked_out)
+    expect warned_of(desk) == ["Aisha canceled TMA 202 on Thu 4 Mar"]
+    move_to(desk, sato, :left)
+    expect warned_of(desk).is_empty()
+  })
+}
+
 test "two colleagues can acknowledge at once, and neither dismisses a newer warning" {
   play(() => {
     desk = desk_with_timetable()

@@ -73,6 +73,15 @@ export mutation update(
   id: Text,
   change: Edit<Details>,
 ) -> Details {
+  // It saves the flight that was typed, and leaves their seats and their checkout alone.
+  claim if succeeds {
+    (old db).parties.row(id) is some(was)
+      and db.parties.row(id) is some(now)
+      and now.confirmed == was.confirmed
+      and now.stage == was.stage
+      and any Edit<Details>.over returned typed { now.flight == typed.flight }
+  }
+
   party = access.party_on_island(db, tx, id, :change_parties)
   saved = Details {
     revision: party.revision,

@@ -26,6 +26,12 @@ export mutation update_service(
   id: Text,
   change: Edit<Listing>,
 ) -> Listing {
+  claim if succeeds {
+    db.services.row(id) is some(now)
+      and now.canceled_on == (old db).services.row(id)?.canceled_on
+      and any Edit<Listing>.over returned typed { now.service == typed.service }
+  }
+
   var row = access.service_to_change(db, tx, id)
   row.service = change.over(row.listing(id)).service
   save(edit db, id, row)
@@ -45,6 +51,16 @@ export mutation set_canceled(
   day: Date,
   is_canceled: Bool,
 ) {
+  claim if succeeds {
+    (old db).services.row(seen.value.id) is some(was)
+      and db.services.row(seen.value.id) is some(now)
+      and now.service == was.service
+      and every other: Date {
+        now.canceled_on.has(other)
+          == if other == day { is_canceled } else { was.canceled_on.has(other) }
+      }
+  }
+
   id = seen.value.id
   var row = access.service_to_change(db, tx, id)
   seen.check_unchanged(row.listing(id))
@@ -66,6 +82,10 @@ fn save(edit db: State, id: Str, take row: ServiceRow) -> Listing {
 
 // allow(mass-assignment): the front desk sets every field but the revision, which is set here.
 export mutation set_transfer(edit db: State, edit tx: Tx, change: Edit<Transfer>) -> Transfer {
+  claim if succeeds {
+    db.transfer == Transfer { ..change.over(old db.transfer), revision: db.transfer.revision }
+  }
+
   access.permit(tx, :change_timetable)
   db.transfer = Transfer { ..change.over(db.transfer), revision: db.transfer.revision + 1 }
   db.transfer
@@ -73,6 +93,8 @@ export mutation set_transfer(edit db: State, edit tx: Tx, change: Edit<Transfer>
 
 // allow(mass-assignment): the dive center sets every field but the revision, which is set here.
 export mutation set_dive_wait(edit db: State, edit tx: Tx, change: Edit<DiveWait>) -> DiveWait {
+  claim if succeeds { db.dive_wait.hours == change.over(old db.dive_wait).hours }
+
   access.permit(tx, :set_dive_wait)
   db.dive_wait = DiveWait { ..change.over(db.dive_wait), revision: db.dive_wait.revision + 1 }
   db.dive_wait

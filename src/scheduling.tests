@@ -70,6 +70,17 @@ test "a cancellation can be undone, outlasts a retiming, and can't be for a day 
   })
 }
 
+test "a seaplane can't be canceled on a day that it doesn't fly" {
+  play(() => {
+    desk = invited("ann", :front_desk)
+    mondays = Service { ..daily("Weekly", "16:00", "16:45"), weekdays: [:monday] }
+    desk.send(Server.scheduling.add_service(mondays))
+    expect cancel(desk, "Weekly", 2) fails e
+      and e.message == "That seaplane doesn't fly on that day."
+    cancel(desk, "Weekly", 8)
+  })
+}
+
 test "an old screen changes nothing, even if a colleague's change has been undone since" {
   play(() => {
     (desk, divers) = (desk_with_timetable(), invited("bo", :dive_center))

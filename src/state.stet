@@ -193,6 +193,19 @@ pub State is saved_state.Stored {
     kept_divers = tx.keeps_rule("a party that has dived isn't deleted", keeps_divers)
     proved require kept_divers
 
+    leaves_leavers = parties.all_changes(before.parties, (_, old_row, new_row) => {
+      was = old_row else return true
+      was.stage is not :left
+        or new_row is some(party)
+          and party == Party { ..was, revision: party.revision, stage: party.stage }
+    })
+      and dives.all_changes(
+        before.dives,
+        (id, _, _) => parties.get(id)?.stage is some(:staying | :checked_out),
+      )
+    kept_leavers = tx.keeps_rule("a party that has left can only be brought back", leaves_leavers)
+    proved require kept_leavers
+
     // An entry is never edited or removed, or made in someone else's name or for another time.
     only_grows = history.all_changes(before.history, (_, old_row, new_row) => {
       old_row is none and new_row?.by == tx.user_id and new_row?.at == tx.now

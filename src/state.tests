@@ -117,6 +117,22 @@ test "a party that has dived isn't deleted" {
   expect not is_allowed(:front_desk, before: dived, current => current.parties.remove("sato"))
 }
 
+test "a party that has left can only be brought back" {
+  var left = dived_at(march_at(1, "12:00"))
+  revise_party(edit left, party => party.stage = :left)
+  expect is_allowed(
+    :front_desk,
+    before: left,
+    current => revise_party(edit current, it => it.stage = :staying),
+  )
+  expect not is_allowed(
+    :front_desk,
+    before: left,
+    current => revise_party(edit current, it => it.flight.day = march(5)),
+  )
+  expect not is_allowed(:dive_center, before: left, current => current.dives.remove("sato"))
+}
+
 test "the history is never rewritten" {
   entry = Entry {
     at: march_at(1, "09:00"),
