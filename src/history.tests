@@ -16,7 +16,7 @@ fn warned_of(client: TestClient) -> List<Text> {
   client.send(Server.history.warnings()).map(change => "{change.by} {change.what}")
 }
 
-fn acknowledging_all(client: TestClient) -> calls.ExportCall<()> {
+pub fn acknowledging_all(client: TestClient) -> calls.ExportCall<()> {
   Server.history.acknowledge(client.send(Server.history.warnings()).map(change => change.entry))
 }
 

@@ -1,6 +1,8 @@
 import test_tabs { BrowserTab, css }
 import server/scenarios { becomes_true, wait }
-import ../departures { confirm_on }
+import ../departures { confirm_on, move_to }
+import ../dives { log_dive }
+import ../history { acknowledging_all }
 import ../main { play }
 import ../parties { add_party, move_flight }
 import ../people { invited }
@@ -52,6 +54,38 @@ test "a broken plan comes first, and stays after its warning is acknowledged" {
 
     confirm_on(desk, rossi, "TMA 101", 4)
     expect becomes_true(5s, () => not tab.is_visible("Needs attention"))
+  })
+}
+
+test "a broken plan stays on both teams' screens, acknowledged or checked out, until it leaves" {
+  play(() => {
+    (desk, bo) = (desk_with_timetable(), invited("Bo", :dive_center))
+    id = add_party(desk, "Sato", 2, "18:00")
+    log_dive(bo, id, 1, "11:31")
+    for team in [desk, bo] { team.send(acknowledging_all(team)) }
+    move_to(desk, id, :checked_out)
+    tabs = [desk.open_tab("/"), bo.open_tab("/dives")]
+    expect tabs.all(tab => tab.texts(css(".problem strong")) == ["Dived too late."])
+    expect tabs.all(tab => unread(tab).is_empty())
+
+    move_to(desk, id, :left)
+    expect becomes_true(5s, () => tabs.all(tab => not tab.is_visible("Needs attention")))
+  })
+}
+
+test "seats that were confirmed before a late dive are shown nowhere as a way home" {
+  play(() => {
+    desk = desk_with_timetable()
+    id = add_party(desk, "Sato", 2, "18:00")
+    confirm_on(desk, id, "TMA 202", 2)
+    log_dive(invited("Bo", :dive_center), id, 1, "11:31")
+    tab = desk.open_tab("/")
+    expect tab.texts(css("tbody del")) == ["Tomorrow 11:30"]
+    tab.visit("/parties/{id}")
+    expect not tab.is_visible("The way home") and not tab.is_visible("Print for the guests")
+    tab.visit("/timetable")
+    tab.click("The day after")
+    expect tab.texts(css(".aboard a")) == ["Sato (must not board)"]
   })
 }
 
