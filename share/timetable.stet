@@ -110,18 +110,21 @@ pub fn flying(listings: [Listing], first: Date, last: Date) -> List<Seaplane> {
           and 0 <= it.day.day_number() - first.day_number() < days_done)
     }
 
-    seaplanes.append(flying_on(listings, day))
+    add_flying_on(edit seaplanes, listings, day)
   }
 
   seaplanes.sorted_by(seaplane => seaplane.takeoff)
 }
 
-fn flying_on(listings: [Listing], day: Date) -> List<Seaplane> {
+fn add_flying_on(edit seaplanes: List<Seaplane>, listings: [Listing], day: Date) {
   claim every it: Seaplane {
-    result.has(it) == (is_in_timetable(listings, it) and it.day == day)
+    seaplanes.has(it)
+      == ((old seaplanes).has(it) or is_in_timetable(listings, it) and it.day == day)
   }
 
-  listings.filter_map(it => if it.flies_on(day) { some(it.seaplane_on(day)) } else { none })
+  for listing in listings {
+    if listing.flies_on(day) { seaplanes.push(listing.seaplane_on(day)) }
+  }
 }
 
 // The seaplane as the timetable has it now, which may be at another time, or none if it no longer
