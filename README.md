@@ -11,26 +11,44 @@ Sign in as that manager, and under People invite someone for the front desk and 
 
 ## What's proved
 Of the planner, for any timetable, flight and dives:
-- A suggested seaplane has yet to take off, leaves the full time to connect, and takes off at least the full wait after every one of the party's dives.
-- Among the seaplanes that were found for the flight, none that works is later than the one suggested, and there's a suggestion whenever one works. Finding them in the timetable is only tested.
-- A plan that has no problem keeps both margins.
-- A dive that ends by the plan's last-dive time has had its full wait at takeoff, and a later one hasn't (for any takeoff since 1970).
-- If a change brings a last dive or a checkout forward, or gives a sound plan a problem, it counts as a warning. That the warning is then saved and shown is only tested.
+- A suggested seaplane is in the timetable, isn't canceled, has yet to take off, leaves the full time to connect, and takes off at least the full wait after every one of the party's dives.
+- Nothing in the timetable that works is later than the suggestion. There's a suggestion whenever a seaplane works on the day of the flight or in the week before.
+- The deadlines count back from the confirmed seaplane for as long as it flies and connects, and otherwise from the latest in that week that's yet to go and connects.
+- A dive that ends by the last-dive time has had its full wait at takeoff, and a later one hasn't. Checkout is exactly its margin before takeoff.
+- A plan has each of its six problems when that's true, and at no other time. So one with no problem keeps both margins, and a sound one has no problem until its checkout has passed.
+- The seaplane that's named after a late dive is the first in the timetable that's past the wait. The flight that's named with it is the earliest that leaves the full time to connect.
+- The dates and times of flights and seaplanes are taken as UTC+5.
 
 Of every mutation on the server, including any that's added later:
 - Only the front desk changes parties, flights, the timetable and its margins. Only the dive center changes dives and the wait.
-- A seaplane is confirmed only if it has yet to take off and keeps both margins. That it's in the timetable is only tested.
-- A party that has dives in the log isn't deleted.
-- Each change to a party, a service or a margin raises its revision. That a change from an old screen is then refused is only tested.
+- A party, a service or a margin is changed or deleted only after it has been compared with what the caller saw, and each change raises its revision. A dive leaves the log only when it's named by its id. That the page sends what its screen showed is only tested.
+- An account's role is changed, or it's disabled, enabled or withdrawn, only after the same comparison or as it's invited. That a second invitation doesn't overwrite the first is only tested.
+- A seaplane is confirmed only if it's in the timetable, isn't canceled, has yet to take off, and keeps both margins against every dive in the log.
+- A warning is saved for each party on the island whose last dive or checkout the change brings forward, or whose plan it gives a new problem. The warning's words and times are only tested.
+- Nobody edits or removes an entry in the history, or makes one in another's name. A team acknowledges only for itself.
+- A party that has dives in the log isn't deleted, and one that has left can only be brought back.
+
+Of today's routes:
+- From a screen that's up to date, the front desk can confirm any seaplane that works. The dive center can log any dive of the last week for parties on the island, whatever their plans. That other valid changes are accepted is only tested.
+- An edit that's accepted saves the flight, seats, stage, service, cancellation or margin that was asked for. Adding a party or a service, and deleting one, are only tested.
+- The screens are sent the saved timetable, and every party on the island with all of its dives. Each team is sent just the warnings about those parties that it has yet to acknowledge.
+
+Of the page's countdowns:
+- They run only to the plan's own last dive and checkout. One for diving runs only while a dive that ended now would have its full wait, and one for checkout never runs for a party that has dived too late.
+- A party on the island has a red status exactly when its plan has a problem.
 
 The compiler checks that a party's name, villa and note are read only through one function, which takes a signed-in user.
 
+These proofs are about calls that return, and take Stet's store and libraries on trust. Those about mutations don't cover rows that another release saved.
+
 ## What's only tested
-Everything else, including turning dates and times into Maldives time, the time of checkout, and all that the screens show. Scenes run the real page and server through old screens, colleagues acting at once, lost replies, crashes and a wrong clock, and call each route as each role. The suggestion is also compared with a slow model. That nobody rewrites the history, and that a team acknowledges only for itself, are checked on every save.
+Everything else, including the words for dates and times, a form's preview, how the screens draw what's above, and signing in. Scenes run the real page and server through old screens, colleagues acting at once, lost replies, crashes and a wrong clock, and call each route as each role. Two of them test that a visitor's replies don't depend on whether there's a party, and that only a manager's depend on an email address. The suggestion is also compared with a slow model.
+
+That only a manager sets someone else's name is checked on every save.
 
 ## Where things are
 - share/ is the planning, which both the server and the page use. Start at share/planner.stet.
-- src/ is the server. src/state.stet has the data and its rules, and src/access.stet says who may do what. The screens' tests are in src/screens/.
+- src/ is the server. src/state.stet has the data and its rules, src/access.stet says who may do what, and src/old_screens.stet what a change has to have seen. The screens' tests are in src/screens/.
 - site/ is the page, which starts in site/src/app.stet.
 
 The page uses Stet's look, data tables, dialogs, menus, toasts, icons and MultiSelect. It leaves out `relative_time`, since a countdown needs hours and minutes by the server's clock, and `tabs` for the timetable's days, since any date can be chosen.
