@@ -2,6 +2,7 @@ import test_tabs { BrowserTab, css }
 import server/scenarios { becomes_true, move_clock, wait }
 import ../departures { confirm_on }
 import ../dives { log_dive }
+import ../history
 import ../main { play }
 import ../parties { add_party, as_seen, move_flight }
 import ../people { invited }
@@ -115,6 +116,24 @@ test "the front desk checks a party out, and is asked before a diver leaves too 
     wait(1s)
     tab.click("Bring back to the board")
     expect status(tab) == "To confirm"
+  })
+}
+
+test "a party with no seaplane isn't sent by boat to a flight that's inside its wait" {
+  play(() => {
+    desk = desk_with_timetable()
+    id = add_party(desk, "Sato", 1, "19:00")
+    log_dive(invited("bo", :dive_center), id, 1, "13:00")
+    expect desk.send(Server.history.warnings()).last()?.effect.new_problems == [:dived_too_late]
+
+    tab = desk.open_tab("/parties/{id}")
+    expect problems(tab)[0]
+      == "Dived too late. They can't fly until Tue 2 Mar 13:00, which is 18 h after their flight. The "
+        + "first seaplane they may take is TMA 303 on Tue 2 Mar 16:00, for a flight from Tue 2 Mar 19:45 on."
+    expect tab.texts(css(".big-countdown strong")) == ["Dived too late", "On hold"]
+    tab.click("More")
+    tab.click("Mark as left")
+    expect tab.has_text(css("dialog"), "Even if they've left by boat, they must not board EK653.")
   })
 }
 
