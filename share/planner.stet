@@ -35,6 +35,10 @@ pub spec fn has_waited(schedule: Schedule, dive_ended: Moment, seaplane: Seaplan
   (seaplane.takeoff - dive_ended).seconds() >= schedule.dive_wait.hours * 3600
 }
 
+spec fn has_waited_for_flight(schedule: Schedule, dive_ended: Moment, trip: Trip) -> Bool {
+  (trip.flight.departs() - dive_ended).seconds() >= schedule.dive_wait.hours * 3600
+}
+
 pub spec fn is_safe(schedule: Schedule, trip: Trip, seaplane: Seaplane) -> Bool {
   leaves_full_buffer(schedule, trip, seaplane)
     and every ended in trip.dive_ends { has_waited(schedule, ended, seaplane) }
@@ -144,6 +148,11 @@ pub fn plan(schedule: Schedule, trip: Trip, now: Moment) -> Plan {
     result.departure is some(it)
       and is_in_timetable(schedule.listings, it.seaplane)
       and is_safe(schedule, trip, it.seaplane)
+  }
+
+  // However they get to Malé, nobody flies home inside the wait without being told of it.
+  claim every ended in trip.dive_ends {
+    has_waited_for_flight(schedule, ended, trip) or result.problems.has(:dived_too_late)
   }
 
   // A dive that ends by the time shown is safe, and any later one isn't.
