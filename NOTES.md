@@ -23,7 +23,7 @@ Nobody joins by themselves: a manager invites each person and gives them a role.
 
 ### Planning
 1. Every seaplane that's suggested or confirmed lands in time to leave the full connection time before the party's flight.
-2. The wait after diving runs from the end of the party's latest dive to the seaplane's takeoff, in whatever order the dives were logged. No seaplane that takes off inside that wait is suggested or can be confirmed.
+2. The wait after diving runs from the end of the party's latest dive to the seaplane's takeoff, in whatever order the dives were logged. No seaplane that takes off inside that wait is suggested or can be confirmed. For a party with no seaplane, the wait runs to its flight.
 3. The seaplane that's suggested is the latest that works. One that's canceled or has taken off doesn't work.
 4. A party that ends its last dive by the time shown has waited in full at takeoff.
 5. A plan that no longer works says so on both teams' screens, until it's mended or the party has left.

@@ -16,6 +16,7 @@ Of the planner, for any timetable, flight and dives:
 - The deadlines count back from the confirmed seaplane for as long as it flies and connects, and otherwise from the latest in that week that's yet to go and connects.
 - A dive that ends by the last-dive time has had its full wait at takeoff, and a later one hasn't. Checkout is exactly its margin before takeoff.
 - A plan has each of its six problems when that's true, and at no other time, except that a party that has dived too late isn't also called late for its seaplane. A plan with no problem keeps both margins, and a sound one has no problem until its checkout has passed.
+- A party whose flight home is inside its wait is marked as having dived too late, even if it has no seaplane.
 - The seaplane that's named after a late dive is the first in the timetable that's past the wait. The flight that's named with it is the earliest that leaves the full time to connect.
 - The dates and times of flights and seaplanes are taken as UTC+5.
 

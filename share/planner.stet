@@ -78,15 +78,15 @@ pub fn judge(schedule: Schedule, trip: Trip, seaplane: Seaplane, now: Moment) ->
 
   if seaplane.takeoff <= now { return :gone }
   if not connects(schedule, trip, seaplane) { return :lands_too_late }
-  if is_inside_wait(schedule, trip, seaplane) { :too_soon_after_dive } else { :works }
+  if is_inside_wait(schedule, trip, seaplane.takeoff) { :too_soon_after_dive } else { :works }
 }
 
 fn connects(schedule: Schedule, trip: Trip, seaplane: Seaplane) -> Bool {
   trip.flight.departs() - seaplane.landing >= schedule.connection()
 }
 
-fn is_inside_wait(schedule: Schedule, trip: Trip, seaplane: Seaplane) -> Bool {
-  trip.dive_ends.max() is some(latest) and seaplane.takeoff - latest < schedule.wait()
+fn is_inside_wait(schedule: Schedule, trip: Trip, takeoff: Moment) -> Bool {
+  trip.dive_ends.max() is some(latest) and takeoff - latest < schedule.wait()
 }
 
 // When the party's wait is over, or none if it hasn't dived.
@@ -184,7 +184,7 @@ fn choose(schedule: Schedule, trip: Trip, seaplanes: [Seaplane], now: Moment) ->
     .max_by(it => it.takeoff)
 
   // An earlier seaplane leaves even less of the wait, so only the latest needs to be tried.
-  suggestion = if latest is some(it) and not is_inside_wait(schedule, trip, it) {
+  suggestion = if latest is some(it) and not is_inside_wait(schedule, trip, it.takeoff) {
     latest
   } else {
     none
@@ -223,10 +223,10 @@ fn problems_of(
   now: Moment,
 ) -> List<Problem> {
   var problems = List<Problem>()
-  if departure is some(it) and is_inside_wait(schedule, trip, it.seaplane) {
-    problems.push(:dived_too_late)
-  }
 
+  // A party with no seaplane may still get to its flight by boat.
+  first_takeoff = departure?.seaplane.takeoff else trip.flight.departs()
+  if is_inside_wait(schedule, trip, first_takeoff) { problems.push(:dived_too_late) }
   if departure is none { problems.push(:no_connection) }
   if trip.confirmed is not none and departure?.is_confirmed != true {
     problems.push(if held_seaplane(schedule, trip) is none { :seats_lost } else { :misses_flight })
@@ -279,7 +279,8 @@ pub fn first_after_wait(schedule: Schedule, trip: Trip, now: Moment) -> WayOut? 
 
   first = resort_time.day_of(max(try clear_to_fly(schedule, trip), now))
   week = timetable.flying(schedule.listings, first, resort_time.plus_days(first, days_to_search))
-  seaplane = try week.first_where(it => it.takeoff > now and not is_inside_wait(schedule, trip, it))
+  seaplane =
+    try week.first_where(it => it.takeoff > now and not is_inside_wait(schedule, trip, it.takeoff))
   WayOut { seaplane, earliest_flight: seaplane.landing + schedule.connection() }
 }
 
@@ -326,9 +327,12 @@ pub proof fn problems_are_real(schedule: Schedule, trip: Trip, now: Moment) {
     has_seats_on(schedule, trip, it) and not leaves_full_buffer(schedule, trip, it)
   }
 
-  claim found.problems.has(:dived_too_late)
-    == (found.departure is some(it)
-      and any ended in trip.dive_ends { not has_waited(schedule, ended, it.seaplane) })
+  claim found.problems.has(:dived_too_late) == any ended in trip.dive_ends {
+    match found.departure {
+      some(it) => not has_waited(schedule, ended, it.seaplane)
+      none => not has_waited_for_flight(schedule, ended, trip)
+    }
+  }
 
   claim found.problems.has(:left_behind)
     == (is_awaited and found.departure is some(it) and it.seaplane.takeoff <= now)

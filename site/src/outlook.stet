@@ -78,8 +78,6 @@ pub fn Outlook.last_dive(self) -> Reading {
     @may_dive() and @plan.departure is some(it) and result.headline == span(it.last_dive - @now)
   }
 
-  departure = @plan.departure
-    else return Reading { headline: "No diving", detail: "until there's a seaplane", tone: :broken }
   if @is_grounded() and @clear_to_fly is some(clear) {
     return Reading {
       headline: "Dived too late",
@@ -88,6 +86,8 @@ pub fn Outlook.last_dive(self) -> Reading {
     }
   }
 
+  departure = @plan.departure
+    else return Reading { headline: "No diving", detail: "until there's a seaplane", tone: :broken }
   if @may_dive() { return counting_to("end by", departure.last_dive, @now) }
   detail = if departure.last_dive <= @now {
     "since {near(departure.last_dive, @now)}"

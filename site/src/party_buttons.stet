@@ -68,9 +68,16 @@ pub view PartyButtons(outlook: Outlook, schedule: Schedule) {
 fn may_leave(outlook: Outlook) -> Bool {
   clear = outlook.clear_to_fly else return true
   if clear <= outlook.now { return true }
+  flight = outlook.party.trip.flight
+  advice: Text = if flight.departs() < clear {
+    "Even if they've left by boat, they must not board {flight.number}."
+  } else {
+    "Go on only if they've left by boat."
+  }
+
   await dialog.confirm(
     "They may not fly yet",
-    detail: "Their wait after diving runs until {full(clear)}. Go on only if they've left by boat.",
+    detail: "Their wait after diving runs until {full(clear)}. {advice}",
     accept: "They've left",
     is_destructive: true,
   )

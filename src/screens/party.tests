@@ -111,6 +111,7 @@ test "the front desk checks a party out, and is asked before a diver leaves too 
     wait(1s)
     tab.click("Mark as left")
     expect tab.has_text(css("dialog"), "Their wait after diving runs until Tue 2 Mar 12:20.")
+    expect tab.has_text(css("dialog"), "Go on only if they've left by boat.")
     tab.click("They've left")
     expect status(tab) == "Left"
     wait(1s)
