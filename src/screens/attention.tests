@@ -73,6 +73,37 @@ test "a broken plan stays on both teams' screens, acknowledged or checked out, u
   })
 }
 
+test "a second late dive warns both teams again, since the new flight has to be later still" {
+  play(() => {
+    (desk, bo) = (desk_with_timetable(), invited("Bo", :dive_center))
+    id = add_party(desk, "Sato", 2, "11:00")
+    log_dive(bo, id, 1, "08:00")
+    for team in [desk, bo] { team.send(acknowledging_all(team)) }
+    log_dive(bo, id, 1, "13:00")
+    for team in [desk, bo] {
+      expect unread(team.open_tab("/")) == [
+        "Bo logged a dive that ended Mon 1 Mar 13:00 Today 14:00",
+        "Can't fly until Tue 2 Mar 13:00",
+      ]
+    }
+  })
+}
+
+test "canceling the last seaplane that would mend a broken plan warns both teams" {
+  play(() => {
+    (desk, bo) = (desk_with_timetable(), invited("Bo", :dive_center))
+    id = add_party(desk, "Sato", 2, "22:00")
+    confirm_on(desk, id, "TMA 202", 2)
+    log_dive(bo, id, 1, "13:00")
+    for team in [desk, bo] { team.send(acknowledging_all(team)) }
+    cancel(desk, "TMA 303", 2)
+    for team in [desk, bo] {
+      expect unread(team.open_tab("/"))
+        == ["Aisha canceled TMA 303 on Tue 2 Mar Today 14:00", "No other seaplane works now"]
+    }
+  })
+}
+
 test "seats that were confirmed before a late dive are shown nowhere as a way home" {
   play(() => {
     desk = desk_with_timetable()
