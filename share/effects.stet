@@ -1,6 +1,8 @@
 // What a change does to a party's plan. The server saves this in the party's history, and a form
 // shows it before the change is made.
+import ./party { Trip }
 import ./planner { Departure, Plan, Problem }
+import ./schedule { Schedule }
 
 // `before` and `after` are none while there's no seaplane.
 pub data Effect { before: Departure?, after: Departure?, new_problems: List<Problem> }
@@ -46,4 +48,28 @@ pub fn Effect.is_nothing(self) -> Bool {
 
 pub fn have_same_deadlines(one: Departure?, other: Departure?) -> Bool {
   one?.last_dive == other?.last_dive and one?.checkout == other?.checkout
+}
+
+// However broken its plan already was, a party's way home doesn't get worse without a warning.
+pub proof fn a_setback_is_a_warning(
+  old_schedule: Schedule,
+  old_trip: Trip,
+  schedule: Schedule,
+  trip: Trip,
+  now: Moment,
+) {
+  spec before = planner.plan(old_schedule, old_trip, now)
+  spec after = planner.plan(schedule, trip, now)
+  spec is_warned = between(before, after).is_warning()
+
+  // It can't fly as planned, and has to wait longer than it did.
+  claim if planner.clear_to_fly(old_schedule, old_trip) is some(was)
+      and planner.clear_to_fly(schedule, trip) is some(clear) {
+    if clear > was and after.problems.has(:dived_too_late) { is_warned }
+  }
+
+  // It needs another seaplane, and the last that would have worked no longer does.
+  claim if before.suggestion is not none and after.suggestion is none {
+    after.problems.is_empty() or is_warned
+  }
 }
