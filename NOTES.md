@@ -27,8 +27,8 @@ Nobody joins by themselves: a manager invites each person and gives them a role.
 3. The seaplane that's suggested is the latest that works. One that's canceled or has taken off doesn't work.
 4. A party that ends its last dive by the time shown has waited in full at takeoff.
 5. A plan that no longer works says so on both teams' screens, until it's mended or the party has left.
-6. A change that brings a last dive or a checkout forward, or breaks a plan, warns both teams. Each team acknowledges for itself alone.
-7. A dive is never refused for being too close to takeoff. It happened, so it's logged, and both teams are warned.
+6. A change that brings a last dive or a checkout forward, or breaks a plan, warns both teams. So does one that keeps a party that dived too late on the ground for longer, or takes the last seaplane that works from a broken plan. Each team acknowledges for itself alone.
+7. A dive is never refused for being too close to takeoff. It happened, so it's logged. Both teams are warned, unless the log already has a dive that ended at least as late.
 
 ### Working together
 8. Only the front desk changes flights. Only the dive center changes dives.

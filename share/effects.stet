@@ -4,15 +4,31 @@ import ./party { Trip }
 import ./planner { Departure, Plan, Problem }
 import ./schedule { Schedule }
 
-// `before` and `after` are none while there's no seaplane.
-pub data Effect { before: Departure?, after: Departure?, new_problems: List<Problem> }
+pub data Effect {
+  // These are none while there's no seaplane.
+  before: Departure?,
+  after: Departure?,
+  new_problems: List<Problem>,
+  setbacks: List<Setback> = [],
+}
 
-// The change gives the plan a problem that it didn't have, or brings a deadline forward.
+// How a plan that was already broken gets worse.
+pub type Setback = grounded_longer(until: Moment) | no_other_seaplane
+
+// The change gives the plan a problem that it didn't have, brings a deadline forward, or makes a
+// broken plan harder to mend.
 pub spec fn hurts(before: Plan?, after: Plan) -> Bool {
   (any problem in after.problems { not (before is some(was) and was.problems.has(problem)) })
     or (before?.departure is some(was)
       and after.departure is some(moved)
       and (moved.last_dive < was.last_dive or moved.checkout < was.checkout))
+    or (after.problems.has(:dived_too_late)
+      and before?.clear_to_fly is some(old_end)
+      and after.clear_to_fly is some(end)
+      and end > old_end)
+    or (not after.problems.is_empty()
+      and before?.suggestion is not none
+      and after.suggestion is none)
 }
 
 // `before` is none for a party that's being added.
@@ -33,17 +49,32 @@ pub fn between(before: Plan?, after: Plan) -> Effect {
   claim if before == after { not result.is_warning() }
 
   new_problems = after.problems.filter(problem => before?.problems.has(problem) != true)
-  Effect { before: before?.departure, after: after.departure, new_problems }
+  setbacks = before.map(was => setbacks_between(was, after)) else []
+  Effect { before: before?.departure, after: after.departure, new_problems, setbacks }
+}
+
+fn setbacks_between(before: Plan, after: Plan) -> List<Setback> {
+  lasting = after.problems.filter(problem => before.problems.has(problem))
+  var setbacks = List<Setback>()
+  if before.clear_to_fly is some(was) and after.clear_to_fly is some(clear) {
+    if lasting.has(:dived_too_late) and clear > was { setbacks.push(:grounded_longer(clear)) }
+  }
+
+  if not lasting.is_empty() and before.suggestion is not none and after.suggestion is none {
+    setbacks.push(:no_other_seaplane)
+  }
+
+  setbacks
 }
 
 pub fn Effect.is_warning(self) -> Bool {
-  if not @new_problems.is_empty() { return true }
+  if not @new_problems.is_empty() or not @setbacks.is_empty() { return true }
   (some(was), some(moved)) = (@before, @after) else return false
   moved.last_dive < was.last_dive or moved.checkout < was.checkout
 }
 
 pub fn Effect.is_nothing(self) -> Bool {
-  @new_problems.is_empty() and have_same_deadlines(@before, @after)
+  @new_problems.is_empty() and @setbacks.is_empty() and have_same_deadlines(@before, @after)
 }
 
 pub fn have_same_deadlines(one: Departure?, other: Departure?) -> Bool {

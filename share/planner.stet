@@ -22,7 +22,12 @@ pub type Problem =
 // The seaplane that a party's deadlines count back from.
 pub data Departure { seaplane: Seaplane, is_confirmed: Bool, last_dive: Moment, checkout: Moment }
 
-pub data Plan { suggestion: Seaplane?, departure: Departure?, problems: List<Problem> }
+pub data Plan {
+  suggestion: Seaplane?,
+  departure: Departure?,
+  problems: List<Problem>,
+  clear_to_fly: Moment?,
+}
 
 // ## The brief's rules
 // Only claims use these. They're written apart from the code, so that one slip can't change both.
@@ -167,6 +172,8 @@ pub fn plan(schedule: Schedule, trip: Trip, now: Moment) -> Plan {
       == schedule.transfer.checkout_minutes * 60_000_000
   }
 
+  claim result.clear_to_fly == clear_to_fly(schedule, trip)
+
   choose(schedule, trip, candidates(schedule, trip), now)
 }
 
@@ -197,7 +204,12 @@ fn choose(schedule: Schedule, trip: Trip, seaplanes: [Seaplane], now: Moment) ->
     latest.map(it => departure_by(schedule, it, is_confirmed: false))
   }
 
-  Plan { suggestion, departure, problems: problems_of(schedule, trip, departure, now) }
+  Plan {
+    suggestion,
+    departure,
+    problems: problems_of(schedule, trip, departure, now),
+    clear_to_fly: clear_to_fly(schedule, trip),
+  }
 }
 
 // The confirmed seaplane, at the time that the timetable gives it now.

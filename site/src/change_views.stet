@@ -1,5 +1,5 @@
 // How a change and its effect on a plan are shown, in a warning, a history or a form.
-import ../../share/effects { Effect }
+import ../../share/effects { Effect, Setback }
 import ../../share/resort_time { full, near, span }
 import ../../src/history { Change }
 import ./clock
@@ -11,9 +11,19 @@ pub view EffectLines(effect: Effect) {
     for problem in effect.new_problems {
       <li><span class="badge danger">{title_of(problem)}</span></li>
     }
+    for place, setback in effect.setbacks key place {
+      <li><span class="badge danger">{setback_text(setback)}</span></li>
+    }
     <Shift label="Last dive" before={effect.before?.last_dive} after={effect.after?.last_dive}/>
     <Shift label="Checkout" before={effect.before?.checkout} after={effect.after?.checkout}/>
   </ul>
+}
+
+fn setback_text(setback: Setback) -> Text {
+  match setback {
+    :grounded_longer(until) => "Can't fly until {full(until)}"
+    :no_other_seaplane => "No other seaplane works now"
+  }
 }
 
 view Shift(label: Str, before: Moment?, after: Moment?) {

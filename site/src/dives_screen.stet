@@ -110,7 +110,8 @@ view DiveWindows(outlooks: List<Outlook>) {
 }
 
 view LatestDive(outlook: Outlook) {
-  if outlook.party.trip.dive_ends.max() is some(ended) and outlook.clear_to_fly is some(clear) {
+  if outlook.party.trip.dive_ends.max() is some(ended)
+      and outlook.plan.clear_to_fly is some(clear) {
     wait = if clear <= outlook.now {
       "clear to fly"
     } else {

@@ -4,13 +4,7 @@ import ../../share/resort_time { near, span }
 import ../../share/schedule { Schedule }
 import ../../src/parties { ListedParty }
 
-pub data Outlook {
-  key id: Text,
-  party: ListedParty,
-  plan: Plan,
-  clear_to_fly: Moment?,
-  now: Moment,
-}
+pub data Outlook { key id: Text, party: ListedParty, plan: Plan, now: Moment }
 
 pub fn Outlook.new(schedule: Schedule, party: ListedParty, now: Moment) -> Outlook {
   claim result.plan == planner.plan(schedule, party.trip, now)
@@ -20,13 +14,7 @@ pub fn Outlook.new(schedule: Schedule, party: ListedParty, now: Moment) -> Outlo
     result.plan.departure is some(it) and planner.has_waited(schedule, now, it.seaplane)
   }
 
-  Outlook {
-    id: party.id,
-    party,
-    plan: planner.plan(schedule, party.trip, now),
-    clear_to_fly: planner.clear_to_fly(schedule, party.trip),
-    now,
-  }
+  Outlook { id: party.id, party, plan: planner.plan(schedule, party.trip, now), now }
 }
 
 // They're in the order that they leave the island.
@@ -78,7 +66,7 @@ pub fn Outlook.last_dive(self) -> Reading {
     @may_dive() and @plan.departure is some(it) and result.headline == span(it.last_dive - @now)
   }
 
-  if @is_grounded() and @clear_to_fly is some(clear) {
+  if @is_grounded() and @plan.clear_to_fly is some(clear) {
     return Reading {
       headline: "Dived too late",
       detail: "can't fly until {near(clear, @now)}",

@@ -66,7 +66,7 @@ pub view PartyButtons(outlook: Outlook, schedule: Schedule) {
 
 // Leaving ends a party's warnings, so the front desk is asked first if its wait isn't over.
 fn may_leave(outlook: Outlook) -> Bool {
-  clear = outlook.clear_to_fly else return true
+  clear = outlook.plan.clear_to_fly else return true
   if clear <= outlook.now { return true }
   flight = outlook.party.trip.flight
   advice: Text = if flight.departs() < clear {

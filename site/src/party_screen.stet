@@ -77,7 +77,7 @@ view Dives(outlook: Outlook, logged: List<LoggedDive>, may_remove: Bool) {
     <hgroup>
       <h2>"Dives"</h2>
       <p>
-        match outlook.clear_to_fly {
+        match outlook.plan.clear_to_fly {
           some(clear) if clear > outlook.now => "They may fly from {full(clear)}."
           some(_) => "Their wait is over, so they're clear to fly."
           none => "None have been logged."
