@@ -128,6 +128,23 @@ test "a warning is acknowledged only under its own party, and ends when that par
   })
 }
 
+test "bringing a party back warns both teams of what hurt its plan while it was marked as left" {
+  play(() => {
+    (desk, bo) = (desk_with_timetable(), invited("Bo", :dive_center))
+    id = add_party(desk, "Sato", 3, "18:00")
+    move_flight(desk, id, 4, "18:00")
+    if each(true, false) { confirm_on(desk, id, "TMA 202", 4) }
+    move_to(desk, id, :left)
+    canceled = each("TMA 202", "TMA 101")
+    cancel(desk, canceled, 4)
+    expect warned_of(bo).is_empty()
+
+    move_to(desk, id, :checked_out)
+    expected: List<Text> = if canceled == "TMA 202" { ["Aisha brought them back"] } else { [] }
+    expect warned_of(desk) == expected and warned_of(bo) == expected
+  })
+}
+
 test "two colleagues can acknowledge at once, and neither dismisses a newer warning" {
   play(() => {
     desk = desk_with_timetable()
