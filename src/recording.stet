@@ -33,6 +33,13 @@ spec fn warns(entries: [(Text, Entry)], id: Text) -> Bool {
 pub fn new_entries(before: State, after: State, tx: Tx) -> List<(Text, Entry)> {
   claim every id: Text { warns(result, id) == hurts_party(before, after, id, tx.now) }
 
+  // No party comes onto the board with a broken plan, and no warning.
+  claim every id: Text {
+    if after.is_on_island(id) and not before.is_on_island(id) {
+      plan_of(after, id, tx.now)?.problems.is_empty() == true or warns(result, id)
+    }
+  }
+
   claim every (_, entry) in result { entry.by == tx.user_id and entry.at == tx.now }
 
   (old_schedule, schedule) = (before.schedule(), after.schedule())
