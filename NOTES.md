@@ -47,7 +47,7 @@ Nobody joins by themselves: a manager invites each person and gives them a role.
 - A dive that ended over a week ago is refused, as a likely slip in the date.
 - The front desk may confirm any seaplane that works, since the latest may be full.
 - A party stays on the board until the front desk marks it as left. It can't be changed after that, unless it's brought back.
-- Nobody is warned about a party that has left. If it's brought back, a problem that arose meanwhile is shown without a warning.
+- Nobody is warned about a party that has left. If it's brought back with a problem, or with an earlier deadline than it left with, both teams are warned then.
 - An old screen may change an account that a colleague has changed and then changed back. For a party, a service or a margin, that's refused.
 - A warning ends when its team acknowledges it, or the party leaves. Observers and managers see it until both teams have.
 - While a party has dived too late for its seaplane, its checkout is on hold, and that day's sheet says that it must not board.

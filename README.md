@@ -26,6 +26,7 @@ Of every mutation on the server, including any that's added later:
 - An account's role is changed, or it's disabled, enabled or withdrawn, only after the same comparison or as it's invited. That a second invitation doesn't overwrite the first is only tested.
 - A seaplane is confirmed only if it's in the timetable, isn't canceled, has yet to take off, and keeps both margins against every dive in the log.
 - A warning is saved for each party on the island whose last dive or checkout the change brings forward, or whose plan it gives a new problem. One is also saved if a party that has dived too late now has to wait longer, or a broken plan loses the last seaplane that works. The warning's words and times are only tested.
+- A party that's added or brought back with a problem gets a warning. Finding the deadlines that it left with, to warn of earlier ones, is only tested.
 - Nobody edits or removes an entry in the history, or makes one in another's name. A team acknowledges only for itself.
 - A party that has dives in the log isn't deleted, and one that has left can only be brought back.
 

@@ -16,7 +16,16 @@ type History = store.Table<(Text, Text), Entry>
 pub spec fn hurts_party(before: State, after: State, id: Text, now: Moment) -> Bool {
   (before.is_on_island(id) or after.is_on_island(id))
     and plan_of(after, id, now) is some(plan)
-    and effects.hurts(plan_of(before, id, now), plan)
+    and effects.hurts(known_plan(before, id, now), plan)
+}
+
+// The plan that the teams last saw.
+spec fn known_plan(db: State, id: Text, now: Moment) -> Plan? {
+  if db.parties.row(id)?.stage is some(:left) {
+    plan_at_leaving(db.history, id)
+  } else {
+    plan_of(db, id, now)
+  }
 }
 
 // A plan as the screens show it, whose clock goes by the minute.
@@ -56,7 +65,11 @@ pub fn new_entries(before: State, after: State, tx: Tx) -> List<(Text, Entry)> {
     old_trip = trip_of(before, id)
     own = trip_change(old_trip, trip)
     what = own else for_everyone else continue
-    old_plan = old_trip.map(it => planner.plan(old_schedule, it, now))
+    old_plan = old_trip.map(it => match it.stage {
+      :left => plan_at_leaving(before.history, id)
+      else => planner.plan(old_schedule, it, now)
+    })
+
     effect = effects.between(old_plan, planner.plan(schedule, trip, now))
     if own is not none or not effect.is_nothing() {
       entries.push((id, Entry { at: tx.now, by: tx.user_id, what, effect }))
@@ -95,6 +108,13 @@ pub fn add_entries(edit history: History, entries: [(Text, Entry)], edit tx: Tx)
 
     history.insert((party_id, tx.new_id()), entry)
   }
+}
+
+// A party that has left is on no screen, so the teams know only the deadlines that it left with.
+// Leaving ended its warnings, so any problem that it comes back with is news.
+fn plan_at_leaving(history: History, id: Str) -> Plan {
+  last = history.all().under(id).reversed().limit(1).values()
+  Plan { suggestion: none, departure: last.first()?.effect.after, problems: [], clear_to_fly: none }
 }
 
 fn trip_of(db: State, id: Str) -> Trip? { db.parties.get(id).map(party => db.trip(id, party)) }
