@@ -73,6 +73,22 @@ test "a role from an old screen doesn't replace the one that another manager gav
   })
 }
 
+test "an old screen's Enable doesn't let in someone whom a colleague has disabled again"
+    with scenarios {
+  play(() => {
+    (ann, _, first) = (invited("ann", :manager), invited("bo", :front_desk), signed_in("admin"))
+    first.send(Server.people.set_disabled(as_listed(first, "bo"), true))
+    on_old_screen = as_listed(ann, "bo")
+    for is_disabled in [false, true] {
+      first.send(Server.people.set_disabled(as_listed(first, "bo"), is_disabled))
+    }
+
+    expect ann.send(Server.people.set_disabled(on_old_screen, false)) fails e
+      and e.code == "changed_elsewhere"
+    expect as_listed(first, "bo").value.is_disabled
+  })
+}
+
 test "an invitation from an old screen doesn't replace another manager's, but can be sent again"
     with scenarios {
   play(() => {
