@@ -89,6 +89,36 @@ test "an old screen's Enable doesn't let in someone whom a colleague has disable
   })
 }
 
+type Step = make(Role) | disable | enable
+
+fn taking(step: Step, seen: Seen<Standing>) -> calls.ExportCall<()> {
+  match step {
+    :make(role) => Server.people.set_role(seen, role)
+    else => Server.people.set_disabled(seen, step is :disable)
+  }
+}
+
+test "whatever a colleague does to an account, no screen from before that can change it" (
+  steps: [Step; 3],
+  late: Step,
+) with scenarios {
+  play(() => {
+    (ann, first) = (invited("ann", :manager), signed_in("admin"))
+    first.send(Server.people.invite("bo", "bo@example.com", :observer))
+    var old_screens = List<Seen<Standing>>()
+    for step in steps {
+      old_screens.push(as_listed(ann, "bo"))
+      first.send(taking(step, as_listed(first, "bo")))
+    }
+
+    for seen in old_screens {
+      for call in [taking(late, seen), Server.people.withdraw(seen)] {
+        expect ann.send(call) fails e and e.code == "changed_elsewhere"
+      }
+    }
+  })
+}
+
 test "an invitation from an old screen doesn't replace another manager's, but can be sent again"
     with scenarios {
   play(() => {
