@@ -32,7 +32,7 @@ Nobody joins by themselves: a manager invites each person and gives them a role.
 
 ### Working together
 8. Only the front desk changes flights. Only the dive center changes dives.
-9. A change made from an old screen never overwrites a colleague's newer one.
+9. A change made from an old screen never overwrites a colleague's newer one, even if that put back what the screen shows.
 10. Nobody can rewrite a party's history.
 
 ## Other rules
@@ -48,6 +48,5 @@ Nobody joins by themselves: a manager invites each person and gives them a role.
 - The front desk may confirm any seaplane that works, since the latest may be full.
 - A party stays on the board until the front desk marks it as left. It can't be changed after that, unless it's brought back.
 - Nobody is warned about a party that has left. If it's brought back with a problem, or with an earlier deadline than it left with, both teams are warned then.
-- An old screen may change an account that a colleague has changed and then changed back. For a party, a service or a margin, that's refused.
 - A warning ends when its team acknowledges it, or the party leaves. Observers and managers see it until both teams have.
 - While a party has dived too late for its seaplane, its checkout is on hold, and that day's sheet says that it must not board.

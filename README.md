@@ -23,7 +23,7 @@ Of the planner, for any timetable, flight and dives:
 Of every mutation on the server, including any that's added later:
 - Only the front desk changes parties, flights, the timetable and its margins. Only the dive center changes dives and the wait.
 - A party, a service or a margin is changed or deleted only after it has been compared with what the caller saw, and each change raises its revision. A dive leaves the log only when it's named by its id. That the page sends what its screen showed is only tested.
-- An account's role is changed, or it's disabled, enabled or withdrawn, only after the same comparison or as it's invited. That a second invitation doesn't overwrite the first is only tested.
+- An account's role is changed, or it's disabled, enabled or withdrawn, only as it's invited, or after the same comparison and with its revision raised. That a second invitation doesn't overwrite the first is only tested.
 - A seaplane is confirmed only if it's in the timetable, isn't canceled, has yet to take off, and keeps both margins against every dive in the log.
 - A warning is saved for each party on the island whose last dive or checkout the change brings forward, or whose plan it gives a new problem. One is also saved if a party that has dived too late now has to wait longer, or a broken plan loses the last seaplane that works. The warning's words and times are only tested.
 - A party that's added or brought back with a problem gets a warning. Finding the deadlines that it left with, to warn of earlier ones, is only tested.

@@ -78,8 +78,10 @@ spec fn loses_no_dive_but(named: Str?, before: State, after: State) -> Bool {
   }
 }
 
+// Accounts are kept outside the State, so its rules can't tell that a revision has to be raised.
 pub spec fn saw_account(id: Str) -> Bool {
-  any Seen<Standing>.check_unchanged(_, seen, _) returned _ { seen.id == id }
+  (any Seen<Standing>.check_unchanged(_, seen, _) returned _ { seen.id == id })
+    and any people.revise returned revised { revised == id }
 }
 
 pub spec fn invited(id: Str) -> Bool {

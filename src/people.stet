@@ -25,17 +25,22 @@ pub fn add_first_manager() {
 }
 
 // What a manager saw of an account when they chose to change it.
-pub data Standing { id: Text, role: Role, is_disabled: Bool }
+pub data Standing { id: Text, revision: Int, role: Role, is_disabled: Bool }
 
 pub data Person { standing: Standing, name: Text, email: Text, is_invited: Bool, may_change: Bool }
 
-fn standing_of(member: members.Member) -> Standing {
-  Standing { id: member.id, role: roles.with_rank(member.role), is_disabled: member.disabled }
+fn standing_of(db: State, member: members.Member) -> Standing {
+  Standing {
+    id: member.id,
+    revision: db.revision_of_account(member.id),
+    role: roles.with_rank(member.role),
+    is_disabled: member.disabled,
+  }
 }
 
 export query list(manager: Staff) -> List<Person> {
   database.members().list().items.map(member => Person {
-    standing: standing_of(member),
+    standing: standing_of(database.state(), member),
     name: account.name_of(database.state(), member.id),
     email: member.name,
     is_invited: member.invited,
@@ -77,31 +82,31 @@ fn Invitation.check_is_same_as(self, name: Str, role: Role) {
 
 // Removes someone who hasn't accepted, which ends their link and frees their address.
 export mutation withdraw(manager: Staff, edit db: State, edit tx: Tx, seen: Seen<Standing>) {
-  id = unchanged_id(tx, seen)
+  id = revise(edit db, tx, seen)
   members.withdraw_invitation(edit tx, id, members.as_staff(manager), database)
   db.names.remove(id)
 }
 
 export mutation set_role(
   manager: Staff,
-  edit _db: State,
+  edit db: State,
   edit tx: Tx,
   seen: Seen<Standing>,
   role: Role,
 ) {
-  id = unchanged_id(tx, seen)
+  id = revise(edit db, tx, seen)
   members.set_role(edit tx, id, role.rank, members.as_staff(manager), database)
 }
 
 // For someone who has left. They're signed out and can't sign in, and their rows stay.
 export mutation set_disabled(
   manager: Staff,
-  edit _db: State,
+  edit db: State,
   edit tx: Tx,
   seen: Seen<Standing>,
   is_disabled: Bool,
 ) {
-  id = unchanged_id(tx, seen)
+  id = revise(edit db, tx, seen)
   if is_disabled {
     members.disable(edit tx, id, members.as_staff(manager), database)
   } else {
@@ -109,8 +114,15 @@ export mutation set_disabled(
   }
 }
 
-fn unchanged_id(tx: Tx, seen: Seen<Standing>) -> Text {
+// Begins a change to an account, unless it has changed since it was seen. Returns its id.
+pub fn revise(edit db: State, tx: Tx, seen: Seen<Standing>) -> Text {
+  claim if succeeds {
+    (old db).revision_of_account(result) == seen.value.revision
+      and db.revision_of_account(result) > seen.value.revision
+  }
+
   member = tx.members.get(seen.value.id) else fail calls.not_found("That account has been removed.")
-  seen.check_unchanged(standing_of(member))
+  seen.check_unchanged(standing_of(db, member))
+  db.account_revisions.put(member.id, db.revision_of_account(member.id) + 1)
   member.id
 }

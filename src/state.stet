@@ -51,6 +51,7 @@ pub data Entry { at: Moment, by: Text, what: Text, effect: Effect }
 pub type State {
   // By user id. Show these to others, and not email addresses.
   pub names: store.Table<Text, UserName> = store.Table(),
+  pub account_revisions: store.Table<Text, Int> = store.Table(),  // by user id, once it has changed
   pub parties: store.Table<Text, Party, store.InMemory, PartyIndexes> = store.Table(),  // by id
   pub dives: store.Table<Text, List<Dive>> = store.Table(),  // by party id
   pub services: store.Table<Text, ServiceRow> = store.Table(),  // by id
@@ -63,6 +64,8 @@ pub type State {
 }
 
 pub State is store.Tables
+
+pub fn State.revision_of_account(self, id: Str) -> Int { @account_revisions.get(id) else 1 }
 
 // The saved timetable has this seaplane, at just these times, and it isn't canceled.
 pub spec fn State.flies(self, seaplane: Seaplane) -> Bool {
@@ -142,7 +145,17 @@ pub State is saved_state.Stored {
   // This runs after every change, whichever mutation made it. If a rule is broken, nothing is
   // saved. Each `proved require` has `stet prove` show that no mutation can break its rule.
   fn rules(before: State, after: State, edit tx: saved_state.Tx) {
-    State { names, parties, dives, services, transfer, dive_wait, history, acknowledged } = after
+    State {
+      names,
+      account_revisions,
+      parties,
+      dives,
+      services,
+      transfer,
+      dive_wait,
+      history,
+      acknowledged,
+    } = after
 
     only_own_name = names.all_changes(before.names, (member_id, _, _) => member_id == tx.user_id)
     tx.guard_rule(
@@ -171,6 +184,10 @@ pub State is saved_state.Stored {
       and services.all_changes(
         before.services,
         (_, old_row, new_row) => is_raised(old_row?.revision, new_row?.revision),
+      )
+      and account_revisions.all_changes(
+        before.account_revisions,
+        (_, was, now) => now is not none and is_raised(was, now),
       )
       and (transfer == before.transfer or transfer.revision > before.transfer.revision)
       and (dive_wait == before.dive_wait or dive_wait.revision > before.dive_wait.revision)

@@ -80,6 +80,12 @@ test "each change raises its record's revision" {
 
   expect not is_allowed(:front_desk, current => current.transfer.connection_minutes = 90)
   expect not is_allowed(:dive_center, current => current.dive_wait.hours = 18)
+
+  var revised = sample_state()
+  revised.account_revisions.put("bo", 3)
+  expect is_allowed(:manager, before: revised, current => current.account_revisions.put("bo", 4))
+  expect not is_allowed(:manager, before: revised, it => it.account_revisions.put("bo", 2))
+  expect not is_allowed(:manager, before: revised, it => it.account_revisions.remove("bo"))
 }
 
 test "only a seaplane that works is confirmed" {
