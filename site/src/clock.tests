@@ -1,0 +1,35 @@
+// In a scene, the device and the server share one clock. So these tests have a fake server, for a
+// resort with no parties.
+import test_server { TestRequest, TestResponse }
+import test_tabs { BrowserTab, css, open_tab, wait }
+
+// The device's clock starts at 14:00 resort time.
+type FakeServer { time: Text, time_takes: Duration = 0s }
+
+FakeServer is Server {
+  fn handle(edit self, request: TestRequest) -> TestResponse? {
+    match request.path.cut('?').0 {
+      "/_calls/parties/time_now" => reply("\"2027-03-01T{@time}:00+05:00\"").after(@time_takes)
+      "/_calls/account/me" =>
+        reply(`{"name":"Bo","role":"dive_center","allowed":["log_dives"],"is_on_a_team":true}`)
+      "/_calls/scheduling/current" => reply(`{}`)
+      "/_calls/history/warnings" | "/_calls/parties/on_island" | "/_calls/dives/recent" =>
+        reply("[]")
+      else => TestResponse { status: 503 }
+    }
+  }
+}
+
+fn reply(body: Str) -> TestResponse {
+  TestResponse { status: 200, body, headers: [("content-type", "application/json")] }
+}
+
+fn shown(tab: BrowserTab) -> List<Text> { tab.texts(css(".resort-clock")) }
+
+test "a device's wrong time isn't shown while the server's is on its way"
+    with test_tabs, Server = FakeServer { time: "19:00", time_takes: 1500ms } {
+  tab = open_tab("/dives")
+  expect not shown(tab).has("14:00 resort time")
+  wait(3s)
+  expect shown(tab) == ["19:00 resort time"] and tab.value("Ended at") == "19:00"
+}
