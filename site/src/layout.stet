@@ -8,6 +8,7 @@ import widgets/toasts
 import ../../share/resort_time
 import ../../src/account
 import ../../src/history
+import ../../src/parties
 import ./clock
 import ./sign_in { SignInAgain }
 
@@ -36,10 +37,17 @@ pub view Shell(children: view()) in Layout {
   live me = await Server.account.me()
   live warnings = await Server.history.warnings()
 
+  // This is awaited, so that no screen is drawn by the device's clock.
+  live server_time = await Server.parties.time_now()
+
   // Shows what colleagues have done meanwhile.
   task live { await Server.follow_changes() }
 
-  task keep_time { await clock.follow_server() }
+  task keep_time {
+    restart on @server_time
+
+    clock.set(@server_time)
+  }
 
   <div class="shell">
     <header>

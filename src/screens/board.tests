@@ -93,7 +93,19 @@ test "the countdowns follow a colleague's change, and keep running offline" {
   })
 }
 
-test "the countdowns go by the server's clock, and not the device's" {
+test "going back to a screen while offline doesn't turn the clock back" {
+  play(() => {
+    tab = desk_with_timetable().open_tab("/")
+    tab.click("Diving")
+    wait(3m + 10s)
+    tab.set_network(:offline)
+    tab.back()
+    wait(5s)
+    expect tab.texts(css(".resort-clock")) == ["14:03 resort time"]
+  })
+}
+
+test "once their times have passed, diving is closed and checkout is late" {
   play(() => {
     desk = desk_with_timetable()
     _ = add_party(desk, "Sato", 2, "22:00")
