@@ -32,14 +32,15 @@ Of every mutation on the server, including any that's added later:
 
 Of today's routes:
 - From a screen that's up to date, the front desk can confirm any seaplane that works. The dive center can log any dive of the last week for parties on the island, whatever their plans. That other valid changes are accepted is only tested.
-- An edit that's accepted saves the flight, seats, stage, service, cancellation or margin that was asked for. Adding a party or a service, and deleting one, are only tested.
+- An edit that's accepted saves the flight, seats, stage, service, cancellation or margin that was asked for. So does adding a party or a service. Deleting one, and saving who a party is, are only tested.
+- Acknowledging covers only the warnings that were named.
 - The screens are sent the saved timetable, and every party on the island with all of its dives. Each team is sent just the warnings about those parties that it has yet to acknowledge.
 
 Of the page's countdowns:
 - They run only to the plan's own last dive and checkout. One for diving runs only while a dive that ended now would have its full wait, and one for checkout never runs for a party that has dived too late.
 - A party on the island has a red status exactly when its plan has a problem.
 
-The compiler checks that a party's name, villa and note are read only through one function, which takes a signed-in user.
+The compiler checks that a party's name, villa and note are read only through one function, which takes a signed-in user, and that no button skips the page's check for a colleague's change.
 
 These proofs are about calls that return, and take Stet's store and libraries on trust. Those about mutations don't cover rows that another release saved.
 

@@ -97,6 +97,11 @@ fn acknowledgments_of(db: State, entry_id: Str) -> List<Acknowledgment> {
 
 // This names each warning, so an old screen can't acknowledge one that it never showed.
 export mutation acknowledge(edit db: State, edit tx: Tx, entries: List<EntryKey>) {
+  claim every key: (Text, Int) {
+    db.acknowledged.row(key) == (old db).acknowledged.row(key)
+      or any entry in entries { entry.id == key.0 }
+  }
+
   access.check_is_on_a_team(tx)
   for EntryKey { party_id, id } in entries {
     if not db.history.has((party_id, id)) { fail calls.not_found("There's no such warning.") }

@@ -58,6 +58,13 @@ export query one(user: User, db: State, id: Text) -> ListedParty {
 }
 
 export mutation add(edit db: State, edit tx: Tx, details: Details) -> Text {
+  claim if succeeds {
+    db.parties.row(result) is some(added)
+      and added.flight == details.flight
+      and added.confirmed is none
+      and added.stage is :staying
+  }
+
   access.permit(tx, :change_parties)
   check_is_ahead(details.flight, tx.now)
   id = tx.new_id()

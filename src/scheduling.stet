@@ -15,6 +15,12 @@ export query current(_user: User, db: State) -> Schedule {
 }
 
 export mutation add_service(edit db: State, edit tx: Tx, service: Service) {
+  claim if succeeds {
+    any id: Text {
+      (old db).services.row(id) is none and db.services.row(id) == ServiceRow { service }
+    }
+  }
+
   access.permit(tx, :change_timetable)
   db.services.insert(tx.new_id(), ServiceRow { service })
 }

@@ -13,6 +13,9 @@ import ./reset_screens
 import ./sign_in { SignInForm }
 import ./timetable_screen
 
+// What a button says was seen comes from `calls.deciding_on`, which notices a colleague's change.
+claim never uses calls.Seen.of
+
 // The page's settings, which an ordinary app leaves as they are.
 const config = site.Config {}
 

@@ -8,6 +8,7 @@ pub data Outlook { key id: Text, party: ListedParty, plan: Plan, now: Moment }
 
 pub fn Outlook.new(schedule: Schedule, party: ListedParty, now: Moment) -> Outlook {
   claim result.plan == planner.plan(schedule, party.trip, now)
+  claim result.party == party and result.now == now
 
   // While it says that they may dive, a dive that ends now has had its full wait at takeoff.
   claim if result.may_dive() {
