@@ -8,6 +8,11 @@ The brief leaves these open. Each says what the app does today.
 - **Can a dive be entered before it has ended?** No. The log holds what has happened, and the countdown says how long is left for another dive.
 - **Is the wait kept for each guest?** No, for the party, as the brief has it. Guests who leave separately are entered as separate parties.
 - **Are seats counted?** No. The airline sells them, and the front desk confirms the seaplane on which it got them.
+- **May a party with no confirmed seats dive until the latest seaplane's deadline?** Yes, and so may one whose seaplane was canceled. If the latest then turns out to be full, it has dived too late for any other. The alternative is to close diving a seaplane earlier until seats are confirmed.
+- **What if a party checks out and then misses its seaplane?** The app can't tell, so it shows "Past takeoff" and no problem, even if the flight is then moved. The front desk has to release its seats or confirm others. The alternative is to show a problem for every such party until it's marked as left.
+- **May a party that has dived too late be checked out?** Yes, and it can be marked as left after a warning, since it may go by boat. The alternative is to refuse both until its plan is mended.
+- **Can a dive be logged for a party that's marked as left?** No, and the rest of its boat is refused with it, until it's taken off the form or brought back. So nobody is warned for a party that's still in Malé. The alternative is to accept dives until its flight has gone.
+- **Does editing a service change a seaplane that flew earlier today?** Yes, as it should for a delay. So moving the 07:00 to 15:00 at noon offers it again today. For a new season, give the service a last day and add another. The alternative is to ask from which day an edit applies.
 
 ## Rules that must always hold
 

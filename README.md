@@ -15,7 +15,7 @@ Of the planner, for any timetable, flight and dives:
 - Nothing in the timetable that works is later than the suggestion. There's a suggestion whenever a seaplane works on the day of the flight or in the week before.
 - The deadlines count back from the confirmed seaplane for as long as it flies and connects, and otherwise from the latest in that week that's yet to go and connects.
 - A dive that ends by the last-dive time has had its full wait at takeoff, and a later one hasn't. Checkout is exactly its margin before takeoff.
-- A plan has each of its six problems when that's true, and at no other time, except that a party that has dived too late isn't also called late for its seaplane. A plan with no problem keeps both margins, and a sound one has no problem until its checkout has passed.
+- A plan has each of its six problems when that's true, and at no other time, except that a party that has dived too late isn't also called late for its seaplane. A plan with no problem keeps both margins, and a sound one has no problem until its checkout has passed. A party that has checked out is taken to have boarded its confirmed seaplane.
 - A party whose flight home is inside its wait is marked as having dived too late, even if it has no seaplane.
 - The seaplane that's named after a late dive is the first in the timetable that's past the wait. The flight that's named with it is the earliest that leaves the full time to connect.
 - The dates and times of flights and seaplanes are taken as UTC+5.
@@ -45,7 +45,7 @@ The compiler checks that a party's name, villa and note are read only through on
 These proofs are about calls that return, and take Stet's store and libraries on trust. Those about mutations don't cover rows that another release saved.
 
 ## What's only tested
-Everything else, including the words for dates and times, a form's preview, how the screens draw what's above, and signing in. Scenes run the real page and server through old screens, colleagues acting at once, lost replies, crashes and a wrong clock, and call each route as each role. Two of them test that a visitor's replies don't depend on whether there's a party, and that only a manager's depend on an email address. The suggestion is also compared with a slow model.
+Everything else, including the words for dates and times, a form's preview, how the screens draw what's above, and signing in. Scenes run the real page and server through old screens, colleagues acting at once, lost replies and crashes, and call each route as each role. Two of them test that a visitor's replies don't depend on whether there's a party, and that only a manager's depend on an email address. The suggestion is also compared with a slow model. A device with a wrong clock is tested against a fake server.
 
 That only a manager sets someone else's name is checked on every save.
 
