@@ -40,7 +40,7 @@ Of the page's countdowns:
 - They run only to the plan's own last dive and checkout. One for diving runs only while a dive that ended now would have its full wait, and one for checkout never runs for a party that has dived too late.
 - A party on the island has a red status exactly when its plan has a problem.
 
-The compiler checks that a party's name, villa and note are read only through one function, which takes a signed-in user, and that no button skips the page's check for a colleague's change.
+The compiler checks that a party's name, villa and note are read only through one function, which takes a signed-in user, and that the page never makes up by hand what a button says was seen.
 
 These proofs are about calls that return, and take Stet's store and libraries on trust. Those about mutations don't cover rows that another release saved.
 
