@@ -1,18 +1,7 @@
 # Notes
 
 ## Open questions
-The brief leaves these open. Each says what the app does today.
-
-- **Who sets the wait after diving?** The dive center does, since it answers for divers' safety. It starts at 24 hours, and can be 12 to 72, so that a slip such as 2 for 24 is refused.
-- **May a manager change a flight?** No. The brief says that only the front desk may, so a manager who covers the desk needs a front desk account.
-- **Can a dive be entered before it has ended?** No. The log holds what has happened, and the countdown says how long is left for another dive.
-- **Is the wait kept for each guest?** No, for the party, as the brief has it. Guests who leave separately are entered as separate parties.
-- **Are seats counted?** No. The airline sells them, and the front desk confirms the seaplane on which it got them.
-- **May a party with no confirmed seats dive until the latest seaplane's deadline?** Yes, and so may one whose seaplane was canceled. If the latest then turns out to be full, it has dived too late for any other. The alternative is to close diving a seaplane earlier until seats are confirmed.
-- **What if a party checks out and then misses its seaplane?** The app can't tell, so it shows "Past takeoff" and no problem, even if the flight is then moved. The front desk has to release its seats or confirm others. The alternative is to show a problem for every such party until it's marked as left.
-- **May a party that has dived too late be checked out?** Yes, and it can be marked as left after a warning, since it may go by boat. The alternative is to refuse both until its plan is mended.
-- **Can a dive be logged for a party that's marked as left?** No, and the rest of its boat is refused with it, until it's taken off the form or brought back. So nobody is warned for a party that's still in Malé. The alternative is to accept dives until its flight has gone.
-- **Does editing a service change a seaplane that flew earlier today?** Yes, as it should for a delay. So moving the 07:00 to 15:00 at noon offers it again today. For a new season, give the service a last day and add another. The alternative is to ask from which day an edit applies.
+- **Should bringing a party back also bring back its old warnings?** Today it does, for a team that never acknowledged them, since the party is that team's concern again. They stay ended for as long as it's marked as left. The alternative is to end them for good.
 
 ## Rules that must always hold
 
@@ -33,25 +22,39 @@ Nobody joins by themselves: a manager invites each person and gives them a role.
 4. A party that ends its last dive by the time shown has waited in full at takeoff.
 5. A plan that no longer works says so on both teams' screens, until it's mended or the party has left.
 6. A change that brings a last dive or a checkout forward, or breaks a plan, warns both teams. So does one that keeps a party that dived too late on the ground for longer, or takes the last seaplane that works from a broken plan. Each team acknowledges for itself alone.
-7. A dive is never refused for being too close to takeoff. It happened, so it's logged. Both teams are warned, unless the log already has a dive that ended at least as late.
+7. Until a party's flight departs, a dive of the last week can be logged for it, even if it has left. It happened, so it's never refused for being too close to takeoff. One that has the party flying inside its wait warns both teams, unless the log already has a dive that ended at least as late.
+8. No party stays on the board with no problem an hour after its confirmed seaplane took off.
 
 ### Working together
-8. Only the front desk changes flights. Only the dive center changes dives.
-9. A change made from an old screen never overwrites a colleague's newer one, even if that put back what the screen shows.
-10. Nobody can rewrite a party's history.
+9. Only the front desk changes a party's flight, its seats, or whether it has left. A manager who covers the desk needs a front desk account. Only the dive center changes dives and the wait.
+10. A change made from an old screen never overwrites a colleague's newer one, even if that put back what the screen shows.
+11. Nobody can rewrite a party's history.
 
 ## Other rules
 - Every time is Maldives time (UTC+5), whatever the device's time zone or clock says.
 - A seaplane is looked for on the day of the flight and the seven days before, so an early flight gets one on the day before, and a night in Malé.
 - Once a seaplane is confirmed, the deadlines count back from it, even if a later one would work. If it's retimed, they follow. If it's canceled or no longer connects, they count back from the latest that does connect, and the party is marked as having a problem.
+- A party with no confirmed seats, or whose seaplane was canceled, may dive until the latest seaplane's deadline, though that seaplane may turn out to be full.
+- The wait after diving starts at 24 hours, and can be 12 to 72, so that a slip such as 2 for 24 is refused.
+- The wait is kept for the party, and not for each guest. Guests who leave separately are entered as separate parties.
+- Seats aren't counted. The airline sells them, and the front desk confirms the seaplane on which it got them.
 - A new resort has 180 minutes to connect, and checks guests out 60 minutes before takeoff. A margin that's met to the minute is met.
 - A seaplane can be canceled for today or a later day, and put back. To move just one day's, cancel it and add a service whose first and last day are that day.
+- Editing a service also changes a seaplane that flew earlier today, as it should for a delay. So moving the 07:00 to 15:00 at noon offers it again today. For a new season, give the service a last day and add another.
 - A flight that has already gone can't be entered. One that no seaplane works for can, and the party is marked as having a problem.
 - Inviting someone again before they've accepted sends a new link. It's refused if the name or the role differs, since that would overwrite the earlier invitation.
 - A party can be deleted only while it has no dives in the log.
-- A dive that ended over a week ago is refused, as a likely slip in the date.
+- A dive can't be logged before it has ended. One that ended over a week ago is refused, as a likely slip in the date.
 - The front desk may confirm any seaplane that works, since the latest may be full.
-- A party stays on the board until the front desk marks it as left. It can't be changed after that, unless it's brought back.
-- Nobody is warned about a party that has left. If it's brought back with a problem, or with an earlier deadline than it left with, both teams are warned then.
 - A warning ends when its team acknowledges it, or the party leaves. Observers and managers see it until both teams have.
-- While a party has dived too late for its seaplane, its checkout is on hold, and that day's sheet says that it must not board.
+- While a party has dived too late for its seaplane, its checkout is on hold, and that day's sheet says that it must not board. The front desk may still check it out or mark it as left, since it may go by boat. Check out asks first, giving the end of the wait, and so does Mark as left while the wait is running.
+- Once a party's wait is over, no screen says that it can't fly. If it's still confirmed on a seaplane inside that wait, it's still marked "Dived too late".
+- A party has the problem "Seaplane has gone" from its confirmed seaplane's takeoff if it hasn't checked out, and from 60 minutes later if it has. One that has checked out has it even if that seaplane no longer connects. A party that has dived too late, or whose seaplane was canceled, has that problem in its place.
+
+### A party that has left
+- A party stays on the board until the front desk marks it as left. After that only its dives can be changed, unless it's brought back.
+- Until its flight departs, it's offered under "Who dived" as having left, and its dives are among the latest. From that minute its dives can't be logged or removed. The refusal names it, and saves nothing for the rest of its boat.
+- Both teams are warned of a dive that ended later than any other of the party's, if its wait ends after the flight, or after the takeoff of a confirmed seaplane that the timetable still flies. No other seaplane counts, and nothing else warns about the party.
+- That warning stays until its team acknowledges it, even after the flight, after the dive is removed, or if the party is brought back and leaves again.
+- Its words go by the log and the wait as they are now. They say that the party has left and when it may fly, and while a wait that isn't over runs past the flight, that it must not board.
+- If it's brought back with a problem, or with an earlier deadline than it left with, both teams are warned then.
