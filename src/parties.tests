@@ -1,6 +1,6 @@
 import tasks
 import server/scenarios { TestClient, anonymous, kill, start, wait }
-import ../share/resort_time { clock, march }
+import ../share/resort_time { clock, march, march_at }
 import ../share/roles { Role }
 import ./main { play }
 import ./people { invited }
@@ -32,6 +32,11 @@ pub fn moving(party: ListedParty, day: Int, time: Str) -> calls.ExportCall<Detai
 
 pub fn move_flight(desk: TestClient, id: Str, day: Int, time: Str) {
   _ = desk.send(moving(desk.send(Server.parties.one(id)), day, time))
+}
+
+// Sets the resort's clock to the start of that minute.
+pub fn skip_to(client: TestClient, day: Int, time: Str) {
+  scenarios.move_clock(march_at(day, time) - client.send(Server.parties.time_now()))
 }
 
 test "everyone at the resort sees the parties in the order of their flights, and a visitor doesn't" {

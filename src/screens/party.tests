@@ -1,10 +1,10 @@
 import test_tabs { BrowserTab, css }
 import server/scenarios { becomes_true, move_clock, wait }
-import ../departures { confirm_on }
+import ../departures { confirm_on, move_to }
 import ../dives { log_dive }
 import ../history
 import ../main { play }
-import ../parties { add_party, as_seen, move_flight }
+import ../parties { add_party, as_seen, move_flight, skip_to }
 import ../people { invited }
 import ../scheduling { cancel, desk_with_timetable }
 
@@ -216,5 +216,28 @@ test "on the day, a party goes from due, to overdue, to past its takeoff" {
     expect status(tab) == "Confirmed"
     move_clock(40m)
     expect becomes_true(70s, () => status(tab) == "Past takeoff")
+  })
+}
+
+test "a party that's still on the board an hour after its takeoff has missed it, or has left" {
+  play(() => {
+    (desk, bo) = (desk_with_timetable(), invited("Bo", :dive_center))
+    id = add_party(desk, "Sato", 1, "20:15")
+    confirm_on(desk, id, "TMA 303", 1)
+    move_to(desk, id, :checked_out)
+    skip_to(desk, 1, "16:30")
+    move_flight(desk, id, 3, "18:00")
+    skip_to(desk, 1, "16:59")
+    tabs = [desk.open_tab("/parties/{id}"), desk.open_tab("/"), bo.open_tab("/dives")]
+    expect status(tabs[0]) == "Past takeoff" and tabs.all(tab => problems(tab).is_empty())
+
+    skip_to(desk, 1, "17:00")
+    gone = "Seaplane has gone. TMA 303 was due to take off, and they haven't been marked as left. "
+      + "If they were on it, mark them as left. TMA 202 on Wed 3 Mar 11:30 would work."
+    expect becomes_true(5s, () => tabs.all(tab => problems(tab) == [gone]))
+    expect status(tabs[0]) == "Seaplane has gone" and not tabs[1].is_visible("all is well")
+
+    tabs[0].click(each("Confirm TMA 202, Wed 3 Mar 11:30", "Mark as left"))
+    expect becomes_true(5s, () => tabs.all(tab => problems(tab).is_empty()))
   })
 }
