@@ -346,11 +346,24 @@ pub proof fn problems_are_real(schedule: Schedule, trip: Trip, now: Moment) {
     }
   }
 
+  spec is_unaccounted_for = trip.stage is :checked_out
+    and not found.problems.has(:dived_too_late)
+    and any it: Seaplane { has_seats_on(schedule, trip, it) and now - it.takeoff >= 60m }
   claim found.problems.has(:left_behind)
-    == (is_awaited and found.departure is some(it) and it.seaplane.takeoff <= now)
+    == (is_unaccounted_for
+      or is_awaited and found.departure is some(it) and it.seaplane.takeoff <= now)
 
   claim found.problems.has(:checkout_overdue)
     == (is_awaited and found.departure is some(it) and it.checkout < now < it.seaplane.takeoff)
+}
+
+// No party stays on the board with no problem an hour after its confirmed seaplane took off.
+pub proof fn nobody_is_forgotten(schedule: Schedule, trip: Trip, now: Moment) {
+  require trip.stage is not :left and trip.confirmed is not none
+
+  claim if plan(schedule, trip, now).problems.is_empty() {
+    any it: Seaplane { has_seats_on(schedule, trip, it) and now - it.takeoff < 1h }
+  }
 }
 
 // Nobody is alarmed for nothing. If a party's own seaplane works, or any does while it has no
