@@ -2,6 +2,8 @@
 
 A Maldivian resort's planner. It works backward from each party's flight home to its seaplane, its checkout and its last dive, and counts down to them for the front desk and the dive center. A form shows what a change would do before it's saved, and a change that hurts a plan warns both teams. NOTES.md has the roles, the rules and the open questions.
 
+The app can't know who boarded a seaplane. For 60 minutes after takeoff, a party that has checked out is taken to be on its confirmed one, and reads "Past takeoff" even if it missed it. From then on it has the problem "Seaplane has gone", even if it was on board, until the front desk marks it as left or changes its seats.
+
 ## Starting it
     ADMIN_EMAIL=you@example.com ADMIN_PASSWORD=… stet run    # then open http://127.0.0.1:8080
 
@@ -15,7 +17,8 @@ Of the planner, for any timetable, flight and dives:
 - Nothing in the timetable that works is later than the suggestion. There's a suggestion whenever a seaplane works on the day of the flight or in the week before.
 - The deadlines count back from the confirmed seaplane for as long as it flies and connects, and otherwise from the latest in that week that's yet to go and connects.
 - A dive that ends by the last-dive time has had its full wait at takeoff, and a later one hasn't. Checkout is exactly its margin before takeoff.
-- A plan has each of its six problems when that's true, and at no other time, except that a party that has dived too late isn't also called late for its seaplane. A plan with no problem keeps both margins, and a sound one has no problem until its checkout has passed. A party that has checked out is taken to have boarded its confirmed seaplane.
+- A plan has each of its six problems when that's true, and at no other time, except that a party that has dived too late isn't also called late for its seaplane. A plan with no problem keeps both margins, and a sound one has no problem until its checkout has passed.
+- No party that has seats stays on the board with no problem an hour after its confirmed seaplane took off.
 - A party whose flight home is inside its wait is marked as having dived too late, even if it has no seaplane.
 - The seaplane that's named after a late dive is the first in the timetable that's past the wait. The flight that's named with it is the earliest that leaves the full time to connect.
 - The dates and times of flights and seaplanes are taken as UTC+5.

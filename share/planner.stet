@@ -9,6 +9,10 @@ import ./timetable { Seaplane, is_in_timetable }
 // Seaplanes are looked for from this many days before the flight, which covers every weekday.
 pub const days_to_search = 7
 
+// The app can't know who boarded. So the front desk has this long after a takeoff to mark a party
+// that has checked out as left.
+const time_to_see_off = 60m
+
 pub type Verdict = works | gone | lands_too_late | too_soon_after_dive
 
 pub type Problem =
@@ -16,7 +20,7 @@ pub type Problem =
   | seats_lost      // The confirmed seaplane no longer flies.
   | misses_flight   // The confirmed seaplane no longer leaves the full connection time.
   | dived_too_late  // The party would take off before its wait is over.
-  | left_behind     // The confirmed seaplane has gone, and the party hasn't checked out.
+  | left_behind     // The confirmed seaplane has gone, and the party may still be here.
   | checkout_overdue
 
 // The seaplane that a party's deadlines count back from.
@@ -245,12 +249,17 @@ fn problems_of(
   }
 
   // Nobody is hurried toward a seaplane that they mustn't board.
-  if trip.stage is :staying and departure is some(it) and not problems.has(:dived_too_late) {
+  if problems.has(:dived_too_late) { return problems }
+  if trip.stage is :staying and departure is some(it) {
     if it.seaplane.takeoff <= now {
       problems.push(:left_behind)
     } else if it.checkout < now {
       problems.push(:checkout_overdue)
     }
+  }
+
+  if trip.stage is :checked_out and held_seaplane(schedule, trip) is some(held) {
+    if now - held.takeoff >= time_to_see_off { problems.push(:left_behind) }
   }
 
   problems

@@ -124,6 +124,25 @@ test "a party that hasn't checked out is overdue, and then left behind" {
   expect plan(three_a_day(), checked_out, march_at(4, each("10:31", "11:30"))).problems.is_empty()
 }
 
+test "a party that has checked out has an hour from its seaplane's takeoff to be marked as left" {
+  trip = Trip { ..confirmed_on("B", 4, flying_home(4, "18:00")), stage: :checked_out }
+  an_hour_on = march_at(4, "12:30")
+  expect plan(three_a_day(), trip, an_hour_on - 1m).problems.is_empty()
+  expect plan(three_a_day(), trip, an_hour_on).problems == [:left_behind]
+  expect plan(three_a_day(), Trip { ..trip, stage: :left }, an_hour_on).problems.is_empty()
+
+  grounded = Trip { ..trip, dive_ends: [march_at(3, "12:00")] }
+  expect plan(three_a_day(), grounded, an_hour_on).problems == [:dived_too_late]
+
+  rushed = Trip { ..trip, flight: flying_home(4, "15:00").flight }
+  expect plan(three_a_day(), rushed, an_hour_on).problems
+    == [:no_connection, :misses_flight, :left_behind]
+
+  var delayed = three_a_day()
+  delayed.listings[2].service = daily("B", "11:31", "12:15")
+  expect plan(delayed, trip, an_hour_on).problems.is_empty()
+}
+
 // ## Against a slow model, which counts whole hours from the start of March
 
 type Hour = Int where 0 <= it <= 20
