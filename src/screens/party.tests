@@ -241,3 +241,25 @@ test "a party that's still on the board an hour after its takeoff has missed it,
     expect becomes_true(5s, () => tabs.all(tab => problems(tab).is_empty()))
   })
 }
+
+test "Check out asks first for a party that has dived too late, and the front desk may go on" {
+  play(() => {
+    desk = desk_with_timetable()
+    id = add_party(desk, "Sato", 1, "20:15")
+    confirm_on(desk, id, "TMA 303", 1)
+    log_dive(invited("Bo", :dive_center), id, 1, "10:00")
+    before = as_seen(desk, id).value
+    tab = desk.open_tab("/parties/{id}")
+    tab.click("Check out")
+    expect tab.texts(css("dialog p")) == [
+      "Their wait after diving runs until Tue 2 Mar 10:00. Their checkout is on hold until a seaplane works.",
+    ]
+    tab.click("Cancel")
+    expect as_seen(desk, id).value == before
+
+    wait(1s)
+    tab.click("Check out")
+    tab.click("Check them out")
+    expect as_seen(desk, id).value.trip.stage is :checked_out and status(tab) == "Dived too late"
+  })
+}
