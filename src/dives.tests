@@ -11,6 +11,10 @@ pub fn log_dive(client: TestClient, party_id: Str, day: Int, time: Str, site: St
   client.send(Server.dives.log([party_id], march(day), clock(time), site))
 }
 
+pub fn log_dive_at(client: TestClient, party_ids: PartyIds, ended: Moment) {
+  client.send(Server.dives.log(party_ids, resort_time.day_of(ended), resort_time.clock_of(ended), ""))
+}
+
 fn ends(client: TestClient, party_id: Str) -> List<Text> {
   client.send(Server.dives.of_party(party_id)).map(dive => resort_time.short(dive.ended))
 }

@@ -1,7 +1,8 @@
 import test_tabs { BrowserTab, css }
 import server/scenarios { becomes_true, move_clock, wait }
+import ../../share/resort_time { full, march_at }
 import ../departures { confirm_on, move_to }
-import ../dives { log_dive }
+import ../dives { log_dive, log_dive_at }
 import ../history
 import ../main { play }
 import ../parties { add_party, as_seen, move_flight, skip_to }
@@ -261,5 +262,28 @@ test "Check out asks first for a party that has dived too late, and the front de
     tab.click("Check out")
     tab.click("Check them out")
     expect as_seen(desk, id).value.trip.stage is :checked_out and status(tab) == "Dived too late"
+  })
+}
+
+test "Check out goes straight through unless the party has dived too late, in whatever way" {
+  set_time_limit(120s)
+  play(() => {
+    desk = desk_with_timetable()
+
+    // No seaplane connects with the second flight.
+    (day, flight, last_dive) =
+      each((2, "18:00", march_at(1, "11:30")), (1, "19:00", march_at(1, "19:00") - 24h))
+    id = add_party(desk, "Sato", day, flight)
+    has_seats = day == 2 and each(true, false)
+    if has_seats { confirm_on(desk, id, "TMA 202", 2) }
+    ended = last_dive + each(0m, 1m)
+    log_dive_at(invited("Bo", :dive_center), [id], ended)
+    if has_seats and each(true, false) { skip_to(desk, 2, "14:00") }
+
+    tab = desk.open_tab("/parties/{id}")
+    tab.click("Check out")
+    is_late = ended > last_dive
+    expect (as_seen(desk, id).value.trip.stage is :staying) == is_late
+    expect tab.texts(css("dialog p")).any(it => it.contains(full(ended + 24h))) == is_late
   })
 }
