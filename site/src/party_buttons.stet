@@ -19,6 +19,10 @@ pub view PartyButtons(outlook: Outlook, schedule: Schedule) {
 
   fn move_to(stage: Stage) { await Server.departures.set_stage(@decision.seen, stage) }
 
+  fn check_out() {
+    if await may_check_out(outlook) { await move_to(:checked_out) }
+  }
+
   fn see_off() {
     if await may_leave(outlook) { await move_to(:left) }
   }
@@ -44,7 +48,7 @@ pub view PartyButtons(outlook: Outlook, schedule: Schedule) {
         <Icon name={icons.pencil}/>"Edit party or flight"
       </button>
       if @party.trip.stage is :staying {
-        <button on.click={await move_to(:checked_out)}>"Check out"</button>
+        <button on.click={await check_out()}>"Check out"</button>
       } else {
         <button on.click={await see_off()}>"Mark as left"</button>
       }
@@ -62,6 +66,18 @@ pub view PartyButtons(outlook: Outlook, schedule: Schedule) {
   if @is_editing {
     <EditParty party={@party} schedule={schedule} on.close={@is_editing = false}/>
   }
+}
+
+fn may_check_out(outlook: Outlook) -> Bool {
+  if not outlook.is_grounded() { return true }
+  clear = outlook.plan.clear_to_fly else panic("they've dived")
+  runs = if clear <= outlook.now { "is over. It ran" } else { "runs" }
+  await dialog.confirm(
+    "They dived too late",
+    detail: "Their wait after diving {runs} until {full(clear)}. Their checkout is on hold until a seaplane works.",
+    accept: "Check them out",
+    is_destructive: true,
+  )
 }
 
 // Leaving ends a party's warnings, so the front desk is asked first if its wait isn't over.
