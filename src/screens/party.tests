@@ -287,3 +287,27 @@ test "Check out goes straight through unless the party has dived too late, in wh
     expect tab.texts(css("dialog p")).any(it => it.contains(full(ended + 24h))) == is_late
   })
 }
+
+test "once the wait is over, a party that's confirmed inside it is told so, and keeps its problem" {
+  play(() => {
+    desk = desk_with_timetable()
+    id = add_party(desk, "Sato", 2, "18:00")
+    confirm_on(desk, id, "TMA 202", 2)
+    log_dive(invited("Bo", :dive_center), id, 1, "12:00")
+    move_flight(desk, id, 4, "18:00")
+    skip_to(desk, 2, "11:59")
+    tab = desk.open_tab("/parties/{id}")
+    rest = "until Tue 2 Mar 12:00, which is 30 min after the takeoff. TMA 202 on Thu 4 Mar 11:30 would work."
+    expect tab.texts(css(".big-countdown .reading"))[0]
+      == "Dived too late can't fly until Today 12:00"
+    expect problems(tab) == ["Dived too late. They can't fly {rest}"]
+
+    skip_to(desk, 2, "12:00")
+    expect becomes_true(
+      5s,
+      () => problems(tab) == ["Dived too late. Their wait is over. It ran {rest}"],
+    )
+    expect tab.texts(css(".big-countdown .reading"))[0] == "Dived too late their wait is over"
+    expect status(tab) == "Dived too late"
+  })
+}
