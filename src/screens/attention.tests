@@ -4,7 +4,7 @@ import ../departures { confirm_on, move_to }
 import ../dives { log_dive }
 import ../history { acknowledging_all }
 import ../main { play }
-import ../parties { add_party, move_flight }
+import ../parties { add_party, move_flight, skip_to }
 import ../people { invited }
 import ../scheduling { cancel, desk_with_timetable }
 
@@ -133,5 +133,29 @@ test "a warning says when it's been overtaken, and an observer can't acknowledge
     tab.visit("/parties/{id}")
     expect tab.texts(css(".history .effects li"))[0]
       == "Last dive by Thu 4 Mar 11:30, 28 h 30 min later"
+  })
+}
+
+test "every screen says that a party can't fly while its wait runs, and none does afterward" {
+  set_time_limit(120s)
+  play(() => {
+    (desk, bo) = (desk_with_timetable(), invited("Bo", :dive_center))
+    id = add_party(desk, "Sato", 2, "18:00")
+    if each(true, false) {
+      confirm_on(desk, id, "TMA 202", 2)
+    } else {
+      move_flight(desk, id, 2, "11:00")
+    }
+
+    for ended in ["11:45", "12:00"] { log_dive(bo, id, 1, ended) }
+    (time, is_over) = each(("11:59", false), ("12:00", true))
+    skip_to(desk, 2, time)
+    tab = desk.open_tab("/")
+    for address in ["/", "/dives", "/parties/{id}"] {
+      tab.visit(address)
+      words = tab.screen().lower_ascii()
+      expect words.contains("can't fly") != is_over
+      expect words.contains("wait is over") == is_over and words.contains("dived too late")
+    }
   })
 }
