@@ -12,15 +12,17 @@ pub view EffectLines(effect: Effect) {
       <li><span class="badge danger">{title_of(problem)}</span></li>
     }
     for place, setback in effect.setbacks key place {
-      <li><span class="badge danger">{setback_text(setback)}</span></li>
+      <li><span class="badge danger">{setback_text(setback, clock.now)}</span></li>
     }
     <Shift label="Last dive" before={effect.before?.last_dive} after={effect.after?.last_dive}/>
     <Shift label="Checkout" before={effect.before?.checkout} after={effect.after?.checkout}/>
   </ul>
 }
 
-fn setback_text(setback: Setback) -> Text {
+fn setback_text(setback: Setback, now: Moment) -> Text {
   match setback {
+    // A later dive may have made the wait longer still, so this doesn't say that it's over.
+    :grounded_longer(until) if until <= now => "Couldn't fly until {full(until)}"
     :grounded_longer(until) => "Can't fly until {full(until)}"
     :no_other_seaplane => "No other seaplane works now"
   }

@@ -34,8 +34,8 @@ fn instead(outlook: Outlook) -> Text {
 fn after_late_dive(outlook: Outlook, schedule: Schedule) -> Text {
   clear = outlook.plan.clear_to_fly else panic("they've dived")
   takeoff = if outlook.plan.departure is none { "their flight" } else { "the takeoff" }
-  danger =
-    "They can't fly until {full(clear)}, which is {span(clear - outlook.leaves())} after {takeoff}."
+  wait = if clear <= outlook.now { "Their wait is over. It ran" } else { "They can't fly" }
+  danger = "{wait} until {full(clear)}, which is {span(clear - outlook.leaves())} after {takeoff}."
   if outlook.plan.suggestion is not none { return "{danger}{instead(outlook)}" }
   way = planner.first_after_wait(schedule, outlook.party.trip, outlook.now) else return danger
   (first, needed) = (way.seaplane, full(way.earliest_flight))
