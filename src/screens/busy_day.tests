@@ -3,7 +3,7 @@
 //     stet eval src/screens/busy_day.tests <<'END'
 //     play(() => busy_day().desk.open_tab("/").screenshot("board"))
 //     END
-import test_tabs { css }
+import test_tabs { BoundingBox, css }
 import server/scenarios { TestClient }
 import ../../share/party { Flight, Guests }
 import ../../share/resort_time { clock, march }
@@ -65,5 +65,16 @@ test "every screen fits a phone" {
         expect not tab.overflows_horizontally(css("html"))
       }
     }
+  })
+}
+
+fn gap(above: BoundingBox, below: BoundingBox) -> F64 { below.y - (above.y + above.height) }
+
+test "a party's warning is spaced like its other cards" {
+  play(() => {
+    resort = busy_day()
+    tab = resort.desk.open_tab("/parties/{resort.party_ids[1]}")
+    [warning, countdowns, rest] = tab.bounding_boxes(css("main > div")) else panic("three blocks")
+    expect gap(warning, countdowns) == gap(countdowns, rest)
   })
 }
