@@ -11,7 +11,7 @@ import ../../share/timetable { Service, daily }
 import ../departures { confirm_on }
 import ../dives { log_dive }
 import ../main { play }
-import ../parties { Details }
+import ../parties { Details, details }
 import ../people { invited }
 import ../scheduling { cancel, desk_with_timetable }
 
@@ -76,5 +76,22 @@ test "a party's warning is spaced like its other cards" {
     tab = resort.desk.open_tab("/parties/{resort.party_ids[1]}")
     [warning, countdowns, rest] = tab.bounding_boxes(css("main > div")) else panic("three blocks")
     expect gap(warning, countdowns) == gap(countdowns, rest)
+  })
+}
+
+test "no two blocks of a screen touch" {
+  set_time_limit(120s)
+  play(() => {
+    resort = busy_day()
+    var noted = details("Noted", 1, "18:00")
+    noted.guests.note = "They have a lot of luggage."
+    party_ids = [resort.desk.send(Server.parties.add(noted))] + resort.party_ids[..3]
+    tab = resort.desk.open_tab("/")
+    tab.resize(each(360, 1280), 740)
+    for address in ["/", "/dives", "/timetable", "/left"] + party_ids.map(id => "/parties/{id}") {
+      tab.visit(address)
+      blocks = tab.bounding_boxes(css("main > *"))
+      for i in 1..blocks.size { expect gap(blocks[i - 1], blocks[i]) >= 8.0 }
+    }
   })
 }
