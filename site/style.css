@@ -33,7 +33,7 @@
 @media (min-width: 60rem) { .with-aside { grid-template-columns: minmax(0, 1fr) 23rem } }
 
 @media (max-width: 59.99rem) { .aside-first > :last-child { order: -1 } }
-.flow > .card, .flow > .with-aside { margin-top: 1.25rem }
+.flow > :is(.card, .with-aside, .concern, .big-countdowns) { margin-top: 1.25rem }
 .resort-clock { font-weight: 600; font-variant-numeric: tabular-nums; line-height: 1.2; text-align: end }
 .resort-clock small { display: block; font-weight: 400; color: var(--muted-foreground) }
 
