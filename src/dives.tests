@@ -1,9 +1,12 @@
 import tasks
 import server/scenarios { TestClient }
 import ../share/resort_time { clock, march, march_at }
+import ./departures { confirm_on, move_to }
 import ./main { play }
-import ./parties { add_party, as_seen }
+import ./parties { add_party, as_seen, skip_to }
 import ./people { invited }
+import ./scheduling { desk_with_timetable }
+import ./history
 
 with scenarios
 
@@ -12,7 +15,9 @@ pub fn log_dive(client: TestClient, party_id: Str, day: Int, time: Str, site: St
 }
 
 pub fn log_dive_at(client: TestClient, party_ids: PartyIds, ended: Moment) {
-  client.send(Server.dives.log(party_ids, resort_time.day_of(ended), resort_time.clock_of(ended), ""))
+  client.send(
+    Server.dives.log(party_ids, resort_time.day_of(ended), resort_time.clock_of(ended), "")
+  )
 }
 
 fn ends(client: TestClient, party_id: Str) -> List<Text> {
@@ -80,5 +85,44 @@ test "a party can't be deleted while it has a dive in the log" {
       and e.message.contains("has dives")
     bo.send(Server.dives.remove(id, bo.send(Server.dives.of_party(id))[0].id))
     desk.send(Server.parties.delete(as_seen(desk, id)))
+  })
+}
+
+// ## A party that has left
+
+pub data Monday { desk: TestClient, dive_center: TestClient, sato: Text, rossi: Text }
+
+// It's 16:30. Sato took the 16:00 seaplane for a flight at 23:25, and Rossi is here until Thursday.
+pub fn after_sato_left() -> Monday {
+  (desk, dive_center) = (desk_with_timetable(), invited("Bo", :dive_center))
+  (sato, rossi) = (add_party(desk, "Sato", 1, "23:25"), add_party(desk, "Rossi", 4, "18:00"))
+  confirm_on(desk, sato, "TMA 303", 1)
+  skip_to(desk, 1, "16:10")
+  move_to(desk, sato, :left)
+  skip_to(desk, 1, "16:30")
+  Monday { desk, dive_center, sato, rossi }
+}
+
+test "a party that has left takes dives until its flight departs, and is then refused by name" {
+  play(() => {
+    Monday { desk, dive_center, sato, rossi } = after_sato_left()
+    skip_to(desk, 1, "23:24")
+    for time in ["09:00", "12:00"] { log_dive_at(dive_center, [sato, rossi], march_at(1, time)) }
+    logged = dive_center.send(Server.dives.of_party(sato))
+    dive_center.send(Server.dives.remove(sato, logged[1].id))
+    expect desk.send(Server.history.of_party(sato))[..2].map(change => change.what)
+      == ["removed the dive that ended Mon 1 Mar 09:00", "logged a dive that ended Mon 1 Mar 12:00"]
+
+    skip_to(desk, 1, "23:25")
+    refusal = "Sato has left, and their flight has departed, so their dive log can't be changed."
+    expect log_dive_at(
+      dive_center,
+      each([sato, rossi], [rossi, sato]),
+      march_at(1, "12:00"),
+    ) fails e and e.message == refusal
+    expect dive_center.send(Server.dives.remove(sato, logged[0].id)) fails e
+      and e.message == refusal
+    expect ends(desk, sato) == ["12:00"] and ends(desk, rossi) == ["12:00", "09:00"]
+    expect as_seen(desk, sato).value.trip.stage is :left
   })
 }
