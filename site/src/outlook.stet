@@ -70,7 +70,11 @@ pub fn Outlook.last_dive(self) -> Reading {
   if @is_grounded() and @plan.clear_to_fly is some(clear) {
     return Reading {
       headline: "Dived too late",
-      detail: if clear <= @now { "their wait is over" } else { "can't fly until {near(clear, @now)}" },
+      detail: if clear <= @now {
+        "their wait is over"
+      } else {
+        "can't fly until {near(clear, @now)}"
+      },
       tone: :broken,
     }
   }

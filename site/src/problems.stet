@@ -19,7 +19,12 @@ fn explanation(problem: Problem, outlook: Outlook, schedule: Schedule) -> Text {
     :misses_flight => "They're confirmed on {confirmed}, which no longer leaves {buffer} to connect.{instead(outlook)}"
     :dived_too_late => after_late_dive(outlook, schedule)
     :left_behind => {
-      not_done = if outlook.party.trip.stage is :staying { "checked out" } else { "been marked as left" }
+      not_done = if outlook.party.trip.stage is :staying {
+        "checked out"
+      } else {
+        "been marked as left"
+      }
+
       "{confirmed} was due to take off, and they haven't {not_done}. If they were on it, mark them as left.{instead(outlook)}"
     }
     :checkout_overdue => "They haven't checked out, and their seaplane takes off in {span(outlook.leaves() - outlook.now)}."
