@@ -55,7 +55,7 @@ export mutation log(
   claim succeeds
     == (old tx.role == Role.dive_center.rank
       and old tx.now - 168h <= resort_time.at(day, time) <= old tx.now
-      and every id in party_ids { (old db).is_on_island(id) })
+      and every id in party_ids { (old db).takes_dives(id, old tx.now) })
 
   claim if succeeds {
     every id in party_ids {
@@ -94,6 +94,9 @@ fn check_is_recent(ended: Moment, now: Moment) {
 
 // This names one dive, so an old screen can't remove one that a colleague has logged since.
 export mutation remove(edit db: State, edit tx: Tx, party_id: Text, dive_id: Text) {
+  claim succeeds
+    == (old tx.role == Role.dive_center.rank and (old db).takes_dives(party_id, old tx.now))
+
   claim if succeeds {
     db.dives_of(party_id) == (old db).dives_of(party_id).filter(it => it.id != dive_id)
   }

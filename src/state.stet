@@ -92,6 +92,11 @@ pub fn State.ids_on_island(self) -> List<Text> {
   @parties.all_by(it => it.on_island).keys()
 }
 
+// The party is on the island, or has left for a flight that has yet to depart.
+pub spec fn State.takes_dives(self, id: Str, now: Moment) -> Bool {
+  @parties.row(id) is some(party) and (party.stage is not :left or now < party.flight.departs())
+}
+
 pub fn State.dives_of(self, party_id: Str) -> List<Dive> {
   claim result == (@dives.row(party_id) else [])
 
