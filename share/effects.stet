@@ -67,6 +67,11 @@ fn setbacks_between(before: Plan, after: Plan) -> List<Setback> {
   setbacks
 }
 
+// Nothing moves the deadlines of a party that has left.
+pub fn after_leaving(left_with: Departure?) -> Effect {
+  Effect { before: left_with, after: left_with, new_problems: [] }
+}
+
 pub fn Effect.is_warning(self) -> Bool {
   if not @new_problems.is_empty() or not @setbacks.is_empty() { return true }
   (some(was), some(moved)) = (@before, @after) else return false

@@ -37,6 +37,11 @@ pub data Trip {
   dive_ends: List<Moment> = [],
 }
 
+// A dive can be logged or removed after a party has left, until its flight departs.
+pub fn Trip.takes_dives(self, now: Moment) -> Bool {
+  @stage is not :left or now < @flight.departs()
+}
+
 pub type DiveSite = Text where it.char_count() <= 60, "Keep the site to 60 characters."
 
 // How many of the parties that have left are listed.

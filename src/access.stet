@@ -58,15 +58,27 @@ pub fn party(db: State, id: Str) -> Party {
   db.parties.get(id) else fail calls.not_found("There's no such party. It may have been deleted.")
 }
 
-// Returns the party if the caller may do `action` to it.
-pub fn party_on_island(db: State, tx: Tx, id: Str, action: Action) -> Party {
-  permit(tx, action)
+// Returns the party if the caller may change it.
+pub fn party_on_island(db: State, tx: Tx, id: Str) -> Party {
+  permit(tx, :change_parties)
   found = party(db, id)
   if found.stage is :left {
     fail calls.invalid("That party has been marked as left. The front desk can bring it back.")
   }
 
   found
+}
+
+// The refusal names the party, since it may be one of a whole boat.
+pub fn permit_dives_of(user: User, db: State, tx: Tx, id: Str) {
+  permit(tx, :log_dives)
+  found = party(db, id)
+  if not db.trip(id, found).takes_dives(tx.now) {
+    name = guests(user, found).name
+    fail calls.invalid(
+      "{name} has left, and their flight has departed, so their dive log can't be changed."
+    )
+  }
 }
 
 pub fn service_to_change(db: State, tx: Tx, id: Str) -> ServiceRow {

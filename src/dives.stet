@@ -44,6 +44,7 @@ fn newest_first(dives: [LoggedDive]) -> List<LoggedDive> { dives.sorted_by(it =>
 // Logs one dive for each party that was on the boat. It isn't refused for being too close to a
 // takeoff, since leaving it out would hide the danger.
 export mutation log(
+  user: User,
   edit db: State,
   edit tx: Tx,
   party_ids: PartyIds,
@@ -72,7 +73,7 @@ export mutation log(
   ended = resort_time.at(day, time)
   check_is_recent(ended, tx.now)
   for party_id in Set.of(party_ids) {
-    _ = access.party_on_island(db, tx, party_id, :log_dives)
+    access.permit_dives_of(user, db, tx, party_id)
     var dives = db.dives_of(party_id)
     dives.push(Dive { id: tx.new_id(), ended, site, logged_by: tx.user_id })
     db.dives.put(party_id, dives)
@@ -93,7 +94,7 @@ fn check_is_recent(ended: Moment, now: Moment) {
 }
 
 // This names one dive, so an old screen can't remove one that a colleague has logged since.
-export mutation remove(edit db: State, edit tx: Tx, party_id: Text, dive_id: Text) {
+export mutation remove(user: User, edit db: State, edit tx: Tx, party_id: Text, dive_id: Text) {
   claim succeeds
     == (old tx.role == Role.dive_center.rank and (old db).takes_dives(party_id, old tx.now))
 
@@ -101,7 +102,7 @@ export mutation remove(edit db: State, edit tx: Tx, party_id: Text, dive_id: Tex
     db.dives_of(party_id) == (old db).dives_of(party_id).filter(it => it.id != dive_id)
   }
 
-  _ = access.party_on_island(db, tx, party_id, :log_dives)
+  access.permit_dives_of(user, db, tx, party_id)
   kept = db.dives_of(party_id).filter(dive => dive.id != dive_id)
   if kept.is_empty() { db.dives.remove(party_id) } else { db.dives.put(party_id, kept) }
 }

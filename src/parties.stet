@@ -24,7 +24,7 @@ pub fn listed(user: User, db: State, id: Str, party: Party) -> ListedParty {
 
 // Returns the party for the front desk to change, unless it has changed since they saw it.
 pub fn as_it_was_seen(user: User, db: State, tx: Tx, seen: Seen<ListedParty>) -> Party {
-  party = access.party_on_island(db, tx, seen.value.id, :change_parties)
+  party = access.party_on_island(db, tx, seen.value.id)
   seen.check_unchanged(listed(user, db, seen.value.id, party))
   party
 }
@@ -89,7 +89,7 @@ export mutation update(
       and any Edit<Details>.over returned typed { now.flight == typed.flight }
   }
 
-  party = access.party_on_island(db, tx, id, :change_parties)
+  party = access.party_on_island(db, tx, id)
   saved = Details {
     revision: party.revision,
     guests: access.guests(user, party),

@@ -55,7 +55,7 @@ pub fn new_entries(before: State, after: State, tx: Tx) -> List<(Text, Entry)> {
   for_everyone = schedule_change(old_schedule, schedule)
   now = tx.now.round_down(1m)  // as the page's clock is
   var entries = List<(Text, Entry)>()
-  ids = Set.of(before.ids_on_island() + after.ids_on_island())
+  ids = Set.of(before.ids_on_island() + after.ids_on_island() + after.ids_in_transit(tx.now))
   for id in ids {
     invariant every other: Text {
       warns(entries, other) == (not _rest.has(other) and hurts_party(before, after, other, tx.now))
@@ -70,7 +70,12 @@ pub fn new_entries(before: State, after: State, tx: Tx) -> List<(Text, Entry)> {
       else => planner.plan(old_schedule, it, now)
     })
 
-    effect = effects.between(old_plan, planner.plan(schedule, trip, now))
+    effect = if old_trip?.stage is some(:left) and trip.stage is :left {
+      effects.after_leaving(old_plan?.departure)
+    } else {
+      effects.between(old_plan, planner.plan(schedule, trip, now))
+    }
+
     if own is not none or not effect.is_nothing() {
       entries.push((id, Entry { at: tx.now, by: tx.user_id, what, effect }))
     }
@@ -110,8 +115,9 @@ pub fn add_entries(edit history: History, entries: [(Text, Entry)], edit tx: Tx)
   }
 }
 
-// A party that has left is on no screen, so the teams know only the deadlines that it left with.
-// Leaving ended its warnings, so any problem that it comes back with is news.
+// A party that has left has no countdowns, so the teams know only the deadlines that it left with,
+// which each later entry carries on. Leaving ended its warnings, so any problem that it comes back
+// with is news.
 fn plan_at_leaving(history: History, id: Str) -> Plan {
   last = history.all().under(id).reversed().limit(1).values()
   Plan { suggestion: none, departure: last.first()?.effect.after, problems: [], clear_to_fly: none }

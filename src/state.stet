@@ -97,6 +97,15 @@ pub spec fn State.takes_dives(self, id: Str, now: Moment) -> Bool {
   @parties.row(id) is some(party) and (party.stage is not :left or now < party.flight.departs())
 }
 
+// The parties that have left, and whose flights have yet to depart.
+pub fn State.ids_in_transit(self, now: Moment) -> List<Text> {
+  claim every id: Text {
+    result.has(id) == (@takes_dives(id, now) and not @is_on_island(id))
+  }
+
+  @parties.all_by(it => it.left).after(now).keys()
+}
+
 pub fn State.dives_of(self, party_id: Str) -> List<Dive> {
   claim result == (@dives.row(party_id) else [])
 
@@ -221,12 +230,17 @@ pub State is saved_state.Stored {
         or new_row is some(party)
           and party == Party { ..was, revision: party.revision, stage: party.stage }
     })
-      and dives.all_changes(
-        before.dives,
-        (id, _, _) => parties.get(id)?.stage is some(:staying | :checked_out),
-      )
+
     kept_leavers = tx.keeps_rule("a party that has left can only be brought back", leaves_leavers)
     proved require kept_leavers
+
+    leaves_flown = dives.all_changes(before.dives, (id, _, _) => {
+      parties.get(id) is some(party)
+        and (party.stage is not :left or tx.now < party.flight.departs())
+    })
+
+    kept_flown = tx.keeps_rule("a party's dives are final once it has left and flown", leaves_flown)
+    proved require kept_flown
 
     // An entry is never edited or removed, or made in someone else's name or for another time.
     only_grows = history.all_changes(before.history, (_, old_row, new_row) => {

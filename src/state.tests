@@ -136,7 +136,19 @@ test "a party that has left can only be brought back" {
     before: left,
     current => revise_party(edit current, it => it.flight.day = march(5)),
   )
-  expect not is_allowed(:dive_center, before: left, current => current.dives.remove("sato"))
+}
+
+test "a party's dives are final once it has left and flown" {
+  (stage, time) = (each(Stage.all), each("14:00", "14:01"))
+  var before = dived_at(march_at(1, "12:00"))
+  revise_party(edit before, party => {
+    party.stage = stage
+    party.flight = flying_home(1, time).flight
+  })
+
+  is_final = stage is :left and time == "14:00"
+  expect is_allowed(:dive_center, before: before, it => it.dives.remove("sato")) != is_final
+  expect not is_allowed(:dive_center, before: before, it => it.dives.put("nobody", []))
 }
 
 test "the history is never rewritten" {
