@@ -3,6 +3,7 @@
 import ./party { Trip }
 import ./planner { Departure, Plan, Problem }
 import ./schedule { Schedule }
+import ./timetable
 
 pub data Effect {
   // These are none while there's no seaplane.
@@ -12,8 +13,8 @@ pub data Effect {
   setbacks: List<Setback> = [],
 }
 
-// How a plan that was already broken gets worse.
-pub type Setback = grounded_longer(until: Moment) | no_other_seaplane
+// How things get worse for a party whose plan was already broken, or that has already left.
+pub type Setback = grounded_longer(until: Moment) | no_other_seaplane | left_inside_wait
 
 // The change gives the plan a problem that it didn't have, brings a deadline forward, or makes a
 // broken plan harder to mend.
@@ -67,10 +68,34 @@ fn setbacks_between(before: Plan, after: Plan) -> List<Setback> {
   setbacks
 }
 
-// Nothing moves the deadlines of a party that has left.
-pub fn after_leaving(left_with: Departure?) -> Effect {
-  Effect { before: left_with, after: left_with, new_problems: [] }
+// The change logs a dive that ended later than any other of the party's, and that has it flying
+// inside its wait.
+pub spec fn adds_late_dive(schedule: Schedule, before: Trip, after: Trip) -> Bool {
+  any ended in after.dive_ends {
+    (every other in before.dive_ends { other < ended })
+      and planner.flies_too_soon_after(schedule, after, ended)
+  }
 }
+
+pub fn has_new_late_dive(schedule: Schedule, before: Trip, after: Trip) -> Bool {
+  claim if timetable.has_unique_ids(schedule.listings) {
+    result == adds_late_dive(schedule, before, after)
+  }
+
+  latest = after.dive_ends.max() else return false
+  before.dive_ends.all(other => other < latest) and planner.is_booked_inside_wait(schedule, after)
+}
+
+// Nothing moves the deadlines of a party that has left, and only a late dive warns about it.
+pub fn after_leaving(left_with: Departure?, has_late_dive: Bool) -> Effect {
+  claim result.is_warning() == has_late_dive and result.outlasts_leaving() == has_late_dive
+
+  setbacks: List<Setback> = if has_late_dive { [:left_inside_wait] } else { [] }
+  Effect { before: left_with, after: left_with, new_problems: [], setbacks }
+}
+
+// Any other warning ends when its party leaves.
+pub fn Effect.outlasts_leaving(self) -> Bool { @setbacks.has(:left_inside_wait) }
 
 pub fn Effect.is_warning(self) -> Bool {
   if not @new_problems.is_empty() or not @setbacks.is_empty() { return true }

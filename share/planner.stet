@@ -72,6 +72,13 @@ spec fn has_seats_on(schedule: Schedule, trip: Trip, seaplane: Seaplane) -> Bool
     and it.day == seaplane.day
 }
 
+// The wait after this dive runs past the party's flight, or past its confirmed seaplane's takeoff.
+pub spec fn flies_too_soon_after(schedule: Schedule, trip: Trip, ended: Moment) -> Bool {
+  not has_waited_for_flight(schedule, ended, trip) or any it: Seaplane {
+    has_seats_on(schedule, trip, it) and not has_waited(schedule, ended, it)
+  }
+}
+
 // The party could still make its flight by this seaplane, were it not for its dives.
 spec fn is_in_reach(schedule: Schedule, trip: Trip, seaplane: Seaplane, now: Moment) -> Bool {
   is_in_timetable(schedule.listings, seaplane)
@@ -266,6 +273,16 @@ fn problems_of(
 }
 
 // ## After a late dive
+
+// This goes by just the flight and the seats that the party holds, and not by what's suggested.
+pub fn is_booked_inside_wait(schedule: Schedule, trip: Trip) -> Bool {
+  claim if timetable.has_unique_ids(schedule.listings) {
+    result == any ended in trip.dive_ends { flies_too_soon_after(schedule, trip, ended) }
+  }
+
+  is_inside_wait(schedule, trip, trip.flight.departs())
+    or held_seaplane(schedule, trip) is some(held) and is_inside_wait(schedule, trip, held.takeoff)
+}
 
 // The first seaplane that a party may take, and the earliest flight that it connects with.
 pub data WayOut { seaplane: Seaplane, earliest_flight: Moment }

@@ -27,10 +27,13 @@ export query of_party(_user: User, db: State, party_id: Text) -> List<Change> {
   changes_to(db, party_id).reversed()
 }
 
-// It's a warning about a party on the island, and this team has yet to acknowledge it.
+// It's a warning that hasn't ended with its party's leaving, and this team has yet to acknowledge
+// it.
 spec fn waits_for(db: State, entry: EntryKey, team: Role) -> Bool {
-  db.is_on_island(entry.party_id)
-    and db.history.row((entry.party_id, entry.id))?.effect.is_warning() == true
+  db.history.row((entry.party_id, entry.id)) is some(saved)
+    and saved.effect.is_warning()
+    and (db.is_on_island(entry.party_id)
+      or db.has_left(entry.party_id) and saved.effect.outlasts_leaving())
     and db.acknowledged.row((entry.id, team.rank)) is none
 }
 
@@ -43,7 +46,6 @@ export query warnings(user: User, db: State) -> List<Change> {
         or user.role != Role.front_desk.rank and waits_for(db, entry, :dive_center))
   }
 
-  teams = access.teams_followed_by(user)
   changes = db.ids_on_island().flat_map(id => changes_to(db, id))
   prove every key: EntryKey {
     if db.is_on_island(key.party_id) and db.history.row((key.party_id, key.id)) is some(entry) {
@@ -52,7 +54,28 @@ export query warnings(user: User, db: State) -> List<Change> {
     }
   }
 
+  waiting_for(user, changes + about_leavers(db))
+}
+
+fn waiting_for(user: User, changes: [Change]) -> List<Change> {
+  teams = access.teams_followed_by(user)
   changes.filter(change => change.acknowledgments.any(it => it.by is none and teams.has(it.team)))
+}
+
+fn about_leavers(db: State) -> List<Change> {
+  claim every change: Change {
+    result.has(change)
+      == (db.has_left(change.entry.party_id)
+        and db.history.row((change.entry.party_id, change.entry.id)) is some(entry)
+        and entry.effect.outlasts_leaving()
+        and change == change_of(db, change.entry, entry))
+  }
+
+  db.history
+    .all_by(it => it.lasting)
+    .to_list()
+    .filter(((key, _)) => db.parties.get(key.0)?.stage is some(:left))
+    .map(((key, entry)) => change_of(db, EntryKey { party_id: key.0, id: key.1 }, entry))
 }
 
 fn changes_to(db: State, party_id: Str) -> List<Change> {

@@ -1,14 +1,16 @@
 import tasks
 import server/scenarios { TestClient, kill, start }
 import ../share/party { Stage }
-import ../share/resort_time { full }
+import ../share/resort_time { full, march_at }
 import ../share/timetable { daily }
 import ./departures { confirm_on, move_to }
-import ./dives { log_dive }
+import ./dives { Monday, after_sato_left, log_dive, log_dive_at }
 import ./main { play }
-import ./parties { add_party, move_flight }
+import ./parties { add_party, as_seen, move_flight, skip_to }
 import ./people { invited }
-import ./scheduling { cancel, desk_with_timetable, listing_named, set_connection, set_wait }
+import ./scheduling {
+  cancel, desk_with_timetable, listing_named, retimed, set_connection, set_wait,
+}
 
 with scenarios
 
@@ -156,6 +158,108 @@ test "two colleagues can acknowledge at once, and neither dismisses a newer warn
     simulate(only: [], () => {
       _ = tasks.map_index(2, i => guides[i].send(from_old_screen))
       expect warned_of(guides[0]) == ["Aisha canceled TMA 101 on Thu 4 Mar"]
+    })
+  })
+}
+
+// ## A party that has left
+
+test "a dive warns if it's the latest, and its wait runs past the confirmed seaplane's takeoff" {
+  play(() => {
+    Monday { desk, dive_center, sato, .. } = after_sato_left()
+    on_sunday = march_at(1, "16:00") - 24h
+    warning = "Bo logged a dive that ended Sun 28 Feb 16:01"
+    for (ended, count) in [
+      (on_sunday, 0),
+      (on_sunday + 1m, 1),
+      (on_sunday + 1m, 1),
+      (on_sunday, 1),
+    ] {
+      log_dive_at(dive_center, [sato], ended)
+      for team in [desk, dive_center] {
+        expect warned_of(team) == List<Text>.filled(count, warning)
+      }
+    }
+
+    expect desk.send(Server.dives.of_party(sato)).size == 4
+  })
+}
+
+test "only the flight, and a confirmed seaplane as the timetable now flies it, count against a dive" {
+  play(() => {
+    (desk, bo) = (desk_with_timetable(), invited("Bo", :dive_center))
+    id = add_party(desk, "Okafor", 1, "23:25")
+    (seats, first_takeoff) =
+      each(("none", "23:25"), ("canceled", "23:25"), ("retimed", "15:30"), ("rushed", "16:00"))
+    if seats != "none" { confirm_on(desk, id, "TMA 303", 1) }
+    move_to(desk, id, :left)
+    if seats == "canceled" { cancel(desk, "TMA 303", 1) }
+    if seats == "retimed" {
+      _ = desk.send(retimed(listing_named(desk, "TMA 303"), "15:30"))
+    }
+
+    if seats == "rushed" { set_connection(desk, 600) }
+
+    log_dive_at(bo, [id], march_at(1, first_takeoff) - 24h)
+    expect warned_of(desk).is_empty() and warned_of(bo).is_empty()
+    log_dive_at(bo, [id], march_at(1, first_takeoff) - 24h + 1m)
+    expect warned_of(desk).size == 1 and warned_of(bo).size == 1
+  })
+}
+
+test "a late dive revives no warning that ended at leaving, and its own lasts until acknowledged" {
+  play(() => {
+    (desk, bo) = (desk_with_timetable(), invited("Bo", :dive_center))
+    id = add_party(desk, "Sato", 2, "18:00")
+    cancel(desk, "TMA 202", 2)
+    move_to(desk, id, :left)
+    log_dive(bo, id, 1, "13:00")
+    set_wait(bo, 48)
+    expect warned_of(desk).is_empty()
+
+    log_dive(bo, id, 1, "13:30")
+    match each("removed", "flown", "restarted", "left again") {
+      "removed" => bo.send(Server.dives.remove(id, bo.send(Server.dives.of_party(id))[0].id))
+      "flown" => skip_to(desk, 5, "09:00")
+      "restarted" => {
+        kill()
+        start([])
+      }
+      else => for stage in [Stage.checked_out, Stage.left] { move_to(desk, id, stage) }
+    }
+
+    warning: List<Text> = ["Bo logged a dive that ended Mon 1 Mar 13:30"]
+    expect warned_of(bo) == warning
+    bo.send(acknowledging_all(bo))
+    expect warned_of(bo).is_empty() and warned_of(desk) == warning
+  })
+}
+
+test "a dive that's logged while a party is away doesn't hide an earlier deadline on its return" {
+  play(() => {
+    (desk, bo) = (desk_with_timetable(), invited("Bo", :dive_center))
+    id = add_party(desk, "Sato", 4, "18:00")
+    move_to(desk, id, :left)
+    cancel(desk, "TMA 202", 4)
+    log_dive(bo, id, 1, "10:00")
+    move_to(desk, id, :checked_out)
+    expect warned_of(bo) == ["Aisha brought them back"]
+  })
+}
+
+test "if a late dive and marking a party as left cross, both teams are warned whichever is first" {
+  play(() => {
+    (desk, bo) = (desk_with_timetable(), invited("Bo", :dive_center))
+    id = add_party(desk, "Sato", 1, "23:25")
+    leaving = Server.departures.set_stage(as_seen(desk, id), :left)
+    simulate(only: [], () => {
+      _ = tasks.map_index(2, i => {
+        if i == 0 { _ = desk.post_call(leaving) } else { log_dive(bo, id, 1, "12:00") }
+      })
+
+      for team in [desk, bo] {
+        expect warned_of(team) == ["Bo logged a dive that ended Mon 1 Mar 12:00"]
+      }
     })
   })
 }

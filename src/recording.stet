@@ -1,31 +1,33 @@
 // Works out what a change adds to each party's history. This compares the State before the change
 // with the State after it, so no mutation can forget to warn anyone.
 import server/saved_state { Tx }
-import server/store
 import ../share/effects
 import ../share/party { Flight, Trip }
 import ../share/planner { Plan }
 import ../share/resort_time { day_text, full, span }
 import ../share/schedule { Schedule }
 import ../share/timetable { Listing }
-import ./state { Entry, State }
+import ./state { Entry, History, State }
 
-type History = store.Table<(Text, Text), Entry>
-
-// The change hurts the plan of a party that was on the island, or is now.
+// The change hurts the plan of a party that was on the island, or is now. All that hurts one that
+// has left is a late dive.
 pub spec fn hurts_party(before: State, after: State, id: Text, now: Moment) -> Bool {
+  if before.has_left(id) and after.has_left(id) { return logs_late_dive(before, after, id, now) }
   (before.is_on_island(id) or after.is_on_island(id))
     and plan_of(after, id, now) is some(plan)
     and effects.hurts(known_plan(before, id, now), plan)
 }
 
+spec fn logs_late_dive(before: State, after: State, id: Text, now: Moment) -> Bool {
+  after.takes_dives(id, now)
+    and before.parties.row(id) is some(was)
+    and after.parties.row(id) is some(party)
+    and effects.adds_late_dive(after.schedule(), before.trip(id, was), after.trip(id, party))
+}
+
 // The plan that the teams last saw.
 spec fn known_plan(db: State, id: Text, now: Moment) -> Plan? {
-  if db.parties.row(id)?.stage is some(:left) {
-    plan_at_leaving(db.history, id)
-  } else {
-    plan_of(db, id, now)
-  }
+  if db.has_left(id) { plan_at_leaving(db.history, id) } else { plan_of(db, id, now) }
 }
 
 // A plan as the screens show it, whose clock goes by the minute.
@@ -46,6 +48,12 @@ pub fn new_entries(before: State, after: State, tx: Tx) -> List<(Text, Entry)> {
   claim every id: Text {
     if after.is_on_island(id) and not before.is_on_island(id) {
       plan_of(after, id, tx.now)?.problems.is_empty() == true or warns(result, id)
+    }
+  }
+
+  claim every (id, entry) in result {
+    if before.has_left(id) and after.has_left(id) and entry.effect.is_warning() {
+      entry.effect.outlasts_leaving()
     }
   }
 
@@ -70,8 +78,8 @@ pub fn new_entries(before: State, after: State, tx: Tx) -> List<(Text, Entry)> {
       else => planner.plan(old_schedule, it, now)
     })
 
-    effect = if old_trip?.stage is some(:left) and trip.stage is :left {
-      effects.after_leaving(old_plan?.departure)
+    effect = if old_trip is some(was) and was.stage is :left and trip.stage is :left {
+      effects.after_leaving(old_plan?.departure, effects.has_new_late_dive(schedule, was, trip))
     } else {
       effects.between(old_plan, planner.plan(schedule, trip, now))
     }

@@ -48,6 +48,18 @@ pub data Dive { id: Text, ended: Moment, site: DiveSite, logged_by: Text }
 // One change in a party's history. `by` is a user's id, and `what` says what they did.
 pub data Entry { at: Moment, by: Text, what: Text, effect: Effect }
 
+// The warnings that outlast a party's leaving, by its id. So no screen reads through the history
+// of every party that has ever left.
+pub data HistoryIndexes { lasting: store.Index<Text> }
+
+pub HistoryIndexes is store.Indexes<(Text, Text), Entry> {
+  fn add_keys(edit self, key: (Text, Text), entry: Entry) {
+    if entry.effect.outlasts_leaving() { @lasting.add(key.0) }
+  }
+}
+
+pub type History = store.Table<(Text, Text), Entry, store.InMemory, HistoryIndexes>
+
 pub type State {
   // By user id. Show these to others, and not email addresses.
   pub names: store.Table<Text, UserName> = store.Table(),
@@ -57,7 +69,7 @@ pub type State {
   pub services: store.Table<Text, ServiceRow> = store.Table(),  // by id
   pub transfer: Transfer = Transfer {},
   pub dive_wait: DiveWait = DiveWait {},
-  pub history: store.Table<(Text, Text), Entry> = store.Table(),  // by party id and entry id
+  pub history: History = store.Table(),  // by party id and entry id
 
   // Who acknowledged a warning, by its entry's id and their team's rank.
   pub acknowledged: store.Table<(Text, Int), Text> = store.Table(),
@@ -85,6 +97,8 @@ pub fn State.schedule(self) -> Schedule {
 pub spec fn State.is_on_island(self, id: Str) -> Bool {
   @parties.row(id) is some(party) and party.stage is not :left
 }
+
+pub spec fn State.has_left(self, id: Str) -> Bool { @parties.row(id)?.stage is some(:left) }
 
 pub fn State.ids_on_island(self) -> List<Text> {
   claim every id: Text { result.has(id) == @is_on_island(id) }
@@ -149,6 +163,15 @@ pub State is saved_state.Stored {
     claim every id: Text {
       recording.has_new_warning((old after).history, after.history, id)
         == recording.hurts_party(before, old after, id, old tx.now)
+    }
+
+    // One about a party that had already left is of the kind that the teams are still shown.
+    claim every key: (Text, Text) {
+      if before.has_left(key.0) and after.has_left(key.0) and (old after).history.row(key) is none {
+        if after.history.row(key) is some(entry) and entry.effect.is_warning() {
+          entry.effect.outlasts_leaving()
+        }
+      }
     }
 
     claim identical(after, State { ..old after, history: after.history })

@@ -25,6 +25,7 @@ fn setback_text(setback: Setback, now: Moment) -> Text {
     :grounded_longer(until) if until <= now => "Couldn't fly until {full(until)}"
     :grounded_longer(until) => "Can't fly until {full(until)}"
     :no_other_seaplane => "No other seaplane works now"
+    :left_inside_wait => "Dived too late, and had already left"
   }
 }
 
