@@ -87,6 +87,7 @@ const for_looking = """
   /_calls/account/* /_calls/live /_calls/scheduling/current /_calls/dives/of_party
   /_calls/dives/recent /_calls/history/of_party /_calls/history/warnings /_calls/parties/one
   /_calls/parties/on_island /_calls/parties/recently_left /_calls/parties/time_now
+  /_calls/history/warned_leavers
   """
 
 const for_the_dive_center = "/_calls/dives/* /_calls/scheduling/set_dive_wait"
@@ -130,5 +131,7 @@ fn do_a_days_work(desk: TestClient, diver: TestClient, name: Str) {
   cancel(desk, name, 2)
   for time in ["09:00", "11:00"] { log_dive(diver, id, 1, time) }
   diver.send(Server.dives.remove(id, diver.send(Server.dives.of_party(id))[0].id))
-  move_to(desk, add_party(desk, name, 2, "18:00"), :left)
+  leaver = add_party(desk, name, 1, "23:25")
+  move_to(desk, leaver, :left)
+  log_dive(diver, leaver, 1, "12:00")
 }

@@ -5,6 +5,7 @@ import ../share/effects { Effect }
 import ../share/roles { Role }
 import ./access
 import ./account
+import ./parties { ListedParty }
 import ./state { Entry, State }
 
 pub data EntryKey { party_id: Text, id: Text }
@@ -55,6 +56,12 @@ export query warnings(user: User, db: State) -> List<Change> {
   }
 
   waiting_for(user, changes + about_leavers(db))
+}
+
+// The parties that have left, and that some of those warnings are about.
+export query warned_leavers(user: User, db: State) -> List<ListedParty> {
+  ids = Set.of(waiting_for(user, about_leavers(db)).map(change => change.entry.party_id))
+  ids.map(id => parties.listed(user, db, id, access.party(db, id)))
 }
 
 fn waiting_for(user: User, changes: [Change]) -> List<Change> {

@@ -8,13 +8,14 @@ import ../../src/account { Me }
 import ../../src/history { Change }
 import ./change_views { ChangeText }
 import ./outlook { Outlook }
-import ./problems { ProblemText }
+import ./problems { LeaverText, ProblemText }
 
-// Broken plans come first, and then the parties that leave soonest.
+// Broken plans and flights that mustn't be boarded come first, and then the parties that leave
+// soonest.
 pub view Attention(outlooks: List<Outlook>, warnings: List<Change>, schedule: Schedule, me: Me) {
   live concerned = outlooks
-    .filter(it => not it.plan.problems.is_empty() or not warnings_for(it, warnings).is_empty())
-    .sorted_by(it => it.plan.problems.is_empty())
+    .filter(it => has_concerns(it, warnings))
+    .sorted_by(it => (not it.is_alarming(), it.leaves()))
 
   fn acknowledge_all() {
     shown = warnings.map(change => change.entry)
@@ -32,7 +33,7 @@ pub view Attention(outlooks: List<Outlook>, warnings: List<Change>, schedule: Sc
       }
     </header>
     for outlook in @concerned {
-      <article class="concern" class.broken={not outlook.plan.problems.is_empty()}>
+      <article class="concern" class.broken={outlook.is_alarming()}>
         <hgroup>
           <h3><a href="/parties/{outlook.id}">{outlook.party.guests.name}</a></h3>
           <small class="muted">{outlook.subtitle()}</small>
@@ -43,13 +44,18 @@ pub view Attention(outlooks: List<Outlook>, warnings: List<Change>, schedule: Sc
   </section>
 }
 
-pub fn warnings_for(outlook: Outlook, warnings: [Change]) -> List<Change> {
+pub fn has_concerns(outlook: Outlook, warnings: [Change]) -> Bool {
+  not outlook.problems().is_empty() or not warnings_for(outlook, warnings).is_empty()
+}
+
+fn warnings_for(outlook: Outlook, warnings: [Change]) -> List<Change> {
   warnings.filter(change => change.entry.party_id == outlook.id)
 }
 
 pub view Concerns(outlook: Outlook, warnings: List<Change>, schedule: Schedule, me: Me) {
   <div class="concerns">
-    for problem in outlook.plan.problems {
+    if outlook.has_left() { <LeaverText outlook={outlook} schedule={schedule}/> }
+    for problem in outlook.problems() {
       <ProblemText problem={problem} outlook={outlook} schedule={schedule}/>
     }
     for change in warnings_for(outlook, warnings) {
@@ -62,7 +68,8 @@ view Warning(change: Change, outlook: Outlook, may_acknowledge: Bool) {
   <div class="unread">
     <div>
       <ChangeText change={change}/>
-      if not effects.have_same_deadlines(change.effect.after, outlook.plan.departure) {
+      if not outlook.has_left()
+          and not effects.have_same_deadlines(change.effect.after, outlook.plan.departure) {
         <small class="muted">"Their times have changed again since."</small>
       }
     </div>

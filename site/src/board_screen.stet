@@ -17,6 +17,7 @@ view BoardScreen() at "/" in Shell {
   live schedule = await Server.scheduling.current()
   live on_island = await Server.parties.on_island()
   live warnings = await Server.history.warnings()
+  live warned_leavers = await Server.history.warned_leavers()
   live outlooks = outlook.of_all(@schedule, @on_island, clock.now)
   var is_adding = false
 
@@ -36,7 +37,12 @@ view BoardScreen() at "/" in Shell {
     <Totals outlooks={@outlooks}/>
   </div>
   if @schedule.listings.is_empty() { <FirstSteps me={@me}/> }
-  <Attention outlooks={@outlooks} warnings={@warnings} schedule={@schedule} me={@me}/>
+  <Attention
+    outlooks={@outlooks + outlook.of_all(@schedule, @warned_leavers, clock.now)}
+    warnings={@warnings}
+    schedule={@schedule}
+    me={@me}
+  />
   <BoardTable outlooks={@outlooks}/>
   if @is_adding {
     <NewParty schedule={@schedule} on.close={@is_adding = false}/>

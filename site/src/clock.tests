@@ -13,8 +13,8 @@ FakeServer is Server {
       "/_calls/account/me" =>
         reply(`{"name":"Bo","role":"dive_center","allowed":["log_dives"],"is_on_a_team":true}`)
       "/_calls/scheduling/current" => reply(`{}`)
-      "/_calls/history/warnings" | "/_calls/parties/on_island" | "/_calls/dives/recent" =>
-        reply("[]")
+      "/_calls/history/warnings" | "/_calls/history/warned_leavers" | "/_calls/parties/on_island"
+        | "/_calls/dives/recent" => reply("[]")
       else => TestResponse { status: 503 }
     }
   }

@@ -22,6 +22,7 @@ view DivesScreen() at "/dives" in Shell {
   live on_island = await Server.parties.on_island()
   live recent = await Server.dives.recent()
   live warnings = await Server.history.warnings()
+  live warned_leavers = await Server.history.warned_leavers()
   live outlooks = outlook.of_all(@schedule, @on_island, clock.now)
   live may_log = @me.allowed.has(:log_dives)
 
@@ -34,7 +35,12 @@ view DivesScreen() at "/dives" in Shell {
       </p>
     </hgroup>
   </header>
-  <Attention outlooks={@outlooks} warnings={@warnings} schedule={@schedule} me={@me}/>
+  <Attention
+    outlooks={@outlooks + outlook.of_all(@schedule, @warned_leavers, clock.now)}
+    warnings={@warnings}
+    schedule={@schedule}
+    me={@me}
+  />
   <div class="with-aside aside-first">
     <DiveWindows outlooks={@outlooks}/>
     <div class="stack">

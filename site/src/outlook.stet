@@ -32,6 +32,20 @@ pub fn Outlook.leaves(self) -> Moment {
 
 pub fn Outlook.is_grounded(self) -> Bool { @plan.problems.has(:dived_too_late) }
 
+pub fn Outlook.has_left(self) -> Bool { @party.trip.stage is :left }
+
+// A party that has left has no plan to mend.
+pub fn Outlook.problems(self) -> List<Problem> {
+  if @has_left() { [] } else { @plan.problems }
+}
+
+// Their wait isn't over, and runs past their flight.
+pub fn Outlook.must_not_fly_home(self) -> Bool {
+  @plan.clear_to_fly is some(clear) and clear > @now and clear > @party.trip.flight.departs()
+}
+
+pub fn Outlook.is_alarming(self) -> Bool { not @problems().is_empty() or @must_not_fly_home() }
+
 pub fn guests_in(outlooks: [Outlook]) -> Text {
   outlooks.sum(it => Int(it.party.guests.headcount)).with_noun("guest", "guests")
 }

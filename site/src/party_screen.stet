@@ -6,7 +6,7 @@ import ../../src/dives { LoggedDive }
 import ../../src/history
 import ../../src/parties
 import ../../src/scheduling
-import ./attention { Concerns, warnings_for }
+import ./attention { Concerns, has_concerns }
 import ./change_views { History }
 import ./clock
 import ./dive_log { DiveRow }
@@ -25,7 +25,7 @@ view PartyScreen(id: Text) at "/parties/{id}" in Shell {
   live changes = await Server.history.of_party(id)
   live warnings = await Server.history.warnings()
   live outlook = Outlook(@schedule, @party, clock.now)
-  live has_left = @party.trip.stage is :left
+  live has_left = @outlook.has_left()
   live may_change = @me.allowed.has(:change_parties)
 
   <title>{@party.guests.name}</title>
@@ -40,12 +40,12 @@ view PartyScreen(id: Text) at "/parties/{id}" in Shell {
     if @may_change { <PartyButtons outlook={@outlook} schedule={@schedule}/> }
   </header>
   if not @party.guests.note.is_blank() { <p class="note">{@party.guests.note}</p> }
+  if has_concerns(@outlook, @warnings) {
+    <div class="concern staff-only" class.broken={@outlook.is_alarming()}>
+      <Concerns outlook={@outlook} warnings={@warnings} schedule={@schedule} me={@me}/>
+    </div>
+  }
   if not @has_left {
-    if not @outlook.plan.problems.is_empty() or not warnings_for(@outlook, @warnings).is_empty() {
-      <div class="concern staff-only" class.broken={not @outlook.plan.problems.is_empty()}>
-        <Concerns outlook={@outlook} warnings={@warnings} schedule={@schedule} me={@me}/>
-      </div>
-    }
     <div class="big-countdowns">
       <BigCountdown label="Last dive" icon={icons.waves} reading={@outlook.last_dive()}/>
       <BigCountdown label="Checkout" icon={icons.luggage} reading={@outlook.checkout()}/>

@@ -46,3 +46,30 @@ fn after_late_dive(outlook: Outlook, schedule: Schedule) -> Text {
   (first, needed) = (way.seaplane, full(way.earliest_flight))
   "{danger} The first seaplane they may take is {first.name} on {full(first.takeoff)}, for a flight from {needed} on."
 }
+
+// This goes by the log as it is now, so it's still true after a dive is removed or the wait
+// changes.
+pub view LeaverText(outlook: Outlook, schedule: Schedule) {
+  <p class="problem"><strong>"They've left. "</strong>{wait_of_leaver(outlook, schedule)}</p>
+}
+
+fn wait_of_leaver(outlook: Outlook, schedule: Schedule) -> Text {
+  clear =
+    outlook.plan.clear_to_fly else return "They now have no dives in the log, so they may fly."
+  trip = outlook.party.trip
+  var words: Text = if clear <= outlook.now {
+    "They may fly from {full(clear)}, so their wait is over."
+  } else {
+    "They can't fly until {full(clear)}."
+  }
+
+  if outlook.must_not_fly_home() {
+    words.add(" They must not board {trip.flight.number}, {full(trip.flight.departs())}.")
+  }
+
+  if planner.held_seaplane(schedule, trip) is some(held) and held.takeoff < clear {
+    words.add(" Their seats on {held.name}, {full(held.takeoff)}, were inside the wait.")
+  }
+
+  words
+}

@@ -1,0 +1,85 @@
+// A dive that's logged after its party has left.
+import test_tabs { BrowserTab, css }
+import server/scenarios { becomes_true, wait }
+import ../../share/resort_time { march_at }
+import ../departures { move_to }
+import ../dives { Monday, after_sato_left, log_dive_at }
+import ../main { play }
+import ../parties { add_party, skip_to }
+import ../people { invited }
+import ../scheduling { desk_with_timetable, set_wait }
+
+with scenarios, test_tabs
+
+fn concerns(tab: BrowserTab) -> List<Text> {
+  tab.texts(css(".concern .problem, .concern .change, .concern li, .unread > div > small"))
+}
+
+test "both teams are told that a party that has left must not board, until each acknowledges" {
+  play(() => {
+    Monday { desk, dive_center, sato, rossi } = after_sato_left()
+    (office, jetty) = (desk.open_tab("/"), dive_center.open_tab("/dives"))
+    log_dive_at(dive_center, [sato, rossi], march_at(1, "12:00"))
+    warning: List<Text> = [
+      "They've left. They can't fly until Tue 2 Mar 12:00. They must not board EK653, Mon 1 Mar 23:25. "
+        + "Their seats on TMA 303, Mon 1 Mar 16:00, were inside the wait.",
+      "Bo logged a dive that ended Mon 1 Mar 12:00 Today 16:30",
+      "Dived too late, and had already left",
+    ]
+    expect becomes_true(5s, () => concerns(office) == warning and concerns(jetty) == warning)
+    for tab in [office, jetty] {
+      expect tab.texts(css(".concern.broken h3")) == ["Sato"]
+        and tab.texts(css("tbody a")) == ["Rossi"]
+    }
+
+    wait(1s)
+    jetty.click("Acknowledge")
+    expect not jetty.is_visible("Needs attention")
+    jetty.visit("/parties/{sato}")
+    expect concerns(jetty).is_empty()
+    jetty.visit("/left")
+    expect jetty.texts(css("tbody a")) == ["Sato"]
+
+    skip_to(desk, 1, "23:30")
+    for address in ["/", "/dives", "/parties/{sato}"] {
+      office.visit(address)
+      expect concerns(office) == warning
+    }
+
+    skip_to(desk, 2, "12:00")
+    expect becomes_true(5s, () => concerns(office)[0].contains("so their wait is over."))
+    expect not office.screen().contains("must not board")
+  })
+}
+
+test "a wait that ran past only the seaplane doesn't stop the flight, unless it's made longer" {
+  play(() => {
+    Monday { desk, dive_center, sato, .. } = after_sato_left()
+    log_dive_at(dive_center, [sato], march_at(1, "16:01") - 24h)
+    tabs = [desk.open_tab("/"), dive_center.open_tab("/dives")]
+    for tab in tabs {
+      expect concerns(tab)[0]
+        == "They've left. They may fly from Mon 1 Mar 16:01, so their wait is over. "
+          + "Their seats on TMA 303, Mon 1 Mar 16:00, were inside the wait."
+      expect tab.count(css(".concern.broken")) == 0
+    }
+
+    set_wait(dive_center, 48)
+    expect becomes_true(5s, () => tabs.all(tab => tab.screen().contains("must not board EK653")))
+  })
+}
+
+test "a party that left with no seats is warned about its flight alone, to the minute" {
+  play(() => {
+    (desk, bo) = (desk_with_timetable(), invited("Bo", :dive_center))
+    id = add_party(desk, "Okafor", 1, "23:25")
+    move_to(desk, id, :left)
+    log_dive_at(bo, [id], march_at(1, "23:25") - 24h)
+    tabs = [desk.open_tab("/"), bo.open_tab("/dives")]
+    expect tabs.all(tab => not tab.is_visible("Needs attention"))
+
+    log_dive_at(bo, [id], march_at(1, "23:26") - 24h)
+    words = "They've left. They can't fly until Mon 1 Mar 23:26. They must not board EK653, Mon 1 Mar 23:25."
+    expect becomes_true(5s, () => tabs.all(tab => tab.texts(css(".problem")) == [words]))
+  })
+}
