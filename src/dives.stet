@@ -1,7 +1,7 @@
 // The dive log. A dive is never edited: one that's wrong is removed, and logged again.
 import calls
 import time { Date }
-import server/backend { Tx, User }
+import server/backend { Now, Tx, User }
 import ../share/party { DiveSite }
 import ../share/resort_time { ClockTime }
 import ../share/roles { Role }
@@ -22,9 +22,10 @@ export query of_party(_user: User, db: State, party_id: Text) -> List<LoggedDive
   newest_first(logged(db, party_id))
 }
 
-// The latest dives of the parties that are still on the island.
-export query recent(_user: User, db: State) -> List<LoggedDive> {
-  var dives = newest_first(db.ids_on_island().flat_map(id => logged(db, id)))
+// The latest dives of the parties that are on the island, or on the way to their flights.
+export query recent(_user: User, db: State, now: Now) -> List<LoggedDive> {
+  party_ids = db.ids_on_island() + db.ids_in_transit(now)
+  var dives = newest_first(party_ids.flat_map(id => logged(db, id)))
   dives.truncate(recent_count)
   dives
 }

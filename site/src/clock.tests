@@ -14,7 +14,7 @@ FakeServer is Server {
         reply(`{"name":"Bo","role":"dive_center","allowed":["log_dives"],"is_on_a_team":true}`)
       "/_calls/scheduling/current" => reply(`{}`)
       "/_calls/history/warnings" | "/_calls/history/warned_leavers" | "/_calls/parties/on_island"
-        | "/_calls/dives/recent" => reply("[]")
+        | "/_calls/parties/in_transit" | "/_calls/dives/recent" => reply("[]")
       else => TestResponse { status: 503 }
     }
   }

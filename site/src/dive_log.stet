@@ -61,7 +61,8 @@ pub view LogDiveForm(outlooks: List<Outlook>) {
 
 fn option_for(outlook: Outlook) -> Option {
   guests = outlook.party.guests
-  Option { value: outlook.id, label: "{guests.name}, villa {guests.villa}" }
+  remark = if outlook.has_left() { " (has left)" } else { "" }
+  Option { value: outlook.id, label: "{guests.name}, villa {guests.villa}{remark}" }
 }
 
 pub view DiveRow(dive: LoggedDive, party_name: Str, names_party: Bool, may_remove: Bool) {

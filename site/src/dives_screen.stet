@@ -20,10 +20,13 @@ view DivesScreen() at "/dives" in Shell {
   live me = await Server.account.me()
   live schedule = await Server.scheduling.current()
   live on_island = await Server.parties.on_island()
+  live in_transit = await Server.parties.in_transit()
   live recent = await Server.dives.recent()
   live warnings = await Server.history.warnings()
   live warned_leavers = await Server.history.warned_leavers()
   live outlooks = outlook.of_all(@schedule, @on_island, clock.now)
+  live divers = @outlooks
+    + outlook.of_all(@schedule, @in_transit.filter(it => it.trip.takes_dives(clock.now)), clock.now)
   live may_log = @me.allowed.has(:log_dives)
 
   <title>"Diving"</title>
@@ -44,7 +47,7 @@ view DivesScreen() at "/dives" in Shell {
   <div class="with-aside aside-first">
     <DiveWindows outlooks={@outlooks}/>
     <div class="stack">
-      if @may_log { <LogDiveForm outlooks={@outlooks}/> }
+      if @may_log { <LogDiveForm outlooks={@divers}/> }
       <DiveWaitCard
         resort={Resort { schedule: @schedule, on_island: @on_island }}
         may_change={@me.allowed.has(:set_dive_wait)}
@@ -58,7 +61,7 @@ view DivesScreen() at "/dives" in Shell {
     }
     <ul class="list dives">
       for dive in @recent {
-        party = @on_island.first_where(it => it.id == dive.party_id) else continue
+        party = @divers.first_where(it => it.id == dive.party_id)?.party else continue
         <DiveRow
           dive={dive}
           party_name={party.guests.name}

@@ -59,7 +59,7 @@ view PartyScreen(id: Text) at "/parties/{id}" in Shell {
     <Dives
       outlook={@outlook}
       logged={@logged}
-      may_remove={@me.allowed.has(:log_dives) and not @has_left}
+      may_remove={@me.allowed.has(:log_dives) and @party.trip.takes_dives(clock.now)}
     />
     <History changes={@changes}/>
   </div>

@@ -1,13 +1,13 @@
 // A dive that's logged after its party has left.
-import test_tabs { BrowserTab, css }
+import test_tabs { BrowserTab, css, role }
 import server/scenarios { becomes_true, wait }
 import ../../share/resort_time { march_at }
 import ../departures { move_to }
-import ../dives { Monday, after_sato_left, log_dive_at }
+import ../dives { Monday, after_sato_left, log_dive, log_dive_at }
 import ../main { play }
 import ../parties { add_party, skip_to }
 import ../people { invited }
-import ../scheduling { desk_with_timetable, set_wait }
+import ../scheduling { cancel, desk_with_timetable, set_wait }
 
 with scenarios, test_tabs
 
@@ -81,5 +81,80 @@ test "a party that left with no seats is warned about its flight alone, to the m
     log_dive_at(bo, [id], march_at(1, "23:26") - 24h)
     words = "They've left. They can't fly until Mon 1 Mar 23:26. They must not board EK653, Mon 1 Mar 23:25."
     expect becomes_true(5s, () => tabs.all(tab => tab.texts(css(".problem")) == [words]))
+  })
+}
+
+fn fill_in_boat(tab: BrowserTab) {
+  for (name, label) in [("Sato", "Sato, villa 12 (has left)"), ("Rossi", "Rossi, villa 12")] {
+    tab.type("Who dived", name)
+    tab.click(role(:option, label))
+  }
+
+  tab.type("Ended at", "12:00")
+}
+
+test "a party that has left is offered until its flight departs, and is then refused by name" {
+  play(() => {
+    Monday { desk, dive_center, sato, rossi } = after_sato_left()
+    skip_to(desk, 1, "23:24")
+    tab = dive_center.open_tab("/dives")
+    fill_in_boat(tab)
+    tab.click("Log the dive")
+    expect tab.texts(css(".dives a")) == ["Rossi", "Sato"]
+
+    fill_in_boat(tab)
+    skip_to(desk, 1, "23:25")
+    expect becomes_true(5s, () => tab.texts(css(".dives a")) == ["Rossi"])
+    tab.click("Log the dive")
+    expect tab.is_visible(
+      "Sato has left, and their flight has departed, so their dive log can't be changed."
+    )
+    for id in [sato, rossi] { expect desk.send(Server.dives.of_party(id)).size == 1 }
+
+    tab.visit("/parties/{sato}")
+    expect tab.count(css(".dives li")) == 1 and tab.count(css(".dives button")) == 0
+  })
+}
+
+test "a form that's open stops offering a party at the minute that its flight departs" {
+  play(() => {
+    monday = after_sato_left()
+    skip_to(monday.desk, 1, "23:24")
+    tab = monday.dive_center.open_tab("/dives")
+    tab.type("Who dived", "villa")
+    expect tab.texts(role(:option)) == ["Rossi, villa 12", "Sato, villa 12 (has left)"]
+    skip_to(monday.desk, 1, "23:25")
+    expect becomes_true(5s, () => tab.texts(role(:option)) == ["Rossi, villa 12"])
+  })
+}
+
+test "only a dive warns about a party that has left, and removing it lets them board" {
+  set_time_limit(120s)
+  play(() => {
+    Monday { desk, dive_center, sato, .. } = after_sato_left()
+    set_wait(dive_center, 48)
+    cancel(desk, "TMA 303", 1)
+    (office, jetty) = (desk.open_tab("/"), dive_center.open_tab(each("/dives", "/parties/{sato}")))
+    expect office.texts(css(".concern h3")) == ["Rossi"]
+
+    log_dive(dive_center, sato, 1, "12:00")
+    words = "They've left. They can't fly until Wed 3 Mar 12:00. They must not board EK653, Mon 1 Mar 23:25."
+    expect becomes_true(5s, () => [office, jetty].all(tab => tab.texts(css(".problem")) == [words]))
+    expect office.texts(css(".concern h3")) == ["Sato", "Rossi"]
+
+    jetty.click("Remove Sato's dive of Today 12:00")
+    jetty.click("Remove")
+    for address in ["/", "/dives", "/timetable", "/left", "/parties/{sato}"] {
+      office.visit(address)
+      expect not office.screen().contains("must not board")
+    }
+
+    expect office.texts(css(".problem"))
+      == ["They've left. They now have no dives in the log, so they may fly."]
+    expect office.count(css(".dives li")) == 0
+    expect office.texts(css(".history .change"))[..2] == [
+      "Bo removed the dive that ended Mon 1 Mar 12:00 Today 16:30",
+      "Bo logged a dive that ended Mon 1 Mar 12:00 Today 16:30",
+    ]
   })
 }
