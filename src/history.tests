@@ -162,6 +162,23 @@ test "two colleagues can acknowledge at once, and neither dismisses a newer warn
   })
 }
 
+test "a dive inside the wait of a confirmed seaplane warns, even if that no longer connects" {
+  play(() => {
+    (desk, bo) = (desk_with_timetable(), invited("Bo", :dive_center))
+    id = add_party(desk, "Sato", 1, "20:15")
+    confirm_on(desk, id, "TMA 303", 1)
+    move_flight(desk, id, 1, "19:30")
+    for team in [desk, bo] { team.send(acknowledging_all(team)) }
+    for time in ["16:00", "16:01", "16:01"] { log_dive_at(bo, [id], march_at(1, time) - 24h) }
+    for team in [desk, bo] {
+      expect warned_of(team) == ["Bo logged a dive that ended Sun 28 Feb 16:01"]
+    }
+
+    expect desk.send(Server.history.warnings())[0].effect.setbacks
+      == [:grounded_longer(march_at(1, "16:01"))]
+  })
+}
+
 // ## A party that has left
 
 test "a dive warns if it's the latest, and its wait runs past the confirmed seaplane's takeoff" {
