@@ -28,39 +28,81 @@ export query of_party(_user: User, db: State, party_id: Text) -> List<Change> {
   changes_to(db, party_id).reversed()
 }
 
-// It's a warning that hasn't ended with its party's leaving, and this team has yet to acknowledge
-// it.
+// It didn't end when its party left.
+spec fn is_in_force(db: State, party_id: Text, entry: Entry) -> Bool {
+  db.is_on_island(party_id) or db.has_left(party_id) and entry.effect.outlasts_leaving()
+}
+
+// It's a warning that's in force, and this team has yet to acknowledge it.
 spec fn waits_for(db: State, entry: EntryKey, team: Role) -> Bool {
   db.history.row((entry.party_id, entry.id)) is some(saved)
     and saved.effect.is_warning()
-    and (db.is_on_island(entry.party_id)
-      or db.has_left(entry.party_id) and saved.effect.outlasts_leaving())
+    and is_in_force(db, entry.party_id, saved)
     and db.acknowledged.row((entry.id, team.rank)) is none
+}
+
+spec fn is_news_to(user: User, db: State, entry: EntryKey) -> Bool {
+  user.role != Role.dive_center.rank and waits_for(db, entry, :front_desk)
+    or user.role != Role.front_desk.rank and waits_for(db, entry, :dive_center)
 }
 
 // The warnings that wait for the user's team, or for either team if they're on neither. Each
 // party's are in the order that they were made.
 export query warnings(user: User, db: State) -> List<Change> {
   claim succeeds and every entry: EntryKey {
-    (any change in result { change.entry == entry })
-      == (user.role != Role.dive_center.rank and waits_for(db, entry, :front_desk)
-        or user.role != Role.front_desk.rank and waits_for(db, entry, :dive_center))
+    (any change in result { change.entry == entry }) == is_news_to(user, db, entry)
   }
 
-  changes = db.ids_on_island().flat_map(id => changes_to(db, id))
+  on_island = db.ids_on_island().flat_map(id => changes_to(db, id))
   prove every key: EntryKey {
     if db.is_on_island(key.party_id) and db.history.row((key.party_id, key.id)) is some(entry) {
       changes_to(db, key.party_id).has(change_of(db, key, entry))
-        and changes.has(change_of(db, key, entry))
+        and on_island.has(change_of(db, key, entry))
     }
   }
 
-  waiting_for(user, changes + about_leavers(db))
+  changes = on_island + about_leavers(db)
+  prove every key: EntryKey {
+    if db.history.row((key.party_id, key.id)) is some(entry)
+        and is_in_force(db, key.party_id, entry) {
+      changes.has(change_of(db, key, entry))
+    }
+  }
+
+  prove every change in changes {
+    db.history.row((change.entry.party_id, change.entry.id)) is some(entry)
+      and is_in_force(db, change.entry.party_id, entry)
+      and change == change_of(db, change.entry, entry)
+  }
+
+  waiting_for(user, changes)
 }
 
 // The parties that have left, and that some of those warnings are about.
 export query warned_leavers(user: User, db: State) -> List<ListedParty> {
-  ids = Set.of(waiting_for(user, about_leavers(db)).map(change => change.entry.party_id))
+  claim succeeds and every id: Text {
+    (any it in result { it.id == id })
+      == (db.has_left(id)
+        and any entry: EntryKey { entry.party_id == id and is_news_to(user, db, entry) })
+  }
+
+  claim succeeds and every it in result {
+    db.parties.row(it.id) is some(party) and it.trip == db.trip(it.id, party)
+  }
+
+  waiting = waiting_for(user, about_leavers(db))
+  prove every key: EntryKey {
+    if db.has_left(key.party_id) and is_news_to(user, db, key) {
+      db.history.row((key.party_id, key.id)) is some(entry)
+        and waiting.has(change_of(db, key, entry))
+    }
+  }
+
+  prove every change in waiting {
+    db.has_left(change.entry.party_id) and is_news_to(user, db, change.entry)
+  }
+
+  ids = Set.of(waiting.map(change => change.entry.party_id))
   ids.map(id => parties.listed(user, db, id, access.party(db, id)))
 }
 

@@ -12,15 +12,15 @@ import ./state { Entry, History, State }
 // The change hurts the plan of a party that was on the island, or is now. All that hurts one that
 // has left is a late dive.
 pub spec fn hurts_party(before: State, after: State, id: Text, now: Moment) -> Bool {
-  if before.has_left(id) and after.has_left(id) { return logs_late_dive(before, after, id, now) }
-  (before.is_on_island(id) or after.is_on_island(id))
-    and plan_of(after, id, now) is some(plan)
-    and effects.hurts(known_plan(before, id, now), plan)
+  if before.is_on_island(id) or after.is_on_island(id) {
+    plan_of(after, id, now) is some(plan) and effects.hurts(known_plan(before, id, now), plan)
+  } else {
+    after.takes_dives(id, now) and logs_late_dive(before, after, id)
+  }
 }
 
-spec fn logs_late_dive(before: State, after: State, id: Text, now: Moment) -> Bool {
-  after.takes_dives(id, now)
-    and before.parties.row(id) is some(was)
+spec fn logs_late_dive(before: State, after: State, id: Text) -> Bool {
+  before.parties.row(id) is some(was)
     and after.parties.row(id) is some(party)
     and effects.adds_late_dive(after.schedule(), before.trip(id, was), after.trip(id, party))
 }
@@ -69,6 +69,12 @@ pub fn new_entries(before: State, after: State, tx: Tx) -> List<(Text, Entry)> {
       warns(entries, other) == (not _rest.has(other) and hurts_party(before, after, other, tx.now))
     }
 
+    invariant every other: Text {
+      if not _rest.has(other) and after.is_on_island(other) and not before.is_on_island(other) {
+        plan_of(after, other, tx.now)?.problems.is_empty() == true or warns(entries, other)
+      }
+    }
+
     trip = trip_of(after, id) else continue
     old_trip = trip_of(before, id)
     own = trip_change(old_trip, trip)
@@ -78,10 +84,12 @@ pub fn new_entries(before: State, after: State, tx: Tx) -> List<(Text, Entry)> {
       else => planner.plan(old_schedule, it, now)
     })
 
-    effect = if old_trip is some(was) and was.stage is :left and trip.stage is :left {
-      effects.after_leaving(old_plan?.departure, effects.has_new_late_dive(schedule, was, trip))
-    } else {
+    has_late_dive = old_trip is some(was) and effects.has_new_late_dive(schedule, was, trip)
+    was_on_island = old_trip?.stage is some(:staying | :checked_out)
+    effect = if was_on_island or trip.stage is not :left {
       effects.between(old_plan, planner.plan(schedule, trip, now))
+    } else {
+      effects.after_leaving(old_plan?.departure, has_late_dive)
     }
 
     if own is not none or not effect.is_nothing() {
