@@ -44,6 +44,12 @@ spec fn warns(entries: [(Text, Entry)], id: Text) -> Bool {
 pub fn new_entries(before: State, after: State, tx: Tx) -> List<(Text, Entry)> {
   claim every id: Text { warns(result, id) == hurts_party(before, after, id, tx.now) }
 
+  // Wherever a party is, no dive has it flying inside its wait without a warning, unless the log
+  // already had one as late.
+  claim every id: Text {
+    if after.takes_dives(id, tx.now) and logs_late_dive(before, after, id) { warns(result, id) }
+  }
+
   // No party comes onto the board with a broken plan, and no warning.
   claim every id: Text {
     if after.is_on_island(id) and not before.is_on_island(id) {
