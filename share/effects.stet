@@ -86,6 +86,20 @@ pub fn has_new_late_dive(schedule: Schedule, before: Trip, after: Trip) -> Bool 
   before.dive_ends.all(other => other < latest) and planner.is_booked_inside_wait(schedule, after)
 }
 
+// A late dive may leave the plan as it was, if the party's seats are on a seaplane that no longer
+// connects. It could still take those seats, so that's a warning too.
+pub fn on_island(before: Plan?, after: Plan, has_late_dive: Bool) -> Effect {
+  claim result.is_warning()
+    == (hurts(before, after) or has_late_dive and after.clear_to_fly is not none)
+
+  var effect = between(before, after)
+  if has_late_dive and not effect.is_warning() and after.clear_to_fly is some(clear) {
+    effect.setbacks.push(:grounded_longer(clear))
+  }
+
+  effect
+}
+
 // Nothing moves the deadlines of a party that has left, and only a late dive warns about it.
 pub fn after_leaving(left_with: Departure?, has_late_dive: Bool) -> Effect {
   claim result.is_warning() == has_late_dive and result.outlasts_leaving() == has_late_dive

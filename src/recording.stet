@@ -9,11 +9,11 @@ import ../share/schedule { Schedule }
 import ../share/timetable { Listing }
 import ./state { Entry, History, State }
 
-// The change hurts the plan of a party that was on the island, or is now. All that hurts one that
-// has left is a late dive.
+// The change logs a late dive, or hurts the plan of a party that was on the island or is now.
 pub spec fn hurts_party(before: State, after: State, id: Text, now: Moment) -> Bool {
   if before.is_on_island(id) or after.is_on_island(id) {
-    plan_of(after, id, now) is some(plan) and effects.hurts(known_plan(before, id, now), plan)
+    logs_late_dive(before, after, id)
+      or plan_of(after, id, now) is some(plan) and effects.hurts(known_plan(before, id, now), plan)
   } else {
     after.takes_dives(id, now) and logs_late_dive(before, after, id)
   }
@@ -93,7 +93,7 @@ pub fn new_entries(before: State, after: State, tx: Tx) -> List<(Text, Entry)> {
     has_late_dive = old_trip is some(was) and effects.has_new_late_dive(schedule, was, trip)
     was_on_island = old_trip?.stage is some(:staying | :checked_out)
     effect = if was_on_island or trip.stage is not :left {
-      effects.between(old_plan, planner.plan(schedule, trip, now))
+      effects.on_island(old_plan, planner.plan(schedule, trip, now), has_late_dive)
     } else {
       effects.after_leaving(old_plan?.departure, has_late_dive)
     }
