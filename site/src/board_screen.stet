@@ -38,7 +38,7 @@ view BoardScreen() at "/" in Shell {
   </div>
   if @schedule.listings.is_empty() { <FirstSteps me={@me}/> }
   <Attention
-    outlooks={@outlooks + outlook.of_all(@schedule, @warned_leavers, clock.now)}
+    outlooks={outlook.with_leavers(@outlooks, @schedule, @warned_leavers, clock.now)}
     warnings={@warnings}
     schedule={@schedule}
     me={@me}

@@ -25,8 +25,8 @@ view DivesScreen() at "/dives" in Shell {
   live warnings = await Server.history.warnings()
   live warned_leavers = await Server.history.warned_leavers()
   live outlooks = outlook.of_all(@schedule, @on_island, clock.now)
-  live divers = @outlooks
-    + outlook.of_all(@schedule, @in_transit.filter(it => it.trip.takes_dives(clock.now)), clock.now)
+  live divers = outlook.with_leavers(@outlooks, @schedule, @in_transit, clock.now)
+    .filter(it => it.party.trip.takes_dives(clock.now))
   live may_log = @me.allowed.has(:log_dives)
 
   <title>"Diving"</title>
@@ -39,7 +39,7 @@ view DivesScreen() at "/dives" in Shell {
     </hgroup>
   </header>
   <Attention
-    outlooks={@outlooks + outlook.of_all(@schedule, @warned_leavers, clock.now)}
+    outlooks={outlook.with_leavers(@outlooks, @schedule, @warned_leavers, clock.now)}
     warnings={@warnings}
     schedule={@schedule}
     me={@me}
