@@ -44,7 +44,7 @@ pub spec fn has_waited(schedule: Schedule, dive_ended: Moment, seaplane: Seaplan
   (seaplane.takeoff - dive_ended).seconds() >= schedule.dive_wait.hours * 3600
 }
 
-spec fn has_waited_for_flight(schedule: Schedule, dive_ended: Moment, trip: Trip) -> Bool {
+pub spec fn has_waited_for_flight(schedule: Schedule, dive_ended: Moment, trip: Trip) -> Bool {
   (trip.flight.departs() - dive_ended).seconds() >= schedule.dive_wait.hours * 3600
 }
 

@@ -15,6 +15,12 @@ pub fn Outlook.new(schedule: Schedule, party: ListedParty, now: Moment) -> Outlo
     result.plan.departure is some(it) and planner.has_waited(schedule, now, it.seaplane)
   }
 
+  // It says not to board just while the wait after some dive is running, and runs past the flight.
+  claim result.must_not_fly_home() == any ended in party.trip.dive_ends {
+    now < ended + 1h * schedule.dive_wait.hours
+      and not planner.has_waited_for_flight(schedule, ended, party.trip)
+  }
+
   Outlook { id: party.id, party, plan: planner.plan(schedule, party.trip, now), now }
 }
 
