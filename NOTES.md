@@ -22,7 +22,7 @@ Nobody joins by themselves: a manager invites each person and gives them a role.
 4. A party that ends its last dive by the time shown has waited in full at takeoff.
 5. A plan that no longer works says so on both teams' screens, until it's mended or the party has left.
 6. A change that brings a last dive or a checkout forward, or breaks a plan, warns both teams. So does one that keeps a party that dived too late on the ground for longer, or takes the last seaplane that works from a broken plan. Each team acknowledges for itself alone.
-7. Until a party's flight departs, a dive of the last week can be logged for it, even if it has left. It happened, so it's never refused for being too close to takeoff. One that has the party flying inside its wait warns both teams, unless the log already has a dive that ended at least as late.
+7. Until a party's flight departs, a dive of the last week can be logged for it, even if it has left. It happened, so it's never refused for being too close to takeoff. One that has the party flying inside its wait, by its flight or by a confirmed seaplane that still flies, warns both teams, unless the log already has a dive that ended at least as late.
 8. No party stays on the board with no problem an hour after its confirmed seaplane took off.
 
 ### Working together
@@ -46,7 +46,7 @@ Nobody joins by themselves: a manager invites each person and gives them a role.
 - A party can be deleted only while it has no dives in the log.
 - A dive can't be logged before it has ended. One that ended over a week ago is refused, as a likely slip in the date.
 - The front desk may confirm any seaplane that works, since the latest may be full.
-- A warning ends when its team acknowledges it, or the party leaves. Observers and managers see it until both teams have.
+- A warning about a party on the island ends when its team acknowledges it, or the party leaves. Observers and managers see any warning until both teams have acknowledged it.
 - While a party has dived too late for its seaplane, its checkout is on hold, and that day's sheet says that it must not board. The front desk may still check it out or mark it as left, since it may go by boat. Check out asks first, giving the end of the wait, and so does Mark as left while the wait is running.
 - Once a party's wait is over, no screen says that it can't fly. If it's still confirmed on a seaplane inside that wait, it's still marked "Dived too late".
 - A party has the problem "Seaplane has gone" from its confirmed seaplane's takeoff if it hasn't checked out, and from 60 minutes later if it has. One that has checked out has it even if that seaplane no longer connects. A party that has dived too late, or whose seaplane was canceled, has that problem in its place.

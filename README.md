@@ -24,23 +24,25 @@ Of the planner, for any timetable, flight and dives:
 - The dates and times of flights and seaplanes are taken as UTC+5.
 
 Of every mutation on the server, including any that's added later:
-- Only the front desk changes parties, flights, the timetable and its margins. Only the dive center changes dives and the wait.
+- Only the front desk changes a party, its flight, its seats or whether it has left, or the timetable and its margins. Only the dive center changes dives and the wait.
 - A party, a service or a margin is changed or deleted only after it has been compared with what the caller saw, and each change raises its revision. A dive leaves the log only when it's named by its id. That the page sends what its screen showed is only tested.
 - An account's role is changed, or it's disabled, enabled or withdrawn, only as it's invited, or after the same comparison and with its revision raised. That a second invitation doesn't overwrite the first is only tested.
 - A seaplane is confirmed only if it's in the timetable, isn't canceled, has yet to take off, and keeps both margins against every dive in the log.
 - A warning is saved for each party on the island whose last dive or checkout the change brings forward, or whose plan it gives a new problem. One is also saved if a party that has dived too late now has to wait longer, or a broken plan loses the last seaplane that works. The warning's words and times are only tested.
+- Until a party's flight departs, a warning is saved for a dive that ended later than any other of the party's, if its wait runs past the flight or past a confirmed seaplane that still flies. Nothing else warns about a party that has left.
 - A party that's added or brought back with a problem gets a warning. Finding the deadlines that it left with, to warn of earlier ones, is only tested.
 - Nobody edits or removes an entry in the history, or makes one in another's name. A team acknowledges only for itself.
-- A party that has dives in the log isn't deleted, and one that has left can only be brought back.
+- A party that has dives in the log isn't deleted. One that has left can only be brought back, or have its dives changed before its flight departs.
 
 Of today's routes:
-- From a screen that's up to date, the front desk can confirm any seaplane that works. The dive center can log any dive of the last week for parties on the island, whatever their plans. That other valid changes are accepted is only tested.
+- From a screen that's up to date, the front desk can confirm any seaplane that works. The dive center can log any dive of the last week, and remove any dive, for a party that's on the island or whose flight has yet to depart, whatever its plan. That other valid changes are accepted is only tested.
 - An edit that's accepted saves the flight, seats, stage, service, cancellation or margin that was asked for. So does adding a party or a service. Deleting one, and saving who a party is, are only tested.
 - Acknowledging covers only the warnings that were named.
-- The screens are sent the saved timetable, and every party on the island with all of its dives. Each team is sent just the warnings about those parties that it has yet to acknowledge.
+- The screens are sent the saved timetable, and every party on the island with all of its dives. Each team is sent just the warnings that it has yet to acknowledge and that didn't end with a party's leaving, and with them each party that has left that they're about. Every party that has left for a flight that's yet to depart is sent too. Offering those under "Who dived" is only tested.
 
 Of the page's countdowns:
 - They run only to the plan's own last dive and checkout. One for diving runs only while a dive that ended now would have its full wait, and one for checkout never runs for a party that has dived too late.
+- A party counts as one that must not board its flight exactly while the wait after one of its dives is running, and runs past that flight. Putting that into a warning's words is only tested.
 - A party on the island has a red status exactly when its plan has a problem.
 
 The compiler checks that a party's name, villa and note are read only through one function, which takes a signed-in user, and that the page never makes up by hand what a button says was seen.
@@ -48,7 +50,7 @@ The compiler checks that a party's name, villa and note are read only through on
 These proofs are about calls that return, and take Stet's store and libraries on trust. Those about mutations don't cover rows that another release saved.
 
 ## What's only tested
-Everything else, including the words for dates and times, a form's preview, how the screens draw what's above, and signing in. Scenes run the real page and server through old screens, colleagues acting at once, lost replies and crashes, and call each route as each role. Two of them test that a visitor's replies don't depend on whether there's a party, and that only a manager's depend on an email address. The suggestion is also compared with a slow model. A device with a wrong clock is tested against a fake server.
+Everything else, including the words for dates and times, a form's preview, the question before a checkout, how the screens draw what's above, and signing in. Scenes run the real page and server through old screens, colleagues acting at once, lost replies and crashes, and call each route as each role. Two of them test that a visitor's replies don't depend on whether there's a party, and that only a manager's depend on an email address. The suggestion is also compared with a slow model. A device with a wrong clock is tested against a fake server.
 
 That only a manager sets someone else's name is checked on every save.
 
