@@ -1,7 +1,8 @@
 # Notes
 
 ## Open questions
-- **Should bringing a party back also bring back its old warnings?** Today it does, for a team that never acknowledged them, since the party is that team's concern again. They stay ended for as long as it's marked as left. The alternative is to end them for good.
+- **Should a party that has left stop its boat's end from being made later?** Today it does, since such an edit is checked like a booking for everyone on the boat. The refusal names the party, and the dive center can take it off in the same edit. The alternative is to pass over it.
+- **Should checking a party out say that it's still on a boat?** Today it doesn't. The party stays on the boat, which counts for it as for anyone on the island, and it's "Booked too late" only if the boat ends after its last-dive time.
 
 ## Rules that must always hold
 
@@ -10,8 +11,8 @@ Nobody joins by themselves: a manager invites each person and gives them a role.
 
 | Role | Sees | Changes |
 |-|-|-|
-| Front desk | Every party, dive, warning and seaplane | Parties and their flights, the timetable, the times to connect and to check out, which seaplane a party takes, and whether they've checked out or left |
-| Dive center | The same | The dive log, and the wait after diving |
+| Front desk | Every party, dive, boat, warning and seaplane | Parties and their flights, the timetable, the times to connect and to check out, which seaplane a party takes, and whether they've checked out or left |
+| Dive center | The same | The dive log, the boats, and the wait after diving |
 | Observer, such as a villa host | The same | Nothing |
 | Manager | The same, and everyone's email address | Who can sign in, and their roles |
 
@@ -25,10 +26,14 @@ Nobody joins by themselves: a manager invites each person and gives them a role.
 7. Until a party's flight departs, a dive of the last week can be logged for it, even if it has left. It happened, so it's never refused for being too close to takeoff. One that has the party flying inside its wait, by its flight or by a confirmed seaplane that still flies, warns both teams, unless the log already has a dive that ended at least as late.
 8. No party stays on the board with no problem an hour after its confirmed seaplane took off.
 
+### Boats
+9. Nobody is put on a boat that ends after their last-dive time, and a change that makes a booking too late warns both teams.
+10. For a party on the island, a boat that's out counts as a dive that ends at its planned end, wherever the wait matters. So no seaplane is suggested or can be confirmed inside the wait after it.
+
 ### Working together
-9. Only the front desk changes a party's flight, its seats, or whether it has left. A manager who covers the desk needs a front desk account. Only the dive center changes dives and the wait.
-10. A change made from an old screen never overwrites a colleague's newer one, even if that put back what the screen shows.
-11. Nobody can rewrite a party's history.
+11. Only the front desk changes a party's flight, its seats, or whether it has left. A manager who covers the desk needs a front desk account. Only the dive center changes dives, boats and the wait.
+12. A change made from an old screen never overwrites a colleague's newer one, even if that put back what the screen shows. Nor does it log a boat twice.
+13. Nobody can rewrite a party's history.
 
 ## Other rules
 - Every time is Maldives time (UTC+5), whatever the device's time zone or clock says.
@@ -43,18 +48,34 @@ Nobody joins by themselves: a manager invites each person and gives them a role.
 - Editing a service also changes a seaplane that flew earlier today, as it should for a delay. So moving the 07:00 to 15:00 at noon offers it again today. For a new season, give the service a last day and add another.
 - A flight that has already gone can't be entered. One that no seaplane works for can, and the party is marked as having a problem.
 - Inviting someone again before they've accepted sends a new link. It's refused if the name or the role differs, since that would overwrite the earlier invitation.
-- A party can be deleted only while it has no dives in the log.
+- A party can be deleted only while it has no dives in the log, and is on no boat.
 - A dive can't be logged before it has ended. One that ended over a week ago is refused, as a likely slip in the date.
 - The front desk may confirm any seaplane that works, since the latest may be full.
 - A warning about a party on the island ends when its team acknowledges it, or the party leaves. Observers and managers see any warning until both teams have acknowledged it.
 - While a party has dived too late for its seaplane, its checkout is on hold, and that day's sheet says that it must not board. The front desk may still check it out or mark it as left, since it may go by boat. Check out asks first, giving the end of the wait, and so does Mark as left while the wait is running.
 - Once a party's wait is over, no screen says that it can't fly. If it's still confirmed on a seaplane inside that wait, it's still marked "Dived too late".
 - A party has the problem "Seaplane has gone" from its confirmed seaplane's takeoff if it hasn't checked out, and from 60 minutes later if it has. One that has checked out has it even if that seaplane no longer connects. A party that has dived too late, or whose seaplane was canceled, has that problem in its place.
+- "Broken plans" counts the parties on the board that have a problem, and each that has left while a warning on that screen says that it must not board.
+
+### Booking a boat
+- A boat has a date, a time that it leaves, a later time on that day when its last dive should end, an optional site, and one or more parties. A new or changed end has to be in the future. A party may be on several boats, even at the same time.
+- A booking is refused if any party on it has checked out or left, has no last-dive time, or has one before the boat's end. The refusal names each and says why, as the form does beforehand.
+- A boat can be edited or canceled until it's logged. An edit is checked like a booking for the parties that it adds, and for all of them if it makes the end later.
+- The Diving screen lists the boats, earliest end first, and a party's screen lists its own. Its history has each change to its own bookings, even after it has left, but not who else joins or leaves the boat.
+- Until a boat leaves, it moves no deadline and doesn't change the suggestion. A party on it is "Booked too late" if the boat ends after its last-dive time, or it has no such time. That doesn't put its checkout on hold, and its status shows any other problem first.
+- A party's list of seaplanes marks each that works but would have it booked too late. Confirming one asks first, and the front desk may go on.
+
+### A boat that's out
+- From the minute that it leaves until it's logged or canceled, a boat reads "Out", or "To log" from its planned end. It isn't in the dive log.
+- A boat's leaving is no change, so it saves no warning. A party that it makes "Dived too late" is told that the boat isn't logged yet, and isn't counted under "May still dive".
+- Only a boat that's out can be logged. That logs the dives and ends the booking for everyone on it, or does neither. The dives are accepted, and warn, as any others do, so a party that was already "Dived too late" by the planned end may get no further warning.
+- Logging a boat is refused if it has been changed, logged or canceled since the form was opened. A dive that's logged by hand leaves the boats alone.
 
 ### A party that has left
 - A party stays on the board until the front desk marks it as left. After that only its dives can be changed, unless it's brought back.
+- It stays on its boats, labeled as having left, and can be taken off them. They count for nothing about it unless it's brought back, or the dive is logged.
 - Until its flight departs, it's offered under "Who dived" as having left, and its dives are among the latest. From that minute its dives can't be logged or removed. The refusal names it, and saves nothing for the rest of its boat.
 - Both teams are warned of a dive that ended later than any other of the party's, if its wait ends after the flight, or after the takeoff of a confirmed seaplane that the timetable still flies. No other seaplane counts, and nothing else warns about the party.
 - That warning stays until its team acknowledges it, even after the flight, after the dive is removed, or if the party is brought back and leaves again.
 - Its words go by the log and the wait as they are now. They say that the party has left and when it may fly, and while a wait that isn't over runs past the flight, that it must not board.
-- If it's brought back with a problem, or with an earlier deadline than it left with, both teams are warned then.
+- If it's brought back with a problem, or with an earlier deadline than it left with, both teams are warned then. Its old warnings also come back, for a team that never acknowledged them.
