@@ -19,6 +19,7 @@ view BoardScreen() at "/" in Shell {
   live warnings = await Server.history.warnings()
   live warned_leavers = await Server.history.warned_leavers()
   live outlooks = outlook.of_all(@schedule, @on_island, clock.now)
+  live with_warned = outlook.with_leavers(@outlooks, @schedule, @warned_leavers, clock.now)
   var is_adding = false
 
   <title>"Departures"</title>
@@ -34,11 +35,11 @@ view BoardScreen() at "/" in Shell {
         </button>
       }
     </header>
-    <Totals outlooks={@outlooks}/>
+    <Totals outlooks={@outlooks} troubled={@with_warned.count(it => it.is_alarming())}/>
   </div>
   if @schedule.listings.is_empty() { <FirstSteps me={@me}/> }
   <Attention
-    outlooks={outlook.with_leavers(@outlooks, @schedule, @warned_leavers, clock.now)}
+    outlooks={@with_warned}
     warnings={@warnings}
     schedule={@schedule}
     me={@me}
@@ -67,9 +68,8 @@ view FirstSteps(me: account.Me) {
   </div>
 }
 
-view Totals(outlooks: List<Outlook>) {
-  live troubled = outlooks.count(it => not it.plan.problems.is_empty())
-
+// `troubled` also counts a party that has left, while a warning says that it must not board.
+view Totals(outlooks: List<Outlook>, troubled: Int) {
   <dl class="stats">
     <Leaving label="Leaving today" outlooks={outlooks} on_day_of={clock.now}/>
     <Leaving label="Leaving tomorrow" outlooks={outlooks} on_day_of={clock.now + 24h}/>
@@ -80,9 +80,9 @@ view Totals(outlooks: List<Outlook>) {
     </div>
     <div>
       <dt>"Broken plans"</dt>
-      <dd>{@troubled}</dd>
+      <dd>{troubled}</dd>
       <dd>
-        if @troubled > 0 { "to sort out" } else { "all is well" }
+        if troubled > 0 { "to sort out" } else { "all is well" }
       </dd>
     </div>
   </dl>

@@ -84,6 +84,25 @@ test "a party that left with no seats is warned about its flight alone, to the m
   })
 }
 
+pub fn broken_plans(tab: BrowserTab) -> List<Text> { tab.texts(css(".stats > div:last-child dd")) }
+
+test "all isn't well while a warning says that a party that has left must not board" {
+  play(() => {
+    Monday { desk, dive_center, sato, .. } = after_sato_left()
+    log_dive_at(dive_center, [sato], march_at(1, "16:01") - 24h)
+    tab = desk.open_tab("/")
+    expect tab.is_visible("Needs attention") and broken_plans(tab) == ["0", "all is well"]
+
+    log_dive(dive_center, sato, 1, "12:00")
+    expect becomes_true(5s, () => tab.screen().contains("must not board"))
+    expect broken_plans(tab) == ["1", "to sort out"]
+
+    skip_to(desk, 2, "12:00")
+    expect becomes_true(5s, () => not tab.screen().contains("must not board"))
+    expect broken_plans(tab) == ["0", "all is well"]
+  })
+}
+
 fn fill_in_boat(tab: BrowserTab) {
   for (name, label) in [("Sato", "Sato, villa 12 (has left)"), ("Rossi", "Rossi, villa 12")] {
     tab.type("Who dived", name)
