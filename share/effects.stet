@@ -138,8 +138,8 @@ pub proof fn a_setback_is_a_warning(
   spec is_warned = between(before, after).is_warning()
 
   // It can't fly as planned, and has to wait longer than it did.
-  claim if planner.clear_to_fly(old_schedule, old_trip) is some(was)
-      and planner.clear_to_fly(schedule, trip) is some(clear) {
+  claim if planner.clear_to_fly(old_schedule, old_trip, now) is some(was)
+      and planner.clear_to_fly(schedule, trip, now) is some(clear) {
     if clear > was and after.problems.has(:dived_too_late) { is_warned }
   }
 

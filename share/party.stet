@@ -1,5 +1,6 @@
 // A party is the guests who leave together. A form shows the message that follows each `where`.
 import time { Date }
+import ./outing { Outing }
 import ./resort_time { ClockTime }
 import ./timetable { Seaplane }
 
@@ -29,17 +30,23 @@ pub fn Flight.departs(self) -> Moment {
 pub type Stage = staying | checked_out | left
 
 // All that a party's plan depends on, apart from the resort's schedule. `confirmed` is the seaplane
-// as it was when the front desk got their seats, and `dive_ends` is in no particular order.
+// as it was when the front desk got their seats, and the lists are in no particular order.
 pub data Trip {
   flight: Flight,
   confirmed: Seaplane? = none,
   stage: Stage = :staying,
   dive_ends: List<Moment> = [],
+  boats: List<Outing> = [],
 }
 
 // A dive can be logged or removed after a party has left, until its flight departs.
 pub fn Trip.takes_dives(self, now: Moment) -> Bool {
   @stage is not :left or now < @flight.departs()
+}
+
+// The boats that count as dives. None does for a party that has left.
+pub fn Trip.boats_out(self, now: Moment) -> List<Outing> {
+  @boats.filter(it => @stage is not :left and it.is_out(now))
 }
 
 pub type DiveSite = Text where it.char_count() <= 60, "Keep the site to 60 characters."

@@ -40,6 +40,13 @@ pub spec fn leaves_full_buffer(schedule: Schedule, trip: Trip, seaplane: Seaplan
   (trip.flight.departs() - seaplane.landing).seconds() >= schedule.transfer.connection_minutes * 60
 }
 
+// A dive that ended then is in the log, or the party is on the island and on a boat that's out and
+// is planned to end then.
+pub spec fn counts_as_dive(trip: Trip, ended: Moment, now: Moment) -> Bool {
+  trip.dive_ends.has(ended)
+    or trip.stage is not :left and any it in trip.boats { it.leaves <= now and it.ends == ended }
+}
+
 pub spec fn has_waited(schedule: Schedule, dive_ended: Moment, seaplane: Seaplane) -> Bool {
   (seaplane.takeoff - dive_ended).seconds() >= schedule.dive_wait.hours * 3600
 }
@@ -48,15 +55,25 @@ pub spec fn has_waited_for_flight(schedule: Schedule, dive_ended: Moment, trip: 
   (trip.flight.departs() - dive_ended).seconds() >= schedule.dive_wait.hours * 3600
 }
 
-pub spec fn is_safe(schedule: Schedule, trip: Trip, seaplane: Seaplane) -> Bool {
-  leaves_full_buffer(schedule, trip, seaplane)
-    and every ended in trip.dive_ends { has_waited(schedule, ended, seaplane) }
+spec fn is_past_every_wait(
+  schedule: Schedule,
+  trip: Trip,
+  seaplane: Seaplane,
+  now: Moment,
+) -> Bool {
+  every ended: Moment {
+    if counts_as_dive(trip, ended, now) { has_waited(schedule, ended, seaplane) }
+  }
+}
+
+pub spec fn is_safe(schedule: Schedule, trip: Trip, seaplane: Seaplane, now: Moment) -> Bool {
+  leaves_full_buffer(schedule, trip, seaplane) and is_past_every_wait(schedule, trip, seaplane, now)
 }
 
 pub spec fn is_workable(schedule: Schedule, trip: Trip, seaplane: Seaplane, now: Moment) -> Bool {
   is_in_timetable(schedule.listings, seaplane)
     and seaplane.takeoff > now
-    and is_safe(schedule, trip, seaplane)
+    and is_safe(schedule, trip, seaplane, now)
 }
 
 // It flies no more than a week before the day of the flight.
@@ -90,31 +107,46 @@ spec fn is_in_reach(schedule: Schedule, trip: Trip, seaplane: Seaplane, now: Mom
 // ## One seaplane
 
 pub fn judge(schedule: Schedule, trip: Trip, seaplane: Seaplane, now: Moment) -> Verdict {
-  claim (result is :works) == (seaplane.takeoff > now and is_safe(schedule, trip, seaplane))
+  claim (result is :works) == (seaplane.takeoff > now and is_safe(schedule, trip, seaplane, now))
 
   if seaplane.takeoff <= now { return :gone }
   if not connects(schedule, trip, seaplane) { return :lands_too_late }
-  if is_inside_wait(schedule, trip, seaplane.takeoff) { :too_soon_after_dive } else { :works }
+  if is_inside_wait(schedule, latest_dive(trip, now), seaplane.takeoff) {
+    :too_soon_after_dive
+  } else {
+    :works
+  }
 }
 
 fn connects(schedule: Schedule, trip: Trip, seaplane: Seaplane) -> Bool {
   trip.flight.departs() - seaplane.landing >= schedule.connection()
 }
 
-fn is_inside_wait(schedule: Schedule, trip: Trip, takeoff: Moment) -> Bool {
-  trip.dive_ends.max() is some(latest) and takeoff - latest < schedule.wait()
+// When the wait begins. The app can't know when a boat's divers surfaced, so until the boat is
+// logged, this goes by its planned end.
+fn latest_dive(trip: Trip, now: Moment) -> Moment? {
+  claim if result is some(latest) { counts_as_dive(trip, latest, now) }
+  claim every ended: Moment {
+    if counts_as_dive(trip, ended, now) { result is some(latest) and ended <= latest }
+  }
+
+  (trip.dive_ends + trip.boats_out(now).map(it => it.ends)).max()
+}
+
+fn is_inside_wait(schedule: Schedule, dive_ended: Moment?, takeoff: Moment) -> Bool {
+  dive_ended is some(ended) and takeoff - ended < schedule.wait()
 }
 
 // When the party's wait is over, or none if it hasn't dived.
-pub fn clear_to_fly(schedule: Schedule, trip: Trip) -> Moment? {
-  claim (result is none) == trip.dive_ends.is_empty()
+pub fn clear_to_fly(schedule: Schedule, trip: Trip, now: Moment) -> Moment? {
+  claim (result is not none) == any ended: Moment { counts_as_dive(trip, ended, now) }
   claim every it: Seaplane {
     if result is some(clear) and is_in_timetable(schedule.listings, it) {
-      (it.takeoff >= clear) == every ended in trip.dive_ends { has_waited(schedule, ended, it) }
+      (it.takeoff >= clear) == is_past_every_wait(schedule, trip, it, now)
     }
   }
 
-  trip.dive_ends.max().map(latest => latest + schedule.wait())
+  latest_dive(trip, now).map(latest => latest + schedule.wait())
 }
 
 // The latest that a dive may end, for a party that takes this seaplane.
@@ -163,12 +195,14 @@ pub fn plan(schedule: Schedule, trip: Trip, now: Moment) -> Plan {
   claim if result.problems.is_empty() {
     result.departure is some(it)
       and is_in_timetable(schedule.listings, it.seaplane)
-      and is_safe(schedule, trip, it.seaplane)
+      and is_safe(schedule, trip, it.seaplane, now)
   }
 
   // However they get to Malé, nobody flies home inside the wait without being told of it.
-  claim every ended in trip.dive_ends {
-    has_waited_for_flight(schedule, ended, trip) or result.problems.has(:dived_too_late)
+  claim every ended: Moment {
+    if counts_as_dive(trip, ended, now) {
+      has_waited_for_flight(schedule, ended, trip) or result.problems.has(:dived_too_late)
+    }
   }
 
   // A dive that ends by the time shown is safe, and any later one isn't.
@@ -183,7 +217,7 @@ pub fn plan(schedule: Schedule, trip: Trip, now: Moment) -> Plan {
       == schedule.transfer.checkout_minutes * 60_000_000
   }
 
-  claim result.clear_to_fly == clear_to_fly(schedule, trip)
+  claim result.clear_to_fly == clear_to_fly(schedule, trip, now)
 
   choose(schedule, trip, candidates(schedule, trip), now)
 }
@@ -192,7 +226,7 @@ fn choose(schedule: Schedule, trip: Trip, seaplanes: [Seaplane], now: Moment) ->
   // The suggestion is one of these, and nothing later works. There's none only if nothing works.
   claim if result.suggestion is some(it) { seaplanes.has(it) }
   claim every other in seaplanes {
-    if other.takeoff > now and is_safe(schedule, trip, other) {
+    if other.takeoff > now and is_safe(schedule, trip, other, now) {
       result.suggestion is some(it) and other.takeoff <= it.takeoff
     }
   }
@@ -202,7 +236,8 @@ fn choose(schedule: Schedule, trip: Trip, seaplanes: [Seaplane], now: Moment) ->
     .max_by(it => it.takeoff)
 
   // An earlier seaplane leaves even less of the wait, so only the latest needs to be tried.
-  suggestion = if latest is some(it) and not is_inside_wait(schedule, trip, it.takeoff) {
+  suggestion = if latest is some(it)
+      and not is_inside_wait(schedule, latest_dive(trip, now), it.takeoff) {
     latest
   } else {
     none
@@ -219,7 +254,7 @@ fn choose(schedule: Schedule, trip: Trip, seaplanes: [Seaplane], now: Moment) ->
     suggestion,
     departure,
     problems: problems_of(schedule, trip, departure, now),
-    clear_to_fly: clear_to_fly(schedule, trip),
+    clear_to_fly: clear_to_fly(schedule, trip, now),
   }
 }
 
@@ -249,7 +284,10 @@ fn problems_of(
 
   // A party with no seaplane may still get to its flight by boat.
   first_takeoff = departure?.seaplane.takeoff else trip.flight.departs()
-  if is_inside_wait(schedule, trip, first_takeoff) { problems.push(:dived_too_late) }
+  if is_inside_wait(schedule, latest_dive(trip, now), first_takeoff) {
+    problems.push(:dived_too_late)
+  }
+
   if departure is none { problems.push(:no_connection) }
   if trip.confirmed is not none and departure?.is_confirmed != true {
     problems.push(if held_seaplane(schedule, trip) is none { :seats_lost } else { :misses_flight })
@@ -274,14 +312,17 @@ fn problems_of(
 
 // ## After a late dive
 
-// This goes by just the flight and the seats that the party holds, and not by what's suggested.
+// This goes by just the log, the flight and the seats that the party holds, and not by a boat
+// that's out or by what's suggested.
 pub fn is_booked_inside_wait(schedule: Schedule, trip: Trip) -> Bool {
   claim if timetable.has_unique_ids(schedule.listings) {
     result == any ended in trip.dive_ends { flies_too_soon_after(schedule, trip, ended) }
   }
 
-  is_inside_wait(schedule, trip, trip.flight.departs())
-    or held_seaplane(schedule, trip) is some(held) and is_inside_wait(schedule, trip, held.takeoff)
+  logged = trip.dive_ends.max()
+  is_inside_wait(schedule, logged, trip.flight.departs())
+    or held_seaplane(schedule, trip) is some(held)
+      and is_inside_wait(schedule, logged, held.takeoff)
 }
 
 // The first seaplane that a party may take, and the earliest flight that it connects with.
@@ -290,7 +331,7 @@ pub data WayOut { seaplane: Seaplane, earliest_flight: Moment }
 spec fn may_take(schedule: Schedule, trip: Trip, seaplane: Seaplane, now: Moment) -> Bool {
   is_in_timetable(schedule.listings, seaplane)
     and seaplane.takeoff > now
-    and every ended in trip.dive_ends { has_waited(schedule, ended, seaplane) }
+    and is_past_every_wait(schedule, trip, seaplane, now)
 }
 
 // For a party that has dived too late for its own flight.
@@ -307,7 +348,7 @@ pub fn first_after_wait(schedule: Schedule, trip: Trip, now: Moment) -> WayOut? 
 
   // None that they may take is earlier, and one is named if there's any in the next week.
   claim every other: Seaplane {
-    if may_take(schedule, trip, other, now) and clear_to_fly(schedule, trip) is some(clear) {
+    if may_take(schedule, trip, other, now) and clear_to_fly(schedule, trip, now) is some(clear) {
       match result {
         some(way) => way.seaplane.takeoff <= other.takeoff
         none => other.takeoff - max(clear, now) > 7 * 24h
@@ -315,10 +356,11 @@ pub fn first_after_wait(schedule: Schedule, trip: Trip, now: Moment) -> WayOut? 
     }
   }
 
-  first = resort_time.day_of(max(try clear_to_fly(schedule, trip), now))
+  first = resort_time.day_of(max(try clear_to_fly(schedule, trip, now), now))
   week = timetable.flying(schedule.listings, first, resort_time.plus_days(first, days_to_search))
+  dived = latest_dive(trip, now)
   seaplane =
-    try week.first_where(it => it.takeoff > now and not is_inside_wait(schedule, trip, it.takeoff))
+    try week.first_where(it => it.takeoff > now and not is_inside_wait(schedule, dived, it.takeoff))
   WayOut { seaplane, earliest_flight: seaplane.landing + schedule.connection() }
 }
 
@@ -365,8 +407,8 @@ pub proof fn problems_are_real(schedule: Schedule, trip: Trip, now: Moment) {
     has_seats_on(schedule, trip, it) and not leaves_full_buffer(schedule, trip, it)
   }
 
-  claim found.problems.has(:dived_too_late) == any ended in trip.dive_ends {
-    match found.departure {
+  claim found.problems.has(:dived_too_late) == any ended: Moment {
+    counts_as_dive(trip, ended, now) and match found.departure {
       some(it) => not has_waited(schedule, ended, it.seaplane)
       none => not has_waited_for_flight(schedule, ended, trip)
     }

@@ -1,4 +1,5 @@
 import time
+import ./outing { Outing }
 import ./resort_time { clock, full, march, march_at }
 import ./timetable { Weekday, daily, listed }
 
@@ -73,7 +74,7 @@ test "the wait runs from the latest dive, in whatever order they were logged, to
   trip.dive_ends.insert(each(0, 1, 2), just_in_time + 1m)
   expect suggested(trip) == "none"
   expect plan(three_a_day(), trip, monday()).problems == [:dived_too_late]
-  expect clear_to_fly(three_a_day(), trip) == march_at(4, "11:31")
+  expect clear_to_fly(three_a_day(), trip, monday()) == march_at(4, "11:31")
   expect first_after_wait(three_a_day(), trip, monday())?.seaplane.takeoff == march_at(4, "16:00")
 }
 
@@ -143,6 +144,43 @@ test "a party that has checked out has an hour from its seaplane's takeoff to be
   expect plan(delayed, trip, an_hour_on).problems.is_empty()
 }
 
+// ## Boats
+
+fn on_tuesdays_boat(trip: Trip, ends: Str = "11:30") -> Trip {
+  outing = Outing { boat_id: ends, leaves: march_at(2, "09:00"), ends: march_at(2, ends) }
+  Trip { ..trip, boats: trip.boats + [outing] }
+}
+
+test "a boat counts as a dive from the minute that it leaves, and ends as it was planned" {
+  trip = on_tuesdays_boat(flying_home(3, "18:00"), ends: "11:31")
+  expect suggested(trip, now: march_at(2, "08:59")) == "Wed 3 Mar 11:30"
+  expect clear_to_fly(three_a_day(), trip, march_at(2, "08:59")) is none
+
+  now = march_at(2, each("09:00", "11:31", "23:00"))
+  expect suggested(trip, now: now) == "none"
+  expect plan(three_a_day(), trip, now).problems == [:dived_too_late]
+  expect clear_to_fly(three_a_day(), trip, now) == march_at(3, "11:31")
+  expect first_after_wait(three_a_day(), trip, now)?.seaplane.takeoff == march_at(3, "16:00")
+}
+
+test "the wait runs from the latest of the logged dives and the boats that are out" {
+  var trip = on_tuesdays_boat(on_tuesdays_boat(flying_home(4, "18:00")), ends: "10:00")
+  (logged, clear) = each(("11:29", "11:30"), ("11:31", "11:31"))
+  trip.dive_ends.push(march_at(2, logged))
+  expect clear_to_fly(three_a_day(), trip, march_at(2, "12:00")) == march_at(3, clear)
+}
+
+test "a boat counts for a party that has checked out, and for nothing once it has left" {
+  (ashore, stage) = (confirmed_on("A", 3, flying_home(3, "18:00")), each(party.Stage.all))
+  now = march_at(2, "09:00")
+  found = plan(three_a_day(), Trip { ..on_tuesdays_boat(ashore), stage }, now)
+  if stage is :left {
+    expect found == plan(three_a_day(), Trip { ..ashore, stage }, now)
+  } else {
+    expect found.problems == [:dived_too_late]
+  }
+}
+
 // ## Against a slow model, which counts whole hours from the start of March
 
 type Hour = Int where 0 <= it <= 20
@@ -168,6 +206,7 @@ test "the suggestion is what trying every day of every service finds" (
   flight_day: DayOfMarch,
   flight_hour: Hour,
   dives: List<HourOfMarch>,
+  boat_leavings: List<HourOfMarch>,
   now: HourOfMarch,
 ) {
   var best: Int? = none
@@ -176,7 +215,8 @@ test "the suggestion is what trying every day of every service finds" (
       if day == line.canceled or Int(line.skips) == (day - 1) % 7 { continue }
       takeoff = (day - 1) * 24 + line.takeoff
       in_time = day * 24 + line.landing() + 3 <= flight_day * 24 + flight_hour
-      if in_time and takeoff > now and dives.all(ended => ended + 24 <= takeoff) {
+      is_past_boats = boat_leavings.all(leaves => leaves > now or leaves + 2 + 24 <= takeoff)
+      if in_time and takeoff > now and is_past_boats and dives.all(ended => ended + 24 <= takeoff) {
         best = max(best else 0, takeoff)
       }
     }
@@ -184,6 +224,12 @@ test "the suggestion is what trying every day of every service finds" (
 
   var trip = flying_home(flight_day, on_the_hour(flight_hour))
   trip.dive_ends = dives.map(hour => moment_of(hour))
+  trip.boats = boat_leavings.map(hour => Outing {
+    boat_id: "{hour}",
+    leaves: moment_of(hour),
+    ends: moment_of(hour + 2),
+  })
+
   found = plan(Schedule { listings: lines.map(listing_of) }, trip, moment_of(now))
   expect found.suggestion?.takeoff == best.map(moment_of)
 }

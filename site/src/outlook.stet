@@ -16,8 +16,9 @@ pub fn Outlook.new(schedule: Schedule, party: ListedParty, now: Moment) -> Outlo
   }
 
   // It says not to board just while the wait after some dive is running, and runs past the flight.
-  claim result.must_not_fly_home() == any ended in party.trip.dive_ends {
-    now < ended + 1h * schedule.dive_wait.hours
+  claim result.must_not_fly_home() == any ended: Moment {
+    planner.counts_as_dive(party.trip, ended, now)
+      and now < ended + 1h * schedule.dive_wait.hours
       and not planner.has_waited_for_flight(schedule, ended, party.trip)
   }
 
