@@ -148,3 +148,21 @@ pub proof fn a_setback_is_a_warning(
     after.problems.is_empty() or is_warned
   }
 }
+
+// However many problems a party already has, no change makes one of its boats too late without a
+// warning.
+pub proof fn a_late_booking_is_a_warning(
+  old_schedule: Schedule,
+  old_trip: Trip,
+  schedule: Schedule,
+  trip: Trip,
+  now: Moment,
+  boat_ends: Moment,
+) {
+  spec before = planner.plan(old_schedule, old_trip, now)
+  spec after = planner.plan(schedule, trip, now)
+
+  claim if planner.allows_dive(old_schedule, before, boat_ends) {
+    planner.allows_dive(schedule, after, boat_ends) or between(before, after).is_warning()
+  }
+}

@@ -11,3 +11,7 @@ pub fn Outing.description(self) -> Text {
   destination = if @site.is_blank() { "" } else { " to {@site}" }
   "the boat{destination}, {full(@leaves)} to {short(@ends)}"
 }
+
+pub fn describe_all(outings: [Outing]) -> Text {
+  outings.sorted_by(it => it.ends).map(it => it.description()).join(", and ")
+}

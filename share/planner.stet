@@ -1,6 +1,7 @@
 // Works backward from a party's flight to its seaplane, its checkout and its last dive. The page
 // plans with this too, so that a countdown goes on through an outage and a form can show what a
 // change would do.
+import ./outing { Outing }
 import ./party { Flight, Trip }
 import ./resort_time
 import ./schedule { Schedule }
@@ -22,6 +23,7 @@ pub type Problem =
   | dived_too_late  // The party would take off before its wait is over.
   | left_behind     // The confirmed seaplane has gone, and the party may still be here.
   | checkout_overdue
+  | booked_too_late  // A boat that has yet to leave would end after the last dive.
 
 // The seaplane that a party's deadlines count back from.
 pub data Departure { seaplane: Seaplane, is_confirmed: Bool, last_dive: Moment, checkout: Moment }
@@ -74,6 +76,11 @@ pub spec fn is_workable(schedule: Schedule, trip: Trip, seaplane: Seaplane, now:
   is_in_timetable(schedule.listings, seaplane)
     and seaplane.takeoff > now
     and is_safe(schedule, trip, seaplane, now)
+}
+
+// The plan has a seaplane, and a dive that ends then has had its full wait at that one's takeoff.
+pub spec fn allows_dive(schedule: Schedule, plan: Plan, ends: Moment) -> Bool {
+  plan.departure is some(it) and has_waited(schedule, ends, it.seaplane)
 }
 
 // It flies no more than a week before the day of the flight.
@@ -198,6 +205,11 @@ pub fn plan(schedule: Schedule, trip: Trip, now: Moment) -> Plan {
       and is_safe(schedule, trip, it.seaplane, now)
   }
 
+  // Nor is anyone on the island booked on a boat that would have them fly too soon.
+  claim if result.problems.is_empty() and trip.stage is not :left {
+    every boat in trip.boats { allows_dive(schedule, result, boat.ends) }
+  }
+
   // However they get to Malé, nobody flies home inside the wait without being told of it.
   claim every ended: Moment {
     if counts_as_dive(trip, ended, now) {
@@ -294,8 +306,8 @@ fn problems_of(
   }
 
   // Nobody is hurried toward a seaplane that they mustn't board.
-  if problems.has(:dived_too_late) { return problems }
-  if trip.stage is :staying and departure is some(it) {
+  may_board = not problems.has(:dived_too_late)
+  if may_board and trip.stage is :staying and departure is some(it) {
     if it.seaplane.takeoff <= now {
       problems.push(:left_behind)
     } else if it.checkout < now {
@@ -303,11 +315,21 @@ fn problems_of(
     }
   }
 
-  if trip.stage is :checked_out and held_seaplane(schedule, trip) is some(held) {
+  if may_board and trip.stage is :checked_out and held_seaplane(schedule, trip) is some(held) {
     if now - held.takeoff >= time_to_see_off { problems.push(:left_behind) }
   }
 
+  if not late_boats(trip, departure?.last_dive, now).is_empty() { problems.push(:booked_too_late) }
   problems
+}
+
+// The boats that have yet to leave and end after that last-dive time, or all that have yet to leave
+// if there's no such time.
+pub fn late_boats(trip: Trip, last_dive: Moment?, now: Moment) -> List<Outing> {
+  if trip.stage is :left { return [] }
+  trip.boats.filter(
+    it => not it.is_out(now) and not (last_dive is some(limit) and it.ends <= limit)
+  )
 }
 
 // ## After a late dive
@@ -423,6 +445,22 @@ pub proof fn problems_are_real(schedule: Schedule, trip: Trip, now: Moment) {
 
   claim found.problems.has(:checkout_overdue)
     == (is_awaited and found.departure is some(it) and it.checkout < now < it.seaplane.takeoff)
+
+  claim found.problems.has(:booked_too_late)
+    == (trip.stage is not :left and any boat in trip.boats {
+      now < boat.leaves and not allows_dive(schedule, found, boat.ends)
+    })
+}
+
+// A boat moves no deadline, and until it leaves, it doesn't change the suggestion or the wait.
+pub proof fn a_booking_moves_nothing(schedule: Schedule, trip: Trip, now: Moment) {
+  spec found = plan(schedule, trip, now)
+  spec ashore = plan(schedule, Trip { ..trip, boats: [] }, now)
+
+  claim found.departure == ashore.departure
+  claim if trip.stage is :left or every boat in trip.boats { now < boat.leaves } {
+    found.suggestion == ashore.suggestion and found.clear_to_fly == ashore.clear_to_fly
+  }
 }
 
 // No party stays on the board with no problem an hour after its confirmed seaplane took off.
@@ -435,7 +473,8 @@ pub proof fn nobody_is_forgotten(schedule: Schedule, trip: Trip, now: Moment) {
 }
 
 // Nobody is alarmed for nothing. If a party's own seaplane works, or any does while it has no
-// seats, it has no problem until that seaplane's checkout has passed.
+// seats, and its boats end in time for that seaplane, it has no problem until that seaplane's
+// checkout has passed.
 pub proof fn a_sound_plan_has_no_problem(
   schedule: Schedule,
   trip: Trip,
@@ -448,6 +487,7 @@ pub proof fn a_sound_plan_has_no_problem(
     or trip.confirmed is none and is_near_flight(trip, seaplane)
   require trip.stage is not :staying
     or (seaplane.takeoff - now).seconds() >= schedule.transfer.checkout_minutes * 60
+  require every boat in trip.boats { has_waited(schedule, boat.ends, seaplane) }
 
   claim plan(schedule, trip, now).problems.is_empty()
 }

@@ -181,6 +181,32 @@ test "a boat counts for a party that has checked out, and for nothing once it ha
   }
 }
 
+test "a party is booked too late until its boat leaves, if that ends after its last dive" {
+  (trip, schedule) = (flying_home(3, "18:00"), three_a_day())
+  now = each(monday(), march_at(2, "08:59"))
+  expect plan(schedule, on_tuesdays_boat(trip), now) == plan(schedule, trip, now)
+
+  late = on_tuesdays_boat(on_tuesdays_boat(trip), ends: "11:31")
+  expect plan(schedule, late, now)
+    == Plan { ..plan(schedule, trip, now), problems: [:booked_too_late] }
+  expect plan(schedule, Trip { ..late, stage: :checked_out }, now).problems == [:booked_too_late]
+  expect plan(schedule, Trip { ..late, stage: :left }, now).problems.is_empty()
+}
+
+test "a party with no seaplane is booked too late on any boat, however far off its flight is" {
+  trip = on_tuesdays_boat(flying_home(30, "18:00"))
+  expect plan(Schedule {}, trip, monday()).problems == [:no_connection, :booked_too_late]
+  expect plan(Schedule {}, trip, march_at(2, "09:00")).problems == [:no_connection]
+}
+
+test "a late booking hides no other problem, and no other hides it" {
+  trip = on_tuesdays_boat(confirmed_on("C", 1, flying_home(1, "22:00")))
+  now = march_at(1, "15:30")
+  expect plan(three_a_day(), trip, now).problems == [:checkout_overdue, :booked_too_late]
+  grounded = Trip { ..trip, dive_ends: [march_at(1, "12:00")] }
+  expect plan(three_a_day(), grounded, now).problems == [:dived_too_late, :booked_too_late]
+}
+
 // ## Against a slow model, which counts whole hours from the start of March
 
 type Hour = Int where 0 <= it <= 20

@@ -180,4 +180,5 @@ pub table title_of(problem: Problem) -> Str {
   :dived_too_late   => "Dived too late"
   :left_behind      => "Seaplane has gone"
   :checkout_overdue => "Checkout overdue"
+  :booked_too_late  => "Booked too late"
 }

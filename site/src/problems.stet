@@ -1,4 +1,5 @@
 // What's wrong with a plan, and what would mend it.
+import ../../share/outing
 import ../../share/planner { Problem }
 import ../../share/resort_time { full, span }
 import ../../share/schedule { Schedule }
@@ -28,7 +29,16 @@ fn explanation(problem: Problem, outlook: Outlook, schedule: Schedule) -> Text {
       "{confirmed} was due to take off, and they haven't {not_done}. If they were on it, mark them as left.{instead(outlook)}"
     }
     :checkout_overdue => "They haven't checked out, and their seaplane takes off in {span(outlook.leaves() - outlook.now)}."
+    :booked_too_late => late_booking(outlook)
   }
+}
+
+fn late_booking(outlook: Outlook) -> Text {
+  last_dive = outlook.plan.departure?.last_dive
+  boats = outing.describe_all(planner.late_boats(outlook.party.trip, last_dive, outlook.now))
+  limit = last_dive.map(it => "their last dive has to end by {full(it)}")
+    else "they have no last-dive time, since they have no seaplane"
+  "They're booked on {boats}, but {limit}. Change the booking, or their seaplane or flight."
 }
 
 fn instead(outlook: Outlook) -> Text {
