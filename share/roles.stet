@@ -3,7 +3,7 @@
 // later, since a saved rank can't change its meaning.
 pub table Role | rank: Int | title: Str    | duties: Str {
   observer     | 0         | "Observer"    | "Sees the departures, and changes nothing."
-  dive_center  | 1         | "Dive center" | "Logs dives, and sets the wait after diving."
+  dive_center  | 1         | "Dive center" | "Books boats, logs dives, and sets the wait after diving."
   front_desk   | 2         | "Front desk"  | "Enters flights and the timetable, and confirms seaplanes."
   manager      | 5         | "Manager"     | "Invites people, and can demote or disable any other manager."
 }

@@ -12,6 +12,7 @@ pub table Action   | role: Role   | refusal: Str {
   change_parties   | :front_desk  | "Only the front desk can change a party or its flight."
   change_timetable | :front_desk  | "Only the front desk can change the timetable and its margins."
   log_dives        | :dive_center | "Only the dive center can change the dive log."
+  change_boats     | :dive_center | "Only the dive center can book, change, cancel or log a boat."
   set_dive_wait    | :dive_center | "Only the dive center can set the wait after diving."
 }
 

@@ -7,6 +7,7 @@ import ../share/resort_time { clock, march }
 import ../share/roles { Role }
 import ../share/timetable { Listing, daily }
 import ./account { signed_in }
+import ./boats { book_boat }
 import ./departures { confirm_on, move_to }
 import ./dives { log_dive }
 import ./main { play }
@@ -87,10 +88,10 @@ const for_looking = """
   /_calls/account/* /_calls/live /_calls/scheduling/current /_calls/dives/of_party
   /_calls/dives/recent /_calls/history/of_party /_calls/history/warnings /_calls/parties/one
   /_calls/parties/on_island /_calls/parties/recently_left /_calls/parties/time_now
-  /_calls/history/warned_leavers /_calls/parties/in_transit
+  /_calls/history/warned_leavers /_calls/parties/in_transit /_calls/boats/booked
   """
 
-const for_the_dive_center = "/_calls/dives/* /_calls/scheduling/set_dive_wait"
+const for_the_dive_center = "/_calls/boats/* /_calls/dives/* /_calls/scheduling/set_dive_wait"
 
 // This is called twice, on one server.
 fn set_up_colleagues(name: Str) -> Customer {
@@ -131,6 +132,7 @@ fn do_a_days_work(desk: TestClient, diver: TestClient, name: Str) {
   cancel(desk, name, 2)
   for time in ["09:00", "11:00"] { log_dive(diver, id, 1, time) }
   diver.send(Server.dives.remove(id, diver.send(Server.dives.of_party(id))[0].id))
+  _ = book_boat(diver, [id])
   leaver = add_party(desk, name, 1, "23:25")
   move_to(desk, leaver, :left)
   log_dive(diver, leaver, 1, "12:00")

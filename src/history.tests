@@ -14,7 +14,7 @@ import ./scheduling {
 
 with scenarios
 
-fn warned_of(client: TestClient) -> List<Text> {
+pub fn warned_of(client: TestClient) -> List<Text> {
   client.send(Server.history.warnings()).map(change => "{change.by} {change.what}")
 }
 

@@ -122,6 +122,12 @@ export mutation delete(user: User, edit db: State, edit tx: Tx, seen: Seen<Liste
     fail calls.invalid("This party has dives in the log, so it can't be deleted. Mark it as left.")
   }
 
+  if db.is_on_a_boat(id) {
+    fail calls.invalid(
+      "This party is on a dive boat, so it can't be deleted until the dive center takes it off."
+    )
+  }
+
   db.parties.remove(id)
 }
 

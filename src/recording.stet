@@ -2,6 +2,7 @@
 // with the State after it, so no mutation can forget to warn anyone.
 import server/saved_state { Tx }
 import ../share/effects
+import ../share/outing { Outing }
 import ../share/party { Flight, Trip }
 import ../share/planner { Plan }
 import ../share/resort_time { day_text, full, span }
@@ -164,6 +165,7 @@ fn trip_change(before: Trip?, after: Trip) -> Text? {
   }
 
   if was.dive_ends != after.dive_ends { return dive_change(was.dive_ends, after.dive_ends) }
+  if was.boats != after.boats { return boat_change(was.boats, after.boats) }
   if was.stage == after.stage { return none }
   match after.stage {
     :staying => "undid the checkout"
@@ -181,6 +183,11 @@ fn dive_change(before: [Moment], after: [Moment]) -> Text {
   }
 
   "changed the dive log"
+}
+
+fn boat_change(before: [Outing], after: [Outing]) -> Text {
+  added = one_more_in(after, before) else return "changed their boats"
+  "booked them on {added.description()}"
 }
 
 fn one_more_in<T: Equal + Copy + Owned>(more: [T], fewer: [T]) -> T? {

@@ -3,6 +3,7 @@ import server/backend
 import server/http
 import ./account
 import ./account_mail
+import ./boats
 import ./departures
 import ./dives
 import ./history
@@ -22,6 +23,7 @@ pub fn config() -> http.Config {
 // A file's add_routes serves its queries and mutations.
 pub fn add(edit router: backend.Router) {
   account.add_routes(edit router)
+  boats.add_routes(edit router)
   departures.add_routes(edit router)
   dives.add_routes(edit router)
   history.add_routes(edit router)

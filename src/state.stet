@@ -5,7 +5,9 @@ import server/members
 import server/private_rows { Private }
 import server/saved_state
 import server/store
+import ../share/boat { Boat, Booking }
 import ../share/effects { Effect }
+import ../share/outing { Outing }
 import ../share/party { DiveSite, Flight, Guests, Stage, Trip }
 import ../share/planner
 import ../share/roles { Role }
@@ -45,6 +47,23 @@ pub fn ServiceRow.listing(self, id: Str) -> Listing {
 
 pub data Dive { id: Text, ended: Moment, site: DiveSite, logged_by: Text }
 
+pub data BoatRow { revision: Int = 1, booking: Booking }
+
+pub fn BoatRow.boat(self, id: Str) -> Boat { Boat { id, revision: @revision, booking: @booking } }
+
+// Each boat is under the id of every party on it.
+pub data BoatIndexes { aboard: store.Index<Text> }
+
+pub BoatIndexes is store.Indexes<Text, BoatRow> {
+  fn add_keys(edit self, _id: Text, row: BoatRow) {
+    claim every id: Text {
+      @aboard.has(id) == ((old @aboard).has(id) or row.booking.party_ids.has(id))
+    }
+
+    for party_id in row.booking.party_ids { @aboard.add(party_id) }
+  }
+}
+
 // One change in a party's history. `by` is a user's id, and `what` says what they did.
 pub data Entry { at: Moment, by: Text, what: Text, effect: Effect }
 
@@ -73,6 +92,7 @@ pub type State {
 
   // Who acknowledged a warning, by its entry's id and their team's rank.
   pub acknowledged: store.Table<(Text, Int), Text> = store.Table(),
+  pub boats: store.Table<Text, BoatRow, store.InMemory, BoatIndexes> = store.Table(),  // by id
 }
 
 pub State is store.Tables
@@ -126,9 +146,26 @@ pub fn State.dives_of(self, party_id: Str) -> List<Dive> {
   @dives.get(party_id) else []
 }
 
+pub fn State.is_on_a_boat(self, party_id: Str) -> Bool { not @outings_of(party_id).is_empty() }
+
+fn State.outings_of(self, party_id: Str) -> List<Outing> {
+  claim every it: Outing {
+    result.has(it)
+      == (@boats.row(it.boat_id) is some(row)
+        and row.booking.party_ids.has(party_id)
+        and it == row.booking.outing(it.boat_id))
+  }
+
+  @boats.all_with_key(it => it.aboard, party_id).map(row => row.value().booking.outing(row.key()))
+}
+
+pub spec fn State.may_join(self, id: Str, ends: Moment, now: Moment) -> Bool {
+  @parties.row(id) is some(party) and boat.may_join(@schedule(), @trip(id, party), ends, now)
+}
+
 pub fn State.trip(self, party_id: Str, party: Party) -> Trip {
   claim result.flight == party.flight and result.confirmed == party.confirmed
-  claim result.stage == party.stage
+  claim result.stage == party.stage and result.boats == @outings_of(party_id)
 
   // No dive in the log is left out, and none is made up.
   claim every ended: Moment {
@@ -137,7 +174,13 @@ pub fn State.trip(self, party_id: Str, party: Party) -> Trip {
   }
 
   dive_ends = @dives_of(party_id).map(dive => dive.ended)
-  Trip { flight: party.flight, confirmed: party.confirmed, stage: party.stage, dive_ends }
+  Trip {
+    flight: party.flight,
+    confirmed: party.confirmed,
+    stage: party.stage,
+    dive_ends,
+    boats: @outings_of(party_id),
+  }
 }
 
 pub const database = saved_state.Database<State>.new()
@@ -192,6 +235,7 @@ pub State is saved_state.Stored {
       dive_wait,
       history,
       acknowledged,
+      boats,
     } = after
 
     only_own_name = names.all_changes(before.names, (member_id, _, _) => member_id == tx.user_id)
@@ -209,9 +253,10 @@ pub State is saved_state.Stored {
 
     is_dive_center = tx.role == Role.dive_center.rank
     only_the_dive_center = dives.all_changes(before.dives, (_, _, _) => is_dive_center)
+      and boats.all_changes(before.boats, (_, _, _) => is_dive_center)
       and (is_dive_center or dive_wait == before.dive_wait)
     kept_dives =
-      tx.keeps_rule("only the dive center changes dives and the wait", only_the_dive_center)
+      tx.keeps_rule("only the dive center changes dives, boats and the wait", only_the_dive_center)
     proved require kept_dives
 
     is_revised = parties.all_changes(
@@ -220,6 +265,10 @@ pub State is saved_state.Stored {
     )
       and services.all_changes(
         before.services,
+        (_, old_row, new_row) => is_raised(old_row?.revision, new_row?.revision),
+      )
+      and boats.all_changes(
+        before.boats,
         (_, old_row, new_row) => is_raised(old_row?.revision, new_row?.revision),
       )
       and account_revisions.all_changes(
@@ -240,11 +289,24 @@ pub State is saved_state.Stored {
     kept_seaplanes = tx.keeps_rule("only a seaplane that works is confirmed", confirms_what_works)
     proved require kept_seaplanes
 
-    keeps_divers = parties.all_changes(before.parties, (id, _, new_row) => {
-      new_row is not none or not dives.has(id)
+    books_in_time = boats.all_changes(before.boats, (_, old_row, new_row) => {
+      booking = new_row?.booking else return true
+      booking.party_ids.all(id => {
+        old_row?.booking is some(was) and was.party_ids.has(id) and booking.ends() <= was.ends()
+          or may_be_booked(after, id, booking.ends(), tx.now)
+      })
     })
 
-    kept_divers = tx.keeps_rule("a party that has dived isn't deleted", keeps_divers)
+    kept_bookings =
+      tx.keeps_rule("nobody is put on a boat that ends after their last dive", books_in_time)
+    proved require kept_bookings
+
+    keeps_divers = parties.all_changes(before.parties, (id, _, new_row) => {
+      new_row is not none or not dives.has(id) and not after.is_on_a_boat(id)
+    })
+
+    kept_divers =
+      tx.keeps_rule("a party that has dived or is on a boat isn't deleted", keeps_divers)
     proved require kept_divers
 
     leaves_leavers = parties.all_changes(before.parties, (_, old_row, new_row) => {
@@ -294,6 +356,20 @@ fn may_be_confirmed(db: State, id: Str, party: Party, seaplane: Seaplane, now: M
     and now < seaplane.takeoff
     and seaplane.landing + 1m * db.transfer.connection_minutes <= party.flight.departs()
     and log.all(dive => dive.ended + 1h * db.dive_wait.hours <= seaplane.takeoff)
+    and (party.stage is :left or db.boats.all().values().all(it => {
+      not it.booking.party_ids.has(id)
+        or now < it.booking.leaves()
+        or it.booking.ends() + 1h * db.dive_wait.hours <= seaplane.takeoff
+    }))
+}
+
+// This counts forward from the boat to the takeoff, apart from the mutations' own check.
+fn may_be_booked(db: State, id: Str, ends: Moment, now: Moment) -> Bool {
+  claim result == db.may_join(id, ends, now)
+
+  party = db.parties.get(id) else return false
+  departure = planner.plan(db.schedule(), db.trip(id, party), now).departure else return false
+  party.stage is :staying and departure.seaplane.takeoff - ends >= 1h * db.dive_wait.hours
 }
 
 // A revision is none before its row is added, and after it's removed.

@@ -21,6 +21,24 @@ fn dived_at(ended: Moment) -> State {
   sample
 }
 
+// It takes the Satos out on that day of March.
+fn boat_for_sato(day: Int, leaves: Str, ends: Str) -> BoatRow {
+  BoatRow {
+    booking: Booking {
+      day: march(day),
+      leaving_time: clock(leaves),
+      end_time: clock(ends),
+      party_ids: ["sato"],
+    },
+  }
+}
+
+fn booked_on(row: BoatRow) -> State {
+  var sample = sample_state()
+  sample.boats.put("1", row)
+  sample
+}
+
 // Returns whether the rules let Ann make this edit, at 14:00 on Monday.
 fn is_allowed(role: Role, before: State = sample_state(), make_edit: fn(edit State)) -> Bool {
   var after = copy before, tx = saved_state.fake_tx("ann", march_at(1, "14:00"), role.rank)
@@ -57,7 +75,7 @@ test "only the front desk changes flights and seaplanes" {
   expect is_allowed(role, current => current.transfer = Transfer { revision: 2 }) == is_desk
 }
 
-test "only the dive center changes dives and the wait" {
+test "only the dive center changes dives, boats and the wait" {
   role = each(Role.all)
   is_theirs = role is :dive_center
   expect is_allowed(role, current => current.dives.put("sato", [])) == is_theirs
@@ -67,6 +85,10 @@ test "only the dive center changes dives and the wait" {
     current => current.dives.remove("sato"),
   ) == is_theirs
   expect is_allowed(role, current => current.dive_wait = DiveWait { revision: 2 }) == is_theirs
+
+  row = boat_for_sato(2, "09:00", "11:30")
+  expect is_allowed(role, current => current.boats.put("1", row)) == is_theirs
+  expect is_allowed(role, before: booked_on(row), current => current.boats.remove("1")) == is_theirs
 }
 
 test "each change raises its record's revision" {
@@ -80,6 +102,9 @@ test "each change raises its record's revision" {
 
   expect not is_allowed(:front_desk, current => current.transfer.connection_minutes = 90)
   expect not is_allowed(:dive_center, current => current.dive_wait.hours = 18)
+  expect not is_allowed(:dive_center, before: booked_on(boat_for_sato(2, "09:00", "11:30")), it => {
+    it.boats.put("1", boat_for_sato(2, "09:00", "11:00"))
+  })
 
   var revised = sample_state()
   revised.account_revisions.put("bo", 3)
@@ -118,9 +143,34 @@ test "a seaplane that's canceled, retimed or off the timetable isn't confirmed" 
   expect is_allowed(:front_desk, before: changed, current => confirm(edit current, "A", 4))
 }
 
-test "a party that has dived isn't deleted" {
-  dived = dived_at(march_at(1, "12:00"))
-  expect not is_allowed(:front_desk, before: dived, current => current.parties.remove("sato"))
+test "a boat counts against a confirmation from the minute that it leaves" {
+  (leaves, ends) = (each("14:00", "14:01"), each("16:00", "16:01"))
+  before = booked_on(boat_for_sato(1, leaves, ends))
+  expect is_allowed(:front_desk, before: before, current => confirm(edit current, "C", 2))
+    == (leaves == "14:01" or ends == "16:00")
+}
+
+test "nobody is put on a boat that ends after their last dive" {
+  (ends, stage) = (each("11:30", "11:31"), each(Stage.all))
+  var before = sample_state()
+  revise_party(edit before, party => party.stage = stage)
+  expect is_allowed(
+    :dive_center,
+    before: before,
+    it => it.boats.put("1", boat_for_sato(3, "09:00", ends)),
+  ) == (ends == "11:30" and stage is :staying)
+}
+
+test "a boat that's already too late may be changed, but not to end later" {
+  (before, ends) = (booked_on(boat_for_sato(3, "09:00", "12:00")), each("11:59", "12:00", "12:01"))
+  changed = BoatRow { ..boat_for_sato(3, "08:00", ends), revision: 2 }
+  expect is_allowed(:dive_center, before: before, it => it.boats.put("1", changed))
+    == (ends != "12:01")
+}
+
+test "a party that has dived or is on a boat isn't deleted" {
+  before = each(dived_at(march_at(1, "12:00")), booked_on(boat_for_sato(2, "09:00", "11:30")))
+  expect not is_allowed(:front_desk, before: before, current => current.parties.remove("sato"))
 }
 
 test "a party that has left can only be brought back" {

@@ -1,0 +1,62 @@
+// The dive boats that are booked. A boat is kept only until it's logged or canceled.
+import calls
+import server/backend { Tx, User }
+import ../share/boat { Boat, Booking }
+import ../share/resort_time
+import ../share/roles { Role }
+import ./access
+import ./state { BoatRow, State }
+
+// The earliest end comes first.
+export query booked(_user: User, db: State) -> List<Boat> {
+  claim succeeds and every it: Boat {
+    result.has(it) == (db.boats.row(it.id) is some(row) and it == row.boat(it.id))
+  }
+
+  claim succeeds
+    and every i in 1..result.size { result[i - 1].booking.ends() <= result[i].booking.ends() }
+
+  db.boats.all().map(row => row.value().boat(row.key())).sorted_by(it => it.booking.ends())
+}
+
+export mutation book(user: User, edit db: State, edit tx: Tx, booking: Booking) -> Text {
+  claim succeeds
+    == (old tx.role == Role.dive_center.rank
+      and booking.ends() > old tx.now
+      and every id in booking.party_ids { (old db).may_join(id, booking.ends(), old tx.now) })
+
+  claim if succeeds { db.boats.row(result) == BoatRow { booking } }
+
+  access.permit(tx, :change_boats)
+  check_is_ahead(booking.ends(), tx.now)
+  check_may_join(user, db, booking.party_ids, booking.ends(), tx.now)
+  id = tx.new_id()
+  db.boats.insert(id, BoatRow { booking })
+  id
+}
+
+fn check_is_ahead(ends: Moment, now: Moment) {
+  if ends <= now {
+    fail calls.invalid(
+      "The boat's end has to be in the future. It's now {resort_time.full(now)} here."
+    )
+  }
+}
+
+// The refusal names every party that's in the way.
+fn check_may_join(user: User, db: State, party_ids: [Text], ends: Moment, now: Moment) {
+  claim succeeds == every id in party_ids { db.may_join(id, ends, now) }
+
+  schedule = db.schedule()
+  var reasons = List<Text>()
+  for id in party_ids {
+    party = access.party(db, id)
+    if boat.obstacle(schedule, db.trip(id, party), ends, now) is some(obstacle) {
+      reasons.push("{access.guests(user, party).name} {obstacle}.")
+    }
+  }
+
+  if not reasons.is_empty() {
+    fail calls.invalid("The boat wasn't saved. {reasons.join(" ")}")
+  }
+}

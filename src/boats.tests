@@ -1,0 +1,150 @@
+import server/scenarios { TestClient }
+import ../share/boat { Aboard }
+import ../share/party
+import ../share/planner
+import ../share/resort_time { clock, march }
+import ./departures { confirm_on, move_to }
+import ./dives
+import ./history { warned_of }
+import ./main { play }
+import ./parties { add_party, as_seen, skip_to }
+import ./people { invited }
+import ./scheduling { desk_with_timetable, set_wait }
+
+with scenarios
+
+pub data Island { desk: TestClient, dive_center: TestClient, sato: Text, rossi: Text }
+
+// Neither has seats, so Sato's last dive is by Tuesday 11:30, and Rossi's by Wednesday 11:30.
+pub fn island() -> Island {
+  (desk, dive_center) = (desk_with_timetable(), invited("Bo", :dive_center))
+  (sato, rossi) = (add_party(desk, "Sato", 3, "18:00"), add_party(desk, "Rossi", 4, "18:00"))
+  Island { desk, dive_center, sato, rossi }
+}
+
+// "The boat" takes both to Manta Point on Tuesday, from 09:00 to 11:30.
+pub fn island_with_boat() -> Island {
+  found = island()
+  _ = book_boat(found.dive_center, [found.sato, found.rossi])
+  found
+}
+
+pub fn book_boat(
+  client: TestClient,
+  party_ids: Aboard,
+  day: Int = 2,
+  leaves: Str = "09:00",
+  ends: Str = "11:30",
+  site: Str = "Manta Point",
+) -> Text {
+  client.send(Server.boats.book(Booking {
+    day: march(day),
+    leaving_time: clock(leaves),
+    end_time: clock(ends),
+    site,
+    party_ids,
+  }))
+}
+
+pub fn boats_of(client: TestClient) -> List<Boat> { client.send(Server.boats.booked()) }
+
+fn plan_for(client: TestClient, id: Str) -> planner.Plan {
+  (schedule, trip) = (client.send(Server.scheduling.current()), as_seen(client, id).value.trip)
+  planner.plan(schedule, trip, client.send(Server.parties.time_now()))
+}
+
+fn history_of(client: TestClient, id: Str) -> List<Text> {
+  client.send(Server.history.of_party(id)).map(change => change.what)
+}
+
+test "a boat may end at a party's last-dive time and no later, and moves no deadline" {
+  play(() => {
+    Island { desk, dive_center, sato, rossi } = island()
+    plans = [sato, rossi].map(id => plan_for(desk, id))
+    expect book_boat(dive_center, each([sato, rossi], [rossi, sato]), ends: "11:31") fails e
+      and e.message == "The boat wasn't saved. Sato has to end their last dive by Tue 2 Mar 11:30."
+    expect boats_of(desk).is_empty() and history_of(desk, rossi).size == 1
+
+    id = book_boat(dive_center, [sato, rossi])
+    expect boats_of(desk).map(it => it.id) == [id]
+    expect [sato, rossi].map(it => plan_for(desk, it)) == plans
+    expect warned_of(desk).is_empty() and warned_of(dive_center).is_empty()
+    expect desk.send(Server.dives.recent()).is_empty()
+    for party in [sato, rossi] {
+      expect history_of(desk, party)[0]
+        == "booked them on the boat to Manta Point, Tue 2 Mar 09:00 to 11:30"
+    }
+  })
+}
+
+test "a boat may already have left, but its end has to be ahead" {
+  play(() => {
+    Island { dive_center, rossi, .. } = island()
+    skip_to(dive_center, 1, "14:00")
+    expect book_boat(dive_center, [rossi], day: 1, leaves: "13:00", ends: "14:00") fails e
+      and e.message.contains("has to be in the future")
+    _ = book_boat(dive_center, [rossi], day: 1, leaves: "13:30", ends: "14:01")
+  })
+}
+
+test "a refusal names each party that's in the way, with its own reason" {
+  play(() => {
+    Island { desk, dive_center, sato, rossi } = island()
+    okafor = add_party(desk, "Okafor", 1, "16:00")
+    (stage, reason) = each((party.Stage.checked_out, "has checked out"), (:left, "has left"))
+    move_to(desk, sato, stage)
+    expect book_boat(dive_center, [okafor, rossi, sato], ends: "10:00") fails e
+      and e.message
+        == "The boat wasn't saved. Okafor has no seaplane, and so no last-dive time. Sato {reason}."
+    expect book_boat(dive_center, [rossi, "gone"]) fails e and e.kind is :not_found
+    expect boats_of(desk).is_empty()
+  })
+}
+
+test "a party may be on several boats, which are listed by their ends" {
+  play(() => {
+    Island { desk, dive_center, rossi, .. } = island_with_boat()
+    _ = book_boat(dive_center, [rossi], leaves: "08:00", ends: "15:00", site: "Far Thila")
+    _ = book_boat(dive_center, [rossi], leaves: "10:00", ends: "11:00", site: "")
+    expect boats_of(desk).map(it => Text(it.booking.site)) == ["", "Manta Point", "Far Thila"]
+    expect history_of(desk, rossi)[0] == "booked them on the boat, Tue 2 Mar 10:00 to 11:00"
+  })
+}
+
+test "a seaplane inside the wait after a boat can be confirmed until the minute that it leaves" {
+  play(() => {
+    Island { desk, dive_center, sato, rossi } = island_with_boat()
+    if each(true, false) {
+      skip_to(desk, 2, "08:59")
+      confirm_on(desk, sato, "TMA 101", 3)
+      expect plan_for(desk, sato).problems == [:booked_too_late]
+      for team in [desk, dive_center] {
+        expect warned_of(team) == ["Aisha confirmed TMA 101, Wed 3 Mar 07:00"]
+      }
+    } else {
+      skip_to(desk, 2, "09:00")
+      expect confirm_on(desk, sato, "TMA 101", 3) fails e
+        and e.message.contains("wait after diving")
+      confirm_on(desk, sato, "TMA 202", 3)
+    }
+
+    expect plan_for(desk, rossi).problems.is_empty()
+  })
+}
+
+test "a party's boats count for nothing while it has left, and warn when it's brought back" {
+  play(() => {
+    Island { desk, dive_center, sato, rossi } = island_with_boat()
+    move_to(desk, sato, :left)
+    set_wait(dive_center, 25)
+    (time, problem) = each(("08:59", planner.Problem.booked_too_late), ("09:00", :dived_too_late))
+    skip_to(desk, 2, time)
+    expect desk.send(Server.history.warnings()).map(it => it.entry.party_id) == [rossi]
+
+    move_to(desk, sato, :checked_out)
+    for team in [desk, dive_center] {
+      warnings = team.send(Server.history.warnings()).filter(it => it.entry.party_id == sato)
+      expect warnings.map(it => it.effect.new_problems) == [[problem]]
+    }
+  })
+}
