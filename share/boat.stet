@@ -31,6 +31,15 @@ pub fn Booking.outing(self, boat_id: Str) -> Outing {
   Outing { boat_id, leaves: @leaves(), ends: @ends(), site: @site }
 }
 
+// The parties that an edit is checked for: those that it adds, or all if it makes the end later.
+pub fn Booking.parties_to_check(self, was: Booking) -> List<Text> {
+  claim every id: Text {
+    result.has(id) == (@party_ids.has(id) and (not was.party_ids.has(id) or was.ends() < @ends()))
+  }
+
+  if @ends() > was.ends() { @party_ids } else { @party_ids.filter(id => not was.party_ids.has(id)) }
+}
+
 // The party is staying, and has a last-dive time that's no earlier than this end.
 pub spec fn may_join(schedule: Schedule, trip: Trip, ends: Moment, now: Moment) -> Bool {
   trip.stage is :staying and planner.allows_dive(schedule, planner.plan(schedule, trip, now), ends)

@@ -5,7 +5,7 @@ import server/backend { Tx, User }
 import server/private_rows
 import ../share/party { Guests }
 import ../share/roles { Role }
-import ./state { Party, ServiceRow, State }
+import ./state { BoatRow, Party, ServiceRow, State }
 
 // Each action belongs to one role.
 pub table Action   | role: Role   | refusal: Str {
@@ -85,4 +85,9 @@ pub fn permit_dives_of(user: User, db: State, tx: Tx, id: Str) {
 pub fn service_to_change(db: State, tx: Tx, id: Str) -> ServiceRow {
   permit(tx, :change_timetable)
   db.services.get(id) else fail calls.not_found("That seaplane has been taken off the timetable.")
+}
+
+pub fn boat_to_change(db: State, tx: Tx, id: Str) -> BoatRow {
+  permit(tx, :change_boats)
+  db.boats.get(id) else fail calls.not_found("That boat has already been logged or canceled.")
 }

@@ -7,7 +7,7 @@ import ../share/resort_time { clock, march }
 import ../share/roles { Role }
 import ../share/timetable { Listing, daily }
 import ./account { signed_in }
-import ./boats { book_boat }
+import ./boats { book_boat, cancel_boat, edit_boat }
 import ./departures { confirm_on, move_to }
 import ./dives { log_dive }
 import ./main { play }
@@ -132,7 +132,9 @@ fn do_a_days_work(desk: TestClient, diver: TestClient, name: Str) {
   cancel(desk, name, 2)
   for time in ["09:00", "11:00"] { log_dive(diver, id, 1, time) }
   diver.send(Server.dives.remove(id, diver.send(Server.dives.of_party(id))[0].id))
-  _ = book_boat(diver, [id])
+  for _ in 0..2 { _ = book_boat(diver, [id]) }
+  cancel_boat(diver)
+  edit_boat(diver, it => it.site = name)
   leaver = add_party(desk, name, 1, "23:25")
   move_to(desk, leaver, :left)
   log_dive(diver, leaver, 1, "12:00")

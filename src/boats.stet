@@ -1,5 +1,5 @@
 // The dive boats that are booked. A boat is kept only until it's logged or canceled.
-import calls
+import calls { Edit, Seen }
 import server/backend { Tx, User }
 import ../share/boat { Boat, Booking }
 import ../share/resort_time
@@ -33,6 +33,43 @@ export mutation book(user: User, edit db: State, edit tx: Tx, booking: Booking) 
   id = tx.new_id()
   db.boats.insert(id, BoatRow { booking })
   id
+}
+
+// Every part of an Edit comes from the browser, so only the booking is taken from it.
+export mutation update(
+  user: User,
+  edit db: State,
+  edit tx: Tx,
+  id: Text,
+  change: Edit<Boat>,
+) -> Boat {
+  claim if succeeds {
+    (old db).boats.row(id) is some(was)
+      and db.boats.row(id) is some(now)
+      and (now.booking.ends() == was.booking.ends() or now.booking.ends() > old tx.now)
+      and any Edit<Boat>.over returned typed { now.booking == typed.booking }
+  }
+
+  was = access.boat_to_change(db, tx, id)
+  booking = change.over(was.boat(id)).booking
+  if booking.ends() != was.booking.ends() { check_is_ahead(booking.ends(), tx.now) }
+  check_may_join(user, db, booking.parties_to_check(was.booking), booking.ends(), tx.now)
+  row = BoatRow { revision: was.revision + 1, booking }
+  db.boats.put(id, row)
+  row.boat(id)
+}
+
+export mutation cancel(edit db: State, edit tx: Tx, seen: Seen<Boat>) {
+  spec seen_id = seen.value.id
+  claim succeeds
+    == (old tx.role == Role.dive_center.rank
+      and (old db).boats.row(seen_id)?.boat(seen_id) == seen.value)
+
+  claim if succeeds { db.boats.row(seen_id) is none }
+
+  id = seen.value.id
+  seen.check_unchanged(access.boat_to_change(db, tx, id).boat(id))
+  db.boats.remove(id)
 }
 
 fn check_is_ahead(ends: Moment, now: Moment) {

@@ -1,3 +1,4 @@
+import tasks
 import server/scenarios { TestClient }
 import ../share/boat { Aboard }
 import ../share/party
@@ -9,7 +10,7 @@ import ./history { warned_of }
 import ./main { play }
 import ./parties { add_party, as_seen, skip_to }
 import ./people { invited }
-import ./scheduling { desk_with_timetable, set_wait }
+import ./scheduling { desk_with_timetable, listing_named, set_wait }
 
 with scenarios
 
@@ -47,6 +48,22 @@ pub fn book_boat(
 }
 
 pub fn boats_of(client: TestClient) -> List<Boat> { client.send(Server.boats.booked()) }
+
+pub fn the_boat(client: TestClient) -> Boat { copy boats_of(client)[0] }
+
+pub fn editing(seen: Boat, change: fn(edit Booking)) -> calls.ExportCall<Boat> {
+  var changed = copy seen
+  change(edit changed.booking)
+  Server.boats.update(seen.id, Edit.of(seen, changed))
+}
+
+pub fn edit_boat(client: TestClient, change: fn(edit Booking)) {
+  _ = client.send(editing(the_boat(client), change))
+}
+
+pub fn cancel_boat(client: TestClient) {
+  client.send(Server.boats.cancel(Seen.of(the_boat(client))))
+}
 
 fn plan_for(client: TestClient, id: Str) -> planner.Plan {
   (schedule, trip) = (client.send(Server.scheduling.current()), as_seen(client, id).value.trip)
@@ -146,5 +163,133 @@ test "a party's boats count for nothing while it has left, and warn when it's br
       warnings = team.send(Server.history.warnings()).filter(it => it.entry.party_id == sato)
       expect warnings.map(it => it.effect.new_problems) == [[problem]]
     }
+  })
+}
+
+// ## Editing and canceling
+
+test "a party can't be deleted until its boat is canceled" {
+  play(() => {
+    Island { desk, dive_center, sato, rossi } = island_with_boat()
+    expect desk.send(Server.parties.delete(as_seen(desk, rossi))) fails e
+      and e.message.contains("is on a dive boat")
+    cancel_boat(dive_center)
+    desk.send(Server.parties.delete(as_seen(desk, rossi)))
+    expect boats_of(desk).is_empty()
+    expect history_of(desk, sato)[0] == "canceled the boat to Manta Point, Tue 2 Mar 09:00 to 11:30"
+  })
+}
+
+test "a party that's booked too late stands in the way only of an edit that makes the end later" {
+  play(() => {
+    Island { desk, dive_center, sato, rossi } = island_with_boat()
+    set_wait(dive_center, 25)
+    edit_boat(dive_center, it => it.site = "House reef")
+    edit_boat(dive_center, it => it.end_time = clock("11:00"))
+    expect [sato, rossi].map(id => plan_for(desk, id).problems) == [[:booked_too_late], []]
+
+    refusal = "The boat wasn't saved. Sato has to end their last dive by Tue 2 Mar 10:30."
+    expect edit_boat(dive_center, it => it.end_time = clock("11:15")) fails e
+      and e.message == refusal
+    expect edit_boat(dive_center, it => it.day = march(3)) fails e
+      and e.message.starts_with(refusal)
+    edit_boat(dive_center, it => it.end_time = clock("10:30"))
+    expect plan_for(desk, sato).problems.is_empty()
+    expect history_of(desk, rossi)[0]
+      == "changed the boat to House reef, Tue 2 Mar 09:00 to 11:00, "
+        + "which is now the boat to House reef, Tue 2 Mar 09:00 to 10:30"
+    for team in [desk, dive_center] {
+      expect warned_of(team) == List<Text>.filled(2, "Bo set the wait after diving to 25 h")
+    }
+  })
+}
+
+test "an edit is checked for a party that it adds, even one that was on the boat before" {
+  play(() => {
+    Island { desk, dive_center, sato, rossi } = island_with_boat()
+    patel = add_party(desk, "Patel", 6, "18:00")
+    confirm_on(desk, sato, "TMA 101", 3)
+    edit_boat(dive_center, it => it.party_ids = [sato, rossi, patel])
+    edit_boat(dive_center, it => it.party_ids = [rossi, patel])
+    expect plan_for(desk, sato).problems.is_empty()
+    expect history_of(desk, sato)[0]
+      == "took them off the boat to Manta Point, Tue 2 Mar 09:00 to 11:30"
+    expect history_of(desk, patel)[0].starts_with("booked them on")
+    expect edit_boat(dive_center, it => it.party_ids = [sato, rossi]) fails e
+      and e.message == "The boat wasn't saved. Sato has to end their last dive by Tue 2 Mar 07:00."
+  })
+}
+
+test "a boat that's past its end can be edited, but a changed end has to be ahead" {
+  play(() => {
+    Island { dive_center, rossi, .. } = island_with_boat()
+    skip_to(dive_center, 2, "12:00")
+    edit_boat(dive_center, it => it.party_ids = [rossi])
+    ends = clock(each("11:00", "12:00"))
+    expect edit_boat(dive_center, it => it.end_time = ends) fails e
+      and e.message.contains("has to be in the future")
+    edit_boat(dive_center, it => it.end_time = clock("12:01"))
+  })
+}
+
+test "an edit that has a late boat leave now warns both teams" {
+  play(() => {
+    Island { desk, dive_center, sato, .. } = island_with_boat()
+    confirm_on(desk, sato, "TMA 101", 3)
+    skip_to(desk, 2, "08:30")
+    edit_boat(dive_center, it => it.leaving_time = clock("08:30"))
+    for team in [desk, dive_center] {
+      expect team.send(Server.history.warnings()).last()?.effect.new_problems == [:dived_too_late]
+    }
+  })
+}
+
+test "a party that has left keeps its boat from ending later, and its history follows the boat" {
+  play(() => {
+    Island { desk, dive_center, sato, rossi } = island()
+    _ = book_boat(dive_center, [sato, rossi], ends: "11:00")
+    move_to(desk, sato, :left)
+    expect edit_boat(dive_center, it => it.end_time = clock("11:01")) fails e
+      and e.message == "The boat wasn't saved. Sato has left."
+
+    skip_to(desk, 3, each("17:59", "18:00"))
+    edit_boat(dive_center, it => it.site = "")
+    cancel_boat(dive_center)
+    expect history_of(desk, sato)[0] == "canceled the boat, Tue 2 Mar 09:00 to 11:00"
+    expect history_of(desk, sato)[1].starts_with("changed the boat") and warned_of(desk).is_empty()
+  })
+}
+
+test "an old screen can't edit or cancel a boat, even one that was changed and changed back" {
+  play(() => {
+    Island { dive_center, .. } = island_with_boat()
+    (seen, colleague) = (the_boat(dive_center), invited("Cy", :dive_center))
+    edit_boat(colleague, it => it.site = "House reef")
+    if each(true, false) { edit_boat(colleague, it => it.site = "Manta Point") }
+
+    newer = the_boat(colleague)
+    expect dive_center.send(editing(seen, it => it.site = "")) fails e
+      and e.code == "changed_elsewhere"
+    expect dive_center.send(Server.boats.cancel(Seen.of(seen))) fails e
+      and e.code == "changed_elsewhere"
+    expect boats_of(colleague) == [newer]
+  })
+}
+
+test "if a booking and an earlier seaplane cross, the later one is refused" {
+  play(() => {
+    Island { desk, dive_center, sato, rossi } = island()
+    _ = book_boat(dive_center, [rossi])
+    joining = editing(the_boat(desk), it => it.party_ids = [rossi, sato])
+    seaplane = listing_named(desk, "TMA 101").seaplane_on(march(3))
+    confirming = Server.departures.confirm(as_seen(desk, sato), seaplane)
+    simulate(only: [], () => {
+      replies = tasks.map_index(2, i => {
+        if i == 0 { desk.post_call(confirming) } else { dive_center.post_call(joining) }
+      })
+
+      expect replies.count(reply => reply.status() < 300) == 1
+      expect plan_for(desk, sato).problems.is_empty()
+    })
   })
 }

@@ -28,6 +28,7 @@ claim never uses private_rows.read_as except [access.guests]
 // speaks of tasks.
 claim before State.rules(was, now, _) { old_screens.saw_any_changed_party(was, now) }
 claim before State.rules(was, now, _) { old_screens.saw_any_changed_service(was, now) }
+claim before State.rules(was, now, _) { old_screens.saw_any_changed_boat(was, now) }
 claim before State.rules(was, now, _) { old_screens.saw_any_changed_margin(was, now) }
 claim before State.rules(was, now, _) { old_screens.named_any_lost_dive(was, now) }
 claim before members.set_role(_, id) { old_screens.saw_account(id) or old_screens.invited(id) }

@@ -4,10 +4,11 @@
 // A `Seen` or an `Edit` holds what the caller's screen showed, and its `check_unchanged` or `over`
 // returns only if that's the same as the value that it's given.
 //
-// The prover can't ask about calls inside an `every`, so these allow one party, service or lost
-// dive in each change. A mutation that changes several will need them widened.
+// The prover can't ask about calls inside an `every`, so these allow one party, service, boat or
+// lost dive in each change. A mutation that changes several will need them widened.
 import calls { Edit, Seen }
 import server/password_reset
+import ../share/boat { Boat }
 import ../share/schedule { DiveWait, Transfer }
 import ../share/timetable { Listing }
 import ./dives
@@ -51,6 +52,22 @@ pub spec fn saw_any_changed_service(before: State, after: State) -> Bool {
 spec fn changes_no_service_but(seen: Listing?, before: State, after: State) -> Bool {
   every id: Text {
     if before.services.row(id) is some(was) and after.services.row(id) != was {
+      seen is some(it) and it.id == id and it.revision == was.revision
+    }
+  }
+}
+
+pub spec fn saw_any_changed_boat(before: State, after: State) -> Bool {
+  changes_no_boat_but(none, before, after)
+    or (any Seen<Boat>.check_unchanged(_, seen, _) returned _ {
+      changes_no_boat_but(seen, before, after)
+    })
+    or (any Edit<Boat>.over(_, seen, _) returned _ { changes_no_boat_but(seen, before, after) })
+}
+
+spec fn changes_no_boat_but(seen: Boat?, before: State, after: State) -> Bool {
+  every id: Text {
+    if before.boats.row(id) is some(was) and after.boats.row(id) != was {
       seen is some(it) and it.id == id and it.revision == was.revision
     }
   }

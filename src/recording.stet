@@ -70,7 +70,10 @@ pub fn new_entries(before: State, after: State, tx: Tx) -> List<(Text, Entry)> {
   for_everyone = schedule_change(old_schedule, schedule)
   now = tx.now.round_down(1m)  // as the page's clock is
   var entries = List<(Text, Entry)>()
-  ids = Set.of(before.ids_on_island() + after.ids_on_island() + after.ids_in_transit(tx.now))
+
+  // A party stays on its boats even after its flight, so a change to one is still in its history.
+  away = after.ids_in_transit(tx.now) + before.ids_on_boats()
+  ids = Set.of(before.ids_on_island() + after.ids_on_island() + away)
   for id in ids {
     invariant every other: Text {
       warns(entries, other) == (not _rest.has(other) and hurts_party(before, after, other, tx.now))
@@ -84,14 +87,14 @@ pub fn new_entries(before: State, after: State, tx: Tx) -> List<(Text, Entry)> {
 
     trip = trip_of(after, id) else continue
     old_trip = trip_of(before, id)
-    own = trip_change(old_trip, trip)
+    own = trip_change(old_trip, trip, after)
     what = own else for_everyone else continue
     old_plan = old_trip.map(it => match it.stage {
       :left => plan_at_leaving(before.history, id)
       else => planner.plan(old_schedule, it, now)
     })
 
-    has_late_dive = old_trip is some(was) and effects.has_new_late_dive(schedule, was, trip)
+    has_late_dive = old_trip is some(was) and (was.stage is not :left or trip.takes_dives(tx.now)) and effects.has_new_late_dive(schedule, was, trip)
     was_on_island = old_trip?.stage is some(:staying | :checked_out)
     effect = if was_on_island or trip.stage is not :left {
       effects.on_island(old_plan, planner.plan(schedule, trip, now), has_late_dive)
@@ -151,7 +154,7 @@ fn trip_of(db: State, id: Str) -> Trip? { db.parties.get(id).map(party => db.tri
 // ## In words
 // Each of these follows a person's name, and is none only if nothing has changed.
 
-fn trip_change(before: Trip?, after: Trip) -> Text? {
+fn trip_change(before: Trip?, after: Trip, db: State) -> Text? {
   claim (result is none) == (before == after)
 
   was = before else return "added the party, on {flight_text(after.flight)}"
@@ -165,7 +168,7 @@ fn trip_change(before: Trip?, after: Trip) -> Text? {
   }
 
   if was.dive_ends != after.dive_ends { return dive_change(was.dive_ends, after.dive_ends) }
-  if was.boats != after.boats { return boat_change(was.boats, after.boats) }
+  if was.boats != after.boats { return boat_change(was.boats, after.boats, db) }
   if was.stage == after.stage { return none }
   match after.stage {
     :staying => "undid the checkout"
@@ -185,9 +188,14 @@ fn dive_change(before: [Moment], after: [Moment]) -> Text {
   "changed the dive log"
 }
 
-fn boat_change(before: [Outing], after: [Outing]) -> Text {
-  added = one_more_in(after, before) else return "changed their boats"
-  "booked them on {added.description()}"
+fn boat_change(before: [Outing], after: [Outing], db: State) -> Text {
+  match (one_more_in(before, after), one_more_in(after, before)) {
+    (some(was), some(changed)) => "changed {was.description()}, which is now {changed.description()}"
+    (some(was), none) if db.boats.has(was.boat_id) => "took them off {was.description()}"
+    (some(was), none) => "canceled {was.description()}"
+    (none, some(added)) => "booked them on {added.description()}"
+    (none, none) => "changed their boats"
+  }
 }
 
 fn one_more_in<T: Equal + Copy + Owned>(more: [T], fewer: [T]) -> T? {

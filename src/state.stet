@@ -146,6 +146,11 @@ pub fn State.dives_of(self, party_id: Str) -> List<Dive> {
   @dives.get(party_id) else []
 }
 
+// A party that's on several boats is here more than once.
+pub fn State.ids_on_boats(self) -> List<Text> {
+  @boats.all().values().flat_map(row => row.booking.party_ids)
+}
+
 pub fn State.is_on_a_boat(self, party_id: Str) -> Bool { not @outings_of(party_id).is_empty() }
 
 fn State.outings_of(self, party_id: Str) -> List<Outing> {
