@@ -2,12 +2,13 @@ import calls { Seen }
 import server/access_test { Customer }
 import server/scenarios { TestClient, anonymous }
 import server/two_worlds
+import ../share/boat { Boat, Booking }
 import ../share/party { Trip }
 import ../share/resort_time { clock, march }
 import ../share/roles { Role }
 import ../share/timetable { Listing, daily }
 import ./account { signed_in }
-import ./boats { book_boat, cancel_boat, edit_boat }
+import ./boats { book_boat, cancel_boat, edit_boat, editing, logging, the_boat }
 import ./departures { confirm_on, move_to }
 import ./dives { log_dive }
 import ./main { play }
@@ -75,6 +76,18 @@ fn try_to_change(client: TestClient, party: ListedParty, listing: Listing) {
   _ = client.post_call(Server.departures.set_stage(seen, :left))
   _ = client.post_call(Server.parties.delete(seen))
   _ = client.post_call(Server.dives.log([party.id], march(1), clock("09:00"), ""))
+  booking = Booking {
+    day: march(1),
+    leaving_time: clock("09:00"),
+    end_time: clock("15:00"),
+    party_ids: [party.id],
+  }
+
+  boat = Boat { id: party.id, revision: 1, booking }
+  _ = client.post_call(Server.boats.book(booking))
+  _ = client.post_call(editing(boat, it => it.site = "Manta Point"))
+  _ = client.post_call(logging(boat, [party.id], "12:00", day: 1))
+  _ = client.post_call(Server.boats.cancel(Seen.of(boat)))
   _ = client.post_call(Server.scheduling.add_service(listing.service))
   _ = client.post_call(retimed(listing, "11:00"))
   _ = client.post_call(Server.scheduling.set_canceled(Seen.of(listing), thursday, true))
@@ -132,10 +145,12 @@ fn do_a_days_work(desk: TestClient, diver: TestClient, name: Str) {
   cancel(desk, name, 2)
   for time in ["09:00", "11:00"] { log_dive(diver, id, 1, time) }
   diver.send(Server.dives.remove(id, diver.send(Server.dives.of_party(id))[0].id))
-  for _ in 0..2 { _ = book_boat(diver, [id]) }
-  cancel_boat(diver)
-  edit_boat(diver, it => it.site = name)
   leaver = add_party(desk, name, 1, "23:25")
   move_to(desk, leaver, :left)
   log_dive(diver, leaver, 1, "12:00")
+  _ = book_boat(diver, [id], day: 1, leaves: "09:00", ends: "15:00")
+  diver.send(logging(the_boat(diver), [id, leaver], "12:00", day: 1))
+  for _ in 0..2 { _ = book_boat(diver, [id]) }
+  cancel_boat(diver)
+  edit_boat(diver, it => it.site = name)
 }

@@ -1,10 +1,13 @@
 // The dive boats that are booked. A boat is kept only until it's logged or canceled.
 import calls { Edit, Seen }
+import time { Date }
 import server/backend { Tx, User }
 import ../share/boat { Boat, Booking }
-import ../share/resort_time
+import ../share/party { DiveSite }
+import ../share/resort_time { ClockTime }
 import ../share/roles { Role }
 import ./access
+import ./dives { PartyIds }
 import ./state { BoatRow, State }
 
 // The earliest end comes first.
@@ -69,6 +72,46 @@ export mutation cancel(edit db: State, edit tx: Tx, seen: Seen<Boat>) {
 
   id = seen.value.id
   seen.check_unchanged(access.boat_to_change(db, tx, id).boat(id))
+  db.boats.remove(id)
+}
+
+// Logs the dives as they really were, and ends the booking. A refusal of either saves neither.
+export mutation log(
+  user: User,
+  edit db: State,
+  edit tx: Tx,
+  seen: Seen<Boat>,
+  party_ids: PartyIds,
+  day: Date,
+  time: ClockTime,
+  site: DiveSite,
+) {
+  // It takes a boat that's out and is as it was seen, and then any dive that the log would take.
+  spec seen_id = seen.value.id
+  claim succeeds
+    == (old tx.role == Role.dive_center.rank
+      and (old db).boats.row(seen_id)?.boat(seen_id) == seen.value
+      and seen.value.booking.leaves() <= old tx.now
+      and old tx.now - 168h <= resort_time.at(day, time) <= old tx.now
+      and every id in party_ids { (old db).takes_dives(id, old tx.now) })
+
+  // The boat is gone, so it can't be logged twice.
+  claim if succeeds { db.boats.row(seen_id) is none }
+  claim if succeeds {
+    every id in party_ids {
+      any dive in db.dives_of(id) { dive.ended == resort_time.at(day, time) }
+    }
+  }
+
+  id = seen.value.id
+  row = access.boat_to_change(db, tx, id)
+  seen.check_unchanged(
+    row.boat(id),
+    message: "This boat has been changed since you opened this form. Close it, and open it again.",
+  )
+
+  if tx.now < row.booking.leaves() { fail calls.invalid("That boat has yet to leave.") }
+  dives.log(user, edit db, edit tx, party_ids, day, time, site)
   db.boats.remove(id)
 }
 

@@ -5,7 +5,7 @@ import ../share/party
 import ../share/planner
 import ../share/resort_time { clock, march }
 import ./departures { confirm_on, move_to }
-import ./dives
+import ./dives { log_dive }
 import ./history { warned_of }
 import ./main { play }
 import ./parties { add_party, as_seen, skip_to }
@@ -63,6 +63,14 @@ pub fn edit_boat(client: TestClient, change: fn(edit Booking)) {
 
 pub fn cancel_boat(client: TestClient) {
   client.send(Server.boats.cancel(Seen.of(the_boat(client))))
+}
+
+pub fn logging(seen: Boat, party_ids: PartyIds, time: Str, day: Int = 2) -> calls.ExportCall<()> {
+  Server.boats.log(Seen.of(seen), party_ids, march(day), clock(time), seen.booking.site)
+}
+
+pub fn dive_ends(client: TestClient, party_id: Str) -> List<Text> {
+  client.send(Server.dives.of_party(party_id)).map(dive => resort_time.full(dive.ended))
 }
 
 fn plan_for(client: TestClient, id: Str) -> planner.Plan {
@@ -291,5 +299,119 @@ test "if a booking and an earlier seaplane cross, the later one is refused" {
       expect replies.count(reply => reply.status() < 300) == 1
       expect plan_for(desk, sato).problems.is_empty()
     })
+  })
+}
+
+// ## Logging
+
+test "only the dive center books, edits, cancels or logs a boat" {
+  play(() => {
+    Island { desk, sato, .. } = island_with_boat()
+    cy = invited("Cy", each(:front_desk, :observer, :manager))
+    skip_to(desk, 2, "10:00")
+    seen = the_boat(cy)
+    refusal = "Only the dive center can book, change, cancel or log a boat."
+    expect book_boat(cy, [sato]) fails e and e.message == refusal
+    expect edit_boat(cy, it => it.site = "") fails e and e.message == refusal
+    expect cancel_boat(cy) fails e and e.message == refusal
+    expect cy.send(logging(seen, [sato], "10:00")) fails e and e.message == refusal
+    expect boats_of(desk) == [seen]
+  })
+}
+
+test "logging a boat saves its dives as they were corrected, and ends the booking for everyone" {
+  play(() => {
+    Island { desk, dive_center, sato, rossi } = island_with_boat()
+    patel = add_party(desk, "Patel", 6, "18:00")
+    skip_to(desk, 2, "12:00")
+    dive_center.send(logging(the_boat(desk), [sato, patel], "11:40"))
+    expect boats_of(desk).is_empty()
+    expect [sato, rossi, patel].map(id => dive_ends(desk, id))
+      == [["Tue 2 Mar 11:40"], [], ["Tue 2 Mar 11:40"]]
+    expect plan_for(desk, sato).problems == [:dived_too_late]
+    expect plan_for(desk, rossi).clear_to_fly is none
+
+    logged = "logged the boat to Manta Point, Tue 2 Mar 09:00 to 11:30"
+    expect history_of(desk, rossi)[0] == "{logged}, without them"
+    expect history_of(desk, patel)[0] == "logged a dive that ended Tue 2 Mar 11:40"
+    for team in [desk, dive_center] {
+      expect warned_of(team) == ["Bo {logged}, with a dive that ended Tue 2 Mar 11:40"]
+    }
+  })
+}
+
+test "if a boat's dives are refused, none is saved and the boat stays" {
+  play(() => {
+    Island { desk, dive_center, sato, rossi } = island_with_boat()
+    move_to(desk, sato, :left)
+    seen = the_boat(desk)
+    (day, now, ended, reason) = each(
+      (2, "08:59", "08:00", "yet to leave"),
+      (2, "12:00", "12:30", "once it has ended"),
+      (3, "18:00", "11:30", "Sato has left, and their flight has departed"),
+    )
+
+    skip_to(desk, day, now)
+    expect dive_center.send(logging(seen, [rossi, sato], ended)) fails e
+      and e.message.contains(reason)
+    expect boats_of(desk) == [seen] and [sato, rossi].all(id => dive_ends(desk, id).is_empty())
+  })
+}
+
+test "a boat's dive inside the wait of a confirmed seaplane warns, even if it ended as planned" {
+  play(() => {
+    Island { desk, dive_center, sato, rossi } = island_with_boat()
+    confirm_on(desk, sato, "TMA 101", 3)
+    if each(true, false) { move_to(desk, sato, :left) }
+    for team in [desk, dive_center] { team.send(history.acknowledging_all(team)) }
+    skip_to(desk, 2, "12:00")
+    dive_center.send(logging(the_boat(desk), [sato, rossi], "11:30"))
+    for team in [desk, dive_center] {
+      expect team.send(Server.history.warnings()).map(it => it.entry.party_id) == [sato]
+    }
+  })
+}
+
+test "a dive that's logged by hand leaves the boat out" {
+  play(() => {
+    Island { desk, dive_center, sato, .. } = island_with_boat()
+    seen = the_boat(desk)
+    skip_to(desk, 2, "12:00")
+    log_dive(dive_center, sato, 2, "11:00")
+    expect boats_of(desk) == [seen]
+    expect plan_for(desk, sato).clear_to_fly == resort_time.march_at(3, "11:30")
+  })
+}
+
+test "of colleagues who log, edit and cancel a boat at once, exactly one succeeds" {
+  play(() => {
+    Island { desk, sato, .. } = island_with_boat()
+    guides = ["Cy", "Di", "Ed", "Flo"].map(name => invited(name, :dive_center))
+    skip_to(desk, 2, "12:00")
+    seen = the_boat(desk)
+    simulate(only: [], () => {
+      replies = tasks.map_index(4, i => match i {
+        0 | 1 => guides[i].post_call(logging(seen, [sato], "11:30"))
+        2 => guides[i].post_call(editing(seen, it => it.site = ""))
+        else => guides[i].post_call(Server.boats.cancel(Seen.of(seen)))
+      })
+
+      expect replies.count(reply => reply.status() < 300) == 1
+      winner = replies.find_where(reply => reply.status() < 300) else panic("all were refused")
+      expect dive_ends(desk, sato).size == if winner < 2 { 1 } else { 0 }
+      expect boats_of(desk).size == if winner == 2 { 1 } else { 0 }
+    })
+  })
+}
+
+test "a boat is logged whole or not at all, and once, through a crash or a disk fault" {
+  play(() => {
+    Island { desk, dive_center, sato, rossi } = island_with_boat()
+    skip_to(desk, 2, "12:00")
+    call = logging(the_boat(desk), [sato, rossi], "11:30")
+    _ = simulate(() => dive_center.post_call(call))
+    for id in [sato, rossi] { expect dive_ends(desk, id).size + boats_of(desk).size == 1 }
+    _ = dive_center.post_call(call)
+    expect boats_of(desk).is_empty() and [sato, rossi].all(id => dive_ends(desk, id).size == 1)
   })
 }

@@ -70,6 +70,9 @@ export mutation log(
     every dive in (old db).dives_of(id) { db.dives_of(id).has(dive) }
   }
 
+  // A dive that's logged by hand leaves the boats alone.
+  claim identical(db.boats, old db.boats)
+
   access.permit(tx, :log_dives)
   ended = resort_time.at(day, time)
   check_is_recent(ended, tx.now)

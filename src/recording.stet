@@ -2,7 +2,6 @@
 // with the State after it, so no mutation can forget to warn anyone.
 import server/saved_state { Tx }
 import ../share/effects
-import ../share/outing { Outing }
 import ../share/party { Flight, Trip }
 import ../share/planner { Plan }
 import ../share/resort_time { day_text, full, span }
@@ -87,7 +86,7 @@ pub fn new_entries(before: State, after: State, tx: Tx) -> List<(Text, Entry)> {
 
     trip = trip_of(after, id) else continue
     old_trip = trip_of(before, id)
-    own = trip_change(old_trip, trip, after)
+    own = trip_change(old_trip, trip, before, after)
     what = own else for_everyone else continue
     old_plan = old_trip.map(it => match it.stage {
       :left => plan_at_leaving(before.history, id)
@@ -154,7 +153,7 @@ fn trip_of(db: State, id: Str) -> Trip? { db.parties.get(id).map(party => db.tri
 // ## In words
 // Each of these follows a person's name, and is none only if nothing has changed.
 
-fn trip_change(before: Trip?, after: Trip, db: State) -> Text? {
+fn trip_change(before: Trip?, after: Trip, old_db: State, db: State) -> Text? {
   claim (result is none) == (before == after)
 
   was = before else return "added the party, on {flight_text(after.flight)}"
@@ -167,8 +166,8 @@ fn trip_change(before: Trip?, after: Trip, db: State) -> Text? {
     return "confirmed {seaplane.name}, {full(seaplane.takeoff)}"
   }
 
+  if was.boats != after.boats { return boat_change(was, after, old_db, db) }
   if was.dive_ends != after.dive_ends { return dive_change(was.dive_ends, after.dive_ends) }
-  if was.boats != after.boats { return boat_change(was.boats, after.boats, db) }
   if was.stage == after.stage { return none }
   match after.stage {
     :staying => "undid the checkout"
@@ -188,14 +187,22 @@ fn dive_change(before: [Moment], after: [Moment]) -> Text {
   "changed the dive log"
 }
 
-fn boat_change(before: [Outing], after: [Outing], db: State) -> Text {
-  match (one_more_in(before, after), one_more_in(after, before)) {
+fn boat_change(before: Trip, after: Trip, old_db: State, db: State) -> Text {
+  match (one_more_in(before.boats, after.boats), one_more_in(after.boats, before.boats)) {
     (some(was), some(changed)) => "changed {was.description()}, which is now {changed.description()}"
     (some(was), none) if db.boats.has(was.boat_id) => "took them off {was.description()}"
-    (some(was), none) => "canceled {was.description()}"
+    (some(was), none) => match one_more_in(after.dive_ends, before.dive_ends) {
+      some(ended) => "logged {was.description()}, with a dive that ended {full(ended)}"
+      none if logs_any_dive(old_db, db) => "logged {was.description()}, without them"
+      none => "canceled {was.description()}"
+    }
     (none, some(added)) => "booked them on {added.description()}"
     (none, none) => "changed their boats"
   }
+}
+
+fn logs_any_dive(before: State, after: State) -> Bool {
+  not after.dives.all_changes(before.dives, (_, _, _) => false)
 }
 
 fn one_more_in<T: Equal + Copy + Owned>(more: [T], fewer: [T]) -> T? {
