@@ -127,6 +127,12 @@ tr:has(.badge.danger) { --row-background: color-mix(in oklab, var(--destructive)
 .service-buttons { display: flex; justify-content: end; gap: 0.25rem }
 .service-buttons button { margin: 0 }
 
+/* Boats */
+.boats li { flex-wrap: wrap; align-items: center }
+.boats li > div:first-child { flex: 1 1 16rem; min-width: 0 }
+.boat-title { display: flex; flex-wrap: wrap; align-items: center; gap: 0 0.75rem; margin: 0; overflow-wrap: anywhere }
+.boat-title strong { font-weight: 600; font-variant-numeric: tabular-nums }
+
 /* Forms */
 dialog:has(> form) { width: min(34rem, 100vw - 2rem); white-space: normal; text-align: start }
 .fields { display: flex; flex-wrap: wrap; gap: 0.75rem }

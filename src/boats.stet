@@ -8,6 +8,7 @@ import ../share/resort_time { ClockTime }
 import ../share/roles { Role }
 import ./access
 import ./dives { PartyIds }
+import ./parties { ListedParty }
 import ./state { BoatRow, State }
 
 // The earliest end comes first.
@@ -20,6 +21,12 @@ export query booked(_user: User, db: State) -> List<Boat> {
     and every i in 1..result.size { result[i - 1].booking.ends() <= result[i].booking.ends() }
 
   db.boats.all().map(row => row.value().boat(row.key())).sorted_by(it => it.booking.ends())
+}
+
+// The parties that have left, and are still on a boat.
+export query leavers(user: User, db: State) -> List<ListedParty> {
+  ids = Set.of(db.ids_on_boats().filter(id => db.parties.get(id)?.stage is some(:left)))
+  ids.map(id => parties.listed(user, db, id, access.party(db, id)))
 }
 
 export mutation book(user: User, edit db: State, edit tx: Tx, booking: Booking) -> Text {

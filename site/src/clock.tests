@@ -14,7 +14,8 @@ FakeServer is Server {
         reply(`{"name":"Bo","role":"dive_center","allowed":["log_dives"],"is_on_a_team":true}`)
       "/_calls/scheduling/current" => reply(`{}`)
       "/_calls/history/warnings" | "/_calls/history/warned_leavers" | "/_calls/parties/on_island"
-        | "/_calls/parties/in_transit" | "/_calls/dives/recent" => reply("[]")
+        | "/_calls/parties/in_transit" | "/_calls/dives/recent" | "/_calls/boats/booked"
+        | "/_calls/boats/leavers" => reply("[]")
       else => TestResponse { status: 503 }
     }
   }

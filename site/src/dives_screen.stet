@@ -1,13 +1,15 @@
-// The dive center's screen: who may still dive, and the log.
+// The dive center's screen: the boats, who may still dive, and the log.
 import fields
 import extra/data_table
 import ../../share/resort_time { near, span }
 import ../../src/account
+import ../../src/boats
 import ../../src/dives
 import ../../src/history
 import ../../src/parties
 import ../../src/scheduling
 import ./attention { Attention }
+import ./boat_list { BoatList }
 import ./clock
 import ./dive_log { DiveRow, LogDiveForm }
 import ./layout { Shell }
@@ -24,6 +26,8 @@ view DivesScreen() at "/dives" in Shell {
   live recent = await Server.dives.recent()
   live warnings = await Server.history.warnings()
   live warned_leavers = await Server.history.warned_leavers()
+  live booked = await Server.boats.booked()
+  live booked_leavers = await Server.boats.leavers()
   live outlooks = outlook.of_all(@schedule, @on_island, clock.now)
   live divers = outlook.with_leavers(@outlooks, @schedule, @in_transit, clock.now)
     .filter(it => it.party.trip.takes_dives(clock.now))
@@ -44,6 +48,7 @@ view DivesScreen() at "/dives" in Shell {
     schedule={@schedule}
     me={@me}
   />
+  <BoatList boats={@booked} outlooks={outlook.with_leavers(@divers, @schedule, @booked_leavers, clock.now)}/>
   <div class="with-aside aside-first">
     <DiveWindows outlooks={@outlooks}/>
     <div class="stack">
@@ -119,14 +124,18 @@ view DiveWindows(outlooks: List<Outlook>) {
 }
 
 view LatestDive(outlook: Outlook) {
-  if outlook.party.trip.dive_ends.max() is some(ended)
-      and outlook.plan.clear_to_fly is some(clear) {
+  if outlook.plan.clear_to_fly is some(clear) {
+    latest = if outlook.party.trip.dive_ends.max() is some(ended) and outlook.unlogged_boat() is none {
+      near(ended, outlook.now)
+    } else {
+      "Boat not logged yet"
+    }
     wait = if clear <= outlook.now {
       "clear to fly"
     } else {
       "may fly from {near(clear, outlook.now)}"
     }
-    <TwoLines first={near(ended, outlook.now)} second={wait}/>
+    <TwoLines first={latest} second={wait}/>
   } else {
     <span class="muted">"No dives"</span>
   }

@@ -1,4 +1,5 @@
 // What a party's plan comes to, in the words and colors that the screens share.
+import ../../share/outing { Outing }
 import ../../share/planner { Plan, Problem }
 import ../../share/resort_time { near, span }
 import ../../share/schedule { Schedule }
@@ -50,6 +51,12 @@ pub fn Outlook.leaves(self) -> Moment {
 
 pub fn Outlook.is_grounded(self) -> Bool { @plan.problems.has(:dived_too_late) }
 
+// The boat that their wait runs from, if one that's out ends after every dive in the log.
+pub fn Outlook.unlogged_boat(self) -> Outing? {
+  latest = try @party.trip.boats_out(@now).max_by(it => it.ends)
+  if @party.trip.dive_ends.all(ended => ended < latest.ends) { latest } else { none }
+}
+
 pub fn Outlook.has_left(self) -> Bool { @party.trip.stage is :left }
 
 // A party that has left has no plan to mend.
@@ -72,6 +79,7 @@ pub fn Outlook.may_dive(self) -> Bool {
   @plan.departure is some(departure)
     and @now < departure.last_dive
     and @party.trip.stage is :staying
+    and not @is_grounded()
 }
 
 pub fn Outlook.subtitle(self) -> Text {

@@ -7,6 +7,7 @@ import ../../src/history
 import ../../src/parties
 import ../../src/scheduling
 import ./attention { Concerns, has_concerns }
+import ./boat_list { PartyBoats }
 import ./change_views { History }
 import ./clock
 import ./dive_log { DiveRow }
@@ -14,6 +15,7 @@ import ./journey { Journey }
 import ./layout { Shell }
 import ./outlook { Outlook, Reading }
 import ./party_buttons { PartyButtons }
+import ./problems { boat_remark }
 import ./readings { Countdown, StatusBadge }
 import ./seaplane_choices { SeaplaneChoices }
 
@@ -52,6 +54,7 @@ view PartyScreen(id: Text) at "/parties/{id}" in Shell {
     </div>
     <Journey outlook={@outlook}/>
   }
+  <PartyBoats outlook={@outlook}/>
   <div class="with-aside staff-only">
     if not @has_left {
       <SeaplaneChoices outlook={@outlook} schedule={@schedule} may_change={@may_change}/>
@@ -77,10 +80,14 @@ view Dives(outlook: Outlook, logged: List<LoggedDive>, may_remove: Bool) {
     <hgroup>
       <h2>"Dives"</h2>
       <p>
-        match outlook.plan.clear_to_fly {
-          some(clear) if clear > outlook.now => "They may fly from {full(clear)}."
-          some(_) => "Their wait is over, so they're clear to fly."
-          none => "None have been logged."
+        if logged.is_empty() { "None have been logged. " }
+        if outlook.plan.clear_to_fly is some(clear) {
+          if clear > outlook.now {
+            "They may fly from {full(clear)}."
+          } else {
+            "Their wait is over, so they're clear to fly."
+          }
+          {boat_remark(outlook)}
         }
       </p>
     </hgroup>

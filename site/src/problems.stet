@@ -46,11 +46,17 @@ fn instead(outlook: Outlook) -> Text {
   " {seaplane.name} on {full(seaplane.takeoff)} would work."
 }
 
+// This follows the time that their wait ends.
+pub fn boat_remark(outlook: Outlook) -> Text {
+  boat = outlook.unlogged_boat() else return ""
+  " That counts {boat.description()}, which isn't logged yet."
+}
+
 fn after_late_dive(outlook: Outlook, schedule: Schedule) -> Text {
   clear = outlook.plan.clear_to_fly else panic("they've dived")
   takeoff = if outlook.plan.departure is none { "their flight" } else { "the takeoff" }
   wait = if clear <= outlook.now { "Their wait is over. It ran" } else { "They can't fly" }
-  danger = "{wait} until {full(clear)}, which is {span(clear - outlook.leaves())} after {takeoff}."
+  danger = "{wait} until {full(clear)}, which is {span(clear - outlook.leaves())} after {takeoff}.{boat_remark(outlook)}"
   if outlook.plan.suggestion is not none { return "{danger}{instead(outlook)}" }
   way = planner.first_after_wait(schedule, outlook.party.trip, outlook.now) else return danger
   (first, needed) = (way.seaplane, full(way.earliest_flight))

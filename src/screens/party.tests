@@ -13,7 +13,7 @@ with scenarios, test_tabs
 
 pub fn status(tab: BrowserTab) -> Text { tab.texts(css("hgroup .badge")).join(" ") }
 
-fn problems(tab: BrowserTab) -> List<Text> { tab.texts(css(".problem")) }
+pub fn problems(tab: BrowserTab) -> List<Text> { tab.texts(css(".problem")) }
 
 test "the way home has each time and margin, and a night in Malé if it needs one" {
   play(() => {
