@@ -1,13 +1,16 @@
 // The seaplanes around a party's flight, with why each does or doesn't work.
 import calls
+import widgets/dialog
+import ../../share/outing { Outing }
 import ../../share/planner { Verdict }
-import ../../share/resort_time { near, short, span }
+import ../../share/resort_time { full, near, short, span }
 import ../../share/schedule { Schedule }
 import ../../share/timetable { Seaplane }
 import ../../src/departures
 import ./outlook { Outlook }
 
-data Choice { seaplane: Seaplane, verdict: Verdict }
+// `clashes` has the boats that would be too late for a party that took this seaplane.
+data Choice { seaplane: Seaplane, verdict: Verdict, clashes: List<Outing> }
 
 const shown_at_first = 4
 
@@ -18,6 +21,7 @@ fn choices_for(outlook: Outlook, schedule: Schedule) -> List<Choice> {
     .map(seaplane => Choice {
       seaplane,
       verdict: planner.judge(schedule, trip, seaplane, outlook.now),
+      clashes: planner.late_boats(trip, planner.last_dive_for(schedule, seaplane), outlook.now),
     })
     .filter(choice => choice.verdict is not :gone)
   in_time =
@@ -30,6 +34,12 @@ pub view SeaplaneChoices(outlook: Outlook, schedule: Schedule, may_change: Bool)
   live choices = choices_for(outlook, schedule)
   live held = planner.held_seaplane(schedule, outlook.party.trip)
   var shows_all = false
+
+  fn confirm(take choice: Choice) {
+    if await may_confirm(choice, schedule) {
+      await Server.departures.confirm(@decision.seen, choice.seaplane)
+    }
+  }
 
   <section class="card stack">
     <header class="row">
@@ -58,8 +68,8 @@ pub view SeaplaneChoices(outlook: Outlook, schedule: Schedule, may_change: Bool)
             <button
               class="small"
               class.primary={seaplane == outlook.plan.suggestion}
-              aria-label="Confirm {seaplane.name}, {resort_time.full(seaplane.takeoff)}"
-              on.click={await Server.departures.confirm(@decision.seen, seaplane)}
+              aria-label="Confirm {seaplane.name}, {full(seaplane.takeoff)}"
+              on.click={await confirm(choice)}
             >
               "Confirm seats"
             </button>
@@ -73,6 +83,18 @@ pub view SeaplaneChoices(outlook: Outlook, schedule: Schedule, may_change: Bool)
       </button>
     }
   </section>
+}
+
+fn may_confirm(choice: Choice, schedule: Schedule) -> Bool {
+  if choice.clashes.is_empty() { return true }
+  (seaplane, boats) = (choice.seaplane, outing.describe_all(choice.clashes))
+  last_dive = full(planner.last_dive_for(schedule, seaplane))
+  await dialog.confirm(
+    "They'd be booked too late",
+    detail: "They're booked on {boats}. For {seaplane.name}, {full(seaplane.takeoff)}, their last dive has to end by {last_dive}.",
+    accept: "Confirm anyway",
+    is_destructive: true,
+  )
 }
 
 view Description(choice: Choice, outlook: Outlook, schedule: Schedule) {
@@ -89,5 +111,8 @@ view Description(choice: Choice, outlook: Outlook, schedule: Schedule) {
         :gone => "Has taken off"
       }
     </small>
+    if choice.verdict is :works and not choice.clashes.is_empty() {
+      <small class="warning clash">"Clashes with {outing.describe_all(choice.clashes)}"</small>
+    }
   </div>
 }

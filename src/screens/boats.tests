@@ -1,17 +1,19 @@
 // The boats, and what they do to a party's screens.
 import test_tabs { BrowserTab, css }
-import server/scenarios { becomes_true }
+import server/scenarios { becomes_true, wait }
 import ../../share/roles { Role }
-import ../boats { Island, book_boat, cancel_boat, island, island_with_boat }
+import ../boats { Island, book_boat, cancel_boat, edit_boat, island, island_with_boat }
 import ../departures { confirm_on, move_to }
 import ../dives { log_dive }
+import ../history { acknowledging_all, warned_of }
 import ../main { play }
-import ../parties { add_party, move_flight, skip_to }
+import ../parties { add_party, as_seen, move_flight, skip_to }
 import ../people { invited }
 import ../scheduling { set_wait }
 import ./board { rows }
 import ./leavers { broken_plans }
 import ./party { problems, status }
+import ./previews { preview }
 
 with scenarios, test_tabs
 
@@ -156,5 +158,106 @@ test "a party is still named on its boat after its flight has departed" {
       == ["Yesterday 09:00 to 11:30 Manta Point To log", "Sato (has left)", "Rossi"]
     tab.click("Sato (has left)")
     expect boats_on(tab).size == 1 and tab.is_visible("None have been logged.")
+  })
+}
+
+// ## Changes that make a booking too late
+
+const early_seats = "Confirm TMA 101, Wed 3 Mar 07:00"
+
+test "a seaplane that clashes with a boat is marked, and is confirmed only after a question" {
+  set_time_limit(120s)
+  play(() => {
+    Island { desk, dive_center, sato, rossi } = island_with_boat()
+    (tab, before) = (desk.open_tab("/parties/{sato}"), as_seen(desk, sato).value)
+    clash = "Clashes with the boat to Manta Point, Tue 2 Mar 09:00 to 11:30"
+    expect tab.texts(css(".choices li > div")).map(it => (it.cut_text(" →").0, it.ends_with(clash)))
+      == [
+        ("Wed 3 Mar 16:00", false),
+        ("Wed 3 Mar 11:30", false),
+        ("Wed 3 Mar 07:00", true),
+        ("Tomorrow 16:00", true),
+      ]
+
+    tab.click(early_seats)
+    expect tab.texts(css("dialog p")) == [
+      "They're booked on the boat to Manta Point, Tue 2 Mar 09:00 to 11:30. For TMA 101, "
+        + "Wed 3 Mar 07:00, their last dive has to end by Tue 2 Mar 07:00.",
+    ]
+    tab.click("Cancel")
+    expect as_seen(desk, sato).value == before
+
+    wait(1s)
+    tab.click(early_seats)
+    tab.click("Confirm anyway")
+    expect tab.texts(css(".big-countdown .reading"))
+      == ["17 h end by Tomorrow 07:00", "40 h by Wed 3 Mar 06:00"]
+    for team in [desk, dive_center] {
+      expect warned_of(team) == ["Aisha confirmed TMA 101, Wed 3 Mar 07:00"]
+      team.send(acknowledging_all(team))
+    }
+
+    jetty = dive_center.open_tab("/dives")
+    expect jetty.texts(css(".concern.broken h3")) == ["Sato"] and status(tab) == "Booked too late"
+    if each(true, false) {
+      edit_boat(dive_center, it => it.party_ids = [rossi])
+    } else {
+      wait(1s)
+      tab.click("Confirm TMA 202, Wed 3 Mar 11:30")
+    }
+
+    expect becomes_true(5s, () => status(tab) == "Confirmed" and problems(jetty).is_empty())
+  })
+}
+
+test "a question that was opened before the boat left doesn't confirm a seaplane after it has" {
+  play(() => {
+    Island { desk, dive_center, sato, rossi } = island_with_boat()
+    skip_to(desk, 2, "08:59")
+    tab = desk.open_tab("/parties/{sato}")
+    tab.click(early_seats)
+    skip_to(desk, 2, "09:00")
+    expect becomes_true(5s, () => tab.count(css(".choices li button")) == 1)
+    tab.click("Confirm anyway")
+    expect tab.is_visible("That seaplane takes off before this party's wait after diving is over.")
+    expect status(tab) == "To confirm" and not tab.is_visible(early_seats)
+    expect tab.has_text(css(".choices li", showing: "Latest that works"), "TMA 202")
+
+    edit_boat(dive_center, it => it.party_ids = [rossi])
+    tab.reload()
+    tab.click(early_seats)
+    expect status(tab) == "Confirmed"
+  })
+}
+
+test "the forms for the wait, a flight and the timetable show who would be booked too late" {
+  play(() => {
+    Island { desk, dive_center, sato, .. } = island_with_boat()
+    tab = desk.open_tab("/parties/{sato}")
+    tab.click("Edit party or flight")
+    tab.type("Departs", "15:00")
+    expect preview(tab)[..2] == [
+      "The latest seaplane that works is TMA 101, Wed 3 Mar 07:00. Both teams will be warned.",
+      "Booked too late",
+    ]
+    tab.click("Cancel")
+    tab.visit("/timetable")
+    tab.click("Remove TMA 202")
+    expect preview(tab)[1..3] == ["Sato", "Booked too late"]
+
+    jetty = dive_center.open_tab("/dives")
+    jetty.click("Change the wait")
+    jetty.type("Hours from the end of a dive to takeoff", "25")
+    expect preview(jetty) == [
+      "This changes the plan of 2 parties. Both teams will be warned.",
+      "Sato",
+      "Booked too late",
+      "Last dive by Tue 2 Mar 10:30, 1 h earlier",
+      "Rossi",
+      "Last dive by Wed 3 Mar 10:30, 1 h earlier",
+    ]
+    jetty.click("Save")
+    expect jetty.texts(css(".concern.broken h3")) == ["Sato"]
+    for team in [desk, dive_center] { expect warned_of(team).size == 2 }
   })
 }
