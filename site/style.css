@@ -130,6 +130,7 @@ tr:has(.badge.danger) { --row-background: color-mix(in oklab, var(--destructive)
 /* Boats */
 .boats li { flex-wrap: wrap; align-items: center }
 .boats li > div:first-child { flex: 1 1 16rem; min-width: 0 }
+.boat-buttons { flex: none; --gap: 0.5rem }
 .boat-title { display: flex; flex-wrap: wrap; align-items: center; gap: 0 0.75rem; margin: 0; overflow-wrap: anywhere }
 .boat-title strong { font-weight: 600; font-variant-numeric: tabular-nums }
 

@@ -1,23 +1,66 @@
 // The boats that are booked, on the Diving screen and on a party's own.
+import calls
+import icons { Icon }
+import widgets/dialog
 import ../../share/boat { Boat }
 import ../../share/outing { Outing }
 import ../../share/resort_time { near, short }
+import ../../share/schedule { Schedule }
+import ../../src/boats
+import ./boat_form { BoatIsGone, EditBoat, NewBoat }
 import ./clock
 import ./outlook { Outlook }
 
 // `outlooks` has the parties on the island, and those that have left and are still on a boat.
-pub view BoatList(boats: List<Boat>, outlooks: List<Outlook>) {
+pub view BoatList(booked: List<Boat>, outlooks: List<Outlook>, schedule: Schedule, may_change: Bool) {
+  var is_booking = false
+
+  // The forms are kept here, so that one doesn't just vanish if a colleague ends its boat.
+  var edited_id: Text? = none
+
   <section class="card stack">
-    <h2>"Boats"</h2>
-    if boats.is_empty() { <p class="muted">"No boat is booked."</p> }
+    <header class="row">
+      <h2>"Boats"</h2>
+      if may_change {
+        <button class="small end" on.click={@is_booking = true}>
+          <Icon name={icons.plus}/>"Book a boat"
+        </button>
+      }
+    </header>
+    if booked.is_empty() { <p class="muted">"No boat is booked."</p> }
     <ul class="list boats">
-      for boat in boats { <BoatRow boat={boat} outlooks={outlooks}/> }
+      for boat in booked {
+        <BoatRow boat={boat} outlooks={outlooks} may_change={may_change} on.edit={@edited_id = boat.id}/>
+      }
     </ul>
   </section>
+  if @is_booking {
+    <NewBoat outlooks={outlooks} schedule={schedule} on.close={@is_booking = false}/>
+  }
+  if @edited_id is some(id) {
+    if booked.first_where(it => it.id == id) is some(saved) {
+      <EditBoat saved={saved} outlooks={outlooks} schedule={schedule} on.close={@edited_id = none}/>
+    } else {
+      <BoatIsGone on.close={@edited_id = none}/>
+    }
+  }
 }
 
-view BoatRow(boat: Boat, outlooks: List<Outlook>) {
+view BoatRow(boat: Boat, outlooks: List<Outlook>, may_change: Bool, on.edit) {
+  live decision = calls.deciding_on(boat)
   live outing = boat.booking.outing(boat.id)
+
+  fn cancel() {
+    if await dialog.confirm(
+      "Cancel {@outing.description()}?",
+      detail: "It will count toward nobody's wait. If anyone dived from it, log it instead.",
+      accept: "Cancel the boat",
+      decline: "Go back",
+      is_destructive: true,
+    ) {
+      await Server.boats.cancel(@decision.seen)
+    }
+  }
 
   <li>
     <div>
@@ -32,6 +75,12 @@ view BoatRow(boat: Boat, outlooks: List<Outlook>) {
         }
       </div>
     </div>
+    if may_change {
+      <div class="row boat-buttons">
+        <button class="small" aria-label="Edit {@outing.description()}" on.click={on.edit()}>"Edit"</button>
+        <button class="small" aria-label="Cancel {@outing.description()}" on.click={await cancel()}>"Cancel"</button>
+      </div>
+    }
   </li>
 }
 

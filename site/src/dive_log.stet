@@ -59,7 +59,15 @@ pub view LogDiveForm(outlooks: List<Outlook>) {
   </form>
 }
 
-fn option_for(outlook: Outlook) -> Option {
+// No id is dropped, so what's chosen is always what's sent.
+pub fn options_for(party_ids: [Text], outlooks: [Outlook]) -> List<Option> {
+  party_ids.map(id => {
+    outlooks.first_where(it => it.id == id).map(option_for)
+      else Option { value: id, label: "A party that's no longer listed" }
+  })
+}
+
+pub fn option_for(outlook: Outlook) -> Option {
   guests = outlook.party.guests
   remark = if outlook.has_left() { " (has left)" } else { "" }
   Option { value: outlook.id, label: "{guests.name}, villa {guests.villa}{remark}" }

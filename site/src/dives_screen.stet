@@ -48,7 +48,7 @@ view DivesScreen() at "/dives" in Shell {
     schedule={@schedule}
     me={@me}
   />
-  <BoatList boats={@booked} outlooks={outlook.with_leavers(@divers, @schedule, @booked_leavers, clock.now)}/>
+  <BoatList booked={@booked} schedule={@schedule} may_change={@me.allowed.has(:change_boats)} outlooks={outlook.with_leavers(@divers, @schedule, @booked_leavers, clock.now)}/>
   <div class="with-aside aside-first">
     <DiveWindows outlooks={@outlooks}/>
     <div class="stack">

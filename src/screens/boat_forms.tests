@@ -1,0 +1,149 @@
+// Booking a boat, and editing, canceling and logging one.
+import test_tabs { BrowserTab, css, role }
+import server/scenarios { becomes_true, wait }
+import ../../share/resort_time { clock }
+import ../boats { Island, boats_of, cancel_boat, edit_boat, island, island_with_boat, the_boat }
+import ../departures { move_to }
+import ../main { play }
+import ../parties { add_party, skip_to }
+import ../people { invited }
+import ../scheduling { set_wait }
+import ./boats as boat_screens { boats_on }
+import ./party { problems }
+import ./previews { preview }
+
+with scenarios, test_tabs
+
+const its_name = "the boat to Manta Point, Tue 2 Mar 09:00 to 11:30"
+
+fn fill_in(tab: BrowserTab, names: [Str], day: Int, leaves: Str, ends: Str) {
+  tab.click("Book a boat")
+  tab.type("Date", "2027-03-0{day}")
+  tab.type("Leaves at", leaves)
+  tab.type("Last dive ends", ends)
+  for name in names {
+    tab.type("Who is on it", name)
+    tab.click(role(:option, "{name}, villa 12"))
+  }
+}
+
+fn refusals(tab: BrowserTab) -> List<Text> {
+  tab.texts(css("dialog .form-error, dialog .field-error"))
+}
+
+test "the booking form says beforehand who can't go, and the boat is saved once all can" {
+  play(() => {
+    Island { desk, dive_center, .. } = island()
+    tab = dive_center.open_tab("/dives")
+    fill_in(tab, ["Sato", "Rossi"], 2, "09:00", "11:31")
+    tab.type("Site", "Manta Point")
+    reason = "Sato has to end their last dive by Tue 2 Mar 11:30."
+    expect preview(tab) == ["This can't be saved.", reason]
+    tab.click("Book")
+    expect refusals(tab) == ["The boat wasn't saved. {reason}"] and boats_of(desk).is_empty()
+
+    tab.type("Last dive ends", "11:30")
+    expect preview(tab).is_empty()
+    tab.click("Book")
+    expect boats_on(tab) == ["Tomorrow 09:00 to 11:30 Manta Point", "Sato", "Rossi"]
+  })
+}
+
+test "a boat needs a party, and an end that's after its leaving and is yet to come" {
+  set_time_limit(120s)
+  play(() => {
+    Island { desk, dive_center, .. } = island()
+    tab = dive_center.open_tab("/dives")
+    (count, day, leaves, ends, reason) = each(
+      (0, 2, "09:00", "10:00", "Choose who is on the boat."),
+      (1, 2, "09:00", "09:00", "Its last dive has to end after it leaves, on the same day."),
+      (
+        1,
+        1,
+        "13:00",
+        "14:00",
+        "The boat's end has to be in the future. It's now Mon 1 Mar 14:00 here.",
+      ),
+    )
+
+    fill_in(tab, ["Rossi"][..count], day, leaves, ends)
+    tab.click("Book")
+    expect refusals(tab) == [reason] and boats_of(desk).is_empty()
+  })
+}
+
+test "the booking form gives each party its own reason" {
+  play(() => {
+    Island { desk, dive_center, sato, .. } = island()
+    _ = add_party(desk, "Okafor", 1, "16:00")
+    move_to(desk, sato, :checked_out)
+    tab = dive_center.open_tab("/dives")
+    fill_in(tab, ["Okafor", "Rossi", "Sato"], 2, "09:00", "10:00")
+    expect preview(tab)[1..]
+      == ["Okafor has no seaplane, and so no last-dive time.", "Sato has checked out."]
+  })
+}
+
+test "the edit form objects only to a later end, and takes a party off the boat" {
+  play(() => {
+    Island { dive_center, .. } = island_with_boat()
+    set_wait(dive_center, 25)
+    tab = dive_center.open_tab("/dives")
+    tab.click("Edit {its_name}")
+    tab.type("Site", "")
+    tab.type("Last dive ends", "11:00")
+    expect preview(tab).is_empty()
+    tab.click("Save")
+    expect boats_on(tab) == ["Tomorrow 09:00 to 11:00", "Sato", "Rossi"] and problems(tab).size == 1
+
+    tab.click("Edit the boat, Tue 2 Mar 09:00 to 11:00")
+    tab.type("Last dive ends", "11:15")
+    expect preview(tab)[1..] == ["Sato has to end their last dive by Tue 2 Mar 10:30."]
+    tab.click("Remove: Sato, villa 12")
+    expect preview(tab).is_empty()
+    tab.click("Save")
+    expect boats_on(tab) == ["Tomorrow 09:00 to 11:15", "Rossi"] and problems(tab).is_empty()
+  })
+}
+
+test "an edit from an old form doesn't replace a colleague's, and the form says if the boat has gone" {
+  play(() => {
+    Island { desk, dive_center, .. } = island_with_boat()
+    (tab, colleague) = (dive_center.open_tab("/dives"), invited("Cy", :dive_center))
+    tab.click("Edit {its_name}")
+    tab.type("Last dive ends", "11:00")
+    edit_boat(colleague, it => it.end_time = clock("10:00"))
+    wait(2s)
+    tab.click("Save")
+    expect the_boat(desk).booking.end_time == clock("10:00") and tab.is_visible("Keep mine")
+
+    tab.click("Keep mine")
+    cancel_boat(colleague)
+    wait(2s)
+    expect tab.is_visible("That boat has just been logged or canceled, so it can't be changed.")
+    tab.click("Close")
+    expect tab.is_visible("No boat is booked.")
+  })
+}
+
+test "a boat is canceled after a question" {
+  play(() => {
+    tab = island_with_boat().dive_center.open_tab("/dives")
+    tab.click("Cancel {its_name}")
+    tab.click("Go back")
+    expect boats_on(tab).size == 3
+    wait(1s)
+    tab.click("Cancel {its_name}")
+    tab.click("Cancel the boat")
+    expect tab.is_visible("No boat is booked.")
+  })
+}
+
+test "only the dive center has buttons for the boats" {
+  play(() => {
+    skip_to(island_with_boat().desk, 2, "12:00")
+    tab = invited("Cy", each(:front_desk, :observer, :manager)).open_tab("/dives")
+    expect boats_on(tab).size == 3 and tab.count(css(".boats button")) == 0
+    expect not tab.is_visible("Book a boat")
+  })
+}
