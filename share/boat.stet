@@ -18,8 +18,7 @@ pub data Booking {
   end_time: ClockTime,
   site: DiveSite = "",
   party_ids: Aboard,
-}
-  where leaving_time < end_time, "Its last dive has to end after it leaves, on the same day."
+} where leaving_time < end_time, "Its last dive has to end after it leaves, on the same day."
 
 // `revision` goes up with each change.
 pub data Boat { key id: Text, revision: Int, booking: Booking }

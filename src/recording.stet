@@ -93,7 +93,9 @@ pub fn new_entries(before: State, after: State, tx: Tx) -> List<(Text, Entry)> {
       else => planner.plan(old_schedule, it, now)
     })
 
-    has_late_dive = old_trip is some(was) and (was.stage is not :left or trip.takes_dives(tx.now)) and effects.has_new_late_dive(schedule, was, trip)
+    has_late_dive = old_trip is some(was)
+      and (was.stage is not :left or trip.takes_dives(tx.now))
+      and effects.has_new_late_dive(schedule, was, trip)
     was_on_island = old_trip?.stage is some(:staying | :checked_out)
     effect = if was_on_island or trip.stage is not :left {
       effects.on_island(old_plan, planner.plan(schedule, trip, now), has_late_dive)
@@ -189,7 +191,8 @@ fn dive_change(before: [Moment], after: [Moment]) -> Text {
 
 fn boat_change(before: Trip, after: Trip, old_db: State, db: State) -> Text {
   match (one_more_in(before.boats, after.boats), one_more_in(after.boats, before.boats)) {
-    (some(was), some(changed)) => "changed {was.description()}, which is now {changed.description()}"
+    (some(was), some(changed)) =>
+      "changed {was.description()}, which is now {changed.description()}"
     (some(was), none) if db.boats.has(was.boat_id) => "took them off {was.description()}"
     (some(was), none) => match one_more_in(after.dive_ends, before.dive_ends) {
       some(ended) => "logged {was.description()}, with a dive that ended {full(ended)}"

@@ -38,12 +38,7 @@ view BoardScreen() at "/" in Shell {
     <Totals outlooks={@outlooks} troubled={@with_warned.count(it => it.is_alarming())}/>
   </div>
   if @schedule.listings.is_empty() { <FirstSteps me={@me}/> }
-  <Attention
-    outlooks={@with_warned}
-    warnings={@warnings}
-    schedule={@schedule}
-    me={@me}
-  />
+  <Attention outlooks={@with_warned} warnings={@warnings} schedule={@schedule} me={@me}/>
   <BoardTable outlooks={@outlooks}/>
   if @is_adding {
     <NewParty schedule={@schedule} on.close={@is_adding = false}/>

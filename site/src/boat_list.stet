@@ -9,14 +9,21 @@ import ../../share/schedule { Schedule }
 import ../../src/boats
 import ./boat_form { BoatIsGone, EditBoat, NewBoat }
 import ./clock
+import ./dive_log { LogBoat }
 import ./outlook { Outlook }
 
 // `outlooks` has the parties on the island, and those that have left and are still on a boat.
-pub view BoatList(booked: List<Boat>, outlooks: List<Outlook>, schedule: Schedule, may_change: Bool) {
+pub view BoatList(
+  booked: List<Boat>,
+  outlooks: List<Outlook>,
+  schedule: Schedule,
+  may_change: Bool,
+) {
   var is_booking = false
 
   // The forms are kept here, so that one doesn't just vanish if a colleague ends its boat.
   var edited_id: Text? = none
+  var being_logged: Boat? = none
 
   <section class="card stack">
     <header class="row">
@@ -30,12 +37,21 @@ pub view BoatList(booked: List<Boat>, outlooks: List<Outlook>, schedule: Schedul
     if booked.is_empty() { <p class="muted">"No boat is booked."</p> }
     <ul class="list boats">
       for boat in booked {
-        <BoatRow boat={boat} outlooks={outlooks} may_change={may_change} on.edit={@edited_id = boat.id}/>
+        <BoatRow
+          boat={boat}
+          outlooks={outlooks}
+          may_change={may_change}
+          on.edit={@edited_id = boat.id}
+          on.log={@being_logged = boat}
+        />
       }
     </ul>
   </section>
   if @is_booking {
     <NewBoat outlooks={outlooks} schedule={schedule} on.close={@is_booking = false}/>
+  }
+  if @being_logged is some(opened) {
+    <LogBoat key={opened.id} boat={opened} outlooks={outlooks} on.close={@being_logged = none}/>
   }
   if @edited_id is some(id) {
     if booked.first_where(it => it.id == id) is some(saved) {
@@ -46,7 +62,7 @@ pub view BoatList(booked: List<Boat>, outlooks: List<Outlook>, schedule: Schedul
   }
 }
 
-view BoatRow(boat: Boat, outlooks: List<Outlook>, may_change: Bool, on.edit) {
+view BoatRow(boat: Boat, outlooks: List<Outlook>, may_change: Bool, on.edit, on.log) {
   live decision = calls.deciding_on(boat)
   live outing = boat.booking.outing(boat.id)
 
@@ -77,8 +93,17 @@ view BoatRow(boat: Boat, outlooks: List<Outlook>, may_change: Bool, on.edit) {
     </div>
     if may_change {
       <div class="row boat-buttons">
-        <button class="small" aria-label="Edit {@outing.description()}" on.click={on.edit()}>"Edit"</button>
-        <button class="small" aria-label="Cancel {@outing.description()}" on.click={await cancel()}>"Cancel"</button>
+        if @outing.is_out(clock.now) {
+          <button class="small" class.primary={@outing.ends <= clock.now} on.click={on.log()}>
+            "Log this boat"
+          </button>
+        }
+        <button class="small" aria-label="Edit {@outing.description()}" on.click={on.edit()}>
+          "Edit"
+        </button>
+        <button class="small" aria-label="Cancel {@outing.description()}" on.click={await cancel()}>
+          "Cancel"
+        </button>
       </div>
     }
   </li>

@@ -1,19 +1,20 @@
 // Logging a dive, and showing one that's been logged.
+import calls
 import icons { Icon }
 import text_search
 import widgets/combobox { Option }
 import widgets/dialog
 import widgets/toasts
+import ../../share/boat { Boat }
 import ../../share/resort_time { near }
+import ../../src/boats
 import ../../src/dives { LoggedDive }
 import ./clock
-import ./layout { Field }
+import ./layout { Field, FormButtons }
 import ./outlook { Outlook }
 
 pub view LogDiveForm(outlooks: List<Outlook>) {
   var chosen: List<Option> = []
-  var typed = ""
-  live options = outlooks.map(option_for).filter(it => text_search.contains(it.label, @typed))
 
   // allow(unchecked-edit): the form only adds a dive, and suggests the time now.
   <form
@@ -26,44 +27,84 @@ pub view LogDiveForm(outlooks: List<Outlook>) {
     }
   >
     <h2>"Log a dive"</h2>
-    <fieldset name="party_ids" class="labeled">
-      <label for="divers">"Who dived"</label>
-      <combobox.MultiSelect
-        id="divers"
-        name="party_ids"
-        placeholder="Name or villa"
-        chosen={@chosen}
-        options={@options}
-        on.search={@typed = value}
-        on.change={@chosen = value}
-      />
-    </fieldset>
-    for outlook in outlooks
-        if @chosen.any(it => it.value == outlook.id) and not outlook.may_dive() {
-      <p class="alert warning">
-        "{outlook.party.guests.name} may no longer dive. If they did, log it all the same."
-      </p>
-    }
-    <div class="fields">
-      <Field label="Date" name="day" type="date" value={resort_time.day_of(clock.now)} required/>
-      <Field
-        label="Ended at"
-        name="time"
-        type="time"
-        value={resort_time.short(clock.now)}
-        required
-      />
-    </div>
-    <Field label="Site" name="site" placeholder="Optional"/>
+    <DiveFields id="divers" outlooks={outlooks} chosen={edit @chosen} ended={clock.now} site=""/>
     <button class="primary">"Log the dive"</button>
   </form>
+}
+
+// `boat` is as it was when the form was filled in from it, so any change since has the save
+// refused.
+pub view LogBoat(boat: Boat, outlooks: List<Outlook>, on.close) {
+  live decision = calls.deciding_on(boat)
+  var chosen = options_for(boat.booking.party_ids, outlooks)
+
+  <dialog.Dialog aria-label="Log this boat" on.close={on.close()}>
+    <form
+      key={(boat.id, boat.revision)}
+      on.submit={
+        await Server.boats.log(@decision.seen, form)
+        toasts.show("The boat has been logged.", kind: :success)
+        on.close()
+      }
+    >
+      <h2>"Log this boat"</h2>
+      <DiveFields
+        id="boat-divers"
+        outlooks={outlooks}
+        chosen={edit @chosen}
+        ended={boat.booking.ends()}
+        site={boat.booking.site}
+      />
+      <FormButtons label="Log the boat" on.cancel={on.close()}/>
+    </form>
+  </dialog.Dialog>
+}
+
+// `ended` and `site` are only what the fields start with.
+view DiveFields(
+  id: Literal,
+  outlooks: List<Outlook>,
+  edit chosen: List<Option>,
+  ended: Moment,
+  site: Str,
+) {
+  var typed = ""
+  live options = outlooks
+    .filter(it => it.party.trip.takes_dives(clock.now))
+    .map(option_for)
+    .filter(it => text_search.contains(it.label, @typed))
+
+  <fieldset name="party_ids" class="labeled">
+    <label for={id}>"Who dived"</label>
+    <combobox.MultiSelect
+      id={id}
+      name="party_ids"
+      placeholder="Name or villa"
+      chosen={@chosen}
+      options={@options}
+      on.search={@typed = value}
+      on.change={@chosen = value}
+    />
+  </fieldset>
+  for outlook in outlooks if @chosen.any(it => it.value == outlook.id) and not outlook.may_dive() {
+    <p class="alert warning">
+      "{outlook.party.guests.name} may no longer dive. If they did, log it all the same."
+    </p>
+  }
+  <div class="fields">
+    <Field label="Date" name="day" type="date" value={resort_time.day_of(ended)} required/>
+    <Field label="Ended at" name="time" type="time" value={resort_time.short(ended)} required/>
+  </div>
+  <Field label="Site" name="site" placeholder="Optional" value={site}/>
 }
 
 // No id is dropped, so what's chosen is always what's sent.
 pub fn options_for(party_ids: [Text], outlooks: [Outlook]) -> List<Option> {
   party_ids.map(id => {
-    outlooks.first_where(it => it.id == id).map(option_for)
-      else Option { value: id, label: "A party that's no longer listed" }
+    match outlooks.first_where(it => it.id == id) {
+      some(outlook) => option_for(outlook)
+      none => Option { value: id, label: "A party that's no longer listed" }
+    }
   })
 }
 

@@ -48,7 +48,12 @@ view DivesScreen() at "/dives" in Shell {
     schedule={@schedule}
     me={@me}
   />
-  <BoatList booked={@booked} schedule={@schedule} may_change={@me.allowed.has(:change_boats)} outlooks={outlook.with_leavers(@divers, @schedule, @booked_leavers, clock.now)}/>
+  <BoatList
+    booked={@booked}
+    schedule={@schedule}
+    may_change={@me.allowed.has(:change_boats)}
+    outlooks={outlook.with_leavers(@divers, @schedule, @booked_leavers, clock.now)}
+  />
   <div class="with-aside aside-first">
     <DiveWindows outlooks={@outlooks}/>
     <div class="stack">
@@ -125,7 +130,8 @@ view DiveWindows(outlooks: List<Outlook>) {
 
 view LatestDive(outlook: Outlook) {
   if outlook.plan.clear_to_fly is some(clear) {
-    latest = if outlook.party.trip.dive_ends.max() is some(ended) and outlook.unlogged_boat() is none {
+    latest = if outlook.party.trip.dive_ends.max() is some(ended)
+        and outlook.unlogged_boat() is none {
       near(ended, outlook.now)
     } else {
       "Boat not logged yet"

@@ -2,8 +2,12 @@
 import test_tabs { BrowserTab, css, role }
 import server/scenarios { becomes_true, wait }
 import ../../share/resort_time { clock }
-import ../boats { Island, boats_of, cancel_boat, edit_boat, island, island_with_boat, the_boat }
+import ../boats {
+  Island, boats_of, book_boat, cancel_boat, dive_ends, edit_boat, island, island_with_boat,
+  the_boat,
+}
 import ../departures { move_to }
+import ../history { warned_of }
 import ../main { play }
 import ../parties { add_party, skip_to }
 import ../people { invited }
@@ -145,5 +149,91 @@ test "only the dive center has buttons for the boats" {
     tab = invited("Cy", each(:front_desk, :observer, :manager)).open_tab("/dives")
     expect boats_on(tab).size == 3 and tab.count(css(".boats button")) == 0
     expect not tab.is_visible("Book a boat")
+  })
+}
+
+// ## Logging
+
+// The parties, date, time and site that the form offers.
+fn offered(tab: BrowserTab) -> List<Text> {
+  fields = ["day", "time", "site"].map(name => tab.value(css("dialog [name={name}]")))
+  [tab.texts(css("dialog fieldset"))[0].replace(" ×", "")] + fields
+}
+
+test "a boat is logged as it's corrected, and a second person's save is refused" {
+  set_time_limit(120s)
+  play(() => {
+    Island { desk, dive_center, sato, rossi } = island_with_boat()
+    colleague = invited("Cy", :dive_center)
+    skip_to(desk, 2, "12:00")
+    (first, second) = (dive_center.open_tab("/dives"), colleague.open_tab("/dives"))
+    for tab in [first, second] {
+      tab.click("Log this boat")
+      expect offered(tab)
+        == ["Who dived Sato, villa 12 Rossi, villa 12", "2027-03-02", "11:30", "Manta Point"]
+    }
+
+    first.click("Remove: Rossi, villa 12")
+    first.type("Site", "House reef")
+    first.type("Ended at", "12:30")
+    first.click("Log the boat")
+    expect refusals(first) == ["Log a dive once it has ended. It's now Tue 2 Mar 12:00 here."]
+    expect boats_of(desk).size == 1
+
+    first.type("Ended at", "11:40")
+    first.click("Log the boat")
+    expect first.is_visible("No boat is booked.")
+    expect first.texts(css(".dives li")) == ["Sato · Ended Today 11:40 House reef · logged by Bo"]
+    expect problems(first)[0].starts_with("Dived too late. They can't fly until Wed 3 Mar 11:40,")
+    expect not first.screen().contains("logged yet")
+    for team in [desk, dive_center] { expect warned_of(team).size == 1 }
+
+    wait(each(0s, 5s))
+    second.click("Log the boat")
+    expect refusals(second) == ["That boat has already been logged or canceled."]
+    expect dive_ends(desk, sato) == ["Tue 2 Mar 11:40"] and dive_ends(desk, rossi).is_empty()
+  })
+}
+
+test "a boat that has changed since its form was opened is logged only from a new form" {
+  play(() => {
+    Island { desk, dive_center, sato, rossi } = island()
+    _ = book_boat(dive_center, [sato])
+    skip_to(desk, 2, "12:00")
+    tab = dive_center.open_tab("/dives")
+    tab.click("Log this boat")
+    edit_boat(invited("Cy", :dive_center), it => it.party_ids = [sato, rossi])
+    wait(2s)
+    for _ in 0..2 {
+      tab.click("Log the boat")
+      expect refusals(tab)[0].ends_with("Close it, and open it again.")
+      wait(1s)
+    }
+
+    tab.click("Cancel")
+    tab.click("Log this boat")
+    tab.click("Log the boat")
+    expect [sato, rossi].all(id => dive_ends(desk, id) == ["Tue 2 Mar 11:30"])
+  })
+}
+
+test "each boat that's out has a form of its own, which offers a party that has left" {
+  play(() => {
+    Island { desk, dive_center, sato, rossi } = island_with_boat()
+    _ = book_boat(dive_center, [rossi], leaves: "12:00", ends: "15:00", site: "")
+    move_to(desk, sato, :left)
+    skip_to(desk, 2, "11:59")
+    tab = dive_center.open_tab("/dives")
+    tab.click("Log this boat")
+    expect offered(tab)[0] == "Who dived Sato, villa 12 (has left) Rossi, villa 12"
+    tab.type("Ended at", "11:10")
+    tab.type("Site", "House reef")
+    tab.reload()
+
+    skip_to(desk, 2, "12:00")
+    later = css(".boats li:last-child button", text: "Log this boat")
+    expect becomes_true(5s, () => tab.is_visible(later))
+    tab.click(later)
+    expect offered(tab) == ["Who dived Rossi, villa 12", "2027-03-02", "15:00", ""]
   })
 }

@@ -8,6 +8,7 @@ import server/scenarios { TestClient }
 import ../../share/party { Flight, Guests }
 import ../../share/resort_time { clock, march }
 import ../../share/timetable { Service, daily }
+import ../boats { book_boat }
 import ../departures { confirm_on }
 import ../dives { log_dive }
 import ../main { play }
@@ -50,6 +51,8 @@ fn busy_day() -> Resort {
   log_dive(dive_center, party_ids[2], 1, "09:50", site: "Kudarah Thila")
   log_dive(dive_center, party_ids[2], 1, "12:20", site: "Manta Point")
   log_dive(dive_center, party_ids[5], 1, "10:30", site: "House reef")
+  _ = book_boat(dive_center, party_ids[2..5], day: 1, leaves: "13:30", ends: "15:45")
+  _ = book_boat(dive_center, party_ids[5..], leaves: "08:30", ends: "12:00", site: "Kudarah Thila")
   Resort { desk, dive_center, party_ids }
 }
 
