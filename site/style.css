@@ -99,6 +99,7 @@ tr:has(.badge.danger) { --row-background: color-mix(in oklab, var(--destructive)
 .choices li { flex-wrap: wrap; align-items: center }
 .choices li > div { flex: 1 1 16rem }
 .choices .badge { align-self: center }
+.choices .clash { color: var(--warning); font-weight: 600 }
 .list small { white-space: normal }
 .list:empty { display: none }
 

@@ -112,7 +112,7 @@ view Description(choice: Choice, outlook: Outlook, schedule: Schedule) {
       }
     </small>
     if choice.verdict is :works and not choice.clashes.is_empty() {
-      <small class="warning clash">"Clashes with {outing.describe_all(choice.clashes)}"</small>
+      <small class="clash">"Clashes with {outing.describe_all(choice.clashes)}"</small>
     }
   </div>
 }
