@@ -452,12 +452,14 @@ pub proof fn problems_are_real(schedule: Schedule, trip: Trip, now: Moment) {
     })
 }
 
-// A boat moves no deadline, and until it leaves, it doesn't change the suggestion or the wait.
+// No boat or dive moves a deadline, and until a boat leaves, it doesn't change the suggestion or
+// the wait.
 pub proof fn a_booking_moves_nothing(schedule: Schedule, trip: Trip, now: Moment) {
   spec found = plan(schedule, trip, now)
   spec ashore = plan(schedule, Trip { ..trip, boats: [] }, now)
 
   claim found.departure == ashore.departure
+  claim found.departure == plan(schedule, Trip { ..trip, dive_ends: [], boats: [] }, now).departure
   claim if trip.stage is :left or every boat in trip.boats { now < boat.leaves } {
     found.suggestion == ashore.suggestion and found.clear_to_fly == ashore.clear_to_fly
   }

@@ -25,8 +25,8 @@ export query booked(_user: User, db: State) -> List<Boat> {
 
 // The parties that have left, and are still on a boat.
 export query leavers(user: User, db: State) -> List<ListedParty> {
-  ids = Set.of(db.ids_on_boats().filter(id => db.parties.get(id)?.stage is some(:left)))
-  ids.map(id => parties.listed(user, db, id, access.party(db, id)))
+  ids = db.ids_on_boats().filter(id => db.parties.get(id)?.stage is some(:left))
+  parties.all_listed(user, db, ids)
 }
 
 export mutation book(user: User, edit db: State, edit tx: Tx, booking: Booking) -> Text {
@@ -110,6 +110,11 @@ export mutation log(
     }
   }
 
+  // No dive that a colleague has logged is lost.
+  claim every id: Text {
+    every dive in (old db).dives_of(id) { db.dives_of(id).has(dive) }
+  }
+
   id = seen.value.id
   row = access.boat_to_change(db, tx, id)
   seen.check_unchanged(
@@ -138,7 +143,7 @@ fn check_may_join(user: User, db: State, party_ids: [Text], ends: Moment, now: M
   var reasons = List<Text>()
   for id in party_ids {
     party = access.party(db, id)
-    if boat.obstacle(schedule, db.trip(id, party), ends, now) is some(obstacle) {
+    if boat.obstacle(schedule, party.bare_trip(), ends, now) is some(obstacle) {
       reasons.push("{access.guests(user, party).name} {obstacle}.")
     }
   }

@@ -102,8 +102,7 @@ export query warned_leavers(user: User, db: State) -> List<ListedParty> {
     db.has_left(change.entry.party_id) and is_news_to(user, db, change.entry)
   }
 
-  ids = Set.of(waiting.map(change => change.entry.party_id))
-  ids.map(id => parties.listed(user, db, id, access.party(db, id)))
+  parties.all_listed(user, db, waiting.map(change => change.entry.party_id))
 }
 
 fn waiting_for(user: User, changes: [Change]) -> List<Change> {

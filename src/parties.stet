@@ -22,6 +22,26 @@ pub fn listed(user: User, db: State, id: Str, party: Party) -> ListedParty {
   ListedParty { id, revision: party.revision, guests, trip: db.trip(id, party) }
 }
 
+// A party whose id is given twice is listed once.
+pub fn all_listed(user: User, db: State, ids: [Text]) -> List<ListedParty> {
+  claim succeeds == every id in ids { db.parties.row(id) is not none }
+  claim if succeeds {
+    every id: Text {
+      (any it in result { it.id == id }) == ids.has(id)
+    }
+  }
+
+  claim if succeeds {
+    every it in result {
+      db.parties.row(it.id) is some(party) and it.trip == db.trip(it.id, party)
+    }
+  }
+
+  var found = List<ListedParty>()
+  for id in Set.of(ids) { found.push(listed(user, db, id, access.party(db, id))) }
+  found
+}
+
 // Returns the party for the front desk to change, unless it has changed since they saw it.
 pub fn as_it_was_seen(user: User, db: State, tx: Tx, seen: Seen<ListedParty>) -> Party {
   party = access.party_on_island(db, tx, seen.value.id)
@@ -53,7 +73,7 @@ export query in_transit(user: User, db: State, now: Now) -> List<ListedParty> {
     (any it in result { it.id == id }) == (db.has_left(id) and db.takes_dives(id, now))
   }
 
-  db.ids_in_transit(now).map(id => listed(user, db, id, access.party(db, id)))
+  all_listed(user, db, db.ids_in_transit(now))
 }
 
 export query recently_left(user: User, db: State) -> List<ListedParty> {

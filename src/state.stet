@@ -29,6 +29,11 @@ pub data Party {
   stage: Stage = :staying,
 }
 
+// It leaves out the party's dives and boats, neither of which moves a deadline.
+pub fn Party.bare_trip(self) -> Trip {
+  Trip { flight: @flight, confirmed: @confirmed, stage: @stage }
+}
+
 // Each party is in one of these, under the time of its flight.
 pub data PartyIndexes { on_island: store.Index<Moment>, left: store.Index<Moment> }
 
@@ -161,11 +166,14 @@ fn State.outings_of(self, party_id: Str) -> List<Outing> {
         and it == row.booking.outing(it.boat_id))
   }
 
-  @boats.all_with_key(it => it.aboard, party_id).map(row => row.value().booking.outing(row.key()))
+  @boats
+    .all_with_key(it => it.aboard, party_id)
+    .to_list()
+    .map(((id, row)) => row.booking.outing(id))
 }
 
 pub spec fn State.may_join(self, id: Str, ends: Moment, now: Moment) -> Bool {
-  @parties.row(id) is some(party) and boat.may_join(@schedule(), @trip(id, party), ends, now)
+  @parties.row(id) is some(party) and boat.may_join(@schedule(), party.bare_trip(), ends, now)
 }
 
 pub fn State.trip(self, party_id: Str, party: Party) -> Trip {
@@ -361,11 +369,27 @@ fn may_be_confirmed(db: State, id: Str, party: Party, seaplane: Seaplane, now: M
     and now < seaplane.takeoff
     and seaplane.landing + 1m * db.transfer.connection_minutes <= party.flight.departs()
     and log.all(dive => dive.ended + 1h * db.dive_wait.hours <= seaplane.takeoff)
-    and (party.stage is :left or db.boats.all().values().all(it => {
-      not it.booking.party_ids.has(id)
-        or now < it.booking.leaves()
-        or it.booking.ends() + 1h * db.dive_wait.hours <= seaplane.takeoff
-    }))
+    and (party.stage is :left or is_past_boats(db, id, seaplane, now))
+}
+
+// The seaplane takes off at least the full wait after each of the party's boats that's out.
+fn is_past_boats(db: State, id: Str, seaplane: Seaplane, now: Moment) -> Bool {
+  claim result == every it in db.outings_of(id) {
+    now < it.leaves or seaplane.takeoff - it.ends >= 1h * db.dive_wait.hours
+  }
+
+  prove every boat_id: Text {
+    if db.boats.row(boat_id) is some(row) and row.booking.party_ids.has(id) {
+      db.outings_of(id).has(row.booking.outing(boat_id))
+    }
+  }
+
+  db.boats.all().to_list().all(((boat_id, row)) => {
+    outing = row.booking.outing(boat_id)
+    not row.booking.party_ids.has(id)
+      or now < outing.leaves
+      or seaplane.takeoff - outing.ends >= 1h * db.dive_wait.hours
+  })
 }
 
 // This counts forward from the boat to the takeoff, apart from the mutations' own check.
@@ -373,7 +397,7 @@ fn may_be_booked(db: State, id: Str, ends: Moment, now: Moment) -> Bool {
   claim result == db.may_join(id, ends, now)
 
   party = db.parties.get(id) else return false
-  departure = planner.plan(db.schedule(), db.trip(id, party), now).departure else return false
+  departure = planner.plan(db.schedule(), party.bare_trip(), now).departure else return false
   party.stage is :staying and departure.seaplane.takeoff - ends >= 1h * db.dive_wait.hours
 }
 
