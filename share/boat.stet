@@ -27,6 +27,12 @@ pub fn Booking.leaves(self) -> Moment { resort_time.at(@day, @leaving_time) }
 pub fn Booking.ends(self) -> Moment { resort_time.at(@day, @end_time) }
 
 pub fn Booking.outing(self, boat_id: Str) -> Outing {
+  // It leaves and ends at the times that were entered, by the resort's clock.
+  claim resort_time.day_of(result.leaves) == @day and resort_time.day_of(result.ends) == @day
+  claim resort_time.clock_of(result.leaves) == @leaving_time
+  claim resort_time.clock_of(result.ends) == @end_time
+  claim result.leaves == @leaves() and result.ends == @ends()
+
   Outing { boat_id, leaves: @leaves(), ends: @ends(), site: @site }
 }
 

@@ -25,6 +25,10 @@ export query booked(_user: User, db: State) -> List<Boat> {
 
 // The parties that have left, and are still on a boat.
 export query leavers(user: User, db: State) -> List<ListedParty> {
+  claim succeeds and every id: Text {
+    (any it in result { it.id == id }) == (db.has_left(id) and db.ids_on_boats().has(id))
+  }
+
   ids = db.ids_on_boats().filter(id => db.parties.get(id)?.stage is some(:left))
   parties.all_listed(user, db, ids)
 }

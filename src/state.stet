@@ -153,6 +153,10 @@ pub fn State.dives_of(self, party_id: Str) -> List<Dive> {
 
 // A party that's on several boats is here more than once.
 pub fn State.ids_on_boats(self) -> List<Text> {
+  claim every id: Text {
+    result.has(id) == any boat_id: Text { @boats.row(boat_id)?.booking.party_ids.has(id) == true }
+  }
+
   @boats.all().values().flat_map(row => row.booking.party_ids)
 }
 
