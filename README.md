@@ -1,8 +1,10 @@
 # Island Departure Countdown
 
-A Maldivian resort's planner. It works backward from each party's flight home to its seaplane, its checkout and its last dive, and counts down to them for the front desk and the dive center. A form shows what a change would do before it's saved, and a change that hurts a plan warns both teams. NOTES.md has the roles, the rules and the open questions.
+A Maldivian resort's planner. It works backward from each party's flight home to its seaplane, its checkout and its last dive, and counts down to them for the front desk and the dive center. The dive center books its boats here, so that a late dive is caught beforehand. A form shows what a change would do before it's saved, and a change that hurts a plan warns both teams. NOTES.md has the roles, the rules and the open questions.
 
 The app can't know who boarded a seaplane. For 60 minutes after takeoff, a party that has checked out is taken to be on its confirmed one, and reads "Past takeoff" even if it missed it. From then on it has the problem "Seaplane has gone", even if it was on board, until the front desk marks it as left or changes its seats.
+
+Nor can it know when a boat's divers surfaced. From the minute that a boat leaves until it's logged or canceled, it counts as a dive that ends at its planned end, for every party on it that's on the island. So if the boat runs late, the wait that's shown is too short, and a seaplane inside the real wait can be confirmed, until the boat is logged. If it ends early, or a party stayed ashore, the wait is too long until the boat is logged or the party is taken off it.
 
 ## Starting it
     ADMIN_EMAIL=you@example.com ADMIN_PASSWORD=… stet run    # then open http://127.0.0.1:8080
@@ -12,33 +14,37 @@ Sign in as that manager, and under People invite someone for the front desk and 
 `stet test` runs the tests, and needs Node 22.15 or later and Chromium. `stet prove` proves the claims.
 
 ## What's proved
-Of the planner, for any timetable, flight and dives:
+Of the planner, for any timetable, flight, dives and boats. Here a party's dives include each boat that's out, by its planned end, unless the party has left:
 - A suggested seaplane is in the timetable, isn't canceled, has yet to take off, leaves the full time to connect, and takes off at least the full wait after every one of the party's dives.
 - Nothing in the timetable that works is later than the suggestion. There's a suggestion whenever a seaplane works on the day of the flight or in the week before.
 - The deadlines count back from the confirmed seaplane for as long as it flies and connects, and otherwise from the latest in that week that's yet to go and connects.
 - A dive that ends by the last-dive time has had its full wait at takeoff, and a later one hasn't. Checkout is exactly its margin before takeoff.
-- A plan has each of its six problems when that's true, and at no other time, except that a party that has dived too late isn't also called late for its seaplane. A plan with no problem keeps both margins, and a sound one has no problem until its checkout has passed.
+- A boat moves no deadline, and doesn't change the suggestion or the wait until it leaves.
+- A plan has each of its seven problems when that's true, and at no other time, except that a party that has dived too late isn't also called late for its seaplane. A plan with no problem keeps both margins, even after the party's boats, and a sound one whose boats end in time has no problem until its checkout has passed.
 - No party that has seats stays on the board with no problem an hour after its confirmed seaplane took off.
 - A party whose flight home is inside its wait is marked as having dived too late, even if it has no seaplane.
 - The seaplane that's named after a late dive is the first in the timetable that's past the wait. The flight that's named with it is the earliest that leaves the full time to connect.
 - The dates and times of flights and seaplanes are taken as UTC+5.
 
 Of every mutation on the server, including any that's added later:
-- Only the front desk changes a party, its flight, its seats or whether it has left, or the timetable and its margins. Only the dive center changes dives and the wait.
-- A party, a service or a margin is changed or deleted only after it has been compared with what the caller saw, and each change raises its revision. A dive leaves the log only when it's named by its id. That the page sends what its screen showed is only tested.
+- Only the front desk changes a party, its flight, its seats or whether it has left, or the timetable and its margins. Only the dive center changes dives, boats and the wait.
+- A party, a service, a boat or a margin is changed or deleted only after it has been compared with what the caller saw, and each change raises its revision. A dive leaves the log only when it's named by its id. That the page sends what its screen showed is only tested.
 - An account's role is changed, or it's disabled, enabled or withdrawn, only as it's invited, or after the same comparison and with its revision raised. That a second invitation doesn't overwrite the first is only tested.
-- A seaplane is confirmed only if it's in the timetable, isn't canceled, has yet to take off, and keeps both margins against every dive in the log.
-- A warning is saved for each party on the island whose last dive or checkout the change brings forward, or whose plan it gives a new problem. One is also saved if a party that has dived too late now has to wait longer, or a broken plan loses the last seaplane that works. The warning's words and times are only tested.
-- Until a party's flight departs, a warning is saved for a dive that ended later than any other of the party's, if its wait runs past the flight or past a confirmed seaplane that still flies. Nothing else warns about a party that has left.
+- A seaplane is confirmed only if it's in the timetable, isn't canceled, has yet to take off, and keeps both margins against every dive in the log and every boat that's out.
+- A party is put on a boat, or kept on one whose end is made later, only if it hasn't checked out or left, and the boat ends by its last-dive time.
+- A warning is saved for each party on the island whose last dive or checkout the change brings forward, or whose plan it gives a new problem, and so whenever a boat that ended in time for a party no longer does. One is also saved if a party that has dived too late now has to wait longer, or a broken plan loses the last seaplane that works. The warning's words and times are only tested.
+- Until a party's flight departs, a warning is saved for a logged dive that ended later than any other in the party's log, if its wait runs past the flight or past a confirmed seaplane that still flies. Nothing else warns about a party that has left.
 - A party that's added or brought back with a problem gets a warning. Finding the deadlines that it left with, to warn of earlier ones, is only tested.
 - Nobody edits or removes an entry in the history, or makes one in another's name. A team acknowledges only for itself.
-- A party that has dives in the log isn't deleted. One that has left can only be brought back, or have its dives changed before its flight departs.
+- A party that has dives in the log, or is on a boat, isn't deleted. One that has left can only be brought back, be taken off a boat, or have its dives changed before its flight departs.
 
 Of today's routes:
 - From a screen that's up to date, the front desk can confirm any seaplane that works. The dive center can log any dive of the last week, and remove any dive, for a party that's on the island or whose flight has yet to depart, whatever its plan. That other valid changes are accepted is only tested.
-- An edit that's accepted saves the flight, seats, stage, service, cancellation or margin that was asked for. So does adding a party or a service. Deleting one, and saving who a party is, are only tested.
+- The dive center can book any boat that ends in the future and that all of its parties may join, and no other. From a screen that's up to date, it can cancel any boat, and log one that's out with any dive that the log would take. An edit's changed end is in the future. That no other plan stands in an edit's way is only tested, as are a refusal's words.
+- Logging a boat saves a dive for each party that was named, loses none, and removes the boat. A boat that's gone can't be logged. A dive that's logged by hand leaves the boats alone.
+- An edit that's accepted saves the flight, seats, stage, service, cancellation, booking or margin that was asked for. So does adding a party, a service or a boat. Deleting one, and saving who a party is, are only tested.
 - Acknowledging covers only the warnings that were named.
-- The screens are sent the saved timetable, and every party on the island with all of its dives. Each team is sent just the warnings that it has yet to acknowledge and that didn't end with a party's leaving, and with them each party that has left that they're about. Every party that has left for a flight that's yet to depart is sent too. Offering those under "Who dived" is only tested.
+- The screens are sent the saved timetable, every boat in the order of their ends, each party that has left and is on one, and every party on the island with all of its dives and boats. Each team is sent just the warnings that it has yet to acknowledge and that didn't end with a party's leaving, and with them each party that has left that they're about. Every party that has left for a flight that's yet to depart is sent too. Offering those under "Who dived" is only tested.
 
 Of the page's countdowns:
 - They run only to the plan's own last dive and checkout. One for diving runs only while a dive that ended now would have its full wait, and one for checkout never runs for a party that has dived too late.
@@ -50,7 +56,7 @@ The compiler checks that a party's name, villa and note are read only through on
 These proofs are about calls that return, and take Stet's store and libraries on trust. Those about mutations don't cover rows that another release saved.
 
 ## What's only tested
-Everything else, including the words for dates and times, a form's preview, the question before a checkout, how the screens draw what's above, and signing in. Scenes run the real page and server through old screens, colleagues acting at once, lost replies and crashes, and call each route as each role. Two of them test that a visitor's replies don't depend on whether there's a party, and that only a manager's depend on an email address. The suggestion is also compared with a slow model. A device with a wrong clock is tested against a fake server.
+Everything else, including the words for dates and times, a form's preview, the questions before a checkout or a seaplane that clashes with a boat, the marks on such seaplanes, what the history says of a boat, the count of broken plans, how the screens draw what's above, and signing in. Scenes run the real page and server through old screens, colleagues acting at once, lost replies and crashes, and call each route as each role. Two of them test that a visitor's replies don't depend on whether there's a party, and that only a manager's depend on an email address. The suggestion is also compared with a slow model. A device with a wrong clock is tested against a fake server.
 
 That only a manager sets someone else's name is checked on every save.
 
@@ -59,7 +65,7 @@ That only a manager sets someone else's name is checked on every save.
 - src/ is the server. src/state.stet has the data and its rules, src/access.stet says who may do what, and src/old_screens.stet what a change has to have seen. The screens' tests are in src/screens/.
 - site/ is the page, which starts in site/src/app.stet.
 
-The page uses Stet's look, data tables, dialogs, menus, toasts, icons and MultiSelect. It leaves out `relative_time`, since a countdown needs hours and minutes by the server's clock, and `tabs` for the timetable's days, since any date can be chosen.
+The page uses Stet's look, data tables, dialogs, menus, toasts, icons and MultiSelect. It leaves out `relative_time`, since a countdown needs hours and minutes by the server's clock, and `tabs` for the timetable's days, since any date can be chosen. The boats are a list and not a data table, since they have one order and nothing to sort or filter by.
 
 ## Putting it online
 Stet's pages are experimental. After a saved type changes, run `stet accept` and commit saved/.
