@@ -1,8 +1,7 @@
 # Notes
 
 ## Open questions
-- **Should a party that has left stop its boat's end from being made later?** Today it does, since such an edit is checked like a booking for everyone on the boat. The refusal names the party, and the dive center can take it off in the same edit. The alternative is to pass over it.
-- **Should checking a party out say that it's still on a boat?** Today it doesn't. The party stays on the boat, which counts for it as for anyone on the island, and it's "Booked too late" only if the boat ends after its last-dive time.
+- **Should the front desk be able to leave one party out when it moves a flight?** Today the box moves all of them or none, and they're matched by number and date alone, as the ticket says. So once Wednesday's EK653 has slipped to Thursday 01:30, a second delay also offers the parties on Thursday's own EK653 at 18:00. The box names them, and the way round is to edit each party alone.
 
 ## Rules that must always hold
 
@@ -35,6 +34,10 @@ Nobody joins by themselves: a manager invites each person and gives them a role.
 12. A change made from an old screen never overwrites a colleague's newer one, even if that put back what the screen shows. Nor does it log a boat twice.
 13. Nobody can rewrite a party's history.
 
+### Moving a flight
+14. With the box ticked, a flight moves for all of the other parties on it, or for nobody.
+15. A party on another flight, or one that has left, is never moved.
+
 ## Other rules
 - Every time is Maldives time (UTC+5), whatever the device's time zone or clock says.
 - A seaplane is looked for on the day of the flight and the seven days before, so an early flight gets one on the day before, and a night in Malé.
@@ -57,12 +60,19 @@ Nobody joins by themselves: a manager invites each person and gives them a role.
 - A party has the problem "Seaplane has gone" from its confirmed seaplane's takeoff if it hasn't checked out, and from 60 minutes later if it has. One that has checked out has it even if that seaplane no longer connects. A party that has dived too late, or whose seaplane was canceled, has that problem in its place.
 - "Broken plans" counts the parties on the board that have a problem, and each that has left while a warning on that screen says that it must not board.
 
+### Moving a flight for every party on it
+- When a flight's date or time is changed, the form offers a box, unticked at first, that names the other parties on that flight and moves them too. They're the parties on the island, checked out or not, whose flight has the number and date that this party's had, apart from any that already has the new date and time. Numbers match whatever their capitals and spaces.
+- There's no box if there's no such party, or if the number is changed to another flight's. A tick counts only while its box is shown.
+- The others get the new date and time, and nothing else about them changes. The preview covers each, and each gets the history entry and warnings that it would get alone.
+- If a colleague changes one of the others meanwhile, or changes who they are, a save with the box ticked is stopped once, and moves nobody. A new dive or boat doesn't stop it.
+
 ### Booking a boat
 - A boat has a date, a time that it leaves, a later time on that day when its last dive should end, an optional site, and one or more parties. A new or changed end has to be in the future. A party may be on several boats, even at the same time.
 - A booking is refused if any party on it has checked out or left, has no last-dive time, or has one before the boat's end. The refusal names each and says why, as the form does beforehand.
-- A boat can be edited or canceled until it's logged. An edit is checked like a booking for the parties that it adds, and for all of them if it makes the end later.
+- A boat can be edited or canceled until it's logged. An edit is checked like a booking for the parties that it adds, and for all of them if it makes the end later. So a party that has left stops the end from being made later, unless it's taken off in the same edit.
+- Checking a party out doesn't mention its boats. It stays on them, and they count for it as for anyone on the island.
 - The Diving screen lists the boats, earliest end first, and a party's screen lists its own. Its history has each change to its own bookings, even after it has left, but not who else joins or leaves the boat.
-- Until a boat leaves, it moves no deadline and doesn't change the suggestion. A party on it is "Booked too late" if the boat ends after its last-dive time, or it has no such time. That doesn't put its checkout on hold, and its status shows any other problem first.
+- Until a boat leaves, it moves no deadline and doesn't change the suggestion. A party on it is "Booked too late" if the boat ends after its last-dive time, or it has no such time. That doesn't put its checkout on hold, and its status shows any other problem first. The Diving screen labels it "too late" on each boat that gives it that problem, and so not on one that's out.
 - A party's list of seaplanes marks each that works but would have it booked too late. Confirming one asks first, and the front desk may go on.
 
 ### A boat that's out
