@@ -84,8 +84,10 @@ view BoatRow(boat: Boat, outlooks: List<Outlook>, may_change: Bool, on.edit, on.
       <div class="aboard">
         for id in boat.booking.party_ids {
           outlook = outlooks.first_where(it => it.id == id) else continue
-          <a class="badge" href="/parties/{id}">
+          is_too_late = outlook.late_boats().any(it => it.boat_id == boat.id)
+          <a class="badge" class.danger={is_too_late} href="/parties/{id}">
             {outlook.party.guests.name}
+            if is_too_late { " (too late)" }
             if outlook.has_left() { " (has left)" }
           </a>
         }

@@ -57,6 +57,11 @@ pub fn Outlook.unlogged_boat(self) -> Outing? {
   if @party.trip.dive_ends.all(ended => ended < latest.ends) { latest } else { none }
 }
 
+// The boats that make them "Booked too late".
+pub fn Outlook.late_boats(self) -> List<Outing> {
+  planner.late_boats(@party.trip, @plan.departure?.last_dive, @now)
+}
+
 pub fn Outlook.has_left(self) -> Bool { @party.trip.stage is :left }
 
 // A party that has left has no plan to mend.

@@ -35,7 +35,7 @@ fn explanation(problem: Problem, outlook: Outlook, schedule: Schedule) -> Text {
 
 fn late_booking(outlook: Outlook) -> Text {
   last_dive = outlook.plan.departure?.last_dive
-  boats = outing.describe_all(planner.late_boats(outlook.party.trip, last_dive, outlook.now))
+  boats = outing.describe_all(outlook.late_boats())
   limit = last_dive.map(it => "their last dive has to end by {full(it)}")
     else "they have no last-dive time, since they have no seaplane"
   "They're booked on {boats}, but {limit}. Change the booking, or their seaplane or flight."

@@ -98,7 +98,8 @@ test "the edit form objects only to a later end, and takes a party off the boat"
     tab.type("Last dive ends", "11:00")
     expect preview(tab).is_empty()
     tab.click("Save")
-    expect boats_on(tab) == ["Tomorrow 09:00 to 11:00", "Sato", "Rossi"] and problems(tab).size == 1
+    expect boats_on(tab) == ["Tomorrow 09:00 to 11:00", "Sato (too late)", "Rossi"]
+      and problems(tab).size == 1
 
     tab.click("Edit the boat, Tue 2 Mar 09:00 to 11:00")
     tab.type("Last dive ends", "11:15")

@@ -20,6 +20,8 @@ with scenarios, test_tabs
 // Each boat's title, and then its parties.
 pub fn boats_on(tab: BrowserTab) -> List<Text> { tab.texts(css(".boat-title, .boats .aboard a")) }
 
+pub fn aboard(tab: BrowserTab) -> List<Text> { tab.texts(css(".boats .aboard a")) }
+
 test "every role sees the boats by their ends, and a party's own on its screen" {
   set_time_limit(120s)
   play(() => {
@@ -89,6 +91,29 @@ test "a party that's booked too late has dived too late once its boat leaves, un
     cancel_boat(dive_center)
     expect becomes_true(5s, () => problems(tab).is_empty() and boats_on(tab).is_empty())
     expect status(tab) == "Confirmed"
+  })
+}
+
+test "a party is labeled too late on just the boats that give it that problem" {
+  play(() => {
+    Island { desk, dive_center, sato, rossi } = island_with_boat()
+    _ = book_boat(dive_center, [sato], leaves: "06:00", ends: "07:00")
+    _ = book_boat(dive_center, [sato], leaves: "06:30", ends: "07:01")
+    tab = dive_center.open_tab("/dives")
+    expect aboard(tab) == ["Sato", "Sato", "Sato", "Rossi"]
+
+    confirm_on(desk, sato, "TMA 101", 3)
+    late = "Sato (too late)"
+    expect becomes_true(5s, () => aboard(tab) == ["Sato", late, late, "Rossi"])
+    expect tab.texts(css(".aboard .danger")) == [late, late]
+
+    // A boat that's out counts as a dive, and a party with no seaplane has no time to dive by.
+    skip_to(desk, 2, "06:30")
+    move_flight(desk, rossi, 2, "08:00")
+    expect becomes_true(5s, () => aboard(tab) == ["Sato", "Sato", late, "Rossi (too late)"])
+
+    move_to(desk, sato, :left)
+    expect becomes_true(5s, () => aboard(tab)[2] == "Sato (has left)")
   })
 }
 
