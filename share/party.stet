@@ -1,5 +1,6 @@
 // A party is the guests who leave together. A form shows the message that follows each `where`.
 import time { Date }
+import unicode
 import ./outing { Outing }
 import ./resort_time { ClockTime }
 import ./timetable { Seaplane }
@@ -25,6 +26,28 @@ pub fn Flight.departs(self) -> Moment {
   claim resort_time.day_of(result) == @day and resort_time.clock_of(result) == @time
 
   resort_time.at(@day, @time)
+}
+
+// Numbers match whatever their capitals and spaces.
+pub fn Flight.has_number_of(self, other: Flight) -> Bool {
+  number_key(@number) == number_key(other.number)
+}
+
+fn number_key(number: Str) -> Text { unicode.name_key(unicode.words(number).join("")) }
+
+// It keeps its number as that was typed.
+pub fn Flight.at_time_of(self, other: Flight) -> Flight {
+  Flight { ..self, day: other.day, time: other.time }
+}
+
+// Whether a party on this flight can be moved along with one whose flight `was` is `changed`. A
+// change to another flight's number is a rebooking, which is that party's alone.
+pub fn Flight.moves_with(self, was: Flight, changed: Flight) -> Bool {
+  @day == was.day
+    and changed.departs() != was.departs()
+    and changed.departs() != @departs()
+    and @has_number_of(was)
+    and changed.has_number_of(was)
 }
 
 pub type Stage = staying | checked_out | left

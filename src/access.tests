@@ -12,7 +12,7 @@ import ./boats { book_boat, cancel_boat, edit_boat, editing, logging, the_boat }
 import ./departures { confirm_on, move_to }
 import ./dives { log_dive }
 import ./main { play }
-import ./parties { ListedParty, add_party, as_seen, details, move_flight, moving }
+import ./parties { ListedParty, add_party, as_seen, details, move_flight, moving, moving_all }
 import ./people { as_listed, invited }
 import ./scheduling { cancel, listing_named, retimed, set_wait }
 
@@ -71,6 +71,7 @@ test "a visitor, or someone whose account is disabled, can't tell that there's a
 fn try_to_change(client: TestClient, party: ListedParty, listing: Listing) {
   (seen, thursday) = (Seen.of(party), march(4))
   _ = client.post_call(moving(party, 5, "18:00"))
+  _ = client.post_call(moving_all([party], 5, "18:00"))
   _ = client.post_call(Server.departures.confirm(seen, listing.seaplane_on(thursday)))
   _ = client.post_call(Server.departures.release(seen))
   _ = client.post_call(Server.departures.set_stage(seen, :left))
@@ -141,6 +142,9 @@ fn do_a_days_work(desk: TestClient, diver: TestClient, name: Str) {
   desk.send(Server.scheduling.add_service(daily(name, "11:30", "12:15")))
   _ = desk.send(retimed(listing_named(desk, name), "11:00"))
   set_wait(diver, 18)
+  for _ in 0..2 { _ = add_party(desk, name, 6, "18:00") }
+  on_saturday = desk.send(Server.parties.on_island()).filter(it => it.trip.flight.day == march(6))
+  _ = desk.send(moving_all(on_saturday, 7, "01:30"))
   id = add_party(desk, name, 4, "18:00")
   confirm_on(desk, id, name, 3)
   cancel(desk, name, 2)

@@ -12,6 +12,9 @@ pub data ListedParty { key id: Text, revision: Int, guests: Guests, trip: Trip }
 // What the front desk's form holds. The revision is only compared, and never saved from here.
 pub data Details { revision: Int = 1, guests: Guests, flight: Flight }
 
+// Another party on a flight that's being moved, as the form saw it.
+pub data Passenger { key id: Text, revision: Int }
+
 // Guests' details belong to the resort as a whole, and not to one account.
 const owner = "resort"
 
@@ -132,6 +135,37 @@ export mutation update(
   revision = party.revision + 1
   db.parties.put(id, Party { ..party, revision, guests: Private(owner, guests), flight })
   Details { revision, guests, flight }
+}
+
+// Saves as `update` does, and gives the other parties on the flight its new date and time. The
+// server finds them for itself, and moves nobody unless they're just the ones that the form named.
+export mutation update_with_others(
+  user: User,
+  edit db: State,
+  edit tx: Tx,
+  id: Text,
+  named: Seen<List<Passenger>>,
+  change: Edit<Details>,
+) -> Details {
+  was = access.party_on_island(db, tx, id).flight
+  saved = update(user, edit db, edit tx, id, change)
+
+  // The party itself now has the new time, so it isn't among these.
+  others = db.parties
+    .all_by(it => it.on_island)
+    .to_list()
+    .filter(((_, party)) => party.flight.moves_with(was, saved.flight))
+  named.check_unchanged(
+    others.map(((other_id, party)) => Passenger { id: other_id, revision: party.revision }),
+    message: "The other parties on this flight have changed, so nothing was saved. Check them, and save again.",
+  )
+
+  for (other_id, party) in others {
+    flight = party.flight.at_time_of(saved.flight)
+    db.parties.put(other_id, Party { ..party, revision: party.revision + 1, flight })
+  }
+
+  saved
 }
 
 // This is for a party that was entered by mistake.

@@ -25,9 +25,23 @@ fn form_of(party: ListedParty) -> Details {
   Details { revision: party.revision, guests: party.guests, flight: party.trip.flight }
 }
 
-pub fn moving(party: ListedParty, day: Int, time: Str) -> calls.ExportCall<Details> {
+fn retiming(party: ListedParty, day: Int, time: Str) -> Edit<Details> {
   flight = Flight { ..party.trip.flight, day: march(day), time: clock(time) }
-  Server.parties.update(party.id, Edit.of(form_of(party), Details { ..form_of(party), flight }))
+  Edit.of(form_of(party), Details { ..form_of(party), flight })
+}
+
+pub fn moving(party: ListedParty, day: Int, time: Str) -> calls.ExportCall<Details> {
+  Server.parties.update(party.id, retiming(party, day, time))
+}
+
+// The form is the first party's, and names the rest.
+pub fn moving_all(seen: [ListedParty], day: Int, time: Str) -> calls.ExportCall<Details> {
+  named = seen[1..].map(it => Passenger { id: it.id, revision: it.revision })
+  Server.parties.update_with_others(seen[0].id, Seen.of(named), retiming(seen[0], day, time))
+}
+
+pub fn all_seen(client: TestClient, ids: [Text]) -> List<ListedParty> {
+  ids.map(id => as_seen(client, id).value)
 }
 
 pub fn move_flight(desk: TestClient, id: Str, day: Int, time: Str) {
