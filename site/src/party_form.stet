@@ -1,11 +1,13 @@
 // The dialogs that add a party, and change one.
+import calls
 import editing { Draft }
 import widgets/dialog
 import widgets/toasts
+import ../../share/party { Flight }
 import ../../share/schedule { Schedule }
-import ../../src/parties { Details, ListedParty }
+import ../../src/parties { Details, ListedParty, Passenger }
 import ./layout { Field, FormButtons }
-import ./previews { FlightPreview }
+import ./previews { FlightPreview, MovePreview }
 
 pub view NewParty(schedule: Schedule, on.close) {
   var draft = Draft<Details>.blank()
@@ -33,24 +35,50 @@ pub view NewParty(schedule: Schedule, on.close) {
 pub view EditParty(party: ListedParty, schedule: Schedule, on.close) {
   var draft =
     Draft.of(Details { revision: party.revision, guests: party.guests, flight: party.trip.flight })
+  var is_ticked = false
+  live on_island = Server.parties.on_island()
+  live others = @draft.flight.value().map(it => moving_with(party, it, @on_island else [])) else []
+  live moves_others = @is_ticked and not @others.is_empty()
+  live decision =
+    calls.deciding_on(@others.map(it => Passenger { id: it.id, revision: it.revision }))
 
   <dialog.Dialog aria-label="Edit a party" on.close={on.close()}>
     <form
       edits={edit @draft}
       key={party.id}
       on.submit={
-        await Server.parties.update(party.id, form)
+        if @moves_others {
+          await Server.parties.update_with_others(party.id, @decision.seen, form)
+        } else {
+          await Server.parties.update(party.id, form)
+        }
         on.close()
       }
     >
       <h2>"Edit {party.guests.name}"</h2>
       <PartyFields details={edit @draft}/>
+      if not @others.is_empty() {
+        <label>
+          <input type="checkbox" checked={edit @is_ticked}/>
+          "Also move the other parties on this flight: {@others.map(it => Text(it.guests.name)).join(", ")}"
+        </label>
+      }
       if @draft.flight.value() is some(flight) {
-        <FlightPreview schedule={schedule} saved={party.trip} flight={flight}/>
+        if @moves_others {
+          <MovePreview schedule={schedule} moving={[party] + @others} flight={flight}/>
+        } else {
+          <FlightPreview schedule={schedule} saved={party.trip} flight={flight}/>
+        }
       }
       <FormButtons label="Save" on.cancel={on.close()}/>
     </form>
   </dialog.Dialog>
+}
+
+fn moving_with(party: ListedParty, changed: Flight, on_island: [ListedParty]) -> List<ListedParty> {
+  on_island.filter(
+    it => it.id != party.id and it.trip.flight.moves_with(party.trip.flight, changed)
+  )
 }
 
 view PartyFields(edit details: Draft<Details>) {

@@ -2,7 +2,7 @@
 import widgets/dialog
 import ../../share/effects { Effect }
 import ../../share/party { Flight, Trip }
-import ../../share/planner
+import ../../share/planner { Plan }
 import ../../share/resort_time { full }
 import ../../share/schedule { Schedule }
 import ../../src/parties { ListedParty }
@@ -10,30 +10,59 @@ import ./change_views { EffectLines }
 import ./clock
 import ./layout { FormButtons }
 
+// The plan that a party would have on another flight, and how that differs from its plan now.
+data Forecast { plan: Plan, effect: Effect }
+
 // `saved` is none for a party that's being added.
+fn Forecast.new(schedule: Schedule, saved: read Trip?, flight: Flight, now: Moment) -> Forecast {
+  plan = planner.plan(schedule, Trip { ..(saved else Trip { flight }), flight }, now)
+  Forecast { plan, effect: effects.between(saved.map(it => planner.plan(schedule, it, now)), plan) }
+}
+
+fn Forecast.is_bad(self) -> Bool { @effect.is_warning() or not @plan.problems.is_empty() }
+
+view ForecastLines(forecast: Forecast) {
+  Forecast { plan, effect } = forecast
+
+  <p>
+    if plan.departure is some(departure) and departure.is_confirmed {
+      "They'd keep their seats on {departure.seaplane.name}, {full(departure.seaplane.takeoff)}."
+    } else if plan.suggestion is some(seaplane) {
+      "The latest seaplane that works is {seaplane.name}, {full(seaplane.takeoff)}."
+    } else {
+      "No seaplane works for this flight."
+    }
+    if effect.is_warning() { " Both teams will be warned." }
+  </p>
+  <EffectLines effect={Effect { ..effect, new_problems: plan.problems }}/>
+}
+
 pub view FlightPreview(schedule: Schedule, saved: read Trip?, flight: Flight) {
   if saved?.flight.departs() == flight.departs() { return }
 
-  trip = Trip { ..(saved else Trip { flight }), flight }
-  plan = planner.plan(schedule, trip, clock.now)
-  effect = effects.between(saved.map(it => planner.plan(schedule, it, clock.now)), plan)
+  forecast = Forecast(schedule, saved, flight, clock.now)
 
-  <div
-    class="preview"
-    class.hurts={effect.is_warning() or not plan.problems.is_empty()}
-    role="status"
-  >
-    <p>
-      if plan.departure is some(departure) and departure.is_confirmed {
-        "They'd keep their seats on {departure.seaplane.name}, {full(departure.seaplane.takeoff)}."
-      } else if plan.suggestion is some(seaplane) {
-        "The latest seaplane that works is {seaplane.name}, {full(seaplane.takeoff)}."
-      } else {
-        "No seaplane works for this flight."
-      }
-      if effect.is_warning() { " Both teams will be warned." }
-    </p>
-    <EffectLines effect={Effect { ..effect, new_problems: plan.problems }}/>
+  <div class="preview" class.hurts={forecast.is_bad()} role="status">
+    <ForecastLines forecast={forecast}/>
+  </div>
+}
+
+// The broken plans come first, and then those that it would bring forward.
+pub view MovePreview(schedule: Schedule, moving: List<ListedParty>, flight: Flight) {
+  live forecasts = moving
+    .map(
+      party => (
+        party,
+        Forecast(schedule, party.trip, party.trip.flight.at_time_of(flight), clock.now),
+      )
+    )
+    .sorted_by(((_, it)) => (it.plan.problems.is_empty(), not it.effect.is_warning()))
+
+  <div class="preview" class.hurts={@forecasts.any(((_, it)) => it.is_bad())} role="status">
+    <p>"This moves {moving.size} parties to {full(flight.departs())}."</p>
+    for (party, forecast) in @forecasts key party.id {
+      <div><strong>{party.guests.name}</strong><ForecastLines forecast={forecast}/></div>
+    }
   </div>
 }
 

@@ -1,0 +1,198 @@
+// The box that moves a flight for every party on it.
+import test_tabs { BrowserTab, css }
+import server/scenarios { TestClient, becomes_true, wait }
+import ../boats { book_boat }
+import ../departures { confirm_on, move_to }
+import ../dives { log_dive }
+import ../flights { Bookings, bookings, flights, history_sizes }
+import ../history { warned_of }
+import ../main { play }
+import ../parties { add_party, all_seen, as_seen, move_flight }
+import ../people { invited }
+import ./boats as boat_screens { aboard }
+
+with scenarios, test_tabs
+
+const box = "dialog input[type=checkbox]"
+
+fn edit_form(desk: TestClient, id: Str) -> BrowserTab {
+  tab = desk.open_tab("/parties/{id}")
+  tab.click("Edit party or flight")
+  tab
+}
+
+// The parties that the box names, or none if there's no box.
+fn offered(tab: BrowserTab) -> Text? {
+  label = try tab.texts(css("dialog label:has(input[type=checkbox])")).first()
+  Text(label.strip_prefix("Also move the other parties on this flight: ") else label)
+}
+
+fn ticked_form(desk: TestClient, id: Str, time: Str) -> BrowserTab {
+  tab = edit_form(desk, id)
+  tab.type("Departs", time)
+  tab.click(css(box))
+  tab
+}
+
+fn preview(tab: BrowserTab) -> List<Text> {
+  tab.texts(css(".preview p, .preview > div > strong, .preview li"))
+}
+
+test "a changed time offers the other parties on the flight, and one save moves them all" {
+  play(() => {
+    Bookings { desk, sato, rossi, okafor, patel, lindqvist } = bookings()
+    (ids, rest) = ([sato, rossi, okafor], all_seen(desk, [patel, lindqvist]))
+    tab = edit_form(desk, sato)
+    expect offered(tab) is none
+    tab.type("Departs", "19:45")
+    expect offered(tab) == "Rossi, Okafor" and not tab.is_checked(css(box))
+    tab.click(css(box))
+    tab.click("Save")
+    expect tab.count(css("dialog")) == 0
+
+    expect flights(desk, ids)
+      == ["EK653 Wed 3 Mar 19:45", "ek 653 Wed 3 Mar 19:45", "EK653 Wed 3 Mar 19:45"]
+    for id in ids {
+      tab.visit("/parties/{id}")
+      expect tab.texts(css(".big-countdown small"))
+        == ["end by Tomorrow 16:00", "by Wed 3 Mar 15:00"]
+    }
+
+    expect history_sizes(desk, ids + [patel, lindqvist]) == [2, 2, 2, 1, 1]
+    expect warned_of(desk).is_empty() and all_seen(desk, [patel, lindqvist]) == rest
+  })
+}
+
+test "with the box unticked only one party moves, and it's then offered for any other time" {
+  play(() => {
+    Bookings { desk, sato, rossi, okafor, .. } = bookings()
+    others = all_seen(desk, [rossi, okafor])
+    tab = edit_form(desk, sato)
+    tab.type("Departs", "19:45")
+    for _ in 0..each(0, 2) { tab.click(css(box)) }
+    expect preview(tab)[0] == "The latest seaplane that works is TMA 303, Wed 3 Mar 16:00."
+    tab.click("Save")
+    expect flights(desk, [sato]) == ["EK653 Wed 3 Mar 19:45"]
+    expect all_seen(desk, [rossi, okafor]) == others
+
+    next = ticked_form(desk, rossi, "19:45")
+    expect offered(next) == "Okafor"
+    next.type("Departs", "20:00")
+    expect offered(next) == "Okafor, Sato"
+    next.click("Save")
+    expect flights(desk, [sato, rossi, okafor]).all(it => it.ends_with("Wed 3 Mar 20:00"))
+  })
+}
+
+test "the preview covers each party that would move, and both teams are warned about each" {
+  play(() => {
+    Bookings { desk, sato, rossi, okafor, patel, .. } = bookings()
+    dive_center = invited("Bo", :dive_center)
+    confirm_on(desk, rossi, "TMA 202", 3)
+    _ = book_boat(dive_center, [okafor, patel])
+    _ = book_boat(dive_center, [okafor], day: 1, leaves: "15:00", ends: "17:00")
+    tab = ticked_form(desk, sato, "15:15")
+    latest = "The latest seaplane that works is"
+    expect tab.count(css(".preview.hurts")) == 0
+      and preview(tab) == [
+        "This moves 3 parties to Wed 3 Mar 15:15.",
+        "Sato",
+        "{latest} TMA 202, Wed 3 Mar 11:30.",
+        "Rossi",
+        "They'd keep their seats on TMA 202, Wed 3 Mar 11:30.",
+        "Okafor",
+        "{latest} TMA 202, Wed 3 Mar 11:30.",
+      ]
+
+    tab.type("Departs", "15:14")
+    warned = "{latest} TMA 101, Wed 3 Mar 07:00. Both teams will be warned."
+    last_dive = "Last dive by Tue 2 Mar 07:00, 4 h 30 min earlier"
+    checkout = "Checkout by Wed 3 Mar 06:00, 4 h 30 min earlier"
+    expect tab.count(css(".preview.hurts")) == 1
+    expect preview(tab)[1..6] == ["Rossi", warned, "Won't connect", last_dive, checkout]
+    expect preview(tab)[6..11] == ["Okafor", warned, "Booked too late", last_dive, checkout]
+    expect preview(tab)[11..] == ["Sato", warned, last_dive, checkout]
+
+    tab.click("Save")
+    for team in [desk, dive_center] {
+      expect team.send(Server.history.warnings()).map(it => it.entry.party_id)
+        == [sato, rossi, okafor]
+    }
+
+    expect as_seen(desk, rossi).value.trip.confirmed?.name == "TMA 202"
+    expect aboard(dive_center.open_tab("/dives")) == ["Okafor", "Okafor (too late)", "Patel"]
+  })
+}
+
+test "a flight that slips past midnight moves its own parties, and only their date and time" {
+  play(() => {
+    Bookings { desk, sato, rossi, okafor, patel, .. } = bookings()
+    tab = edit_form(desk, sato)
+    tab.type("Date", "2027-03-04")
+    expect offered(tab) == "Rossi, Okafor"
+    tab.type("Departs", "01:30")
+    tab.type("Villa", "21")
+    expect offered(tab) == "Rossi, Okafor"
+    tab.click(css(box))
+    tab.click("Save")
+
+    expect flights(desk, [sato, rossi, okafor, patel]) == [
+      "EK653 Thu 4 Mar 01:30",
+      "ek 653 Thu 4 Mar 01:30",
+      "EK653 Thu 4 Mar 01:30",
+      "EK653 Thu 4 Mar 18:00",
+    ]
+    expect all_seen(desk, [sato, rossi, okafor]).map(it => Text(it.guests.villa))
+      == ["21", "12", "12"]
+    for id in [sato, rossi, okafor] {
+      tab.visit("/parties/{id}")
+      expect tab.has_text(css(".choices li", showing: "Latest that works"), "Wed 3 Mar 16:00")
+    }
+  })
+}
+
+test "a party that has checked out is moved, and one that has left isn't" {
+  play(() => {
+    Bookings { desk, sato, rossi, okafor, .. } = bookings()
+    move_to(desk, okafor, :checked_out)
+    move_to(desk, rossi, :left)
+    tab = ticked_form(desk, sato, "19:45")
+    expect offered(tab) == "Okafor"
+    tab.click("Save")
+    expect flights(desk, [okafor, rossi]) == ["EK653 Wed 3 Mar 19:45", "ek 653 Wed 3 Mar 18:00"]
+    expect as_seen(desk, okafor).value.trip.stage is :checked_out
+  })
+}
+
+test "there's no box for a rebooking, or for a party that's alone on its flight" {
+  play(() => {
+    Bookings { desk, sato, rossi, okafor, patel, lindqvist } = bookings()
+    rest = all_seen(desk, [rossi, okafor, patel, lindqvist])
+    tab = ticked_form(desk, sato, "19:45")
+    tab.type("Flight from Malé", "Ek 653")
+    expect offered(tab) == "Rossi, Okafor"
+    tab.type("Flight from Malé", "QR673")
+    expect offered(tab) is none and not preview(tab).has("Rossi")
+    tab.click("Save")
+    expect flights(desk, [sato]) == ["QR673 Wed 3 Mar 19:45"]
+    expect all_seen(desk, [rossi, okafor, patel, lindqvist]) == rest
+
+    alone = edit_form(desk, patel)
+    alone.type("Departs", "19:45")
+    expect offered(alone) is none
+  })
+}
+
+test "a flight that has gone is refused for all of its parties" {
+  play(() => {
+    Bookings { desk, sato, rossi, okafor, .. } = bookings()
+    before = all_seen(desk, [sato, rossi, okafor])
+    tab = ticked_form(desk, sato, "13:00")
+    tab.type("Date", "2027-03-01")
+    expect tab.is_checked(css(box))
+    tab.click("Save")
+    expect tab.has_text(css("dialog"), "That flight has already gone.")
+    expect all_seen(desk, [sato, rossi, okafor]) == before
+    expect history_sizes(desk, [sato, rossi, okafor]) == [1, 1, 1]
+  })
+}
