@@ -62,9 +62,9 @@ Nobody joins by themselves: a manager invites each person and gives them a role.
 
 ### Moving a flight for every party on it
 - When a flight's date or time is changed, the form offers a box, unticked at first, that names the other parties on that flight and moves them too. They're the parties on the island, checked out or not, whose flight has the number and date that this party's had, apart from any that already has the new date and time. Numbers match whatever their capitals and spaces.
-- There's no box if there's no such party, or if the number is changed to another flight's. A tick counts only while its box is shown.
+- There's no box if there's no such party, or if the number is changed to another flight's. A tick counts only while its box is shown, and not once a colleague has given this party another date or number.
 - The others get the new date and time, and nothing else about them changes. The preview covers each, and each gets the history entry and warnings that it would get alone.
-- If a colleague changes one of the others meanwhile, or changes who they are, a save with the box ticked is stopped once, and moves nobody. A new dive or boat doesn't stop it.
+- If a colleague changes one of the others while the box is shown, or changes who they are, the next save with it ticked is stopped, and moves nobody. A new dive or boat doesn't stop it.
 
 ### Booking a boat
 - A boat has a date, a time that it leaves, a later time on that day when its last dive should end, an optional site, and one or more parties. A new or changed end has to be in the future. A party may be on several boats, even at the same time.

@@ -29,11 +29,16 @@ pub fn Flight.departs(self) -> Moment {
 }
 
 // Numbers match whatever their capitals and spaces.
-pub fn Flight.has_number_of(self, other: Flight) -> Bool {
+fn Flight.has_number_of(self, other: Flight) -> Bool {
   number_key(@number) == number_key(other.number)
 }
 
 fn number_key(number: Str) -> Text { unicode.name_key(unicode.words(number).join("")) }
+
+// It has the same number and date. The times differ once a party has been moved without the rest.
+pub fn Flight.is_same_as(self, other: Flight) -> Bool {
+  @day == other.day and @has_number_of(other)
+}
 
 // It keeps its number as that was typed.
 pub fn Flight.at_time_of(self, other: Flight) -> Flight {
@@ -43,11 +48,10 @@ pub fn Flight.at_time_of(self, other: Flight) -> Flight {
 // Whether a party on this flight can be moved along with one whose flight `was` is `changed`. A
 // change to another flight's number is a rebooking, which is that party's alone.
 pub fn Flight.moves_with(self, was: Flight, changed: Flight) -> Bool {
-  @day == was.day
+  @is_same_as(was)
+    and changed.has_number_of(was)
     and changed.departs() != was.departs()
     and changed.departs() != @departs()
-    and @has_number_of(was)
-    and changed.has_number_of(was)
 }
 
 pub type Stage = staying | checked_out | left

@@ -35,7 +35,10 @@ pub view NewParty(schedule: Schedule, on.close) {
 pub view EditParty(party: ListedParty, schedule: Schedule, on.close) {
   var draft =
     Draft.of(Details { revision: party.revision, guests: party.guests, flight: party.trip.flight })
-  var is_ticked = false
+
+  // If a colleague puts this party on another flight, the tick mustn't pass to that one's parties.
+  var ticked_for: Flight? = none
+  live is_ticked = @ticked_for?.is_same_as(party.trip.flight) == true
   live on_island = Server.parties.on_island()
   live others = @draft.flight.value().map(it => moving_with(party, it, @on_island else [])) else []
   live moves_others = @is_ticked and not @others.is_empty()
@@ -59,13 +62,17 @@ pub view EditParty(party: ListedParty, schedule: Schedule, on.close) {
       <PartyFields details={edit @draft}/>
       if not @others.is_empty() {
         <label>
-          <input type="checkbox" checked={edit @is_ticked}/>
+          <input
+            type="checkbox"
+            checked={@is_ticked}
+            on.change={@ticked_for = if checked { party.trip.flight } else { none }}
+          />
           "Also move the other parties on this flight: {@others.map(it => Text(it.guests.name)).join(", ")}"
         </label>
       }
       if @draft.flight.value() is some(flight) {
         if @moves_others {
-          <MovePreview schedule={schedule} moving={[party] + @others} flight={flight}/>
+          <MovePreview schedule={schedule} moving={[copy party] + @others} flight={flight}/>
         } else {
           <FlightPreview schedule={schedule} saved={party.trip} flight={flight}/>
         }

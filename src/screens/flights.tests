@@ -196,3 +196,92 @@ test "a flight that has gone is refused for all of its parties" {
     expect history_sizes(desk, [sato, rossi, okafor]) == [1, 1, 1]
   })
 }
+
+// ## Colleagues and the network
+
+test "a colleague's change to the other parties stops the save once, whether or not it has shown" {
+  play(() => {
+    Bookings { desk, sato, rossi, okafor, .. } = bookings()
+    bo = invited("Bo", :front_desk)
+    tab = ticked_form(desk, sato, "19:45")
+    is_overtaken = each(true, false)
+    if is_overtaken {
+      tab.set_network(:late_request(3s))
+      tab.click("Save")
+    }
+
+    var ids: List<Text> = [sato, rossi, okafor]
+    if each(true, false) {
+      move_flight(bo, okafor, 3, "21:00")
+    } else {
+      ids.push(add_party(bo, "Newcomer", 3, "18:00"))
+    }
+
+    newer = all_seen(bo, ids)
+    tab.set_network(:ok)
+    wait(10s)
+    if not is_overtaken { tab.click("Save") }
+    expect tab.has_text(css(".form-error"), "changed") and all_seen(bo, ids) == newer
+    expect offered(tab) == newer[1..].map(it => Text(it.guests.name)).join(", ")
+
+    tab.click("Save")
+    expect flights(desk, ids).all(it => it.ends_with("Wed 3 Mar 19:45"))
+  })
+}
+
+test "a new dive or boat, or a change to another flight, doesn't stop the save" {
+  play(() => {
+    Bookings { desk, sato, rossi, okafor, patel, .. } = bookings()
+    dive_center = invited("Bo", :dive_center)
+    tab = ticked_form(desk, sato, "15:14")
+    log_dive(dive_center, rossi, 1, "10:00")
+    _ = book_boat(dive_center, [okafor])
+    move_flight(invited("Cy", :front_desk), patel, 4, "21:00")
+    expect becomes_true(5s, () => preview(tab).has("Booked too late"))
+    tab.click("Save")
+    expect flights(desk, [sato, rossi, okafor]).all(it => it.ends_with("Wed 3 Mar 15:14"))
+  })
+}
+
+test "the tick doesn't pass to another flight that a colleague puts the party on" {
+  play(() => {
+    Bookings { desk, sato, rossi, okafor, patel, .. } = bookings()
+    rest = all_seen(desk, [rossi, okafor, patel])
+    tab = ticked_form(desk, sato, "19:45")
+    move_flight(invited("Bo", :front_desk), sato, 4, "18:00")
+    expect becomes_true(5s, () => offered(tab) == "Patel") and not tab.is_checked(css(box))
+    for _ in 0..2 {
+      tab.click("Save")
+      wait(1s)
+    }
+
+    expect flights(desk, [sato]) == ["EK653 Thu 4 Mar 19:45"]
+    expect all_seen(desk, [rossi, okafor, patel]) == rest
+  })
+}
+
+test "a save whose reply is lost moves each party once" {
+  play(() => {
+    Bookings { desk, sato, rossi, okafor, .. } = bookings()
+    tab = ticked_form(desk, sato, "19:45")
+    tab.set_network(:lost_reply(1))
+    tab.click("Save")
+    expect becomes_true(1m, () => tab.count(css("dialog")) == 0)
+    expect history_sizes(desk, [sato, rossi, okafor]) == [2, 2, 2]
+  })
+}
+
+test "the box starts unticked each time, and comes even if the form was opened in an outage" {
+  play(() => {
+    Bookings { desk, sato, .. } = bookings()
+    tab = ticked_form(desk, sato, "19:45")
+    tab.click(each("Cancel", "Save"))
+    wait(1s)
+    tab.set_network(each(:ok, :offline))
+    tab.click("Edit party or flight")
+    tab.type("Departs", "20:00")
+    wait(each(1s, 2m))
+    tab.set_network(:ok)
+    expect becomes_true(1m, () => offered(tab) == "Rossi, Okafor") and not tab.is_checked(css(box))
+  })
+}
