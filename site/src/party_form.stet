@@ -61,7 +61,7 @@ pub view EditParty(party: ListedParty, schedule: Schedule, on.close) {
       <h2>"Edit {party.guests.name}"</h2>
       <PartyFields details={edit @draft}/>
       if not @others.is_empty() {
-        <label>
+        <label class="move-others">
           <input
             type="checkbox"
             checked={@is_ticked}

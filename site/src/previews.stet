@@ -58,7 +58,7 @@ pub view MovePreview(schedule: Schedule, moving: List<ListedParty>, flight: Flig
     )
     .sorted_by(((_, it)) => (it.plan.problems.is_empty(), not it.effect.is_warning()))
 
-  <div class="preview" class.hurts={@forecasts.any(((_, it)) => it.is_bad())} role="status">
+  <div class="preview whole" class.hurts={@forecasts.any(((_, it)) => it.is_bad())} role="status">
     <p>"This moves {moving.size} parties to {full(flight.departs())}."</p>
     for (party, forecast) in @forecasts key party.id {
       <div><strong>{party.guests.name}</strong><ForecastLines forecast={forecast}/></div>

@@ -285,3 +285,17 @@ test "the box starts unticked each time, and comes even if the form was opened i
     expect becomes_true(1m, () => offered(tab) == "Rossi, Okafor") and not tab.is_checked(css(box))
   })
 }
+
+test "the last party in the preview isn't cut off, and the longest name fits a phone" {
+  set_time_limit(120s)
+  play(() => {
+    Bookings { desk, sato, .. } = bookings()
+    _ = add_party(desk, "W".repeat(80), 3, "18:00")
+    tab = ticked_form(desk, sato, "15:14")
+    tab.resize(360, 740)
+    expect not tab.overflows_horizontally(css("dialog"))
+    expect not tab.overflows_horizontally(css(".preview"))
+    [whole, .., last] = tab.bounding_boxes(css(".preview, .preview > div")) else panic("no preview")
+    expect last.y + last.height <= whole.y + whole.height
+  })
+}
