@@ -29,7 +29,7 @@ pub fn Flight.departs(self) -> Moment {
 }
 
 // Numbers match whatever their capitals and spaces.
-fn Flight.has_number_of(self, other: Flight) -> Bool {
+pub fn Flight.has_number_of(self, other: Flight) -> Bool {
   number_key(@number) == number_key(other.number)
 }
 

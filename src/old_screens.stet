@@ -4,15 +4,16 @@
 // A `Seen` or an `Edit` holds what the caller's screen showed, and its `check_unchanged` or `over`
 // returns only if that's the same as the value that it's given.
 //
-// The prover can't ask about calls inside an `every`, so these allow one party, service, boat or
-// lost dive in each change. A mutation that changes several will need them widened.
+// The prover can't ask about calls inside an `every`, so these allow one service, boat or lost dive
+// in each change, and one party with a list of the others on its flight. A mutation that changes
+// more will need them widened.
 import calls { Edit, Seen }
 import server/password_reset
 import ../share/boat { Boat }
 import ../share/schedule { DiveWait, Transfer }
 import ../share/timetable { Listing }
 import ./dives
-import ./parties { Details, ListedParty }
+import ./parties { Details, ListedParty, Passenger }
 import ./people { Standing }
 import ./state { Party, State }
 
@@ -29,6 +30,16 @@ pub spec fn saw_any_changed_party(before: State, after: State) -> Bool {
       every id: Text {
         if changed_party(before, after, id) is some(was) {
           seen.revision == was.revision and seen.flight == was.flight
+        }
+      }
+    })
+    or (any Edit<Details>.over(_, seen, _) returned _ {
+      any Seen<List<Passenger>>.check_unchanged(_, named, _) returned _ {
+        every id: Text {
+          if changed_party(before, after, id) is some(was) {
+            seen.revision == was.revision and seen.flight == was.flight
+              or named.has(Passenger { id, revision: was.revision })
+          }
         }
       }
     })

@@ -5,6 +5,7 @@ import server/private_rows { Private }
 import ../share/party { Flight, Guests, Trip, recently_left_count }
 import ../share/resort_time
 import ./access
+import ./old_screens
 import ./state { Party, State }
 
 pub data ListedParty { key id: Text, revision: Int, guests: Guests, trip: Trip }
@@ -122,6 +123,11 @@ export mutation update(
       and any Edit<Details>.over returned typed { now.flight == typed.flight }
   }
 
+  // No other party changes.
+  claim every other: Text {
+    other == id or db.parties.row(other) == (old db).parties.row(other)
+  }
+
   party = access.party_on_island(db, tx, id)
   saved = Details {
     revision: party.revision,
@@ -147,6 +153,58 @@ export mutation update_with_others(
   named: Seen<List<Passenger>>,
   change: Edit<Details>,
 ) -> Details {
+  // The party's own flight is saved as it was typed, and its seats and its checkout are left alone.
+  claim if succeeds {
+    (old db).parties.row(id) is some(before)
+      and db.parties.row(id) is some(now)
+      and now.confirmed == before.confirmed
+      and now.stage == before.stage
+      and now.flight == result.flight
+      and any Edit<Details>.over returned typed { now.flight == typed.flight }
+  }
+
+  // Each of the others on the flight gets the new date and time, and nothing else changes.
+  claim if succeeds and (old db).parties.row(id) is some(edited) {
+    every other: Text {
+      if other != id {
+        if (old db).parties.row(other) is some(party)
+            and has_to_move(party, edited.flight, result.flight) {
+          db.parties.row(other) is some(moved) and is_retimed(party, moved, result.flight)
+        } else {
+          db.parties.row(other) == (old db).parties.row(other)
+        }
+      }
+    }
+  }
+
+  // A party on another flight, or one that has left, is never moved.
+  claim every other: Text {
+    if other != id
+        and (old db).parties.row(other) is some(party)
+        and db.parties.row(other) != party {
+      party.stage is not :left
+        and (old db).parties.row(id) is some(edited)
+        and party.flight.day == edited.flight.day
+        and party.flight.has_number_of(edited.flight)
+    }
+  }
+
+  // Unless it's a rebooking, nobody is left counting down to the old time.
+  claim if succeeds and (old db).parties.row(id) is some(edited) {
+    every other: Text {
+      if db.parties.row(other) is some(party)
+          and party.stage is not :left
+          and party.flight.has_number_of(edited.flight)
+          and party.flight.departs() == edited.flight.departs() {
+        party.flight.departs() == result.flight.departs()
+          or not result.flight.has_number_of(edited.flight)
+      }
+    }
+  }
+
+  // main.stet claims this of every change, and its proof relies on this line.
+  claim if succeeds { old_screens.saw_any_changed_party(old db, db) }
+
   was = access.party_on_island(db, tx, id).flight
   saved = update(user, edit db, edit tx, id, change)
 
@@ -160,12 +218,40 @@ export mutation update_with_others(
     message: "The other parties on this flight have changed, so nothing was saved. Check them, and save again.",
   )
 
-  for (other_id, party) in others {
+  spec unmoved = db.parties
+  for done, (other_id, party) in others {
+    invariant every other: Text {
+      if others[..done].any(it => it.0 == other) {
+        unmoved.row(other) is some(before)
+          and db.parties.row(other) is some(moved)
+          and is_retimed(before, moved, saved.flight)
+          and moved.revision > before.revision
+      } else {
+        db.parties.row(other) == unmoved.row(other)
+      }
+    }
+
     flight = party.flight.at_time_of(saved.flight)
     db.parties.put(other_id, Party { ..party, revision: party.revision + 1, flight })
   }
 
   saved
+}
+
+// The party is on the island and on the flight that was, which has a new date or time that the
+// party doesn't have yet.
+spec fn has_to_move(party: Party, was: Flight, changed: Flight) -> Bool {
+  party.stage is not :left
+    and party.flight.has_number_of(was)
+    and party.flight.day == was.day
+    and changed.has_number_of(was)
+    and (changed.day, changed.time) != (was.day, was.time)
+    and (changed.day, changed.time) != (party.flight.day, party.flight.time)
+}
+
+spec fn is_retimed(party: Party, moved: Party, to: Flight) -> Bool {
+  moved == Party { ..party, revision: moved.revision, flight: moved.flight }
+    and moved.flight == Flight { number: party.flight.number, day: to.day, time: to.time }
 }
 
 // This is for a party that was entered by mistake.

@@ -16,6 +16,15 @@ pub fn Outlook.new(schedule: Schedule, party: ListedParty, now: Moment) -> Outlo
     result.plan.departure is some(it) and planner.has_waited(schedule, now, it.seaplane)
   }
 
+  // A boat is too late just if it has yet to leave, and their plan doesn't allow its dive.
+  claim every boat: Outing {
+    result.late_boats().has(boat)
+      == (party.trip.stage is not :left
+        and party.trip.boats.has(boat)
+        and now < boat.leaves
+        and not planner.allows_dive(schedule, result.plan, boat.ends))
+  }
+
   // It says not to board just while the wait after some dive is running, and runs past the flight.
   claim result.must_not_fly_home() == any ended: Moment {
     planner.counts_as_dive(party.trip, ended, now)

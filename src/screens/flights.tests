@@ -229,6 +229,22 @@ test "a colleague's change to the other parties stops the save once, whether or 
   })
 }
 
+test "a colleague's change to the form's own party stops the save once, and is kept" {
+  play(() => {
+    Bookings { desk, sato, rossi, okafor, .. } = bookings()
+    tab = ticked_form(desk, sato, "19:45")
+    confirm_on(invited("Bo", :front_desk), sato, "TMA 202", 3)
+    wait(2s)
+    tab.click("Save")
+    expect flights(desk, [sato, rossi, okafor]).all(it => it.ends_with("Wed 3 Mar 18:00"))
+
+    wait(1s)
+    tab.click("Save")
+    expect flights(desk, [sato, rossi, okafor]).all(it => it.ends_with("Wed 3 Mar 19:45"))
+    expect as_seen(desk, sato).value.trip.confirmed?.name == "TMA 202"
+  })
+}
+
 test "a new dive or boat, or a change to another flight, doesn't stop the save" {
   play(() => {
     Bookings { desk, sato, rossi, okafor, patel, .. } = bookings()
