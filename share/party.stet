@@ -33,7 +33,7 @@ pub fn Flight.has_number_of(self, other: Flight) -> Bool {
   number_key(@number) == number_key(other.number)
 }
 
-fn number_key(number: Str) -> Text { unicode.name_key(unicode.words(number).join("")) }
+fn number_key(number: Str) -> Text { unicode.fold_simple(unicode.words(number).join("")) }
 
 // It has the same number and date. The times differ once a party has been moved without the rest.
 pub fn Flight.is_same_as(self, other: Flight) -> Bool {
