@@ -1,6 +1,6 @@
 # Island Departure Countdown
 
-A Maldivian resort's planner. It works backward from each party's flight home to its seaplane, its checkout and its last dive, and counts down to them for the front desk and the dive center. The dive center books its boats here, so that a late dive is caught beforehand. A form shows what a change would do before it's saved, and a change that hurts a plan warns both teams. NOTES.md has the roles, the rules and the open questions.
+A Maldivian resort's planner. It works backward from each party's flight home to its seaplane, its checkout and its last dive, and counts down to them for the front desk and the dive center. The dive center books its boats here, so that a late dive is caught beforehand. When a flight is retimed, one save can move every party on it. A form shows what a change would do before it's saved, and a change that hurts a plan warns both teams. NOTES.md has the roles, the rules and the open questions.
 
 The app can't know who boarded a seaplane. For 60 minutes after takeoff, a party that has checked out is taken to be on its confirmed one, and reads "Past takeoff" even if it missed it. From then on it has the problem "Seaplane has gone", even if it was on board, until the front desk marks it as left or changes its seats.
 
@@ -43,6 +43,7 @@ Of today's routes:
 - The dive center can book any boat that ends in the future and that all of its parties may join, and no other. From a screen that's up to date, it can cancel any boat, and log one that's out with any dive that the log would take. An edit's changed end is in the future. That no other plan stands in an edit's way is only tested, as are a refusal's words.
 - Logging a boat saves a dive for each party that was named, loses none, and removes the boat. A boat that's gone can't be logged. A dive that's logged by hand leaves the boats alone.
 - An edit that's accepted saves the flight, seats, stage, service, cancellation, booking or margin that was asked for. So does adding a party, a service or a boat. Deleting one, and saving who a party is, are only tested.
+- A move of a whole flight that's accepted gives its new date and time to every other party on the island that had the same number and date, unless it's a rebooking, or the date and time didn't change. Nothing else about them changes but their revision. It never changes a party on another flight or one that has left, and a plain edit changes no other party. Which numbers count as the same is only tested, as are the box, the names on it, and that a refusal or a crash never moves just some of them.
 - Acknowledging covers only the warnings that were named.
 - The screens are sent the saved timetable, every boat in the order of their ends, each party that has left and is on one, and every party on the island with all of its dives and boats. Each team is sent just the warnings that it has yet to acknowledge and that didn't end with a party's leaving, and with them each party that has left that they're about. Every party that has left for a flight that's yet to depart is sent too. Offering those under "Who dived" is only tested.
 
@@ -50,6 +51,7 @@ Of the page's countdowns:
 - They run only to the plan's own last dive and checkout. One for diving runs only while a dive that ended now would have its full wait, and one for checkout never runs for a party that has dived too late.
 - A party counts as one that must not board its flight exactly while the wait after one of its dives is running, and runs past that flight. Putting that into a warning's words is only tested.
 - A party on the island has a red status exactly when its plan has a problem.
+- A boat counts as too late for a party exactly when the party is on the island and on that boat, and the boat has yet to leave and ends after the party's last-dive time, or there's no such time. Putting the label on that boat is only tested.
 
 The compiler checks that a party's name, villa and note are read only through one function, which takes a signed-in user, and that the page never makes up by hand what a button says was seen.
 
