@@ -20,17 +20,18 @@ Of the planner, for any timetable, flight, dives and boats. Here a party's dives
 - The deadlines count back from the confirmed seaplane for as long as it flies and connects, and otherwise from the latest in that week that's yet to go and connects.
 - A dive that ends by the last-dive time has had its full wait at takeoff, and a later one hasn't. Checkout is exactly its margin before takeoff.
 - A boat moves no deadline, and doesn't change the suggestion or the wait until it leaves.
-- A plan has each of its seven problems when that's true, and at no other time, except that a party that has dived too late isn't also called late for its seaplane. A plan with no problem keeps both margins, even after the party's boats, and a sound one whose boats end in time has no problem until its checkout has passed.
+- A plan has the problem "Dived too late" exactly when the wait runs past the seaplane that its deadlines count back from, or past its flight if there's no such seaplane. So it always has it if the flight is inside the wait. But seats on a seaplane that no longer connects don't count, even if they're inside the wait (see REVIEWS.md).
+- A plan has each of its other six problems when that's true, and at no other time. But a party that has dived too late doesn't also get "Checkout overdue" or "Seaplane has gone".
+- A plan with no problem leaves the full time to connect and the full wait, even after the boats that the party is booked on. A party whose seaplane works, and whose boats end in time, has no problem until its checkout has passed.
 - No party that has seats stays on the board with no problem an hour after its confirmed seaplane took off.
-- A party whose flight home is inside its wait is marked as having dived too late, even if it has no seaplane.
-- The seaplane that's named after a late dive is the first in the timetable that's past the wait. The flight that's named with it is the earliest that leaves the full time to connect.
+- The seaplane that's named after a late dive is the first in the timetable that's past the wait and has yet to take off. The flight that's named with it is the earliest that leaves the full time to connect.
 - The dates and times of flights and seaplanes are taken as UTC+5.
 
-Of every mutation on the server, including any that's added later:
+Of every change that the server saves, including any kind that's added later:
 - Only the front desk changes a party, its flight, its seats or whether it has left, or the timetable and its margins. Only the dive center changes dives, boats and the wait.
-- A party, a service, a boat or a margin is changed or deleted only after it has been compared with what the caller saw, and each change raises its revision. A dive leaves the log only when it's named by its id. That the page sends what its screen showed is only tested.
-- An account's role is changed, or it's disabled, enabled or withdrawn, only as it's invited, or after the same comparison and with its revision raised. That a second invitation doesn't overwrite the first is only tested.
-- A seaplane is confirmed only if it's in the timetable, isn't canceled, has yet to take off, and keeps both margins against every dive in the log and every boat that's out.
+- A party, a service, a boat or a margin is changed or deleted only after it has been compared with what the caller saw, and each change raises its revision, the number that gives away an old screen. A dive leaves the log only when it's named by its id. That the page sends what its screen showed is only tested.
+- The same goes for changing an account's role, and for disabling, enabling or withdrawing it. An invitation sets a role with no such comparison, and that a second one doesn't overwrite the first is only tested.
+- A seaplane is confirmed only if it's in the timetable, isn't canceled, has yet to take off, leaves the full time to connect, and takes off at least the full wait after the party's logged dives and its boats that are out.
 - A party is put on a boat, or kept on one whose end is made later, only if it hasn't checked out or left, and the boat ends by its last-dive time.
 - A warning is saved for each party on the island whose last dive or checkout the change brings forward, or whose plan it gives a new problem, and so whenever a boat that ended in time for a party no longer does. One is also saved if a party that has dived too late now has to wait longer, or a broken plan loses the last seaplane that works. The warning's words and times are only tested.
 - Until a party's flight departs, a warning is saved for a logged dive that ended later than any other in the party's log, if its wait runs past the flight or past a confirmed seaplane that still flies. Nothing else warns about a party that has left.
@@ -38,27 +39,31 @@ Of every mutation on the server, including any that's added later:
 - Nobody edits or removes an entry in the history, or makes one in another's name. A team acknowledges only for itself.
 - A party that has dives in the log, or is on a boat, isn't deleted. One that has left can only be brought back, be taken off a boat, or have its dives changed before its flight departs.
 
-Of today's routes:
+Of the calls that the server takes today:
 - From a screen that's up to date, the front desk can confirm any seaplane that works. The dive center can log any dive of the last week, and remove any dive, for a party that's on the island or whose flight has yet to depart, whatever its plan. That other valid changes are accepted is only tested.
-- The dive center can book any boat that ends in the future and that all of its parties may join, and no other. From a screen that's up to date, it can cancel any boat, and log one that's out with any dive that the log would take. An edit's changed end is in the future. That no other plan stands in an edit's way is only tested, as are a refusal's words.
-- Logging a boat saves a dive for each party that was named, loses none, and removes the boat. A boat that's gone can't be logged. A dive that's logged by hand leaves the boats alone.
+- The dive center can book any boat that ends in the future and that all of its parties may join, and no other. From a screen that's up to date, it can cancel any boat, and log one that's out with any dive that the log would take. If an edit changes a boat's end, the new end is in the future.
+- Logging a boat saves a dive, at the time that was entered, for each party chosen under "Who dived". Neither has to match the booking. It keeps every earlier dive, and removes the boat, so that it can't be logged twice. A dive that's logged by hand leaves the boats alone.
 - An edit that's accepted saves the flight, seats, stage, service, cancellation, booking or margin that was asked for. So does adding a party, a service or a boat. Deleting one, and saving who a party is, are only tested.
-- A move of a whole flight that's accepted gives its new date and time to every other party on the island that had the same number and date, unless it's a rebooking, or the date and time didn't change. Nothing else about them changes but their revision. It never changes a party on another flight or one that has left, and a plain edit changes no other party. Which numbers count as the same is only tested, as are the box, the names on it, and that a refusal or a crash never moves just some of them.
+- A move of a whole flight that's accepted gives its new date and time to every other party on the island that had the same number and date. It changes nothing else about them but their revision. If the number is changed to another flight's, or the date and time stay the same, it moves none of them.
+- A move never changes a party that has left, or one whose flight has another number or date. It can't tell apart two flights that share both, as when one has slipped past midnight. A plain edit changes no other party.
+- The rest of a move is only tested: which numbers count as the same, the box and the names on it, and that a refusal or a crash never moves just some of the parties.
 - Acknowledging covers only the warnings that were named.
-- The screens are sent the saved timetable, every boat in the order of their ends, each party that has left and is on one, and every party on the island with all of its dives and boats. Each team is sent just the warnings that it has yet to acknowledge and that didn't end with a party's leaving, and with them each party that has left that they're about. Every party that has left for a flight that's yet to depart is sent too. Offering those under "Who dived" is only tested.
+- The screens are sent the saved timetable, every boat in the order of their ends, and every party on the island with all of its dives and boats.
+- Each team is sent just the warnings that it has yet to acknowledge. Once a party has left, those are only the warnings of a late dive that was logged after it left.
+- A party that has left is still sent while it's on a boat, while such a warning is about it, or until its flight departs. Offering it under "Who dived" is only tested.
 
 Of the page's countdowns:
-- They run only to the plan's own last dive and checkout. One for diving runs only while a dive that ended now would have its full wait, and one for checkout never runs for a party that has dived too late.
-- A party counts as one that must not board its flight exactly while the wait after one of its dives is running, and runs past that flight. Putting that into a warning's words is only tested.
+- They run only to the plan's own last dive and checkout. One for diving runs only while a dive that ended now would have its full wait, and one for checkout never runs for a party that has dived too late. That a countdown shows when it should is only tested, as are the deadline that's written under it and the clock that it goes by.
+- A party counts as one that must not board its flight exactly while the wait after one of its dives is running, and runs past that flight. Saying so is only tested, and for a party that has left, a screen says so only while it has a warning about that party.
 - A party on the island has a red status exactly when its plan has a problem.
 - A boat counts as too late for a party exactly when the party is on the island and on that boat, and the boat has yet to leave and ends after the party's last-dive time, or there's no such time. Putting the label on that boat is only tested.
 
 The compiler checks that a party's name, villa and note are read only through one function, which takes a signed-in user, and that the page never makes up by hand what a button says was seen.
 
-These proofs are about calls that return, and take Stet's store and libraries on trust. Those about mutations don't cover rows that another release saved.
+These proofs are about calls that return, and take Stet's store and libraries on trust. Those about saved changes don't cover rows that another release saved.
 
 ## What's only tested
-Everything else, including the words for dates and times, a form's preview, the questions before a checkout or a seaplane that clashes with a boat, the marks on such seaplanes, what the history says of a boat, the count of broken plans, how the screens draw what's above, and signing in. Scenes run the real page and server through old screens, colleagues acting at once, lost replies and crashes, and call each route as each role. Two of them test that a visitor's replies don't depend on whether there's a party, and that only a manager's depend on an email address. The suggestion is also compared with a slow model. A device with a wrong clock is tested against a fake server.
+Everything else, including the words for dates, times and refusals, a form's preview, the questions before a checkout or a seaplane that clashes with a boat, the marks on such seaplanes, what the history says of a boat, the count of broken plans, how the screens draw what's above, and signing in. Scenes run the real page and server through old screens, colleagues acting at once, lost replies and crashes, and call each route as each role. Two of them test that a visitor's replies don't depend on whether there's a party, and that only a manager's depend on an email address. The suggestion is also compared with a slow model. A device with a wrong clock is tested against a fake server.
 
 That only a manager sets someone else's name is checked on every save.
 
