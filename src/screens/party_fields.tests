@@ -1,5 +1,6 @@
 // The fields in which parties are picked, in the forms that log a dive and book a boat.
 import test_tabs { BrowserTab, css, role }
+import unicode
 import server/scenarios { wait }
 import ../boats { Island, boats_of, book_boat, dive_ends, island, the_boat }
 import ../history { warned_of }
@@ -85,5 +86,99 @@ test "a name that's typed but not picked stops a boat from being booked, edited 
     tab.click("Log the boat")
     expect boats_of(desk) == [booked] and objections(tab) == unpicked("Rossi")
     expect [sato, rossi].all(id => dive_ends(desk, id).is_empty())
+  })
+}
+
+// ## Whatever is done in the field
+
+type Form = log_dive | log_boat | book_boat | edit_boat
+
+table Typed | text: Str {
+  sato      | "Sato"
+  rossi     | " ross"
+  label     | "Rossi, villa 12"
+  nobody    | "Rosi"
+  spaces    | " \u{a0} "
+  nothing   | ""
+}
+
+type Step = enter(Typed) | pick_first | remove_first | leave | close_list
+type Steps = List<Step> where it.size <= 6
+
+// Returns the field for parties, and the label of the button that saves.
+fn open_form(tab: BrowserTab, form: Form) -> (Text, Str) {
+  match form {
+    :log_dive => (css("#divers"), "Log the dive")
+    :log_boat => {
+      tab.click("Log this boat")
+      (css("#boat-divers"), "Log the boat")
+    }
+    :book_boat => {
+      tab.click("Book a boat")
+      for (field, text) in [
+        ("Date", "2027-03-02"), ("Leaves at", "09:00"), ("Last dive ends", "11:30"),
+      ] {
+        tab.type(field, text)
+      }
+
+      (css("#aboard"), "Book")
+    }
+    :edit_boat => {
+      tab.click(css(".boats button", text: "Edit"))
+      tab.type("Last dive ends", "11:00")
+      (css("#aboard"), "Save")
+    }
+  }
+}
+
+fn take_step(tab: BrowserTab, field: Str, step: Step) {
+  match step {
+    :enter(typed) => tab.type(field, typed.text)
+    :pick_first => if tab.texts(role(:option)).first() is some(label) {
+      tab.click(role(:option, label))
+    }
+    :remove_first => if chosen(tab).first() is some(name) { tab.click(remover(name)) }
+    :leave => tab.press_in(field, "tab")
+    :close_list => if tab.count(role(:option)) > 0 { tab.press_in(field, "escape") }
+  }
+}
+
+fn remover(name: Str) -> Text { "Remove: {name}, villa 12" }
+
+fn chosen(tab: BrowserTab) -> List<Str> {
+  ["Sato", "Rossi"].filter(it => tab.is_visible(remover(it)))
+}
+
+test "a form saves just the parties that it shows, or nothing while it shows other text" (
+  form: Form,
+  steps: Steps,
+) {
+  set_time_limit(120s)
+  play(() => {
+    Island { desk, dive_center, sato, rossi } = island()
+    if form is :log_boat | :edit_boat { _ = book_boat(dive_center, [sato]) }
+    if form is :log_boat { skip_to(desk, 2, "12:00") }
+    (tab, boats) = (dive_center.open_tab("/dives"), boats_of(desk))
+    (field, save) = open_form(tab, form)
+    if form is :log_dive | :book_boat { pick(tab, field, "Sato") }
+    for step in steps { take_step(tab, field, step) }
+
+    (shown, text) = (chosen(tab), tab.value(field))
+    tab.press_in(field, "tab")
+    tab.click(save)
+    changed = boats_of(desk).filter(it => not boats.has(it))
+    saved = [("Sato", sato), ("Rossi", rossi)]
+      .filter(
+        ((_, id)) => dive_ends(desk, id).size == 1
+          or changed.any(it => it.booking.party_ids.has(id))
+      )
+      .map(it => it.0)
+    if unicode.trim(text).is_empty() {
+      expect saved == shown
+    } else {
+      expect saved.is_empty() and boats_of(desk) == boats
+      expect objections(tab) == unpicked(unicode.trim(text))
+      expect chosen(tab) == shown and tab.value(field) == text
+    }
   })
 }
