@@ -38,6 +38,9 @@ Nobody joins by themselves: a manager invites each person and gives them a role.
 14. With the box ticked, a flight moves for all of the other parties on it, or for nobody.
 15. A party on another flight, or one that has left, is never moved.
 
+### Nothing hides a wait
+16. A form never reports success while leaving out a party that it shows.
+
 ## Other rules
 - Every time is Maldives time (UTC+5), whatever the device's time zone or clock says.
 - A seaplane is looked for on the day of the flight and the seven days before, so an early flight gets one on the day before, and a night in Malé.
@@ -52,6 +55,7 @@ Nobody joins by themselves: a manager invites each person and gives them a role.
 - A flight that has already gone can't be entered. One that no seaplane works for can, and the party is marked as having a problem.
 - Inviting someone again before they've accepted sends a new link. It's refused if the name or the role differs, since that would overwrite the earlier invitation.
 - A party can be deleted only while it has no dives in the log, and is on no boat.
+- While a field for parties holds text that wasn't picked, other than spaces, its form saves nothing. It keeps what was entered, and says at that field that the text has to be picked or cleared.
 - A dive can't be logged before it has ended. One that ended over a week ago is refused, as a likely slip in the date.
 - The front desk may confirm any seaplane that works, since the latest may be full.
 - A warning about a party on the island ends when its team acknowledges it, or the party leaves. Observers and managers see any warning until both teams have acknowledged it.

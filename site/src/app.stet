@@ -2,11 +2,13 @@
 // import that file here.
 import calls { CallError }
 import site
+import widgets/combobox
 import ./layout { Layout, Lobby }
 import ./account_screen
 import ./board_screen
 import ./dives_screen
 import ./left_screen
+import ./party_picker { PartyPicker }
 import ./party_screen
 import ./people_screen
 import ./reset_screens
@@ -15,6 +17,9 @@ import ./timetable_screen
 
 // What a button says was seen comes from `calls.deciding_on`, which notices a colleague's change.
 claim never uses calls.Seen.of
+
+// A bare MultiSelect lets its form be sent without the text that's left in it.
+claim never uses combobox.MultiSelect except [PartyPicker]
 
 // The page's settings, which an ordinary app leaves as they are.
 const config = site.Config {}

@@ -1,15 +1,14 @@
 // The dialogs that book a boat, and change one.
 import editing { Draft }
-import text_search
 import widgets/combobox { Option }
 import widgets/dialog
 import widgets/toasts
 import ../../share/boat { Boat, Booking }
 import ../../share/schedule { Schedule }
 import ../../src/boats
-import ./dive_log { option_for, options_for }
 import ./layout { Field, FormButtons }
 import ./outlook { Outlook }
+import ./party_picker { PartyPicker, options_for }
 
 pub view NewBoat(outlooks: List<Outlook>, schedule: Schedule, on.close) {
   var draft = Draft<Booking>.blank()
@@ -77,12 +76,6 @@ pub view BoatIsGone(on.close) {
 }
 
 view BookingFields(edit booking: Draft<Booking>, outlooks: List<Outlook>) {
-  var typed = ""
-  live options = outlooks
-    .filter(it => not it.has_left())
-    .map(option_for)
-    .filter(it => text_search.contains(it.label, @typed))
-
   fn choose(chosen: [Option]) {
     @booking.party_ids.clear()
     for option in chosen { @booking.party_ids.add().set(option.value) }
@@ -95,13 +88,12 @@ view BookingFields(edit booking: Draft<Booking>, outlooks: List<Outlook>) {
   </div>
   <Field label="Site" value={edit @booking.site} placeholder="Optional"/>
   <div class="labeled" form-part={edit @booking.party_ids}>
-    <label for="aboard">"Who is on it"</label>
-    <combobox.MultiSelect
+    <PartyPicker
       id="aboard"
-      placeholder="Name or villa"
+      label="Who is on it"
+      offered={outlooks.filter(it => not it.has_left())}
       chosen={options_for(@booking.party_ids.map(it => Text(it.text())), outlooks)}
-      options={@options}
-      on.search={@typed = value}
+      form-part={edit @booking.party_ids}
       on.change={choose(value)}
     />
   </div>

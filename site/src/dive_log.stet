@@ -1,7 +1,6 @@
 // Logging a dive, and showing one that's been logged.
 import calls
 import icons { Icon }
-import text_search
 import widgets/combobox { Option }
 import widgets/dialog
 import widgets/toasts
@@ -12,6 +11,7 @@ import ../../src/dives { LoggedDive }
 import ./clock
 import ./layout { Field, FormButtons }
 import ./outlook { Outlook }
+import ./party_picker { PartyPicker, options_for }
 
 pub view LogDiveForm(outlooks: List<Outlook>) {
   var chosen: List<Option> = []
@@ -68,21 +68,13 @@ view DiveFields(
   ended: Moment,
   site: Str,
 ) {
-  var typed = ""
-  live options = outlooks
-    .filter(it => it.party.trip.takes_dives(clock.now))
-    .map(option_for)
-    .filter(it => text_search.contains(it.label, @typed))
-
   <fieldset name="party_ids" class="labeled">
-    <label for={id}>"Who dived"</label>
-    <combobox.MultiSelect
+    <PartyPicker
       id={id}
       name="party_ids"
-      placeholder="Name or villa"
+      label="Who dived"
+      offered={outlooks.filter(it => it.party.trip.takes_dives(clock.now))}
       chosen={@chosen}
-      options={@options}
-      on.search={@typed = value}
       on.change={@chosen = value}
     />
   </fieldset>
@@ -96,22 +88,6 @@ view DiveFields(
     <Field label="Ended at" name="time" type="time" value={resort_time.short(ended)} required/>
   </div>
   <Field label="Site" name="site" placeholder="Optional" value={site}/>
-}
-
-// No id is dropped, so what's chosen is always what's sent.
-pub fn options_for(party_ids: [Text], outlooks: [Outlook]) -> List<Option> {
-  party_ids.map(id => {
-    match outlooks.first_where(it => it.id == id) {
-      some(outlook) => option_for(outlook)
-      none => Option { value: id, label: "A party that's no longer listed" }
-    }
-  })
-}
-
-pub fn option_for(outlook: Outlook) -> Option {
-  guests = outlook.party.guests
-  remark = if outlook.has_left() { " (has left)" } else { "" }
-  Option { value: outlook.id, label: "{guests.name}, villa {guests.villa}{remark}" }
 }
 
 pub view DiveRow(dive: LoggedDive, party_name: Str, names_party: Bool, may_remove: Bool) {
