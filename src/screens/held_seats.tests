@@ -1,0 +1,73 @@
+// Seats that are inside a party's wait, on a seaplane that no longer connects.
+import test_tabs { BrowserTab, css }
+import server/scenarios { TestClient, wait }
+import ../departures { confirm_on }
+import ../dives { log_dive }
+import ../main { play }
+import ../parties { add_party, as_seen, move_flight, skip_to }
+import ../people { invited }
+import ../scheduling { desk_with_timetable }
+import ./party { problems, status }
+
+with scenarios, test_tabs
+
+fn titles(tab: BrowserTab) -> List<Text> { tab.texts(css(".problem strong")) }
+
+// Who is under that seaplane on Wednesday's sheet.
+fn on_the_sheet(desk: TestClient, seaplane: Str) -> List<Text> {
+  tab = desk.open_tab("/timetable")
+  tab.type("Day", "2027-03-03")
+  tab.texts(css(`.day-sheet li:has([aria-label="Cancel ` + seaplane + `"]) .aboard a`))
+}
+
+fn seats(tab: BrowserTab) -> List<Text> { tab.texts(css(".choices li", showing: "Confirmed")) }
+
+test "a party still dived too late once its seats don't connect, until they're released" {
+  play(() => {
+    (desk, bo) = (desk_with_timetable(), invited("Bo", :dive_center))
+    id = add_party(desk, "Sato", 3, "18:00")
+    confirm_on(desk, id, "TMA 202", 3)
+    skip_to(desk, 2, "15:00")
+    log_dive(bo, id, 2, "14:00")
+    skip_to(desk, 3, "08:00")
+    move_flight(desk, id, 3, "15:00")
+
+    tab = desk.open_tab("/parties/{id}")
+    expect status(tab) == "Dived too late"
+    expect titles(tab) == ["Dived too late.", "No seaplane.", "Won't connect."]
+    expect problems(tab)[0].contains(
+      "They can't fly until Wed 3 Mar 14:00, which is 2 h 30 min after the takeoff of TMA 202."
+    )
+    expect seats(tab) == [
+      "Today 11:30 → 12:15 · TMA 202 Too soon after their latest dive Lands 15 min too late to connect Confirmed",
+    ]
+    expect on_the_sheet(desk, "TMA 202") == ["Sato (must not board)"]
+    tab.click("Check out")
+    expect tab.has_text(css("dialog"), "Their wait after diving runs until Wed 3 Mar 14:00.")
+    tab.click("Cancel")
+    expect as_seen(desk, id).value.trip.stage is :staying
+
+    wait(1s)
+    tab.click("Release their seats")
+    expect titles(tab) == ["No seaplane."] and on_the_sheet(desk, "TMA 202").is_empty()
+  })
+}
+
+test "a party whose wait ends at its seats' takeoff never dived too late" {
+  play(() => {
+    (desk, bo) = (desk_with_timetable(), invited("Bo", :dive_center))
+    id = add_party(desk, "Sato", 3, "18:00")
+    confirm_on(desk, id, "TMA 202", 3)
+    skip_to(desk, 2, "15:00")
+    log_dive(bo, id, 2, "11:30")
+    skip_to(desk, 3, "08:00")
+    move_flight(desk, id, 3, "15:00")
+
+    tab = desk.open_tab("/parties/{id}")
+    expect titles(tab) == ["No seaplane.", "Won't connect."]
+    expect not tab.screen().contains("Dived too late") and not tab.screen().contains("Too soon")
+    expect on_the_sheet(desk, "TMA 202").is_empty()
+    tab.click("Check out")
+    expect as_seen(desk, id).value.trip.stage is :checked_out
+  })
+}
