@@ -217,6 +217,17 @@ pub fn plan(schedule: Schedule, trip: Trip, now: Moment) -> Plan {
     }
   }
 
+  // Nor does anyone hold seats inside the wait without being told, whether or not they connect.
+  claim every ended: Moment {
+    if timetable.has_unique_ids(schedule.listings)
+        and counts_as_dive(trip, ended, now)
+        and any it: Seaplane {
+          has_seats_on(schedule, trip, it) and not has_waited(schedule, ended, it)
+        } {
+      result.problems.has(:dived_too_late)
+    }
+  }
+
   // A dive that ends by the time shown is safe, and any later one isn't.
   claim if result.departure is some(it) {
     every ended: Moment {

@@ -1,8 +1,9 @@
 // Seats that are inside a party's wait, on a seaplane that no longer connects.
 import test_tabs { BrowserTab, css }
 import server/scenarios { TestClient, wait }
+import ../../share/resort_time { march_at }
 import ../departures { confirm_on }
-import ../dives { log_dive }
+import ../dives { log_dive, log_dive_at }
 import ../main { play }
 import ../parties { add_party, as_seen, move_flight, skip_to }
 import ../people { invited }
@@ -69,5 +70,29 @@ test "a party whose wait ends at its seats' takeoff never dived too late" {
     expect on_the_sheet(desk, "TMA 202").is_empty()
     tab.click("Check out")
     expect as_seen(desk, id).value.trip.stage is :checked_out
+  })
+}
+
+test "seats are marked on every screen just if they're inside the wait, wherever the flight goes" {
+  set_time_limit(120s)
+  play(() => {
+    (desk, bo) = (desk_with_timetable(), invited("Bo", :dive_center))
+    (seaplane, takeoff) = each(("TMA 101", "07:00"), ("TMA 303", "16:00"))
+    id = add_party(desk, "Sato", 3, "22:00")
+    confirm_on(desk, id, seaplane, 3)
+    skip_to(desk, 2, "17:00")
+    is_inside = each(true, false)
+    log_dive_at(bo, [id], march_at(2, takeoff) + if is_inside { 1m } else { 0m })
+    (day, time) = each((2, "20:00"), (3, "10:00"), (3, "11:00"), (3, "19:00"), (20, "18:00"))
+    move_flight(desk, id, day, time)
+
+    tab = desk.open_tab("/parties/{id}")
+    expect on_the_sheet(desk, seaplane).has("Sato (must not board)") == is_inside
+    expect seats(tab).any(it => it.contains("Too soon after their latest dive")) == is_inside
+    if is_inside {
+      expect status(tab) == "Dived too late"
+      tab.click("Check out")
+      expect tab.is_visible("They dived too late")
+    }
   })
 }
