@@ -20,7 +20,7 @@ Of the planner, for any timetable, flight, dives and boats. Here a party's dives
 - The deadlines count back from the confirmed seaplane for as long as it flies and connects, and otherwise from the latest in that week that's yet to go and connects.
 - A dive that ends by the last-dive time has had its full wait at takeoff, and a later one hasn't. Checkout is exactly its margin before takeoff.
 - A boat moves no deadline, and doesn't change the suggestion or the wait until it leaves.
-- A plan has the problem "Dived too late" exactly when the wait runs past the seaplane that its deadlines count back from, or past its flight if there's no such seaplane. So it always has it if the flight is inside the wait. But seats on a seaplane that no longer connects don't count, even if they're inside the wait (see REVIEWS.md).
+- A plan has the problem "Dived too late" exactly when the wait runs past its flight, past the seaplane that its deadlines count back from, or past a confirmed seaplane that still flies, whether or not that connects.
 - A plan has each of its other six problems when that's true, and at no other time. But a party that has dived too late doesn't also get "Checkout overdue" or "Seaplane has gone".
 - A plan with no problem leaves the full time to connect and the full wait, even after the boats that the party is booked on. A party whose seaplane works, and whose boats end in time, has no problem until its checkout has passed.
 - No party that has seats stays on the board with no problem an hour after its confirmed seaplane took off.

@@ -86,8 +86,8 @@ pub fn has_new_late_dive(schedule: Schedule, before: Trip, after: Trip) -> Bool 
   before.dive_ends.all(other => other < latest) and planner.is_booked_inside_wait(schedule, after)
 }
 
-// A late dive may leave the plan as it was, if the party's seats are on a seaplane that no longer
-// connects. It could still take those seats, so that's a warning too.
+// A late dive leaves the plan as it was if the party is on a boat that's out and ends later. That
+// boat may yet be canceled, so the dive is a warning all the same.
 pub fn on_island(before: Plan?, after: Plan, has_late_dive: Bool) -> Effect {
   claim result.is_warning()
     == (hurts(before, after) or has_late_dive and after.clear_to_fly is not none)

@@ -287,6 +287,20 @@ pub fn held_seaplane(schedule: Schedule, trip: Trip) -> Seaplane? {
   timetable.find(schedule.listings, confirmed.service_id, confirmed.day)
 }
 
+// The confirmed seaplane, if it takes off inside the wait. The party could board it even if it no
+// longer connects.
+pub fn seats_inside_wait(schedule: Schedule, trip: Trip, now: Moment) -> Seaplane? {
+  claim every it: Seaplane {
+    if timetable.has_unique_ids(schedule.listings) {
+      (result == it)
+        == (has_seats_on(schedule, trip, it) and not is_past_every_wait(schedule, trip, it, now))
+    }
+  }
+
+  held = try held_seaplane(schedule, trip)
+  if is_inside_wait(schedule, latest_dive(trip, now), held.takeoff) { held } else { none }
+}
+
 fn departure_by(schedule: Schedule, seaplane: Seaplane, is_confirmed: Bool) -> Departure {
   Departure {
     seaplane,
@@ -307,7 +321,8 @@ fn problems_of(
 
   // A party with no seaplane may still get to its flight by boat.
   first_takeoff = departure?.seaplane.takeoff else trip.flight.departs()
-  if is_inside_wait(schedule, latest_dive(trip, now), first_takeoff) {
+  if is_inside_wait(schedule, latest_dive(trip, now), first_takeoff)
+      or seats_inside_wait(schedule, trip, now) is not none {
     problems.push(:dived_too_late)
   }
 
@@ -441,10 +456,9 @@ pub proof fn problems_are_real(schedule: Schedule, trip: Trip, now: Moment) {
   }
 
   claim found.problems.has(:dived_too_late) == any ended: Moment {
-    counts_as_dive(trip, ended, now) and match found.departure {
-      some(it) => not has_waited(schedule, ended, it.seaplane)
-      none => not has_waited_for_flight(schedule, ended, trip)
-    }
+    counts_as_dive(trip, ended, now)
+      and (flies_too_soon_after(schedule, trip, ended)
+        or found.departure is some(it) and not has_waited(schedule, ended, it.seaplane))
   }
 
   spec is_unaccounted_for = trip.stage is :checked_out

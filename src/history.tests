@@ -3,6 +3,7 @@ import server/scenarios { TestClient, kill, start }
 import ../share/party { Stage }
 import ../share/resort_time { full, march_at }
 import ../share/timetable { daily }
+import ./boats { book_boat }
 import ./departures { confirm_on, move_to }
 import ./dives { Monday, after_sato_left, log_dive, log_dive_at }
 import ./main { play }
@@ -174,8 +175,20 @@ test "a dive inside the wait of a confirmed seaplane warns, even if that no long
       expect warned_of(team) == ["Bo logged a dive that ended Sun 28 Feb 16:01"]
     }
 
-    expect desk.send(Server.history.warnings())[0].effect.setbacks
-      == [:grounded_longer(march_at(1, "16:01"))]
+    expect desk.send(Server.history.warnings())[0].effect.new_problems == [:dived_too_late]
+  })
+}
+
+test "a late dive warns even if a boat that's out already has the party waiting longer" {
+  play(() => {
+    (desk, bo) = (desk_with_timetable(), invited("Bo", :dive_center))
+    id = add_party(desk, "Sato", 3, "18:00")
+    _ = book_boat(bo, [id], day: 1, leaves: "13:00", ends: "15:00")
+    move_flight(desk, id, 2, "12:00")
+    desk.send(acknowledging_all(desk))
+    log_dive(bo, id, 1, "12:30")
+    expect desk.send(Server.history.warnings()).map(it => it.effect.setbacks)
+      == [[:grounded_longer(march_at(2, "15:00"))]]
   })
 }
 

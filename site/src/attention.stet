@@ -54,7 +54,7 @@ fn warnings_for(outlook: Outlook, warnings: [Change]) -> List<Change> {
 
 pub view Concerns(outlook: Outlook, warnings: List<Change>, schedule: Schedule, me: Me) {
   <div class="concerns">
-    if outlook.has_left() { <LeaverText outlook={outlook} schedule={schedule}/> }
+    if outlook.has_left() { <LeaverText outlook={outlook}/> }
     for problem in outlook.problems() {
       <ProblemText problem={problem} outlook={outlook} schedule={schedule}/>
     }

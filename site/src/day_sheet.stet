@@ -3,7 +3,7 @@ import calls
 import icons { Icon }
 import time { Date }
 import ../../share/resort_time { clock_text, day_of, day_text, near_day_text }
-import ../../share/timetable { Listing }
+import ../../share/timetable { Listing, Seaplane }
 import ../../src/scheduling
 import ./clock
 import ./outlook { Outlook }
@@ -36,13 +36,17 @@ pub view DaySheet(resort: Resort, may_change: Bool) {
         <SeaplaneRow
           listing={listing}
           day={@day}
-          planned={@outlooks.filter(it => it.plan.departure?.seaplane == listing.seaplane_on(@day))}
+          planned={@outlooks.filter(it => is_listed_under(it, listing.seaplane_on(@day)))}
           resort={resort}
           may_change={may_change and @day >= day_of(clock.now)}
         />
       }
     </ul>
   </section>
+}
+
+fn is_listed_under(outlook: Outlook, seaplane: Seaplane) -> Bool {
+  outlook.plan.departure?.seaplane == seaplane or outlook.seats_inside_wait == seaplane
 }
 
 view SeaplaneRow(
@@ -54,7 +58,8 @@ view SeaplaneRow(
 ) {
   live decision = calls.deciding_on(listing)
   live service = listing.service
-  live aboard = planned.filter(it => not it.is_grounded())
+  live seaplane = listing.seaplane_on(day)
+  live aboard = planned.filter(it => not it.must_not_board(@seaplane))
   var is_canceling = false
 
   <li class.canceled={not listing.flies_on(day)}>
@@ -66,7 +71,7 @@ view SeaplaneRow(
         if not @aboard.is_empty() { " · {outlook.guests_in(@aboard)}" }
       </small>
       <div class="aboard">
-        for party in planned { <Passengers outlook={party}/> }
+        for party in planned { <Passengers outlook={party} seaplane={@seaplane}/> }
       </div>
     </div>
     if not listing.flies_on(day) {
@@ -99,8 +104,8 @@ view SeaplaneRow(
   }
 }
 
-view Passengers(outlook: Outlook) {
-  (remark, color): (Str, Literal) = if outlook.is_grounded() {
+view Passengers(outlook: Outlook, seaplane: Seaplane) {
+  (remark, color): (Str, Literal) = if outlook.must_not_board(seaplane) {
     (" (must not board)", "danger")
   } else if outlook.plan.departure?.is_confirmed == true {
     ("", "success")

@@ -3,12 +3,14 @@ import ../../share/outing { Outing }
 import ../../share/planner { Plan, Problem }
 import ../../share/resort_time { near, span }
 import ../../share/schedule { Schedule }
+import ../../share/timetable { Seaplane }
 import ../../src/parties { ListedParty }
 
-pub data Outlook { key id: Text, party: ListedParty, plan: Plan, now: Moment }
+pub data Outlook { key id: Text, party: ListedParty, plan: Plan, seats_inside_wait: Seaplane?, now: Moment }
 
 pub fn Outlook.new(schedule: Schedule, party: ListedParty, now: Moment) -> Outlook {
   claim result.plan == planner.plan(schedule, party.trip, now)
+  claim result.seats_inside_wait == planner.seats_inside_wait(schedule, party.trip, now)
   claim result.party == party and result.now == now
 
   // While it says that they may dive, a dive that ends now has had its full wait at takeoff.
@@ -32,7 +34,7 @@ pub fn Outlook.new(schedule: Schedule, party: ListedParty, now: Moment) -> Outlo
       and not planner.has_waited_for_flight(schedule, ended, party.trip)
   }
 
-  Outlook { id: party.id, party, plan: planner.plan(schedule, party.trip, now), now }
+  Outlook { id: party.id, party, plan: planner.plan(schedule, party.trip, now), seats_inside_wait: planner.seats_inside_wait(schedule, party.trip, now), now }
 }
 
 // They're in the order that they leave the island.
@@ -59,6 +61,11 @@ pub fn Outlook.leaves(self) -> Moment {
 }
 
 pub fn Outlook.is_grounded(self) -> Bool { @plan.problems.has(:dived_too_late) }
+
+// A party may be grounded by its seats alone, while the seaplane that it counts down to works.
+pub fn Outlook.must_not_board(self, seaplane: Seaplane) -> Bool {
+  @plan.clear_to_fly is some(clear) and seaplane.takeoff < clear
+}
 
 // The boat that their wait runs from, if one that's out ends after every dive in the log.
 pub fn Outlook.unlogged_boat(self) -> Outing? {

@@ -54,9 +54,15 @@ pub fn boat_remark(outlook: Outlook) -> Text {
 
 fn after_late_dive(outlook: Outlook, schedule: Schedule) -> Text {
   clear = outlook.plan.clear_to_fly else panic("they've dived")
-  takeoff = if outlook.plan.departure is none { "their flight" } else { "the takeoff" }
+  (takeoff, its_name): (Moment, Text) = if clear <= outlook.leaves() {
+    seats = outlook.seats_inside_wait else panic("nothing else grounds them")
+    (seats.takeoff, "the takeoff of {seats.name}")
+  } else {
+    (outlook.leaves(), if outlook.plan.departure is none { "their flight" } else { "the takeoff" })
+  }
+
   wait = if clear <= outlook.now { "Their wait is over. It ran" } else { "They can't fly" }
-  danger = "{wait} until {full(clear)}, which is {span(clear - outlook.leaves())} after {takeoff}.{boat_remark(outlook)}"
+  danger = "{wait} until {full(clear)}, which is {span(clear - takeoff)} after {its_name}.{boat_remark(outlook)}"
   if outlook.plan.suggestion is not none { return "{danger}{instead(outlook)}" }
   way = planner.first_after_wait(schedule, outlook.party.trip, outlook.now) else return danger
   (first, needed) = (way.seaplane, full(way.earliest_flight))
@@ -65,11 +71,11 @@ fn after_late_dive(outlook: Outlook, schedule: Schedule) -> Text {
 
 // This goes by the log as it is now, so it's still true after a dive is removed or the wait
 // changes.
-pub view LeaverText(outlook: Outlook, schedule: Schedule) {
-  <p class="problem"><strong>"They've left. "</strong>{wait_of_leaver(outlook, schedule)}</p>
+pub view LeaverText(outlook: Outlook) {
+  <p class="problem"><strong>"They've left. "</strong>{wait_of_leaver(outlook)}</p>
 }
 
-fn wait_of_leaver(outlook: Outlook, schedule: Schedule) -> Text {
+fn wait_of_leaver(outlook: Outlook) -> Text {
   clear =
     outlook.plan.clear_to_fly else return "They now have no dives in the log, so they may fly."
   trip = outlook.party.trip
@@ -83,7 +89,7 @@ fn wait_of_leaver(outlook: Outlook, schedule: Schedule) -> Text {
     words.add(" They must not board {trip.flight.number}, {full(trip.flight.departs())}.")
   }
 
-  if planner.held_seaplane(schedule, trip) is some(held) and held.takeoff < clear {
+  if outlook.seats_inside_wait is some(held) {
     words.add(" Their seats on {held.name}, {full(held.takeoff)}, were inside the wait.")
   }
 

@@ -13,20 +13,31 @@ import ./outlook { Outlook }
 data Choice { seaplane: Seaplane, verdict: Verdict, clashes: List<Outing> }
 
 const shown_at_first = 4
+const too_soon = "Too soon after their latest dive"
 
-// The latest comes first. One that just misses the connection is kept, to answer "why not that?"
-fn choices_for(outlook: Outlook, schedule: Schedule) -> List<Choice> {
+fn Choice.new(outlook: Outlook, schedule: Schedule, seaplane: Seaplane) -> Choice {
   trip = outlook.party.trip
-  ahead = planner.candidates(schedule, trip)
-    .map(seaplane => Choice {
-      seaplane,
-      verdict: planner.judge(schedule, trip, seaplane, outlook.now),
-      clashes: planner.late_boats(trip, planner.last_dive_for(schedule, seaplane), outlook.now),
-    })
+  Choice {
+    seaplane,
+    verdict: planner.judge(schedule, trip, seaplane, outlook.now),
+    clashes: planner.late_boats(trip, planner.last_dive_for(schedule, seaplane), outlook.now),
+  }
+}
+
+// The latest comes first. One that just misses the connection is kept, to answer "why not that?",
+// and so are seats inside the wait, however far they are from the flight.
+fn choices_for(outlook: Outlook, schedule: Schedule) -> List<Choice> {
+  var ahead = planner.candidates(schedule, outlook.party.trip)
+    .map(seaplane => Choice(outlook, schedule, seaplane))
     .filter(choice => choice.verdict is not :gone)
   in_time =
     ahead.find_last_where(choice => choice.verdict is not :lands_too_late).map(at => at + 1) else 0
-  ahead[..min(in_time + 1, ahead.size)].reversed()
+  ahead.truncate(in_time + 1)
+  if outlook.seats_inside_wait is some(seats) and seats.takeoff > outlook.now {
+    if ahead.all(choice => choice.seaplane != seats) { ahead.push(Choice(outlook, schedule, seats)) }
+  }
+
+  ahead.sorted_by(choice => choice.seaplane.takeoff).reversed()
 }
 
 pub view SeaplaneChoices(outlook: Outlook, schedule: Schedule, may_change: Bool) {
@@ -103,11 +114,14 @@ view Description(choice: Choice, outlook: Outlook, schedule: Schedule) {
 
   <div class.muted={choice.verdict is not :works}>
     "{near(seaplane.takeoff, outlook.now)} → {short(seaplane.landing)} · {seaplane.name} "
+    if choice.verdict is :lands_too_late and seaplane == outlook.seats_inside_wait {
+      <small class="danger">"{too_soon} "</small>
+    }
     <small class.danger={choice.verdict is not :works}>
       match choice.verdict {
         :works => "{span(to_connect)} to connect · last dive by {near(planner.last_dive_for(schedule, seaplane), outlook.now)}"
         :lands_too_late => "Lands {span(schedule.connection() - to_connect)} too late to connect"
-        :too_soon_after_dive => "Too soon after their latest dive"
+        :too_soon_after_dive => "{too_soon}"
         :gone => "Has taken off"
       }
     </small>

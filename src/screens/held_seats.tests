@@ -2,6 +2,7 @@
 import test_tabs { BrowserTab, css }
 import server/scenarios { TestClient, wait }
 import ../../share/resort_time { march_at }
+import ../../share/timetable { daily }
 import ../departures { confirm_on }
 import ../dives { log_dive, log_dive_at }
 import ../main { play }
@@ -94,5 +95,25 @@ test "seats are marked on every screen just if they're inside the wait, wherever
       tab.click("Check out")
       expect tab.is_visible("They dived too late")
     }
+  })
+}
+
+test "a faster seaplane that takes off after the wait is offered, and isn't marked as too soon" {
+  play(() => {
+    (desk, bo) = (desk_with_timetable(), invited("Bo", :dive_center))
+    desk.send(Server.scheduling.add_service(daily("Express", "11:40", "12:00")))
+    id = add_party(desk, "Sato", 3, "18:00")
+    confirm_on(desk, id, "TMA 202", 3)
+    skip_to(desk, 2, "15:00")
+    log_dive(bo, id, 2, "11:40")
+    move_flight(desk, id, 3, "15:00")
+
+    tab = desk.open_tab("/")
+    expect problems(tab)[0]
+      == "Dived too late. They can't fly until Wed 3 Mar 11:40, which is 10 min after the takeoff of "
+        + "TMA 202. Express on Wed 3 Mar 11:40 would work."
+    expect tab.count(css("tbody del")) == 0
+    expect on_the_sheet(desk, "TMA 202") == ["Sato (must not board)"]
+    expect on_the_sheet(desk, "Express") == ["Sato (to confirm)"]
   })
 }
