@@ -7,7 +7,7 @@ import ../dives { log_dive }
 import ../flights { Bookings, bookings, flights, history_sizes }
 import ../history { warned_of }
 import ../main { play }
-import ../parties { add_party, all_seen, as_seen, move_flight }
+import ../parties { add_party, all_seen, as_seen, move_flight, moving_all }
 import ../people { invited }
 import ./boats as boat_screens { aboard }
 
@@ -26,6 +26,9 @@ fn offered(tab: BrowserTab) -> Text? {
   label = try tab.texts(css("dialog label:has(input[type=checkbox])")).first()
   Text(label.strip_prefix("Also move the other parties on this flight: ") else label)
 }
+
+// What the form says of the parties that have the flight's number and date, and another time.
+fn not_moving(tab: BrowserTab) -> List<Text> { tab.texts(css(".not-moving li")) }
 
 fn ticked_form(desk: TestClient, id: Str, time: Str) -> BrowserTab {
   tab = edit_form(desk, id)
@@ -63,7 +66,7 @@ test "a changed time offers the other parties on the flight, and one save moves 
   })
 }
 
-test "with the box unticked only one party moves, and it's then offered for any other time" {
+test "with the box unticked only one party moves, and it's then named as one that won't move" {
   play(() => {
     Bookings { desk, sato, rossi, okafor, .. } = bookings()
     others = all_seen(desk, [rossi, okafor])
@@ -76,11 +79,12 @@ test "with the box unticked only one party moves, and it's then offered for any 
     expect all_seen(desk, [rossi, okafor]) == others
 
     next = ticked_form(desk, rossi, "19:45")
-    expect offered(next) == "Okafor"
+    expect offered(next) == "Okafor" and not next.has_text(css("dialog"), "Sato")
     next.type("Departs", "20:00")
-    expect offered(next) == "Okafor, Sato"
+    expect offered(next) == "Okafor" and not_moving(next) == ["Sato, at 19:45, won't move."]
     next.click("Save")
-    expect flights(desk, [sato, rossi, okafor]).all(it => it.ends_with("Wed 3 Mar 20:00"))
+    expect flights(desk, [sato, rossi, okafor])
+      == ["EK653 Wed 3 Mar 19:45", "ek 653 Wed 3 Mar 20:00", "EK653 Wed 3 Mar 20:00"]
   })
 }
 
@@ -148,6 +152,27 @@ test "a flight that slips past midnight moves its own parties, and only their da
       tab.visit("/parties/{id}")
       expect tab.has_text(css(".choices li", showing: "Latest that works"), "Wed 3 Mar 16:00")
     }
+  })
+}
+
+test "two flights that have one number and date move apart, and each form names the other's parties" {
+  play(() => {
+    Bookings { desk, sato, rossi, okafor, patel, .. } = bookings()
+    three = [sato, rossi, okafor]
+    _ = desk.send(moving_all(all_seen(desk, three), 4, "01:30"))
+    tab = ticked_form(desk, sato, "02:30")
+    expect offered(tab) == "Rossi, Okafor" and not_moving(tab) == ["Patel, at 18:00, won't move."]
+    tab.click("Save")
+    expect flights(desk, three).all(it => it.ends_with("Thu 4 Mar 02:30"))
+    expect flights(desk, [patel]) == ["EK653 Thu 4 Mar 18:00"]
+
+    (alone, rest) = (edit_form(desk, patel), all_seen(desk, three))
+    expect not_moving(alone).is_empty()
+    alone.type("Departs", "19:45")
+    expect offered(alone) is none
+    expect not_moving(alone) == ["Sato, Rossi, Okafor, at 02:30, won't move."]
+    alone.click("Save")
+    expect flights(desk, [patel]) == ["EK653 Thu 4 Mar 19:45"] and all_seen(desk, three) == rest
   })
 }
 
