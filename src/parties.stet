@@ -177,14 +177,15 @@ export mutation update_with_others(
     }
   }
 
-  // A party on another flight, or one that has left, is never moved.
+  // A party on another flight, or one that has left, is never moved. A flight that departs at
+  // another moment is another flight, whatever its number.
   claim every other: Text {
     if other != id
         and (old db).parties.row(other) is some(party)
         and db.parties.row(other) != party {
       party.stage is not :left
         and (old db).parties.row(id) is some(edited)
-        and party.flight.day == edited.flight.day
+        and party.flight.departs() == edited.flight.departs()
         and party.flight.has_number_of(edited.flight)
     }
   }
