@@ -1,7 +1,7 @@
 # Notes
 
 ## Open questions
-- **Should the front desk be able to leave one party out when it moves a flight?** Today the box moves all of them or none, and they're matched by number and date alone, as the ticket says. So once Wednesday's EK653 has slipped to Thursday 01:30, a second delay also offers the parties on Thursday's own EK653 at 18:00. The box names them, and the way round is to edit each party alone.
+None.
 
 ## Rules that must always hold
 
@@ -67,8 +67,9 @@ Nobody joins by themselves: a manager invites each person and gives them a role.
 - "Broken plans" counts the parties on the board that have a problem, and each that has left while a warning on that screen says that it must not board.
 
 ### Moving a flight for every party on it
-- When a flight's date or time is changed, the form offers a box, unticked at first, that names the other parties on that flight and moves them too. They're the parties on the island, checked out or not, whose flight has the number and date that this party's had, apart from any that already has the new date and time. Numbers match whatever their capitals and spaces.
-- There's no box if there's no such party, or if the number is changed to another flight's. A tick counts only while its box is shown, and not once a colleague has given this party another date or number.
+- When a flight's date or time is changed, the form offers a box, unticked at first, that names the other parties on that flight and moves them too. They're the parties on the island, checked out or not, whose flight has the number, date and time that this party's had. Numbers match whatever their capitals and spaces. No party can be left out of the box.
+- There's no box if there's no such party, or if the number is changed to another flight's. A tick counts only while its box is shown, and not once a colleague has given this party another date, time or number.
+- With or without a box, a form whose date or time is changed, and whose number isn't, names each party on the island that has that number and date but another time. It gives that time, and says that the party won't move. It leaves out any that already has the new date and time.
 - The others get the new date and time, and nothing else about them changes. The preview covers each, and each gets the history entry and warnings that it would get alone.
 - If a colleague changes one of the others while the box is shown, or changes who they are, the next save with it ticked is stopped, and moves nobody. A new dive or boat doesn't stop it.
 

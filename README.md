@@ -6,6 +6,8 @@ The app can't know who boarded a seaplane. For 60 minutes after takeoff, a party
 
 Nor can it know when a boat's divers surfaced. From the minute that a boat leaves until it's logged or canceled, it counts as a dive that ends at its planned end, for every party on it that's on the island. So if the boat runs late, the wait that's shown is too short, and a seaplane inside the real wait can be confirmed, until the boat is logged. If it ends early, or a party stayed ashore, the wait is too long until the boat is logged or the party is taken off it.
 
+A flight is known by its number, date and time, since two share a number and a date once one has slipped past midnight. So a party on the same flight that was entered with another time isn't moved with the rest, and has to be edited alone. The form names it, and says that it won't move.
+
 ## Starting it
     ADMIN_EMAIL=you@example.com ADMIN_PASSWORD=… stet run    # then open http://127.0.0.1:8080
 
@@ -44,9 +46,9 @@ Of the calls that the server takes today:
 - The dive center can book any boat that ends in the future and that all of its parties may join, and no other. From a screen that's up to date, it can cancel any boat, and log one that's out with any dive that the log would take. If an edit changes a boat's end, the new end is in the future.
 - Logging a boat saves a dive, at the time that was entered, for each party chosen under "Who dived". Neither has to match the booking. It keeps every earlier dive, and removes the boat, so that it can't be logged twice. A dive that's logged by hand leaves the boats alone.
 - An edit that's accepted saves the flight, seats, stage, service, cancellation, booking or margin that was asked for. So does adding a party, a service or a boat. Deleting one, and saving who a party is, are only tested.
-- A move of a whole flight that's accepted gives its new date and time to every other party on the island that had the same number and date. It changes nothing else about them but their revision. If the number is changed to another flight's, or the date and time stay the same, it moves none of them.
-- A move never changes a party that has left, or one whose flight has another number or date. It can't tell apart two flights that share both, as when one has slipped past midnight. A plain edit changes no other party.
-- The rest of a move is only tested: which numbers count as the same, the box and the names on it, and that a refusal or a crash never moves just some of the parties.
+- A move of a whole flight that's accepted gives its new date and time to every other party on the island that had the same number, date and time. It changes nothing else about them but their revision. If the number is changed to another flight's, or the date and time stay the same, it moves none of them.
+- A move never changes a party that has left, or one whose flight has another number, date or time. A plain edit changes no other party.
+- The rest of a move is only tested: which numbers count as the same, the box and the names on it, the names of those that won't move, and that a refusal or a crash never moves just some of the parties.
 - Acknowledging covers only the warnings that were named.
 - The screens are sent the saved timetable, every boat in the order of their ends, and every party on the island with all of its dives and boats.
 - Each team is sent just the warnings that it has yet to acknowledge. Once a party has left, those are only the warnings of a late dive that was logged after it left.

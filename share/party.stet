@@ -35,9 +35,10 @@ pub fn Flight.has_number_of(self, other: Flight) -> Bool {
 
 fn number_key(number: Str) -> Text { unicode.fold_simple(unicode.words(number).join("")) }
 
-// It has the same number and date. The times differ once a party has been moved without the rest.
+// Two flights have one number and date once either has slipped past midnight, so the time counts
+// too.
 pub fn Flight.is_same_as(self, other: Flight) -> Bool {
-  @day == other.day and @has_number_of(other)
+  @day == other.day and @time == other.time and @has_number_of(other)
 }
 
 // It keeps its number as that was typed.
@@ -45,13 +46,23 @@ pub fn Flight.at_time_of(self, other: Flight) -> Flight {
   Flight { ..self, day: other.day, time: other.time }
 }
 
-// Whether a party on this flight can be moved along with one whose flight `was` is `changed`. A
-// change to another flight's number is a rebooking, which is that party's alone.
+// A change to another flight's number is a rebooking, which is that party's alone.
+fn is_retiming(was: Flight, changed: Flight) -> Bool {
+  changed.departs() != was.departs() and changed.has_number_of(was)
+}
+
+// Whether a party on this flight can be moved along with one whose flight `was` is `changed`.
 pub fn Flight.moves_with(self, was: Flight, changed: Flight) -> Bool {
-  @is_same_as(was)
-    and changed.has_number_of(was)
-    and changed.departs() != was.departs()
-    and changed.departs() != @departs()
+  @is_same_as(was) and is_retiming(was, changed)
+}
+
+// Whether it might be expected to, but has another time, which isn't the new one.
+pub fn Flight.is_passed_over(self, was: Flight, changed: Flight) -> Bool {
+  @day == was.day
+    and @time != was.time
+    and @departs() != changed.departs()
+    and @has_number_of(was)
+    and is_retiming(was, changed)
 }
 
 pub type Stage = staying | checked_out | left

@@ -15,10 +15,10 @@ test "numbers match whatever their capitals and spaces, and in nothing else" {
   }
 }
 
-test "a party moves with another on the same number and date, unless it has the new time" {
+test "a party moves with another that has its number, date and time" {
   (was, changed) = (flight("EK653", 3, "18:00"), flight(each("EK653", "ek 653"), 3, "19:45"))
-  expect flight("ek 653", 3, each("18:00", "00:00", "23:59")).moves_with(was, changed)
-  expect not flight("ek 653", 3, "19:45").moves_with(was, changed)
+  expect flight("ek 653", 3, "18:00").moves_with(was, changed)
+  expect not flight("ek 653", 3, each("00:00", "17:59", "19:45", "23:59")).moves_with(was, changed)
   expect not flight("EK653", each(2, 4), "18:00").moves_with(was, changed)
   expect not flight("QR673", 3, "18:00").moves_with(was, changed)
 
@@ -26,8 +26,21 @@ test "a party moves with another on the same number and date, unless it has the 
   expect flight("EK653", 3, "18:00").moves_with(was, flight("EK653", 4, "18:00"))
 }
 
-test "nobody moves with a party that's rebooked, or whose date and time stay" {
-  (was, other) = (flight("EK653", 3, "18:00"), flight(each("EK653", "QR673"), 3, "17:00"))
-  expect not other.moves_with(was, flight("QR673", 3, "19:45"))
-  expect not other.moves_with(was, flight(each("EK653", "ek 653"), 3, "18:00"))
+test "a party is passed over if it has the number and date, and neither the old time nor the new" {
+  (was, changed) = (flight("EK653", 3, "18:00"), flight(each("EK653", "ek 653"), 3, "19:45"))
+  expect flight("ek 653", 3, each("00:00", "17:59", "23:59")).is_passed_over(was, changed)
+  expect not flight("ek 653", 3, each("18:00", "19:45")).is_passed_over(was, changed)
+  expect not flight("EK653", each(2, 4), "17:00").is_passed_over(was, changed)
+  expect not flight("QR673", 3, "17:00").is_passed_over(was, changed)
+  expect flight("EK653", 3, "19:45").is_passed_over(was, flight("EK653", 4, "19:45"))
+}
+
+test "nobody moves with a party that's rebooked, or whose date and time stay, or is passed over" {
+  was = flight("EK653", 3, "18:00")
+  other = flight(each("EK653", "QR673"), 3, each("17:00", "18:00"))
+  for changed in [
+    flight("QR673", 3, "19:45"), flight("EK653", 3, "18:00"), flight("ek 653", 3, "18:00"),
+  ] {
+    expect not other.moves_with(was, changed) and not other.is_passed_over(was, changed)
+  }
 }

@@ -143,7 +143,8 @@ dialog:has(> form) { width: min(34rem, 100vw - 2rem); white-space: normal; text-
 .weekdays { display: flex; flex-wrap: wrap; gap: 0.25rem 0.9rem }
 .preview { display: grid; gap: 0.5rem; max-height: 20rem; overflow: auto; padding: 0.75rem 1rem; border-radius: var(--radius); background: var(--selected) }
 .preview.whole { max-height: none }
-.preview.whole, .move-others { overflow-wrap: anywhere }
+.preview.whole, .move-others, .not-moving { overflow-wrap: anywhere }
+.not-moving * { margin-block: 0 }
 .preview .effects { display: grid }
 .preview.hurts { background: var(--warning-soft) }
 .margin { color: var(--muted-foreground) }

@@ -86,9 +86,10 @@ test "nobody moves if a caller leaves a party out, or names one that's on anothe
     Bookings { desk, sato, rossi, okafor, patel, lindqvist } = bookings()
     leaver = add_party(desk, "Leaver", 3, "18:00")
     move_to(desk, leaver, :left)
-    everyone = [sato, rossi, okafor, patel, lindqvist, leaver]
+    slipped = add_party(desk, "Slipped", 3, "01:30")
+    everyone = [sato, rossi, okafor, patel, lindqvist, leaver, slipped]
     before = all_seen(desk, everyone)
-    for extra in [patel, lindqvist, leaver, sato, okafor] {
+    for extra in [patel, lindqvist, leaver, slipped, sato, okafor] {
       expect desk.send(moving_all(all_seen(desk, [sato, rossi, okafor, extra]), 3, "19:45")) fails e
         and e.code == "changed_elsewhere"
     }

@@ -239,15 +239,13 @@ export mutation update_with_others(
   saved
 }
 
-// The party is on the island and on the flight that was, which has a new date or time that the
-// party doesn't have yet.
+// The party is on the island and on the flight that was, which has a new date or time.
 spec fn has_to_move(party: Party, was: Flight, changed: Flight) -> Bool {
   party.stage is not :left
     and party.flight.has_number_of(was)
-    and party.flight.day == was.day
+    and (party.flight.day, party.flight.time) == (was.day, was.time)
     and changed.has_number_of(was)
     and (changed.day, changed.time) != (was.day, was.time)
-    and (changed.day, changed.time) != (party.flight.day, party.flight.time)
 }
 
 spec fn is_retimed(party: Party, moved: Party, to: Flight) -> Bool {

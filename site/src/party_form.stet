@@ -4,6 +4,7 @@ import editing { Draft }
 import widgets/dialog
 import widgets/toasts
 import ../../share/party { Flight }
+import ../../share/resort_time { clock_text, day_text }
 import ../../share/schedule { Schedule }
 import ../../src/parties { Details, ListedParty, Passenger }
 import ./layout { Field, FormButtons }
@@ -67,10 +68,11 @@ pub view EditParty(party: ListedParty, schedule: Schedule, on.close) {
             checked={@is_ticked}
             on.change={@ticked_for = if checked { party.trip.flight } else { none }}
           />
-          "Also move the other parties on this flight: {@others.map(it => Text(it.guests.name)).join(", ")}"
+          "Also move the other parties on this flight: {names_of(@others)}"
         </label>
       }
       if @draft.flight.value() is some(flight) {
+        <PassedOver party={party} changed={flight} on_island={@on_island else []}/>
         if @moves_others {
           <MovePreview schedule={schedule} moving={[copy party] + @others} flight={flight}/>
         } else {
@@ -87,6 +89,26 @@ fn moving_with(party: ListedParty, changed: Flight, on_island: [ListedParty]) ->
     it => it.id != party.id and it.trip.flight.moves_with(party.trip.flight, changed)
   )
 }
+
+// They may be on another flight, or on this one with its time entered differently.
+view PassedOver(party: ListedParty, changed: Flight, on_island: List<ListedParty>) {
+  was = party.trip.flight
+  staying = on_island.filter(it => it.id != party.id and it.trip.flight.is_passed_over(was, changed))
+
+  if staying.is_empty() { return }
+  <div class="not-moving" role="status">
+    <p>"Also on {was.number} on {day_text(was.day)}, but at another time:"</p>
+    <ul>
+      for at in Set.of(staying.map(it => clock_text(it.trip.flight.time))) {
+        <li>
+          "{names_of(staying.filter(it => clock_text(it.trip.flight.time) == at))}, at {at}, won't move."
+        </li>
+      }
+    </ul>
+  </div>
+}
+
+fn names_of(listed: [ListedParty]) -> Text { listed.map(it => Text(it.guests.name)).join(", ") }
 
 view PartyFields(edit details: Draft<Details>) {
   <Field

@@ -1,6 +1,7 @@
 // The box that moves a flight for every party on it.
 import test_tabs { BrowserTab, css }
 import server/scenarios { TestClient, becomes_true, wait }
+import ../../share/resort_time { full, march_at }
 import ../boats { book_boat }
 import ../departures { confirm_on, move_to }
 import ../dives { log_dive }
@@ -181,8 +182,12 @@ test "a party that has checked out is moved, and one that has left isn't" {
     Bookings { desk, sato, rossi, okafor, .. } = bookings()
     move_to(desk, okafor, :checked_out)
     move_to(desk, rossi, :left)
+    move_to(desk, add_party(desk, "Gone", 3, "21:00"), :left)
+    move_to(desk, add_party(desk, "Waiting", 3, "21:00"), :checked_out)
+    _ = add_party(desk, "Early", 3, "09:00")
     tab = ticked_form(desk, sato, "19:45")
     expect offered(tab) == "Okafor"
+    expect not_moving(tab) == ["Early, at 09:00, won't move.", "Waiting, at 21:00, won't move."]
     tab.click("Save")
     expect flights(desk, [okafor, rossi]) == ["EK653 Wed 3 Mar 19:45", "ek 653 Wed 3 Mar 18:00"]
     expect as_seen(desk, okafor).value.trip.stage is :checked_out
@@ -236,10 +241,13 @@ test "a colleague's change to the other parties stops the save once, whether or 
     }
 
     var ids: List<Text> = [sato, rossi, okafor]
-    if each(true, false) {
-      move_flight(bo, okafor, 3, "21:00")
-    } else {
-      ids.push(add_party(bo, "Newcomer", 3, "18:00"))
+    match each("seats", "time", "newcomer") {
+      "seats" => confirm_on(bo, okafor, "TMA 202", 3)
+      "time" => {
+        move_flight(bo, okafor, 3, "21:00")
+        ids = [sato, rossi]
+      }
+      else => ids.push(add_party(bo, "Newcomer", 3, "18:00"))
     }
 
     newer = all_seen(bo, ids)
@@ -251,6 +259,7 @@ test "a colleague's change to the other parties stops the save once, whether or 
 
     tab.click("Save")
     expect flights(desk, ids).all(it => it.ends_with("Wed 3 Mar 19:45"))
+    expect ids.has(okafor) or flights(desk, [okafor]) == ["EK653 Wed 3 Mar 21:00"]
   })
 }
 
@@ -287,16 +296,18 @@ test "a new dive or boat, or a change to another flight, doesn't stop the save" 
 test "the tick doesn't pass to another flight that a colleague puts the party on" {
   play(() => {
     Bookings { desk, sato, rossi, okafor, patel, .. } = bookings()
+    (day, time) = each((4, "18:00"), (3, "01:30"))
+    move_flight(desk, patel, day, time)
     rest = all_seen(desk, [rossi, okafor, patel])
     tab = ticked_form(desk, sato, "19:45")
-    move_flight(invited("Bo", :front_desk), sato, 4, "18:00")
+    move_flight(invited("Bo", :front_desk), sato, day, time)
     expect becomes_true(5s, () => offered(tab) == "Patel") and not tab.is_checked(css(box))
-    for _ in 0..2 {
-      tab.click("Save")
-      wait(1s)
-    }
+    tab.click("Save")
+    wait(1s)
+    if day == 3 { tab.click("Keep mine") }
+    tab.click("Save")
 
-    expect flights(desk, [sato]) == ["EK653 Thu 4 Mar 19:45"]
+    expect flights(desk, [sato]) == ["EK653 {full(march_at(day, "19:45"))}"]
     expect all_seen(desk, [rossi, okafor, patel]) == rest
   })
 }
@@ -331,7 +342,7 @@ test "the last party in the preview isn't cut off, and the longest name fits a p
   set_time_limit(120s)
   play(() => {
     Bookings { desk, sato, .. } = bookings()
-    _ = add_party(desk, "W".repeat(80), 3, "18:00")
+    for time in ["18:00", "21:00"] { _ = add_party(desk, "W".repeat(80), 3, time) }
     tab = ticked_form(desk, sato, "15:14")
     tab.resize(360, 740)
     expect not tab.overflows_horizontally(css("dialog"))
