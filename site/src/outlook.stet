@@ -6,7 +6,13 @@ import ../../share/schedule { Schedule }
 import ../../share/timetable { Seaplane }
 import ../../src/parties { ListedParty }
 
-pub data Outlook { key id: Text, party: ListedParty, plan: Plan, seats_inside_wait: Seaplane?, now: Moment }
+pub data Outlook {
+  key id: Text,
+  party: ListedParty,
+  plan: Plan,
+  seats_inside_wait: Seaplane?,
+  now: Moment,
+}
 
 pub fn Outlook.new(schedule: Schedule, party: ListedParty, now: Moment) -> Outlook {
   claim result.plan == planner.plan(schedule, party.trip, now)
@@ -34,7 +40,13 @@ pub fn Outlook.new(schedule: Schedule, party: ListedParty, now: Moment) -> Outlo
       and not planner.has_waited_for_flight(schedule, ended, party.trip)
   }
 
-  Outlook { id: party.id, party, plan: planner.plan(schedule, party.trip, now), seats_inside_wait: planner.seats_inside_wait(schedule, party.trip, now), now }
+  Outlook {
+    id: party.id,
+    party,
+    plan: planner.plan(schedule, party.trip, now),
+    seats_inside_wait: planner.seats_inside_wait(schedule, party.trip, now),
+    now,
+  }
 }
 
 // They're in the order that they leave the island.

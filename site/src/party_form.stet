@@ -93,7 +93,8 @@ fn moving_with(party: ListedParty, changed: Flight, on_island: [ListedParty]) ->
 // They may be on another flight, or on this one with its time entered differently.
 view PassedOver(party: ListedParty, changed: Flight, on_island: List<ListedParty>) {
   was = party.trip.flight
-  staying = on_island.filter(it => it.id != party.id and it.trip.flight.is_passed_over(was, changed))
+  staying =
+    on_island.filter(it => it.id != party.id and it.trip.flight.is_passed_over(was, changed))
 
   if staying.is_empty() { return }
   <div class="not-moving" role="status">

@@ -34,7 +34,9 @@ fn choices_for(outlook: Outlook, schedule: Schedule) -> List<Choice> {
     ahead.find_last_where(choice => choice.verdict is not :lands_too_late).map(at => at + 1) else 0
   ahead.truncate(in_time + 1)
   if outlook.seats_inside_wait is some(seats) and seats.takeoff > outlook.now {
-    if ahead.all(choice => choice.seaplane != seats) { ahead.push(Choice(outlook, schedule, seats)) }
+    if ahead.all(choice => choice.seaplane != seats) {
+      ahead.push(Choice(outlook, schedule, seats))
+    }
   }
 
   ahead.sorted_by(choice => choice.seaplane.takeoff).reversed()
