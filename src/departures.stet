@@ -4,6 +4,7 @@ import calls { Seen }
 import server/backend { Tx, User }
 import ../share/party { Stage }
 import ../share/planner { Verdict }
+import ../share/questions
 import ../share/roles { Role }
 import ../share/timetable { Seaplane }
 import ./access
@@ -70,13 +71,29 @@ export mutation release(user: User, edit db: State, edit tx: Tx, seen: Seen<List
 }
 
 // A party can go to any stage from any other, since it may leave by boat, or be brought back.
+// `asked` is the end of the wait that the question beforehand gave, if there was one.
 export mutation set_stage(
   user: User,
   edit db: State,
   edit tx: Tx,
   seen: Seen<ListedParty>,
   stage: Stage,
+  asked: Moment? = none,
 ) {
+  // Nothing else stops the front desk, whatever has happened to the wait or the timetable.
+  spec seen_id = seen.value.id
+  claim succeeds
+    == (old tx.role == Role.front_desk.rank
+      and (old db).parties.row(seen_id) is some(was)
+      and seen.value == parties.listed(user, old db, seen_id, was)
+      and questions.was_asked(
+        (old db).schedule(),
+        (old db).trip(seen_id, was),
+        stage,
+        old tx.now,
+        asked,
+      ))
+
   claim if succeeds {
     (old db).parties.row(seen.value.id) is some(was)
       and db.parties.row(seen.value.id) == Party { ..was, revision: was.revision + 1, stage }

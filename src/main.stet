@@ -36,6 +36,9 @@ claim before members.disable(_, id) { old_screens.saw_account(id) }
 claim before members.enable(_, id) { old_screens.saw_account(id) }
 claim before members.withdraw_invitation(_, id) { old_screens.saw_account(id) }
 
+// Nobody is checked out or marked as left without the question that's due.
+claim before State.rules(was, now, tx) { old_screens.asked_any_due_question(was, now, tx.now) }
+
 // What was seen comes from the browser, and the server never makes it up.
 claim never uses calls.Seen.of
 claim never uses calls.Edit.of

@@ -10,8 +10,10 @@
 import calls { Edit, Seen }
 import server/password_reset
 import ../share/boat { Boat }
+import ../share/questions
 import ../share/schedule { DiveWait, Transfer }
 import ../share/timetable { Listing }
+import ./departures
 import ./dives
 import ./parties { Details, ListedParty, Passenger }
 import ./people { Standing }
@@ -48,6 +50,23 @@ pub spec fn saw_any_changed_party(before: State, after: State) -> Bool {
 // The party as it was, if it has been edited or deleted.
 spec fn changed_party(before: State, after: State, id: Text) -> Party? {
   if after.parties.row(id) == before.parties.row(id) { none } else { before.parties.row(id) }
+}
+
+// A screen that has missed a change to the wait or the timetable doesn't know what to ask.
+pub spec fn asked_any_due_question(before: State, after: State, now: Moment) -> Bool {
+  is_enough_to_ask(none, before, after, now) or any departures.set_stage(asked: until) returned _ {
+    is_enough_to_ask(until, before, after, now)
+  }
+}
+
+spec fn is_enough_to_ask(asked: Moment?, before: State, after: State, now: Moment) -> Bool {
+  every id: Text {
+    if before.parties.row(id) is some(was)
+        and after.parties.row(id) is some(party)
+        and party.stage != was.stage {
+      questions.was_asked(before.schedule(), before.trip(id, was), party.stage, now, asked)
+    }
+  }
 }
 
 pub spec fn saw_any_changed_service(before: State, after: State) -> Bool {
