@@ -33,6 +33,7 @@ Of every change that the server saves, including any kind that's added later:
 - Only the front desk changes a party, its flight, its seats or whether it has left, or the timetable and its margins. Only the dive center changes dives, boats and the wait.
 - A party, a service, a boat or a margin is changed or deleted only after it has been compared with what the caller saw, and each change raises its revision, the number that gives away an old screen. A dive leaves the log only when it's named by its id. That the page sends what its screen showed is only tested.
 - The same goes for changing an account's role, and for disabling, enabling or withdrawing it. An invitation sets a role with no such comparison, and that a second one doesn't overwrite the first is only tested.
+- A party that has dived too late is checked out, and one whose wait is running is marked as left, only if the call says that its question gave an end of the wait that's no earlier than the real one. That the page asks that question, and sends what it said, is only tested.
 - A seaplane is confirmed only if it's in the timetable, isn't canceled, has yet to take off, leaves the full time to connect, and takes off at least the full wait after the party's logged dives and its boats that are out.
 - A party is put on a boat, or kept on one whose end is made later, only if it hasn't checked out or left, and the boat ends by its last-dive time.
 - A warning is saved for each party on the island whose last dive or checkout the change brings forward, or whose plan it gives a new problem, and so whenever a boat that ended in time for a party no longer does. One is also saved if a party that has dived too late now has to wait longer, or a broken plan loses the last seaplane that works. The warning's words and times are only tested.
@@ -43,6 +44,7 @@ Of every change that the server saves, including any kind that's added later:
 
 Of the calls that the server takes today:
 - From a screen that's up to date, the front desk can confirm any seaplane that works. The dive center can log any dive of the last week, and remove any dive, for a party that's on the island or whose flight has yet to depart, whatever its plan. That other valid changes are accepted is only tested.
+- From a screen that shows a party as it is, the front desk can check it out, mark it as left or undo either, unless a question is due that wasn't asked or gave too early an end.
 - The dive center can book any boat that ends in the future and that all of its parties may join, and no other. From a screen that's up to date, it can cancel any boat, and log one that's out with any dive that the log would take. If an edit changes a boat's end, the new end is in the future.
 - Logging a boat saves a dive, at the time that was entered, for each party chosen under "Who dived". Neither has to match the booking. It keeps every earlier dive, and removes the boat, so that it can't be logged twice. A dive that's logged by hand leaves the boats alone.
 - An edit that's accepted saves the flight, seats, stage, service, cancellation, booking or margin that was asked for. So does adding a party, a service or a boat. Deleting one, and saving who a party is, are only tested.
@@ -65,7 +67,7 @@ The compiler checks that a party's name, villa and note are read only through on
 These proofs are about calls that return, and take Stet's store and libraries on trust. Those about saved changes don't cover rows that another release saved.
 
 ## What's only tested
-Everything else, including the words for dates, times and refusals, a form's preview, the questions before a checkout or a seaplane that clashes with a boat, the marks on such seaplanes, what the history says of a boat, the count of broken plans, how the screens draw what's above, and signing in. Scenes run the real page and server through old screens, colleagues acting at once, lost replies and crashes, and call each route as each role. Two of them test that a visitor's replies don't depend on whether there's a party, and that only a manager's depend on an email address. The suggestion is also compared with a slow model. A device with a wrong clock is tested against a fake server.
+Everything else, including the words for dates, times and refusals, a form's preview, the words of the questions before a party goes, the question before a seaplane that clashes with a boat, the marks on such seaplanes, what the history says of a boat, the count of broken plans, how the screens draw what's above, and signing in. Scenes run the real page and server through old screens, colleagues acting at once, lost replies and crashes, and call each route as each role. Two of them test that a visitor's replies don't depend on whether there's a party, and that only a manager's depend on an email address. The suggestion is also compared with a slow model. A device with a wrong clock is tested against a fake server.
 
 That only a manager sets someone else's name is checked on every save.
 

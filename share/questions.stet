@@ -23,3 +23,20 @@ pub spec fn was_asked(
     }
   }
 }
+
+// The end of the wait, if the front desk has to be asked before it moves the party to that stage.
+pub fn due(schedule: Schedule, trip: Trip, stage: Stage, now: Moment) -> Moment? {
+  claim every asked: Moment? {
+    was_asked(schedule, trip, stage, now, asked)
+      == if result is some(clear) { asked is some(it) and it >= clear } else { true }
+  }
+
+  clear = try planner.clear_to_fly(schedule, trip, now)
+  is_due = match (trip.stage, stage) {
+    (:staying, :checked_out) => planner.plan(schedule, trip, now).problems.has(:dived_too_late)
+    (:staying | :checked_out, :left) => now < clear
+    else => false
+  }
+
+  if is_due { clear } else { none }
+}

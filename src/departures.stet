@@ -8,6 +8,7 @@ import ../share/questions
 import ../share/roles { Role }
 import ../share/timetable { Seaplane }
 import ./access
+import ./old_screens
 import ./parties { ListedParty }
 import ./state { Party, State }
 
@@ -99,10 +100,20 @@ export mutation set_stage(
       and db.parties.row(seen.value.id) == Party { ..was, revision: was.revision + 1, stage }
   }
 
+  claim if succeeds { old_screens.is_enough_to_ask(asked, old db, db, old tx.now) }
+
   id = seen.value.id
   access.permit(tx, :change_parties)
   party = access.party(db, id)
   seen.check_unchanged(parties.listed(user, db, id, party))
+  if questions.due(db.schedule(), db.trip(id, party), stage, tx.now) is some(clear) {
+    if not (asked is some(it) and it >= clear) {
+      fail calls.invalid(
+        "Something has changed that affects their wait after diving, so nothing was saved. Check it, and press again."
+      ).with_code("changed_elsewhere")
+    }
+  }
+
   save(edit db, id, Party { ..party, stage })
 }
 

@@ -1,11 +1,13 @@
 import tasks
 import server/scenarios { TestClient }
 import ../share/resort_time { march }
+import ./boats { Island, island_with_boat }
 import ./dives { log_dive }
 import ./main { play }
-import ./parties { add_party, as_seen, move_flight }
+import ./parties { add_party, as_seen, move_flight, skip_to }
 import ./people { invited }
-import ./scheduling { cancel, desk_with_timetable, listing_named, set_connection }
+import ./scheduling { cancel, desk_with_timetable, listing_named, set_connection, set_wait }
+import ./history
 
 with scenarios
 
@@ -17,8 +19,11 @@ pub fn confirm_on(desk: TestClient, id: Str, name: Str, day: Int) {
   desk.send(Server.departures.confirm(as_seen(desk, id), seaplane_of(desk, name, day)))
 }
 
+// This says yes to any question.
 pub fn move_to(desk: TestClient, id: Str, stage: Stage) {
-  desk.send(Server.departures.set_stage(as_seen(desk, id), stage))
+  (seen, schedule) = (as_seen(desk, id), desk.send(Server.scheduling.current()))
+  asked = questions.due(schedule, seen.value.trip, stage, desk.send(Server.parties.time_now()))
+  desk.send(Server.departures.set_stage(seen, stage, asked))
 }
 
 test "a seaplane is confirmed only if it has yet to go, connects, and is after the wait" {
@@ -97,6 +102,37 @@ test "if a late dive and a confirmation cross, the plan shows the problem whiche
       found = planner.plan(schedule, trip, desk.send(Server.parties.time_now()))
       expect found.problems == [:dived_too_late]
     })
+  })
+}
+
+test "if a longer wait and a party's leaving cross, it leaves only if it was first" {
+  play(() => {
+    (desk, bo) = (desk_with_timetable(), invited("bo", :dive_center))
+    id = add_party(desk, "Sato", 2, "18:00")
+    log_dive(bo, id, 1, "11:00")
+    skip_to(desk, 2, "11:10")
+    leaving = Server.departures.set_stage(as_seen(desk, id), :left)
+    simulate(only: [], () => {
+      _ = tasks.map_index(2, i => {
+        if i == 0 { _ = desk.post_call(leaving) } else { set_wait(bo, 48) }
+      })
+
+      was_warned = desk.send(Server.history.of_party(id)).any(it => it.effect.is_warning())
+      expect (as_seen(desk, id).value.trip.stage is :staying) == was_warned
+    })
+  })
+}
+
+test "a boat that leaves while a press is on its way makes the question due" {
+  play(() => {
+    Island { desk, dive_center, sato, .. } = island_with_boat()
+    set_wait(dive_center, 25)
+    skip_to(desk, 2, "08:59")
+    stage = each(Stage.checked_out, Stage.left)
+    unasked = Server.departures.set_stage(as_seen(desk, sato), stage)
+    skip_to(desk, 2, "09:00")
+    expect desk.send(unasked) fails e and e.code == "changed_elsewhere"
+    move_to(desk, sato, stage)
   })
 }
 

@@ -54,12 +54,20 @@ spec fn changed_party(before: State, after: State, id: Text) -> Party? {
 
 // A screen that has missed a change to the wait or the timetable doesn't know what to ask.
 pub spec fn asked_any_due_question(before: State, after: State, now: Moment) -> Bool {
-  is_enough_to_ask(none, before, after, now) or any departures.set_stage(asked: until) returned _ {
+  keeps_stages(before, after) or any departures.set_stage(asked: until) returned _ {
     is_enough_to_ask(until, before, after, now)
   }
 }
 
-spec fn is_enough_to_ask(asked: Moment?, before: State, after: State, now: Moment) -> Bool {
+pub spec fn keeps_stages(before: State, after: State) -> Bool {
+  every id: Text {
+    if before.parties.row(id) is some(was) and after.parties.row(id) is some(party) {
+      party.stage == was.stage
+    }
+  }
+}
+
+pub spec fn is_enough_to_ask(asked: Moment?, before: State, after: State, now: Moment) -> Bool {
   every id: Text {
     if before.parties.row(id) is some(was)
         and after.parties.row(id) is some(party)

@@ -203,7 +203,8 @@ export mutation update_with_others(
     }
   }
 
-  // main.stet claims this of every change, and its proof relies on this line.
+  // The claims in main.stet about every change rely on these two lines.
+  claim if succeeds { old_screens.keeps_stages(old db, db) }
   claim if succeeds { old_screens.saw_any_changed_party(old db, db) }
 
   was = access.party_on_island(db, tx, id).flight

@@ -4,7 +4,8 @@ import icons { Icon }
 import router
 import widgets/dialog
 import widgets/menus
-import ../../share/party { Stage }
+import ../../share/party { Flight, Stage }
+import ../../share/questions
 import ../../share/resort_time { full }
 import ../../share/schedule { Schedule }
 import ../../src/departures
@@ -17,14 +18,20 @@ pub view PartyButtons(outlook: Outlook, schedule: Schedule) {
   live decision = calls.deciding_on(@party)
   var is_editing = false
 
-  fn move_to(stage: Stage) { await Server.departures.set_stage(@decision.seen, stage) }
+  // The server is told what the question said, since the wait may change before it's answered.
+  fn move_to(stage: Stage) {
+    asked = questions.due(schedule, @party.trip, stage, outlook.now)
+    if asked is some(clear) {
+      goes_on = if stage is :left {
+        await may_leave(@party.trip.flight, clear)
+      } else {
+        await may_check_out(clear, outlook.now)
+      }
 
-  fn check_out() {
-    if await may_check_out(outlook) { await move_to(:checked_out) }
-  }
+      if not goes_on { return }
+    }
 
-  fn see_off() {
-    if await may_leave(outlook) { await move_to(:left) }
+    await Server.departures.set_stage(@decision.seen, stage, asked)
   }
 
   fn delete() {
@@ -48,14 +55,14 @@ pub view PartyButtons(outlook: Outlook, schedule: Schedule) {
         <Icon name={icons.pencil}/>"Edit party or flight"
       </button>
       if @party.trip.stage is :staying {
-        <button on.click={await check_out()}>"Check out"</button>
+        <button on.click={await move_to(:checked_out)}>"Check out"</button>
       } else {
-        <button on.click={await see_off()}>"Mark as left"</button>
+        <button on.click={await move_to(:left)}>"Mark as left"</button>
       }
       <menus.Menu class="ghost icon" aria-label="More">
         view label() { <Icon name={icons.ellipsis}/> }
         if @party.trip.stage is :staying {
-          <menus.MenuItem on.click={await see_off()}>"Mark as left"</menus.MenuItem>
+          <menus.MenuItem on.click={await move_to(:left)}>"Mark as left"</menus.MenuItem>
         } else {
           <menus.MenuItem on.click={await move_to(:staying)}>"Undo the checkout"</menus.MenuItem>
         }
@@ -68,10 +75,8 @@ pub view PartyButtons(outlook: Outlook, schedule: Schedule) {
   }
 }
 
-fn may_check_out(outlook: Outlook) -> Bool {
-  if not outlook.is_grounded() { return true }
-  clear = outlook.plan.clear_to_fly else panic("they've dived")
-  runs = if clear <= outlook.now { "is over. It ran" } else { "runs" }
+fn may_check_out(clear: Moment, now: Moment) -> Bool {
+  runs = if clear <= now { "is over. It ran" } else { "runs" }
   await dialog.confirm(
     "They dived too late",
     detail: "Their wait after diving {runs} until {full(clear)}. Their checkout is on hold until a seaplane works.",
@@ -81,10 +86,7 @@ fn may_check_out(outlook: Outlook) -> Bool {
 }
 
 // Leaving ends a party's warnings, so the front desk is asked first if its wait isn't over.
-fn may_leave(outlook: Outlook) -> Bool {
-  clear = outlook.plan.clear_to_fly else return true
-  if clear <= outlook.now { return true }
-  flight = outlook.party.trip.flight
+fn may_leave(flight: Flight, clear: Moment) -> Bool {
   advice: Text = if flight.departs() < clear {
     "Even if they've left by boat, they must not board {flight.number}."
   } else {
