@@ -1,8 +1,10 @@
 // What a warning and the history say of a wait that has since ended or changed.
 import test_tabs { BrowserTab, css }
 import server/scenarios { becomes_true }
-import ../departures { confirm_on }
-import ../dives { log_dive }
+import ../../share/resort_time { full, march_at, near }
+import ../departures { confirm_on, move_to }
+import ../dives { log_dive, log_dive_at }
+import ../history
 import ../main { play }
 import ../parties { add_party, move_flight, skip_to }
 import ../people { invited }
@@ -54,5 +56,65 @@ test "the wait after a dive that was removed is given only as what its end was t
     tab.click("Remove")
     expect labels(tab) == List<Text>.filled(2, "Their wait was then due to end Tue 2 Mar 13:00")
     expect red_labels(tab).is_empty()
+  })
+}
+
+// ## Whatever happens to the wait
+
+type Step = raise_wait | lower_wait | dive_later | remove_latest_dive | let_a_day_pass | leave
+type Steps = List<Step> where it.size <= 5
+
+test "a screen says that a party can't fly only until the end of its wait, and only before then" (
+  steps: Steps,
+) {
+  set_time_limit(120s)
+  play(() => {
+    (desk, bo) = (desk_with_timetable(), invited("Bo", :dive_center))
+    id = add_party(desk, "Sato", 9, "18:00")
+    confirm_on(desk, id, "TMA 101", 2)
+    var dives: List<Moment> = [march_at(1, "08:00"), march_at(1, "08:30")], hours = 24, day = 1
+    for ended in dives { log_dive_at(bo, [id], ended) }
+    for step in steps {
+      match step {
+        :raise_wait | :lower_wait => {
+          hours = if step is :raise_wait { min(hours + 12, 72) } else { max(hours - 12, 12) }
+          set_wait(bo, hours)
+        }
+        :dive_later => {
+          dives.push((dives.last() else march_at(1, "08:00")) + 30m)
+          log_dive_at(bo, [id], dives[dives.size - 1])
+        }
+        :remove_latest_dive => if dives.pop() is not none {
+          bo.send(Server.dives.remove(id, bo.send(Server.dives.of_party(id))[0].id))
+        }
+        :let_a_day_pass => {
+          day += 1
+          skip_to(desk, day, "14:00")
+        }
+        :leave => move_to(desk, id, :left)
+      }
+    }
+
+    now = march_at(day, "14:00")
+    ends = dives.max().map(latest => latest + 1h * hours)
+    tab = desk.open_tab("/")
+    for address in ["/", "/dives", "/parties/{id}"] {
+      tab.visit(address)
+      for words in tab.screen().split_text("an't fly").list()[1..] {
+        expect ends is some(end)
+          and now < end
+          and [full(end), near(end, now)].any(it => words.starts_with(" until {it}"))
+      }
+    }
+
+    // No entry loses its time, and it's red just if that's still to be waited for.
+    recorded = desk.send(Server.history.of_party(id))
+      .flat_map(change => change.effect.setbacks)
+      .filter_map(it => if it is :grounded_longer(until) { some(until) } else { none })
+    shown = about_the_wait(tab.texts(css(".history .effects li")))
+    expect shown.size == recorded.size
+    for i, until in recorded { expect shown[i].ends_with(full(until)) }
+    expect about_the_wait(tab.texts(css(".history .effects .danger")))
+      == recorded.filter(it => it == ends and now < it).map(it => "Can't fly until {full(it)}")
   })
 }
