@@ -65,6 +65,7 @@ Nobody joins by themselves: a manager invites each person and gives them a role.
 - Check out and Mark as left save nothing if an up-to-date screen would ask a question that wasn't asked, or would give a later end of the wait in it. The front desk is told that something has changed, and pressing again asks. Bringing a party back, or undoing its checkout, asks nothing.
 - Seats inside the wait count whether or not their seaplane connects. The party keeps "Won't connect" and "No seaplane" beside "Dived too late", the day's sheet says "must not board" under that seaplane, and the party's list marks it as too soon until it takes off.
 - Once a party's wait is over, no screen says that it can't fly. If it's still confirmed on a seaplane inside that wait, it's still marked "Dived too late".
+- A warning, the history and a preview say "Can't fly until" only while that time is the end of the party's wait, and is yet to come. Otherwise they say "Their wait was then due to end", and not in red.
 - A party has the problem "Seaplane has gone" from its confirmed seaplane's takeoff if it hasn't checked out, and from 60 minutes later if it has. One that has checked out has it even if that seaplane no longer connects. A party that has dived too late, or whose seaplane was canceled, has that problem in its place.
 - "Broken plans" counts the parties on the board that have a problem, and each that has left while a warning on that screen says that it must not board.
 

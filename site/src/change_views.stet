@@ -5,27 +5,31 @@ import ../../src/history { Change }
 import ./clock
 import ./outlook { title_of }
 
-pub view EffectLines(effect: Effect) {
+// An effect is as it was saved, so `clear_to_fly` says when the party's wait ends now.
+pub view EffectLines(effect: Effect, clear_to_fly: Moment?) {
   if effect.is_nothing() { return }
   <ul class="effects">
     for problem in effect.new_problems {
       <li><span class="badge danger">{title_of(problem)}</span></li>
     }
     for place, setback in effect.setbacks key place {
-      <li><span class="badge danger">{setback_text(setback, clock.now)}</span></li>
+      <li><SetbackText setback={setback} clear_to_fly={clear_to_fly}/></li>
     }
     <Shift label="Last dive" before={effect.before?.last_dive} after={effect.after?.last_dive}/>
     <Shift label="Checkout" before={effect.before?.checkout} after={effect.after?.checkout}/>
   </ul>
 }
 
-fn setback_text(setback: Setback, now: Moment) -> Text {
+view SetbackText(setback: Setback, clear_to_fly: Moment?) {
   match setback {
-    // A later dive may have made the wait longer still, so this doesn't say that it's over.
-    :grounded_longer(until) if until <= now => "Couldn't fly until {full(until)}"
-    :grounded_longer(until) => "Can't fly until {full(until)}"
-    :no_other_seaplane => "No other seaplane works now"
-    :left_inside_wait => "Dived too late, and had already left"
+    :grounded_longer(until)
+      if until == clear_to_fly and clock.now < until => <span class="badge danger">
+        "Can't fly until {full(until)}"
+      </span>
+    // The wait may be longer now, so this doesn't say that it's over.
+    :grounded_longer(until) => "Their wait was then due to end {full(until)}"
+    :no_other_seaplane => <span class="badge danger">"No other seaplane works now"</span>
+    :left_inside_wait => <span class="badge danger">"Dived too late, and had already left"</span>
   }
 }
 
@@ -44,21 +48,21 @@ view Shift(label: Str, before: Moment?, after: Moment?) {
   </li>
 }
 
-pub view ChangeText(change: Change) {
+pub view ChangeText(change: Change, clear_to_fly: Moment?) {
   <p class="change">
     "{change.by} {change.what} " <small class="muted">{near(change.at, clock.now)}</small>
   </p>
-  <EffectLines effect={change.effect}/>
+  <EffectLines effect={change.effect} clear_to_fly={clear_to_fly}/>
 }
 
-pub view History(changes: List<Change>) {
+pub view History(changes: List<Change>, clear_to_fly: Moment?) {
   <section class="card stack">
     <h2>"History"</h2>
     <ul class="list history">
       for change in changes {
         <li>
           <div>
-            <ChangeText change={change}/>
+            <ChangeText change={change} clear_to_fly={clear_to_fly}/>
             for acknowledgment in change.acknowledgments key acknowledgment.team {
               <small class="acknowledgment">
                 "{acknowledgment.team.title}: "

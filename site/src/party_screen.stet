@@ -64,7 +64,7 @@ view PartyScreen(id: Text) at "/parties/{id}" in Shell {
       logged={@logged}
       may_remove={@me.allowed.has(:log_dives) and @party.trip.takes_dives(clock.now)}
     />
-    <History changes={@changes}/>
+    <History changes={@changes} clear_to_fly={@outlook.plan.clear_to_fly}/>
   </div>
 }
 

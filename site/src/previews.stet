@@ -34,7 +34,10 @@ view ForecastLines(forecast: Forecast) {
     }
     if effect.is_warning() { " Both teams will be warned." }
   </p>
-  <EffectLines effect={Effect { ..effect, new_problems: plan.problems }}/>
+  <EffectLines
+    effect={Effect { ..effect, new_problems: plan.problems }}
+    clear_to_fly={plan.clear_to_fly}
+  />
 }
 
 pub view FlightPreview(schedule: Schedule, saved: read Trip?, flight: Flight) {
@@ -69,15 +72,16 @@ pub view MovePreview(schedule: Schedule, moving: List<ListedParty>, flight: Flig
 // The facts that a change to the timetable or a margin is weighed against.
 pub data Resort { schedule: Schedule, on_island: List<ListedParty> }
 
-data Affected { key id: Text, name: Text, effect: Effect }
+data Affected { key id: Text, name: Text, effect: Effect, clear_to_fly: Moment? }
 
 // The plans that it would break come first, and then those that it would bring forward.
 fn affected_by(resort: Resort, proposed: Schedule, now: Moment) -> List<Affected> {
   resort.on_island
     .map(party => {
       before = planner.plan(resort.schedule, party.trip, now)
-      effect = effects.between(before, planner.plan(proposed, party.trip, now))
-      Affected { id: party.id, name: party.guests.name, effect }
+      after = planner.plan(proposed, party.trip, now)
+      effect = effects.between(before, after)
+      Affected { id: party.id, name: party.guests.name, effect, clear_to_fly: after.clear_to_fly }
     })
     .filter(it => not it.effect.is_nothing())
     .sorted_by(it => (it.effect.new_problems.is_empty(), not it.effect.is_warning()))
@@ -98,7 +102,10 @@ pub view SchedulePreview(resort: Resort, proposed: Schedule) {
       if @hurts { " Both teams will be warned." }
     </p>
     for party in @affected {
-      <div><strong>{party.name}</strong><EffectLines effect={party.effect}/></div>
+      <div>
+        <strong>{party.name}</strong>
+        <EffectLines effect={party.effect} clear_to_fly={party.clear_to_fly}/>
+      </div>
     }
   </div>
 }

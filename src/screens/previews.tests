@@ -74,5 +74,10 @@ test "the wait's form says whom a longer wait would ground" {
     tab.type("Hours from the end of a dive to takeoff", "25")
     expect preview(tab)[1..]
       == ["Sato", "Dived too late", "Last dive by Mon 1 Mar 10:30, 1 h earlier"]
+
+    tab.click("Save")
+    tab.click("Change the wait")
+    tab.type("Hours from the end of a dive to takeoff", "26")
+    expect tab.texts(css(".preview .danger")) == ["Can't fly until Tue 2 Mar 13:00"]
   })
 }
