@@ -63,7 +63,7 @@ Nobody joins by themselves: a manager invites each person and gives them a role.
 - A warning about a party on the island ends when its team acknowledges it, or the party leaves. Observers and managers see any warning until both teams have acknowledged it.
 - While a party has dived too late for its seaplane, its checkout is on hold, and that day's sheet says that it must not board. The front desk may still check it out or mark it as left, since it may go by boat. Check out asks first, giving the end of the wait, and so does Mark as left while the wait is running.
 - Check out and Mark as left save nothing if an up-to-date screen would ask a question that wasn't asked, or would give a later end of the wait in it. The front desk is told that something has changed, and pressing again asks. Bringing a party back, or undoing its checkout, asks nothing.
-- Seats inside the wait count whether or not their seaplane connects. The party keeps "Won't connect" and "No seaplane" beside "Dived too late", the day's sheet says "must not board" under that seaplane, and the party's list marks it as too soon until it takes off.
+- Seats inside the wait count whether or not their seaplane connects. The party keeps "Won't connect", and any "No seaplane", beside "Dived too late". The day's sheet says "must not board" under that seaplane, and the party's list marks it as too soon until it takes off.
 - Once a party's wait is over, no screen says that it can't fly. If it's still confirmed on a seaplane inside that wait, it's still marked "Dived too late".
 - A warning, the history and a preview say "Can't fly until" only while that time is the end of the party's wait, and is yet to come. Otherwise they say "Their wait was then due to end", and not in red.
 - A party has the problem "Seaplane has gone" from its confirmed seaplane's takeoff if it hasn't checked out, and from 60 minutes later if it has. One that has checked out has it even if that seaplane no longer connects. A party that has dived too late, or whose seaplane was canceled, has that problem in its place.

@@ -62,12 +62,12 @@ Of the page's countdowns:
 - A party on the island has a red status exactly when its plan has a problem.
 - A boat counts as too late for a party exactly when the party is on the island and on that boat, and the boat has yet to leave and ends after the party's last-dive time, or there's no such time. Putting the label on that boat is only tested.
 
-The compiler checks that a party's name, villa and note are read only through one function, which takes a signed-in user, and that the page never makes up by hand what a button says was seen.
+The compiler checks that a party's name, villa and note are read only through one function, which takes a signed-in user, that the page never makes up by hand what a button says was seen, and that every field for several parties is the one that objects to unpicked text.
 
 These proofs are about calls that return, and take Stet's store and libraries on trust. Those about saved changes don't cover rows that another release saved.
 
 ## What's only tested
-Everything else, including the words for dates, times and refusals, a form's preview, the words of the questions before a party goes, the question before a seaplane that clashes with a boat, the marks on such seaplanes, what the history says of a boat, the count of broken plans, how the screens draw what's above, and signing in. Scenes run the real page and server through old screens, colleagues acting at once, lost replies and crashes, and call each route as each role. Two of them test that a visitor's replies don't depend on whether there's a party, and that only a manager's depend on an email address. The suggestion is also compared with a slow model. A device with a wrong clock is tested against a fake server.
+Everything else, including the words for dates, times and refusals, a form's preview, that unpicked text stops a form, when a screen says "Can't fly until", the marks on seats that are inside the wait, the words of the questions before a party goes, the question before a seaplane that clashes with a boat, the marks on such seaplanes, what the history says of a boat, the count of broken plans, how the screens draw what's above, and signing in. Scenes run the real page and server through old screens, colleagues acting at once, lost replies and crashes, and call each route as each role. Two of them test that a visitor's replies don't depend on whether there's a party, and that only a manager's depend on an email address. Two draw their steps, for what's done in a field for parties and for what happens to a wait. The suggestion is also compared with a slow model. A device with a wrong clock is tested against a fake server.
 
 That only a manager sets someone else's name is checked on every save.
 

@@ -1,4 +1,5 @@
 # Reviews
+The four bugs below have been fixed, and so has the first review's first gap, about two flights that share a number and a date. On the other gaps, the owner has said that today's answers stand.
 
 ## 2027-01-09, at 7eff93f
 One bug, and six gaps for the owner. Each case starts as those of the ticket "Move a flight for every party on it" do: it's Monday 1 March at 14:00, with the usual margins, and TMA 101 (07:00), TMA 202 (11:30 to 12:15) and TMA 303 (16:00) fly daily. Sato, Rossi and Okafor are on Wednesday's EK653 at 18:00, and Patel is on Thursday's.

@@ -56,7 +56,7 @@ pub fn Flight.moves_with(self, was: Flight, changed: Flight) -> Bool {
   @is_same_as(was) and is_retiming(was, changed)
 }
 
-// Whether it might be expected to, but has another time, which isn't the new one.
+// It has the number and date of `was`, but neither its time nor the new one, so it won't move.
 pub fn Flight.is_passed_over(self, was: Flight, changed: Flight) -> Bool {
   @day == was.day
     and @time != was.time

@@ -100,6 +100,7 @@ export mutation set_stage(
       and db.parties.row(seen.value.id) == Party { ..was, revision: was.revision + 1, stage }
   }
 
+  // main.stet claims this of every change, and its proof relies on this line.
   claim if succeeds { old_screens.is_enough_to_ask(asked, old db, db, old tx.now) }
 
   id = seen.value.id

@@ -22,12 +22,12 @@ pub view EffectLines(effect: Effect, clear_to_fly: Moment?) {
 
 view SetbackText(setback: Setback, clear_to_fly: Moment?) {
   match setback {
-    :grounded_longer(until)
-      if until == clear_to_fly and clock.now < until => <span class="badge danger">
-        "Can't fly until {full(until)}"
-      </span>
-    // The wait may be longer now, so this doesn't say that it's over.
-    :grounded_longer(until) => "Their wait was then due to end {full(until)}"
+    :grounded_longer(until) => if until == clear_to_fly and clock.now < until {
+      <span class="badge danger">"Can't fly until {full(until)}"</span>
+    } else {
+      // The wait may be longer now, so this doesn't say that it's over.
+      "Their wait was then due to end {full(until)}"
+    }
     :no_other_seaplane => <span class="badge danger">"No other seaplane works now"</span>
     :left_inside_wait => <span class="badge danger">"Dived too late, and had already left"</span>
   }
