@@ -1,6 +1,6 @@
 # Island Departure Countdown
 
-A Maldivian resort's planner. It works backward from each party's flight home to its seaplane, its checkout and its last dive, and counts down to them for the front desk and the dive center. The dive center books its boats here, so that a late dive is caught beforehand. When a flight is retimed, one save can move every party on it. A form shows what a change would do before it's saved, and a change that hurts a plan warns both teams. NOTES.md has the roles, the rules and the open questions.
+A Maldivian resort's planner. It works backward from each party's flight home to its seaplane, its checkout and its last dive, and counts down to them for the front desk and the dive center. The dive center books its boats here, so that a late dive is caught beforehand. When a flight is retimed, one save can move every party on it. A form shows what a change would do before it's saved, and a change that hurts a plan warns both teams. NOTES.md has the roles and the rules.
 
 The app can't know who boarded a seaplane. For 60 minutes after takeoff, a party that has checked out is taken to be on its confirmed one, and reads "Past takeoff" even if it missed it. From then on it has the problem "Seaplane has gone", even if it was on board, until the front desk marks it as left or changes its seats.
 
