@@ -8,13 +8,18 @@ import ../share/resort_time { clock, march }
 import ../share/roles { Role }
 import ../share/timetable { Listing, daily }
 import ./account { signed_in }
-import ./boats { book_boat, cancel_boat, edit_boat, editing, logging, the_boat }
-import ./departures { confirm_on, move_to }
-import ./dives { log_dive }
+import ./boats
+import ./departures
+import ./dives
+import ./helpers/actions {
+  add_party, book_boat, cancel, cancel_boat, confirm_on, details, edit_boat, editing, log_dive,
+  logging, move_flight, move_to, moving, moving_all, retiming, set_wait,
+}
+import ./helpers/lookups { as_seen, listing_named, the_boat }
 import ./main { play }
-import ./parties { ListedParty, add_party, as_seen, details, move_flight, moving, moving_all }
+import ./parties { ListedParty }
 import ./people { as_listed, invited }
-import ./scheduling { cancel, listing_named, retimed, set_wait }
+import ./scheduling
 
 // Everyone at the resort works on the same parties, so this is about roles. It finds each export by
 // itself, and fails if one works for someone whom `refused` says it shouldn't.
@@ -90,7 +95,7 @@ fn try_to_change(client: TestClient, party: ListedParty, listing: Listing) {
   _ = client.post_call(logging(boat, [party.id], "12:00", day: 1))
   _ = client.post_call(Server.boats.cancel(Seen.of(boat)))
   _ = client.post_call(Server.scheduling.add_service(listing.service))
-  _ = client.post_call(retimed(listing, "11:00"))
+  _ = client.post_call(retiming(listing, "11:00"))
   _ = client.post_call(Server.scheduling.set_canceled(Seen.of(listing), thursday, true))
   _ = client.post_call(Server.scheduling.remove_service(Seen.of(listing)))
 }
@@ -140,7 +145,7 @@ fn set_up_colleagues(name: Str) -> Customer {
 // This leaves something for every route to read or change.
 fn do_a_days_work(desk: TestClient, diver: TestClient, name: Str) {
   desk.send(Server.scheduling.add_service(daily(name, "11:30", "12:15")))
-  _ = desk.send(retimed(listing_named(desk, name), "11:00"))
+  _ = desk.send(retiming(listing_named(desk, name), "11:00"))
   set_wait(diver, 18)
   for _ in 0..2 { _ = add_party(desk, name, 6, "18:00") }
   on_saturday = desk.send(Server.parties.on_island()).filter(it => it.trip.flight.day == march(6))

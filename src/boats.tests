@@ -1,16 +1,22 @@
 import tasks
 import server/scenarios { TestClient }
-import ../share/boat { Aboard }
 import ../share/party
 import ../share/planner
 import ../share/resort_time { clock, march }
-import ./departures { confirm_on, move_to }
-import ./dives { log_dive }
-import ./history { warned_of }
+import ./departures
+import ./dives
+import ./helpers/actions {
+  acknowledging_all, add_party, book_boat, cancel_boat, confirm_on, edit_boat, editing, log_dive,
+  logging, move_to, set_wait, skip_to,
+}
+import ./helpers/lookups {
+  as_seen, boats_of, dive_ends, history_of, listing_named, plan_for, the_boat, warned_of,
+}
+import ./history
 import ./main { play }
-import ./parties { add_party, as_seen, skip_to }
+import ./parties
 import ./people { invited }
-import ./scheduling { desk_with_timetable, listing_named, set_wait }
+import ./scheduling { desk_with_timetable }
 
 with scenarios
 
@@ -28,58 +34,6 @@ pub fn island_with_boat() -> Island {
   found = island()
   _ = book_boat(found.dive_center, [found.sato, found.rossi])
   found
-}
-
-pub fn book_boat(
-  client: TestClient,
-  party_ids: Aboard,
-  day: Int = 2,
-  leaves: Str = "09:00",
-  ends: Str = "11:30",
-  site: Str = "Manta Point",
-) -> Text {
-  client.send(Server.boats.book(Booking {
-    day: march(day),
-    leaving_time: clock(leaves),
-    end_time: clock(ends),
-    site,
-    party_ids,
-  }))
-}
-
-pub fn boats_of(client: TestClient) -> List<Boat> { client.send(Server.boats.booked()) }
-
-pub fn the_boat(client: TestClient) -> Boat { copy boats_of(client)[0] }
-
-pub fn editing(seen: Boat, change: fn(edit Booking)) -> calls.ExportCall<Boat> {
-  var changed = copy seen
-  change(edit changed.booking)
-  Server.boats.update(seen.id, Edit.of(seen, changed))
-}
-
-pub fn edit_boat(client: TestClient, change: fn(edit Booking)) {
-  _ = client.send(editing(the_boat(client), change))
-}
-
-pub fn cancel_boat(client: TestClient) {
-  client.send(Server.boats.cancel(Seen.of(the_boat(client))))
-}
-
-pub fn logging(seen: Boat, party_ids: PartyIds, time: Str, day: Int = 2) -> calls.ExportCall<()> {
-  Server.boats.log(Seen.of(seen), party_ids, march(day), clock(time), seen.booking.site)
-}
-
-pub fn dive_ends(client: TestClient, party_id: Str) -> List<Text> {
-  client.send(Server.dives.of_party(party_id)).map(dive => resort_time.full(dive.ended))
-}
-
-fn plan_for(client: TestClient, id: Str) -> planner.Plan {
-  (schedule, trip) = (client.send(Server.scheduling.current()), as_seen(client, id).value.trip)
-  planner.plan(schedule, trip, client.send(Server.parties.time_now()))
-}
-
-fn history_of(client: TestClient, id: Str) -> List<Text> {
-  client.send(Server.history.of_party(id)).map(change => change.what)
 }
 
 test "a boat may end at a party's last-dive time and no later, and moves no deadline" {
@@ -363,7 +317,7 @@ test "a boat's dive inside the wait of a confirmed seaplane warns, even if it en
     Island { desk, dive_center, sato, rossi } = island_with_boat()
     confirm_on(desk, sato, "TMA 101", 3)
     if each(true, false) { move_to(desk, sato, :left) }
-    for team in [desk, dive_center] { team.send(history.acknowledging_all(team)) }
+    for team in [desk, dive_center] { team.send(acknowledging_all(team)) }
     skip_to(desk, 2, "12:00")
     dive_center.send(logging(the_boat(desk), [sato, rossi], "11:30"))
     for team in [desk, dive_center] {

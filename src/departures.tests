@@ -1,30 +1,17 @@
 import tasks
 import server/scenarios { TestClient }
-import ../share/resort_time { march }
 import ./boats { Island, island_with_boat }
-import ./dives { log_dive }
-import ./main { play }
-import ./parties { add_party, as_seen, move_flight, skip_to }
-import ./people { invited }
-import ./scheduling { cancel, desk_with_timetable, listing_named, set_connection, set_wait }
+import ./helpers/actions {
+  add_party, cancel, confirm_on, log_dive, move_flight, move_to, set_connection, set_wait, skip_to,
+}
+import ./helpers/lookups { as_seen, seaplane_of }
 import ./history
+import ./main { play }
+import ./parties
+import ./people { invited }
+import ./scheduling { desk_with_timetable }
 
 with scenarios
-
-fn seaplane_of(client: TestClient, name: Str, day: Int) -> Seaplane {
-  listing_named(client, name).seaplane_on(march(day))
-}
-
-pub fn confirm_on(desk: TestClient, id: Str, name: Str, day: Int) {
-  desk.send(Server.departures.confirm(as_seen(desk, id), seaplane_of(desk, name, day)))
-}
-
-// This says yes to any question.
-pub fn move_to(desk: TestClient, id: Str, stage: Stage) {
-  (seen, schedule) = (as_seen(desk, id), desk.send(Server.scheduling.current()))
-  asked = questions.due(schedule, seen.value.trip, stage, desk.send(Server.parties.time_now()))
-  desk.send(Server.departures.set_stage(seen, stage, asked))
-}
 
 test "a seaplane is confirmed only if it has yet to go, connects, and is after the wait" {
   play(() => {

@@ -1,28 +1,15 @@
 import tasks
 import server/scenarios { TestClient }
 import ../share/resort_time { clock, march, march_at }
-import ./departures { confirm_on, move_to }
+import ./helpers/actions { add_party, confirm_on, log_dive, log_dive_at, move_to, skip_to }
+import ./helpers/lookups { as_seen, dive_ends }
+import ./history
 import ./main { play }
-import ./parties { add_party, as_seen, skip_to }
+import ./parties
 import ./people { invited }
 import ./scheduling { desk_with_timetable }
-import ./history
 
 with scenarios
-
-pub fn log_dive(client: TestClient, party_id: Str, day: Int, time: Str, site: Str = "") {
-  client.send(Server.dives.log([party_id], march(day), clock(time), site))
-}
-
-pub fn log_dive_at(client: TestClient, party_ids: PartyIds, ended: Moment) {
-  client.send(
-    Server.dives.log(party_ids, resort_time.day_of(ended), resort_time.clock_of(ended), "")
-  )
-}
-
-fn ends(client: TestClient, party_id: Str) -> List<Text> {
-  client.send(Server.dives.of_party(party_id)).map(dive => resort_time.short(dive.ended))
-}
 
 test "only the dive center logs or removes a dive" {
   play(() => {
@@ -55,7 +42,7 @@ test "a boat's dive is logged once for each party, or else for none" {
     expect bo.send(Server.dives.log([sato, "gone"], march(1), clock("09:00"), "")) fails e
       and e.kind is :not_found
     bo.send(Server.dives.log([sato, rossi, sato], march(1), clock("10:00"), ""))
-    expect ends(bo, sato) == ["10:00"] and ends(bo, rossi) == ["10:00"]
+    for id in [sato, rossi] { expect dive_ends(bo, id) == ["Mon 1 Mar 10:00"] }
   })
 }
 
@@ -71,7 +58,7 @@ test "dives that are logged and removed at the same time don't undo each other" 
         else => log_dive(guides[i], id, 1, "1{i}:00")
       })
 
-      expect ends(guides[0], id) == ["12:00", "11:00"]
+      expect dive_ends(guides[0], id) == ["Mon 1 Mar 12:00", "Mon 1 Mar 11:00"]
     })
   })
 }
@@ -122,7 +109,8 @@ test "a party that has left takes dives until its flight departs, and is then re
     ) fails e and e.message == refusal
     expect dive_center.send(Server.dives.remove(sato, logged[0].id)) fails e
       and e.message == refusal
-    expect ends(desk, sato) == ["12:00"] and ends(desk, rossi) == ["12:00", "09:00"]
+    expect dive_ends(desk, sato) == ["Mon 1 Mar 12:00"]
+    expect dive_ends(desk, rossi) == ["Mon 1 Mar 12:00", "Mon 1 Mar 09:00"]
     expect as_seen(desk, sato).value.trip.stage is :left
   })
 }

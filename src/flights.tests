@@ -3,13 +3,13 @@ import tasks
 import server/scenarios { TestClient }
 import ../share/effects
 import ../share/party { FlightNumber }
-import ../share/resort_time { full }
-import ./boats { book_boat }
-import ./departures { confirm_on, move_to }
-import ./dives { log_dive }
+import ./helpers/actions {
+  add_party, book_boat, confirm_on, details, log_dive, move_flight, move_to, moving, moving_all,
+}
+import ./helpers/lookups { all_seen, as_seen, flights_of, history_sizes }
 import ./history
 import ./main { play }
-import ./parties { add_party, all_seen, as_seen, details, move_flight, moving, moving_all }
+import ./parties
 import ./people { invited }
 import ./scheduling { desk_with_timetable }
 
@@ -39,14 +39,6 @@ fn add_on(desk: TestClient, name: Str, number: FlightNumber) -> Text {
   var added = details(name, 3, "18:00")
   added.flight.number = number
   desk.send(Server.parties.add(added))
-}
-
-pub fn flights(client: TestClient, ids: [Text]) -> List<Text> {
-  all_seen(client, ids).map(it => "{it.trip.flight.number} {full(it.trip.flight.departs())}")
-}
-
-pub fn history_sizes(client: TestClient, ids: [Text]) -> List<Int> {
-  ids.map(id => Int(client.send(Server.history.of_party(id)).size))
 }
 
 test "each party gets the flight, history and warnings that it would get if it were edited alone" {
@@ -152,7 +144,7 @@ test "a crash or a disk fault moves all or none, and a second try moves each onc
     expect Set.of(all_seen(desk, ids).map(it => it.trip.flight.departs())).size == 1
 
     _ = same_call.send(save)
-    expect flights(desk, ids).all(it => it.ends_with("Wed 3 Mar 19:45"))
+    expect flights_of(desk, ids).all(it => it.ends_with("Wed 3 Mar 19:45"))
     expect history_sizes(desk, ids) == [2, 2, 2]
   })
 }

@@ -3,25 +3,18 @@ import server/scenarios { TestClient, kill, start }
 import ../share/party { Stage }
 import ../share/resort_time { full, march_at }
 import ../share/timetable { daily }
-import ./boats { book_boat }
-import ./departures { confirm_on, move_to }
-import ./dives { Monday, after_sato_left, log_dive, log_dive_at }
-import ./main { play }
-import ./parties { add_party, as_seen, move_flight, skip_to }
-import ./people { invited }
-import ./scheduling {
-  cancel, desk_with_timetable, listing_named, retimed, set_connection, set_wait,
+import ./departures
+import ./dives { Monday, after_sato_left }
+import ./helpers/actions {
+  acknowledging_all, add_party, book_boat, cancel, confirm_on, log_dive, log_dive_at, move_flight,
+  move_to, retiming, set_connection, set_wait, skip_to,
 }
+import ./helpers/lookups { as_seen, listing_named, warned_of }
+import ./main { play }
+import ./people { invited }
+import ./scheduling { desk_with_timetable }
 
 with scenarios
-
-pub fn warned_of(client: TestClient) -> List<Text> {
-  client.send(Server.history.warnings()).map(change => "{change.by} {change.what}")
-}
-
-pub fn acknowledging_all(client: TestClient) -> calls.ExportCall<()> {
-  Server.history.acknowledge(client.send(Server.history.warnings()).map(change => change.entry))
-}
 
 test "every kind of change that hurts a plan warns both teams, of just the parties that it hurts" {
   play(() => {
@@ -225,7 +218,7 @@ test "only the flight, and a confirmed seaplane as the timetable now flies it, c
     move_to(desk, id, :left)
     if seats == "canceled" { cancel(desk, "TMA 303", 1) }
     if seats == "retimed" {
-      _ = desk.send(retimed(listing_named(desk, "TMA 303"), "15:30"))
+      _ = desk.send(retiming(listing_named(desk, "TMA 303"), "15:30"))
     }
 
     if seats == "rushed" { set_connection(desk, 600) }

@@ -1,57 +1,13 @@
 import tasks
 import server/scenarios { TestClient, anonymous, kill, start, wait }
-import ../share/resort_time { clock, march, march_at }
+import ../share/resort_time { march }
 import ../share/roles { Role }
+import ./helpers/actions { add_party, details, form_of, move_flight, moving }
+import ./helpers/lookups { as_seen }
 import ./main { play }
 import ./people { invited }
 
 with scenarios
-
-pub fn details(name: Str, day: Int, time: Str) -> Details {
-  flight = Flight { number: "EK653", day: march(day), time: clock(time) }
-  Details { guests: Guests { name, villa: "12" }, flight }
-}
-
-// Returns the party's id.
-pub fn add_party(desk: TestClient, name: Str, day: Int, time: Str) -> Text {
-  desk.send(Server.parties.add(details(name, day, time)))
-}
-
-pub fn as_seen(client: TestClient, id: Str) -> Seen<ListedParty> {
-  Seen.of(client.send(Server.parties.one(id)))
-}
-
-fn form_of(party: ListedParty) -> Details {
-  Details { revision: party.revision, guests: party.guests, flight: party.trip.flight }
-}
-
-fn retiming(party: ListedParty, day: Int, time: Str) -> Edit<Details> {
-  flight = Flight { ..party.trip.flight, day: march(day), time: clock(time) }
-  Edit.of(form_of(party), Details { ..form_of(party), flight })
-}
-
-pub fn moving(party: ListedParty, day: Int, time: Str) -> calls.ExportCall<Details> {
-  Server.parties.update(party.id, retiming(party, day, time))
-}
-
-// The form is the first party's, and names the rest.
-pub fn moving_all(seen: [ListedParty], day: Int, time: Str) -> calls.ExportCall<Details> {
-  named = seen[1..].map(it => Passenger { id: it.id, revision: it.revision })
-  Server.parties.update_with_others(seen[0].id, Seen.of(named), retiming(seen[0], day, time))
-}
-
-pub fn all_seen(client: TestClient, ids: [Text]) -> List<ListedParty> {
-  ids.map(id => as_seen(client, id).value)
-}
-
-pub fn move_flight(desk: TestClient, id: Str, day: Int, time: Str) {
-  _ = desk.send(moving(desk.send(Server.parties.one(id)), day, time))
-}
-
-// Sets the resort's clock to the start of that minute.
-pub fn skip_to(client: TestClient, day: Int, time: Str) {
-  scenarios.move_clock(march_at(day, time) - client.send(Server.parties.time_now()))
-}
 
 test "everyone at the resort sees the parties in the order of their flights, and a visitor doesn't" {
   play(() => {

@@ -3,6 +3,8 @@ import server/scenarios { TestClient }
 import ../share/resort_time { clock, march }
 import ../share/roles { Role }
 import ../share/timetable { daily }
+import ./helpers/actions { cancel, retiming, set_connection, set_wait }
+import ./helpers/lookups { listing_named }
 import ./main { play }
 import ./people { invited }
 
@@ -17,41 +19,12 @@ pub fn desk_with_timetable() -> TestClient {
   desk
 }
 
-pub fn listing_named(client: TestClient, name: Str) -> Listing {
-  listings = client.send(Server.scheduling.current()).listings
-  listings.first_where(it => it.service.name == name) else panic("not in the timetable")
-}
-
-pub fn cancel(desk: TestClient, name: Str, day: Int, is_canceled: Bool = true) {
-  seen = Seen.of(listing_named(desk, name))
-  desk.send(Server.scheduling.set_canceled(seen, march(day), is_canceled))
-}
-
-pub fn set_connection(desk: TestClient, minutes: Int) {
-  saved = desk.send(Server.scheduling.current()).transfer
-  _ = desk.send(Server.scheduling.set_transfer(Edit.of(saved, Transfer {
-    ..saved,
-    connection_minutes: minutes,
-  })))
-}
-
-pub fn set_wait(dive_center: TestClient, hours: Int) {
-  saved = dive_center.send(Server.scheduling.current()).dive_wait
-  _ = dive_center.send(Server.scheduling.set_dive_wait(Edit.of(saved, DiveWait { ..saved, hours })))
-}
-
-pub fn retimed(listing: Listing, takeoff: Str) -> calls.ExportCall<Listing> {
-  var changed = copy listing
-  changed.service.takeoff = clock(takeoff)
-  Server.scheduling.update_service(listing.id, Edit.of(listing, changed))
-}
-
 test "only the front desk changes the timetable, and only the dive center the wait" {
   play(() => {
     listing = listing_named(desk_with_timetable(), "TMA 202")
     role = each(Role.all)
     bo = invited("bo", role)
-    expect (bo.send(retimed(listing, "11:00")) fails _) == (role is not :front_desk)
+    expect (bo.send(retiming(listing, "11:00")) fails _) == (role is not :front_desk)
     expect (cancel(bo, "TMA 202", 2) fails _) == (role is not :front_desk)
     expect (set_connection(bo, 90) fails _) == (role is not :front_desk)
     expect (set_wait(bo, 18) fails _) == (role is not :dive_center)
@@ -63,7 +36,7 @@ test "a cancellation can be undone, outlasts a retiming, and can't be for a day 
     desk = desk_with_timetable()
     for day in [1, 2, 3] { cancel(desk, "TMA 202", day) }
     cancel(desk, "TMA 202", 2, is_canceled: false)
-    expect desk.send(retimed(listing_named(desk, "TMA 202"), "11:00")).canceled_on
+    expect desk.send(retiming(listing_named(desk, "TMA 202"), "11:00")).canceled_on
       == [march(1), march(3)]
     scenarios.wait(10h)
     expect cancel(desk, "TMA 101", 1) fails e and e.message == "That day has already passed."
@@ -91,7 +64,7 @@ test "an old screen changes nothing, even if a colleague's change has been undon
     for hours in [18, 24] { set_wait(divers, hours) }
 
     replies = [
-      desk.post_call(retimed(old_listing, "11:00")),
+      desk.post_call(retiming(old_listing, "11:00")),
       desk.post_call(Server.scheduling.set_canceled(Seen.of(old_listing), march(2), true)),
       desk.post_call(Server.scheduling.remove_service(Seen.of(old_listing))),
       desk.post_call(Server.scheduling.set_transfer(Edit.of(old_schedule.transfer, Transfer {
@@ -111,7 +84,7 @@ test "of three colleagues who retime a seaplane at once, exactly one succeeds" {
     (desks, times) =
       (["bo", "cy", "di"].map(name => invited(name, :front_desk)), ["10:00", "10:30", "11:00"])
     simulate(only: [], () => {
-      replies = tasks.map_index(3, i => desks[i].post_call(retimed(listing, times[i])))
+      replies = tasks.map_index(3, i => desks[i].post_call(retiming(listing, times[i])))
       winner = replies.find_where(reply => reply.status() == 200) else panic("all were refused")
       expect replies.count(reply => reply.contains("changed_elsewhere")) == 2
       expect listing_named(desks[0], "TMA 202").service.takeoff == clock(times[winner])

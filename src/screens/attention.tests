@@ -1,12 +1,11 @@
 import test_tabs { BrowserTab, css }
 import server/scenarios { becomes_true, wait }
-import ../departures { confirm_on, move_to }
-import ../dives { log_dive }
-import ../history { acknowledging_all }
+import ../helpers/actions {
+  acknowledging_all, add_party, cancel, confirm_on, log_dive, move_flight, move_to, skip_to,
+}
 import ../main { play }
-import ../parties { add_party, move_flight, skip_to }
 import ../people { invited }
-import ../scheduling { cancel, desk_with_timetable }
+import ../scheduling { desk_with_timetable }
 
 with scenarios, test_tabs
 

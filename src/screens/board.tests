@@ -1,9 +1,9 @@
 import test_tabs { BrowserTab, css, open_blank_tab }
 import server/scenarios { becomes_true, move_clock, wait }
 import ../account { sign_in_by_form, signed_in }
-import ../departures { move_to }
+import ../helpers/actions { add_party, details, move_flight, move_to }
 import ../main { play }
-import ../parties { add_party, details, move_flight }
+import ../parties
 import ../people { invited }
 import ../scheduling { desk_with_timetable }
 

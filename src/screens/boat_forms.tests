@@ -2,16 +2,13 @@
 import test_tabs { BrowserTab, css, role }
 import server/scenarios { becomes_true, wait }
 import ../../share/resort_time { clock }
-import ../boats {
-  Island, boats_of, book_boat, cancel_boat, dive_ends, edit_boat, island, island_with_boat,
-  the_boat,
+import ../boats { Island, island, island_with_boat }
+import ../helpers/actions {
+  add_party, book_boat, cancel_boat, edit_boat, move_to, set_wait, skip_to,
 }
-import ../departures { move_to }
-import ../history { warned_of }
+import ../helpers/lookups { boats_of, dive_ends, the_boat, warned_of }
 import ../main { play }
-import ../parties { add_party, skip_to }
 import ../people { invited }
-import ../scheduling { set_wait }
 import ./boats as boat_screens { boats_on }
 import ./party { problems }
 import ./previews { preview }

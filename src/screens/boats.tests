@@ -2,14 +2,14 @@
 import test_tabs { BrowserTab, css }
 import server/scenarios { becomes_true, wait }
 import ../../share/roles { Role }
-import ../boats { Island, book_boat, cancel_boat, edit_boat, island, island_with_boat }
-import ../departures { confirm_on, move_to }
-import ../dives { log_dive }
-import ../history { acknowledging_all, warned_of }
+import ../boats { Island, island, island_with_boat }
+import ../helpers/actions {
+  acknowledging_all, add_party, book_boat, cancel_boat, confirm_on, edit_boat, log_dive,
+  move_flight, move_to, set_wait, skip_to,
+}
+import ../helpers/lookups { as_seen, warned_of }
 import ../main { play }
-import ../parties { add_party, as_seen, move_flight, skip_to }
 import ../people { invited }
-import ../scheduling { set_wait }
 import ./board { rows }
 import ./leavers { broken_plans }
 import ./party { problems, status }

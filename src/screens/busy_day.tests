@@ -8,13 +8,11 @@ import server/scenarios { TestClient }
 import ../../share/party { Flight, Guests }
 import ../../share/resort_time { clock, march }
 import ../../share/timetable { Service, daily }
-import ../boats { book_boat }
-import ../departures { confirm_on }
-import ../dives { log_dive }
+import ../helpers/actions { book_boat, cancel, confirm_on, details, log_dive }
 import ../main { play }
-import ../parties { Details, details }
+import ../parties { Details }
 import ../people { invited }
-import ../scheduling { cancel, desk_with_timetable }
+import ../scheduling { desk_with_timetable }
 
 with scenarios, test_tabs
 

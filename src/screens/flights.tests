@@ -2,15 +2,15 @@
 import test_tabs { BrowserTab, css }
 import server/scenarios { TestClient, becomes_true, wait }
 import ../../share/resort_time { full, march_at }
-import ../boats { book_boat }
-import ../departures { confirm_on, move_to }
-import ../dives { log_dive }
-import ../flights { Bookings, bookings, flights, history_sizes }
-import ../history { warned_of }
+import ../flights { Bookings, bookings }
+import ../helpers/actions {
+  add_party, book_boat, confirm_on, log_dive, move_flight, move_to, moving_all,
+}
+import ../helpers/lookups { all_seen, as_seen, flights_of, history_sizes, warned_of }
+import ../history
 import ../main { play }
-import ../parties { add_party, all_seen, as_seen, move_flight, moving_all }
 import ../people { invited }
-import ./boats as boat_screens { aboard }
+import ./boats { aboard }
 
 with scenarios, test_tabs
 
@@ -54,7 +54,7 @@ test "a changed time offers the other parties on the flight, and one save moves 
     tab.click("Save")
     expect tab.count(css("dialog")) == 0
 
-    expect flights(desk, ids)
+    expect flights_of(desk, ids)
       == ["EK653 Wed 3 Mar 19:45", "ek 653 Wed 3 Mar 19:45", "EK653 Wed 3 Mar 19:45"]
     for id in ids {
       tab.visit("/parties/{id}")
@@ -76,7 +76,7 @@ test "with the box unticked only one party moves, and it's then named as one tha
     for _ in 0..each(0, 2) { tab.click(css(box)) }
     expect preview(tab)[0] == "The latest seaplane that works is TMA 303, Wed 3 Mar 16:00."
     tab.click("Save")
-    expect flights(desk, [sato]) == ["EK653 Wed 3 Mar 19:45"]
+    expect flights_of(desk, [sato]) == ["EK653 Wed 3 Mar 19:45"]
     expect all_seen(desk, [rossi, okafor]) == others
 
     next = ticked_form(desk, rossi, "19:45")
@@ -84,7 +84,7 @@ test "with the box unticked only one party moves, and it's then named as one tha
     next.type("Departs", "20:00")
     expect offered(next) == "Okafor" and not_moving(next) == ["Sato, at 19:45, won't move."]
     next.click("Save")
-    expect flights(desk, [sato, rossi, okafor])
+    expect flights_of(desk, [sato, rossi, okafor])
       == ["EK653 Wed 3 Mar 19:45", "ek 653 Wed 3 Mar 20:00", "EK653 Wed 3 Mar 20:00"]
   })
 }
@@ -141,7 +141,7 @@ test "a flight that slips past midnight moves its own parties, and only their da
     tab.click(css(box))
     tab.click("Save")
 
-    expect flights(desk, [sato, rossi, okafor, patel]) == [
+    expect flights_of(desk, [sato, rossi, okafor, patel]) == [
       "EK653 Thu 4 Mar 01:30",
       "ek 653 Thu 4 Mar 01:30",
       "EK653 Thu 4 Mar 01:30",
@@ -164,8 +164,8 @@ test "two flights that have one number and date move apart, and each form names 
     tab = ticked_form(desk, sato, "02:30")
     expect offered(tab) == "Rossi, Okafor" and not_moving(tab) == ["Patel, at 18:00, won't move."]
     tab.click("Save")
-    expect flights(desk, three).all(it => it.ends_with("Thu 4 Mar 02:30"))
-    expect flights(desk, [patel]) == ["EK653 Thu 4 Mar 18:00"]
+    expect flights_of(desk, three).all(it => it.ends_with("Thu 4 Mar 02:30"))
+    expect flights_of(desk, [patel]) == ["EK653 Thu 4 Mar 18:00"]
 
     (alone, rest) = (edit_form(desk, patel), all_seen(desk, three))
     expect not_moving(alone).is_empty()
@@ -173,7 +173,7 @@ test "two flights that have one number and date move apart, and each form names 
     expect offered(alone) is none
     expect not_moving(alone) == ["Sato, Rossi, Okafor, at 02:30, won't move."]
     alone.click("Save")
-    expect flights(desk, [patel]) == ["EK653 Thu 4 Mar 19:45"] and all_seen(desk, three) == rest
+    expect flights_of(desk, [patel]) == ["EK653 Thu 4 Mar 19:45"] and all_seen(desk, three) == rest
   })
 }
 
@@ -189,7 +189,7 @@ test "a party that has checked out is moved, and one that has left isn't" {
     expect offered(tab) == "Okafor"
     expect not_moving(tab) == ["Early, at 09:00, won't move.", "Waiting, at 21:00, won't move."]
     tab.click("Save")
-    expect flights(desk, [okafor, rossi]) == ["EK653 Wed 3 Mar 19:45", "ek 653 Wed 3 Mar 18:00"]
+    expect flights_of(desk, [okafor, rossi]) == ["EK653 Wed 3 Mar 19:45", "ek 653 Wed 3 Mar 18:00"]
     expect as_seen(desk, okafor).value.trip.stage is :checked_out
   })
 }
@@ -204,7 +204,7 @@ test "there's no box for a rebooking, or for a party that's alone on its flight"
     tab.type("Flight from Malé", "QR673")
     expect offered(tab) is none and not preview(tab).has("Rossi")
     tab.click("Save")
-    expect flights(desk, [sato]) == ["QR673 Wed 3 Mar 19:45"]
+    expect flights_of(desk, [sato]) == ["QR673 Wed 3 Mar 19:45"]
     expect all_seen(desk, [rossi, okafor, patel, lindqvist]) == rest
 
     alone = edit_form(desk, patel)
@@ -258,8 +258,8 @@ test "a colleague's change to the other parties stops the save once, whether or 
     expect offered(tab) == newer[1..].map(it => Text(it.guests.name)).join(", ")
 
     tab.click("Save")
-    expect flights(desk, ids).all(it => it.ends_with("Wed 3 Mar 19:45"))
-    expect ids.has(okafor) or flights(desk, [okafor]) == ["EK653 Wed 3 Mar 21:00"]
+    expect flights_of(desk, ids).all(it => it.ends_with("Wed 3 Mar 19:45"))
+    expect ids.has(okafor) or flights_of(desk, [okafor]) == ["EK653 Wed 3 Mar 21:00"]
   })
 }
 
@@ -270,11 +270,11 @@ test "a colleague's change to the form's own party stops the save once, and is k
     confirm_on(invited("Bo", :front_desk), sato, "TMA 202", 3)
     wait(2s)
     tab.click("Save")
-    expect flights(desk, [sato, rossi, okafor]).all(it => it.ends_with("Wed 3 Mar 18:00"))
+    expect flights_of(desk, [sato, rossi, okafor]).all(it => it.ends_with("Wed 3 Mar 18:00"))
 
     wait(1s)
     tab.click("Save")
-    expect flights(desk, [sato, rossi, okafor]).all(it => it.ends_with("Wed 3 Mar 19:45"))
+    expect flights_of(desk, [sato, rossi, okafor]).all(it => it.ends_with("Wed 3 Mar 19:45"))
     expect as_seen(desk, sato).value.trip.confirmed?.name == "TMA 202"
   })
 }
@@ -289,7 +289,7 @@ test "a new dive or boat, or a change to another flight, doesn't stop the save" 
     move_flight(invited("Cy", :front_desk), patel, 4, "21:00")
     expect becomes_true(5s, () => preview(tab).has("Booked too late"))
     tab.click("Save")
-    expect flights(desk, [sato, rossi, okafor]).all(it => it.ends_with("Wed 3 Mar 15:14"))
+    expect flights_of(desk, [sato, rossi, okafor]).all(it => it.ends_with("Wed 3 Mar 15:14"))
   })
 }
 
@@ -307,7 +307,7 @@ test "the tick doesn't pass to another flight that a colleague puts the party on
     if day == 3 { tab.click("Keep mine") }
     tab.click("Save")
 
-    expect flights(desk, [sato]) == ["EK653 {full(march_at(day, "19:45"))}"]
+    expect flights_of(desk, [sato]) == ["EK653 {full(march_at(day, "19:45"))}"]
     expect all_seen(desk, [rossi, okafor, patel]) == rest
   })
 }

@@ -3,10 +3,9 @@ import test_tabs { BrowserTab, css }
 import server/scenarios { TestClient, wait }
 import ../../share/resort_time { march_at }
 import ../../share/timetable { daily }
-import ../departures { confirm_on }
-import ../dives { log_dive, log_dive_at }
+import ../helpers/actions { add_party, confirm_on, log_dive, log_dive_at, move_flight, skip_to }
+import ../helpers/lookups { as_seen }
 import ../main { play }
-import ../parties { add_party, as_seen, move_flight, skip_to }
 import ../people { invited }
 import ../scheduling { desk_with_timetable }
 import ./party { problems, status }

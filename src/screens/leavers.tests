@@ -2,12 +2,11 @@
 import test_tabs { BrowserTab, css, role }
 import server/scenarios { becomes_true, wait }
 import ../../share/resort_time { march_at }
-import ../departures { move_to }
-import ../dives { Monday, after_sato_left, log_dive, log_dive_at }
+import ../dives { Monday, after_sato_left }
+import ../helpers/actions { add_party, cancel, log_dive, log_dive_at, move_to, set_wait, skip_to }
 import ../main { play }
-import ../parties { add_party, skip_to }
 import ../people { invited }
-import ../scheduling { cancel, desk_with_timetable, set_wait }
+import ../scheduling { desk_with_timetable }
 
 with scenarios, test_tabs
 

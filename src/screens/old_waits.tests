@@ -2,13 +2,14 @@
 import test_tabs { BrowserTab, css }
 import server/scenarios { becomes_true }
 import ../../share/resort_time { full, march_at, near }
-import ../departures { confirm_on, move_to }
-import ../dives { log_dive, log_dive_at }
+import ../dives
+import ../helpers/actions {
+  add_party, confirm_on, log_dive, log_dive_at, move_flight, move_to, set_wait, skip_to,
+}
 import ../history
 import ../main { play }
-import ../parties { add_party, move_flight, skip_to }
 import ../people { invited }
-import ../scheduling { desk_with_timetable, set_wait }
+import ../scheduling { desk_with_timetable }
 
 with scenarios, test_tabs
 

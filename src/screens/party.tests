@@ -1,13 +1,14 @@
 import test_tabs { BrowserTab, css }
 import server/scenarios { becomes_true, move_clock, wait }
 import ../../share/resort_time { full, march_at }
-import ../departures { confirm_on, move_to }
-import ../dives { log_dive, log_dive_at }
+import ../helpers/actions {
+  add_party, cancel, confirm_on, log_dive, log_dive_at, move_flight, move_to, skip_to,
+}
+import ../helpers/lookups { as_seen }
 import ../history
 import ../main { play }
-import ../parties { add_party, as_seen, move_flight, skip_to }
 import ../people { invited }
-import ../scheduling { cancel, desk_with_timetable }
+import ../scheduling { desk_with_timetable }
 
 with scenarios, test_tabs
 

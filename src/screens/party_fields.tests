@@ -2,10 +2,10 @@
 import test_tabs { BrowserTab, css, role }
 import unicode
 import server/scenarios { wait }
-import ../boats { Island, boats_of, book_boat, dive_ends, island, the_boat }
-import ../history { warned_of }
+import ../boats { Island, island }
+import ../helpers/actions { add_party, book_boat, skip_to }
+import ../helpers/lookups { boats_of, dive_ends, the_boat, warned_of }
 import ../main { play }
-import ../parties { add_party, skip_to }
 import ../people { invited }
 import ../scheduling { desk_with_timetable }
 import ./party { problems }

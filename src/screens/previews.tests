@@ -1,10 +1,8 @@
 import test_tabs { BrowserTab, css }
 import server/scenarios
-import ../departures { confirm_on }
-import ../dives { log_dive }
+import ../helpers/actions { add_party, confirm_on, log_dive }
 import ../history
 import ../main { play }
-import ../parties { add_party }
 import ../people { invited }
 import ../scheduling { desk_with_timetable }
 

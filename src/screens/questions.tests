@@ -2,13 +2,11 @@
 import test_tabs { BrowserTab, css }
 import server/scenarios { TestClient, wait }
 import ../../share/party { Stage }
-import ../departures { confirm_on, move_to }
-import ../dives { log_dive }
-import ../history { warned_of }
+import ../helpers/actions { add_party, confirm_on, log_dive, move_to, retiming, set_wait, skip_to }
+import ../helpers/lookups { as_seen, listing_named, warned_of }
 import ../main { play }
-import ../parties { add_party, as_seen, skip_to }
 import ../people { invited }
-import ../scheduling { desk_with_timetable, listing_named, retimed, set_wait }
+import ../scheduling { desk_with_timetable }
 
 with scenarios, test_tabs
 
@@ -69,7 +67,7 @@ test "Check out is stopped if a change in an outage has the party diving too lat
       each((48, "11:30", "Wed 3 Mar 11:00"), (24, "10:45", "Tue 2 Mar 11:00"))
     if hours != 24 { set_wait(dive_center, hours) }
     if takeoff != "11:30" {
-      _ = desk.send(retimed(listing_named(desk, "TMA 202"), takeoff))
+      _ = desk.send(retiming(listing_named(desk, "TMA 202"), takeoff))
     }
 
     tab.click("Check out")

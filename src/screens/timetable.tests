@@ -1,11 +1,9 @@
 import test_tabs { css }
 import server/scenarios
-import ../departures { confirm_on }
-import ../dives { log_dive }
+import ../helpers/actions { add_party, confirm_on, log_dive, set_connection }
 import ../main { play }
-import ../parties { add_party }
 import ../people { invited }
-import ../scheduling { desk_with_timetable, set_connection }
+import ../scheduling { desk_with_timetable }
 import ./previews { preview }
 
 with scenarios, test_tabs
