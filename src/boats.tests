@@ -12,29 +12,13 @@ import ./helpers/actions {
 import ./helpers/lookups {
   as_seen, boats_of, dive_ends, history_of, listing_named, plan_for, the_boat, warned_of,
 }
+import ./helpers/resorts { Island, island, island_with_boat }
 import ./history
 import ./main { play }
 import ./parties
 import ./people { invited }
-import ./scheduling { desk_with_timetable }
 
 with scenarios
-
-pub data Island { desk: TestClient, dive_center: TestClient, sato: Text, rossi: Text }
-
-// Neither has seats, so Sato's last dive is by Tuesday 11:30, and Rossi's by Wednesday 11:30.
-pub fn island() -> Island {
-  (desk, dive_center) = (desk_with_timetable(), invited("Bo", :dive_center))
-  (sato, rossi) = (add_party(desk, "Sato", 3, "18:00"), add_party(desk, "Rossi", 4, "18:00"))
-  Island { desk, dive_center, sato, rossi }
-}
-
-// "The boat" takes both to Manta Point on Tuesday, from 09:00 to 11:30.
-pub fn island_with_boat() -> Island {
-  found = island()
-  _ = book_boat(found.dive_center, [found.sato, found.rossi])
-  found
-}
 
 test "a boat may end at a party's last-dive time and no later, and moves no deadline" {
   play(() => {

@@ -1,13 +1,13 @@
 import tasks
 import server/scenarios { TestClient }
 import ../share/resort_time { clock, march, march_at }
-import ./helpers/actions { add_party, confirm_on, log_dive, log_dive_at, move_to, skip_to }
+import ./helpers/actions { add_party, log_dive, log_dive_at, skip_to }
 import ./helpers/lookups { as_seen, dive_ends }
+import ./helpers/resorts { Island, after_sato_left }
 import ./history
 import ./main { play }
 import ./parties
 import ./people { invited }
-import ./scheduling { desk_with_timetable }
 
 with scenarios
 
@@ -77,22 +77,9 @@ test "a party can't be deleted while it has a dive in the log" {
 
 // ## A party that has left
 
-pub data Monday { desk: TestClient, dive_center: TestClient, sato: Text, rossi: Text }
-
-// It's 16:30. Sato took the 16:00 seaplane for a flight at 23:25, and Rossi is here until Thursday.
-pub fn after_sato_left() -> Monday {
-  (desk, dive_center) = (desk_with_timetable(), invited("Bo", :dive_center))
-  (sato, rossi) = (add_party(desk, "Sato", 1, "23:25"), add_party(desk, "Rossi", 4, "18:00"))
-  confirm_on(desk, sato, "TMA 303", 1)
-  skip_to(desk, 1, "16:10")
-  move_to(desk, sato, :left)
-  skip_to(desk, 1, "16:30")
-  Monday { desk, dive_center, sato, rossi }
-}
-
 test "a party that has left takes dives until its flight departs, and is then refused by name" {
   play(() => {
-    Monday { desk, dive_center, sato, rossi } = after_sato_left()
+    Island { desk, dive_center, sato, rossi } = after_sato_left()
     skip_to(desk, 1, "23:24")
     for time in ["09:00", "12:00"] { log_dive_at(dive_center, [sato, rossi], march_at(1, time)) }
     logged = dive_center.send(Server.dives.of_party(sato))

@@ -2,49 +2,23 @@
 import tasks
 import server/scenarios { TestClient }
 import ../share/effects
-import ../share/party { FlightNumber }
+import ../share/party
 import ./helpers/actions {
-  add_party, book_boat, confirm_on, details, log_dive, move_flight, move_to, moving, moving_all,
+  add_party, book_boat, confirm_on, log_dive, move_flight, move_to, moving, moving_all,
 }
 import ./helpers/lookups { all_seen, as_seen, flights_of, history_sizes }
+import ./helpers/resorts { SharedFlight, shared_flight }
 import ./history
 import ./main { play }
 import ./parties
 import ./people { invited }
-import ./scheduling { desk_with_timetable }
 
 with scenarios
-
-pub data Bookings {
-  desk: TestClient,
-  sato: Text,
-  rossi: Text,
-  okafor: Text,
-  patel: Text,
-  lindqvist: Text,
-}
-
-// Sato, Rossi and Okafor are on Wednesday's EK653. Patel is on Thursday's, and Lindqvist on QR673.
-pub fn bookings() -> Bookings {
-  desk = desk_with_timetable()
-  sato = add_party(desk, "Sato", 3, "18:00")
-  rossi = add_on(desk, "Rossi", "ek 653")
-  okafor = add_party(desk, "Okafor", 3, "18:00")
-  patel = add_party(desk, "Patel", 4, "18:00")
-  lindqvist = add_on(desk, "Lindqvist", "QR673")
-  Bookings { desk, sato, rossi, okafor, patel, lindqvist }
-}
-
-fn add_on(desk: TestClient, name: Str, number: FlightNumber) -> Text {
-  var added = details(name, 3, "18:00")
-  added.flight.number = number
-  desk.send(Server.parties.add(added))
-}
 
 test "each party gets the flight, history and warnings that it would get if it were edited alone" {
   set_time_limit(120s)
   play(() => {
-    Bookings { desk, sato, rossi, okafor, patel, lindqvist } = bookings()
+    SharedFlight { desk, sato, rossi, okafor, patel, lindqvist } = shared_flight()
     dive_center = invited("Bo", :dive_center)
     confirm_on(desk, rossi, "TMA 202", 3)
     log_dive(dive_center, sato, 1, "12:00")
@@ -75,7 +49,7 @@ fn latest_of(client: TestClient, id: Str) -> (party.Guests, party.Trip, Text, ef
 
 test "nobody moves if a caller leaves a party out, or names one that's on another flight or has left" {
   play(() => {
-    Bookings { desk, sato, rossi, okafor, patel, lindqvist } = bookings()
+    SharedFlight { desk, sato, rossi, okafor, patel, lindqvist } = shared_flight()
     leaver = add_party(desk, "Leaver", 3, "18:00")
     move_to(desk, leaver, :left)
     slipped = add_party(desk, "Slipped", 3, "01:30")
@@ -94,7 +68,7 @@ test "nobody moves if a caller leaves a party out, or names one that's on anothe
 test "an old screen moves nobody, even if a party's flight was changed and changed back" {
   set_time_limit(120s)
   play(() => {
-    Bookings { desk, sato, rossi, okafor, .. } = bookings()
+    SharedFlight { desk, sato, rossi, okafor, .. } = shared_flight()
     on_old_screen = all_seen(desk, [sato, rossi, okafor])
     match each(0..6) {
       0 => move_flight(desk, okafor, 3, "20:00")
@@ -115,7 +89,7 @@ test "an old screen moves nobody, even if a party's flight was changed and chang
 test "of colleagues who move a flight and edit a party on it at once, exactly one succeeds" {
   set_time_limit(120s)
   play(() => {
-    Bookings { desk, sato, rossi, okafor, .. } = bookings()
+    SharedFlight { desk, sato, rossi, okafor, .. } = shared_flight()
     desks = [desk, invited("bo", :front_desk), invited("cy", :front_desk)]
     seen = all_seen(desk, [sato, rossi, okafor])
     saves = [
@@ -136,7 +110,7 @@ test "of colleagues who move a flight and edit a party on it at once, exactly on
 test "a crash or a disk fault moves all or none, and a second try moves each once" {
   set_time_limit(120s)
   play(() => {
-    Bookings { desk, sato, rossi, okafor, .. } = bookings()
+    SharedFlight { desk, sato, rossi, okafor, .. } = shared_flight()
     ids = [sato, rossi, okafor]
     save = moving_all(all_seen(desk, ids), 3, "19:45")
     same_call = desk.with_header("idempotency-key", "k1")

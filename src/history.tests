@@ -4,15 +4,16 @@ import ../share/party { Stage }
 import ../share/resort_time { full, march_at }
 import ../share/timetable { daily }
 import ./departures
-import ./dives { Monday, after_sato_left }
+import ./dives
 import ./helpers/actions {
   acknowledging_all, add_party, book_boat, cancel, confirm_on, log_dive, log_dive_at, move_flight,
   move_to, retiming, set_connection, set_wait, skip_to,
 }
 import ./helpers/lookups { as_seen, listing_named, warned_of }
+import ./helpers/resorts { Island, after_sato_left, desk_with_timetable }
 import ./main { play }
 import ./people { invited }
-import ./scheduling { desk_with_timetable }
+import ./scheduling
 
 with scenarios
 
@@ -189,7 +190,7 @@ test "a late dive warns even if a boat that's out already has the party waiting 
 
 test "a dive warns if it's the latest, and its wait runs past the confirmed seaplane's takeoff" {
   play(() => {
-    Monday { desk, dive_center, sato, .. } = after_sato_left()
+    Island { desk, dive_center, sato, .. } = after_sato_left()
     on_sunday = march_at(1, "16:00") - 24h
     warning = "Bo logged a dive that ended Sun 28 Feb 16:01"
     for (ended, count) in [

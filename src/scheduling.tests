@@ -5,19 +5,11 @@ import ../share/roles { Role }
 import ../share/timetable { daily }
 import ./helpers/actions { cancel, retiming, set_connection, set_wait }
 import ./helpers/lookups { listing_named }
+import ./helpers/resorts { desk_with_timetable }
 import ./main { play }
 import ./people { invited }
 
 with scenarios
-
-// Returns someone at the front desk, who has entered three daily seaplanes.
-pub fn desk_with_timetable() -> TestClient {
-  desk = invited("Aisha", :front_desk)
-  desk.send(Server.scheduling.add_service(daily("TMA 101", "07:00", "07:45")))
-  desk.send(Server.scheduling.add_service(daily("TMA 202", "11:30", "12:15")))
-  desk.send(Server.scheduling.add_service(daily("TMA 303", "16:00", "16:45")))
-  desk
-}
 
 test "only the front desk changes the timetable, and only the dive center the wait" {
   play(() => {

@@ -3,9 +3,9 @@ import server/scenarios { becomes_true, wait }
 import ../helpers/actions {
   acknowledging_all, add_party, cancel, confirm_on, log_dive, move_flight, move_to, skip_to,
 }
+import ../helpers/resorts { desk_with_timetable }
 import ../main { play }
 import ../people { invited }
-import ../scheduling { desk_with_timetable }
 
 with scenarios, test_tabs
 

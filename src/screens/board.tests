@@ -2,10 +2,10 @@ import test_tabs { BrowserTab, css, open_blank_tab }
 import server/scenarios { becomes_true, move_clock, wait }
 import ../account { sign_in_by_form, signed_in }
 import ../helpers/actions { add_party, details, move_flight, move_to }
+import ../helpers/resorts { desk_with_timetable }
 import ../main { play }
 import ../parties
 import ../people { invited }
-import ../scheduling { desk_with_timetable }
 
 with scenarios, test_tabs
 

@@ -2,14 +2,14 @@
 import test_tabs { BrowserTab, css, role }
 import server/scenarios { becomes_true, wait }
 import ../../share/resort_time { clock }
-import ../boats { Island, island, island_with_boat }
 import ../helpers/actions {
   add_party, book_boat, cancel_boat, edit_boat, move_to, set_wait, skip_to,
 }
 import ../helpers/lookups { boats_of, dive_ends, the_boat, warned_of }
+import ../helpers/resorts { Island, island, island_with_boat }
 import ../main { play }
 import ../people { invited }
-import ./boats as boat_screens { boats_on }
+import ./boats { boats_on }
 import ./party { problems }
 import ./previews { preview }
 

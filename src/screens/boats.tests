@@ -2,12 +2,12 @@
 import test_tabs { BrowserTab, css }
 import server/scenarios { becomes_true, wait }
 import ../../share/roles { Role }
-import ../boats { Island, island, island_with_boat }
 import ../helpers/actions {
   acknowledging_all, add_party, book_boat, cancel_boat, confirm_on, edit_boat, log_dive,
   move_flight, move_to, set_wait, skip_to,
 }
 import ../helpers/lookups { as_seen, warned_of }
+import ../helpers/resorts { Island, island, island_with_boat }
 import ../main { play }
 import ../people { invited }
 import ./board { rows }

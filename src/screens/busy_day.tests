@@ -9,10 +9,11 @@ import ../../share/party { Flight, Guests }
 import ../../share/resort_time { clock, march }
 import ../../share/timetable { Service, daily }
 import ../helpers/actions { book_boat, cancel, confirm_on, details, log_dive }
+import ../helpers/resorts { desk_with_timetable }
 import ../main { play }
 import ../parties { Details }
 import ../people { invited }
-import ../scheduling { desk_with_timetable }
+import ../scheduling
 
 with scenarios, test_tabs
 

@@ -1,9 +1,9 @@
 import test_tabs { BrowserTab, css, role }
 import server/scenarios
 import ../helpers/actions { add_party, confirm_on, log_dive }
+import ../helpers/resorts { desk_with_timetable }
 import ../main { play }
 import ../people { invited }
-import ../scheduling { desk_with_timetable }
 import ./board { countdowns, rows }
 
 with scenarios, test_tabs

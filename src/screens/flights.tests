@@ -2,11 +2,11 @@
 import test_tabs { BrowserTab, css }
 import server/scenarios { TestClient, becomes_true, wait }
 import ../../share/resort_time { full, march_at }
-import ../flights { Bookings, bookings }
 import ../helpers/actions {
   add_party, book_boat, confirm_on, log_dive, move_flight, move_to, moving_all,
 }
 import ../helpers/lookups { all_seen, as_seen, flights_of, history_sizes, warned_of }
+import ../helpers/resorts { SharedFlight, shared_flight }
 import ../history
 import ../main { play }
 import ../people { invited }
@@ -44,7 +44,7 @@ fn preview(tab: BrowserTab) -> List<Text> {
 
 test "a changed time offers the other parties on the flight, and one save moves them all" {
   play(() => {
-    Bookings { desk, sato, rossi, okafor, patel, lindqvist } = bookings()
+    SharedFlight { desk, sato, rossi, okafor, patel, lindqvist } = shared_flight()
     (ids, rest) = ([sato, rossi, okafor], all_seen(desk, [patel, lindqvist]))
     tab = edit_form(desk, sato)
     expect offered(tab) is none
@@ -69,7 +69,7 @@ test "a changed time offers the other parties on the flight, and one save moves 
 
 test "with the box unticked only one party moves, and it's then named as one that won't move" {
   play(() => {
-    Bookings { desk, sato, rossi, okafor, .. } = bookings()
+    SharedFlight { desk, sato, rossi, okafor, .. } = shared_flight()
     others = all_seen(desk, [rossi, okafor])
     tab = edit_form(desk, sato)
     tab.type("Departs", "19:45")
@@ -91,7 +91,7 @@ test "with the box unticked only one party moves, and it's then named as one tha
 
 test "the preview covers each party that would move, and both teams are warned about each" {
   play(() => {
-    Bookings { desk, sato, rossi, okafor, patel, .. } = bookings()
+    SharedFlight { desk, sato, rossi, okafor, patel, .. } = shared_flight()
     dive_center = invited("Bo", :dive_center)
     confirm_on(desk, rossi, "TMA 202", 3)
     _ = book_boat(dive_center, [okafor, patel])
@@ -131,7 +131,7 @@ test "the preview covers each party that would move, and both teams are warned a
 
 test "a flight that slips past midnight moves its own parties, and only their date and time" {
   play(() => {
-    Bookings { desk, sato, rossi, okafor, patel, .. } = bookings()
+    SharedFlight { desk, sato, rossi, okafor, patel, .. } = shared_flight()
     tab = edit_form(desk, sato)
     tab.type("Date", "2027-03-04")
     expect offered(tab) == "Rossi, Okafor"
@@ -158,7 +158,7 @@ test "a flight that slips past midnight moves its own parties, and only their da
 
 test "two flights that have one number and date move apart, and each form names the other's parties" {
   play(() => {
-    Bookings { desk, sato, rossi, okafor, patel, .. } = bookings()
+    SharedFlight { desk, sato, rossi, okafor, patel, .. } = shared_flight()
     three = [sato, rossi, okafor]
     _ = desk.send(moving_all(all_seen(desk, three), 4, "01:30"))
     tab = ticked_form(desk, sato, "02:30")
@@ -179,7 +179,7 @@ test "two flights that have one number and date move apart, and each form names 
 
 test "a party that has checked out is moved, and one that has left isn't" {
   play(() => {
-    Bookings { desk, sato, rossi, okafor, .. } = bookings()
+    SharedFlight { desk, sato, rossi, okafor, .. } = shared_flight()
     move_to(desk, okafor, :checked_out)
     move_to(desk, rossi, :left)
     move_to(desk, add_party(desk, "Gone", 3, "21:00"), :left)
@@ -196,7 +196,7 @@ test "a party that has checked out is moved, and one that has left isn't" {
 
 test "there's no box for a rebooking, or for a party that's alone on its flight" {
   play(() => {
-    Bookings { desk, sato, rossi, okafor, patel, lindqvist } = bookings()
+    SharedFlight { desk, sato, rossi, okafor, patel, lindqvist } = shared_flight()
     rest = all_seen(desk, [rossi, okafor, patel, lindqvist])
     tab = ticked_form(desk, sato, "19:45")
     tab.type("Flight from Malé", "Ek 653")
@@ -215,7 +215,7 @@ test "there's no box for a rebooking, or for a party that's alone on its flight"
 
 test "a flight that has gone is refused for all of its parties" {
   play(() => {
-    Bookings { desk, sato, rossi, okafor, .. } = bookings()
+    SharedFlight { desk, sato, rossi, okafor, .. } = shared_flight()
     before = all_seen(desk, [sato, rossi, okafor])
     tab = ticked_form(desk, sato, "13:00")
     tab.type("Date", "2027-03-01")
@@ -231,7 +231,7 @@ test "a flight that has gone is refused for all of its parties" {
 
 test "a colleague's change to the other parties stops the save once, whether or not it has shown" {
   play(() => {
-    Bookings { desk, sato, rossi, okafor, .. } = bookings()
+    SharedFlight { desk, sato, rossi, okafor, .. } = shared_flight()
     bo = invited("Bo", :front_desk)
     tab = ticked_form(desk, sato, "19:45")
     is_overtaken = each(true, false)
@@ -265,7 +265,7 @@ test "a colleague's change to the other parties stops the save once, whether or 
 
 test "a colleague's change to the form's own party stops the save once, and is kept" {
   play(() => {
-    Bookings { desk, sato, rossi, okafor, .. } = bookings()
+    SharedFlight { desk, sato, rossi, okafor, .. } = shared_flight()
     tab = ticked_form(desk, sato, "19:45")
     confirm_on(invited("Bo", :front_desk), sato, "TMA 202", 3)
     wait(2s)
@@ -281,7 +281,7 @@ test "a colleague's change to the form's own party stops the save once, and is k
 
 test "a new dive or boat, or a change to another flight, doesn't stop the save" {
   play(() => {
-    Bookings { desk, sato, rossi, okafor, patel, .. } = bookings()
+    SharedFlight { desk, sato, rossi, okafor, patel, .. } = shared_flight()
     dive_center = invited("Bo", :dive_center)
     tab = ticked_form(desk, sato, "15:14")
     log_dive(dive_center, rossi, 1, "10:00")
@@ -295,7 +295,7 @@ test "a new dive or boat, or a change to another flight, doesn't stop the save" 
 
 test "the tick doesn't pass to another flight that a colleague puts the party on" {
   play(() => {
-    Bookings { desk, sato, rossi, okafor, patel, .. } = bookings()
+    SharedFlight { desk, sato, rossi, okafor, patel, .. } = shared_flight()
     (day, time) = each((4, "18:00"), (3, "01:30"))
     move_flight(desk, patel, day, time)
     rest = all_seen(desk, [rossi, okafor, patel])
@@ -314,7 +314,7 @@ test "the tick doesn't pass to another flight that a colleague puts the party on
 
 test "a save whose reply is lost moves each party once" {
   play(() => {
-    Bookings { desk, sato, rossi, okafor, .. } = bookings()
+    SharedFlight { desk, sato, rossi, okafor, .. } = shared_flight()
     tab = ticked_form(desk, sato, "19:45")
     tab.set_network(:lost_reply(1))
     tab.click("Save")
@@ -325,7 +325,7 @@ test "a save whose reply is lost moves each party once" {
 
 test "the box starts unticked each time, and comes even if the form was opened in an outage" {
   play(() => {
-    Bookings { desk, sato, .. } = bookings()
+    SharedFlight { desk, sato, .. } = shared_flight()
     tab = ticked_form(desk, sato, "19:45")
     tab.click(each("Cancel", "Save"))
     wait(1s)
@@ -341,7 +341,7 @@ test "the box starts unticked each time, and comes even if the form was opened i
 test "the last party in the preview isn't cut off, and the longest name fits a phone" {
   set_time_limit(120s)
   play(() => {
-    Bookings { desk, sato, .. } = bookings()
+    SharedFlight { desk, sato, .. } = shared_flight()
     for time in ["18:00", "21:00"] { _ = add_party(desk, "W".repeat(80), 3, time) }
     tab = ticked_form(desk, sato, "15:14")
     tab.resize(360, 740)

@@ -2,11 +2,11 @@
 import test_tabs { BrowserTab, css, role }
 import server/scenarios { becomes_true, wait }
 import ../../share/resort_time { march_at }
-import ../dives { Monday, after_sato_left }
+import ../dives
 import ../helpers/actions { add_party, cancel, log_dive, log_dive_at, move_to, set_wait, skip_to }
+import ../helpers/resorts { Island, after_sato_left, desk_with_timetable }
 import ../main { play }
 import ../people { invited }
-import ../scheduling { desk_with_timetable }
 
 with scenarios, test_tabs
 
@@ -16,7 +16,7 @@ fn concerns(tab: BrowserTab) -> List<Text> {
 
 test "both teams are told that a party that has left must not board, until each acknowledges" {
   play(() => {
-    Monday { desk, dive_center, sato, rossi } = after_sato_left()
+    Island { desk, dive_center, sato, rossi } = after_sato_left()
     (office, jetty) = (desk.open_tab("/"), dive_center.open_tab("/dives"))
     log_dive_at(dive_center, [sato, rossi], march_at(1, "12:00"))
     warning: List<Text> = [
@@ -53,7 +53,7 @@ test "both teams are told that a party that has left must not board, until each 
 
 test "a wait that ran past only the seaplane doesn't stop the flight, unless it's made longer" {
   play(() => {
-    Monday { desk, dive_center, sato, .. } = after_sato_left()
+    Island { desk, dive_center, sato, .. } = after_sato_left()
     log_dive_at(dive_center, [sato], march_at(1, "16:01") - 24h)
     tabs = [desk.open_tab("/"), dive_center.open_tab("/dives")]
     for tab in tabs {
@@ -87,7 +87,7 @@ pub fn broken_plans(tab: BrowserTab) -> List<Text> { tab.texts(css(".stats > div
 
 test "all isn't well while a warning says that a party that has left must not board" {
   play(() => {
-    Monday { desk, dive_center, sato, .. } = after_sato_left()
+    Island { desk, dive_center, sato, .. } = after_sato_left()
     log_dive_at(dive_center, [sato], march_at(1, "16:01") - 24h)
     tab = desk.open_tab("/")
     expect tab.is_visible("Needs attention") and broken_plans(tab) == ["0", "all is well"]
@@ -113,7 +113,7 @@ fn fill_in_boat(tab: BrowserTab) {
 
 test "a party that has left is offered until its flight departs, and is then refused by name" {
   play(() => {
-    Monday { desk, dive_center, sato, rossi } = after_sato_left()
+    Island { desk, dive_center, sato, rossi } = after_sato_left()
     skip_to(desk, 1, "23:24")
     tab = dive_center.open_tab("/dives")
     fill_in_boat(tab)
@@ -136,12 +136,12 @@ test "a party that has left is offered until its flight departs, and is then ref
 
 test "a form that's open stops offering a party at the minute that its flight departs" {
   play(() => {
-    monday = after_sato_left()
-    skip_to(monday.desk, 1, "23:24")
-    tab = monday.dive_center.open_tab("/dives")
+    Island { desk, dive_center, .. } = after_sato_left()
+    skip_to(desk, 1, "23:24")
+    tab = dive_center.open_tab("/dives")
     tab.type("Who dived", "villa")
     expect tab.texts(role(:option)) == ["Rossi, villa 12", "Sato, villa 12 (has left)"]
-    skip_to(monday.desk, 1, "23:25")
+    skip_to(desk, 1, "23:25")
     expect becomes_true(5s, () => tab.texts(role(:option)) == ["Rossi, villa 12"])
   })
 }
@@ -149,7 +149,7 @@ test "a form that's open stops offering a party at the minute that its flight de
 test "only a dive warns about a party that has left, and removing it lets them board" {
   set_time_limit(120s)
   play(() => {
-    Monday { desk, dive_center, sato, .. } = after_sato_left()
+    Island { desk, dive_center, sato, .. } = after_sato_left()
     set_wait(dive_center, 48)
     cancel(desk, "TMA 303", 1)
     (office, jetty) = (desk.open_tab("/"), dive_center.open_tab(each("/dives", "/parties/{sato}")))

@@ -6,10 +6,10 @@ import ../dives
 import ../helpers/actions {
   add_party, confirm_on, log_dive, log_dive_at, move_flight, move_to, set_wait, skip_to,
 }
+import ../helpers/resorts { desk_with_timetable }
 import ../history
 import ../main { play }
 import ../people { invited }
-import ../scheduling { desk_with_timetable }
 
 with scenarios, test_tabs
 

@@ -5,10 +5,10 @@ import ../helpers/actions {
   add_party, cancel, confirm_on, log_dive, log_dive_at, move_flight, move_to, skip_to,
 }
 import ../helpers/lookups { as_seen }
+import ../helpers/resorts { desk_with_timetable }
 import ../history
 import ../main { play }
 import ../people { invited }
-import ../scheduling { desk_with_timetable }
 
 with scenarios, test_tabs
 

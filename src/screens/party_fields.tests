@@ -2,12 +2,12 @@
 import test_tabs { BrowserTab, css, role }
 import unicode
 import server/scenarios { wait }
-import ../boats { Island, island }
+import ../boats
 import ../helpers/actions { add_party, book_boat, skip_to }
 import ../helpers/lookups { boats_of, dive_ends, the_boat, warned_of }
+import ../helpers/resorts { Island, desk_with_timetable, island }
 import ../main { play }
 import ../people { invited }
-import ../scheduling { desk_with_timetable }
 import ./party { problems }
 
 with scenarios, test_tabs

@@ -1,10 +1,10 @@
 import test_tabs { BrowserTab, css }
 import server/scenarios
 import ../helpers/actions { add_party, confirm_on, log_dive }
+import ../helpers/resorts { desk_with_timetable }
 import ../history
 import ../main { play }
 import ../people { invited }
-import ../scheduling { desk_with_timetable }
 
 with scenarios, test_tabs
 

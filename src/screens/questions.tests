@@ -2,25 +2,12 @@
 import test_tabs { BrowserTab, css }
 import server/scenarios { TestClient, wait }
 import ../../share/party { Stage }
-import ../helpers/actions { add_party, confirm_on, log_dive, move_to, retiming, set_wait, skip_to }
+import ../helpers/actions { move_to, retiming, set_wait }
 import ../helpers/lookups { as_seen, listing_named, warned_of }
+import ../helpers/resorts { Island, tuesday_at }
 import ../main { play }
-import ../people { invited }
-import ../scheduling { desk_with_timetable }
 
 with scenarios, test_tabs
-
-data Tuesday { desk: TestClient, dive_center: TestClient, sato: Text }
-
-// Sato is confirmed on the 11:30 for a flight at 18:00, and may fly from 11:00.
-fn tuesday_at(time: Str) -> Tuesday {
-  (desk, dive_center) = (desk_with_timetable(), invited("Bo", :dive_center))
-  sato = add_party(desk, "Sato", 2, "18:00")
-  confirm_on(desk, sato, "TMA 202", 2)
-  log_dive(dive_center, sato, 1, "11:00")
-  skip_to(desk, 2, time)
-  Tuesday { desk, dive_center, sato }
-}
 
 fn stage_of(client: TestClient, id: Str) -> Stage { as_seen(client, id).value.trip.stage }
 
@@ -38,7 +25,7 @@ fn come_back(tab: BrowserTab) {
 
 test "Mark as left is stopped if the wait was raised in an outage, and then asks" {
   play(() => {
-    Tuesday { desk, dive_center, sato } = tuesday_at("11:10")
+    Island { desk, dive_center, sato, .. } = tuesday_at("11:10")
     move_to(desk, sato, :checked_out)
     tab = desk.open_tab("/parties/{sato}")
     tab.set_network(:offline)
@@ -47,7 +34,8 @@ test "Mark as left is stopped if the wait was raised in an outage, and then asks
     come_back(tab)
     expect stage_of(desk, sato) is :checked_out and is_told_of_a_change(tab)
     for team in [desk, dive_center] {
-      expect warned_of(team) == ["Bo set the wait after diving to 48 h"]
+      // One is about Sato, and the other about Rossi.
+      expect warned_of(team) == List<Text>.filled(2, "Bo set the wait after diving to 48 h")
     }
 
     tab.click("Mark as left")
@@ -60,7 +48,7 @@ test "Mark as left is stopped if the wait was raised in an outage, and then asks
 
 test "Check out is stopped if a change in an outage has the party diving too late, and then asks" {
   play(() => {
-    Tuesday { desk, dive_center, sato } = tuesday_at("10:20")
+    Island { desk, dive_center, sato, .. } = tuesday_at("10:20")
     tab = desk.open_tab("/parties/{sato}")
     tab.set_network(:offline)
     (hours, takeoff, until) =
@@ -83,7 +71,7 @@ test "Check out is stopped if a change in an outage has the party diving too lat
 
 test "Check out goes through with no question if the wait was lowered in an outage" {
   play(() => {
-    Tuesday { desk, dive_center, sato } = tuesday_at("10:20")
+    Island { desk, dive_center, sato, .. } = tuesday_at("10:20")
     tab = desk.open_tab("/parties/{sato}")
     tab.set_network(:offline)
     set_wait(dive_center, 18)
@@ -97,7 +85,7 @@ test "Check out goes through with no question if the wait was lowered in an outa
 test "an answer counts only if the wait ends no later than its question said" {
   set_time_limit(120s)
   play(() => {
-    Tuesday { desk, dive_center, sato } = tuesday_at("10:20")
+    Island { desk, dive_center, sato, .. } = tuesday_at("10:20")
     set_wait(dive_center, 30)
     (button, accept, stage) = each(
       ("Check out", "Check them out", Stage.checked_out),

@@ -1,9 +1,9 @@
 import test_tabs { css }
 import server/scenarios
 import ../helpers/actions { add_party, confirm_on, log_dive, set_connection }
+import ../helpers/resorts { desk_with_timetable }
 import ../main { play }
 import ../people { invited }
-import ../scheduling { desk_with_timetable }
 import ./previews { preview }
 
 with scenarios, test_tabs
