@@ -1,15 +1,14 @@
-import test_tabs { BrowserTab, css }
+import test_tabs { css }
 import server/scenarios { becomes_true, wait }
 import ../helpers/actions {
   acknowledging_all, add_party, cancel, confirm_on, log_dive, move_flight, move_to, skip_to,
 }
+import ../helpers/pages { unread }
 import ../helpers/resorts { desk_with_timetable }
 import ../main { play }
 import ../people { invited }
 
 with scenarios, test_tabs
-
-fn unread(tab: BrowserTab) -> List<Text> { tab.texts(css(".unread .change, .unread li")) }
 
 test "an earlier flight warns both teams as it's saved, and each acknowledges for itself" {
   play(() => {

@@ -2,17 +2,13 @@ import test_tabs { BrowserTab, css, open_blank_tab }
 import server/scenarios { becomes_true, move_clock, wait }
 import ../account { sign_in_by_form, signed_in }
 import ../helpers/actions { add_party, details, move_flight, move_to }
+import ../helpers/pages { countdowns, rows }
 import ../helpers/resorts { desk_with_timetable }
 import ../main { play }
 import ../parties
 import ../people { invited }
 
 with scenarios, test_tabs
-
-pub fn rows(tab: BrowserTab) -> List<Text> { tab.texts(css("tbody tr:has(.reading)")) }
-
-// Each party's last dive and checkout.
-pub fn countdowns(tab: BrowserTab) -> List<Text> { tab.texts(css("tbody .reading strong")) }
 
 fn fill_in_party(tab: BrowserTab, day: Str) {
   tab.click("Add a party")

@@ -1,32 +1,19 @@
 // Booking a boat, and editing, canceling and logging one.
-import test_tabs { BrowserTab, css, role }
+import test_tabs { BrowserTab, css }
 import server/scenarios { becomes_true, wait }
 import ../../share/resort_time { clock }
 import ../helpers/actions {
   add_party, book_boat, cancel_boat, edit_boat, move_to, set_wait, skip_to,
 }
 import ../helpers/lookups { boats_of, dive_ends, the_boat, warned_of }
+import ../helpers/pages { boats_on, preview, problems, start_booking }
 import ../helpers/resorts { Island, island, island_with_boat }
 import ../main { play }
 import ../people { invited }
-import ./boats { boats_on }
-import ./party { problems }
-import ./previews { preview }
 
 with scenarios, test_tabs
 
 const its_name = "the boat to Manta Point, Tue 2 Mar 09:00 to 11:30"
-
-fn fill_in(tab: BrowserTab, names: [Str], day: Int, leaves: Str, ends: Str) {
-  tab.click("Book a boat")
-  tab.type("Date", "2027-03-0{day}")
-  tab.type("Leaves at", leaves)
-  tab.type("Last dive ends", ends)
-  for name in names {
-    tab.type("Who is on it", name)
-    tab.click(role(:option, "{name}, villa 12"))
-  }
-}
 
 fn refusals(tab: BrowserTab) -> List<Text> {
   tab.texts(css("dialog .form-error, dialog .field-error"))
@@ -36,7 +23,7 @@ test "the booking form says beforehand who can't go, and the boat is saved once 
   play(() => {
     Island { desk, dive_center, .. } = island()
     tab = dive_center.open_tab("/dives")
-    fill_in(tab, ["Sato", "Rossi"], 2, "09:00", "11:31")
+    start_booking(tab, ["Sato", "Rossi"], ends: "11:31")
     tab.type("Site", "Manta Point")
     reason = "Sato has to end their last dive by Tue 2 Mar 11:30."
     expect preview(tab) == ["This can't be saved.", reason]
@@ -67,7 +54,7 @@ test "a boat needs a party, and an end that's after its leaving and is yet to co
       ),
     )
 
-    fill_in(tab, ["Rossi"][..count], day, leaves, ends)
+    start_booking(tab, ["Rossi"][..count], day: day, leaves: leaves, ends: ends)
     tab.click("Book")
     expect refusals(tab) == [reason] and boats_of(desk).is_empty()
   })
@@ -79,7 +66,7 @@ test "the booking form gives each party its own reason" {
     _ = add_party(desk, "Okafor", 1, "16:00")
     move_to(desk, sato, :checked_out)
     tab = dive_center.open_tab("/dives")
-    fill_in(tab, ["Okafor", "Rossi", "Sato"], 2, "09:00", "10:00")
+    start_booking(tab, ["Okafor", "Rossi", "Sato"], ends: "10:00")
     expect preview(tab)[1..]
       == ["Okafor has no seaplane, and so no last-dive time.", "Sato has checked out."]
   })

@@ -1,5 +1,5 @@
 // The boats, and what they do to a party's screens.
-import test_tabs { BrowserTab, css }
+import test_tabs { css }
 import server/scenarios { becomes_true, wait }
 import ../../share/roles { Role }
 import ../helpers/actions {
@@ -7,20 +7,12 @@ import ../helpers/actions {
   move_flight, move_to, set_wait, skip_to,
 }
 import ../helpers/lookups { as_seen, warned_of }
+import ../helpers/pages { aboard, boats_on, broken_plans, preview, problems, rows, status }
 import ../helpers/resorts { Island, island, island_with_boat }
 import ../main { play }
 import ../people { invited }
-import ./board { rows }
-import ./leavers { broken_plans }
-import ./party { problems, status }
-import ./previews { preview }
 
 with scenarios, test_tabs
-
-// Each boat's title, and then its parties.
-pub fn boats_on(tab: BrowserTab) -> List<Text> { tab.texts(css(".boat-title, .boats .aboard a")) }
-
-pub fn aboard(tab: BrowserTab) -> List<Text> { tab.texts(css(".boats .aboard a")) }
 
 test "every role sees the boats by their ends, and a party's own on its screen" {
   set_time_limit(120s)

@@ -1,17 +1,12 @@
-import test_tabs { BrowserTab, css, role }
+import test_tabs { css }
 import server/scenarios
 import ../helpers/actions { add_party, confirm_on, log_dive }
+import ../helpers/pages { countdowns, pick, rows }
 import ../helpers/resorts { desk_with_timetable }
 import ../main { play }
 import ../people { invited }
-import ./board { countdowns, rows }
 
 with scenarios, test_tabs
-
-fn choose(tab: BrowserTab, name: Str) {
-  tab.type("Who dived", name)
-  tab.click(role(:option, "{name}, villa 12"))
-}
 
 test "the dive center logs a boat's dive, and sees at once whom it grounds" {
   play(() => {
@@ -21,7 +16,7 @@ test "the dive center logs a boat's dive, and sees at once whom it grounds" {
     tab.click("Log the dive")
     expect tab.is_visible("Choose who dived.")
 
-    for name in ["Sato", "Rossi"] { choose(tab, name) }
+    for name in ["Sato", "Rossi"] { pick(tab, "Who dived", name) }
     expect tab.texts(css("form .alert"))
       == ["Rossi may no longer dive. If they did, log it all the same."]
     expect tab.value("Ended at") == "14:00"

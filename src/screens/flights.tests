@@ -6,11 +6,11 @@ import ../helpers/actions {
   add_party, book_boat, confirm_on, log_dive, move_flight, move_to, moving_all,
 }
 import ../helpers/lookups { all_seen, as_seen, flights_of, history_sizes, warned_of }
+import ../helpers/pages { aboard, preview }
 import ../helpers/resorts { SharedFlight, shared_flight }
 import ../history
 import ../main { play }
 import ../people { invited }
-import ./boats { aboard }
 
 with scenarios, test_tabs
 
@@ -36,10 +36,6 @@ fn ticked_form(desk: TestClient, id: Str, time: Str) -> BrowserTab {
   tab.type("Departs", time)
   tab.click(css(box))
   tab
-}
-
-fn preview(tab: BrowserTab) -> List<Text> {
-  tab.texts(css(".preview p, .preview > div > strong, .preview li"))
 }
 
 test "a changed time offers the other parties on the flight, and one save moves them all" {

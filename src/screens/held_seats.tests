@@ -5,11 +5,11 @@ import ../../share/resort_time { march_at }
 import ../../share/timetable { daily }
 import ../helpers/actions { add_party, confirm_on, log_dive, log_dive_at, move_flight, skip_to }
 import ../helpers/lookups { as_seen }
+import ../helpers/pages { problems, status }
 import ../helpers/resorts { desk_with_timetable }
 import ../main { play }
 import ../people { invited }
 import ../scheduling
-import ./party { problems, status }
 
 with scenarios, test_tabs
 

@@ -4,6 +4,7 @@ import server/scenarios { becomes_true, wait }
 import ../../share/resort_time { march_at }
 import ../dives
 import ../helpers/actions { add_party, cancel, log_dive, log_dive_at, move_to, set_wait, skip_to }
+import ../helpers/pages { broken_plans, pick }
 import ../helpers/resorts { Island, after_sato_left, desk_with_timetable }
 import ../main { play }
 import ../people { invited }
@@ -83,8 +84,6 @@ test "a party that left with no seats is warned about its flight alone, to the m
   })
 }
 
-pub fn broken_plans(tab: BrowserTab) -> List<Text> { tab.texts(css(".stats > div:last-child dd")) }
-
 test "all isn't well while a warning says that a party that has left must not board" {
   play(() => {
     Island { desk, dive_center, sato, .. } = after_sato_left()
@@ -102,25 +101,20 @@ test "all isn't well while a warning says that a party that has left must not bo
   })
 }
 
-fn fill_in_boat(tab: BrowserTab) {
-  for (name, label) in [("Sato", "Sato, villa 12 (has left)"), ("Rossi", "Rossi, villa 12")] {
-    tab.type("Who dived", name)
-    tab.click(role(:option, label))
-  }
-
-  tab.type("Ended at", "12:00")
-}
-
 test "a party that has left is offered until its flight departs, and is then refused by name" {
   play(() => {
     Island { desk, dive_center, sato, rossi } = after_sato_left()
     skip_to(desk, 1, "23:24")
     tab = dive_center.open_tab("/dives")
-    fill_in_boat(tab)
+    pick(tab, "Who dived", "Sato", remark: " (has left)")
+    pick(tab, "Who dived", "Rossi")
+    tab.type("Ended at", "12:00")
     tab.click("Log the dive")
     expect tab.texts(css(".dives a")) == ["Rossi", "Sato"]
 
-    fill_in_boat(tab)
+    pick(tab, "Who dived", "Sato", remark: " (has left)")
+    pick(tab, "Who dived", "Rossi")
+    tab.type("Ended at", "12:00")
     skip_to(desk, 1, "23:25")
     expect becomes_true(5s, () => tab.texts(css(".dives a")) == ["Rossi"])
     tab.click("Log the dive")

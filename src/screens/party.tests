@@ -1,20 +1,17 @@
-import test_tabs { BrowserTab, css }
+import test_tabs { css }
 import server/scenarios { becomes_true, move_clock, wait }
 import ../../share/resort_time { full, march_at }
 import ../helpers/actions {
   add_party, cancel, confirm_on, log_dive, log_dive_at, move_flight, move_to, skip_to,
 }
 import ../helpers/lookups { as_seen }
+import ../helpers/pages { problems, status }
 import ../helpers/resorts { desk_with_timetable }
 import ../history
 import ../main { play }
 import ../people { invited }
 
 with scenarios, test_tabs
-
-pub fn status(tab: BrowserTab) -> Text { tab.texts(css("hgroup .badge")).join(" ") }
-
-pub fn problems(tab: BrowserTab) -> List<Text> { tab.texts(css(".problem")) }
 
 test "the way home has each time and margin, and a night in Malé if it needs one" {
   play(() => {

@@ -5,17 +5,12 @@ import server/scenarios { wait }
 import ../boats
 import ../helpers/actions { add_party, book_boat, skip_to }
 import ../helpers/lookups { boats_of, dive_ends, the_boat, warned_of }
+import ../helpers/pages { pick, problems, start_booking }
 import ../helpers/resorts { Island, desk_with_timetable, island }
 import ../main { play }
 import ../people { invited }
-import ./party { problems }
 
 with scenarios, test_tabs
-
-fn pick(tab: BrowserTab, field: Str, name: Str) {
-  tab.type(field, name)
-  tab.click(role(:option, "{name}, villa 12"))
-}
 
 fn leave_typed(tab: BrowserTab, field: Str, text: Str) {
   tab.type(field, text)
@@ -59,11 +54,7 @@ test "a name that's typed but not picked stops a boat from being booked, edited 
   play(() => {
     Island { desk, dive_center, sato, rossi } = island()
     tab = dive_center.open_tab("/dives")
-    tab.click("Book a boat")
-    tab.type("Date", "2027-03-02")
-    tab.type("Leaves at", "09:00")
-    tab.type("Last dive ends", "11:30")
-    pick(tab, "Who is on it", "Sato")
+    start_booking(tab, ["Sato"])
     leave_typed(tab, "Who is on it", "Rossi")
     tab.click("Book")
     expect boats_of(desk).is_empty() and objections(tab) == unpicked("Rossi")
@@ -114,13 +105,7 @@ fn open_form(tab: BrowserTab, form: Form) -> (Text, Str) {
       (css("#boat-divers"), "Log the boat")
     }
     :book_boat => {
-      tab.click("Book a boat")
-      for (field, text) in [
-        ("Date", "2027-03-02"), ("Leaves at", "09:00"), ("Last dive ends", "11:30"),
-      ] {
-        tab.type(field, text)
-      }
-
+      start_booking(tab, [])
       (css("#aboard"), "Book")
     }
     :edit_boat => {

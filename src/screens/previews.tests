@@ -1,16 +1,13 @@
-import test_tabs { BrowserTab, css }
+import test_tabs { css }
 import server/scenarios
 import ../helpers/actions { add_party, confirm_on, log_dive }
+import ../helpers/pages { preview }
 import ../helpers/resorts { desk_with_timetable }
 import ../history
 import ../main { play }
 import ../people { invited }
 
 with scenarios, test_tabs
-
-pub fn preview(tab: BrowserTab) -> List<Text> {
-  tab.texts(css(".preview > p, .preview > div > strong, .preview li"))
-}
 
 test "the flight's form shows the plan that it would make" {
   play(() => {

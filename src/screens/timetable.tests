@@ -1,10 +1,10 @@
 import test_tabs { css }
 import server/scenarios
 import ../helpers/actions { add_party, confirm_on, log_dive, set_connection }
+import ../helpers/pages { preview }
 import ../helpers/resorts { desk_with_timetable }
 import ../main { play }
 import ../people { invited }
-import ./previews { preview }
 
 with scenarios, test_tabs
 
