@@ -1,7 +1,7 @@
 import test_tabs { css }
 import server/scenarios { becomes_true, wait }
 import ../helpers/actions {
-  acknowledging_all, add_party, cancel, confirm_on, log_dive, move_flight, move_to, skip_to,
+  acknowledging_all, add_party, cancel, confirm_on, log_dive, move_flight, move_to,
 }
 import ../helpers/pages { unread }
 import ../helpers/resorts { desk_with_timetable }
@@ -71,22 +71,6 @@ test "a broken plan stays on both teams' screens, acknowledged or checked out, u
   })
 }
 
-test "a second late dive warns both teams again, since the new flight has to be later still" {
-  play(() => {
-    (desk, bo) = (desk_with_timetable(), invited("Bo", :dive_center))
-    id = add_party(desk, "Sato", 2, "11:00")
-    log_dive(bo, id, 1, "08:00")
-    for team in [desk, bo] { team.send(acknowledging_all(team)) }
-    log_dive(bo, id, 1, "13:00")
-    for team in [desk, bo] {
-      expect unread(team.open_tab("/")) == [
-        "Bo logged a dive that ended Mon 1 Mar 13:00 Today 14:00",
-        "Can't fly until Tue 2 Mar 13:00",
-      ]
-    }
-  })
-}
-
 test "canceling the last seaplane that would mend a broken plan warns both teams" {
   play(() => {
     (desk, bo) = (desk_with_timetable(), invited("Bo", :dive_center))
@@ -131,29 +115,5 @@ test "a warning says when it's been overtaken, and an observer can't acknowledge
     tab.visit("/parties/{id}")
     expect tab.texts(css(".history .effects li"))[0]
       == "Last dive by Thu 4 Mar 11:30, 28 h 30 min later"
-  })
-}
-
-test "every screen says that a party can't fly while its wait runs, and none does afterward" {
-  set_time_limit(120s)
-  play(() => {
-    (desk, bo) = (desk_with_timetable(), invited("Bo", :dive_center))
-    id = add_party(desk, "Sato", 2, "18:00")
-    if each(true, false) {
-      confirm_on(desk, id, "TMA 202", 2)
-    } else {
-      move_flight(desk, id, 2, "11:00")
-    }
-
-    for ended in ["11:45", "12:00"] { log_dive(bo, id, 1, ended) }
-    (time, is_over) = each(("11:59", false), ("12:00", true))
-    skip_to(desk, 2, time)
-    tab = desk.open_tab("/")
-    for address in ["/", "/dives", "/parties/{id}"] {
-      tab.visit(address)
-      words = tab.screen().lower_ascii()
-      expect words.contains("can't fly") != is_over
-      expect words.contains("wait is over") == is_over and words.contains("dived too late")
-    }
   })
 }

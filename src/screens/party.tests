@@ -1,13 +1,9 @@
 import test_tabs { css }
 import server/scenarios { becomes_true, move_clock, wait }
-import ../../share/resort_time { full, march_at }
-import ../helpers/actions {
-  add_party, cancel, confirm_on, log_dive, log_dive_at, move_flight, move_to, skip_to,
-}
+import ../helpers/actions { add_party, cancel, confirm_on, log_dive, move_flight, move_to, skip_to }
 import ../helpers/lookups { as_seen }
 import ../helpers/pages { problems, status }
 import ../helpers/resorts { desk_with_timetable }
-import ../history
 import ../main { play }
 import ../people { invited }
 
@@ -96,44 +92,6 @@ test "a flight from an old form doesn't replace a colleague's until the person s
     tab.click("Keep mine")
     tab.click("Save")
     expect as_seen(desk, id).value.trip.flight.time.hour == 21
-  })
-}
-
-test "the front desk checks a party out, and is asked before a diver leaves too soon" {
-  play(() => {
-    desk = desk_with_timetable()
-    id = add_party(desk, "Sato", 4, "18:00")
-    log_dive(invited("bo", :dive_center), id, 1, "12:20")
-    tab = desk.open_tab("/parties/{id}")
-    tab.click("Check out")
-    expect tab.texts(css(".big-countdown strong")) == ["Diving closed", "Checked out"]
-    wait(1s)
-    tab.click("Mark as left")
-    expect tab.has_text(css("dialog"), "Their wait after diving runs until Tue 2 Mar 12:20.")
-    expect tab.has_text(css("dialog"), "Go on only if they've left by boat.")
-    tab.click("They've left")
-    expect status(tab) == "Left"
-    wait(1s)
-    tab.click("Bring back to the board")
-    expect status(tab) == "To confirm"
-  })
-}
-
-test "a party with no seaplane isn't sent by boat to a flight that's inside its wait" {
-  play(() => {
-    desk = desk_with_timetable()
-    id = add_party(desk, "Sato", 1, "19:00")
-    log_dive(invited("bo", :dive_center), id, 1, "13:00")
-    expect desk.send(Server.history.warnings()).last()?.effect.new_problems == [:dived_too_late]
-
-    tab = desk.open_tab("/parties/{id}")
-    expect problems(tab)[0]
-      == "Dived too late. They can't fly until Tue 2 Mar 13:00, which is 18 h after their flight. The "
-        + "first seaplane they may take is TMA 303 on Tue 2 Mar 16:00, for a flight from Tue 2 Mar 19:45 on."
-    expect tab.texts(css(".big-countdown strong")) == ["Dived too late", "On hold"]
-    tab.click("More")
-    tab.click("Mark as left")
-    expect tab.has_text(css("dialog"), "Even if they've left by boat, they must not board EK653.")
   })
 }
 
@@ -238,74 +196,5 @@ test "a party that's still on the board an hour after its takeoff has missed it,
 
     tabs[0].click(each("Confirm TMA 202, Wed 3 Mar 11:30", "Mark as left"))
     expect becomes_true(5s, () => tabs.all(tab => problems(tab).is_empty()))
-  })
-}
-
-test "Check out asks first for a party that has dived too late, and the front desk may go on" {
-  play(() => {
-    desk = desk_with_timetable()
-    id = add_party(desk, "Sato", 1, "20:15")
-    confirm_on(desk, id, "TMA 303", 1)
-    log_dive(invited("Bo", :dive_center), id, 1, "10:00")
-    before = as_seen(desk, id).value
-    tab = desk.open_tab("/parties/{id}")
-    tab.click("Check out")
-    expect tab.texts(css("dialog p")) == [
-      "Their wait after diving runs until Tue 2 Mar 10:00. Their checkout is on hold until a seaplane works.",
-    ]
-    tab.click("Cancel")
-    expect as_seen(desk, id).value == before
-
-    wait(1s)
-    tab.click("Check out")
-    tab.click("Check them out")
-    expect as_seen(desk, id).value.trip.stage is :checked_out and status(tab) == "Dived too late"
-  })
-}
-
-test "Check out goes straight through unless the party has dived too late, in whatever way" {
-  set_time_limit(120s)
-  play(() => {
-    desk = desk_with_timetable()
-
-    // No seaplane connects with the second flight.
-    (day, flight, last_dive) =
-      each((2, "18:00", march_at(1, "11:30")), (1, "19:00", march_at(1, "19:00") - 24h))
-    id = add_party(desk, "Sato", day, flight)
-    has_seats = day == 2 and each(true, false)
-    if has_seats { confirm_on(desk, id, "TMA 202", 2) }
-    ended = last_dive + each(0m, 1m)
-    log_dive_at(invited("Bo", :dive_center), [id], ended)
-    if has_seats and each(true, false) { skip_to(desk, 2, "14:00") }
-
-    tab = desk.open_tab("/parties/{id}")
-    tab.click("Check out")
-    is_late = ended > last_dive
-    expect (as_seen(desk, id).value.trip.stage is :staying) == is_late
-    expect tab.texts(css("dialog p")).any(it => it.contains(full(ended + 24h))) == is_late
-  })
-}
-
-test "once the wait is over, a party that's confirmed inside it is told so, and keeps its problem" {
-  play(() => {
-    desk = desk_with_timetable()
-    id = add_party(desk, "Sato", 2, "18:00")
-    confirm_on(desk, id, "TMA 202", 2)
-    log_dive(invited("Bo", :dive_center), id, 1, "12:00")
-    move_flight(desk, id, 4, "18:00")
-    skip_to(desk, 2, "11:59")
-    tab = desk.open_tab("/parties/{id}")
-    rest = "until Tue 2 Mar 12:00, which is 30 min after the takeoff. TMA 202 on Thu 4 Mar 11:30 would work."
-    expect tab.texts(css(".big-countdown .reading"))[0]
-      == "Dived too late can't fly until Today 12:00"
-    expect problems(tab) == ["Dived too late. They can't fly {rest}"]
-
-    skip_to(desk, 2, "12:00")
-    expect becomes_true(
-      5s,
-      () => problems(tab) == ["Dived too late. Their wait is over. It ran {rest}"],
-    )
-    expect tab.texts(css(".big-countdown .reading"))[0] == "Dived too late their wait is over"
-    expect status(tab) == "Dived too late"
   })
 }

@@ -1,17 +1,85 @@
-// What a warning and the history say of a wait that has since ended or changed.
+// When a screen says that a party can't fly, and what it says once the wait has ended or changed.
 import test_tabs { BrowserTab, css }
 import server/scenarios { becomes_true }
 import ../../share/resort_time { full, march_at, near }
 import ../dives
 import ../helpers/actions {
-  add_party, confirm_on, log_dive, log_dive_at, move_flight, move_to, set_wait, skip_to,
+  acknowledging_all, add_party, confirm_on, log_dive, log_dive_at, move_flight, move_to, set_wait,
+  skip_to,
 }
+import ../helpers/pages { problems, status, unread }
 import ../helpers/resorts { desk_with_timetable }
 import ../history
 import ../main { play }
 import ../people { invited }
 
 with scenarios, test_tabs
+
+test "every screen says that a party can't fly while its wait runs, and none does afterward" {
+  set_time_limit(120s)
+  play(() => {
+    (desk, bo) = (desk_with_timetable(), invited("Bo", :dive_center))
+    id = add_party(desk, "Sato", 2, "18:00")
+    if each(true, false) {
+      confirm_on(desk, id, "TMA 202", 2)
+    } else {
+      move_flight(desk, id, 2, "11:00")
+    }
+
+    for ended in ["11:45", "12:00"] { log_dive(bo, id, 1, ended) }
+    (time, is_over) = each(("11:59", false), ("12:00", true))
+    skip_to(desk, 2, time)
+    tab = desk.open_tab("/")
+    for address in ["/", "/dives", "/parties/{id}"] {
+      tab.visit(address)
+      words = tab.screen().lower_ascii()
+      expect words.contains("can't fly") != is_over
+      expect words.contains("wait is over") == is_over and words.contains("dived too late")
+    }
+  })
+}
+
+test "once the wait is over, a party that's confirmed inside it is told so, and keeps its problem" {
+  play(() => {
+    desk = desk_with_timetable()
+    id = add_party(desk, "Sato", 2, "18:00")
+    confirm_on(desk, id, "TMA 202", 2)
+    log_dive(invited("Bo", :dive_center), id, 1, "12:00")
+    move_flight(desk, id, 4, "18:00")
+    skip_to(desk, 2, "11:59")
+    tab = desk.open_tab("/parties/{id}")
+    rest = "until Tue 2 Mar 12:00, which is 30 min after the takeoff. TMA 202 on Thu 4 Mar 11:30 would work."
+    expect tab.texts(css(".big-countdown .reading"))[0]
+      == "Dived too late can't fly until Today 12:00"
+    expect problems(tab) == ["Dived too late. They can't fly {rest}"]
+
+    skip_to(desk, 2, "12:00")
+    expect becomes_true(
+      5s,
+      () => problems(tab) == ["Dived too late. Their wait is over. It ran {rest}"],
+    )
+    expect tab.texts(css(".big-countdown .reading"))[0] == "Dived too late their wait is over"
+    expect status(tab) == "Dived too late"
+  })
+}
+
+test "a second late dive warns both teams again, since the new flight has to be later still" {
+  play(() => {
+    (desk, bo) = (desk_with_timetable(), invited("Bo", :dive_center))
+    id = add_party(desk, "Sato", 2, "11:00")
+    log_dive(bo, id, 1, "08:00")
+    for team in [desk, bo] { team.send(acknowledging_all(team)) }
+    log_dive(bo, id, 1, "13:00")
+    for team in [desk, bo] {
+      expect unread(team.open_tab("/")) == [
+        "Bo logged a dive that ended Mon 1 Mar 13:00 Today 14:00",
+        "Can't fly until Tue 2 Mar 13:00",
+      ]
+    }
+  })
+}
+
+// ## A wait that has changed
 
 // The lines about the wait in the warnings, and then in the history.
 fn labels(tab: BrowserTab) -> List<Text> { about_the_wait(tab.texts(css(".effects li"))) }
