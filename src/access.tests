@@ -11,7 +11,10 @@ import ./account { signed_in }
 import ./boats
 import ./departures
 import ./dives
-import ./helpers/actions { add_party, book_boat, cancel, cancel_boat, confirm_on, details, edit_boat, editing, log_dive, logging, move_flight, move_to, moving, moving_all, retiming, set_wait }
+import ./helpers/actions {
+  add_party, book_boat, cancel, cancel_boat, confirm_on, details, edit_boat, editing, log_dive,
+  logging, move_flight, move_to, moving, moving_all, retiming, set_wait,
+}
 import ./helpers/lookups { as_seen, listing_named, the_boat }
 import ./main { play }
 import ./parties { ListedParty }

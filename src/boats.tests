@@ -5,8 +5,13 @@ import ../share/planner
 import ../share/resort_time { clock, march }
 import ./departures
 import ./dives
-import ./helpers/actions { acknowledging_all, add_party, book_boat, cancel_boat, confirm_on, edit_boat, editing, log_dive, logging, move_to, set_wait, skip_to }
-import ./helpers/lookups { as_seen, boats_of, dive_ends, history_of, listing_named, plan_for, the_boat, warned_of }
+import ./helpers/actions {
+  acknowledging_all, add_party, book_boat, cancel_boat, confirm_on, edit_boat, editing, log_dive,
+  logging, move_to, set_wait, skip_to,
+}
+import ./helpers/lookups {
+  as_seen, boats_of, dive_ends, history_of, listing_named, plan_for, the_boat, warned_of,
+}
 import ./helpers/resorts { Island, island, island_with_boat }
 import ./history
 import ./main { play }

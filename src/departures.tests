@@ -1,6 +1,8 @@
 import tasks
 import server/scenarios { TestClient }
-import ./helpers/actions { add_party, cancel, confirm_on, log_dive, move_flight, move_to, set_connection, set_wait, skip_to }
+import ./helpers/actions {
+  add_party, cancel, confirm_on, log_dive, move_flight, move_to, set_connection, set_wait, skip_to,
+}
 import ./helpers/lookups { as_seen, seaplane_of }
 import ./helpers/resorts { Island, desk_with_timetable, island_with_boat }
 import ./history

@@ -3,7 +3,9 @@ import tasks
 import server/scenarios { TestClient }
 import ../share/effects
 import ../share/party
-import ./helpers/actions { add_party, book_boat, confirm_on, log_dive, move_flight, move_to, moving, moving_all }
+import ./helpers/actions {
+  add_party, book_boat, confirm_on, log_dive, move_flight, move_to, moving, moving_all,
+}
 import ./helpers/lookups { all_seen, as_seen, flights_of, history_sizes }
 import ./helpers/resorts { SharedFlight, shared_flight }
 import ./history

@@ -5,7 +5,10 @@ import ../share/resort_time { full, march_at }
 import ../share/timetable { daily }
 import ./departures
 import ./dives
-import ./helpers/actions { acknowledging_all, add_party, book_boat, cancel, confirm_on, log_dive, log_dive_at, move_flight, move_to, retiming, set_connection, set_wait, skip_to }
+import ./helpers/actions {
+  acknowledging_all, add_party, book_boat, cancel, confirm_on, log_dive, log_dive_at, move_flight,
+  move_to, retiming, set_connection, set_wait, skip_to,
+}
 import ./helpers/lookups { as_seen, listing_named, warned_of }
 import ./helpers/resorts { Island, after_sato_left, desk_with_timetable }
 import ./main { play }

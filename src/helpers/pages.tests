@@ -12,6 +12,14 @@ pub fn status(tab: BrowserTab) -> Text { tab.texts(css("hgroup .badge")).join(" 
 
 pub fn problems(tab: BrowserTab) -> List<Text> { tab.texts(css(".problem")) }
 
+// The last dive and the checkout on a party's own screen.
+pub fn deadlines(tab: BrowserTab) -> List<Text> { tab.texts(css(".big-countdown .reading")) }
+
+// The newest entry in a party's history, and then what it did to the plan.
+pub fn latest_change(tab: BrowserTab) -> List<Text> {
+  tab.texts(css(".history > li:first-child :is(.change, .effects li)"))
+}
+
 pub fn unread(tab: BrowserTab) -> List<Text> { tab.texts(css(".unread .change, .unread li")) }
 
 // Each boat's title, and then its parties.

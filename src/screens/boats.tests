@@ -7,7 +7,9 @@ import ../helpers/actions {
   move_flight, move_to, set_wait, skip_to,
 }
 import ../helpers/lookups { as_seen, warned_of }
-import ../helpers/pages { aboard, boats_on, broken_plans, preview, problems, rows, status }
+import ../helpers/pages {
+  aboard, boats_on, broken_plans, deadlines, preview, problems, rows, status,
+}
 import ../helpers/resorts { Island, island, island_with_boat }
 import ../main { play }
 import ../people { invited }
@@ -69,7 +71,7 @@ test "a party that's booked too late has dived too late once its boat leaves, un
         + "That counts the boat to Manta Point, Tue 2 Mar 09:00 to 11:30, which isn't logged yet. "
         + "TMA 202 on Wed 3 Mar 11:30 would work.",
     ]
-    expect tab.texts(css(".big-countdown .reading"))
+    expect deadlines(tab)
       == ["Dived too late can't fly until Tomorrow 11:30", "On hold until a seaplane works"]
     expect tab.count(css(".dives li")) == 0
       and tab.is_visible(
@@ -207,8 +209,7 @@ test "a seaplane that clashes with a boat is marked, and is confirmed only after
     wait(1s)
     tab.click(early_seats)
     tab.click("Confirm anyway")
-    expect tab.texts(css(".big-countdown .reading"))
-      == ["17 h end by Tomorrow 07:00", "40 h by Wed 3 Mar 06:00"]
+    expect deadlines(tab) == ["17 h end by Tomorrow 07:00", "40 h by Wed 3 Mar 06:00"]
     for team in [desk, dive_center] {
       expect warned_of(team) == ["Aisha confirmed TMA 101, Wed 3 Mar 07:00"]
       team.send(acknowledging_all(team))

@@ -7,7 +7,7 @@ import ../helpers/actions {
   acknowledging_all, add_party, confirm_on, log_dive, log_dive_at, move_flight, move_to, set_wait,
   skip_to,
 }
-import ../helpers/pages { problems, status, unread }
+import ../helpers/pages { deadlines, problems, status, unread }
 import ../helpers/resorts { desk_with_timetable }
 import ../history
 import ../main { play }
@@ -49,8 +49,7 @@ test "once the wait is over, a party that's confirmed inside it is told so, and 
     skip_to(desk, 2, "11:59")
     tab = desk.open_tab("/parties/{id}")
     rest = "until Tue 2 Mar 12:00, which is 30 min after the takeoff. TMA 202 on Thu 4 Mar 11:30 would work."
-    expect tab.texts(css(".big-countdown .reading"))[0]
-      == "Dived too late can't fly until Today 12:00"
+    expect deadlines(tab)[0] == "Dived too late can't fly until Today 12:00"
     expect problems(tab) == ["Dived too late. They can't fly {rest}"]
 
     skip_to(desk, 2, "12:00")
@@ -58,7 +57,7 @@ test "once the wait is over, a party that's confirmed inside it is told so, and 
       5s,
       () => problems(tab) == ["Dived too late. Their wait is over. It ran {rest}"],
     )
-    expect tab.texts(css(".big-countdown .reading"))[0] == "Dived too late their wait is over"
+    expect deadlines(tab)[0] == "Dived too late their wait is over"
     expect status(tab) == "Dived too late"
   })
 }
@@ -125,6 +124,25 @@ test "the wait after a dive that was removed is given only as what its end was t
     tab.click("Remove")
     expect labels(tab) == List<Text>.filled(2, "Their wait was then due to end Tue 2 Mar 13:00")
     expect red_labels(tab).is_empty()
+  })
+}
+
+test "the wait's form says that a party can't fly only if the new end is yet to come" {
+  play(() => {
+    (desk, bo) = (desk_with_timetable(), invited("Bo", :dive_center))
+    id = add_party(desk, "Sato", 2, "18:00")
+    confirm_on(desk, id, "TMA 202", 2)
+    log_dive(bo, id, 1, "12:00")
+    move_flight(desk, id, 4, "18:00")
+    skip_to(desk, 2, "15:00")
+    tab = bo.open_tab("/dives")
+    tab.click("Change the wait")
+    tab.type("Hours from the end of a dive to takeoff", "26")
+    expect labels(tab) == ["Their wait was then due to end Tue 2 Mar 14:00"]
+    expect red_labels(tab).is_empty()
+
+    tab.type("Hours from the end of a dive to takeoff", "28")
+    expect red_labels(tab) == ["Can't fly until Tue 2 Mar 16:00"]
   })
 }
 

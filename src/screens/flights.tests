@@ -308,6 +308,20 @@ test "the tick doesn't pass to another flight that a colleague puts the party on
   })
 }
 
+test "the tick is dropped if a colleague moves the whole flight, and the save asks what to keep" {
+  play(() => {
+    SharedFlight { desk, sato, rossi, okafor, .. } = shared_flight()
+    three = [sato, rossi, okafor]
+    (tab, bo) = (ticked_form(desk, sato, "19:45"), invited("Bo", :front_desk))
+    _ = bo.send(moving_all(all_seen(bo, three), 3, "21:00"))
+    wait(2s)
+    expect offered(tab) == "Rossi, Okafor" and not tab.is_checked(css(box))
+    tab.click("Save")
+    expect tab.is_visible("Keep mine") and tab.is_visible("Use theirs")
+    expect flights_of(desk, three).all(it => it.ends_with("Wed 3 Mar 21:00"))
+  })
+}
+
 test "a save whose reply is lost moves each party once" {
   play(() => {
     SharedFlight { desk, sato, rossi, okafor, .. } = shared_flight()

@@ -5,7 +5,7 @@ import ../../share/resort_time { march_at }
 import ../../share/timetable { daily }
 import ../helpers/actions { add_party, confirm_on, log_dive, log_dive_at, move_flight, skip_to }
 import ../helpers/lookups { as_seen }
-import ../helpers/pages { problems, status }
+import ../helpers/pages { deadlines, problems, status }
 import ../helpers/resorts { desk_with_timetable }
 import ../main { play }
 import ../people { invited }
@@ -115,5 +115,20 @@ test "a faster seaplane that takes off after the wait is offered, and isn't mark
     expect tab.count(css("tbody del")) == 0
     expect on_the_sheet(desk, "TMA 202") == ["Sato (must not board)"]
     expect on_the_sheet(desk, "Express") == ["Sato (to confirm)"]
+
+    tab.visit("/parties/{id}")
+    expect titles(tab) == ["Dived too late.", "Won't connect."]
+    expect deadlines(tab)[1] == "On hold until a seaplane works"
+    expect not tab.is_visible("The way home")
+    expect tab.has_text(css(".choices li", showing: "Latest that works"), "Express")
+    expect seats(tab) == [
+      "Tomorrow 11:30 → 12:15 · TMA 202 Too soon after their latest dive Lands 15 min too late to connect Confirmed",
+    ]
+
+    tab.click("Confirm Express, Wed 3 Mar 11:40")
+    expect status(tab) == "Confirmed" and deadlines(tab)[1] == "19 h 40 min by Tomorrow 10:40"
+    expect tab.is_visible("The way home")
+    expect tab.texts(css(".choices li", showing: "Tomorrow 11:30"))
+      == ["Tomorrow 11:30 → 12:15 · TMA 202 Lands 15 min too late to connect"]
   })
 }

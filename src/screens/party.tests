@@ -2,7 +2,7 @@ import test_tabs { css }
 import server/scenarios { becomes_true, move_clock, wait }
 import ../helpers/actions { add_party, cancel, confirm_on, log_dive, move_flight, move_to, skip_to }
 import ../helpers/lookups { as_seen }
-import ../helpers/pages { problems, status }
+import ../helpers/pages { deadlines, problems, status }
 import ../helpers/resorts { desk_with_timetable }
 import ../main { play }
 import ../people { invited }
@@ -15,8 +15,7 @@ test "the way home has each time and margin, and a night in Malé if it needs on
     _ = add_party(desk, "Sato", 3, "02:20")
     tab = desk.open_tab("/")
     tab.click("Sato")
-    expect tab.texts(css(".big-countdown .reading"))
-      == ["2 h end by Today 16:00", "25 h by Tomorrow 15:00"]
+    expect deadlines(tab) == ["2 h end by Today 16:00", "25 h by Tomorrow 15:00"]
     expect tab.is_visible("1 night in Malé")
     expect tab.texts(css(".journey li")) == [
       "Last dive ends 16:00 Mon 1 Mar 24 h before takeoff",

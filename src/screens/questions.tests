@@ -7,7 +7,7 @@ import ../helpers/actions {
   add_party, confirm_on, log_dive, log_dive_at, move_to, retiming, set_wait, skip_to,
 }
 import ../helpers/lookups { as_seen, listing_named, warned_of }
-import ../helpers/pages { problems, status }
+import ../helpers/pages { deadlines, latest_change, problems, status }
 import ../helpers/resorts { Island, desk_with_timetable, tuesday_at }
 import ../history
 import ../main { play }
@@ -99,6 +99,46 @@ test "Check out goes straight through unless the party has dived too late, in wh
     is_late = ended > last_dive
     expect (as_seen(desk, id).value.trip.stage is :staying) == is_late
     expect tab.texts(css("dialog p")).any(it => it.contains(full(ended + 24h))) == is_late
+  })
+}
+
+test "a party that dived in time is checked out, and has that undone, with no question or warning" {
+  play(() => {
+    (desk, bo) = (desk_with_timetable(), invited("Bo", :dive_center))
+    id = add_party(desk, "Sato", 3, "18:00")
+    confirm_on(desk, id, "TMA 202", 3)
+    log_dive(bo, id, 1, "12:00")
+    tab = desk.open_tab("/parties/{id}")
+    tab.click("Check out")
+    expect question(tab) == "" and deadlines(tab)[0] == "Diving closed checked out"
+
+    wait(1s)
+    tab.click("More")
+    tab.click("Undo the checkout")
+    expect question(tab) == "" and deadlines(tab)[0] == "21 h 30 min end by Tomorrow 11:30"
+    expect latest_change(tab) == ["Aisha undid the checkout Today 14:00"]
+    expect warned_of(desk).is_empty() and warned_of(bo).is_empty()
+  })
+}
+
+test "once the wait is over, Check out still asks about seats inside it, and Mark as left doesn't" {
+  play(() => {
+    desk = desk_with_timetable()
+    id = add_party(desk, "Sato", 2, "22:00")
+    confirm_on(desk, id, "TMA 202", 2)
+    log_dive(invited("Bo", :dive_center), id, 1, "12:00")
+    skip_to(desk, 2, "12:00")
+    tab = desk.open_tab("/parties/{id}")
+    tab.click("Check out")
+    expect question(tab)
+      .starts_with("Their wait after diving is over. It ran until Tue 2 Mar 12:00.")
+    tab.click("Check them out")
+    expect stage_of(desk, id) is :checked_out and status(tab) == "Dived too late"
+    expect problems(tab)[0].ends_with("TMA 303 on Tue 2 Mar 16:00 would work.")
+
+    wait(1s)
+    tab.click("Mark as left")
+    expect question(tab) == "" and stage_of(desk, id) is :left
   })
 }
 

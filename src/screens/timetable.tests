@@ -1,7 +1,8 @@
 import test_tabs { css }
-import server/scenarios
-import ../helpers/actions { add_party, confirm_on, log_dive, set_connection }
-import ../helpers/pages { preview }
+import server/scenarios { wait }
+import ../helpers/actions { add_party, cancel, confirm_on, log_dive, set_connection, set_wait }
+import ../helpers/lookups { warned_of }
+import ../helpers/pages { deadlines, latest_change, preview, status, unread }
 import ../helpers/resorts { desk_with_timetable }
 import ../main { play }
 import ../people { invited }
@@ -83,11 +84,84 @@ test "a day's sheet has who is on each seaplane, and a cancellation moves them" 
     expect tab.has_text(css(".day-sheet li", showing: "TMA 202"), "Canceled")
     expect tab.has_text(css(".day-sheet li", showing: "TMA 303"), "Sato (to confirm)")
 
-    scenarios.wait(1s)
+    wait(1s)
     tab.click("Restore TMA 202")
     expect tab.texts(css(".aboard a"))
       == ["Rossi (to confirm)", "Grounded (must not board)", "Sato"]
     tab.type("Day", "2027-02-28")
     expect tab.is_visible("Yesterday") and not tab.is_visible("Cancel TMA 202")
+  })
+}
+
+test "a party keeps its seats on a seaplane that's retimed, and both teams are warned if it's earlier" {
+  play(() => {
+    (desk, dive_center) = (desk_with_timetable(), invited("Bo", :dive_center))
+    sato = add_party(desk, "Sato", 3, "18:00")
+    confirm_on(desk, sato, "TMA 202", 3)
+    tab = desk.open_tab("/timetable")
+    tab.click("Edit TMA 202")
+    tab.type("Takeoff", "11:00")
+    tab.click("Save")
+
+    tab.visit("/parties/{sato}")
+    expect status(tab) == "Confirmed"
+    expect deadlines(tab) == ["21 h end by Tomorrow 11:00", "44 h by Wed 3 Mar 10:00"]
+    for team in [desk, dive_center] {
+      expect unread(team.open_tab("/")) == [
+        "Aisha changed TMA 202 in the timetable Today 14:00",
+        "Last dive by Tue 2 Mar 11:00, 30 min earlier",
+        "Checkout by Wed 3 Mar 10:00, 30 min earlier",
+      ]
+    }
+  })
+}
+
+test "restoring a seaplane gives a party its seats back, and leaves the warning as it was" {
+  play(() => {
+    (desk, bo) = (desk_with_timetable(), invited("Bo", :dive_center))
+    id = add_party(desk, "Sato", 3, "18:00")
+    confirm_on(desk, id, "TMA 202", 3)
+    for is_canceled in [true, false] { cancel(desk, "TMA 202", 3, is_canceled: is_canceled) }
+    tab = desk.open_tab("/parties/{id}")
+    expect status(tab) == "Confirmed" and deadlines(tab)[0] == "21 h 30 min end by Tomorrow 11:30"
+    expect latest_change(tab) == [
+      "Aisha restored TMA 202 on Wed 3 Mar Today 14:00",
+      "Last dive by Tue 2 Mar 11:30, 4 h 30 min later",
+      "Checkout by Wed 3 Mar 10:30, 4 h 30 min later",
+    ]
+    for team in [desk, bo] {
+      expect warned_of(team) == ["Aisha canceled TMA 202 on Wed 3 Mar"]
+      expect team.open_tab("/").is_visible("Their times have changed again since.")
+    }
+
+    tab.click("Release their seats")
+    expect status(tab) == "To confirm"
+    expect latest_change(tab) == ["Aisha released their seats Today 14:00"]
+  })
+}
+
+test "a longer time to check out moves the checkout alone, which can come before the last dive" {
+  play(() => {
+    (desk, bo) = (desk_with_timetable(), invited("Bo", :dive_center))
+    id = add_party(desk, "Sato", 3, "18:00")
+    tab = desk.open_tab("/timetable")
+    tab.click("Change the margins")
+    tab.type("Minutes from checkout to takeoff", "90")
+    expect preview(tab)[1..] == ["Sato", "Checkout by Wed 3 Mar 10:00, 30 min earlier"]
+    tab.click("Save")
+    for team in [desk, bo] {
+      expect warned_of(team) == ["Aisha set 3 h to connect and 1 h 30 min to check out"]
+    }
+
+    set_wait(bo, 12)
+    wait(2s)
+    tab.click("Change the margins")
+    tab.type("Minutes from checkout to takeoff", "780")
+    tab.click("Save")
+    tab.visit("/parties/{id}")
+    expect tab.texts(css(".journey li"))[..2] == [
+      "Checkout 22:30 Tue 2 Mar 13 h before takeoff",
+      "Last dive ends 23:30 Tue 2 Mar 12 h before takeoff",
+    ]
   })
 }
