@@ -24,8 +24,8 @@ pub spec fn hurts(before: Plan?, after: Plan) -> Bool {
       and after.departure is some(moved)
       and (moved.last_dive < was.last_dive or moved.checkout < was.checkout))
     or (after.problems.has(:dived_too_late)
-      and before?.clear_to_fly is some(old_end)
-      and after.clear_to_fly is some(end)
+      and before?.wait.ends() is some(old_end)
+      and after.wait.ends() is some(end)
       and end > old_end)
     or (not after.problems.is_empty()
       and before?.suggestion is not none
@@ -57,7 +57,7 @@ pub fn between(before: Plan?, after: Plan) -> Effect {
 fn setbacks_between(before: Plan, after: Plan) -> List<Setback> {
   lasting = after.problems.filter(problem => before.problems.has(problem))
   var setbacks = List<Setback>()
-  if before.clear_to_fly is some(was) and after.clear_to_fly is some(clear) {
+  if before.wait.ends() is some(was) and after.wait.ends() is some(clear) {
     if lasting.has(:dived_too_late) and clear > was { setbacks.push(:grounded_longer(clear)) }
   }
 
@@ -90,10 +90,10 @@ pub fn has_new_late_dive(schedule: Schedule, before: Trip, after: Trip) -> Bool 
 // boat may yet be canceled, so the dive is a warning all the same.
 pub fn on_island(before: Plan?, after: Plan, has_late_dive: Bool) -> Effect {
   claim result.is_warning()
-    == (hurts(before, after) or has_late_dive and after.clear_to_fly is not none)
+    == (hurts(before, after) or has_late_dive and after.wait.ends() is not none)
 
   var effect = between(before, after)
-  if has_late_dive and not effect.is_warning() and after.clear_to_fly is some(clear) {
+  if has_late_dive and not effect.is_warning() and after.wait.ends() is some(clear) {
     effect.setbacks.push(:grounded_longer(clear))
   }
 
@@ -138,8 +138,8 @@ pub proof fn a_setback_is_a_warning(
   spec is_warned = between(before, after).is_warning()
 
   // It can't fly as planned, and has to wait longer than it did.
-  claim if planner.clear_to_fly(old_schedule, old_trip, now) is some(was)
-      and planner.clear_to_fly(schedule, trip, now) is some(clear) {
+  claim if planner.wait_of(old_schedule, old_trip, now).ends() is some(was)
+      and planner.wait_of(schedule, trip, now).ends() is some(clear) {
     if clear > was and after.problems.has(:dived_too_late) { is_warned }
   }
 

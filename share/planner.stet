@@ -28,12 +28,7 @@ pub type Problem =
 // The seaplane that a party's deadlines count back from.
 pub data Departure { seaplane: Seaplane, is_confirmed: Bool, last_dive: Moment, checkout: Moment }
 
-pub data Plan {
-  suggestion: Seaplane?,
-  departure: Departure?,
-  problems: List<Problem>,
-  clear_to_fly: Moment?,
-}
+pub data Plan { suggestion: Seaplane?, departure: Departure?, problems: List<Problem>, wait: Wait }
 
 // ## The brief's rules
 // Only claims use these. They're written apart from the code, so that one slip can't change both.
@@ -111,22 +106,37 @@ spec fn is_in_reach(schedule: Schedule, trip: Trip, seaplane: Seaplane, now: Mom
     and leaves_full_buffer(schedule, trip, seaplane)
 }
 
-// ## One seaplane
+// ## The wait after diving
 
-pub fn judge(schedule: Schedule, trip: Trip, seaplane: Seaplane, now: Moment) -> Verdict {
-  claim (result is :works) == (seaplane.takeoff > now and is_safe(schedule, trip, seaplane, now))
+// `began` is when the dive ended, or none for a party that hasn't dived, and so has no wait.
+pub data Wait { began: Moment? = none, length: Duration = 0s }
 
-  if seaplane.takeoff <= now { return :gone }
-  if not connects(schedule, trip, seaplane) { return :lands_too_late }
-  if is_inside_wait(schedule, latest_dive(trip, now), seaplane.takeoff) {
-    :too_soon_after_dive
-  } else {
-    :works
-  }
+pub fn Wait.after(schedule: Schedule, dive_ended: Moment?) -> Wait {
+  Wait { began: dive_ended, length: schedule.wait() }
 }
 
-fn connects(schedule: Schedule, trip: Trip, seaplane: Seaplane) -> Bool {
-  trip.flight.departs() - seaplane.landing >= schedule.connection()
+// A seaplane or a flight that takes off then is inside the wait.
+pub fn Wait.covers(self, takeoff: Moment) -> Bool {
+  @began is some(began) and takeoff - began < @length
+}
+
+pub fn Wait.ends(self) -> Moment? { @began.map(began => began + @length) }
+
+pub fn Wait.is_running(self, now: Moment) -> Bool { @ends() is some(end) and now < end }
+
+pub fn wait_of(schedule: Schedule, trip: Trip, now: Moment) -> Wait {
+  claim (result.ends() is not none) == any ended: Moment { counts_as_dive(trip, ended, now) }
+  claim every it: Seaplane {
+    if result.ends() is some(clear) and is_in_timetable(schedule.listings, it) {
+      (it.takeoff >= clear) == is_past_every_wait(schedule, trip, it, now)
+    }
+  }
+
+  claim every it: Seaplane {
+    result.covers(it.takeoff) == not is_past_every_wait(schedule, trip, it, now)
+  }
+
+  Wait.after(schedule, latest_dive(trip, now))
 }
 
 // When the wait begins. The app can't know when a boat's divers surfaced, so until the boat is
@@ -140,20 +150,18 @@ fn latest_dive(trip: Trip, now: Moment) -> Moment? {
   (trip.dive_ends + trip.boats_out(now).map(it => it.ends)).max()
 }
 
-fn is_inside_wait(schedule: Schedule, dive_ended: Moment?, takeoff: Moment) -> Bool {
-  dive_ended is some(ended) and takeoff - ended < schedule.wait()
+// ## One seaplane
+
+pub fn judge(schedule: Schedule, trip: Trip, seaplane: Seaplane, now: Moment) -> Verdict {
+  claim (result is :works) == (seaplane.takeoff > now and is_safe(schedule, trip, seaplane, now))
+
+  if seaplane.takeoff <= now { return :gone }
+  if not connects(schedule, trip, seaplane) { return :lands_too_late }
+  if wait_of(schedule, trip, now).covers(seaplane.takeoff) { :too_soon_after_dive } else { :works }
 }
 
-// When the party's wait is over, or none if it hasn't dived.
-pub fn clear_to_fly(schedule: Schedule, trip: Trip, now: Moment) -> Moment? {
-  claim (result is not none) == any ended: Moment { counts_as_dive(trip, ended, now) }
-  claim every it: Seaplane {
-    if result is some(clear) and is_in_timetable(schedule.listings, it) {
-      (it.takeoff >= clear) == is_past_every_wait(schedule, trip, it, now)
-    }
-  }
-
-  latest_dive(trip, now).map(latest => latest + schedule.wait())
+fn connects(schedule: Schedule, trip: Trip, seaplane: Seaplane) -> Bool {
+  trip.flight.departs() - seaplane.landing >= schedule.connection()
 }
 
 // The latest that a dive may end, for a party that takes this seaplane.
@@ -240,7 +248,7 @@ pub fn plan(schedule: Schedule, trip: Trip, now: Moment) -> Plan {
       == schedule.transfer.checkout_minutes * 60_000_000
   }
 
-  claim result.clear_to_fly == clear_to_fly(schedule, trip, now)
+  claim result.wait == wait_of(schedule, trip, now)
 
   choose(schedule, trip, candidates(schedule, trip), now)
 }
@@ -259,12 +267,8 @@ fn choose(schedule: Schedule, trip: Trip, seaplanes: [Seaplane], now: Moment) ->
     .max_by(it => it.takeoff)
 
   // An earlier seaplane leaves even less of the wait, so only the latest needs to be tried.
-  suggestion = if latest is some(it)
-      and not is_inside_wait(schedule, latest_dive(trip, now), it.takeoff) {
-    latest
-  } else {
-    none
-  }
+  wait = wait_of(schedule, trip, now)
+  suggestion = if latest is some(it) and not wait.covers(it.takeoff) { latest } else { none }
 
   held = held_seaplane(schedule, trip)
   departure = if held is some(it) and connects(schedule, trip, it) {
@@ -273,12 +277,7 @@ fn choose(schedule: Schedule, trip: Trip, seaplanes: [Seaplane], now: Moment) ->
     latest.map(it => departure_by(schedule, it, is_confirmed: false))
   }
 
-  Plan {
-    suggestion,
-    departure,
-    problems: problems_of(schedule, trip, departure, now),
-    clear_to_fly: clear_to_fly(schedule, trip, now),
-  }
+  Plan { suggestion, departure, problems: problems_of(schedule, trip, departure, now), wait }
 }
 
 // The confirmed seaplane, at the time that the timetable gives it now.
@@ -298,7 +297,7 @@ pub fn seats_inside_wait(schedule: Schedule, trip: Trip, now: Moment) -> Seaplan
   }
 
   held = try held_seaplane(schedule, trip)
-  if is_inside_wait(schedule, latest_dive(trip, now), held.takeoff) { held } else { none }
+  if wait_of(schedule, trip, now).covers(held.takeoff) { held } else { none }
 }
 
 fn departure_by(schedule: Schedule, seaplane: Seaplane, is_confirmed: Bool) -> Departure {
@@ -321,7 +320,7 @@ fn problems_of(
 
   // A party with no seaplane may still get to its flight by boat.
   first_takeoff = departure?.seaplane.takeoff else trip.flight.departs()
-  if is_inside_wait(schedule, latest_dive(trip, now), first_takeoff)
+  if wait_of(schedule, trip, now).covers(first_takeoff)
       or seats_inside_wait(schedule, trip, now) is not none {
     problems.push(:dived_too_late)
   }
@@ -367,10 +366,9 @@ pub fn is_booked_inside_wait(schedule: Schedule, trip: Trip) -> Bool {
     result == any ended in trip.dive_ends { flies_too_soon_after(schedule, trip, ended) }
   }
 
-  logged = trip.dive_ends.max()
-  is_inside_wait(schedule, logged, trip.flight.departs())
-    or held_seaplane(schedule, trip) is some(held)
-      and is_inside_wait(schedule, logged, held.takeoff)
+  wait = Wait.after(schedule, trip.dive_ends.max())
+  wait.covers(trip.flight.departs())
+    or held_seaplane(schedule, trip) is some(held) and wait.covers(held.takeoff)
 }
 
 // The first seaplane that a party may take, and the earliest flight that it connects with.
@@ -396,7 +394,7 @@ pub fn first_after_wait(schedule: Schedule, trip: Trip, now: Moment) -> WayOut? 
 
   // None that they may take is earlier, and one is named if there's any in the next week.
   claim every other: Seaplane {
-    if may_take(schedule, trip, other, now) and clear_to_fly(schedule, trip, now) is some(clear) {
+    if may_take(schedule, trip, other, now) and wait_of(schedule, trip, now).ends() is some(clear) {
       match result {
         some(way) => way.seaplane.takeoff <= other.takeoff
         none => other.takeoff - max(clear, now) > 7 * 24h
@@ -404,11 +402,10 @@ pub fn first_after_wait(schedule: Schedule, trip: Trip, now: Moment) -> WayOut? 
     }
   }
 
-  first = resort_time.day_of(max(try clear_to_fly(schedule, trip, now), now))
+  wait = wait_of(schedule, trip, now)
+  first = resort_time.day_of(max(try wait.ends(), now))
   week = timetable.flying(schedule.listings, first, resort_time.plus_days(first, days_to_search))
-  dived = latest_dive(trip, now)
-  seaplane =
-    try week.first_where(it => it.takeoff > now and not is_inside_wait(schedule, dived, it.takeoff))
+  seaplane = try week.first_where(it => it.takeoff > now and not wait.covers(it.takeoff))
   WayOut { seaplane, earliest_flight: seaplane.landing + schedule.connection() }
 }
 
@@ -486,7 +483,7 @@ pub proof fn a_booking_moves_nothing(schedule: Schedule, trip: Trip, now: Moment
   claim found.departure == ashore.departure
   claim found.departure == plan(schedule, Trip { ..trip, dive_ends: [], boats: [] }, now).departure
   claim if trip.stage is :left or every boat in trip.boats { now < boat.leaves } {
-    found.suggestion == ashore.suggestion and found.clear_to_fly == ashore.clear_to_fly
+    found.suggestion == ashore.suggestion and found.wait == ashore.wait
   }
 }
 

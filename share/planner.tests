@@ -74,7 +74,7 @@ test "the wait runs from the latest dive, in whatever order they were logged, to
   trip.dive_ends.insert(each(0, 1, 2), just_in_time + 1m)
   expect suggested(trip) == "none"
   expect plan(three_a_day(), trip, monday()).problems == [:dived_too_late]
-  expect clear_to_fly(three_a_day(), trip, monday()) == march_at(4, "11:31")
+  expect wait_of(three_a_day(), trip, monday()).ends() == march_at(4, "11:31")
   expect first_after_wait(three_a_day(), trip, monday())?.seaplane.takeoff == march_at(4, "16:00")
 }
 
@@ -154,12 +154,12 @@ fn on_tuesdays_boat(trip: Trip, ends: Str = "11:30") -> Trip {
 test "a boat counts as a dive from the minute that it leaves, and ends as it was planned" {
   trip = on_tuesdays_boat(flying_home(3, "18:00"), ends: "11:31")
   expect suggested(trip, now: march_at(2, "08:59")) == "Wed 3 Mar 11:30"
-  expect clear_to_fly(three_a_day(), trip, march_at(2, "08:59")) is none
+  expect wait_of(three_a_day(), trip, march_at(2, "08:59")).ends() is none
 
   now = march_at(2, each("09:00", "11:31", "23:00"))
   expect suggested(trip, now: now) == "none"
   expect plan(three_a_day(), trip, now).problems == [:dived_too_late]
-  expect clear_to_fly(three_a_day(), trip, now) == march_at(3, "11:31")
+  expect wait_of(three_a_day(), trip, now).ends() == march_at(3, "11:31")
   expect first_after_wait(three_a_day(), trip, now)?.seaplane.takeoff == march_at(3, "16:00")
 }
 
@@ -167,7 +167,7 @@ test "the wait runs from the latest of the logged dives and the boats that are o
   var trip = on_tuesdays_boat(on_tuesdays_boat(flying_home(4, "18:00")), ends: "10:00")
   (logged, clear) = each(("11:29", "11:30"), ("11:31", "11:31"))
   trip.dive_ends.push(march_at(2, logged))
-  expect clear_to_fly(three_a_day(), trip, march_at(2, "12:00")) == march_at(3, clear)
+  expect wait_of(three_a_day(), trip, march_at(2, "12:00")).ends() == march_at(3, clear)
 }
 
 test "a boat counts for a party that has checked out, and for nothing once it has left" {

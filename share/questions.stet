@@ -31,10 +31,11 @@ pub fn due(schedule: Schedule, trip: Trip, stage: Stage, now: Moment) -> Moment?
       == if result is some(clear) { asked is some(it) and it >= clear } else { true }
   }
 
-  clear = try planner.clear_to_fly(schedule, trip, now)
+  wait = planner.wait_of(schedule, trip, now)
+  clear = try wait.ends()
   is_due = match (trip.stage, stage) {
     (:staying, :checked_out) => planner.plan(schedule, trip, now).problems.has(:dived_too_late)
-    (:staying | :checked_out, :left) => now < clear
+    (:staying | :checked_out, :left) => wait.is_running(now)
     else => false
   }
 

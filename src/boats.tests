@@ -267,7 +267,7 @@ test "logging a boat saves its dives as they were corrected, and ends the bookin
     expect [sato, rossi, patel].map(id => dive_ends(desk, id))
       == [["Tue 2 Mar 11:40"], [], ["Tue 2 Mar 11:40"]]
     expect plan_for(desk, sato).problems == [:dived_too_late]
-    expect plan_for(desk, rossi).clear_to_fly is none
+    expect plan_for(desk, rossi).wait.ends() is none
 
     logged = "logged the boat to Manta Point, Tue 2 Mar 09:00 to 11:30"
     expect history_of(desk, rossi)[0] == "{logged}, without them"
@@ -317,7 +317,7 @@ test "a dive that's logged by hand leaves the boat out" {
     skip_to(desk, 2, "12:00")
     log_dive(dive_center, sato, 2, "11:00")
     expect boats_of(desk) == [seen]
-    expect plan_for(desk, sato).clear_to_fly == resort_time.march_at(3, "11:30")
+    expect plan_for(desk, sato).wait.ends() == resort_time.march_at(3, "11:30")
   })
 }
 

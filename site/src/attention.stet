@@ -67,7 +67,7 @@ pub view Concerns(outlook: Outlook, warnings: List<Change>, schedule: Schedule, 
 view Warning(change: Change, outlook: Outlook, may_acknowledge: Bool) {
   <div class="unread">
     <div>
-      <ChangeText change={change} clear_to_fly={outlook.plan.clear_to_fly}/>
+      <ChangeText change={change} wait={outlook.plan.wait}/>
       if not outlook.has_left()
           and not effects.have_same_deadlines(change.effect.after, outlook.plan.departure) {
         <small class="muted">"Their times have changed again since."</small>

@@ -85,7 +85,7 @@ view Cell(outlook: Outlook, field: Str) {
 view SeaplaneCell(outlook: Outlook) {
   if outlook.plan.departure is some(departure) {
     seaplane = departure.seaplane
-    if outlook.must_not_board(seaplane) {
+    if outlook.plan.wait.covers(seaplane.takeoff) {
       <div class="reading">
         <del>{near(seaplane.takeoff, outlook.now)}</del>" "<small>"too soon after diving"</small>
       </div>

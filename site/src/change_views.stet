@@ -1,28 +1,29 @@
 // How a change and its effect on a plan are shown, in a warning, a history or a form.
 import ../../share/effects { Effect, Setback }
+import ../../share/planner { Wait }
 import ../../share/resort_time { full, near, span }
 import ../../src/history { Change }
 import ./clock
 import ./outlook { title_of }
 
-// An effect is as it was saved, so `clear_to_fly` says when the party's wait ends now.
-pub view EffectLines(effect: Effect, clear_to_fly: Moment?) {
+// An effect is as it was saved, and `wait` is the party's as it is now.
+pub view EffectLines(effect: Effect, wait: Wait) {
   if effect.is_nothing() { return }
   <ul class="effects">
     for problem in effect.new_problems {
       <li><span class="badge danger">{title_of(problem)}</span></li>
     }
     for place, setback in effect.setbacks key place {
-      <li><SetbackText setback={setback} clear_to_fly={clear_to_fly}/></li>
+      <li><SetbackText setback={setback} wait={wait}/></li>
     }
     <Shift label="Last dive" before={effect.before?.last_dive} after={effect.after?.last_dive}/>
     <Shift label="Checkout" before={effect.before?.checkout} after={effect.after?.checkout}/>
   </ul>
 }
 
-view SetbackText(setback: Setback, clear_to_fly: Moment?) {
+view SetbackText(setback: Setback, wait: Wait) {
   match setback {
-    :grounded_longer(until) => if until == clear_to_fly and clock.now < until {
+    :grounded_longer(until) => if until == wait.ends() and wait.is_running(clock.now) {
       <span class="badge danger">"Can't fly until {full(until)}"</span>
     } else {
       // The wait may be longer now, so this doesn't say that it's over.
@@ -48,21 +49,21 @@ view Shift(label: Str, before: Moment?, after: Moment?) {
   </li>
 }
 
-pub view ChangeText(change: Change, clear_to_fly: Moment?) {
+pub view ChangeText(change: Change, wait: Wait) {
   <p class="change">
     "{change.by} {change.what} " <small class="muted">{near(change.at, clock.now)}</small>
   </p>
-  <EffectLines effect={change.effect} clear_to_fly={clear_to_fly}/>
+  <EffectLines effect={change.effect} wait={wait}/>
 }
 
-pub view History(changes: List<Change>, clear_to_fly: Moment?) {
+pub view History(changes: List<Change>, wait: Wait) {
   <section class="card stack">
     <h2>"History"</h2>
     <ul class="list history">
       for change in changes {
         <li>
           <div>
-            <ChangeText change={change} clear_to_fly={clear_to_fly}/>
+            <ChangeText change={change} wait={wait}/>
             for acknowledgment in change.acknowledgments key acknowledgment.team {
               <small class="acknowledgment">
                 "{acknowledgment.team.title}: "

@@ -59,7 +59,7 @@ view SeaplaneRow(
   live decision = calls.deciding_on(listing)
   live service = listing.service
   live seaplane = listing.seaplane_on(day)
-  live aboard = planned.filter(it => not it.must_not_board(@seaplane))
+  live aboard = planned.filter(it => not it.plan.wait.covers(@seaplane.takeoff))
   var is_canceling = false
 
   <li class.canceled={not listing.flies_on(day)}>
@@ -105,7 +105,7 @@ view SeaplaneRow(
 }
 
 view Passengers(outlook: Outlook, seaplane: Seaplane) {
-  (remark, color): (Str, Literal) = if outlook.must_not_board(seaplane) {
+  (remark, color): (Str, Literal) = if outlook.plan.wait.covers(seaplane.takeoff) {
     (" (must not board)", "danger")
   } else if outlook.plan.departure?.is_confirmed == true {
     ("", "success")

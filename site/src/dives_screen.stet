@@ -129,17 +129,17 @@ view DiveWindows(outlooks: List<Outlook>) {
 }
 
 view LatestDive(outlook: Outlook) {
-  if outlook.plan.clear_to_fly is some(clear) {
+  if outlook.plan.wait.ends() is some(clear) {
     latest = if outlook.party.trip.dive_ends.max() is some(ended)
         and outlook.unlogged_boat() is none {
       near(ended, outlook.now)
     } else {
       "Boat not logged yet"
     }
-    wait = if clear <= outlook.now {
-      "clear to fly"
-    } else {
+    wait = if outlook.is_waiting() {
       "may fly from {near(clear, outlook.now)}"
+    } else {
+      "clear to fly"
     }
     <TwoLines first={latest} second={wait}/>
   } else {

@@ -74,10 +74,7 @@ pub fn Outlook.leaves(self) -> Moment {
 
 pub fn Outlook.is_grounded(self) -> Bool { @plan.problems.has(:dived_too_late) }
 
-// A party may be grounded by its seats alone, while the seaplane that it counts down to works.
-pub fn Outlook.must_not_board(self, seaplane: Seaplane) -> Bool {
-  @plan.clear_to_fly is some(clear) and seaplane.takeoff < clear
-}
+pub fn Outlook.is_waiting(self) -> Bool { @plan.wait.is_running(@now) }
 
 // The boat that their wait runs from, if one that's out ends after every dive in the log.
 pub fn Outlook.unlogged_boat(self) -> Outing? {
@@ -99,7 +96,7 @@ pub fn Outlook.problems(self) -> List<Problem> {
 
 // Their wait isn't over, and runs past their flight.
 pub fn Outlook.must_not_fly_home(self) -> Bool {
-  @plan.clear_to_fly is some(clear) and clear > @now and clear > @party.trip.flight.departs()
+  @is_waiting() and @plan.wait.covers(@party.trip.flight.departs())
 }
 
 pub fn Outlook.is_alarming(self) -> Bool { not @problems().is_empty() or @must_not_fly_home() }
@@ -140,13 +137,13 @@ pub fn Outlook.last_dive(self) -> Reading {
     @may_dive() and @plan.departure is some(it) and result.headline == span(it.last_dive - @now)
   }
 
-  if @is_grounded() and @plan.clear_to_fly is some(clear) {
+  if @is_grounded() and @plan.wait.ends() is some(clear) {
     return Reading {
       headline: "Dived too late",
-      detail: if clear <= @now {
-        "their wait is over"
-      } else {
+      detail: if @is_waiting() {
         "can't fly until {near(clear, @now)}"
+      } else {
+        "their wait is over"
       },
       tone: :broken,
     }

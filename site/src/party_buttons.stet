@@ -4,7 +4,7 @@ import icons { Icon }
 import router
 import widgets/dialog
 import widgets/menus
-import ../../share/party { Flight, Stage }
+import ../../share/party { Stage }
 import ../../share/questions
 import ../../share/resort_time { full }
 import ../../share/schedule { Schedule }
@@ -23,9 +23,9 @@ pub view PartyButtons(outlook: Outlook, schedule: Schedule) {
     asked = questions.due(schedule, @party.trip, stage, outlook.now)
     if asked is some(clear) {
       goes_on = if stage is :left {
-        await may_leave(@party.trip.flight, clear)
+        await may_leave(outlook, clear)
       } else {
-        await may_check_out(clear, outlook.now)
+        await may_check_out(outlook, clear)
       }
 
       if not goes_on { return }
@@ -75,8 +75,8 @@ pub view PartyButtons(outlook: Outlook, schedule: Schedule) {
   }
 }
 
-fn may_check_out(clear: Moment, now: Moment) -> Bool {
-  runs = if clear <= now { "is over. It ran" } else { "runs" }
+fn may_check_out(outlook: Outlook, clear: Moment) -> Bool {
+  runs = if outlook.is_waiting() { "runs" } else { "is over. It ran" }
   await dialog.confirm(
     "They dived too late",
     detail: "Their wait after diving {runs} until {full(clear)}. Their checkout is on hold until a seaplane works.",
@@ -86,9 +86,9 @@ fn may_check_out(clear: Moment, now: Moment) -> Bool {
 }
 
 // Leaving ends a party's warnings, so the front desk is asked first if its wait isn't over.
-fn may_leave(flight: Flight, clear: Moment) -> Bool {
-  advice: Text = if flight.departs() < clear {
-    "Even if they've left by boat, they must not board {flight.number}."
+fn may_leave(outlook: Outlook, clear: Moment) -> Bool {
+  advice: Text = if outlook.must_not_fly_home() {
+    "Even if they've left by boat, they must not board {outlook.party.trip.flight.number}."
   } else {
     "Go on only if they've left by boat."
   }

@@ -64,7 +64,7 @@ view PartyScreen(id: Text) at "/parties/{id}" in Shell {
       logged={@logged}
       may_remove={@me.allowed.has(:log_dives) and @party.trip.takes_dives(clock.now)}
     />
-    <History changes={@changes} clear_to_fly={@outlook.plan.clear_to_fly}/>
+    <History changes={@changes} wait={@outlook.plan.wait}/>
   </div>
 }
 
@@ -81,8 +81,8 @@ view Dives(outlook: Outlook, logged: List<LoggedDive>, may_remove: Bool) {
       <h2>"Dives"</h2>
       <p>
         if logged.is_empty() { "None have been logged. " }
-        if outlook.plan.clear_to_fly is some(clear) {
-          if clear > outlook.now {
+        if outlook.plan.wait.ends() is some(clear) {
+          if outlook.is_waiting() {
             "They may fly from {full(clear)}."
           } else {
             "Their wait is over, so they're clear to fly."

@@ -2,7 +2,7 @@
 import widgets/dialog
 import ../../share/effects { Effect }
 import ../../share/party { Flight, Trip }
-import ../../share/planner { Plan }
+import ../../share/planner { Plan, Wait }
 import ../../share/resort_time { full }
 import ../../share/schedule { Schedule }
 import ../../src/parties { ListedParty }
@@ -34,10 +34,7 @@ view ForecastLines(forecast: Forecast) {
     }
     if effect.is_warning() { " Both teams will be warned." }
   </p>
-  <EffectLines
-    effect={Effect { ..effect, new_problems: plan.problems }}
-    clear_to_fly={plan.clear_to_fly}
-  />
+  <EffectLines effect={Effect { ..effect, new_problems: plan.problems }} wait={plan.wait}/>
 }
 
 pub view FlightPreview(schedule: Schedule, saved: read Trip?, flight: Flight) {
@@ -72,7 +69,7 @@ pub view MovePreview(schedule: Schedule, moving: List<ListedParty>, flight: Flig
 // The facts that a change to the timetable or a margin is weighed against.
 pub data Resort { schedule: Schedule, on_island: List<ListedParty> }
 
-data Affected { key id: Text, name: Text, effect: Effect, clear_to_fly: Moment? }
+data Affected { key id: Text, name: Text, effect: Effect, wait: Wait }
 
 // The plans that it would break come first, and then those that it would bring forward.
 fn affected_by(resort: Resort, proposed: Schedule, now: Moment) -> List<Affected> {
@@ -81,7 +78,7 @@ fn affected_by(resort: Resort, proposed: Schedule, now: Moment) -> List<Affected
       before = planner.plan(resort.schedule, party.trip, now)
       after = planner.plan(proposed, party.trip, now)
       effect = effects.between(before, after)
-      Affected { id: party.id, name: party.guests.name, effect, clear_to_fly: after.clear_to_fly }
+      Affected { id: party.id, name: party.guests.name, effect, wait: after.wait }
     })
     .filter(it => not it.effect.is_nothing())
     .sorted_by(it => (it.effect.new_problems.is_empty(), not it.effect.is_warning()))
@@ -104,7 +101,7 @@ pub view SchedulePreview(resort: Resort, proposed: Schedule) {
     for party in @affected {
       <div>
         <strong>{party.name}</strong>
-        <EffectLines effect={party.effect} clear_to_fly={party.clear_to_fly}/>
+        <EffectLines effect={party.effect} wait={party.wait}/>
       </div>
     }
   </div>

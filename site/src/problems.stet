@@ -53,7 +53,7 @@ pub fn boat_remark(outlook: Outlook) -> Text {
 }
 
 fn after_late_dive(outlook: Outlook, schedule: Schedule) -> Text {
-  clear = outlook.plan.clear_to_fly else panic("they've dived")
+  clear = outlook.plan.wait.ends() else panic("they've dived")
   (takeoff, its_name): (Moment, Text) = if clear <= outlook.leaves() {
     seats = outlook.seats_inside_wait else panic("nothing else grounds them")
     (seats.takeoff, "the takeoff of {seats.name}")
@@ -61,7 +61,7 @@ fn after_late_dive(outlook: Outlook, schedule: Schedule) -> Text {
     (outlook.leaves(), if outlook.plan.departure is none { "their flight" } else { "the takeoff" })
   }
 
-  wait = if clear <= outlook.now { "Their wait is over. It ran" } else { "They can't fly" }
+  wait = if outlook.is_waiting() { "They can't fly" } else { "Their wait is over. It ran" }
   danger = "{wait} until {full(clear)}, which is {span(clear - takeoff)} after {its_name}.{boat_remark(outlook)}"
   if outlook.plan.suggestion is not none { return "{danger}{instead(outlook)}" }
   way = planner.first_after_wait(schedule, outlook.party.trip, outlook.now) else return danger
@@ -76,13 +76,12 @@ pub view LeaverText(outlook: Outlook) {
 }
 
 fn wait_of_leaver(outlook: Outlook) -> Text {
-  clear =
-    outlook.plan.clear_to_fly else return "They now have no dives in the log, so they may fly."
+  clear = outlook.plan.wait.ends() else return "They now have no dives in the log, so they may fly."
   trip = outlook.party.trip
-  var words: Text = if clear <= outlook.now {
-    "They may fly from {full(clear)}, so their wait is over."
-  } else {
+  var words: Text = if outlook.is_waiting() {
     "They can't fly until {full(clear)}."
+  } else {
+    "They may fly from {full(clear)}, so their wait is over."
   }
 
   if outlook.must_not_fly_home() {
