@@ -83,7 +83,7 @@ pub fn has_new_late_dive(schedule: Schedule, before: Trip, after: Trip) -> Bool 
   }
 
   latest = after.dive_ends.max() else return false
-  before.dive_ends.all(other => other < latest) and planner.is_booked_inside_wait(schedule, after)
+  before.dive_ends.all(other => other < latest) and planner.is_late_dive(schedule, after, latest)
 }
 
 // A late dive leaves the plan as it was if the party is on a boat that's out and ends later. That

@@ -28,7 +28,26 @@ pub type Problem =
 // The seaplane that a party's deadlines count back from.
 pub data Departure { seaplane: Seaplane, is_confirmed: Bool, last_dive: Moment, checkout: Moment }
 
-pub data Plan { suggestion: Seaplane?, departure: Departure?, problems: List<Problem>, wait: Wait }
+// What a party may board: the seaplane that it counts down to, its flight, or the seaplane that it
+// has seats on, whether or not that connects.
+pub type Ride = departure | flight | seats(name: Text)
+
+// Why a party has dived too late. That ride takes off before its wait ends.
+pub data Grounding { ride: Ride, takeoff: Moment, wait_ends: Moment }
+
+// `seats` is the confirmed seaplane as the timetable has it now, or none if that no longer flies.
+pub data Plan {
+  suggestion: Seaplane? = none,
+  seats: Seaplane? = none,
+  departure: Departure? = none,
+  wait: Wait = Wait {},
+  grounding: Grounding? = none,
+  problems: List<Problem> = [],
+}
+
+pub fn Plan.seats_inside_wait(self) -> Seaplane? {
+  if @seats is some(it) and @wait.covers(it.takeoff) { @seats } else { none }
+}
 
 // ## The brief's rules
 // Only claims use these. They're written apart from the code, so that one slip can't change both.
@@ -249,6 +268,13 @@ pub fn plan(schedule: Schedule, trip: Trip, now: Moment) -> Plan {
   }
 
   claim result.wait == wait_of(schedule, trip, now)
+  claim result.problems.has(:dived_too_late) == (result.grounding is not none)
+  claim every it: Seaplane {
+    if timetable.has_unique_ids(schedule.listings) {
+      (result.seats_inside_wait() == it)
+        == (has_seats_on(schedule, trip, it) and not is_past_every_wait(schedule, trip, it, now))
+    }
+  }
 
   choose(schedule, trip, candidates(schedule, trip), now)
 }
@@ -270,34 +296,21 @@ fn choose(schedule: Schedule, trip: Trip, seaplanes: [Seaplane], now: Moment) ->
   wait = wait_of(schedule, trip, now)
   suggestion = if latest is some(it) and not wait.covers(it.takeoff) { latest } else { none }
 
-  held = held_seaplane(schedule, trip)
-  departure = if held is some(it) and connects(schedule, trip, it) {
+  seats = held_seaplane(schedule, trip)
+  departure = if seats is some(it) and connects(schedule, trip, it) {
     some(departure_by(schedule, it, is_confirmed: true))
   } else {
     latest.map(it => departure_by(schedule, it, is_confirmed: false))
   }
 
-  Plan { suggestion, departure, problems: problems_of(schedule, trip, departure, now), wait }
+  grounding = grounding_in(wait, trip.flight, seats, departure)
+  problems = problems_of(trip, seats, departure, grounding is not none, now)
+  Plan { suggestion, seats, departure, wait, grounding, problems }
 }
 
-// The confirmed seaplane, at the time that the timetable gives it now.
-pub fn held_seaplane(schedule: Schedule, trip: Trip) -> Seaplane? {
+fn held_seaplane(schedule: Schedule, trip: Trip) -> Seaplane? {
   confirmed = try trip.confirmed
   timetable.find(schedule.listings, confirmed.service_id, confirmed.day)
-}
-
-// The confirmed seaplane, if it takes off inside the wait. The party could board it even if it no
-// longer connects.
-pub fn seats_inside_wait(schedule: Schedule, trip: Trip, now: Moment) -> Seaplane? {
-  claim every it: Seaplane {
-    if timetable.has_unique_ids(schedule.listings) {
-      (result == it)
-        == (has_seats_on(schedule, trip, it) and not is_past_every_wait(schedule, trip, it, now))
-    }
-  }
-
-  held = try held_seaplane(schedule, trip)
-  if wait_of(schedule, trip, now).covers(held.takeoff) { held } else { none }
 }
 
 fn departure_by(schedule: Schedule, seaplane: Seaplane, is_confirmed: Bool) -> Departure {
@@ -309,30 +322,38 @@ fn departure_by(schedule: Schedule, seaplane: Seaplane, is_confirmed: Bool) -> D
   }
 }
 
+fn grounding_in(wait: Wait, flight: Flight, seats: Seaplane?, departure: Departure?) -> Grounding? {
+  wait_ends = try wait.ends()
+
+  // A party with no seaplane may still get to its flight by boat.
+  (ride, takeoff): (Ride, Moment) = match departure {
+    some(it) => (:departure, it.seaplane.takeoff)
+    none => (:flight, flight.departs())
+  }
+
+  if wait.covers(takeoff) { return Grounding { ride, takeoff, wait_ends } }
+  held = try seats
+  if not wait.covers(held.takeoff) { return none }
+  Grounding { ride: :seats(held.name), takeoff: held.takeoff, wait_ends }
+}
+
 // The gravest comes first.
 fn problems_of(
-  schedule: Schedule,
   trip: Trip,
+  seats: Seaplane?,
   departure: Departure?,
+  is_grounded: Bool,
   now: Moment,
 ) -> List<Problem> {
   var problems = List<Problem>()
-
-  // A party with no seaplane may still get to its flight by boat.
-  first_takeoff = departure?.seaplane.takeoff else trip.flight.departs()
-  if wait_of(schedule, trip, now).covers(first_takeoff)
-      or seats_inside_wait(schedule, trip, now) is not none {
-    problems.push(:dived_too_late)
-  }
-
+  if is_grounded { problems.push(:dived_too_late) }
   if departure is none { problems.push(:no_connection) }
   if trip.confirmed is not none and departure?.is_confirmed != true {
-    problems.push(if held_seaplane(schedule, trip) is none { :seats_lost } else { :misses_flight })
+    problems.push(if seats is none { :seats_lost } else { :misses_flight })
   }
 
   // Nobody is hurried toward a seaplane that they mustn't board.
-  may_board = not problems.has(:dived_too_late)
-  if may_board and trip.stage is :staying and departure is some(it) {
+  if not is_grounded and trip.stage is :staying and departure is some(it) {
     if it.seaplane.takeoff <= now {
       problems.push(:left_behind)
     } else if it.checkout < now {
@@ -340,7 +361,7 @@ fn problems_of(
     }
   }
 
-  if may_board and trip.stage is :checked_out and held_seaplane(schedule, trip) is some(held) {
+  if not is_grounded and trip.stage is :checked_out and seats is some(held) {
     if now - held.takeoff >= time_to_see_off { problems.push(:left_behind) }
   }
 
@@ -359,16 +380,14 @@ pub fn late_boats(trip: Trip, last_dive: Moment?, now: Moment) -> List<Outing> {
 
 // ## After a late dive
 
-// This goes by just the log, the flight and the seats that the party holds, and not by a boat
-// that's out or by what's suggested.
-pub fn is_booked_inside_wait(schedule: Schedule, trip: Trip) -> Bool {
+// This goes by just the flight and the party's seats, and not by what's suggested.
+pub fn is_late_dive(schedule: Schedule, trip: Trip, ended: Moment) -> Bool {
   claim if timetable.has_unique_ids(schedule.listings) {
-    result == any ended in trip.dive_ends { flies_too_soon_after(schedule, trip, ended) }
+    result == flies_too_soon_after(schedule, trip, ended)
   }
 
-  wait = Wait.after(schedule, trip.dive_ends.max())
-  wait.covers(trip.flight.departs())
-    or held_seaplane(schedule, trip) is some(held) and wait.covers(held.takeoff)
+  seats = held_seaplane(schedule, trip)
+  grounding_in(Wait.after(schedule, ended), trip.flight, seats, none) is not none
 }
 
 // The first seaplane that a party may take, and the earliest flight that it connects with.

@@ -3,7 +3,7 @@
 import server/saved_state { Tx }
 import ../share/effects
 import ../share/party { Flight, Trip }
-import ../share/planner { Plan, Wait }
+import ../share/planner { Plan }
 import ../share/resort_time { day_text, full, span }
 import ../share/schedule { Schedule }
 import ../share/timetable { Listing }
@@ -147,7 +147,7 @@ pub fn add_entries(edit history: History, entries: [(Text, Entry)], edit tx: Tx)
 // with is news.
 fn plan_at_leaving(history: History, id: Str) -> Plan {
   last = history.all().under(id).reversed().limit(1).values()
-  Plan { suggestion: none, departure: last.first()?.effect.after, problems: [], wait: Wait {} }
+  Plan { departure: last.first()?.effect.after }
 }
 
 fn trip_of(db: State, id: Str) -> Trip? { db.parties.get(id).map(party => db.trip(id, party)) }

@@ -2,6 +2,7 @@
 import calls
 import icons { Icon }
 import time { Date }
+import ../../share/planner { Plan }
 import ../../share/resort_time { clock_text, day_of, day_text, near_day_text }
 import ../../share/timetable { Listing, Seaplane }
 import ../../src/scheduling
@@ -36,7 +37,7 @@ pub view DaySheet(resort: Resort, may_change: Bool) {
         <SeaplaneRow
           listing={listing}
           day={@day}
-          planned={@outlooks.filter(it => is_listed_under(it, listing.seaplane_on(@day)))}
+          planned={@outlooks.filter(it => is_listed_under(it.plan, listing.seaplane_on(@day)))}
           resort={resort}
           may_change={may_change and @day >= day_of(clock.now)}
         />
@@ -45,8 +46,9 @@ pub view DaySheet(resort: Resort, may_change: Bool) {
   </section>
 }
 
-fn is_listed_under(outlook: Outlook, seaplane: Seaplane) -> Bool {
-  outlook.plan.departure?.seaplane == seaplane or outlook.seats_inside_wait == seaplane
+// Seats that no longer connect are listed only to say that they mustn't be taken.
+fn is_listed_under(plan: Plan, seaplane: Seaplane) -> Bool {
+  plan.departure?.seaplane == seaplane or plan.seats_inside_wait() == seaplane
 }
 
 view SeaplaneRow(

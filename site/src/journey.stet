@@ -38,11 +38,12 @@ fn stops(outlook: Outlook, departure: Departure) -> List<Stop> {
   before_takeoff.sorted_by(stop => stop.at) + in_the_air
 }
 
-// A seaplane that's inside the wait after diving is no way home, so nothing is drawn for it.
+// Nothing is drawn for a party that has dived too late. If only its seats are inside the wait, that
+// hides a seaplane that works, until the front desk confirms it or releases the seats.
 pub view Journey(outlook: Outlook) {
   departure = outlook.plan.departure else return
 
-  if outlook.is_grounded() { return }
+  if outlook.plan.problems.has(:dived_too_late) { return }
 
   nights = time.days_between(departure.seaplane.day, outlook.party.trip.flight.day)
 

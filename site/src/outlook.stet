@@ -3,20 +3,12 @@ import ../../share/outing { Outing }
 import ../../share/planner { Plan, Problem }
 import ../../share/resort_time { near, span }
 import ../../share/schedule { Schedule }
-import ../../share/timetable { Seaplane }
 import ../../src/parties { ListedParty }
 
-pub data Outlook {
-  key id: Text,
-  party: ListedParty,
-  plan: Plan,
-  seats_inside_wait: Seaplane?,
-  now: Moment,
-}
+pub data Outlook { key id: Text, party: ListedParty, plan: Plan, now: Moment }
 
 pub fn Outlook.new(schedule: Schedule, party: ListedParty, now: Moment) -> Outlook {
   claim result.plan == planner.plan(schedule, party.trip, now)
-  claim result.seats_inside_wait == planner.seats_inside_wait(schedule, party.trip, now)
   claim result.party == party and result.now == now
 
   // While it says that they may dive, a dive that ends now has had its full wait at takeoff.
@@ -40,13 +32,7 @@ pub fn Outlook.new(schedule: Schedule, party: ListedParty, now: Moment) -> Outlo
       and not planner.has_waited_for_flight(schedule, ended, party.trip)
   }
 
-  Outlook {
-    id: party.id,
-    party,
-    plan: planner.plan(schedule, party.trip, now),
-    seats_inside_wait: planner.seats_inside_wait(schedule, party.trip, now),
-    now,
-  }
+  Outlook { id: party.id, party, plan: planner.plan(schedule, party.trip, now), now }
 }
 
 // They're in the order that they leave the island.
@@ -71,8 +57,6 @@ pub fn with_leavers(
 pub fn Outlook.leaves(self) -> Moment {
   @plan.departure?.seaplane.takeoff else @party.trip.flight.departs()
 }
-
-pub fn Outlook.is_grounded(self) -> Bool { @plan.problems.has(:dived_too_late) }
 
 pub fn Outlook.is_waiting(self) -> Bool { @plan.wait.is_running(@now) }
 
@@ -109,7 +93,7 @@ pub fn Outlook.may_dive(self) -> Bool {
   @plan.departure is some(departure)
     and @now < departure.last_dive
     and @party.trip.stage is :staying
-    and not @is_grounded()
+    and not @plan.problems.has(:dived_too_late)
 }
 
 pub fn Outlook.subtitle(self) -> Text {
@@ -137,11 +121,11 @@ pub fn Outlook.last_dive(self) -> Reading {
     @may_dive() and @plan.departure is some(it) and result.headline == span(it.last_dive - @now)
   }
 
-  if @is_grounded() and @plan.wait.ends() is some(clear) {
+  if @plan.grounding is some(grounding) {
     return Reading {
       headline: "Dived too late",
       detail: if @is_waiting() {
-        "can't fly until {near(clear, @now)}"
+        "can't fly until {near(grounding.wait_ends, @now)}"
       } else {
         "their wait is over"
       },
@@ -175,7 +159,7 @@ pub fn Outlook.checkout(self) -> Reading {
 
   on_hold = Reading { headline: "On hold", detail: "until a seaplane works", tone: :over }
   departure = @plan.departure else return on_hold
-  if @is_grounded() { return on_hold }
+  if @plan.problems.has(:dived_too_late) { return on_hold }
   if departure.checkout >= @now { return counting_to("by", departure.checkout, @now) }
   Reading {
     headline: "{span(@now - departure.checkout)} late",

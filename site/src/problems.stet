@@ -1,6 +1,6 @@
 // What's wrong with a plan, and what would mend it.
 import ../../share/outing
-import ../../share/planner { Problem }
+import ../../share/planner { Grounding, Problem, Ride }
 import ../../share/resort_time { full, span }
 import ../../share/schedule { Schedule }
 import ./outlook { Outlook, title_of }
@@ -53,20 +53,22 @@ pub fn boat_remark(outlook: Outlook) -> Text {
 }
 
 fn after_late_dive(outlook: Outlook, schedule: Schedule) -> Text {
-  clear = outlook.plan.wait.ends() else panic("they've dived")
-  (takeoff, its_name): (Moment, Text) = if clear <= outlook.leaves() {
-    seats = outlook.seats_inside_wait else panic("nothing else grounds them")
-    (seats.takeoff, "the takeoff of {seats.name}")
-  } else {
-    (outlook.leaves(), if outlook.plan.departure is none { "their flight" } else { "the takeoff" })
-  }
-
+  Grounding { ride, takeoff, wait_ends } =
+    outlook.plan.grounding else panic("`plan` claims that this problem has a grounding")
   wait = if outlook.is_waiting() { "They can't fly" } else { "Their wait is over. It ran" }
-  danger = "{wait} until {full(clear)}, which is {span(clear - takeoff)} after {its_name}.{boat_remark(outlook)}"
+  danger = "{wait} until {full(wait_ends)}, which is {span(wait_ends - takeoff)} after {name_of(ride)}.{boat_remark(outlook)}"
   if outlook.plan.suggestion is not none { return "{danger}{instead(outlook)}" }
   way = planner.first_after_wait(schedule, outlook.party.trip, outlook.now) else return danger
   (first, needed) = (way.seaplane, full(way.earliest_flight))
   "{danger} The first seaplane they may take is {first.name} on {full(first.takeoff)}, for a flight from {needed} on."
+}
+
+fn name_of(ride: Ride) -> Text {
+  match ride {
+    :departure => "the takeoff"
+    :flight => "their flight"
+    :seats(name) => "the takeoff of {name}"
+  }
 }
 
 // This goes by the log as it is now, so it's still true after a dive is removed or the wait
@@ -88,7 +90,7 @@ fn wait_of_leaver(outlook: Outlook) -> Text {
     words.add(" They must not board {trip.flight.number}, {full(trip.flight.departs())}.")
   }
 
-  if outlook.seats_inside_wait is some(held) {
+  if outlook.plan.seats_inside_wait() is some(held) {
     words.add(" Their seats on {held.name}, {full(held.takeoff)}, were inside the wait.")
   }
 

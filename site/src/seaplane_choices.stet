@@ -9,43 +9,51 @@ import ../../share/timetable { Seaplane }
 import ../../src/departures
 import ./outlook { Outlook }
 
-// `clashes` has the boats that would be too late for a party that took this seaplane.
-data Choice { seaplane: Seaplane, verdict: Verdict, clashes: List<Outing> }
+// `verdicts` has what's said of the seaplane, and `clashes` the boats that would be too late for a
+// party that took it.
+data Choice { seaplane: Seaplane, verdicts: List<Verdict>, clashes: List<Outing> }
 
 const shown_at_first = 4
-const too_soon = "Too soon after their latest dive"
 
 fn Choice.new(outlook: Outlook, schedule: Schedule, seaplane: Seaplane) -> Choice {
   trip = outlook.party.trip
+  verdict = planner.judge(schedule, trip, seaplane, outlook.now)
+
+  // The party could board its own seats even though they don't connect, so those get both.
+  has_both = verdict is :lands_too_late and seaplane == outlook.plan.seats_inside_wait()
   Choice {
     seaplane,
-    verdict: planner.judge(schedule, trip, seaplane, outlook.now),
+    verdicts: if has_both { [:too_soon_after_dive, verdict] } else { [verdict] },
     clashes: planner.late_boats(trip, planner.last_dive_for(schedule, seaplane), outlook.now),
   }
 }
 
-// The latest comes first. One that just misses the connection is kept, to answer "why not that?",
-// and so are seats inside the wait, however far they are from the flight.
+fn Choice.works(self) -> Bool { @verdicts.has(:works) }
+
+// The latest comes first. The list runs to the first seaplane that misses the connection, to answer
+// "why not that?", and has seats inside the wait however far they are from the flight.
 fn choices_for(outlook: Outlook, schedule: Schedule) -> List<Choice> {
-  var ahead = planner.candidates(schedule, outlook.party.trip)
-    .map(seaplane => Choice(outlook, schedule, seaplane))
-    .filter(choice => choice.verdict is not :gone)
-  in_time =
-    ahead.find_last_where(choice => choice.verdict is not :lands_too_late).map(at => at + 1) else 0
-  ahead.truncate(in_time + 1)
-  if outlook.seats_inside_wait is some(seats) and seats.takeoff > outlook.now {
-    if ahead.all(choice => choice.seaplane != seats) {
-      ahead.push(Choice(outlook, schedule, seats))
-    }
+  var seaplanes = planner.candidates(schedule, outlook.party.trip)
+  if outlook.plan.seats_inside_wait() is some(seats) and not seaplanes.has(seats) {
+    seaplanes.push(seats)
   }
 
-  ahead.sorted_by(choice => choice.seaplane.takeoff).reversed()
+  ahead = seaplanes
+    .sorted_by(it => it.takeoff)
+    .map(it => Choice(outlook, schedule, it))
+    .filter(it => not it.verdicts.has(:gone))
+  near_miss = ahead.find_last_where(it => not it.verdicts.has(:lands_too_late)).map(at => at + 1) else 0
+  var choices = List<Choice>()
+  for place, choice in reverse ahead {
+    if place <= near_miss or choice.verdicts.has(:too_soon_after_dive) { choices.push(choice) }
+  }
+
+  choices
 }
 
 pub view SeaplaneChoices(outlook: Outlook, schedule: Schedule, may_change: Bool) {
   live decision = calls.deciding_on(outlook.party)
   live choices = choices_for(outlook, schedule)
-  live held = planner.held_seaplane(schedule, outlook.party.trip)
   var shows_all = false
 
   fn confirm(take choice: Choice) {
@@ -69,15 +77,15 @@ pub view SeaplaneChoices(outlook: Outlook, schedule: Schedule, may_change: Bool)
     <ul class="list choices">
       for place, choice in @choices key (choice.seaplane.service_id, choice.seaplane.day) {
         seaplane = choice.seaplane
-        if place >= shown_at_first and not @shows_all and seaplane != @held { continue }
+        if place >= shown_at_first and not @shows_all and seaplane != outlook.plan.seats { continue }
         <li>
           <Description choice={choice} outlook={outlook} schedule={schedule}/>
           if seaplane == outlook.plan.suggestion {
             <span class="badge primary">"Latest that works"</span>
           }
-          if seaplane == @held {
-            <span class="badge" class.success={choice.verdict is :works}>"Confirmed"</span>
-          } else if may_change and choice.verdict is :works {
+          if seaplane == outlook.plan.seats {
+            <span class="badge" class.success={choice.works()}>"Confirmed"</span>
+          } else if may_change and choice.works() {
             <button
               class="small"
               class.primary={seaplane == outlook.plan.suggestion}
@@ -114,20 +122,20 @@ view Description(choice: Choice, outlook: Outlook, schedule: Schedule) {
   seaplane = choice.seaplane
   to_connect = outlook.party.trip.flight.departs() - seaplane.landing
 
-  <div class.muted={choice.verdict is not :works}>
+  <div class.muted={not choice.works()}>
     "{near(seaplane.takeoff, outlook.now)} → {short(seaplane.landing)} · {seaplane.name} "
-    if choice.verdict is :lands_too_late and seaplane == outlook.seats_inside_wait {
-      <small class="danger">"{too_soon} "</small>
+    for place, verdict in choice.verdicts key place {
+      if place > 0 { " " }
+      <small class.danger={verdict is not :works}>
+        match verdict {
+          :works => "{span(to_connect)} to connect · last dive by {near(planner.last_dive_for(schedule, seaplane), outlook.now)}"
+          :lands_too_late => "Lands {span(schedule.connection() - to_connect)} too late to connect"
+          :too_soon_after_dive => "Too soon after their latest dive"
+          :gone => "Has taken off"
+        }
+      </small>
     }
-    <small class.danger={choice.verdict is not :works}>
-      match choice.verdict {
-        :works => "{span(to_connect)} to connect · last dive by {near(planner.last_dive_for(schedule, seaplane), outlook.now)}"
-        :lands_too_late => "Lands {span(schedule.connection() - to_connect)} too late to connect"
-        :too_soon_after_dive => "{too_soon}"
-        :gone => "Has taken off"
-      }
-    </small>
-    if choice.verdict is :works and not choice.clashes.is_empty() {
+    if choice.works() and not choice.clashes.is_empty() {
       <small class="clash">"Clashes with {outing.describe_all(choice.clashes)}"</small>
     }
   </div>
