@@ -1,13 +1,12 @@
 // Works out what a change adds to each party's history. This compares the State before the change
 // with the State after it, so no mutation can forget to warn anyone.
 import server/saved_state { Tx }
-import ../share/effects
-import ../share/party { Flight, Trip }
+import ../share/effects { Effect }
+import ../share/party { Trip }
 import ../share/planner { Plan }
-import ../share/resort_time { day_text, full, span }
 import ../share/schedule { Schedule }
-import ../share/timetable { Listing }
 import ./state { Entry, History, State }
+import ./wording
 
 // The change logs a late dive, or hurts the plan of a party that was on the island or is now.
 pub spec fn hurts_party(before: State, after: State, id: Text, now: Moment) -> Bool {
@@ -66,8 +65,7 @@ pub fn new_entries(before: State, after: State, tx: Tx) -> List<(Text, Entry)> {
   claim every (_, entry) in result { entry.by == tx.user_id and entry.at == tx.now }
 
   (old_schedule, schedule) = (before.schedule(), after.schedule())
-  for_everyone = schedule_change(old_schedule, schedule)
-  now = tx.now.round_down(1m)  // as the page's clock is
+  for_everyone = wording.schedule_change(old_schedule, schedule)
   var entries = List<(Text, Entry)>()
 
   // A party stays on its boats even after its flight, so a change to one is still in its history.
@@ -86,29 +84,47 @@ pub fn new_entries(before: State, after: State, tx: Tx) -> List<(Text, Entry)> {
 
     trip = trip_of(after, id) else continue
     old_trip = trip_of(before, id)
-    own = trip_change(old_trip, trip, before, after)
+    own = wording.trip_change(old_trip, trip, before, after)
     what = own else for_everyone else continue
-    old_plan = old_trip.map(it => match it.stage {
-      :left => plan_at_leaving(before.history, id)
-      else => planner.plan(old_schedule, it, now)
-    })
-
-    has_late_dive = old_trip is some(was)
-      and (was.stage is not :left or trip.takes_dives(tx.now))
-      and effects.has_new_late_dive(schedule, was, trip)
-    was_on_island = old_trip?.stage is some(:staying | :checked_out)
-    effect = if was_on_island or trip.stage is not :left {
-      effects.on_island(old_plan, planner.plan(schedule, trip, now), has_late_dive)
-    } else {
-      effects.after_leaving(old_plan?.departure, has_late_dive)
-    }
-
+    effect = effect_of(old_schedule, old_trip, schedule, trip, before.history, id, tx.now)
     if own is not none or not effect.is_nothing() {
       entries.push((id, Entry { at: tx.now, by: tx.user_id, what, effect }))
     }
   }
 
   entries
+}
+
+// `old_trip` is none for a party that's being added.
+fn effect_of(
+  old_schedule: Schedule,
+  old_trip: Trip?,
+  schedule: Schedule,
+  trip: Trip,
+  history: History,
+  id: Str,
+  now: Moment,
+) -> Effect {
+  minute = now.round_down(1m)  // as the page's clock is
+  has_late_dive = old_trip is some(was) and effects.has_new_late_dive(schedule, was, trip)
+  match (old_trip?.stage, trip.stage) {
+    // It isn't on the island before or after.
+    (none | some(:left), :left) => effects.after_leaving(
+      plan_at_leaving(history, id).departure,
+      has_late_dive and trip.takes_dives(now),
+    )
+    // It's brought back.
+    (some(:left), _) => effects.on_island(
+      plan_at_leaving(history, id),
+      planner.plan(schedule, trip, minute),
+      has_late_dive,
+    )
+    else => effects.on_island(
+      old_trip.map(was => planner.plan(old_schedule, was, minute)),
+      planner.plan(schedule, trip, minute),
+      has_late_dive,
+    )
+  }
 }
 
 pub spec fn has_new_warning(before: History, after: History, id: Text) -> Bool {
@@ -151,103 +167,3 @@ fn plan_at_leaving(history: History, id: Str) -> Plan {
 }
 
 fn trip_of(db: State, id: Str) -> Trip? { db.parties.get(id).map(party => db.trip(id, party)) }
-
-// ## In words
-// Each of these follows a person's name, and is none only if nothing has changed.
-
-fn trip_change(before: Trip?, after: Trip, old_db: State, db: State) -> Text? {
-  claim (result is none) == (before == after)
-
-  was = before else return "added the party, on {flight_text(after.flight)}"
-  if was.flight != after.flight {
-    return "changed the flight from {flight_text(was.flight)} to {flight_text(after.flight)}"
-  }
-
-  if was.confirmed != after.confirmed {
-    seaplane = after.confirmed else return "released their seats"
-    return "confirmed {seaplane.name}, {full(seaplane.takeoff)}"
-  }
-
-  if was.boats != after.boats { return boat_change(was, after, old_db, db) }
-  if was.dive_ends != after.dive_ends { return dive_change(was.dive_ends, after.dive_ends) }
-  if was.stage == after.stage { return none }
-  match after.stage {
-    :staying => "undid the checkout"
-    :checked_out => if was.stage is :left { "brought them back" } else { "checked them out" }
-    :left => "marked them as left"
-  }
-}
-
-fn flight_text(flight: Flight) -> Text { "{flight.number}, {full(flight.departs())}" }
-
-fn dive_change(before: [Moment], after: [Moment]) -> Text {
-  if one_more_in(after, before) is some(ended) { return "logged a dive that ended {full(ended)}" }
-  if one_more_in(before, after) is some(ended) {
-    return "removed the dive that ended {full(ended)}"
-  }
-
-  "changed the dive log"
-}
-
-fn boat_change(before: Trip, after: Trip, old_db: State, db: State) -> Text {
-  match (one_more_in(before.boats, after.boats), one_more_in(after.boats, before.boats)) {
-    (some(was), some(changed)) =>
-      "changed {was.description()}, which is now {changed.description()}"
-    (some(was), none) if db.boats.has(was.boat_id) => "took them off {was.description()}"
-    (some(was), none) => match one_more_in(after.dive_ends, before.dive_ends) {
-      some(ended) => "logged {was.description()}, with a dive that ended {full(ended)}"
-      none if logs_any_dive(old_db, db) => "logged {was.description()}, without them"
-      none => "canceled {was.description()}"
-    }
-    (none, some(added)) => "booked them on {added.description()}"
-    (none, none) => "changed their boats"
-  }
-}
-
-fn logs_any_dive(before: State, after: State) -> Bool {
-  not after.dives.all_changes(before.dives, (_, _, _) => false)
-}
-
-fn one_more_in<T: Equal + Copy + Owned>(more: [T], fewer: [T]) -> T? {
-  more.first_where(item => more.count(it => it == item) > fewer.count(it => it == item))
-}
-
-fn schedule_change(before: Schedule, after: Schedule) -> Text? {
-  claim (result is none) == (before == after)
-
-  if before.dive_wait != after.dive_wait {
-    return "set the wait after diving to {span(after.wait())}"
-  }
-
-  if before.transfer != after.transfer {
-    return "set {span(after.connection())} to connect and {span(after.checkout_lead())} to check out"
-  }
-
-  if before.listings == after.listings {
-    none
-  } else {
-    timetable_change(before.listings, after.listings)
-  }
-}
-
-fn timetable_change(before: [Listing], after: [Listing]) -> Text {
-  match (one_more_in(before, after), one_more_in(after, before)) {
-    (some(was), some(changed)) => listing_change(was, changed)
-    (some(was), none) => "took {was.service.name} off the timetable"
-    (none, some(added)) => "added {added.service.name} to the timetable"
-    (none, none) => "changed the timetable"
-  }
-}
-
-fn listing_change(was: Listing, changed: Listing) -> Text {
-  name = changed.service.name
-  if one_more_in(changed.canceled_on, was.canceled_on) is some(day) {
-    return "canceled {name} on {day_text(day)}"
-  }
-
-  if one_more_in(was.canceled_on, changed.canceled_on) is some(day) {
-    return "restored {name} on {day_text(day)}"
-  }
-
-  "changed {name} in the timetable"
-}

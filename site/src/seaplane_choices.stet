@@ -42,7 +42,8 @@ fn choices_for(outlook: Outlook, schedule: Schedule) -> List<Choice> {
     .sorted_by(it => it.takeoff)
     .map(it => Choice(outlook, schedule, it))
     .filter(it => not it.verdicts.has(:gone))
-  near_miss = ahead.find_last_where(it => not it.verdicts.has(:lands_too_late)).map(at => at + 1) else 0
+  near_miss =
+    ahead.find_last_where(it => not it.verdicts.has(:lands_too_late)).map(at => at + 1) else 0
   var choices = List<Choice>()
   for place, choice in reverse ahead {
     if place <= near_miss or choice.verdicts.has(:too_soon_after_dive) { choices.push(choice) }
@@ -77,7 +78,9 @@ pub view SeaplaneChoices(outlook: Outlook, schedule: Schedule, may_change: Bool)
     <ul class="list choices">
       for place, choice in @choices key (choice.seaplane.service_id, choice.seaplane.day) {
         seaplane = choice.seaplane
-        if place >= shown_at_first and not @shows_all and seaplane != outlook.plan.seats { continue }
+        if place >= shown_at_first and not @shows_all and seaplane != outlook.plan.seats {
+          continue
+        }
         <li>
           <Description choice={choice} outlook={outlook} schedule={schedule}/>
           if seaplane == outlook.plan.suggestion {
