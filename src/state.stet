@@ -1,5 +1,5 @@
-// What the server saves, and the rules that it follows. Rows are held in memory, and each change is
-// synced to a log on disk before the reply is sent.
+// What the server saves, and how it's read. Rows are held in memory, and each change is synced to a
+// log on disk before the reply is sent.
 import time { Date }
 import server/members
 import server/private_rows { Private }
@@ -9,11 +9,11 @@ import ../share/boat { Boat, Booking }
 import ../share/effects { Effect }
 import ../share/outing { Outing }
 import ../share/party { DiveSite, Flight, Guests, Stage, Trip }
-import ../share/planner
 import ../share/roles { Role }
 import ../share/schedule { DiveWait, Schedule, Transfer }
 import ../share/timetable { Listing, Seaplane, Service }
 import ./recording
+import ./rules
 
 // A form shows the message that follows each `where`.
 pub type UserName = Text
@@ -162,7 +162,7 @@ pub fn State.ids_on_boats(self) -> List<Text> {
 
 pub fn State.is_on_a_boat(self, party_id: Str) -> Bool { not @outings_of(party_id).is_empty() }
 
-fn State.outings_of(self, party_id: Str) -> List<Outing> {
+pub fn State.outings_of(self, party_id: Str) -> List<Outing> {
   claim every it: Outing {
     result.has(it)
       == (@boats.row(it.boat_id) is some(row)
@@ -242,170 +242,79 @@ pub State is saved_state.Stored {
   // This runs after every change, whichever mutation made it. If a rule is broken, nothing is
   // saved. Each `proved require` has `stet prove` show that no mutation can break its rule.
   fn rules(before: State, after: State, edit tx: saved_state.Tx) {
+    // A new table won't compile until it's listed here, so that it isn't left without a rule.
     State {
-      names,
-      account_revisions,
-      parties,
-      dives,
-      services,
-      transfer,
-      dive_wait,
-      history,
-      acknowledged,
-      boats,
+      names: _,
+      account_revisions: _,
+      parties: _,
+      dives: _,
+      services: _,
+      transfer: _,
+      dive_wait: _,
+      history: _,
+      acknowledged: _,
+      boats: _,
     } = after
 
-    only_own_name = names.all_changes(before.names, (member_id, _, _) => member_id == tx.user_id)
     tx.guard_rule(
       "only a manager can set someone else's name",
-      only_own_name or tx.role >= Role.manager.rank,
+      rules.only_managers_name_others(before, after, tx),
     )
 
-    is_desk = tx.role == Role.front_desk.rank
-    only_the_desk = parties.all_changes(before.parties, (_, _, _) => is_desk)
-      and services.all_changes(before.services, (_, _, _) => is_desk)
-      and (is_desk or transfer == before.transfer)
-    kept_desk = tx.keeps_rule("only the front desk changes flights and seaplanes", only_the_desk)
-    proved require kept_desk
-
-    is_dive_center = tx.role == Role.dive_center.rank
-    only_the_dive_center = dives.all_changes(before.dives, (_, _, _) => is_dive_center)
-      and boats.all_changes(before.boats, (_, _, _) => is_dive_center)
-      and (is_dive_center or dive_wait == before.dive_wait)
-    kept_dives =
-      tx.keeps_rule("only the dive center changes dives, boats and the wait", only_the_dive_center)
-    proved require kept_dives
-
-    is_revised = parties.all_changes(
-      before.parties,
-      (_, old_row, new_row) => is_raised(old_row?.revision, new_row?.revision),
+    only_desk_changes_flights = tx.keeps_rule(
+      "only the front desk changes flights and seaplanes",
+      rules.only_desk_changes_flights(before, after, tx),
     )
-      and services.all_changes(
-        before.services,
-        (_, old_row, new_row) => is_raised(old_row?.revision, new_row?.revision),
-      )
-      and boats.all_changes(
-        before.boats,
-        (_, old_row, new_row) => is_raised(old_row?.revision, new_row?.revision),
-      )
-      and account_revisions.all_changes(
-        before.account_revisions,
-        (_, was, now) => now is not none and is_raised(was, now),
-      )
-      and (transfer == before.transfer or transfer.revision > before.transfer.revision)
-      and (dive_wait == before.dive_wait or dive_wait.revision > before.dive_wait.revision)
-    kept_revisions = tx.keeps_rule("each change raises its record's revision", is_revised)
-    proved require kept_revisions
+    proved require only_desk_changes_flights
 
-    confirms_what_works = parties.all_changes(before.parties, (id, old_row, new_row) => {
-      party = new_row else return true
-      seaplane = party.confirmed else return true
-      old_row?.confirmed == seaplane or may_be_confirmed(after, id, party, seaplane, tx.now)
-    })
+    only_dive_center_changes_dives = tx.keeps_rule(
+      "only the dive center changes dives, boats and the wait",
+      rules.only_dive_center_changes_dives(before, after, tx),
+    )
+    proved require only_dive_center_changes_dives
 
-    kept_seaplanes = tx.keeps_rule("only a seaplane that works is confirmed", confirms_what_works)
-    proved require kept_seaplanes
+    revisions_rise =
+      tx.keeps_rule("each change raises its record's revision", rules.revisions_rise(before, after))
+    proved require revisions_rise
 
-    books_in_time = boats.all_changes(before.boats, (_, old_row, new_row) => {
-      booking = new_row?.booking else return true
-      booking.party_ids.all(id => {
-        old_row?.booking is some(was) and was.party_ids.has(id) and booking.ends() <= was.ends()
-          or may_be_booked(after, id, booking.ends(), tx.now)
-      })
-    })
+    confirmed_seaplanes_work = tx.keeps_rule(
+      "only a seaplane that works is confirmed",
+      rules.confirmed_seaplanes_work(before, after, tx),
+    )
+    proved require confirmed_seaplanes_work
 
-    kept_bookings =
-      tx.keeps_rule("nobody is put on a boat that ends after their last dive", books_in_time)
-    proved require kept_bookings
+    boats_end_in_time = tx.keeps_rule(
+      "nobody is put on a boat that ends after their last dive",
+      rules.boats_end_in_time(before, after, tx),
+    )
+    proved require boats_end_in_time
 
-    keeps_divers = parties.all_changes(before.parties, (id, _, new_row) => {
-      new_row is not none or not dives.has(id) and not after.is_on_a_boat(id)
-    })
+    divers_are_never_deleted = tx.keeps_rule(
+      "a party that has dived or is on a boat isn't deleted",
+      rules.divers_are_never_deleted(before, after),
+    )
+    proved require divers_are_never_deleted
 
-    kept_divers =
-      tx.keeps_rule("a party that has dived or is on a boat isn't deleted", keeps_divers)
-    proved require kept_divers
+    leavers_only_come_back = tx.keeps_rule(
+      "a party that has left can only be brought back",
+      rules.leavers_only_come_back(before, after),
+    )
+    proved require leavers_only_come_back
 
-    leaves_leavers = parties.all_changes(before.parties, (_, old_row, new_row) => {
-      was = old_row else return true
-      was.stage is not :left
-        or new_row is some(party)
-          and party == Party { ..was, revision: party.revision, stage: party.stage }
-    })
+    dives_are_final_once_flown = tx.keeps_rule(
+      "a party's dives are final once it has left and flown",
+      rules.dives_are_final_once_flown(before, after, tx),
+    )
+    proved require dives_are_final_once_flown
 
-    kept_leavers = tx.keeps_rule("a party that has left can only be brought back", leaves_leavers)
-    proved require kept_leavers
+    history_only_grows =
+      tx.keeps_rule("the history is never rewritten", rules.history_only_grows(before, after, tx))
+    proved require history_only_grows
 
-    leaves_flown = dives.all_changes(before.dives, (id, _, _) => {
-      parties.get(id) is some(party)
-        and (party.stage is not :left or tx.now < party.flight.departs())
-    })
-
-    kept_flown = tx.keeps_rule("a party's dives are final once it has left and flown", leaves_flown)
-    proved require kept_flown
-
-    // An entry is never edited or removed, or made in someone else's name or for another time.
-    only_grows = history.all_changes(before.history, (_, old_row, new_row) => {
-      old_row is none and new_row?.by == tx.user_id and new_row?.at == tx.now
-    })
-
-    kept_history = tx.keeps_rule("the history is never rewritten", only_grows)
-    proved require kept_history
-
-    for_own_team = acknowledged.all_changes(before.acknowledged, ((_, rank), old_row, new_row) => {
-      old_row is none and rank == tx.role and new_row == tx.user_id
-    })
-
-    kept_teams = tx.keeps_rule("a team acknowledges a warning only for itself", for_own_team)
-    proved require kept_teams
+    teams_acknowledge_for_themselves = tx.keeps_rule(
+      "a team acknowledges a warning only for itself",
+      rules.teams_acknowledge_for_themselves(before, after, tx),
+    )
+    proved require teams_acknowledge_for_themselves
   }
-}
-
-// This reads the rows for itself, so that a slip in the planner or in `State.trip` can't fool the
-// rule as well as the mutation.
-fn may_be_confirmed(db: State, id: Str, party: Party, seaplane: Seaplane, now: Moment) -> Bool {
-  claim result == planner.is_workable(db.schedule(), db.trip(id, party), seaplane, now)
-
-  row = db.services.get(seaplane.service_id) else return false
-  (listing, log) = (row.listing(seaplane.service_id), db.dives.get(id) else [])
-  listing.flies_on(seaplane.day)
-    and listing.seaplane_on(seaplane.day) == seaplane
-    and now < seaplane.takeoff
-    and seaplane.landing + 1m * db.transfer.connection_minutes <= party.flight.departs()
-    and log.all(dive => dive.ended + 1h * db.dive_wait.hours <= seaplane.takeoff)
-    and (party.stage is :left or is_past_boats(db, id, seaplane, now))
-}
-
-// The seaplane takes off at least the full wait after each of the party's boats that's out.
-fn is_past_boats(db: State, id: Str, seaplane: Seaplane, now: Moment) -> Bool {
-  claim result == every it in db.outings_of(id) {
-    now < it.leaves or seaplane.takeoff - it.ends >= 1h * db.dive_wait.hours
-  }
-
-  prove every boat_id: Text {
-    if db.boats.row(boat_id) is some(row) and row.booking.party_ids.has(id) {
-      db.outings_of(id).has(row.booking.outing(boat_id))
-    }
-  }
-
-  db.boats.all().to_list().all(((boat_id, row)) => {
-    outing = row.booking.outing(boat_id)
-    not row.booking.party_ids.has(id)
-      or now < outing.leaves
-      or seaplane.takeoff - outing.ends >= 1h * db.dive_wait.hours
-  })
-}
-
-// This counts forward from the boat to the takeoff, apart from the mutations' own check.
-fn may_be_booked(db: State, id: Str, ends: Moment, now: Moment) -> Bool {
-  claim result == db.may_join(id, ends, now)
-
-  party = db.parties.get(id) else return false
-  departure = planner.plan(db.schedule(), party.bare_trip(), now).departure else return false
-  party.stage is :staying and departure.seaplane.takeoff - ends >= 1h * db.dive_wait.hours
-}
-
-// A revision is none before its row is added, and after it's removed.
-fn is_raised(before: Int?, after: Int?) -> Bool {
-  if before is some(earlier) and after is some(later) { later > earlier } else { true }
 }

@@ -1,7 +1,13 @@
 // These tests break each rule in `State.rules` on purpose. The mutations never do, so nothing else
 // would notice if a rule were weakened or removed. The same works for a rule that you add.
+import server/private_rows { Private }
+import ../share/boat { Booking }
+import ../share/effects { Effect }
+import ../share/party { Guests, Stage }
 import ../share/planner { flying_home, three_a_day }
 import ../share/resort_time { clock, march, march_at }
+import ../share/schedule { DiveWait, Transfer }
+import ./state { BoatRow, Dive, Entry, ServiceRow }
 
 // The Satos fly at 18:00 on Thursday, so the 11:30 seaplane is their last.
 fn sample_state() -> State {
