@@ -107,8 +107,8 @@ const for_looking = """
   /_calls/account/* /_calls/live /_calls/scheduling/current /_calls/dives/of_party
   /_calls/dives/recent /_calls/history/of_party /_calls/history/warnings /_calls/parties/one
   /_calls/parties/on_island /_calls/parties/recently_left /_calls/parties/time_now
-  /_calls/history/warned_leavers /_calls/parties/in_transit /_calls/boats/booked
-  /_calls/boats/leavers
+  /_calls/boats/booked /_calls/leavers/in_transit /_calls/leavers/on_boats
+  /_calls/leavers/warned_about
   """
 
 const for_the_dive_center = "/_calls/boats/* /_calls/dives/* /_calls/scheduling/set_dive_wait"

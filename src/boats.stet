@@ -8,7 +8,6 @@ import ../share/resort_time { ClockTime }
 import ../share/roles { Role }
 import ./access
 import ./dives { PartyIds }
-import ./parties { ListedParty }
 import ./state { BoatRow, State }
 
 // The earliest end comes first.
@@ -21,16 +20,6 @@ export query booked(_user: User, db: State) -> List<Boat> {
     and every i in 1..result.size { result[i - 1].booking.ends() <= result[i].booking.ends() }
 
   db.boats.all().map(row => row.value().boat(row.key())).sorted_by(it => it.booking.ends())
-}
-
-// The parties that have left, and are still on a boat.
-export query leavers(user: User, db: State) -> List<ListedParty> {
-  claim succeeds and every id: Text {
-    (any it in result { it.id == id }) == (db.has_left(id) and db.ids_on_boats().has(id))
-  }
-
-  ids = db.ids_on_boats().filter(id => db.parties.get(id)?.stage is some(:left))
-  parties.all_listed(user, db, ids)
 }
 
 export mutation book(user: User, edit db: State, edit tx: Tx, booking: Booking) -> Text {

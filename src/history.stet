@@ -5,7 +5,6 @@ import ../share/effects { Effect }
 import ../share/roles { Role }
 import ./access
 import ./account
-import ./parties { ListedParty }
 import ./state { Entry, State }
 
 pub data EntryKey { party_id: Text, id: Text }
@@ -41,7 +40,7 @@ spec fn waits_for(db: State, entry: EntryKey, team: Role) -> Bool {
     and db.acknowledged.row((entry.id, team.rank)) is none
 }
 
-spec fn is_news_to(user: User, db: State, entry: EntryKey) -> Bool {
+pub spec fn is_news_to(user: User, db: State, entry: EntryKey) -> Bool {
   user.role != Role.dive_center.rank and waits_for(db, entry, :front_desk)
     or user.role != Role.front_desk.rank and waits_for(db, entry, :dive_center)
 }
@@ -79,15 +78,11 @@ export query warnings(user: User, db: State) -> List<Change> {
 }
 
 // The parties that have left, and that some of those warnings are about.
-export query warned_leavers(user: User, db: State) -> List<ListedParty> {
-  claim succeeds and every id: Text {
-    (any it in result { it.id == id })
+pub fn ids_of_warned_leavers(user: User, db: State) -> List<Text> {
+  claim every id: Text {
+    result.has(id)
       == (db.has_left(id)
         and any entry: EntryKey { entry.party_id == id and is_news_to(user, db, entry) })
-  }
-
-  claim succeeds and every it in result {
-    db.parties.row(it.id) is some(party) and it.trip == db.trip(it.id, party)
   }
 
   waiting = waiting_for(user, about_leavers(db))
@@ -102,7 +97,7 @@ export query warned_leavers(user: User, db: State) -> List<ListedParty> {
     db.has_left(change.entry.party_id) and is_news_to(user, db, change.entry)
   }
 
-  parties.all_listed(user, db, waiting.map(change => change.entry.party_id))
+  waiting.map(change => change.entry.party_id)
 }
 
 fn waiting_for(user: User, changes: [Change]) -> List<Change> {

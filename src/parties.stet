@@ -70,16 +70,6 @@ export query on_island(user: User, db: State) -> List<ListedParty> {
   rows.map(((id, party)) => listed(user, db, id, party))
 }
 
-// They've left, and their flights have yet to depart. This isn't run again as time passes, so the
-// page drops each one by its own clock.
-export query in_transit(user: User, db: State, now: Now) -> List<ListedParty> {
-  claim succeeds and every id: Text {
-    (any it in result { it.id == id }) == (db.has_left(id) and db.takes_dives(id, now))
-  }
-
-  all_listed(user, db, db.ids_in_transit(now))
-}
-
 export query recently_left(user: User, db: State) -> List<ListedParty> {
   latest = db.parties.all_by(it => it.left).reversed().limit(recently_left_count)
   latest.map(row => listed(user, db, row.key(), row.value()))

@@ -7,6 +7,7 @@ import ./boats
 import ./departures
 import ./dives
 import ./history
+import ./leavers
 import ./parties
 import ./people
 import ./reset
@@ -27,6 +28,7 @@ pub fn add(edit router: backend.Router) {
   departures.add_routes(edit router)
   dives.add_routes(edit router)
   history.add_routes(edit router)
+  leavers.add_routes(edit router)
   parties.add_routes(edit router)
   people.add_routes(edit router)
   reset.add_routes(edit router)

@@ -12,8 +12,8 @@ import ./problems { LeaverText, ProblemText }
 
 // Broken plans and flights that mustn't be boarded come first, and then the parties that leave
 // soonest.
-pub view Attention(outlooks: List<Outlook>, warnings: List<Change>, schedule: Schedule, me: Me) {
-  live concerned = outlooks
+pub view Attention(watched: List<Outlook>, warnings: List<Change>, schedule: Schedule, me: Me) {
+  live concerned = watched
     .filter(it => has_concerns(it, warnings))
     .sorted_by(it => (not it.is_alarming(), it.leaves()))
 

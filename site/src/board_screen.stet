@@ -3,6 +3,7 @@ import icons { Icon }
 import ../../share/resort_time
 import ../../src/account
 import ../../src/history
+import ../../src/leavers
 import ../../src/parties
 import ../../src/scheduling
 import ./attention { Attention }
@@ -11,15 +12,16 @@ import ./clock
 import ./layout { Shell }
 import ./outlook { Outlook }
 import ./party_form { NewParty }
+import ./roster { Roster }
 
 view BoardScreen() at "/" in Shell {
   live me = await Server.account.me()
   live schedule = await Server.scheduling.current()
   live on_island = await Server.parties.on_island()
   live warnings = await Server.history.warnings()
-  live warned_leavers = await Server.history.warned_leavers()
+  live warned_about = await Server.leavers.warned_about()
   live outlooks = outlook.of_all(@schedule, @on_island, clock.now)
-  live with_warned = outlook.with_leavers(@outlooks, @schedule, @warned_leavers, clock.now)
+  live watched = Roster(@outlooks, @schedule, clock.now, warned_about: @warned_about).watched()
   var is_adding = false
 
   <title>"Departures"</title>
@@ -35,10 +37,10 @@ view BoardScreen() at "/" in Shell {
         </button>
       }
     </header>
-    <Totals outlooks={@outlooks} troubled={@with_warned.count(it => it.is_alarming())}/>
+    <Totals outlooks={@outlooks} troubled={@watched.count(it => it.is_alarming())}/>
   </div>
   if @schedule.listings.is_empty() { <FirstSteps me={@me}/> }
-  <Attention outlooks={@with_warned} warnings={@warnings} schedule={@schedule} me={@me}/>
+  <Attention watched={@watched} warnings={@warnings} schedule={@schedule} me={@me}/>
   <BoardTable outlooks={@outlooks}/>
   if @is_adding {
     <NewParty schedule={@schedule} on.close={@is_adding = false}/>

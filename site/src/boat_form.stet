@@ -10,7 +10,7 @@ import ./layout { Field, FormButtons }
 import ./outlook { Outlook }
 import ./party_picker { PartyPicker, options_for }
 
-pub view NewBoat(outlooks: List<Outlook>, schedule: Schedule, on.close) {
+pub view NewBoat(boaters: List<Outlook>, schedule: Schedule, on.close) {
   var draft = Draft<Booking>.blank()
 
   <dialog.Dialog aria-label="Book a boat" on.close={on.close()}>
@@ -24,12 +24,12 @@ pub view NewBoat(outlooks: List<Outlook>, schedule: Schedule, on.close) {
       }
     >
       <h2>"Book a boat"</h2>
-      <BookingFields booking={edit @draft} outlooks={outlooks}/>
+      <BookingFields booking={edit @draft} boaters={boaters}/>
       if @draft.value() is some(booking) {
         <Obstacles
           party_ids={booking.party_ids}
           ends={booking.ends()}
-          outlooks={outlooks}
+          boaters={boaters}
           schedule={schedule}
         />
       }
@@ -38,7 +38,7 @@ pub view NewBoat(outlooks: List<Outlook>, schedule: Schedule, on.close) {
   </dialog.Dialog>
 }
 
-pub view EditBoat(saved: Boat, outlooks: List<Outlook>, schedule: Schedule, on.close) {
+pub view EditBoat(saved: Boat, boaters: List<Outlook>, schedule: Schedule, on.close) {
   var draft = Draft.of(saved)
 
   <dialog.Dialog aria-label="Edit a boat" on.close={on.close()}>
@@ -51,12 +51,12 @@ pub view EditBoat(saved: Boat, outlooks: List<Outlook>, schedule: Schedule, on.c
       }
     >
       <h2>"Edit the boat"</h2>
-      <BookingFields booking={edit @draft.booking} outlooks={outlooks}/>
+      <BookingFields booking={edit @draft.booking} boaters={boaters}/>
       if @draft.booking.value() is some(booking) {
         <Obstacles
           party_ids={booking.parties_to_check(saved.booking)}
           ends={booking.ends()}
-          outlooks={outlooks}
+          boaters={boaters}
           schedule={schedule}
         />
       }
@@ -75,7 +75,7 @@ pub view BoatIsGone(on.close) {
   </dialog.Dialog>
 }
 
-view BookingFields(edit booking: Draft<Booking>, outlooks: List<Outlook>) {
+view BookingFields(edit booking: Draft<Booking>, boaters: List<Outlook>) {
   fn choose(chosen: [Option]) {
     @booking.party_ids.clear()
     for option in chosen { @booking.party_ids.add().set(option.value) }
@@ -91,8 +91,8 @@ view BookingFields(edit booking: Draft<Booking>, outlooks: List<Outlook>) {
     <PartyPicker
       id="aboard"
       label="Who is on it"
-      offered={outlooks.filter(it => not it.has_left())}
-      chosen={options_for(@booking.party_ids.map(it => Text(it.text())), outlooks)}
+      offered={boaters.filter(it => not it.has_left())}
+      chosen={options_for(@booking.party_ids.map(it => Text(it.text())), boaters)}
       form-part={edit @booking.party_ids}
       on.change={choose(value)}
     />
@@ -100,9 +100,9 @@ view BookingFields(edit booking: Draft<Booking>, outlooks: List<Outlook>) {
 }
 
 // What the server would refuse the booking for.
-view Obstacles(party_ids: List<Text>, ends: Moment, outlooks: List<Outlook>, schedule: Schedule) {
+view Obstacles(party_ids: List<Text>, ends: Moment, boaters: List<Outlook>, schedule: Schedule) {
   live reasons = party_ids.filter_map(id => {
-    outlook = try outlooks.first_where(it => it.id == id)
+    outlook = try boaters.first_where(it => it.id == id)
     obstacle = try boat.obstacle(schedule, outlook.party.trip, ends, outlook.now)
     some("{outlook.party.guests.name} {obstacle}.")
   })

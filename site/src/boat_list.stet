@@ -12,10 +12,10 @@ import ./clock
 import ./dive_log { LogBoat }
 import ./outlook { Outlook }
 
-// `outlooks` has the parties on the island, and those that have left and are still on a boat.
+// `boaters` has the parties on the island, and those that left and are in transit or on a boat.
 pub view BoatList(
   booked: List<Boat>,
-  outlooks: List<Outlook>,
+  boaters: List<Outlook>,
   schedule: Schedule,
   may_change: Bool,
 ) {
@@ -39,7 +39,7 @@ pub view BoatList(
       for boat in booked {
         <BoatRow
           boat={boat}
-          outlooks={outlooks}
+          boaters={boaters}
           may_change={may_change}
           on.edit={@edited_id = boat.id}
           on.log={@being_logged = boat}
@@ -48,21 +48,21 @@ pub view BoatList(
     </ul>
   </section>
   if @is_booking {
-    <NewBoat outlooks={outlooks} schedule={schedule} on.close={@is_booking = false}/>
+    <NewBoat boaters={boaters} schedule={schedule} on.close={@is_booking = false}/>
   }
   if @being_logged is some(opened) {
-    <LogBoat key={opened.id} boat={opened} outlooks={outlooks} on.close={@being_logged = none}/>
+    <LogBoat key={opened.id} boat={opened} boaters={boaters} on.close={@being_logged = none}/>
   }
   if @edited_id is some(id) {
     if booked.first_where(it => it.id == id) is some(saved) {
-      <EditBoat saved={saved} outlooks={outlooks} schedule={schedule} on.close={@edited_id = none}/>
+      <EditBoat saved={saved} boaters={boaters} schedule={schedule} on.close={@edited_id = none}/>
     } else {
       <BoatIsGone on.close={@edited_id = none}/>
     }
   }
 }
 
-view BoatRow(boat: Boat, outlooks: List<Outlook>, may_change: Bool, on.edit, on.log) {
+view BoatRow(boat: Boat, boaters: List<Outlook>, may_change: Bool, on.edit, on.log) {
   live decision = calls.deciding_on(boat)
   live outing = boat.booking.outing(boat.id)
 
@@ -83,7 +83,7 @@ view BoatRow(boat: Boat, outlooks: List<Outlook>, may_change: Bool, on.edit, on.
       <BoatTitle outing={@outing}/>
       <div class="aboard">
         for id in boat.booking.party_ids {
-          outlook = outlooks.first_where(it => it.id == id) else continue
+          outlook = boaters.first_where(it => it.id == id) else continue
           is_too_late = outlook.late_boats().any(it => it.boat_id == boat.id)
           <a class="badge" class.danger={is_too_late} href="/parties/{id}">
             {outlook.party.guests.name}

@@ -13,9 +13,9 @@ FakeServer is Server {
       "/_calls/account/me" =>
         reply(`{"name":"Bo","role":"dive_center","allowed":["log_dives"],"is_on_a_team":true}`)
       "/_calls/scheduling/current" => reply(`{}`)
-      "/_calls/history/warnings" | "/_calls/history/warned_leavers" | "/_calls/parties/on_island"
-        | "/_calls/parties/in_transit" | "/_calls/dives/recent" | "/_calls/boats/booked"
-        | "/_calls/boats/leavers" => reply("[]")
+      "/_calls/history/warnings" | "/_calls/leavers/warned_about" | "/_calls/parties/on_island"
+        | "/_calls/leavers/in_transit" | "/_calls/dives/recent" | "/_calls/boats/booked"
+        | "/_calls/leavers/on_boats" => reply("[]")
       else => TestResponse { status: 503 }
     }
   }

@@ -13,7 +13,7 @@ import ./layout { Field, FormButtons }
 import ./outlook { Outlook }
 import ./party_picker { PartyPicker, options_for }
 
-pub view LogDiveForm(outlooks: List<Outlook>) {
+pub view LogDiveForm(divers: List<Outlook>) {
   var chosen: List<Option> = []
 
   // allow(unchecked-edit): the form only adds a dive, and suggests the time now.
@@ -27,16 +27,16 @@ pub view LogDiveForm(outlooks: List<Outlook>) {
     }
   >
     <h2>"Log a dive"</h2>
-    <DiveFields id="divers" outlooks={outlooks} chosen={edit @chosen} ended={clock.now} site=""/>
+    <DiveFields id="divers" listed={divers} chosen={edit @chosen} ended={clock.now} site=""/>
     <button class="primary">"Log the dive"</button>
   </form>
 }
 
 // `boat` is as it was when the form was filled in from it, so any change since has the save
 // refused.
-pub view LogBoat(boat: Boat, outlooks: List<Outlook>, on.close) {
+pub view LogBoat(boat: Boat, boaters: List<Outlook>, on.close) {
   live decision = calls.deciding_on(boat)
-  var chosen = options_for(boat.booking.party_ids, outlooks)
+  var chosen = options_for(boat.booking.party_ids, boaters)
 
   <dialog.Dialog aria-label="Log this boat" on.close={on.close()}>
     <form
@@ -50,7 +50,7 @@ pub view LogBoat(boat: Boat, outlooks: List<Outlook>, on.close) {
       <h2>"Log this boat"</h2>
       <DiveFields
         id="boat-divers"
-        outlooks={outlooks}
+        listed={boaters}
         chosen={edit @chosen}
         ended={boat.booking.ends()}
         site={boat.booking.site}
@@ -63,7 +63,7 @@ pub view LogBoat(boat: Boat, outlooks: List<Outlook>, on.close) {
 // `ended` and `site` are only what the fields start with.
 view DiveFields(
   id: Literal,
-  outlooks: List<Outlook>,
+  listed: List<Outlook>,
   edit chosen: List<Option>,
   ended: Moment,
   site: Str,
@@ -73,12 +73,12 @@ view DiveFields(
       id={id}
       name="party_ids"
       label="Who dived"
-      offered={outlooks.filter(it => it.party.trip.takes_dives(clock.now))}
+      offered={listed.filter(it => it.party.trip.takes_dives(clock.now))}
       chosen={@chosen}
       on.change={@chosen = value}
     />
   </fieldset>
-  for outlook in outlooks if @chosen.any(it => it.value == outlook.id) and not outlook.may_dive() {
+  for outlook in listed if @chosen.any(it => it.value == outlook.id) and not outlook.may_dive() {
     <p class="alert warning">
       "{outlook.party.guests.name} may no longer dive. If they did, log it all the same."
     </p>

@@ -6,6 +6,7 @@ import ../../src/account
 import ../../src/boats
 import ../../src/dives
 import ../../src/history
+import ../../src/leavers
 import ../../src/parties
 import ../../src/scheduling
 import ./attention { Attention }
@@ -17,20 +18,28 @@ import ./margins { DiveWaitCard }
 import ./outlook { Outlook }
 import ./previews { Resort }
 import ./readings { Countdown, PartyLink, TwoLines }
+import ./roster { Roster }
 
 view DivesScreen() at "/dives" in Shell {
   live me = await Server.account.me()
   live schedule = await Server.scheduling.current()
   live on_island = await Server.parties.on_island()
-  live in_transit = await Server.parties.in_transit()
+  live in_transit = await Server.leavers.in_transit()
+  live on_boats = await Server.leavers.on_boats()
+  live warned_about = await Server.leavers.warned_about()
   live recent = await Server.dives.recent()
   live warnings = await Server.history.warnings()
-  live warned_leavers = await Server.history.warned_leavers()
   live booked = await Server.boats.booked()
-  live booked_leavers = await Server.boats.leavers()
-  live outlooks = outlook.of_all(@schedule, @on_island, clock.now)
-  live divers = outlook.with_leavers(@outlooks, @schedule, @in_transit, clock.now)
-    .filter(it => it.party.trip.takes_dives(clock.now))
+  live islanders = outlook.of_all(@schedule, @on_island, clock.now)
+  live roster = Roster(
+    @islanders,
+    @schedule,
+    clock.now,
+    in_transit: @in_transit,
+    on_boats: @on_boats,
+    warned_about: @warned_about,
+  )
+  live divers = @roster.divers()
   live may_log = @me.allowed.has(:log_dives)
 
   <title>"Diving"</title>
@@ -42,22 +51,17 @@ view DivesScreen() at "/dives" in Shell {
       </p>
     </hgroup>
   </header>
-  <Attention
-    outlooks={outlook.with_leavers(@outlooks, @schedule, @warned_leavers, clock.now)}
-    warnings={@warnings}
-    schedule={@schedule}
-    me={@me}
-  />
+  <Attention watched={@roster.watched()} warnings={@warnings} schedule={@schedule} me={@me}/>
   <BoatList
     booked={@booked}
     schedule={@schedule}
     may_change={@me.allowed.has(:change_boats)}
-    outlooks={outlook.with_leavers(@divers, @schedule, @booked_leavers, clock.now)}
+    boaters={@roster.boaters()}
   />
   <div class="with-aside aside-first">
-    <DiveWindows outlooks={@outlooks}/>
+    <DiveWindows on_island={@islanders}/>
     <div class="stack">
-      if @may_log { <LogDiveForm outlooks={@divers}/> }
+      if @may_log { <LogDiveForm divers={@divers}/> }
       <DiveWaitCard
         resort={Resort { schedule: @schedule, on_island: @on_island }}
         may_change={@me.allowed.has(:set_dive_wait)}
@@ -98,13 +102,13 @@ fn line_of(outlook: Outlook) -> Line {
   }
 }
 
-view DiveWindows(outlooks: List<Outlook>) {
+view DiveWindows(on_island: List<Outlook>) {
   live columns = [
     data_table.column("name", "Party", cell_class: "wrap", also_shows: ["villa"]),
     data_table.column("last_dive", "Time left to dive", searchable: false),
     data_table.column("latest_dive", "Latest dive ended", searchable: false),
   ]
-  live lines = outlooks.map(line_of)
+  live lines = on_island.map(line_of)
   live table = data_table.table(@lines, it => it.id, @columns, default_sort: "last_dive")
 
   <div class="stack board">
@@ -115,7 +119,7 @@ view DiveWindows(outlooks: List<Outlook>) {
       empty="No parties have been entered."
     >
       view cell(line, field) {
-        if outlooks.first_where(it => it.id == line.id) is some(outlook) {
+        if on_island.first_where(it => it.id == line.id) is some(outlook) {
           match field {
             "name" => <PartyLink outlook={outlook}/>
             "last_dive" => <Countdown reading={outlook.last_dive()}/>

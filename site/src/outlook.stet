@@ -42,17 +42,6 @@ pub fn of_all(schedule: Schedule, listed: [ListedParty], now: Moment) -> List<Ou
   listed.map(party => Outlook(schedule, party, now)).sorted_by(it => it.leaves())
 }
 
-// The two lists come from separate calls, so a party that has just left may be in both.
-pub fn with_leavers(
-  on_island: [Outlook],
-  schedule: Schedule,
-  left: [ListedParty],
-  now: Moment,
-) -> List<Outlook> {
-  left_ids = Set.of(left.map(party => party.id))
-  on_island.filter(it => not left_ids.has(it.id)) + of_all(schedule, left, now)
-}
-
 // A party that has no seaplane goes by its flight.
 pub fn Outlook.leaves(self) -> Moment {
   @plan.departure?.seaplane.takeoff else @party.trip.flight.departs()
