@@ -34,19 +34,15 @@ pub spec fn hurts(before: Plan?, after: Plan) -> Bool {
 
 // `before` is none for a party that's being added.
 pub fn between(before: Plan?, after: Plan) -> Effect {
+  // The rules.
   claim result.is_warning() == hurts(before, after)
   claim result.before == before?.departure and result.after == after.departure
 
-  // Nobody's last dive or checkout comes forward, and no plan breaks, without a warning.
-  claim if before?.departure is some(was) and after.departure is some(moved) {
-    if moved.last_dive < was.last_dive or moved.checkout < was.checkout { result.is_warning() }
-  }
-
+  // Second opinions on `hurts`. No plan breaks without a warning, and nobody is warned of nothing.
   claim if before?.problems.is_empty() != false and not after.problems.is_empty() {
     result.is_warning()
   }
 
-  // Nor is anyone warned of nothing.
   claim if before == after { not result.is_warning() }
 
   new_problems = after.problems.filter(problem => before?.problems.has(problem) != true)
@@ -78,6 +74,7 @@ pub spec fn adds_late_dive(schedule: Schedule, before: Trip, after: Trip) -> Boo
 }
 
 pub fn has_new_late_dive(schedule: Schedule, before: Trip, after: Trip) -> Bool {
+  // For the prover.
   claim if timetable.has_unique_ids(schedule.listings) {
     result == adds_late_dive(schedule, before, after)
   }
@@ -89,6 +86,7 @@ pub fn has_new_late_dive(schedule: Schedule, before: Trip, after: Trip) -> Bool 
 // A late dive leaves the plan as it was if the party is on a boat that's out and ends later. That
 // boat may yet be canceled, so the dive is a warning all the same.
 pub fn on_island(before: Plan?, after: Plan, has_late_dive: Bool) -> Effect {
+  // For the prover.
   claim result.is_warning()
     == (hurts(before, after) or has_late_dive and after.wait.ends() is not none)
 
@@ -102,6 +100,7 @@ pub fn on_island(before: Plan?, after: Plan, has_late_dive: Bool) -> Effect {
 
 // Nothing moves the deadlines of a party that has left, and only a late dive warns about it.
 pub fn after_leaving(left_with: Departure?, has_late_dive: Bool) -> Effect {
+  // For the prover.
   claim result.is_warning() == has_late_dive and result.outlasts_leaving() == has_late_dive
 
   setbacks: List<Setback> = if has_late_dive { [:left_inside_wait] } else { [] }
@@ -124,6 +123,8 @@ pub fn Effect.is_nothing(self) -> Bool {
 pub fn have_same_deadlines(one: Departure?, other: Departure?) -> Bool {
   one?.last_dive == other?.last_dive and one?.checkout == other?.checkout
 }
+
+// ## Second opinions on `hurts`
 
 // However broken its plan already was, a party's way home doesn't get worse without a warning.
 pub proof fn a_setback_is_a_warning(

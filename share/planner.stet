@@ -161,6 +161,7 @@ pub fn wait_of(schedule: Schedule, trip: Trip, now: Moment) -> Wait {
 // When the wait begins. The app can't know when a boat's divers surfaced, so until the boat is
 // logged, this goes by its planned end.
 fn latest_dive(trip: Trip, now: Moment) -> Moment? {
+  // For the prover, both.
   claim if result is some(latest) { counts_as_dive(trip, latest, now) }
   claim every ended: Moment {
     if counts_as_dive(trip, ended, now) { result is some(latest) and ended <= latest }
@@ -196,6 +197,7 @@ pub fn last_dive_for(schedule: Schedule, seaplane: Seaplane) -> Moment {
 
 // Every seaplane that's considered for a trip, in the order of takeoff.
 pub fn candidates(schedule: Schedule, trip: Trip) -> List<Seaplane> {
+  // For the prover, both.
   claim every it in result {
     is_in_timetable(schedule.listings, it) and is_near_flight(trip, it)
   }
@@ -213,6 +215,7 @@ pub fn candidates(schedule: Schedule, trip: Trip) -> List<Seaplane> {
 }
 
 pub fn plan(schedule: Schedule, trip: Trip, now: Moment) -> Plan {
+  // The rules. The suggestion works.
   claim if result.suggestion is some(it) { is_workable(schedule, trip, it, now) }
 
   // Nothing in the timetable that works is later, and there's a suggestion if the week has any.
@@ -225,7 +228,30 @@ pub fn plan(schedule: Schedule, trip: Trip, now: Moment) -> Plan {
     }
   }
 
-  // Nobody misses a flight or flies too soon after a dive without a problem being shown.
+  // A dive that ends by the time shown is safe, and any later one isn't.
+  claim if result.departure is some(it) {
+    every ended: Moment {
+      (ended <= it.last_dive) == has_waited(schedule, ended, it.seaplane)
+    }
+  }
+
+  claim if result.departure is some(it) {
+    it.seaplane.takeoff.micros() - it.checkout.micros()
+      == schedule.transfer.checkout_minutes * 60_000_000
+  }
+
+  // The wait, the grounding and the seats that the screens go by are the party's own.
+  claim result.wait == wait_of(schedule, trip, now)
+  claim result.problems.has(:dived_too_late) == (result.grounding is not none)
+  claim every it: Seaplane {
+    if timetable.has_unique_ids(schedule.listings) {
+      (result.seats_inside_wait() == it)
+        == (has_seats_on(schedule, trip, it) and not is_past_every_wait(schedule, trip, it, now))
+    }
+  }
+
+  // Second opinions on `problems_are_real`, which is the rule for the problems. Nobody misses a
+  // flight or flies too soon after a dive without a problem being shown.
   claim if result.problems.is_empty() {
     result.departure is some(it)
       and is_in_timetable(schedule.listings, it.seaplane)
@@ -244,43 +270,11 @@ pub fn plan(schedule: Schedule, trip: Trip, now: Moment) -> Plan {
     }
   }
 
-  // Nor does anyone hold seats inside the wait without being told, whether or not they connect.
-  claim every ended: Moment {
-    if timetable.has_unique_ids(schedule.listings)
-        and counts_as_dive(trip, ended, now)
-        and any it: Seaplane {
-          has_seats_on(schedule, trip, it) and not has_waited(schedule, ended, it)
-        } {
-      result.problems.has(:dived_too_late)
-    }
-  }
-
-  // A dive that ends by the time shown is safe, and any later one isn't.
-  claim if result.departure is some(it) {
-    every ended: Moment {
-      (ended <= it.last_dive) == has_waited(schedule, ended, it.seaplane)
-    }
-  }
-
-  claim if result.departure is some(it) {
-    it.seaplane.takeoff.micros() - it.checkout.micros()
-      == schedule.transfer.checkout_minutes * 60_000_000
-  }
-
-  claim result.wait == wait_of(schedule, trip, now)
-  claim result.problems.has(:dived_too_late) == (result.grounding is not none)
-  claim every it: Seaplane {
-    if timetable.has_unique_ids(schedule.listings) {
-      (result.seats_inside_wait() == it)
-        == (has_seats_on(schedule, trip, it) and not is_past_every_wait(schedule, trip, it, now))
-    }
-  }
-
   choose(schedule, trip, candidates(schedule, trip), now)
 }
 
 fn choose(schedule: Schedule, trip: Trip, seaplanes: [Seaplane], now: Moment) -> Plan {
-  // The suggestion is one of these, and nothing later works. There's none only if nothing works.
+  // For the prover. The suggestion is one of these, and nothing later works.
   claim if result.suggestion is some(it) { seaplanes.has(it) }
   claim every other in seaplanes {
     if other.takeoff > now and is_safe(schedule, trip, other, now) {
@@ -382,6 +376,7 @@ pub fn late_boats(trip: Trip, last_dive: Moment?, now: Moment) -> List<Outing> {
 
 // This goes by just the flight and the party's seats, and not by what's suggested.
 pub fn is_late_dive(schedule: Schedule, trip: Trip, ended: Moment) -> Bool {
+  // For the prover.
   claim if timetable.has_unique_ids(schedule.listings) {
     result == flies_too_soon_after(schedule, trip, ended)
   }

@@ -86,8 +86,10 @@ pub fn Listing.seaplane_on(self, day: Date) -> Seaplane {
 }
 
 pub fn Listing.flies_on(self, day: Date) -> Bool {
-  claim if @canceled_on.has(day) { not result }
   claim result == is_flown_by(@service, @canceled_on, @seaplane_on(day))
+
+  // Second opinion on `is_flown_by`.
+  claim if @canceled_on.has(day) { not result }
 
   @service.is_scheduled_on(day) and not @canceled_on.has(day)
 }
@@ -117,6 +119,7 @@ pub fn flying(listings: [Listing], first: Date, last: Date) -> List<Seaplane> {
 }
 
 fn add_flying_on(edit seaplanes: List<Seaplane>, listings: [Listing], day: Date) {
+  // For the prover.
   claim every it: Seaplane {
     seaplanes.has(it)
       == ((old seaplanes).has(it) or is_in_timetable(listings, it) and it.day == day)

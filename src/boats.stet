@@ -53,6 +53,14 @@ export mutation update(
       and any Edit<Boat>.over returned typed { now.booking == typed.booking }
   }
 
+  // For the prover, which needs this for `rules.boats_end_in_time`.
+  claim if succeeds and (old db).boats.row(id) is some(was) {
+    every party_id in result.booking.party_ids {
+      was.booking.party_ids.has(party_id) and result.booking.ends() <= was.booking.ends()
+        or db.may_join(party_id, result.booking.ends(), old tx.now)
+    }
+  }
+
   was = access.boat_to_change(db, tx, id)
   booking = change.over(was.boat(id)).booking
   if booking.ends() != was.booking.ends() { check_is_ahead(booking.ends(), tx.now) }

@@ -100,7 +100,7 @@ export mutation set_stage(
       and db.parties.row(seen.value.id) == Party { ..was, revision: was.revision + 1, stage }
   }
 
-  // main.stet claims this of every change, and its proof relies on this line.
+  // For the prover, which needs this for main.stet's claim about every change.
   claim if succeeds { old_screens.is_enough_to_ask(asked, old db, db, old tx.now) }
 
   id = seen.value.id

@@ -79,6 +79,7 @@ export query warnings(user: User, db: State) -> List<Change> {
 
 // The parties that have left, and that some of those warnings are about.
 pub fn ids_of_warned_leavers(user: User, db: State) -> List<Text> {
+  // For the prover.
   claim every id: Text {
     result.has(id)
       == (db.has_left(id)
@@ -106,6 +107,7 @@ fn waiting_for(user: User, changes: [Change]) -> List<Change> {
 }
 
 fn about_leavers(db: State) -> List<Change> {
+  // For the prover.
   claim every change: Change {
     result.has(change)
       == (db.has_left(change.entry.party_id)
@@ -122,6 +124,7 @@ fn about_leavers(db: State) -> List<Change> {
 }
 
 fn changes_to(db: State, party_id: Str) -> List<Change> {
+  // For the prover.
   claim every change: Change {
     result.has(change)
       == (change.entry.party_id == party_id
@@ -136,6 +139,7 @@ fn changes_to(db: State, party_id: Str) -> List<Change> {
 }
 
 fn change_of(db: State, key: EntryKey, entry: Entry) -> Change {
+  // For the prover, both.
   claim result.entry == key and result.effect == entry.effect
   claim every team: Role {
     result.acknowledgments.any(it => it.by is none and it.team == team)

@@ -20,6 +20,7 @@ pub data Passenger { key id: Text, revision: Int }
 const owner = "resort"
 
 pub fn listed(user: User, db: State, id: Str, party: Party) -> ListedParty {
+  // For the prover.
   claim result.id == id and result.revision == party.revision and result.trip == db.trip(id, party)
 
   guests = access.guests(user, party)
@@ -28,6 +29,7 @@ pub fn listed(user: User, db: State, id: Str, party: Party) -> ListedParty {
 
 // A party whose id is given twice is listed once.
 pub fn all_listed(user: User, db: State, ids: [Text]) -> List<ListedParty> {
+  // For the prover, all three.
   claim succeeds == every id in ids { db.parties.row(id) is not none }
   claim if succeeds {
     every id: Text {
@@ -143,7 +145,7 @@ export mutation update_with_others(
   named: Seen<List<Passenger>>,
   change: Edit<Details>,
 ) -> Details {
-  // The party's own flight is saved as it was typed, and its seats and its checkout are left alone.
+  // The rule for the party itself. Its flight is saved as typed, and its seats and checkout stay.
   claim if succeeds {
     (old db).parties.row(id) is some(before)
       and db.parties.row(id) is some(now)
@@ -153,7 +155,8 @@ export mutation update_with_others(
       and any Edit<Details>.over returned typed { now.flight == typed.flight }
   }
 
-  // Each of the others on the flight gets the new date and time, and nothing else changes.
+  // The rule for who moves. Each of the others on the flight gets the new date and time, and
+  // nothing else changes.
   claim if succeeds and (old db).parties.row(id) is some(edited) {
     every other: Text {
       if other != id {
@@ -167,8 +170,8 @@ export mutation update_with_others(
     }
   }
 
-  // A party on another flight, or one that has left, is never moved. A flight that departs at
-  // another moment is another flight, whatever its number.
+  // Second opinion that `has_to_move` takes in no more than it should. A party that has left, or
+  // whose flight departs at another moment, is never moved, even by a call that then fails.
   claim every other: Text {
     if other != id
         and (old db).parties.row(other) is some(party)
@@ -180,7 +183,8 @@ export mutation update_with_others(
     }
   }
 
-  // Unless it's a rebooking, nobody is left counting down to the old time.
+  // Second opinion that it leaves nobody out. Unless it's a rebooking, nobody is left counting
+  // down to the old time.
   claim if succeeds and (old db).parties.row(id) is some(edited) {
     every other: Text {
       if db.parties.row(other) is some(party)
@@ -193,7 +197,7 @@ export mutation update_with_others(
     }
   }
 
-  // The claims in main.stet about every change rely on these two lines.
+  // For the prover, which needs these two for main.stet's claims about every change.
   claim if succeeds { old_screens.keeps_stages(old db, db) }
   claim if succeeds { old_screens.saw_any_changed_party(old db, db) }
 

@@ -41,10 +41,19 @@ spec fn warns(entries: [(Text, Entry)], id: Text) -> Bool {
 
 // Returns each new entry with its party's id.
 pub fn new_entries(before: State, after: State, tx: Tx) -> List<(Text, Entry)> {
+  // For the prover, these three. The rules are on `State.add_to_change` and in rules.stet.
   claim every id: Text { warns(result, id) == hurts_party(before, after, id, tx.now) }
 
-  // Wherever a party is, no dive has it flying inside its wait without a warning, unless the log
-  // already had one as late.
+  claim every (id, entry) in result {
+    if before.has_left(id) and after.has_left(id) and entry.effect.is_warning() {
+      entry.effect.outlasts_leaving()
+    }
+  }
+
+  claim every (_, entry) in result { entry.by == tx.user_id and entry.at == tx.now }
+
+  // Second opinions on `hurts_party`. Wherever a party is, no dive has it flying inside its wait
+  // without a warning, unless the log already had one as late.
   claim every id: Text {
     if after.takes_dives(id, tx.now) and logs_late_dive(before, after, id) { warns(result, id) }
   }
@@ -55,14 +64,6 @@ pub fn new_entries(before: State, after: State, tx: Tx) -> List<(Text, Entry)> {
       plan_of(after, id, tx.now)?.problems.is_empty() == true or warns(result, id)
     }
   }
-
-  claim every (id, entry) in result {
-    if before.has_left(id) and after.has_left(id) and entry.effect.is_warning() {
-      entry.effect.outlasts_leaving()
-    }
-  }
-
-  claim every (_, entry) in result { entry.by == tx.user_id and entry.at == tx.now }
 
   (old_schedule, schedule) = (before.schedule(), after.schedule())
   for_everyone = wording.schedule_change(old_schedule, schedule)
@@ -141,6 +142,7 @@ spec fn only_adds(before: History, after: History, entries: [(Text, Entry)]) -> 
 }
 
 pub fn add_entries(edit history: History, entries: [(Text, Entry)], edit tx: Tx) {
+  // For the prover, all three.
   claim every id: Text {
     has_new_warning(old history, history, id) == warns(entries, id)
   }

@@ -69,6 +69,7 @@ pub fn confirmed_seaplanes_work(before: State, after: State, tx: Tx) -> Bool {
 // This reads the rows for itself, so that a slip in the planner or in `State.trip` can't fool the
 // rule as well as the mutation.
 fn may_be_confirmed(db: State, id: Str, party: Party, seaplane: Seaplane, now: Moment) -> Bool {
+  // Second opinion on `is_workable`.
   claim result == planner.is_workable(db.schedule(), db.trip(id, party), seaplane, now)
 
   row = db.services.get(seaplane.service_id) else return false
@@ -83,6 +84,7 @@ fn may_be_confirmed(db: State, id: Str, party: Party, seaplane: Seaplane, now: M
 
 // The seaplane takes off at least the full wait after each of the party's boats that's out.
 fn is_past_boats(db: State, id: Str, seaplane: Seaplane, now: Moment) -> Bool {
+  // For the prover.
   claim result == every it in db.outings_of(id) {
     now < it.leaves or seaplane.takeoff - it.ends >= 1h * db.dive_wait.hours
   }
@@ -115,6 +117,7 @@ pub fn boats_end_in_time(before: State, after: State, tx: Tx) -> Bool {
 
 // This counts forward from the boat to the takeoff, apart from the mutations' own check.
 fn may_be_booked(db: State, id: Str, ends: Moment, now: Moment) -> Bool {
+  // Second opinion on `may_join`.
   claim result == db.may_join(id, ends, now)
 
   party = db.parties.get(id) else return false

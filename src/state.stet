@@ -61,6 +61,7 @@ pub data BoatIndexes { aboard: store.Index<Text> }
 
 pub BoatIndexes is store.Indexes<Text, BoatRow> {
   fn add_keys(edit self, _id: Text, row: BoatRow) {
+    // For the prover.
     claim every id: Text {
       @aboard.has(id) == ((old @aboard).has(id) or row.booking.party_ids.has(id))
     }
@@ -126,6 +127,7 @@ pub spec fn State.is_on_island(self, id: Str) -> Bool {
 pub spec fn State.has_left(self, id: Str) -> Bool { @parties.row(id)?.stage is some(:left) }
 
 pub fn State.ids_on_island(self) -> List<Text> {
+  // For the prover.
   claim every id: Text { result.has(id) == @is_on_island(id) }
 
   @parties.all_by(it => it.on_island).keys()
@@ -138,6 +140,7 @@ pub spec fn State.takes_dives(self, id: Str, now: Moment) -> Bool {
 
 // The parties that have left, and whose flights have yet to depart.
 pub fn State.ids_in_transit(self, now: Moment) -> List<Text> {
+  // For the prover.
   claim every id: Text {
     result.has(id) == (@takes_dives(id, now) and not @is_on_island(id))
   }
@@ -146,6 +149,7 @@ pub fn State.ids_in_transit(self, now: Moment) -> List<Text> {
 }
 
 pub fn State.dives_of(self, party_id: Str) -> List<Dive> {
+  // For the prover.
   claim result == (@dives.row(party_id) else [])
 
   @dives.get(party_id) else []
@@ -153,6 +157,7 @@ pub fn State.dives_of(self, party_id: Str) -> List<Dive> {
 
 // A party that's on several boats is here more than once.
 pub fn State.ids_on_boats(self) -> List<Text> {
+  // For the prover.
   claim every id: Text {
     result.has(id) == any boat_id: Text { @boats.row(boat_id)?.booking.party_ids.has(id) == true }
   }
@@ -234,6 +239,7 @@ pub State is saved_state.Stored {
       }
     }
 
+    // It changes nothing but the history.
     claim identical(after, State { ..old after, history: after.history })
 
     recording.add_entries(edit after.history, recording.new_entries(before, after, tx), edit tx)

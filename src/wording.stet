@@ -7,6 +7,7 @@ import ../share/timetable { Listing }
 import ./state { State }
 
 pub fn trip_change(before: Trip?, after: Trip, old_db: State, db: State) -> Text? {
+  // For the prover.
   claim (result is none) == (before == after)
 
   was = before else return "added the party, on {flight_text(after.flight)}"
@@ -64,6 +65,7 @@ fn one_more_in<T: Equal + Copy + Owned>(more: [T], fewer: [T]) -> T? {
 }
 
 pub fn schedule_change(before: Schedule, after: Schedule) -> Text? {
+  // For the prover.
   claim (result is none) == (before == after)
 
   if before.dive_wait != after.dive_wait {
