@@ -39,12 +39,12 @@
 - A new resort has 180 minutes to connect, and checks guests out 60 minutes before takeoff. A margin that's met to the minute is met.
 - The wait after diving starts at 24 hours, and can be 12 to 72, so that a slip such as 2 for 24 is refused.
 - A flight that has already gone can't be entered. One that no seaplane works for can, and the party is marked as having a problem.
-- A dive can't be logged before it has ended. One that ended over a week ago is refused, as a likely slip in the date.
+- A dive that ended over a week ago is refused, as a likely slip in the date.
 
 ### Seaplanes
-- A seaplane is looked for on the day of the flight and the seven days before, so an early flight gets one on the day before, and a night in Malé.
+- A flight that's too early for that day's seaplanes gets one on an earlier day, and a night in Malé.
 - Seats aren't counted. The airline sells them, so the front desk may confirm any seaplane that works.
-- Once a seaplane is confirmed, the deadlines count back from it, even if a later one would work. If it's retimed, they follow. If it's canceled or no longer connects, they count back from the latest that does connect, and the party is marked as having a problem.
+- If a confirmed seaplane is retimed, the party keeps its seats, and its deadlines follow.
 - A party with no confirmed seats, or whose seaplane was canceled, may dive until the latest seaplane's deadline, though that seaplane may turn out to be full.
 - A seaplane can be canceled for today or a later day, and put back. To move just one day's, cancel it and add a service whose first and last day are that day.
 - Editing a service also changes a seaplane that flew earlier today, as it should for a delay. So moving the 07:00 to 15:00 at noon offers it again today. For a new season, give the service a last day and add another.
@@ -52,13 +52,12 @@
 ### Problems and warnings
 - While a party is "Dived too late", its checkout is on hold, and "The way home" isn't shown. It keeps any "Won't connect" or "No seaplane". The day's sheet says "must not board" under each of its seaplanes that's inside the wait, and the party's list marks such seats as too soon until they take off.
 - A screen says that a party can't fly only until the end of its wait, and only before then. A warning, the history or a preview that has any other end says "Their wait was then due to end", and not in red.
-- A party has the problem "Seaplane has gone" from its confirmed seaplane's takeoff if it hasn't checked out, and from 60 minutes later if it has. One that has checked out has it even if that seaplane no longer connects. A party that has dived too late, or whose seaplane was canceled, has that problem in its place.
+- A party that hasn't checked out has the problem "Seaplane has gone" from its confirmed seaplane's takeoff. One that has checked out gets it an hour later, even if that seaplane no longer connects. Neither does if it was canceled.
 - "Broken plans" counts the parties on the board that have a problem, and each that has left while a warning on that screen says that it must not board.
 - A warning about a party on the island ends when its team acknowledges it, or the party leaves. Observers and managers see any warning until both teams have acknowledged it.
 
 ### Parties and people
 - The wait is kept for the party, and not for each guest. Guests who leave separately are entered as separate parties.
-- A party can be deleted only while it has no dives in the log, and is on no boat.
 - Inviting someone again before they've accepted sends a new link. It's refused if the name or the role differs, since that would overwrite the earlier invitation.
 
 ### Moving a flight for every party on it

@@ -21,37 +21,37 @@ Every time here is Maldives time, so take today's date from the top of the Depar
 The example is saved in the folder data/, so delete that to start afresh.
 
 ## What's proved
-`stet prove` proves these for every input. The proofs are about calls that return, take Stet's store and libraries on trust, and don't cover rows that another release saved. In them, a boat that's out counts as a dive for a party on the island.
+`stet prove` proves these for every input. The proofs are about calls that return, take Stet's store and libraries on trust, and don't cover rows that another release saved. In them, a boat that's out counts as a dive for a party on the island. These are the main claims, and `stet prove --list-claims` lists them all.
 
 ### The plan
 - A suggested seaplane is in the timetable, isn't canceled, has yet to take off, leaves the full time to connect, and takes off after the full wait. Nothing later works, and there's a suggestion whenever one works on the day of the flight or in the week before.
 - The deadlines count back from the confirmed seaplane while it flies and connects, and otherwise from the latest in that week that's yet to go and connects. A dive that ends by the last-dive time has had its full wait at takeoff, and checkout is exactly its margin before takeoff.
 - A plan is "Dived too late" exactly when the wait runs past that seaplane, the flight, or seats on a seaplane that flies. It has each other problem exactly when that's true, except that a late dive hides "Checkout overdue" and "Seaplane has gone".
 - A plan with no problem leaves the full time to connect and the full wait, even after the boats that the party is booked on.
-- A party on the island has a red status exactly when its plan has a problem. A countdown runs only to the plan's own deadline, and never for a party that has dived too late.
+- A party on the island has a red status exactly when its plan has a problem. A countdown runs only to the plan's own deadline. One for diving runs only while a dive that ended now would have its full wait, and one for checkout never runs after a late dive.
 
 ### Every saved change, including any kind that's added later
 - Only the front desk changes parties, flights, the timetable and its margins. Only the dive center changes dives, boats and the wait.
 - A party, a service, a boat or a margin is changed or deleted only after it's compared with what the caller saw, and each change raises the revision that gives away an old screen. A dive is removed only by its id.
-- A seaplane is confirmed only if it works. A party is put on a boat only if it's still staying, and the boat ends by its last-dive time.
+- A seaplane is confirmed only if it works. A party is put on a boat only if it hasn't checked out or left, and the boat ends by its last-dive time.
 - A party is checked out or marked as left only if the call says that any question that's due was asked, and gave no earlier an end of the wait than the real one.
-- A warning is saved for each party on the island whose deadline comes forward, whose plan gets a new problem, or whose broken plan gets a longer wait that it has dived too late for, or loses its last seaplane.
-- Until a party's flight departs, a warning is saved for a new latest dive whose wait runs past its flight or its seats, even if it has left.
+- A warning is saved for each party on the island whose deadline comes forward or whose plan gets a new problem. One is also saved if a party that has dived too late has to wait longer, or a broken plan loses the last seaplane that works.
+- Until a party's flight departs, a warning is saved for a logged dive that's later than its others, if the wait runs past the flight or past seats on a seaplane that flies. That holds even if the party has left.
 - Nobody edits or removes an entry in the history, and a team acknowledges only for itself. A party that has dives or is on a boat isn't deleted.
 
 ### Today's calls
 - From a screen that's up to date, the front desk can confirm any seaplane that works. The dive center can log any dive of the last week, however late, for a party that's on the island or yet to fly.
 - Logging a boat saves a dive for each party that was chosen, keeps every earlier dive, and removes the boat.
-- An accepted move of a whole flight gives its new date and time to just the parties on the island that had its number, date and time.
+- An accepted move of a whole flight gives its new date and time to just the parties on the island that had its number, date and time. If the number is changed to another flight's, no other party moves.
 - The screens are sent the saved timetable, every boat, and every party on the island with all of its dives. Each team is sent just the warnings in force that it has yet to acknowledge.
 
 ## What's only tested
-`stet test` runs the tests, and needs Node 22.15 or later and Chromium. They run the real page and server through old screens, colleagues who act at once, lost replies and crashes. They cover everything else, including these:
+`stet test` runs the tests, and needs Node 22.15 or later and Chromium. They run the real page and server through old screens, colleagues who act at once, lost replies and crashes. These are tested, and not proved:
 - The screens draw the plan, the previews and the history correctly, in the right words and by the server's clock.
 - The page asks the questions that are due, sends what its screen showed, and stops a form that holds a name that wasn't picked.
 - The right flight numbers count as the same, and a refusal or a crash never moves just some of a flight's parties.
 - A party that's brought back is compared with the deadlines that it left with.
-- Valid changes other than those above are accepted.
+- A valid change to a party, the timetable or a margin is accepted.
 - People can sign in, each role is refused what isn't its job, a visitor learns nothing about a party, and only a manager sees email addresses.
 
 That only a manager sets someone else's name isn't proved either, but is checked on every save.
@@ -65,7 +65,7 @@ That only a manager sets someone else's name isn't proved either, but is checked
 - If a dive was logged twice, two people who each remove one copy leave none.
 - Retiming a service can mend the plan of a party that missed it. Restoring a canceled seaplane has no preview.
 - A flight is known by its number, date and time. So a party that was entered with another time isn't moved with the rest, though the form names it. "EK0653" doesn't match "EK653", so such a party isn't even named.
-- A flight that's put back by days warns nobody. A party that has seats only reads "Leaves early".
+- A flight that's put back by days warns nobody. A party that keeps its old seats just reads "Leaves early".
 
 ## Where things are
 - share/ is the planning, which both the server and the page use. Start at share/planner.stet.
